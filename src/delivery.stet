@@ -1,0 +1,31 @@
+// What the scorer records for one ball. Who faced it isn't here, since the replay works that out.
+
+pub const team_size = 11
+pub const balls_per_over = 6
+
+// A player's place on the team sheet.
+pub type Player = Int where 0 <= it < team_size
+
+// The runs that were run or that came from a boundary. They're typed as one digit.
+pub type Runs = Int where 0 <= it <= 9
+
+pub table Kind    | is_legal: Bool | title: Str {
+  fair            | true           | "off the bat"
+  bye             | true           | "byes"
+  leg_bye         | true           | "leg byes"
+  wide            | false          | "wide"
+  no_ball         | false          | "no-ball"
+  no_ball_bye     | false          | "no-ball and byes"
+  no_ball_leg_bye | false          | "no-ball and leg byes"
+}
+
+// `runs` leaves out the one run that a wide or a no-ball costs by itself.
+pub data Delivery { kind: Kind, runs: Runs }
+
+pub fn Delivery.team_runs(self) -> Size {
+  if @kind.is_legal { @runs } else { @runs + 1 }
+}
+
+pub fn Delivery.batter_runs(self) -> Size {
+  if @kind is :fair | :no_ball { @runs } else { 0 }
+}
