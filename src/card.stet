@@ -64,3 +64,14 @@ fn Card.add(edit self, ball: Delivery) {
 
   @cells.push(Cell { ball, position, crease, total_after: @total })
 }
+
+// Returns how many legal balls come before the cell at this index, which may be the next one.
+pub fn Card.position_at(self, at: Size) -> Size { @cells.get(at)?.position else @balls }
+
+pub fn Card.crease_at(self, at: Size) -> Crease { @cells.get(at)?.crease else @crease }
+
+// Returns the indexes of an over's first cell and of the cell after its last. Overs count from 0.
+pub fn Card.over_span(self, over: Size) -> (Size, Size) {
+  from = @cells.partition_point(cell => cell.position / balls_per_over < over)
+  (from, @cells.partition_point(cell => cell.position / balls_per_over <= over))
+}

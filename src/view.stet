@@ -1,21 +1,56 @@
 // What the screen shows, and what each key does.
 import extra/term_ui as ui
 import ./app { App }
-import ./delivery { Runs, balls_per_over }
+import ./delivery { Runs }
+import ./line { Line }
+import ./over_table
+import ./wording
+
+const overs_per_page = 5
 
 // This runs again after every key, so the state may change only inside a handler.
 pub fn show(edit state: App) {
   card = state.card()
-  ui.label("{card.total} in {card.balls / balls_per_over}.{card.balls % balls_per_over} overs")
-  ui.spacer()
+  ui.label(" {state.side.name} {card.total} ({wording.overs(card.balls)})", style: line.strong)
+  ui.panel("Overs", padding: (1, 0), () => {
+    ui.with_size((columns, rows) => draw(over_table.lines(state, card, columns, rows)))
+  })
 
+  ui.text(if state.kind is :fair { state.notice } else { "{state.kind.title}: how many runs?" })
+
+  scoring_keys(edit state)
+  cursor_keys(edit state)
+  if ui.is_pressed(:char('q'), help: "quit") { ui.quit() }
+  ui.key_help()
+}
+
+fn draw(lines: [Line]) {
+  for each_line in lines { ui.styled_text(each_line.runs, wraps: false) }
+}
+
+fn scoring_keys(edit state: App) {
   if ui.is_pressed(:char('w'), help: "wide") { state.type_kind(:wide) }
   if ui.is_pressed(:char('n'), help: "no-ball") { state.type_kind(:no_ball) }
   if ui.is_pressed(:char('b'), help: "bye") { state.type_kind(:bye) }
   if ui.is_pressed(:char('l'), help: "leg bye") { state.type_kind(:leg_bye) }
   if typed_runs() is some(runs) { state.type_runs(runs) }
-  if ui.is_pressed(:char('q'), help: "quit") { ui.quit() }
-  ui.key_help()
+  if ui.is_pressed(:escape) { state.cancel() }
+  if ui.is_pressed(:char('i')) { state.insert_ball() }
+  if ui.is_pressed(:delete) { state.delete_ball() }
+  if ui.is_pressed(:backspace) {
+    if state.kind is :fair { state.delete_previous_ball() } else { state.cancel() }
+  }
+}
+
+fn cursor_keys(edit state: App) {
+  if ui.is_pressed(:left) { state.move_to(state.cursor - 1) }
+  if ui.is_pressed(:right) { state.move_to(state.cursor + 1) }
+  if ui.is_pressed(:up) { state.move_by_overs(-1) }
+  if ui.is_pressed(:down) { state.move_by_overs(1) }
+  if ui.is_pressed(:page_up) { state.move_by_overs(-overs_per_page) }
+  if ui.is_pressed(:page_down) { state.move_by_overs(overs_per_page) }
+  if ui.is_pressed(:home) { state.move_to(0) }
+  if ui.is_pressed(:end) or ui.is_pressed(:enter) { state.move_to(state.side.deliveries.size) }
 }
 
 fn typed_runs() -> Runs? {

@@ -1,14 +1,73 @@
 // A Session runs the view with no terminal.
+import extra/tui { Frame }
 
-// Returns the text on the screen after these keys are typed.
-fn screen_after(keys: Str) -> Text {
-  var app = App.new(), session = ui.Session.new((40, 10))
+const up = "\x1b[A"
+const down = "\x1b[B"
+const right = "\x1b[C"
+const left = "\x1b[D"
+const home = "\x1b[H"
+const delete = "\x1b[3~"
+const backspace = "\x7f"
+
+fn type_into(edit state: App, keys: Str) -> Frame {
+  var session = ui.Session.new((80, 24))
   session.send_keys(keys)
-  frame = session.render((edit provider) => with ui.View = edit provider { show(edit app) })
-  frame.text()
+  session.render((edit provider) => with ui.View = edit provider { show(edit state) })
+}
+
+fn state_after(keys: Str) -> App {
+  var state = App.new()
+  _ = type_into(edit state, keys)
+  state
+}
+
+// Returns the screen's text, with each run of spaces and line breaks as one space.
+fn screen_after(keys: Str) -> Text {
+  var state = App.new()
+  type_into(edit state, keys).text().words().list().join(" ")
+}
+
+fn symbols_after(keys: Str) -> Text {
+  state_after(keys).side.deliveries.map(ball => wording.symbol(ball)).join(" ")
 }
 
 test "a digit enters a ball, and a letter before it makes it an extra" {
-  expect screen_after("14.").contains("5 in 0.3 overs")
-  expect screen_after("w0n4nb2l1").contains("10 in 0.1 overs")
+  expect symbols_after("14.w0w2n0n4nb2nl1b4l1") == "1 4 • wd wd+2 nb nb+4 nb+2b nb+1lb 4b 1lb"
+  expect symbols_after("b0nl0w{backspace}3") == "• nb 3"
+  expect screen_after("w0n4nb2l1").contains("Home 10 (0.1)")
+}
+
+test "a row is six legal balls, with its runs, the total and who faced each" {
+  screen = screen_after("1w0..4.2.")
+  expect screen.contains("1 1 wd • • 4 • 2 8 8 │ │ 1 2 2 2 2 2 2 │ │ 2 • _ 0 8 │ │ 1 1 │")
+}
+
+test "a long over wraps, and the table scrolls to the cursor" {
+  expect screen_after("w0".repeat(30) + "6").count("wd") == 30
+  expect screen_after(".".repeat(114) + "6").contains("20 6 _")
+  expect screen_after("4" + ".".repeat(113) + home).contains("│ 1 4 •")
+}
+
+test "up and down keep to a column, as far as the over reaches" {
+  keys = "w0w0" + ".".repeat(14)
+  expect state_after(keys + up).cursor == 10
+  expect state_after(keys + up.repeat(5)).cursor == 2
+  expect state_after(keys + home + right.repeat(7) + down).cursor == 13
+  expect state_after(keys + home + right.repeat(7) + down + down).cursor == 16
+  expect state_after("......" + home + down).cursor == 6
+}
+
+test "typing over an old cell replays the innings, and says what changed" {
+  state = state_after("144{home}2")
+  expect state.card().batting[0].runs == 10 and state.reworked == Set.of([1, 2])
+  expect state.notice == "0.1: 1 is now 2. Total 9 → 10. 2 balls changed batter."
+}
+
+test "a ball can be inserted or deleted" {
+  expect symbols_after("123{left}i4") == "1 2 4 3"
+  expect symbols_after("123{home}{delete}") == "2 3"
+  expect symbols_after("123{backspace}6") == "1 2 6"
+  expect symbols_after("{backspace}{delete}i") == ""
+  expect state_after("123{home}{delete}").reworked == Set.of([0, 1])
+  expect state_after(".....44{home}i").reworked == Set.of([6])
 }

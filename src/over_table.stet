@@ -1,0 +1,83 @@
+// Lays out the table of overs. Each delivery is a cell, with the batter who faced it underneath.
+import extra/tui { Style }
+import ./app { App }
+import ./card { Card }
+import ./delivery { Delivery, balls_per_over }
+import ./line { Line, faint, strong }
+import ./wording
+
+const heading_width = 4
+const summary_width = 11
+const min_cell_width = 3
+
+data Tile { symbol: Text, style: Style, batter: Text, batter_style: Style = faint }
+
+// Returns the lines around the cursor that fit in this many columns and rows.
+pub fn lines(state: App, card: Card, columns: Size, rows: Size) -> List<Line> {
+  last_over = card.position_at(card.cells.size) / balls_per_over
+  cursor_over = card.position_at(state.cursor) / balls_per_over
+
+  // An over takes at least two lines, so any that's further from the cursor is out of sight.
+  var all_lines = List<Line>(), cursor_line = 0
+  for over in max(cursor_over - rows, 0)..=min(cursor_over + rows, last_over) {
+    if add_over(edit all_lines, state, card, over, columns) is some(at) { cursor_line = at }
+  }
+
+  // Lines come in pairs, which scrolling keeps together.
+  room = rows - rows % 2
+  first = max(min(cursor_line - room / 4 * 2, all_lines.size - room), 0)
+  all_lines.truncate(first + room)
+  all_lines.split_off(first)
+}
+
+// Returns the line that has the cursor, if it's in this over. A long over wraps.
+fn add_over(edit out: List<Line>, state: App, card: Card, over: Size, columns: Size) -> Size? {
+  (from, to) = card.over_span(over)
+  has_next_cell = card.position_at(card.cells.size) / balls_per_over == over
+  tiles_end = columns - summary_width
+
+  var top = Line.of("{over + 1}".pad_start(heading_width - 1), faint), bottom = Line {}
+  var cursor_line: Size? = none
+  for at in from..if has_next_cell { to + 1 } else { to } {
+    tile = tile_at(state, card, at)
+    width = max(tui.display_width(tile.symbol), tui.display_width(tile.batter))
+    if at > from and top.width() + 1 + max(width, min_cell_width) > tiles_end {
+      out.append([replace(edit top, Line {}), replace(edit bottom, Line {})])
+    }
+
+    top.pad_to(max(top.width() + 1, heading_width))
+    bottom.pad_to(top.width())
+    top.add(line.fitted(tile.symbol, max(width, min_cell_width)), Style {
+      ..tile.style,
+      reverse: at == state.cursor,
+    })
+
+    bottom.add(tile.batter, tile.batter_style)
+    if at == state.cursor { cursor_line = out.size }
+  }
+
+  if to > from {
+    top.pad_to(tiles_end)
+    top.add("{card.cells[from..to].sum(cell => cell.ball.team_runs())}".pad_start(3), faint)
+    top.add("{card.cells[to - 1].total_after}".pad_start(summary_width - 3), strong)
+  }
+
+  out.append([top, bottom])
+  cursor_line
+}
+
+fn tile_at(state: App, card: Card, at: Size) -> Tile {
+  batter = wording.short_name(state.side.players[card.crease_at(at).striker])
+  cell = card.cells.get(at) else return Tile { symbol: "_", style: Style {}, batter }
+  Tile {
+    symbol: wording.symbol(cell.ball),
+    style: style_of(cell.ball),
+    batter,
+    batter_style: if state.reworked.has(at) { line.changed } else { faint },
+  }
+}
+
+fn style_of(ball: Delivery) -> Style {
+  if ball.kind is not :fair { return Style { color: :cyan } }
+  if ball.runs is 4 | 6 { Style { color: :green, bold: true } } else { Style {} }
+}

@@ -1,0 +1,43 @@
+// A team, with the deliveries of its innings as the scorer typed them.
+import ./delivery { Delivery, Kind, Runs, team_size }
+
+pub type Name = Text where not it.is_blank(), "can't be blank"
+
+pub type Side {
+  pub readonly name: Name,
+  pub readonly players: [Name; team_size],
+  pub readonly deliveries: List<Delivery> = [],
+}
+
+pub fn Side.new(name: Name) -> Side {
+  var players: [Name; team_size] = [name; team_size]
+  for place, edit player in players { player = "{name} {place + 1}" }
+  Side { name, players }
+}
+
+pub fn Side.insert(edit self, at: Size, ball: Delivery) {
+  require at <= @deliveries.size
+  claim @deliveries == (old @deliveries)[..at] + [ball] + (old @deliveries)[at..]
+
+  @deliveries.insert(at, ball)
+}
+
+pub fn Side.remove(edit self, at: Size) {
+  require at < @deliveries.size
+  claim @deliveries == (old @deliveries)[..at] + (old @deliveries)[at + 1..]
+
+  _ = @deliveries.remove(at)
+}
+
+pub fn Side.correct_runs(edit self, at: Size, kind: Kind, runs: Runs) {
+  require at < @deliveries.size
+  claim @deliveries[at] == Delivery { ..(old @deliveries)[at], kind, runs }
+  claim differ_only_in(@deliveries, old @deliveries, at, at + 1)
+
+  @deliveries[at].kind = kind
+  @deliveries[at].runs = runs
+}
+
+spec fn differ_only_in(after: [Delivery], before: [Delivery], from: Int, to: Int) -> Bool {
+  after.size == before.size and every i in 0..after.size { from <= i < to or after[i] == before[i] }
+}

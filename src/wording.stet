@@ -1,0 +1,33 @@
+// How the scorebook writes things down.
+import unicode
+import ./delivery { Delivery, balls_per_over }
+
+// A count of legal balls, as in 3.2 for three overs and two balls.
+pub fn overs(balls: Size) -> Text { "{balls / balls_per_over}.{balls % balls_per_over}" }
+
+// Names the delivery that follows this many legal balls, from 0.1 to 0.6 and then 1.1.
+pub fn ball_number(position: Size) -> Text {
+  "{position / balls_per_over}.{position % balls_per_over + 1}"
+}
+
+// What a cell of the table shows.
+pub fn symbol(ball: Delivery) -> Text {
+  runs = ball.runs
+  match ball.kind {
+    :fair => if runs == 0 { "•" } else { "{runs}" }
+    :bye => "{runs}b"
+    :leg_bye => "{runs}lb"
+    :wide => if runs == 0 { "wd" } else { "wd+{runs}" }
+    :no_ball => if runs == 0 { "nb" } else { "nb+{runs}" }
+    :no_ball_bye => "nb+{runs}b"
+    :no_ball_leg_bye => "nb+{runs}lb"
+  }
+}
+
+pub fn surname(name: Str) -> Str { unicode.words(name).last() else name }
+
+// Short enough to go under a cell.
+pub fn short_name(name: Str) -> Str { unicode.first_graphemes(surname(name), 3) }
+
+expect overs(6) == "1.0" and ball_number(5) == "0.6" and ball_number(6) == "1.1"
+expect short_name("Heather Knight") == "Kni" and short_name("Home 10") == "10"
