@@ -1,11 +1,13 @@
 // The state of the interface, and what the scorer can do to it.
+import ./book { Book, Cards, Innings }
 import ./card { Card }
 import ./delivery { Delivery, Kind, Runs, balls_per_over }
 import ./side { Side }
 import ./wording
 
 pub data App {
-  side: Side,
+  book: Book,
+  innings: Innings = :first,
   // A delivery's index, or the number of deliveries for the empty cell where the next one goes.
   cursor: Size = 0,
   // What has been typed so far of an entry, which its runs will finish.
@@ -15,15 +17,22 @@ pub data App {
   notice: Text = "",
 }
 
-pub fn App.new() -> App { App { side: Side.new("Home") } }
+// Starts at the end of the innings that's in progress.
+pub fn App.new(scorebook: Book) -> App {
+  var state = App { book: scorebook }
+  state.show_innings(if scorebook.chase.deliveries.is_empty() { :first } else { :chase })
+  state
+}
 
-pub fn App.card(self) -> Card { card.replay(@side.deliveries) }
+pub fn App.batters(self) -> read Side { @book.side(@innings) }
 
-pub fn App.is_correcting(self) -> Bool { @cursor < @side.deliveries.size }
+pub fn App.card(self) -> Card { @book.replay().of(@innings) }
+
+pub fn App.is_correcting(self) -> Bool { @cursor < @batters().deliveries.size }
 
 // Moving discards an entry that's half typed. It stops at either end of the innings.
 pub fn App.move_to(edit self, at: Int) {
-  @cursor = at.clamp(0, @side.deliveries.size)
+  @cursor = at.clamp(0, @batters().deliveries.size)
   @cancel()
 }
 
@@ -35,6 +44,24 @@ pub fn App.move_by_overs(edit self, overs: Int) {
   (from, to) = card.over_span(max(over + overs, 0))
   is_last_over = card.position_at(to) / balls_per_over <= over + overs
   @move_to(min(from + column, if is_last_over { to } else { to - 1 }))
+}
+
+pub fn App.move_to_end(edit self) { @move_to(@batters().deliveries.size) }
+
+pub fn App.show_innings(edit self, innings: Innings) {
+  if innings != @innings { @reworked.clear() }
+  @innings = innings
+  @move_to_end()
+}
+
+pub fn App.move_to_next_flag(edit self) {
+  (innings, at) = @book.replay().next_flag(@innings, @cursor) else {
+    @notice = "Nothing is flagged."
+    return
+  }
+
+  @show_innings(innings)
+  @move_to(at)
 }
 
 pub fn App.cancel(edit self) {
@@ -62,14 +89,21 @@ pub fn App.type_runs(edit self, runs: Runs) {
   kind = kind_for(@kind, runs)
   if not @is_correcting() { return @add(Delivery { kind, runs }) }
 
-  before = @card()
-  @side.correct_runs(@cursor, kind, runs)
-  now = wording.symbol(@side.deliveries[@cursor])
-  @report(before, "{wording.symbol(before.cells[@cursor].ball)} is now {now}")
+  before = @book.replay()
+  was = wording.symbol(@batters().deliveries[@cursor])
+  @book.side(@innings).correct_runs(@cursor, kind, runs)
+  now = wording.symbol(@batters().deliveries[@cursor])
+  @report(before, "{was} is now {now}")
 }
 
 fn App.add(edit self, ball: Delivery) {
-  @side.insert(@cursor, ball)
+  if @card().is_over() {
+    @cancel()
+    @notice = "This innings is over, so that wasn't entered. Tab shows the other one."
+    return
+  }
+
+  @book.side(@innings).insert(@cursor, ball)
   @reworked.clear()
   @move_to(@cursor + 1)
 }
@@ -77,16 +111,17 @@ fn App.add(edit self, ball: Delivery) {
 // Makes room for a delivery that was missed. It starts as a dot ball, to be typed over.
 pub fn App.insert_ball(edit self) {
   if not @is_correcting() { return }
-  before = @card()
-  @side.insert(@cursor, Delivery { kind: :fair, runs: 0 })
+  before = @book.replay()
+  @book.side(@innings).insert(@cursor, Delivery { kind: :fair, runs: 0 })
   @report(before, "inserted a dot ball")
 }
 
 pub fn App.delete_ball(edit self) {
   if not @is_correcting() { return }
-  before = @card()
-  @side.remove(@cursor)
-  @report(before, "deleted {wording.symbol(before.cells[@cursor].ball)}")
+  before = @book.replay()
+  was = wording.symbol(@batters().deliveries[@cursor])
+  @book.side(@innings).remove(@cursor)
+  @report(before, "deleted {was}")
 }
 
 pub fn App.delete_previous_ball(edit self) {
@@ -95,13 +130,19 @@ pub fn App.delete_previous_ball(edit self) {
   @delete_ball()
 }
 
-// Says what a correction at the cursor has done to the rest of the innings.
-fn App.report(edit self, before: Card, change: Str) {
-  after = @card()
+// Says what a correction at the cursor has done to the rest of the match.
+fn App.report(edit self, before: Cards, change: Str) {
+  after = @book.replay()
+  was = before.of(@innings)
+  now = after.of(@innings)
   @cancel()
-  @reworked = reworked_cells(before, after, @cursor)
-  @notice = "{wording.ball_number(before.position_at(@cursor))}: {change}."
-  if after.total != before.total { @notice.add(" Total {before.total} → {after.total}.") }
+  @reworked = reworked_cells(was, now, @cursor)
+  @notice = "{wording.ball_number(was.position_at(@cursor))}: {change}."
+  if now.total != was.total { @notice.add(" Total {was.total} → {now.total}.") }
+  if after.target() != before.target() {
+    @notice.add(" Target {before.target()} → {after.target()}.")
+  }
+
   if not @reworked.is_empty() {
     @notice.add(" {@reworked.size.with_noun("ball", "balls")} changed batter.")
   }
@@ -112,7 +153,11 @@ fn reworked_cells(before: Card, after: Card, at: Size) -> Set<Size> {
   shift = after.cells.size - before.cells.size
   var reworked = Set<Size>()
   for i in at + max(shift, 0)..after.cells.size {
-    if after.cells[i].crease.striker != before.cells[i - shift].crease.striker { reworked.add(i) }
+    was = before.cells[i - shift]
+    now = after.cells[i]
+    if was.counts() and now.counts() and was.crease.striker != now.crease.striker {
+      reworked.add(i)
+    }
   }
 
   reworked

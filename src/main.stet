@@ -7,10 +7,16 @@ import screen_io { ScreenIo }
 import terminal
 import extra/term_ui as ui
 import ./app { App }
+import ./book { Book }
+import ./card { Overs }
 import ./view
 
 // Scores a cricket match, ball by ball.
-data Options is cli.Cli {}
+data Options {
+  overs: Overs = 20,  // overs in each innings
+}
+
+Options is cli.Cli {}
 
 // How long the program has to finish after a signal such as SIGTERM.
 const time_to_stop = 5s
@@ -29,8 +35,8 @@ fn run_on_screen(edit app: App) -> ui.Ending {
 }
 
 fn main() -> u8 {
-  _ = cli.read<Options>("scorebook") catch e { return cli.report(e) }
-  var app = App.new()
+  options = cli.read<Options>("scorebook") catch e { return cli.report(e) }
+  var app = App.new(Book.new(options.overs))
   ending = run_on_screen(edit app) catch e {
     return io.report(1, "scorebook: can't use the terminal: {e}")
   }

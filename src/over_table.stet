@@ -56,9 +56,10 @@ fn add_over(edit out: List<Line>, state: App, card: Card, over: Size, columns: S
     if at == state.cursor { cursor_line = out.size }
   }
 
-  if to > from {
+  if to > from and card.cells[from].counts() {
+    runs = card.cells[from..to].sum(cell => if cell.counts() { cell.ball.team_runs() } else { 0 })
     top.pad_to(tiles_end)
-    top.add("{card.cells[from..to].sum(cell => cell.ball.team_runs())}".pad_start(3), faint)
+    top.add("{runs}".pad_start(3), faint)
     top.add("{card.cells[to - 1].total_after}".pad_start(summary_width - 3), strong)
   }
 
@@ -67,8 +68,21 @@ fn add_over(edit out: List<Line>, state: App, card: Card, over: Size, columns: S
 }
 
 fn tile_at(state: App, card: Card, at: Size) -> Tile {
-  batter = wording.short_name(state.side.players[card.crease_at(at).striker])
-  cell = card.cells.get(at) else return Tile { symbol: "_", style: Style {}, batter }
+  batter = wording.short_name(state.batters().players[card.crease_at(at).striker])
+  cell = card.cells.get(at) else {
+    if card.is_over() { return Tile { symbol: "end", style: faint, batter: "" } }
+    return Tile { symbol: "_", style: Style {}, batter }
+  }
+
+  // The mark shows a flag on a terminal that has no colors.
+  if cell.problem is not none {
+    return Tile {
+      symbol: "{wording.symbol(cell.ball)}!",
+      style: Style { ..line.alert, underline: true, strike: not cell.counts() },
+      batter: if cell.counts() { batter } else { "" },
+    }
+  }
+
   Tile {
     symbol: wording.symbol(cell.ball),
     style: style_of(cell.ball),

@@ -1,21 +1,24 @@
 // What the screen shows, and what each key does.
 import extra/term_ui as ui
 import ./app { App }
+import ./banner
+import ./commentary
 import ./delivery { Runs }
 import ./line { Line }
 import ./over_table
-import ./wording
 
 const overs_per_page = 5
 
 // This runs again after every key, so the state may change only inside a handler.
 pub fn show(edit state: App) {
-  card = state.card()
-  ui.label(" {state.side.name} {card.total} ({wording.overs(card.balls)})", style: line.strong)
+  cards = state.book.replay()
+  card = cards.of(state.innings)
+  draw([banner.scores(state.book, cards, state.innings), banner.standing(state.book, cards)])
   ui.panel("Overs", padding: (1, 0), () => {
     ui.with_size((columns, rows) => draw(over_table.lines(state, card, columns, rows)))
   })
 
+  draw([commentary.on_cell(state, card)])
   ui.text(if state.kind is :fair { state.notice } else { "{state.kind.title}: how many runs?" })
 
   scoring_keys(edit state)
@@ -50,7 +53,9 @@ fn cursor_keys(edit state: App) {
   if ui.is_pressed(:page_up) { state.move_by_overs(-overs_per_page) }
   if ui.is_pressed(:page_down) { state.move_by_overs(overs_per_page) }
   if ui.is_pressed(:home) { state.move_to(0) }
-  if ui.is_pressed(:end) or ui.is_pressed(:enter) { state.move_to(state.side.deliveries.size) }
+  if ui.is_pressed(:end) or ui.is_pressed(:enter) { state.move_to_end() }
+  if ui.is_pressed(:tab, help: "innings") { state.show_innings(state.innings.other()) }
+  if ui.is_pressed(:char('f')) { state.move_to_next_flag() }
 }
 
 fn typed_runs() -> Runs? {

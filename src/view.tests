@@ -1,5 +1,7 @@
 // A Session runs the view with no terminal.
 import extra/tui { Frame }
+import ./book { Book }
+import ./wording
 
 const up = "\x1b[A"
 const down = "\x1b[B"
@@ -16,19 +18,19 @@ fn type_into(edit state: App, keys: Str) -> Frame {
 }
 
 fn state_after(keys: Str) -> App {
-  var state = App.new()
+  var state = App.new(Book.new(20))
   _ = type_into(edit state, keys)
   state
 }
 
 // Returns the screen's text, with each run of spaces and line breaks as one space.
 fn screen_after(keys: Str) -> Text {
-  var state = App.new()
+  var state = App.new(Book.new(20))
   type_into(edit state, keys).text().words().list().join(" ")
 }
 
 fn symbols_after(keys: Str) -> Text {
-  state_after(keys).side.deliveries.map(ball => wording.symbol(ball)).join(" ")
+  state_after(keys).batters().deliveries.map(ball => wording.symbol(ball)).join(" ")
 }
 
 test "a digit enters a ball, and a letter before it makes it an extra" {
@@ -60,7 +62,7 @@ test "up and down keep to a column, as far as the over reaches" {
 test "typing over an old cell replays the innings, and says what changed" {
   state = state_after("144{home}2")
   expect state.card().batting[0].runs == 10 and state.reworked == Set.of([1, 2])
-  expect state.notice == "0.1: 1 is now 2. Total 9 → 10. 2 balls changed batter."
+  expect state.notice == "0.1: 1 is now 2. Total 9 → 10. Target 10 → 11. 2 balls changed batter."
 }
 
 test "a ball can be inserted or deleted" {
@@ -70,4 +72,22 @@ test "a ball can be inserted or deleted" {
   expect symbols_after("{backspace}{delete}i") == ""
   expect state_after("123{home}{delete}").reworked == Set.of([0, 1])
   expect state_after(".....44{home}i").reworked == Set.of([6])
+}
+
+test "correcting the first innings moves the target, and flags the end of the chase" {
+  keys = "6" + ".".repeat(119) + "\t42"
+  expect screen_after(keys).contains("Target 7 Away need 1 from 118 balls")
+  screen = screen_after(keys + "\t{home}2f")
+  expect screen.contains("Target 3 Away won Provisional: 1 entry flagged")
+  expect screen.contains("4 2! end") and screen.contains("0.2 comes after the innings ended")
+}
+
+test "no ball is added to an innings that's over" {
+  state = state_after(".".repeat(120) + "4")
+  expect state.batters().deliveries.size == 120 and state.notice.contains("wasn't entered")
+}
+
+test "the largest number of overs can be shown" {
+  var state = App.new(Book.new(Int.max_value()))
+  expect type_into(edit state, "4\t1").text().contains("need 4 from 55340232221128654841 balls")
 }

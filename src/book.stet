@@ -1,0 +1,62 @@
+// A whole match: two innings, the target for the chase, and the result.
+import ./card { Card, Overs, Terms }
+import ./side { Side }
+
+pub type Innings = first | chase
+
+pub fn Innings.other(self) -> Innings {
+  if self is :first { :chase } else { :first }
+}
+
+// This is all that's stored. The rest is replayed from it whenever it's wanted, so it can't be
+// stale.
+pub data Book { overs: Overs, first: Side, chase: Side }
+
+pub fn Book.new(overs: Overs) -> Book {
+  Book { overs, first: Side.new("Home"), chase: Side.new("Away") }
+}
+
+// Returns the team that bats in this innings.
+pub fn Book.side(self, innings: Innings) -> edit Side {
+  if innings is :first { @first } else { @chase }
+}
+
+pub data Cards { first: Card, chase: Card }
+
+pub fn Book.replay(self) -> Cards {
+  // The chase is played against the first innings' total as it stands now.
+  claim result.chase.terms == Terms { overs: @overs, target: result.first.total + 1 }
+  claim result.first.terms == Terms { overs: @overs }
+
+  first = card.replay(@first.deliveries, Terms { overs: @overs })
+  chase = card.replay(@chase.deliveries, Terms { overs: @overs, target: first.total + 1 })
+  Cards { first, chase }
+}
+
+pub fn Cards.of(self, innings: Innings) -> read Card {
+  if innings is :first { @first } else { @chase }
+}
+
+pub fn Cards.target(self) -> Size { @chase.terms.target else panic("a chase has a target") }
+
+pub fn Cards.flag_count(self) -> Int { @first.flag_count() + @chase.flag_count() }
+
+// A correction can leave the first innings a ball short after the chase has begun.
+pub fn Cards.is_first_innings_short(self) -> Bool {
+  not @first.is_over() and not @chase.cells.is_empty()
+}
+
+// Returns the next flagged cell after this one, going round both innings.
+pub fn Cards.next_flag(self, innings: Innings, at: Size) -> (Innings, Size)? {
+  if @of(innings).first_flag_from(at + 1) is some(later) { return (innings, later) }
+  if @of(innings.other()).first_flag_from(0) is some(other) { return (innings.other(), other) }
+  (innings, try @of(innings).first_flag_from(0))
+}
+
+pub type Outcome = undecided | chased | defended(runs: Size) | tied
+
+pub fn Cards.outcome(self) -> Outcome {
+  if not @chase.is_over() { return :undecided }
+  if @chase.total > @first.total { return :chased }
+  if @chase.total == @first.total { :tied } else { :defended(@first.total - @chase.total) }
+}
