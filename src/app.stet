@@ -1,9 +1,14 @@
 // The state of the interface, and what the scorer can do to it.
 import ./book { Book, Cards, Innings }
 import ./card { Card }
-import ./delivery { Delivery, Kind, Runs, balls_per_over }
+import ./delivery { Delivery, Kind, Player, Runs, balls_per_over }
 import ./side { Side }
 import ./wording
+
+// What happened to a ball, without who bowled it.
+pub data Entry { kind: Kind, runs: Runs }
+
+pub type Question = bowler_of(Entry) | bowler_of_over | relief_bowler
 
 pub data App {
   book: Book,
@@ -12,6 +17,9 @@ pub data App {
   cursor: Size = 0,
   // What has been typed so far of an entry, which its runs will finish.
   kind: Kind = :fair,
+  question: Question? = none,
+  // The scorer's choice for the next ball, which has no delivery yet to hold it.
+  chosen_bowler: Player? = none,
   // The deliveries that the last correction gave to another batter.
   reworked: Set<Size> = Set(),
   notice: Text = "",
@@ -25,6 +33,8 @@ pub fn App.new(scorebook: Book) -> App {
 }
 
 pub fn App.batters(self) -> read Side { @book.side(@innings) }
+
+pub fn App.fielders(self) -> read Side { @book.side(@innings.other()) }
 
 pub fn App.card(self) -> Card { @book.replay().of(@innings) }
 
@@ -49,7 +59,11 @@ pub fn App.move_by_overs(edit self, overs: Int) {
 pub fn App.move_to_end(edit self) { @move_to(@batters().deliveries.size) }
 
 pub fn App.show_innings(edit self, innings: Innings) {
-  if innings != @innings { @reworked.clear() }
+  if innings != @innings {
+    @reworked.clear()
+    @chosen_bowler = none
+  }
+
   @innings = innings
   @move_to_end()
 }
@@ -66,6 +80,7 @@ pub fn App.move_to_next_flag(edit self) {
 
 pub fn App.cancel(edit self) {
   @kind = :fair
+  @question = none
   @notice.clear()
 }
 
@@ -87,7 +102,7 @@ pub fn App.type_kind(edit self, kind: Kind) { @kind = combine(@kind, kind) }
 
 pub fn App.type_runs(edit self, runs: Runs) {
   kind = kind_for(@kind, runs)
-  if not @is_correcting() { return @add(Delivery { kind, runs }) }
+  if not @is_correcting() { return @add(Entry { kind, runs }) }
 
   before = @book.replay()
   was = wording.symbol(@batters().deliveries[@cursor])
@@ -96,23 +111,64 @@ pub fn App.type_runs(edit self, runs: Runs) {
   @report(before, "{was} is now {now}")
 }
 
-fn App.add(edit self, ball: Delivery) {
-  if @card().is_over() {
+fn App.add(edit self, entry: Entry) {
+  card = @card()
+  if card.is_over() {
     @cancel()
     @notice = "This innings is over, so that wasn't entered. Tab shows the other one."
     return
   }
 
+  bowler = @next_bowler(card) else return @ask(:bowler_of(entry))
+  takes_over = card.attack.bowler_on() is some(other) and other != bowler
+  ball = Delivery { kind: entry.kind, runs: entry.runs, bowler, takes_over }
   @book.side(@innings).insert(@cursor, ball)
+  @chosen_bowler = none
   @reworked.clear()
   @move_to(@cursor + 1)
+}
+
+pub fn App.next_bowler(self, card: Card) -> Player? {
+  @chosen_bowler else card.attack.likely_bowler()
+}
+
+pub fn App.ask(edit self, question: Question) { @question = question }
+
+pub fn App.choose_bowler(edit self, bowler: Player) {
+  match @question.take() {
+    some(:bowler_of(entry)) => {
+      @chosen_bowler = bowler
+      @add(entry)
+    }
+    some(:bowler_of_over) => @change_bowler(bowler, takes_over: false)
+    some(:relief_bowler) => @change_bowler(bowler, takes_over: true)
+    else => panic("the question isn't about a bowler")
+  }
+}
+
+// Changes the whole over, or the rest of it if this bowler takes over.
+fn App.change_bowler(edit self, bowler: Player, takes_over: Bool) {
+  before = @book.replay()
+  card = before.of(@innings)
+  (start, to) = card.over_span(card.position_at(@cursor) / balls_per_over)
+  from = if takes_over { @cursor } else { start }
+  if from == to {
+    @chosen_bowler = bowler
+    return @cancel()
+  }
+
+  @book.side(@innings).correct_bowler(from, to, bowler, takes_over: from > start)
+  balls = if takes_over { "the rest of the over" } else { "the over" }
+  @report(before, "{balls} goes to {@fielders().players[bowler]}")
 }
 
 // Makes room for a delivery that was missed. It starts as a dot ball, to be typed over.
 pub fn App.insert_ball(edit self) {
   if not @is_correcting() { return }
   before = @book.replay()
-  @book.side(@innings).insert(@cursor, Delivery { kind: :fair, runs: 0 })
+  cell = before.of(@innings).cells[@cursor]
+  bowler = cell.bowler_on else cell.ball.bowler
+  @book.side(@innings).insert(@cursor, Delivery { kind: :fair, runs: 0, bowler })
   @report(before, "inserted a dot ball")
 }
 
@@ -136,6 +192,7 @@ fn App.report(edit self, before: Cards, change: Str) {
   was = before.of(@innings)
   now = after.of(@innings)
   @cancel()
+  @chosen_bowler = none
   @reworked = reworked_cells(was, now, @cursor)
   @notice = "{wording.ball_number(was.position_at(@cursor))}: {change}."
   if now.total != was.total { @notice.add(" Total {was.total} → {now.total}.") }

@@ -2,8 +2,14 @@ import ./delivery { Delivery, Runs }
 
 fn one_over_match(first: [Runs], chase: [Runs]) -> Book {
   var scorebook = Book.new(1)
-  for at, runs in first { scorebook.first.insert(at, Delivery { kind: :fair, runs }) }
-  for at, runs in chase { scorebook.chase.insert(at, Delivery { kind: :fair, runs }) }
+  for at, runs in first {
+    scorebook.first.insert(at, Delivery { kind: :fair, runs, bowler: 10 })
+  }
+
+  for at, runs in chase {
+    scorebook.chase.insert(at, Delivery { kind: :fair, runs, bowler: 10 })
+  }
+
   scorebook
 }
 

@@ -1,28 +1,7 @@
 // Replays an innings' deliveries, to work out who faced each one and to build the scorecard.
-import ./delivery { Delivery, Kind, Player, Runs, balls_per_over, team_size }
-
-pub data Batting { runs: Size = 0, balls: Size = 0, fours: Size = 0, sixes: Size = 0 }
-
-pub data Extras { wides: Size = 0, no_balls: Size = 0, byes: Size = 0, leg_byes: Size = 0 }
-
-pub fn Extras.total(self) -> Int { @wides + @no_balls + @byes + @leg_byes }
-
-fn Extras.add(edit self, ball: Delivery) {
-  if ball.kind is :no_ball | :no_ball_bye | :no_ball_leg_bye { @no_balls += 1 }
-  match ball.kind {
-    :fair | :no_ball => {}
-    :wide => @wides += 1 + ball.runs
-    :bye | :no_ball_bye => @byes += ball.runs
-    :leg_bye | :no_ball_leg_bye => @leg_byes += ball.runs
-  }
-}
-
-fn Batting.add(edit self, ball: Delivery) {
-  @runs += ball.batter_runs()
-  if ball.kind is not :wide { @balls += 1 }
-  if ball.batter_runs() == 4 { @fours += 1 }
-  if ball.batter_runs() == 6 { @sixes += 1 }
-}
+import ./attack { Attack, Misfit }
+import ./delivery { Delivery, Player, balls_per_over, team_size }
+import ./figures { Batting, Bowling, Extras }
 
 // The two batters who are in.
 pub data Crease { striker: Player, non_striker: Player }
@@ -35,14 +14,15 @@ pub type Overs = Int where it >= 1
 pub data Terms { overs: Overs, target: Size? = none }
 
 // Why an entry doesn't fit what came before it.
-pub type Problem = after_innings
+pub type Problem = after_innings | bowler(Misfit)
 
-// A delivery, with what the replay found out about it. `crease` and `position` are as they were
-// before it was bowled, and `position` counts legal balls.
+// A delivery, with what the replay found out about it. `position`, `crease` and `bowler_on` are as
+// they were before it was bowled, and `position` counts legal balls.
 pub data Cell {
   ball: Delivery,
   position: Size,
   crease: Crease,
+  bowler_on: Player?,
   total_after: Size,
   problem: Problem?,
 }
@@ -58,11 +38,17 @@ pub type Card {
   pub readonly extras: Extras = Extras {},
   pub readonly batting: [Batting; team_size] = [Batting {}; team_size],
   pub readonly crease: Crease = Crease { striker: 0, non_striker: 1 },
+  pub readonly bowling: [Bowling; team_size] = [Bowling {}; team_size],
+  pub readonly bowling_order: List<Player> = [],
+  pub readonly attack: Attack = Attack.new(),
   // Unlike `balls`, this goes on past the end of the innings, so that every entry has its place.
   next_position: Size = 0,
 }
   // The team's total is the batters' runs plus the extras.
   claim @total == @batting.sum(batter => batter.runs) + @extras.total()
+  // The bowlers' figures account for every legal ball, and every run but the byes and leg byes.
+  claim @balls == @bowling.sum(bowler => bowler.balls)
+  claim @total == @bowling.sum(bowler => bowler.runs) + @extras.byes + @extras.leg_byes
 
 pub fn replay(deliveries: [Delivery], terms: Terms) -> Card {
   var card = Card { terms }
@@ -78,24 +64,43 @@ fn Card.has_reached_target(self) -> Bool { @terms.target is some(target) and @to
 
 fn Card.add(edit self, ball: Delivery) {
   crease = @crease
-  var problem: Problem? = :after_innings
-  if not @is_over() {
-    @play(ball)
-    problem = none
-  }
+  bowler_on = @attack.bowler_on()
+  problem = @problem_with(ball)
+  if problem is not :after_innings { @play(ball) }
 
-  @cells.push(Cell { ball, position: @next_position, crease, total_after: @total, problem })
+  position = @next_position
+  @cells.push(Cell { ball, position, crease, bowler_on, total_after: @total, problem })
   if ball.kind.is_legal { @next_position += 1 }
+}
+
+fn Card.problem_with(self, ball: Delivery) -> Problem? {
+  if @is_over() { return :after_innings }
+  :bowler(try @attack.misfit(ball))
 }
 
 fn Card.play(edit self, ball: Delivery) {
   @total += ball.team_runs()
   @batting[@crease.striker].add(ball)
+  @bowling[ball.bowler].add(ball)
   @extras.add(ball)
   if ball.kind.is_legal { @balls += 1 }
 
+  @bowling_order.push_unique(ball.bowler)
+  @attack.add(ball)
   if ball.runs % 2 == 1 { @crease = @crease.swapped() }
-  if ball.kind.is_legal and @balls % balls_per_over == 0 { @crease = @crease.swapped() }
+  if ball.kind.is_legal and @balls % balls_per_over == 0 { @end_over(ball) }
+}
+
+// The last ball doesn't have its cell yet.
+fn Card.end_over(edit self, last_ball: Delivery) {
+  bowler = last_ball.bowler
+  earlier = @cells[@over_span(@next_position / balls_per_over).0..]
+  is_maiden = last_ball.bowler_runs() == 0
+    and earlier.all(cell => cell.ball.bowler == bowler and cell.ball.bowler_runs() == 0)
+  if is_maiden { @bowling[bowler].maidens += 1 }
+
+  @attack.end_over(bowler)
+  @crease = @crease.swapped()
 }
 
 pub fn Card.flag_count(self) -> Size { @cells.count(cell => cell.problem is not none) }

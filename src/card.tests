@@ -1,4 +1,19 @@
-fn ball(kind: Kind, runs: Runs) -> Delivery { Delivery { kind, runs } }
+import ./delivery { Kind, Runs }
+
+fn ball(kind: Kind, runs: Runs, bowler: Player = 10) -> Delivery { Delivery { kind, runs, bowler } }
+
+fn dots(count: Size, bowler: Player) -> List<Delivery> {
+  List.filled(count, ball(:fair, 0, bowler))
+}
+
+fn flags(card: Card) -> List<(Int, Problem)> {
+  var found = List<(Int, Problem)>()
+  for at, cell in card.cells {
+    if cell.problem is some(problem) { found.push((at, problem)) }
+  }
+
+  found
+}
 
 fn hits(runs: [Runs]) -> List<Delivery> { runs.map(each_ball => ball(:fair, each_ball)) }
 
@@ -43,4 +58,33 @@ test "entries after the last over are flagged, and add nothing" {
   card = replay(hits([1, 1, 1, 1, 1, 1]) + [ball(:wide, 0)] + hits([4, 4]), Terms { overs: 1 })
   expect card.is_over() and card.total == 6 and card.balls == 6 and card.flag_count() == 3
   expect card.over_span(1) == (6, 9)
+}
+
+test "a bowler is charged for wides and no-balls, but not for byes" {
+  card = card_for([ball(:wide, 2), ball(:no_ball, 4), ball(:no_ball_bye, 2), ball(:leg_bye, 1)])
+  expect card.bowling[10] == Bowling { balls: 1, runs: 9 } and card.total == 12
+}
+
+test "a maiden is a whole over by one bowler, who gives nothing away" {
+  expect card_for(dots(5, 10) + [ball(:bye, 4)]).bowling[10].maidens == 1
+  expect card_for(hits([1]) + dots(5, 10) + dots(6, 9)).bowling[9].maidens == 1
+  expect card_for(dots(5, 10)).bowling[10].maidens == 0
+  expect card_for(dots(5, 10) + hits([1])).bowling[10].maidens == 0
+  expect card_for([ball(:wide, 0)] + dots(6, 10)).bowling[10].maidens == 0
+  expect card_for(dots(3, 9) + dots(3, 10)).bowling[10].maidens == 0
+}
+
+test "a ball that slips into a neighboring over is flagged, and stays with its bowler" {
+  short = card_for(dots(5, 10) + dots(6, 9) + dots(3, 10))
+  expect flags(short) == [(5, :bowler(:over_belongs_to(10))), (11, :bowler(:bowled_last_over))]
+  expect short.bowling[10].balls == 8 and short.bowling[9].balls == 6
+
+  long = card_for(dots(7, 10) + dots(6, 9) + dots(3, 10))
+  expect flags(long) == [(6, :bowler(:bowled_last_over)), (12, :bowler(:bowled_last_over))]
+}
+
+test "one bowler may take over from another, and then neither bowls the next over" {
+  shared_over = dots(3, 10) + [Delivery { ..ball(:fair, 0, 9), takes_over: true }] + dots(2, 9)
+  expect flags(card_for(shared_over + dots(1, 8))).is_empty()
+  expect flags(card_for(shared_over + dots(1, each(9, 10)))) == [(6, :bowler(:bowled_last_over))]
 }

@@ -1,22 +1,32 @@
 // Describes the cell under the cursor, and says why if it's flagged.
 import ./app { App }
-import ./card { Card, Problem }
+import ./card { Card, Cell, Problem }
 import ./line { Line }
 import ./wording
 
 pub fn on_cell(state: App, card: Card) -> Line {
   number = wording.ball_number(card.position_at(state.cursor))
   striker = state.batters().players[card.crease_at(state.cursor).striker]
-  cell = card.cells.get(state.cursor) else return Line.of(
-    if card.is_over() { "The innings is over." } else { "{number} {striker} to face" }
-  )
+  cell = card.cells.get(state.cursor) else {
+    if card.is_over() { return Line.of("The innings is over.") }
+    bowler = state.next_bowler(card) else return Line.of("{number} {striker} to face")
+    return Line.of("{number} {state.fielders().players[bowler]} to {striker}")
+  }
 
-  if cell.problem is some(problem) { return Line.of("{number} {explain(problem)}", line.alert) }
-  Line.of("{number} {striker}: {cell.ball.runs} {cell.ball.kind.title}")
+  if cell.problem is some(problem) {
+    return Line.of("{number} {explain(state, cell, problem)}", line.alert)
+  }
+
+  bowler = state.fielders().players[cell.ball.bowler]
+  Line.of("{number} {bowler} to {striker}: {wording.describe(cell.ball)}")
 }
 
-fn explain(problem: Problem) -> Text {
+fn explain(state: App, cell: Cell, problem: Problem) -> Text {
+  bowlers = state.fielders().players
+  bowler = bowlers[cell.ball.bowler]
   match problem {
     :after_innings => "comes after the innings ended, so it isn't counted."
+    :bowler(:over_belongs_to(other)) => "was bowled by {bowler}, but is in {bowlers[other]}'s over."
+    :bowler(:bowled_last_over) => "was bowled by {bowler}, who bowled in the over before."
   }
 }

@@ -19,8 +19,15 @@ pub table Kind    | is_legal: Bool | title: Str {
   no_ball_leg_bye | false          | "no-ball and leg byes"
 }
 
-// `runs` leaves out the one run that a wide or a no-ball costs by itself.
-pub data Delivery { kind: Kind, runs: Runs }
+pub data Delivery {
+  kind: Kind,
+  // This leaves out the one run that a wide or a no-ball costs by itself.
+  runs: Runs,
+  // This is kept for each ball and not each over, since a correction can move where overs end.
+  bowler: Player,
+  // The scorer said that this bowler replaced another, partway through an over.
+  takes_over: Bool = false,
+}
 
 pub fn Delivery.team_runs(self) -> Size {
   if @kind.is_legal { @runs } else { @runs + 1 }
@@ -28,4 +35,13 @@ pub fn Delivery.team_runs(self) -> Size {
 
 pub fn Delivery.batter_runs(self) -> Size {
   if @kind is :fair | :no_ball { @runs } else { 0 }
+}
+
+// Byes and leg byes aren't the bowler's fault.
+pub fn Delivery.bowler_runs(self) -> Size {
+  match @kind {
+    :fair | :wide | :no_ball => @team_runs()
+    :no_ball_bye | :no_ball_leg_bye => 1
+    :bye | :leg_bye => 0
+  }
 }

@@ -4,6 +4,7 @@ import extra/tui { Run, Style }
 pub const faint = Style { dim: true }
 pub const strong = Style { bold: true }
 pub const changed = Style { color: :yellow, bold: true }
+pub const key = Style { color: :cyan, bold: true }
 pub const alert = Style { color: :red, bold: true }
 
 pub data Line { runs: List<Run> = [] }

@@ -1,12 +1,14 @@
 // Lays out the table of overs. Each delivery is a cell, with the batter who faced it underneath.
 import extra/tui { Style }
 import ./app { App }
-import ./card { Card }
-import ./delivery { Delivery, balls_per_over }
+import ./card { Card, Cell }
+import ./delivery { Delivery, Player, balls_per_over }
 import ./line { Line, faint, strong }
 import ./wording
 
-const heading_width = 4
+const number_width = 3
+const bowler_width = 9
+const heading_width = number_width + bowler_width + 2
 const summary_width = 11
 const min_cell_width = 3
 
@@ -36,7 +38,14 @@ fn add_over(edit out: List<Line>, state: App, card: Card, over: Size, columns: S
   has_next_cell = card.position_at(card.cells.size) / balls_per_over == over
   tiles_end = columns - summary_width
 
-  var top = Line.of("{over + 1}".pad_start(heading_width - 1), faint), bottom = Line {}
+  var top = Line.of("{over + 1} ".pad_start(number_width + 1), faint), bottom = Line {}
+  bowlers = bowlers_of(state, card, card.cells[from..to])
+  if bowlers.first() is some(first) { top.add(bowler_label(state, first)) }
+  if bowlers.size > 1 {
+    bottom.pad_to(number_width + 1)
+    bottom.add(bowler_label(state, bowlers[bowlers.size - 1]))
+  }
+
   var cursor_line: Size? = none
   for at in from..if has_next_cell { to + 1 } else { to } {
     tile = tile_at(state, card, at)
@@ -65,6 +74,21 @@ fn add_over(edit out: List<Line>, state: App, card: Card, over: Size, columns: S
 
   out.append([top, bottom])
   cursor_line
+}
+
+// Leaves out the bowler of a ball that has slipped in from another over, unless there's no other.
+fn bowlers_of(state: App, card: Card, cells: [Cell]) -> List<Player> {
+  first = cells.first() else {
+    return if state.next_bowler(card) is some(next) and not card.is_over() { [next] } else { [] }
+  }
+
+  var bowlers = cells.filter(cell => cell.problem is not :bowler(_)).map(cell => cell.ball.bowler)
+  bowlers.dedup()
+  if bowlers.is_empty() { [first.ball.bowler] } else { bowlers }
+}
+
+fn bowler_label(state: App, bowler: Player) -> Text {
+  wording.name_within(state.fielders().players[bowler], bowler_width)
 }
 
 fn tile_at(state: App, card: Card, at: Size) -> Tile {

@@ -1,5 +1,5 @@
 // A team, with the deliveries of its innings as the scorer typed them.
-import ./delivery { Delivery, Kind, Runs, team_size }
+import ./delivery { Delivery, Kind, Player, Runs, team_size }
 
 pub type Name = Text where not it.is_blank(), "can't be blank"
 
@@ -36,6 +36,21 @@ pub fn Side.correct_runs(edit self, at: Size, kind: Kind, runs: Runs) {
 
   @deliveries[at].kind = kind
   @deliveries[at].runs = runs
+}
+
+// Gives a run of deliveries to one bowler, who may have taken over from another at the first.
+pub fn Side.correct_bowler(edit self, from: Size, to: Size, bowler: Player, takes_over: Bool) {
+  require from <= to <= @deliveries.size
+  claim differ_only_in(@deliveries, old @deliveries, from, to)
+  claim every i in from..to {
+    @deliveries[i]
+      == Delivery { ..(old @deliveries)[i], bowler, takes_over: takes_over and i == from }
+  }
+
+  for i in from..to {
+    @deliveries[i].bowler = bowler
+    @deliveries[i].takes_over = takes_over and i == from
+  }
 }
 
 spec fn differ_only_in(after: [Delivery], before: [Delivery], from: Int, to: Int) -> Bool {

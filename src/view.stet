@@ -6,6 +6,7 @@ import ./commentary
 import ./delivery { Runs }
 import ./line { Line }
 import ./over_table
+import ./questions
 
 const overs_per_page = 5
 
@@ -25,6 +26,7 @@ pub fn show(edit state: App) {
   cursor_keys(edit state)
   if ui.is_pressed(:char('q'), help: "quit") { ui.quit() }
   ui.key_help()
+  if state.question is some(question) { questions.ask(edit state, question) }
 }
 
 fn draw(lines: [Line]) {
@@ -37,6 +39,8 @@ fn scoring_keys(edit state: App) {
   if ui.is_pressed(:char('b'), help: "bye") { state.type_kind(:bye) }
   if ui.is_pressed(:char('l'), help: "leg bye") { state.type_kind(:leg_bye) }
   if typed_runs() is some(runs) { state.type_runs(runs) }
+  if ui.is_pressed(:char('o'), help: "bowler") { state.ask(:bowler_of_over) }
+  if ui.is_pressed(:char('O')) { state.ask(:relief_bowler) }
   if ui.is_pressed(:escape) { state.cancel() }
   if ui.is_pressed(:char('i')) { state.insert_ball() }
   if ui.is_pressed(:delete) { state.delete_ball() }

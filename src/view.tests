@@ -11,6 +11,12 @@ const home = "\x1b[H"
 const delete = "\x1b[3~"
 const backspace = "\x7f"
 
+// Chooses the last player to open the bowling.
+const opening = "ok"
+
+// Six dot balls for each over, with the last two players bowling.
+fn maidens(overs: Int) -> Text { "......oj" + ".".repeat((overs - 1) * 6) }
+
 fn type_into(edit state: App, keys: Str) -> Frame {
   var session = ui.Session.new((80, 24))
   session.send_keys(keys)
@@ -19,14 +25,14 @@ fn type_into(edit state: App, keys: Str) -> Frame {
 
 fn state_after(keys: Str) -> App {
   var state = App.new(Book.new(20))
-  _ = type_into(edit state, keys)
+  _ = type_into(edit state, opening + keys)
   state
 }
 
 // Returns the screen's text, with each run of spaces and line breaks as one space.
 fn screen_after(keys: Str) -> Text {
   var state = App.new(Book.new(20))
-  type_into(edit state, keys).text().words().list().join(" ")
+  type_into(edit state, opening + keys).text().words().list().join(" ")
 }
 
 fn symbols_after(keys: Str) -> Text {
@@ -40,18 +46,19 @@ test "a digit enters a ball, and a letter before it makes it an extra" {
 }
 
 test "a row is six legal balls, with its runs, the total and who faced each" {
-  screen = screen_after("1w0..4.2.")
-  expect screen.contains("1 1 wd • • 4 • 2 8 8 │ │ 1 2 2 2 2 2 2 │ │ 2 • _ 0 8 │ │ 1 1 │")
+  screen = screen_after("1w0..4.2oj.")
+  expect screen.contains("1 Away 11 1 wd • • 4 • 2 8 8 │ │ 1 2 2 2 2 2 2 │")
+  expect screen.contains("2 Away 10 • _ 0 8 │ │ 1 1 │")
 }
 
 test "a long over wraps, and the table scrolls to the cursor" {
   expect screen_after("w0".repeat(30) + "6").count("wd") == 30
-  expect screen_after(".".repeat(114) + "6").contains("20 6 _")
-  expect screen_after("4" + ".".repeat(113) + home).contains("│ 1 4 •")
+  expect screen_after(maidens(19) + "6").contains("20 Away 10 6 _")
+  expect screen_after(maidens(19) + home).contains("│ 1 Away 11 • •")
 }
 
 test "up and down keep to a column, as far as the over reaches" {
-  keys = "w0w0" + ".".repeat(14)
+  keys = "w0w0" + maidens(2) + ".."
   expect state_after(keys + up).cursor == 10
   expect state_after(keys + up.repeat(5)).cursor == 2
   expect state_after(keys + home + right.repeat(7) + down).cursor == 13
@@ -71,11 +78,11 @@ test "a ball can be inserted or deleted" {
   expect symbols_after("123{backspace}6") == "1 2 6"
   expect symbols_after("{backspace}{delete}i") == ""
   expect state_after("123{home}{delete}").reworked == Set.of([0, 1])
-  expect state_after(".....44{home}i").reworked == Set.of([6])
+  expect state_after(".....4oj4{home}i").reworked == Set.of([6])
 }
 
 test "correcting the first innings moves the target, and flags the end of the chase" {
-  keys = "6" + ".".repeat(119) + "\t42"
+  keys = maidens(20) + "{home}6\t{opening}42"
   expect screen_after(keys).contains("Target 7 Away need 1 from 118 balls")
   screen = screen_after(keys + "\t{home}2f")
   expect screen.contains("Target 3 Away won Provisional: 1 entry flagged")
@@ -83,11 +90,35 @@ test "correcting the first innings moves the target, and flags the end of the ch
 }
 
 test "no ball is added to an innings that's over" {
-  state = state_after(".".repeat(120) + "4")
+  state = state_after(maidens(20) + "4")
   expect state.batters().deliveries.size == 120 and state.notice.contains("wasn't entered")
 }
 
 test "the largest number of overs can be shown" {
   var state = App.new(Book.new(Int.max_value()))
-  expect type_into(edit state, "4\t1").text().contains("need 4 from 55340232221128654841 balls")
+  expect type_into(edit state, "ok4\tok1").text().contains("need 4 from 55340232221128654841 balls")
+}
+
+fn bowlers_after(keys: Str) -> List<Int> {
+  state_after(keys).batters().deliveries.map(ball => Int(ball.bowler))
+}
+
+test "it asks for the second over's bowler, and then the two alternate" {
+  expect screen_after("......4").contains("Who bowled that ball?")
+  expect symbols_after("......4c") == "• • • • • • 4"
+  expect bowlers_after("......4c......")[5..] == [10, 2, 2, 2, 2, 2, 2, 10]
+}
+
+test "o changes the whole over's bowler, and O the rest of it" {
+  expect bowlers_after("...oa.") == [0, 0, 0, 0]
+  expect bowlers_after("...Oa..") == [10, 10, 10, 0, 0]
+  expect bowlers_after("....{left}{left}Oa") == [10, 10, 0, 0]
+  expect state_after(each("...Oa..", "....{left}{left}Oa")).card().flag_count() == 0
+}
+
+test "a ball that becomes a wide leaves its over short, until the missing ball is inserted" {
+  keys = maidens(3) + "{home}w0f"
+  expect screen_after(keys).contains("0.6 was bowled by Away 10, but is in Away 11's over.")
+  card = state_after(keys + "i").card()
+  expect card.flag_count() == 0 and card.bowling[10].balls == 12 and card.bowling[10].maidens == 1
 }

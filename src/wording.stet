@@ -1,5 +1,6 @@
 // How the scorebook writes things down.
 import unicode
+import extra/tui
 import ./delivery { Delivery, balls_per_over }
 
 // A count of legal balls, as in 3.2 for three overs and two balls.
@@ -24,7 +25,25 @@ pub fn symbol(ball: Delivery) -> Text {
   }
 }
 
+pub fn describe(ball: Delivery) -> Text {
+  runs = ball.runs
+  match ball.kind {
+    :fair => if runs == 0 { "no run" } else { runs.with_noun("run", "runs") }
+    :bye => runs.with_noun("bye", "byes")
+    :leg_bye => runs.with_noun("leg bye", "leg byes")
+    :wide => (runs + 1).with_noun("wide", "wides")
+    :no_ball => if runs == 0 { "no-ball" } else { "no-ball and {runs} off the bat" }
+    :no_ball_bye => "no-ball and {runs.with_noun("bye", "byes")}"
+    :no_ball_leg_bye => "no-ball and {runs.with_noun("leg bye", "leg byes")}"
+  }
+}
+
 pub fn surname(name: Str) -> Str { unicode.words(name).last() else name }
+
+// Falls back on the surname if the whole name doesn't fit.
+pub fn name_within(name: Str, columns: Size) -> Text {
+  if tui.display_width(name) <= columns { name } else { tui.truncate(surname(name), columns) }
+}
 
 // Short enough to go under a cell.
 pub fn short_name(name: Str) -> Str { unicode.first_graphemes(surname(name), 3) }

@@ -30,7 +30,7 @@ fn main() {
   terminal = Exec.stream(child, :input) else panic("it has no terminal")
   var screen = tui.Pane.new(80, 24, 0)
   wait_for(terminal, edit screen, "0 (0.0)")
-  terminal.add("4".bytes)
+  terminal.add("4k".bytes)
   wait_for(terminal, edit screen, "4 (0.1)")
   terminal.add("q".bytes)
 
