@@ -13,7 +13,7 @@ pub fn scores(scorebook: Book, cards: Cards, shown: Innings) -> Line {
     card = cards.of(innings)
     name = tui.truncate(scorebook.side(innings).name, name_width)
     style = if innings == shown { Style { bold: true, reverse: true } } else { Style {} }
-    scores.add(" {name} {card.total} ({wording.overs(card.balls)}) ", style)
+    scores.add(" {name} {card.total}/{card.wickets} ({wording.overs(card.balls)}) ", style)
     scores.add(" ")
   }
 
@@ -32,7 +32,7 @@ fn match_status(scorebook: Book, cards: Cards) -> Text {
   chasers = tui.truncate(scorebook.chase.name, name_width)
   defenders = tui.truncate(scorebook.first.name, name_width)
   match cards.outcome() {
-    :chased => "{chasers} won"
+    :chased(wickets) => "{chasers} won by {wickets.with_noun("wicket", "wickets")}"
     :defended(runs) => "{defenders} won by {runs.with_noun("run", "runs")}"
     :tied => "Match tied"
     :undecided if cards.first.is_over() or not cards.chase.cells.is_empty() => {

@@ -1,5 +1,6 @@
 // A whole match: two innings, the target for the chase, and the result.
 import ./card { Card, Overs, Terms }
+import ./delivery { team_size }
 import ./side { Side }
 
 pub type Innings = first | chase
@@ -53,10 +54,10 @@ pub fn Cards.next_flag(self, innings: Innings, at: Size) -> (Innings, Size)? {
   (innings, try @of(innings).first_flag_from(0))
 }
 
-pub type Outcome = undecided | chased | defended(runs: Size) | tied
+pub type Outcome = undecided | chased(wickets: Size) | defended(runs: Size) | tied
 
 pub fn Cards.outcome(self) -> Outcome {
   if not @chase.is_over() { return :undecided }
-  if @chase.total > @first.total { return :chased }
+  if @chase.total > @first.total { return :chased(team_size - 1 - @chase.wickets) }
   if @chase.total == @first.total { :tied } else { :defended(@first.total - @chase.total) }
 }

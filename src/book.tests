@@ -17,7 +17,7 @@ const ten_runs: List<Runs> = [4, 0, 0, 0, 0, 6]
 
 test "the chase is won, tied or lost by one run" {
   expect one_over_match(ten_runs, [6, 4]).replay().outcome() == :undecided
-  expect one_over_match(ten_runs, [6, 4, 1]).replay().outcome() == :chased
+  expect one_over_match(ten_runs, [6, 4, 1]).replay().outcome() == :chased(10)
   expect one_over_match(ten_runs, [6, 4, 0, 0, 0, 0]).replay().outcome() == :tied
   expect one_over_match(ten_runs, [6, 3, 0, 0, 0, 0]).replay().outcome() == :defended(1)
   expect one_over_match([], []).replay().outcome() == :undecided
@@ -27,7 +27,7 @@ test "a lower target ends the chase sooner, and the balls after that are flagged
   var scorebook = one_over_match(ten_runs, [6, 1, 2, 0])
   scorebook.first.correct_runs(0, :fair, 0)
   cards = scorebook.replay()
-  expect cards.target() == 7 and cards.outcome() == :chased and cards.chase.total == 7
+  expect cards.target() == 7 and cards.outcome() == :chased(10) and cards.chase.total == 7
   expect cards.chase.cells.map(cell => cell.problem) == [none, none, :after_innings, :after_innings]
   expect cards.next_flag(:first, 0) == (:chase, 2) and cards.next_flag(:chase, 3) == (:chase, 2)
 }

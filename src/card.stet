@@ -1,12 +1,8 @@
 // Replays an innings' deliveries, to work out who faced each one and to build the scorecard.
 import ./attack { Attack, Misfit }
-import ./delivery { Delivery, Player, balls_per_over, team_size }
+import ./crease { Contradiction, Crease }
+import ./delivery { Delivery, Dismissal, Player, balls_per_over, team_size }
 import ./figures { Batting, Bowling, Extras }
-
-// The two batters who are in.
-pub data Crease { striker: Player, non_striker: Player }
-
-pub fn Crease.swapped(self) -> Crease { Crease { striker: @non_striker, non_striker: @striker } }
 
 pub type Overs = Int where it >= 1
 
@@ -14,7 +10,7 @@ pub type Overs = Int where it >= 1
 pub data Terms { overs: Overs, target: Size? = none }
 
 // Why an entry doesn't fit what came before it.
-pub type Problem = after_innings | bowler(Misfit)
+pub type Problem = after_innings | dismissal(Contradiction) | bowler(Misfit)
 
 // A delivery, with what the replay found out about it. `position`, `crease` and `bowler_on` are as
 // they were before it was bowled, and `position` counts legal balls.
@@ -24,6 +20,9 @@ pub data Cell {
   crease: Crease,
   bowler_on: Player?,
   total_after: Size,
+  wickets_after: Size,
+  // Who the card has as out off this ball.
+  out: Player?,
   problem: Problem?,
 }
 
@@ -34,10 +33,13 @@ pub type Card {
   pub readonly terms: Terms,
   pub readonly cells: List<Cell> = [],
   pub readonly total: Size = 0,
+  pub readonly wickets: Size = 0,
   pub readonly balls: Size = 0,
   pub readonly extras: Extras = Extras {},
   pub readonly batting: [Batting; team_size] = [Batting {}; team_size],
   pub readonly crease: Crease = Crease { striker: 0, non_striker: 1 },
+  pub readonly waiting: List<Player> = [2, 3, 4, 5, 6, 7, 8, 9, 10],
+  is_all_out: Bool = false,
   pub readonly bowling: [Bowling; team_size] = [Bowling {}; team_size],
   pub readonly bowling_order: List<Player> = [],
   pub readonly attack: Attack = Attack.new(),
@@ -57,28 +59,54 @@ pub fn replay(deliveries: [Delivery], terms: Terms) -> Card {
 }
 
 pub fn Card.is_over(self) -> Bool {
-  @balls / balls_per_over >= @terms.overs or @has_reached_target()
+  @is_all_out or @balls / balls_per_over >= @terms.overs or @reaches_target(@total)
 }
 
-fn Card.has_reached_target(self) -> Bool { @terms.target is some(target) and @total >= target }
+fn Card.reaches_target(self, total: Int) -> Bool {
+  @terms.target is some(target) and total >= target
+}
 
 fn Card.add(edit self, ball: Delivery) {
   crease = @crease
   bowler_on = @attack.bowler_on()
   problem = @problem_with(ball)
-  if problem is not :after_innings { @play(ball) }
+  dismissal = if lets_dismissal_stand(problem) { ball.dismissal } else { none }
+  if problem is not :after_innings { @play(ball, dismissal) }
 
-  position = @next_position
-  @cells.push(Cell { ball, position, crease, bowler_on, total_after: @total, problem })
+  @cells.push(Cell {
+    ball,
+    position: @next_position,
+    crease,
+    bowler_on,
+    total_after: @total,
+    wickets_after: @wickets,
+    out: dismissal?.batter,
+    problem,
+  })
+
   if ball.kind.is_legal { @next_position += 1 }
 }
 
+// Returns the most serious problem, if there are several.
 fn Card.problem_with(self, ball: Delivery) -> Problem? {
   if @is_over() { return :after_innings }
+  if ball.dismissal is some(dismissal) {
+    is_won = @reaches_target(@total + ball.team_runs())
+    if @crease.contradiction(ball, dismissal, is_won) is some(found) { return :dismissal(found) }
+  }
+
   :bowler(try @attack.misfit(ball))
 }
 
-fn Card.play(edit self, ball: Delivery) {
+fn lets_dismissal_stand(problem: Problem?) -> Bool {
+  match problem {
+    none | some(:bowler(_)) => true
+    some(:dismissal(contradiction)) => contradiction.stands
+    some(:after_innings) => false
+  }
+}
+
+fn Card.play(edit self, ball: Delivery, dismissal: Dismissal?) {
   @total += ball.team_runs()
   @batting[@crease.striker].add(ball)
   @bowling[ball.bowler].add(ball)
@@ -88,7 +116,18 @@ fn Card.play(edit self, ball: Delivery) {
   @bowling_order.push_unique(ball.bowler)
   @attack.add(ball)
   if ball.runs % 2 == 1 { @crease = @crease.swapped() }
+  if dismissal is some(standing) { @dismiss(standing, ball.bowler) }
   if ball.kind.is_legal and @balls % balls_per_over == 0 { @end_over(ball) }
+}
+
+fn Card.dismiss(edit self, dismissal: Dismissal, bowler: Player) {
+  @wickets += 1
+  if dismissal.how.credits_bowler { @bowling[bowler].wickets += 1 }
+  if @waiting.is_empty() {
+    @is_all_out = true
+  } else {
+    @crease = @crease.replacing(dismissal.batter, @waiting.remove(0), dismissal.end)
+  }
 }
 
 // The last ball doesn't have its cell yet.

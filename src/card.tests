@@ -1,4 +1,4 @@
-import ./delivery { Kind, Runs }
+import ./delivery { End, How, Kind, Runs }
 
 fn ball(kind: Kind, runs: Runs, bowler: Player = 10) -> Delivery { Delivery { kind, runs, bowler } }
 
@@ -87,4 +87,74 @@ test "one bowler may take over from another, and then neither bowls the next ove
   shared_over = dots(3, 10) + [Delivery { ..ball(:fair, 0, 9), takes_over: true }] + dots(2, 9)
   expect flags(card_for(shared_over + dots(1, 8))).is_empty()
   expect flags(card_for(shared_over + dots(1, each(9, 10)))) == [(6, :bowler(:bowled_last_over))]
+}
+
+fn wicket(
+  how: How,
+  batter: Player,
+  kind: Kind = :fair,
+  runs: Runs = 0,
+  end: End = :strikers,
+) -> Delivery {
+  Delivery { ..ball(kind, runs), dismissal: Dismissal { how, batter, end } }
+}
+
+fn dismissed(card: Card) -> List<Player> { card.cells.filter_map(cell => cell.out) }
+
+test "the next batter faces after a wicket, unless it ended the over" {
+  card = card_for([wicket(:caught, 0)])
+  expect card.crease == Crease { striker: 2, non_striker: 1 } and card.bowling[10].wickets == 1
+  expect card_for(dots(5, 10) + [wicket(:bowled, 0)]).crease
+    == Crease { striker: 1, non_striker: 2 }
+}
+
+test "a run out keeps its runs, isn't the bowler's, and puts the new batter at that end" {
+  (batter, end, crease) = each(
+    (0, End.strikers, Crease { striker: 2, non_striker: 1 }),
+    (0, End.bowlers, Crease { striker: 1, non_striker: 2 }),
+    (1, End.strikers, Crease { striker: 2, non_striker: 0 }),
+    (1, End.bowlers, Crease { striker: 0, non_striker: 2 }),
+  )
+  card = card_for([wicket(:run_out, batter, runs: 1, end: end)])
+  expect card.crease == crease and card.batting[0].runs == 1 and flags(card).is_empty()
+  expect card.wickets == 1 and card.bowling[10].wickets == 0
+}
+
+test "the tenth wicket ends the innings" {
+  var deliveries = List<Delivery>()
+  for batter in 1..=10 {
+    deliveries.push(wicket(:run_out, Player(batter), :wide, end: :bowlers))
+  }
+
+  expect not card_for(deliveries[..9]).is_over()
+  card = card_for(deliveries + [wicket(:bowled, 0)])
+  expect card.is_over() and card.wickets == 10 and flags(card) == [(10, :after_innings)]
+}
+
+test "a dismissal of the batter who's now off strike is flagged, and stays with that batter" {
+  card = card_for(hits([2]) + [wicket(:bowled, 1), wicket(:lbw, 2)])
+  expect flags(card) == [(1, :dismissal(:not_on_strike))] and dismissed(card) == [1, 2]
+}
+
+test "a dismissal of someone who isn't batting is flagged, and nobody is out in their place" {
+  card = card_for([wicket(:bowled, 0), wicket(:bowled, each(0, 3))])
+  expect flags(card) == [(1, :dismissal(:not_batting))] and dismissed(card) == [0]
+  expect card.wickets == 1 and card.bowling[10].wickets == 1 and card.balls == 2
+}
+
+test "a dismissal that the delivery rules out is flagged" {
+  impossible = each(
+    wicket(:bowled, 0, :no_ball),
+    wicket(:caught, 0, runs: 1),
+    wicket(:lbw, 0, :wide),
+    wicket(:stumped, 0, :no_ball),
+    wicket(:hit_twice, 0, :wide),
+  )
+  expect flags(card_for([impossible])) == [(0, :dismissal(:not_off_this_ball))]
+  expect flags(card_for([wicket(:stumped, 0, :wide), wicket(:run_out, 2, :no_ball, 1)])).is_empty()
+}
+
+test "nobody is out after the winning run" {
+  card = replay([wicket(:stumped, 0, :wide)], Terms { overs: 1, target: 1 })
+  expect flags(card) == [(0, :dismissal(:already_won))] and card.wickets == 0 and card.total == 1
 }

@@ -1,6 +1,7 @@
 // Describes the cell under the cursor, and says why if it's flagged.
 import ./app { App }
 import ./card { Card, Cell, Problem }
+import ./crease { Contradiction }
 import ./line { Line }
 import ./wording
 
@@ -18,7 +19,12 @@ pub fn on_cell(state: App, card: Card) -> Line {
   }
 
   bowler = state.fielders().players[cell.ball.bowler]
-  Line.of("{number} {bowler} to {striker}: {wording.describe(cell.ball)}")
+  var commentary = Line.of("{number} {bowler} to {striker}: {wording.describe(cell.ball)}")
+  if cell.ball.dismissal is some(dismissal) {
+    commentary.add(", {state.batters().players[dismissal.batter]} out, {dismissal.how.title}")
+  }
+
+  commentary
 }
 
 fn explain(state: App, cell: Cell, problem: Problem) -> Text {
@@ -26,7 +32,24 @@ fn explain(state: App, cell: Cell, problem: Problem) -> Text {
   bowler = bowlers[cell.ball.bowler]
   match problem {
     :after_innings => "comes after the innings ended, so it isn't counted."
+    :dismissal(contradiction) => explain_dismissal(state, cell, contradiction)
     :bowler(:over_belongs_to(other)) => "was bowled by {bowler}, but is in {bowlers[other]}'s over."
     :bowler(:bowled_last_over) => "was bowled by {bowler}, who bowled in the over before."
   }
+}
+
+fn explain_dismissal(state: App, cell: Cell, contradiction: Contradiction) -> Text {
+  dismissal = cell.ball.dismissal else panic("only a dismissal can be contradicted")
+  batters = state.batters().players
+  striker = batters[cell.crease.striker]
+  reason = match contradiction {
+    :already_won => "the match was already won, so it isn't counted"
+    :not_batting => {
+      "{striker} and {batters[cell.crease.non_striker]} were batting, so it isn't counted"
+    }
+    :not_off_this_ball => "that can't happen with {wording.describe(cell.ball)}"
+    :not_on_strike => "{striker} was on strike"
+  }
+
+  "has {batters[dismissal.batter]} out, {dismissal.how.title}, but {reason}."
 }

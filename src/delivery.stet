@@ -19,6 +19,31 @@ pub table Kind    | is_legal: Bool | title: Str {
   no_ball_leg_bye | false          | "no-ball and leg byes"
 }
 
+pub table How | is_striker_only: Bool | credits_bowler: Bool | has_fielder: Bool | title: Str {
+  bowled      | true                  | true                 | false             | "bowled"
+  caught      | true                  | true                 | true              | "caught"
+  lbw         | true                  | true                 | false             | "lbw"
+  stumped     | true                  | true                 | true              | "stumped"
+  hit_wicket  | true                  | true                 | false             | "hit wicket"
+  hit_twice   | true                  | false                | false             | "hit the ball twice"
+  run_out     | false                 | false                | true              | "run out"
+  obstructing | false                 | false                | false             | "obstructing the field"
+}
+
+pub fn How.is_possible(self, kind: Kind, runs: Runs) -> Bool {
+  match self {
+    :bowled | :caught | :lbw => runs == 0 and kind is :fair
+    :stumped | :hit_wicket => runs == 0 and kind is :fair | :wide
+    :hit_twice => runs == 0 and kind is :fair | :no_ball
+    :run_out | :obstructing => true
+  }
+}
+
+pub type End = strikers | bowlers
+
+// It names the batter that the scorer saw walk off, so that a replay can be checked against it.
+pub data Dismissal { how: How, batter: Player, end: End = :strikers, fielder: Player? = none }
+
 pub data Delivery {
   kind: Kind,
   // This leaves out the one run that a wide or a no-ball costs by itself.
@@ -27,6 +52,7 @@ pub data Delivery {
   bowler: Player,
   // The scorer said that this bowler replaced another, partway through an over.
   takes_over: Bool = false,
+  dismissal: Dismissal? = none,
 }
 
 pub fn Delivery.team_runs(self) -> Size {

@@ -24,7 +24,7 @@ pub fn Batting.add(edit self, ball: Delivery) {
   if ball.batter_runs() == 6 { @sixes += 1 }
 }
 
-pub data Bowling { balls: Size = 0, maidens: Size = 0, runs: Size = 0 }
+pub data Bowling { balls: Size = 0, maidens: Size = 0, runs: Size = 0, wickets: Size = 0 }
 
 pub fn Bowling.add(edit self, ball: Delivery) {
   @runs += ball.bowler_runs()

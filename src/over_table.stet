@@ -69,7 +69,8 @@ fn add_over(edit out: List<Line>, state: App, card: Card, over: Size, columns: S
     runs = card.cells[from..to].sum(cell => if cell.counts() { cell.ball.team_runs() } else { 0 })
     top.pad_to(tiles_end)
     top.add("{runs}".pad_start(3), faint)
-    top.add("{card.cells[to - 1].total_after}".pad_start(summary_width - 3), strong)
+    last = card.cells[to - 1]
+    top.add("{last.total_after}/{last.wickets_after}".pad_start(summary_width - 3), strong)
   }
 
   out.append([top, bottom])
@@ -116,6 +117,7 @@ fn tile_at(state: App, card: Card, at: Size) -> Tile {
 }
 
 fn style_of(ball: Delivery) -> Style {
+  if ball.dismissal is not none { return Style { color: :magenta, bold: true } }
   if ball.kind is not :fair { return Style { color: :cyan } }
   if ball.runs is 4 | 6 { Style { color: :green, bold: true } } else { Style {} }
 }

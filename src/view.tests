@@ -42,13 +42,13 @@ fn symbols_after(keys: Str) -> Text {
 test "a digit enters a ball, and a letter before it makes it an extra" {
   expect symbols_after("14.w0w2n0n4nb2nl1b4l1") == "1 4 • wd wd+2 nb nb+4 nb+2b nb+1lb 4b 1lb"
   expect symbols_after("b0nl0w{backspace}3") == "• nb 3"
-  expect screen_after("w0n4nb2l1").contains("Home 10 (0.1)")
+  expect screen_after("w0n4nb2l1").contains("Home 10/0 (0.1)")
 }
 
 test "a row is six legal balls, with its runs, the total and who faced each" {
   screen = screen_after("1w0..4.2oj.")
-  expect screen.contains("1 Away 11 1 wd • • 4 • 2 8 8 │ │ 1 2 2 2 2 2 2 │")
-  expect screen.contains("2 Away 10 • _ 0 8 │ │ 1 1 │")
+  expect screen.contains("1 Away 11 1 wd • • 4 • 2 8 8/0 │ │ 1 2 2 2 2 2 2 │")
+  expect screen.contains("2 Away 10 • _ 0 8/0 │ │ 1 1 │")
 }
 
 test "a long over wraps, and the table scrolls to the cursor" {
@@ -85,7 +85,7 @@ test "correcting the first innings moves the target, and flags the end of the ch
   keys = maidens(20) + "{home}6\t{opening}42"
   expect screen_after(keys).contains("Target 7 Away need 1 from 118 balls")
   screen = screen_after(keys + "\t{home}2f")
-  expect screen.contains("Target 3 Away won Provisional: 1 entry flagged")
+  expect screen.contains("Target 3 Away won by 10 wickets Provisional: 1 entry flagged")
   expect screen.contains("4 2! end") and screen.contains("0.2 comes after the innings ended")
 }
 

@@ -13,6 +13,11 @@ pub fn ball_number(position: Size) -> Text {
 
 // What a cell of the table shows.
 pub fn symbol(ball: Delivery) -> Text {
+  if ball.dismissal is none { return runs_symbol(ball) }
+  if ball.team_runs() == 0 { "W" } else { "{runs_symbol(ball)}+W" }
+}
+
+fn runs_symbol(ball: Delivery) -> Text {
   runs = ball.runs
   match ball.kind {
     :fair => if runs == 0 { "•" } else { "{runs}" }
