@@ -1,14 +1,23 @@
 // The state of the interface, and what the scorer can do to it.
 import ./book { Book, Cards, Innings }
 import ./card { Card }
-import ./delivery { Delivery, Kind, Player, Runs, balls_per_over }
+import ./delivery { Delivery, Dismissal, End, How, Kind, Player, Runs, balls_per_over }
 import ./side { Side }
 import ./wording
 
 // What happened to a ball, without who bowled it.
-pub data Entry { kind: Kind, runs: Runs }
+pub data Entry { kind: Kind, runs: Runs, dismissal: Dismissal? = none }
 
-pub type Question = bowler_of(Entry) | bowler_of_over | relief_bowler
+// Each question holds the answers that came before it.
+pub type Question =
+  | bowler_of(Entry)
+  | bowler_of_over
+  | relief_bowler
+  | how_out
+  | who_is_out(How)
+  | runs_completed(Dismissal)
+  | which_end(Runs, Dismissal)
+  | fielder(Runs, Dismissal)
 
 pub data App {
   book: Book,
@@ -100,6 +109,7 @@ table kind_for(typed: Kind, runs: Runs) -> Kind {
 
 pub fn App.type_kind(edit self, kind: Kind) { @kind = combine(@kind, kind) }
 
+// Typing runs over a wicket keeps the dismissal, which is flagged if the two can't go together.
 pub fn App.type_runs(edit self, runs: Runs) {
   kind = kind_for(@kind, runs)
   if not @is_correcting() { return @add(Entry { kind, runs }) }
@@ -121,11 +131,19 @@ fn App.add(edit self, entry: Entry) {
 
   bowler = @next_bowler(card) else return @ask(:bowler_of(entry))
   takes_over = card.attack.bowler_on() is some(other) and other != bowler
-  ball = Delivery { kind: entry.kind, runs: entry.runs, bowler, takes_over }
+  ball = Delivery {
+    kind: entry.kind,
+    runs: entry.runs,
+    bowler,
+    takes_over,
+    dismissal: entry.dismissal,
+  }
+
   @book.side(@innings).insert(@cursor, ball)
   @chosen_bowler = none
   @reworked.clear()
   @move_to(@cursor + 1)
+  if entry.dismissal is some(dismissal) { @notice = "{@describe(dismissal)}." }
 }
 
 pub fn App.next_bowler(self, card: Card) -> Player? {
@@ -159,7 +177,60 @@ fn App.change_bowler(edit self, bowler: Player, takes_over: Bool) {
 
   @book.side(@innings).correct_bowler(from, to, bowler, takes_over: from > start)
   balls = if takes_over { "the rest of the over" } else { "the over" }
-  @report(before, "{balls} goes to {@fielders().players[bowler]}")
+  wickets = card.cells[from..to].count(cell => cell.ball.dismissal is not none)
+  moved = if wickets == 0 { "" } else { ", with its {wickets.with_noun("wicket", "wickets")}" }
+  @report(before, "{balls} goes to {@fielders().players[bowler]}{moved}")
+}
+
+pub fn App.choose_how(edit self, how: How) {
+  if not how.is_striker_only { return @ask(:who_is_out(how)) }
+  dismissal = Dismissal { how, batter: @card().crease_at(@cursor).striker }
+  @ask_for_fielder(0, dismissal)
+}
+
+pub fn App.choose_end(edit self, runs: Runs, dismissal: Dismissal, end: End) {
+  @ask_for_fielder(runs, Dismissal { ..dismissal, end })
+}
+
+fn App.ask_for_fielder(edit self, runs: Runs, dismissal: Dismissal) {
+  if dismissal.how.has_fielder {
+    @ask(:fielder(runs, dismissal))
+  } else {
+    @enter_wicket(runs, dismissal)
+  }
+}
+
+pub fn App.enter_wicket(edit self, runs: Runs, dismissal: Dismissal) {
+  kind = kind_for(@kind, runs)
+  if not @is_correcting() { return @add(Entry { kind, runs, dismissal }) }
+
+  before = @book.replay()
+  was = @batters().deliveries[@cursor]
+  @book.side(@innings).correct_runs(@cursor, kind, runs)
+  @book.side(@innings).correct_dismissal(@cursor, dismissal)
+  var change = @describe(dismissal)
+  if was.dismissal is some(earlier) and earlier.batter != dismissal.batter {
+    change.add(", instead of {@batters().players[earlier.batter]}")
+  }
+
+  if was.kind != kind or was.runs != runs {
+    change.add("; {wording.symbol(was)} is now {wording.symbol(@batters().deliveries[@cursor])}")
+  }
+
+  @report(before, change)
+}
+
+pub fn App.recorded_dismissal(self) -> Dismissal? { @batters().deliveries.get(@cursor)?.dismissal }
+
+pub fn App.withdraw_dismissal(edit self) {
+  dismissal = @recorded_dismissal() else return
+  before = @book.replay()
+  @book.side(@innings).correct_dismissal(@cursor, none)
+  @report(before, "{@batters().players[dismissal.batter]} wasn't out")
+}
+
+pub fn App.describe(self, dismissal: Dismissal) -> Text {
+  "{@batters().players[dismissal.batter]} out, {dismissal.how.title}"
 }
 
 // Makes room for a delivery that was missed. It starts as a dot ball, to be typed over.
@@ -175,9 +246,11 @@ pub fn App.insert_ball(edit self) {
 pub fn App.delete_ball(edit self) {
   if not @is_correcting() { return }
   before = @book.replay()
-  was = wording.symbol(@batters().deliveries[@cursor])
+  ball = @batters().deliveries[@cursor]
   @book.side(@innings).remove(@cursor)
-  @report(before, "deleted {was}")
+  var change = "deleted {wording.symbol(ball)}"
+  if ball.dismissal is some(dismissal) { change.add(" ({@describe(dismissal)})") }
+  @report(before, change)
 }
 
 pub fn App.delete_previous_ball(edit self) {

@@ -20,9 +20,7 @@ pub fn on_cell(state: App, card: Card) -> Line {
 
   bowler = state.fielders().players[cell.ball.bowler]
   var commentary = Line.of("{number} {bowler} to {striker}: {wording.describe(cell.ball)}")
-  if cell.ball.dismissal is some(dismissal) {
-    commentary.add(", {state.batters().players[dismissal.batter]} out, {dismissal.how.title}")
-  }
+  if cell.ball.dismissal is some(dismissal) { commentary.add(", {state.describe(dismissal)}") }
 
   commentary
 }
@@ -51,5 +49,5 @@ fn explain_dismissal(state: App, cell: Cell, contradiction: Contradiction) -> Te
     :not_on_strike => "{striker} was on strike"
   }
 
-  "has {batters[dismissal.batter]} out, {dismissal.how.title}, but {reason}."
+  "has {state.describe(dismissal)}, but {reason}."
 }

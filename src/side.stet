@@ -1,5 +1,5 @@
 // A team, with the deliveries of its innings as the scorer typed them.
-import ./delivery { Delivery, Kind, Player, Runs, team_size }
+import ./delivery { Delivery, Dismissal, Kind, Player, Runs, team_size }
 
 pub type Name = Text where not it.is_blank(), "can't be blank"
 
@@ -36,6 +36,15 @@ pub fn Side.correct_runs(edit self, at: Size, kind: Kind, runs: Runs) {
 
   @deliveries[at].kind = kind
   @deliveries[at].runs = runs
+}
+
+// This is the only way to change a delivery's dismissal.
+pub fn Side.correct_dismissal(edit self, at: Size, dismissal: Dismissal?) {
+  require at < @deliveries.size
+  claim @deliveries[at] == Delivery { ..(old @deliveries)[at], dismissal }
+  claim differ_only_in(@deliveries, old @deliveries, at, at + 1)
+
+  @deliveries[at].dismissal = dismissal
 }
 
 // Gives a run of deliveries to one bowler, who may have taken over from another at the first.

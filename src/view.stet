@@ -3,7 +3,6 @@ import extra/term_ui as ui
 import ./app { App }
 import ./banner
 import ./commentary
-import ./delivery { Runs }
 import ./line { Line }
 import ./over_table
 import ./questions
@@ -38,7 +37,8 @@ fn scoring_keys(edit state: App) {
   if ui.is_pressed(:char('n'), help: "no-ball") { state.type_kind(:no_ball) }
   if ui.is_pressed(:char('b'), help: "bye") { state.type_kind(:bye) }
   if ui.is_pressed(:char('l'), help: "leg bye") { state.type_kind(:leg_bye) }
-  if typed_runs() is some(runs) { state.type_runs(runs) }
+  if questions.typed_runs() is some(runs) { state.type_runs(runs) }
+  if ui.is_pressed(:char('x'), help: "wicket") { state.ask(:how_out) }
   if ui.is_pressed(:char('o'), help: "bowler") { state.ask(:bowler_of_over) }
   if ui.is_pressed(:char('O')) { state.ask(:relief_bowler) }
   if ui.is_pressed(:escape) { state.cancel() }
@@ -60,14 +60,4 @@ fn cursor_keys(edit state: App) {
   if ui.is_pressed(:end) or ui.is_pressed(:enter) { state.move_to_end() }
   if ui.is_pressed(:tab, help: "innings") { state.show_innings(state.innings.other()) }
   if ui.is_pressed(:char('f')) { state.move_to_next_flag() }
-}
-
-fn typed_runs() -> Runs? {
-  var typed: Runs? = none
-  for runs, digit in "0123456789".char_list() {
-    if ui.is_pressed(:char(digit)) { typed = Runs(runs) }
-  }
-
-  if ui.is_pressed(:char('.')) { typed = 0 }
-  typed
 }

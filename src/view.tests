@@ -1,6 +1,7 @@
 // A Session runs the view with no terminal.
 import extra/tui { Frame }
 import ./book { Book }
+import ./delivery { Dismissal }
 import ./wording
 
 const up = "\x1b[A"
@@ -121,4 +122,45 @@ test "a ball that becomes a wide leaves its over short, until the missing ball i
   expect screen_after(keys).contains("0.6 was bowled by Away 10, but is in Away 11's over.")
   card = state_after(keys + "i").card()
   expect card.flag_count() == 0 and card.bowling[10].balls == 12 and card.bowling[10].maidens == 1
+}
+
+fn dismissals_after(keys: Str) -> List<Dismissal> {
+  state_after(keys).batters().deliveries.filter_map(ball => ball.dismissal)
+}
+
+test "x records the striker's dismissal, and asks for what else it needs" {
+  expect dismissals_after("1xb") == [Dismissal { how: :bowled, batter: 1 }]
+  expect dismissals_after("xcd") == [Dismissal { how: :caught, batter: 0, fielder: 3 }]
+  expect dismissals_after("xrn2b\r") == [Dismissal { how: :run_out, batter: 1, end: :bowlers }]
+  expect symbols_after("xlwxsanbxrs1sa") == "W wd+W nb+1b+W"
+  expect symbols_after("......xbc") == "• • • • • • W"
+}
+
+test "a way of being out that the ball rules out isn't offered, and Esc drops the entry" {
+  expect not screen_after("nx").contains("bowled") and symbols_after("nxb") == ""
+  var state = state_after("wxrs1\x1b")
+  _ = type_into(edit state, "4")
+  expect state.card().total == 4 and state.card().wickets == 0
+}
+
+test "a correction that contradicts a dismissal is flagged, until the scorer reassigns it" {
+  keys = "1xb{home}2"
+  expect dismissals_after(keys) == dismissals_after("1xb")
+  screen = screen_after(keys + "f")
+  expect screen.contains("2 W! _") and screen.contains("1 entry flagged")
+  expect screen.contains("0.2 has Home 2 out, bowled, but Home 1 was on strike.")
+
+  state = state_after(keys + "fxb")
+  expect state.card().flag_count() == 0
+  expect state.notice == "0.2: Home 1 out, bowled, instead of Home 2."
+}
+
+test "typing runs over a wicket keeps the dismissal, until it's withdrawn" {
+  expect screen_after("xb{home}n0").contains("out, bowled, but that can't happen with no-ball.")
+  expect symbols_after("xb{home}n0x-") == "nb"
+}
+
+test "it says when a wicket goes with a deleted ball, or to another bowler" {
+  expect state_after("xb{backspace}").notice == "0.1: deleted W (Home 1 out, bowled)."
+  expect state_after("xboa").notice == "0.2: the over goes to Away 1, with its 1 wicket."
 }
