@@ -19,8 +19,11 @@ pub type Question =
   | which_end(Runs, Dismissal)
   | fielder(Runs, Dismissal)
 
+pub type Screen = overs | scorecard | help
+
 pub data App {
   book: Book,
+  screen: Screen = :overs,
   innings: Innings = :first,
   // A delivery's index, or the number of deliveries for the empty cell where the next one goes.
   cursor: Size = 0,
@@ -87,6 +90,11 @@ pub fn App.move_to_next_flag(edit self) {
   @move_to(at)
 }
 
+pub fn App.toggle(edit self, screen: Screen) {
+  @cancel()
+  @screen = if @screen == screen { :overs } else { screen }
+}
+
 pub fn App.cancel(edit self) {
   @kind = :fair
   @question = none
@@ -125,7 +133,7 @@ fn App.add(edit self, entry: Entry) {
   card = @card()
   if card.is_over() {
     @cancel()
-    @notice = "This innings is over, so that wasn't entered. Tab shows the other one."
+    @notice = "That ball wasn't entered."
     return
   }
 

@@ -38,6 +38,7 @@ pub type Card {
   pub readonly extras: Extras = Extras {},
   pub readonly batting: [Batting; team_size] = [Batting {}; team_size],
   pub readonly crease: Crease = Crease { striker: 0, non_striker: 1 },
+  pub readonly batting_order: List<Player> = [0, 1],
   pub readonly waiting: List<Player> = [2, 3, 4, 5, 6, 7, 8, 9, 10],
   is_all_out: Bool = false,
   pub readonly bowling: [Bowling; team_size] = [Bowling {}; team_size],
@@ -126,7 +127,9 @@ fn Card.dismiss(edit self, dismissal: Dismissal, bowler: Player) {
   if @waiting.is_empty() {
     @is_all_out = true
   } else {
-    @crease = @crease.replacing(dismissal.batter, @waiting.remove(0), dismissal.end)
+    incoming = @waiting.remove(0)
+    @batting_order.push(incoming)
+    @crease = @crease.replacing(dismissal.batter, incoming, dismissal.end)
   }
 }
 
@@ -140,6 +143,15 @@ fn Card.end_over(edit self, last_ball: Delivery) {
 
   @attack.end_over(bowler)
   @crease = @crease.swapped()
+}
+
+// Returns the cell in which this batter was out.
+pub fn Card.exit_of(self, batter: Player) -> read Cell? {
+  @cells.last_where(cell => cell.out == batter)
+}
+
+pub fn Card.is_dismissal_flagged(self, batter: Player) -> Bool {
+  @cells.any(cell => cell.problem is not none and cell.ball.dismissal?.batter == batter)
 }
 
 pub fn Card.flag_count(self) -> Size { @cells.count(cell => cell.problem is not none) }

@@ -9,7 +9,10 @@ pub fn on_cell(state: App, card: Card) -> Line {
   number = wording.ball_number(card.position_at(state.cursor))
   striker = state.batters().players[card.crease_at(state.cursor).striker]
   cell = card.cells.get(state.cursor) else {
-    if card.is_over() { return Line.of("The innings is over.") }
+    if card.is_over() {
+      return Line.of("The innings is over. Tab shows the other one.")
+    }
+
     bowler = state.next_bowler(card) else return Line.of("{number} {striker} to face")
     return Line.of("{number} {state.fielders().players[bowler]} to {striker}")
   }

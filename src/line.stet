@@ -1,4 +1,5 @@
 // Styled lines of text, from which the screens are built.
+import extra/term_ui as ui
 import extra/tui { Run, Style }
 
 pub const faint = Style { dim: true }
@@ -21,4 +22,8 @@ pub fn Line.pad_to(edit self, column: Int) { @add(" ".repeat(max(column - @width
 pub fn fitted(text: Str, columns: Size) -> Text {
   cut = tui.truncate(text, columns)
   cut + " ".repeat(max(columns - tui.display_width(cut), 0))
+}
+
+pub fn draw(lines: [Line]) {
+  for each_line in lines { ui.styled_text(each_line.runs, wraps: false) }
 }

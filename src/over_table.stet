@@ -9,7 +9,7 @@ import ./wording
 const number_width = 3
 const bowler_width = 9
 const heading_width = number_width + bowler_width + 2
-const summary_width = 11
+const summary_width = 7
 const min_cell_width = 3
 
 data Tile { symbol: Text, style: Style, batter: Text, batter_style: Style = faint }
@@ -67,10 +67,11 @@ fn add_over(edit out: List<Line>, state: App, card: Card, over: Size, columns: S
 
   if to > from and card.cells[from].counts() {
     runs = card.cells[from..to].sum(cell => if cell.counts() { cell.ball.team_runs() } else { 0 })
-    top.pad_to(tiles_end)
-    top.add("{runs}".pad_start(3), faint)
     last = card.cells[to - 1]
-    top.add("{last.total_after}/{last.wickets_after}".pad_start(summary_width - 3), strong)
+    top.pad_to(tiles_end)
+    top.add("{last.total_after}/{last.wickets_after}".pad_start(summary_width), strong)
+    bottom.pad_to(tiles_end)
+    bottom.add("+{runs}".pad_start(summary_width), faint)
   }
 
   out.append([top, bottom])

@@ -60,9 +60,7 @@ fn answers(edit state: App, question: Question) {
         state.enter_wicket(runs, Dismissal { ..dismissal, fielder })
       }
 
-      if ui.is_pressed(:enter, help: "a substitute, or not seen") {
-        state.enter_wicket(runs, dismissal)
-      }
+      if ui.is_pressed(:enter, help: "a substitute") { state.enter_wicket(runs, dismissal) }
     }
   }
 }

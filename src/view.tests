@@ -1,6 +1,5 @@
 // A Session runs the view with no terminal.
 import extra/tui { Frame }
-import ./book { Book }
 import ./delivery { Dismissal }
 import ./wording
 
@@ -48,8 +47,9 @@ test "a digit enters a ball, and a letter before it makes it an extra" {
 
 test "a row is six legal balls, with its runs, the total and who faced each" {
   screen = screen_after("1w0..4.2oj.")
-  expect screen.contains("1 Away 11 1 wd • • 4 • 2 8 8/0 │ │ 1 2 2 2 2 2 2 │")
-  expect screen.contains("2 Away 10 • _ 0 8/0 │ │ 1 1 │")
+  expect screen.contains("│ 1 Away 11 1 wd • • 4 • 2 8/0 │")
+  expect screen.contains("│ 1 2 2 2 2 2 2 +8 │")
+  expect screen.contains("│ 2 Away 10 • _ 8/0 │") and screen.contains("│ 1 1 +0 │")
 }
 
 test "a long over wraps, and the table scrolls to the cursor" {
@@ -163,4 +163,34 @@ test "typing runs over a wicket keeps the dismissal, until it's withdrawn" {
 test "it says when a wicket goes with a deleted ball, or to another bowler" {
   expect state_after("xb{backspace}").notice == "0.1: deleted W (Home 1 out, bowled)."
   expect state_after("xboa").notice == "0.2: the over goes to Away 1, with its 1 wicket."
+}
+
+test "the scorecard beside the table follows a correction" {
+  before = screen_after("144w0")
+  expect before.contains("Home 1 1 (1)") and before.contains("Home 2* 8 (2)")
+  after = screen_after("144w0{home}2")
+  expect after.contains("Home 1* 10 (3)") and after.contains("Home 2 0 (0)")
+  expect after.contains("Extras 1 │") and after.contains("Away 11 0.3-0-11-0")
+  expect screen_after("1xb{home}2").contains("Home 2! 0 (0)")
+}
+
+test "the full scorecard says how each batter was out" {
+  screen = screen_after("4xcaxckwxsbl1xrs1sc6ojs")
+  for expected in [
+    "Home 1 c Away 1 b Away 11 4 2 1 0",
+    "Home 2 run out (Away 3) 1 1 0 0",
+    "Home 3 c & b Away 11 0 1 0 0",
+    "Home 4 st Away 2 b Away 11 0 0 0 0",
+    "Home 6 not out 6 1 0 1",
+    "Extras b 0, lb 1, w 1, nb 0 2",
+    "Total 4 wickets, 1.0 overs 13",
+    "Wickets fell at 4, 4, 5, 7",
+    "Away 11 1.0 0 12 3",
+  ] {
+    expect screen.contains(expected)
+  }
+}
+
+test "keys don't score while another screen hides the table" {
+  expect screen_after("?").contains("Insert a dot ball") and symbols_after("?4?s4s1") == "1"
 }

@@ -1,0 +1,118 @@
+// Lays out an innings' scorecard, in full or as a summary to go beside the table.
+import extra/tui { Style }
+import ./card { Card, Cell }
+import ./delivery { Dismissal, Player }
+import ./line { Line, faint, fitted, strong }
+import ./side { Side }
+import ./wording
+
+pub const summary_width = 23
+pub const full_width = 66
+const name_width = 18
+const how_out_width = 28
+const column_width = 5
+
+pub fn full(card: Card, batters: Side, fielders: Side) -> List<Line> {
+  var lines: List<Line> = [Line.of(row(batters.name, "", ["R", "B", "4s", "6s"]), strong)]
+  for batter in card.batting_order {
+    figures = card.batting[batter]
+    numbers = [figures.runs, figures.balls, figures.fours, figures.sixes].map(n => "{n}")
+    text =
+      row(marked(card, batter, batters.players[batter]), how_out(card, batter, fielders), numbers)
+    lines.push(Line.of(text, batter_style(card, batter)))
+  }
+
+  extras = card.extras
+  kinds = "b {extras.byes}, lb {extras.leg_byes}, w {extras.wides}, nb {extras.no_balls}"
+  lines.push(Line.of(row("Extras", kinds, ["{extras.total()}"])))
+  progress = "{card.wickets.with_noun("wicket", "wickets")}, {wording.overs(card.balls)} overs"
+  lines.push(Line.of(row("Total", progress, ["{card.total}"]), strong))
+
+  falls = card.cells.filter(cell => cell.out is not none).map(cell => "{cell.total_after}")
+  if not falls.is_empty() {
+    lines.push(Line.of("Wickets fell at {falls.join(", ")}", faint))
+  }
+
+  lines.append([Line {}, Line.of(row("Bowling", "", ["O", "M", "R", "W"]), strong)])
+  for bowler in card.bowling_order {
+    lines.push(Line.of(row(fielders.players[bowler], "", bowling_figures(card, bowler))))
+  }
+
+  lines
+}
+
+fn row(name: Str, detail: Str, numbers: [Text]) -> Text {
+  columns = numbers.map(number => " {number}".pad_start(column_width)).join("")
+  "{fitted(name, name_width - 1)} {fitted(detail, how_out_width)}{columns}"
+}
+
+// If there aren't enough rows, the batters who were out first are left off.
+pub fn summary(card: Card, batters: Side, fielders: Side, rows: Size) -> List<Line> {
+  var lower: List<Line> = [Line.of(summary_row("Extras", "{card.extras.total()}      ")), Line {}]
+  for bowler in card.bowling_order {
+    style = if card.attack.bowler_on() == bowler { strong } else { Style {} }
+    figures = bowling_figures(card, bowler).join("-")
+    lower.push(Line.of(summary_row(fielders.players[bowler], figures), style))
+  }
+
+  var lines = List<Line>(), surplus = card.batting_order.size + lower.size - rows
+  if surplus > 0 {
+    lines.push(Line.of("… s shows them all", faint))
+    surplus += 1
+  }
+
+  for batter in card.batting_order {
+    if surplus > 0 and card.exit_of(batter) is not none {
+      surplus -= 1
+      continue
+    }
+
+    figures = card.batting[batter]
+    score = "{figures.runs}{"({figures.balls})".pad_start(6)}"
+    name = wording.name_within(batters.players[batter], summary_width - 12)
+    lines.push(Line.of(summary_row(marked(card, batter, name), score), batter_style(card, batter)))
+  }
+
+  lines + lower
+}
+
+fn summary_row(name: Str, figures: Str) -> Text {
+  room = max(summary_width - figures.size - 1, 1)
+  "{fitted(wording.name_within(name, room), room)} {figures}"
+}
+
+fn bowling_figures(card: Card, bowler: Player) -> List<Text> {
+  figures = card.bowling[bowler]
+  [wording.overs(figures.balls), "{figures.maidens}", "{figures.runs}", "{figures.wickets}"]
+}
+
+// Marks the striker with a star, and a batter whose dismissal is flagged with an exclamation mark.
+fn marked(card: Card, batter: Player, name: Str) -> Text {
+  if card.is_dismissal_flagged(batter) { return "{name}!" }
+  if batter == card.crease.striker and not card.is_over() { "{name}*" } else { name }
+}
+
+fn batter_style(card: Card, batter: Player) -> Style {
+  if card.is_dismissal_flagged(batter) { return line.alert }
+  if card.exit_of(batter) is none { strong } else { Style {} }
+}
+
+fn how_out(card: Card, batter: Player, fielders: Side) -> Text {
+  ball = card.exit_of(batter)?.ball else return "not out"
+  dismissal = ball.dismissal else panic("a batter is only out by a dismissal")
+  bowler = fielder_name(fielders, ball.bowler)
+  fielder = if dismissal.fielder is some(player) { fielder_name(fielders, player) } else { "sub" }
+  match dismissal.how {
+    :bowled => "b {bowler}"
+    :caught if dismissal.fielder == ball.bowler => "c & b {bowler}"
+    :caught => "c {fielder} b {bowler}"
+    :stumped => "st {fielder} b {bowler}"
+    :lbw | :hit_wicket => "{dismissal.how.title} b {bowler}"
+    :run_out => "run out ({fielder})"
+    :hit_twice | :obstructing => dismissal.how.title
+  }
+}
+
+fn fielder_name(fielders: Side, player: Player) -> Text {
+  wording.name_within(fielders.players[player], 11)
+}
