@@ -2,6 +2,7 @@
 import ./book { Book, Cards, Innings }
 import ./card { Card }
 import ./delivery { Delivery, Dismissal, End, How, Kind, Player, Runs, balls_per_over }
+import ./history { History, Version }
 import ./side { Side }
 import ./wording
 
@@ -35,6 +36,7 @@ pub data App {
   // The deliveries that the last correction gave to another batter.
   reworked: Set<Size> = Set(),
   notice: Text = "",
+  history: History = History.new(),
 }
 
 // Starts at the end of the innings that's in progress.
@@ -81,11 +83,8 @@ pub fn App.show_innings(edit self, innings: Innings) {
 }
 
 pub fn App.move_to_next_flag(edit self) {
-  (innings, at) = @book.replay().next_flag(@innings, @cursor) else {
-    @notice = "Nothing is flagged."
-    return
-  }
-
+  (innings, at) =
+    @book.replay().next_flag(@innings, @cursor) else return @say("Nothing is flagged.")
   @show_innings(innings)
   @move_to(at)
 }
@@ -122,7 +121,7 @@ pub fn App.type_runs(edit self, runs: Runs) {
   kind = kind_for(@kind, runs)
   if not @is_correcting() { return @add(Entry { kind, runs }) }
 
-  before = @book.replay()
+  before = @begin_correction()
   was = wording.symbol(@batters().deliveries[@cursor])
   @book.side(@innings).correct_runs(@cursor, kind, runs)
   now = wording.symbol(@batters().deliveries[@cursor])
@@ -131,11 +130,7 @@ pub fn App.type_runs(edit self, runs: Runs) {
 
 fn App.add(edit self, entry: Entry) {
   card = @card()
-  if card.is_over() {
-    @cancel()
-    @notice = "That ball wasn't entered."
-    return
-  }
+  if card.is_over() { return @say("That ball wasn't entered.") }
 
   bowler = @next_bowler(card) else return @ask(:bowler_of(entry))
   takes_over = card.attack.bowler_on() is some(other) and other != bowler
@@ -147,6 +142,7 @@ fn App.add(edit self, entry: Entry) {
     dismissal: entry.dismissal,
   }
 
+  @remember()
   @book.side(@innings).insert(@cursor, ball)
   @chosen_bowler = none
   @reworked.clear()
@@ -174,8 +170,7 @@ pub fn App.choose_bowler(edit self, bowler: Player) {
 
 // Changes the whole over, or the rest of it if this bowler takes over.
 fn App.change_bowler(edit self, bowler: Player, takes_over: Bool) {
-  before = @book.replay()
-  card = before.of(@innings)
+  card = @card()
   (start, to) = card.over_span(card.position_at(@cursor) / balls_per_over)
   from = if takes_over { @cursor } else { start }
   if from == to {
@@ -183,6 +178,7 @@ fn App.change_bowler(edit self, bowler: Player, takes_over: Bool) {
     return @cancel()
   }
 
+  before = @begin_correction()
   @book.side(@innings).correct_bowler(from, to, bowler, takes_over: from > start)
   balls = if takes_over { "the rest of the over" } else { "the over" }
   wickets = card.cells[from..to].count(cell => cell.ball.dismissal is not none)
@@ -212,7 +208,7 @@ pub fn App.enter_wicket(edit self, runs: Runs, dismissal: Dismissal) {
   kind = kind_for(@kind, runs)
   if not @is_correcting() { return @add(Entry { kind, runs, dismissal }) }
 
-  before = @book.replay()
+  before = @begin_correction()
   was = @batters().deliveries[@cursor]
   @book.side(@innings).correct_runs(@cursor, kind, runs)
   @book.side(@innings).correct_dismissal(@cursor, dismissal)
@@ -232,7 +228,7 @@ pub fn App.recorded_dismissal(self) -> Dismissal? { @batters().deliveries.get(@c
 
 pub fn App.withdraw_dismissal(edit self) {
   dismissal = @recorded_dismissal() else return
-  before = @book.replay()
+  before = @begin_correction()
   @book.side(@innings).correct_dismissal(@cursor, none)
   @report(before, "{@batters().players[dismissal.batter]} wasn't out")
 }
@@ -244,7 +240,7 @@ pub fn App.describe(self, dismissal: Dismissal) -> Text {
 // Makes room for a delivery that was missed. It starts as a dot ball, to be typed over.
 pub fn App.insert_ball(edit self) {
   if not @is_correcting() { return }
-  before = @book.replay()
+  before = @begin_correction()
   cell = before.of(@innings).cells[@cursor]
   bowler = cell.bowler_on else cell.ball.bowler
   @book.side(@innings).insert(@cursor, Delivery { kind: :fair, runs: 0, bowler })
@@ -253,7 +249,7 @@ pub fn App.insert_ball(edit self) {
 
 pub fn App.delete_ball(edit self) {
   if not @is_correcting() { return }
-  before = @book.replay()
+  before = @begin_correction()
   ball = @batters().deliveries[@cursor]
   @book.side(@innings).remove(@cursor)
   var change = "deleted {wording.symbol(ball)}"
@@ -265,6 +261,44 @@ pub fn App.delete_previous_ball(edit self) {
   if @cursor == 0 { return }
   @move_to(@cursor - 1)
   @delete_ball()
+}
+
+// Call this before each change to the book, so that it can be undone.
+fn App.remember(edit self) {
+  @history.remember(Version { book: Frozen.of(@book), innings: @innings, cursor: @cursor })
+}
+
+// Returns the cards as they are, for `report` to compare with.
+fn App.begin_correction(edit self) -> Cards {
+  @remember()
+  @book.replay()
+}
+
+pub fn App.undo(edit self) {
+  version = @history.undo(@book) else return @say("There's nothing to undo.")
+  @restore(version)
+  @say("Undone. Press r to redo it.")
+}
+
+pub fn App.redo(edit self) {
+  version = @history.redo(@book) else return @say("There's nothing to redo.")
+  was_new_ball = version.cursor == @book.side(version.innings).deliveries.size
+  @restore(version)
+  if was_new_ball { @move_to_end() }
+  @say("Redone.")
+}
+
+fn App.restore(edit self, version: Version) {
+  @book = version.book.value
+  @innings = version.innings
+  @chosen_bowler = none
+  @reworked.clear()
+  @move_to(version.cursor)
+}
+
+fn App.say(edit self, notice: Str) {
+  @cancel()
+  @notice = notice
 }
 
 // Says what a correction at the cursor has done to the rest of the match.

@@ -16,6 +16,7 @@ const keys: List<(Text, Text)> = [
   ("f", "Go to the next flagged entry, which is marked with !"),
   ("i", "Insert a dot ball before this cell, to type over"),
   ("Del Bksp", "Delete this cell, or the one before it"),
+  ("u r", "Undo, and redo"),
   ("", ""),
   ("Tab", "The other innings"),
   ("s", "The full scorecard"),

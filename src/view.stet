@@ -103,6 +103,8 @@ fn scoring_keys(edit state: App) {
   if ui.is_pressed(:char('O')) { state.ask(:relief_bowler) }
   if ui.is_pressed(:escape) { state.cancel() }
   if ui.is_pressed(:char('i')) { state.insert_ball() }
+  if ui.is_pressed(:char('u'), help: "undo") { state.undo() }
+  if ui.is_pressed(:char('r')) { state.redo() }
   if ui.is_pressed(:delete) { state.delete_ball() }
   if ui.is_pressed(:backspace) {
     if state.kind is :fair { state.delete_previous_ball() } else { state.cancel() }

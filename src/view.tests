@@ -194,3 +194,18 @@ test "the full scorecard says how each batter was out" {
 test "keys don't score while another screen hides the table" {
   expect screen_after("?").contains("Insert a dot ball") and symbols_after("?4?s4s1") == "1"
 }
+
+test "every kind of change can be undone and redone" {
+  keys = "14xb\t{opening}2\t"
+  change = each("6", "xl", "{home}2", "{home}i", backspace, "oa", "{left}x-", "{left}xca")
+  expect state_after(keys + change).book != state_after(keys).book
+  expect state_after(keys + change + "u").book == state_after(keys).book
+  expect state_after(keys + change + "ur").book == state_after(keys + change).book
+}
+
+test "undo goes to where the change was, and a new change ends the chance to redo" {
+  expect symbols_after("123uu4r") == "1 4" and symbols_after("123uurr4") == "1 2 3 4"
+  state = state_after("123{home}2\tu")
+  expect state.innings == :first and state.cursor == 0
+  expect state_after("u").notice == "There's nothing to undo."
+}

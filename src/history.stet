@@ -1,0 +1,26 @@
+// Earlier versions of the book, for undo and redo.
+import ./book { Book, Innings }
+
+// `innings` and `cursor` say where the change was made, so that undoing it can show the place.
+pub data Version { book: Frozen<Book>, innings: Innings, cursor: Size }
+
+pub type History { past: List<Version> = [], future: List<Version> = [] }
+
+pub fn History.new() -> History { History {} }
+
+pub fn History.remember(edit self, take version: Version) {
+  @past.push(version)
+  @future.clear()
+}
+
+pub fn History.undo(edit self, current: Book) -> Version? {
+  version = try @past.pop()
+  @future.push(Version { ..version, book: Frozen.of(current) })
+  version
+}
+
+pub fn History.redo(edit self, current: Book) -> Version? {
+  version = try @future.pop()
+  @past.push(Version { ..version, book: Frozen.of(current) })
+  version
+}
