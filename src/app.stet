@@ -1,9 +1,11 @@
 // The state of the interface, and what the scorer can do to it.
+import unicode
 import ./book { Book, Cards, Innings }
-import ./card { Card }
+import ./card { Card, Overs }
 import ./delivery { Delivery, Dismissal, End, How, Kind, Player, Runs, balls_per_over }
 import ./history { History, Version }
-import ./side { Side }
+import ./order { Place }
+import ./side { Name, Side }
 import ./wording
 
 // What happened to a ball, without who bowled it.
@@ -20,7 +22,9 @@ pub type Question =
   | which_end(Runs, Dismissal)
   | fielder(Runs, Dismissal)
 
-pub type Screen = overs | scorecard | help
+pub type Screen = overs | scorecard | setup | help
+
+pub type Setting = overs | team_name | player_name(Place)
 
 pub data App {
   book: Book,
@@ -36,6 +40,9 @@ pub data App {
   // The deliveries that the last correction gave to another batter.
   reworked: Set<Size> = Set(),
   notice: Text = "",
+  setup_row: Size = 0,
+  // This is none unless a setting is being edited.
+  typed_setting: Text? = none,
   history: History = History.new(),
 }
 
@@ -263,6 +270,41 @@ pub fn App.delete_previous_ball(edit self) {
   @delete_ball()
 }
 
+pub fn App.value_of(self, setting: Setting) -> Text {
+  match setting {
+    :overs => "{@book.overs}"
+    :team_name => @batters().name
+    :player_name(place) => @batters().players[@batters().order.players[place]]
+  }
+}
+
+// Returns false if the value is refused. A blank one leaves the setting as it is.
+pub fn App.change_setting(edit self, setting: Setting, typed: Str) -> Bool {
+  @cancel()
+  value = Name.of(unicode.trim(typed)) else return true
+  var changed = copy @book
+  match setting {
+    :overs => changed.overs = parse_overs(value) else {
+      @say("The overs have to be a whole number, from 1 up.")
+      return false
+    }
+    :team_name => changed.side(@innings).name = value
+    :player_name(place) => changed.side(@innings).players[@batters().order.players[place]] = value
+  }
+
+  @remember()
+  @book = changed
+  true
+}
+
+fn parse_overs(text: Str) -> Overs? { Overs.of(try text.to_int()) }
+
+pub fn App.swap_batters(edit self, a: Place, b: Place) {
+  before = @begin_correction()
+  @book.side(@innings).order.swap(a, b)
+  @report_from(0, before, "{@value_of(:player_name(b))} bats at {b + 1}.")
+}
+
 // Call this before each change to the book, so that it can be undone.
 fn App.remember(edit self) {
   @history.remember(Version { book: Frozen.of(@book), innings: @innings, cursor: @cursor })
@@ -301,15 +343,20 @@ fn App.say(edit self, notice: Str) {
   @notice = notice
 }
 
-// Says what a correction at the cursor has done to the rest of the match.
 fn App.report(edit self, before: Cards, change: Str) {
+  number = wording.ball_number(before.of(@innings).position_at(@cursor))
+  @report_from(@cursor, before, "{number}: {change}.")
+}
+
+// Says what a correction at this cell has done to the rest of the match.
+fn App.report_from(edit self, at: Size, before: Cards, change: Str) {
   after = @book.replay()
   was = before.of(@innings)
   now = after.of(@innings)
   @cancel()
   @chosen_bowler = none
-  @reworked = reworked_cells(was, now, @cursor)
-  @notice = "{wording.ball_number(was.position_at(@cursor))}: {change}."
+  @reworked = reworked_cells(was, now, at)
+  @notice = change
   if now.total != was.total { @notice.add(" Total {was.total} → {now.total}.") }
   if after.target() != before.target() {
     @notice.add(" Target {before.target()} → {after.target()}.")

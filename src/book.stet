@@ -29,8 +29,9 @@ pub fn Book.replay(self) -> Cards {
   claim result.chase.terms == Terms { overs: @overs, target: result.first.total + 1 }
   claim result.first.terms == Terms { overs: @overs }
 
-  first = card.replay(@first.deliveries, Terms { overs: @overs })
-  chase = card.replay(@chase.deliveries, Terms { overs: @overs, target: first.total + 1 })
+  first = card.replay(@first.deliveries, @first.order, Terms { overs: @overs })
+  chase =
+    card.replay(@chase.deliveries, @chase.order, Terms { overs: @overs, target: first.total + 1 })
   Cards { first, chase }
 }
 

@@ -3,6 +3,7 @@ import ./attack { Attack, Misfit }
 import ./crease { Contradiction, Crease }
 import ./delivery { Delivery, Dismissal, Player, balls_per_over, team_size }
 import ./figures { Batting, Bowling, Extras }
+import ./order { Order }
 
 pub type Overs = Int where it >= 1
 
@@ -37,9 +38,9 @@ pub type Card {
   pub readonly balls: Size = 0,
   pub readonly extras: Extras = Extras {},
   pub readonly batting: [Batting; team_size] = [Batting {}; team_size],
-  pub readonly crease: Crease = Crease { striker: 0, non_striker: 1 },
-  pub readonly batting_order: List<Player> = [0, 1],
-  pub readonly waiting: List<Player> = [2, 3, 4, 5, 6, 7, 8, 9, 10],
+  pub readonly crease: Crease,
+  pub readonly batting_order: List<Player>,
+  pub readonly waiting: List<Player>,
   is_all_out: Bool = false,
   pub readonly bowling: [Bowling; team_size] = [Bowling {}; team_size],
   pub readonly bowling_order: List<Player> = [],
@@ -53,8 +54,14 @@ pub type Card {
   claim @balls == @bowling.sum(bowler => bowler.balls)
   claim @total == @bowling.sum(bowler => bowler.runs) + @extras.byes + @extras.leg_byes
 
-pub fn replay(deliveries: [Delivery], terms: Terms) -> Card {
-  var card = Card { terms }
+pub fn replay(deliveries: [Delivery], order: Order, terms: Terms) -> Card {
+  var card = Card {
+    terms,
+    crease: Crease { striker: order.players[0], non_striker: order.players[1] },
+    batting_order: copy order.players[..2],
+    waiting: copy order.players[2..],
+  }
+
   for ball in deliveries { card.add(ball) }
   card
 }

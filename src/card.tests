@@ -17,7 +17,7 @@ fn flags(card: Card) -> List<(Int, Problem)> {
 
 fn hits(runs: [Runs]) -> List<Delivery> { runs.map(each_ball => ball(:fair, each_ball)) }
 
-fn card_for(deliveries: [Delivery]) -> Card { replay(deliveries, Terms { overs: 20 }) }
+fn card_for(deliveries: [Delivery]) -> Card { replay(deliveries, Order.new(), Terms { overs: 20 }) }
 
 fn strikers(card: Card) -> List<Player> { card.cells.map(cell => cell.crease.striker) }
 
@@ -55,7 +55,10 @@ test "three runs go to the batter or to the right extras, and change the strike"
 }
 
 test "entries after the last over are flagged, and add nothing" {
-  card = replay(hits([1, 1, 1, 1, 1, 1]) + [ball(:wide, 0)] + hits([4, 4]), Terms { overs: 1 })
+  card = replay(hits([1, 1, 1, 1, 1, 1]) + [ball(:wide, 0)] + hits([4, 4]), Order.new(), Terms {
+    overs: 1,
+  })
+
   expect card.is_over() and card.total == 6 and card.balls == 6 and card.flag_count() == 3
   expect card.over_span(1) == (6, 9)
 }
@@ -155,6 +158,6 @@ test "a dismissal that the delivery rules out is flagged" {
 }
 
 test "nobody is out after the winning run" {
-  card = replay([wicket(:stumped, 0, :wide)], Terms { overs: 1, target: 1 })
+  card = replay([wicket(:stumped, 0, :wide)], Order.new(), Terms { overs: 1, target: 1 })
   expect flags(card) == [(0, :dismissal(:already_won))] and card.wickets == 0 and card.total == 1
 }

@@ -20,6 +20,7 @@ const keys: List<(Text, Text)> = [
   ("", ""),
   ("Tab", "The other innings"),
   ("s", "The full scorecard"),
+  ("t", "Teams: names, batting order and the number of overs"),
   ("q", "Quit"),
 ]
 

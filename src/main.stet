@@ -8,15 +8,13 @@ import terminal
 import extra/term_ui as ui
 import ./app { App }
 import ./book { Book }
-import ./card { Overs }
 import ./view
 
 // Scores a cricket match, ball by ball.
-data Options {
-  overs: Overs = 20,  // overs in each innings
-}
+data Options is cli.Cli {}
 
-Options is cli.Cli {}
+// The scorer can change this on the teams screen.
+const usual_overs = 20
 
 // How long the program has to finish after a signal such as SIGTERM.
 const time_to_stop = 5s
@@ -35,8 +33,8 @@ fn run_on_screen(edit app: App) -> ui.Ending {
 }
 
 fn main() -> u8 {
-  options = cli.read<Options>("scorebook") catch e { return cli.report(e) }
-  var app = App.new(Book.new(options.overs))
+  _ = cli.read<Options>("scorebook") catch e { return cli.report(e) }
+  var app = App.new(Book.new(usual_overs))
   ending = run_on_screen(edit app) catch e {
     return io.report(1, "scorebook: can't use the terminal: {e}")
   }

@@ -1,11 +1,13 @@
 // A team, with the deliveries of its innings as the scorer typed them.
 import ./delivery { Delivery, Dismissal, Kind, Player, Runs, team_size }
+import ./order { Order }
 
 pub type Name = Text where not it.is_blank(), "can't be blank"
 
 pub type Side {
-  pub readonly name: Name,
-  pub readonly players: [Name; team_size],
+  pub name: Name,
+  pub players: [Name; team_size],
+  pub order: Order = Order.new(),
   pub readonly deliveries: List<Delivery> = [],
 }
 

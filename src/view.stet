@@ -11,6 +11,7 @@ import ./line
 import ./over_table
 import ./questions
 import ./scorecard
+import ./setup
 
 const overs_per_page = 5
 
@@ -27,11 +28,17 @@ pub fn show(edit state: App) {
   match state.screen {
     :overs => overs_screen(edit state, cards.of(state.innings))
     :scorecard => ui.panel("Scorecard", padding: (1, 0), () => both_scorecards(state.book, cards))
+    :setup => setup.show(edit state)
     :help => ui.panel("Keys", padding: (1, 0), () => help.show())
   }
 
-  if state.screen is not :overs and ui.is_pressed(:escape, help: "back") { state.screen = :overs }
-  if ui.is_pressed(:char('s'), help: "card") { state.toggle(:scorecard) }
+  is_table = state.screen is :overs
+  if not is_table and ui.is_pressed(:escape, help: "score") { state.toggle(:overs) }
+  if ui.is_pressed(:char('s'), help: if is_table { "card" } else { "" }) {
+    state.toggle(:scorecard)
+  }
+
+  if ui.is_pressed(:char('t'), help: if is_table { "teams" } else { "" }) { state.toggle(:setup) }
   if ui.is_pressed(:char('?'), help: "keys") { state.toggle(:help) }
   if ui.is_pressed(:char('q'), help: "quit") { ui.quit() }
   ui.key_help()
@@ -99,7 +106,7 @@ fn scoring_keys(edit state: App) {
   if ui.is_pressed(:char('l')) { state.type_kind(:leg_bye) }
   if questions.typed_runs() is some(runs) { state.type_runs(runs) }
   if ui.is_pressed(:char('x'), help: "wicket") { state.ask(:how_out) }
-  if ui.is_pressed(:char('o'), help: "bowler") { state.ask(:bowler_of_over) }
+  if ui.is_pressed(:char('o')) { state.ask(:bowler_of_over) }
   if ui.is_pressed(:char('O')) { state.ask(:relief_bowler) }
   if ui.is_pressed(:escape) { state.cancel() }
   if ui.is_pressed(:char('i')) { state.insert_ball() }

@@ -209,3 +209,24 @@ test "undo goes to where the change was, and a new change ends the chance to red
   expect state.innings == :first and state.cursor == 0
   expect state_after("u").notice == "There's nothing to undo."
 }
+
+test "the overs, the team and its players are typed one after another" {
+  var state = state_after("t\r50\r Surrey \rRory Burns\r\rOllie Pope\r\x1b")
+  expect state.book.overs == 50 and state.book.first.name == "Surrey"
+  expect state.book.first.players[..3] == ["Rory Burns", "Home 2", "Ollie Pope"]
+  _ = type_into(edit state, "\t{up}\rTom Lammonby\r")
+  expect state.book.chase.players[2] == "Tom Lammonby"
+}
+
+test "a number of overs that makes no sense is refused" {
+  state = state_after("t\r{each("0", "-1", "ten", "99999999999999999999")}\r")
+  expect state.book.overs == 20 and state.notice.contains("whole number")
+}
+
+test "changing the batting order moves the runs, and flags a dismissal instead of moving it" {
+  state = state_after("4xb6t{down}{down}+")
+  card = state.card()
+  expect card.batting[1].runs == 4 and card.batting[0].runs == 0 and card.batting[2].runs == 6
+  expect card.cells[1].out == 0 and card.cells[1].problem == :dismissal(:not_on_strike)
+  expect state.notice == "Home 1 bats at 2. 2 balls changed batter."
+}
