@@ -43,6 +43,7 @@ pub data App {
   setup_row: Size = 0,
   // This is none unless a setting is being edited.
   typed_setting: Text? = none,
+  save_failure: Text? = none,
   history: History = History.new(),
 }
 

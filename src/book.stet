@@ -1,4 +1,5 @@
 // A whole match: two innings, the target for the chase, and the result.
+import json { Json }
 import ./card { Card, Overs, Terms }
 import ./delivery { team_size }
 import ./side { Side }
@@ -12,6 +13,8 @@ pub fn Innings.other(self) -> Innings {
 // This is all that's stored. The rest is replayed from it whenever it's wanted, so it can't be
 // stale.
 pub data Book { overs: Overs, first: Side, chase: Side }
+
+pub Book is Json { is_saved = true }
 
 pub fn Book.new(overs: Overs) -> Book {
   Book { overs, first: Side.new("Home"), chase: Side.new("Away") }

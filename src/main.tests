@@ -1,38 +1,119 @@
-// These tests run the real main on a fake terminal. Time is simulated, so waiting takes no time.
-import sockets { FakeSignals }
-import system { FakeEnv, FakeLog, FakeStdin, FakeStdout }
-import unix { FakeTerminal }
-
-with Env = FakeEnv.new(),
-  Log = FakeLog.new(),
-  Signals = FakeSignals.new(),
-  Stdin = FakeStdin { input: [], stays_open: true },
-  Stdout, Console = FakeStdout.new(),
-  Terminal = FakeTerminal.new()
-
-test "q quits, and the terminal is put back" {
-  // If the q were lost, the program would rightly keep running.
-  run_as_written()
-  Stdin.after(1s, "4k")
-  Stdin.after(2s, "q")
-  expect main() == 0 and Terminal.mode is :normal
-  expect Stdout.out.contains("Overs")
+// These tests run the real main on a simulated machine, where waiting takes no time.
+import tasks
+import extra/tui
+import server/scenarios {
+  HostProcess, becomes_true, main_host, read_file, run_command, start_command, write_file,
 }
 
-test "Ctrl-C isn't a success" {
-  run_as_written()
-  Stdin.after(1s, "\x03")
-  expect main() == 130
+fn on_machine(scene: fn()) { scenarios.run(main, autostart: false, scene) }
+
+fn screen(scorer: HostProcess) -> Text {
+  var pane = tui.Pane.new(80, 24, 0)
+  _ = pane.push(scorer.terminal_output().bytes)
+  pane.frame(0).text()
 }
 
-test "the terminal is put back after SIGTERM" {
-  run_as_written()  // If the signal were lost, the program would rightly keep running.
-  Signals.after(1s, :term)
-  _ = main()
-  expect Terminal.mode is :normal and Signals.exit_signal == :term
+// Types the keys, and waits for the screen to show the text.
+fn press(scorer: HostProcess, keys: Str, expected: Str) {
+  scorer.type_text(keys)
+  expect becomes_true(5s, () => screen(scorer).contains(expected))
 }
 
-test "it says so if there's no terminal" {
-  Terminal.attached = false
-  expect main() == 1 and Log.lines.any(line => line.contains("can't use the terminal"))
+fn start(expected: Str) -> HostProcess {
+  scorer = start_command("match.json", has_terminal: true)
+  expect becomes_true(5s, () => screen(scorer).contains(expected))
+  scorer
+}
+
+fn start_new_match() -> HostProcess {
+  scorer = start("Batting first")
+  press(scorer, "tok4", "Home 4/0 (0.1)")
+  _ = tasks.sleep(1s)
+  scorer
+}
+
+fn saved_total() -> Int {
+  json.decode_saved<Book>(read_file("match.json") else panic("no file")).replay().first.total
+}
+
+test "the last ball is saved however the scorer leaves" with scenarios {
+  (key, exit_code) = each(("q", 0), ("\x03", 130))
+  on_machine(() => {
+    scorer = start_new_match()
+    scorer.type_text("6{key}")
+    expect scorer.wait_for_exit(5s) == exit_code and saved_total() == 10
+  })
+}
+
+test "after a signal, the match carries on with its flags" with scenarios {
+  is_killed = each(false, true)
+  on_machine(() => {
+    scorer = start_new_match()
+    press(scorer, "xb\x1b[H1", "1 entry flagged")
+    if is_killed { _ = tasks.sleep(1s) }
+    scorer.signal(if is_killed { :kill } else { :term })
+    _ = scorer.wait_for_exit(10s)
+    press(start("Home 1/1 (0.2)"), "f", "has Home 1 out, bowled, but Home 2 was on strike")
+  })
+}
+
+test "a full disk is shown until a save works" with scenarios {
+  on_machine(() => {
+    scorer = start_new_match()
+    main_host().edit_disk(disk => disk.free_bytes = 0)
+    press(scorer, "6", "Not saved")
+    expect saved_total() == 4
+
+    main_host().edit_disk(disk => disk.free_bytes = 1 << 30)
+    expect becomes_true(5s, () => not screen(scorer).contains("Not saved"))
+    expect saved_total() == 10
+  })
+}
+
+test "of two scorers who type at once, one is saved, and the other is told" with scenarios {
+  on_machine(() => {
+    first = start_new_match()
+    second = start("Home 4/0")
+    first.type_text("1")
+    second.type_text("2")
+    _ = tasks.sleep(5s)
+    (winner, loser, total) = if saved_total() == 5 {
+      (first, second, 5)
+    } else {
+      (second, first, 6)
+    }
+
+    expect screen(loser).contains("Not saved: another program has changed the file")
+
+    winner.type_text("q")
+    loser.type_text("q")
+    expect winner.wait_for_exit(5s) == 0 and loser.wait_for_exit(5s) == 1
+    expect saved_total() == total and loser.terminal_output().contains(`"runs":` + "{7 - total}")
+  })
+}
+
+test "a file that isn't a valid match is left alone" with scenarios {
+  valid = json.encode(Book.new(20))
+  contents = each(
+    "shopping list",
+    "",
+    valid.replace(`"overs":20`, `"overs":0`),
+    valid.replace("[0,1,2,", "[0,0,2,"),
+    valid.replace("[0,1,2,", "[0,2,"),
+    valid.replace(`"deliveries":[]`, `"deliveries":[{"kind":"fair","runs":1,"bowler":11}]`),
+  )
+  on_machine(() => {
+    write_file("match.json", contents)
+    result = run_command("match.json")
+    expect result.exit_code == 1 and result.stderr.contains("can't open the match")
+    expect read_file("match.json") == contents
+  })
+}
+
+test "it says so if there's no terminal, or no folder for the file" with scenarios {
+  on_machine(() => {
+    result = run_command("match.json")
+    expect result.exit_code == 1 and result.stderr.contains("can't use the terminal")
+    expect run_command("missing/match.json").stderr.contains("can't open the match")
+  })
 }

@@ -1,4 +1,5 @@
 // A team, with the deliveries of its innings as the scorer typed them.
+import json { Json }
 import ./delivery { Delivery, Dismissal, Kind, Player, Runs, team_size }
 import ./order { Order }
 
@@ -10,6 +11,8 @@ pub type Side {
   pub order: Order = Order.new(),
   pub readonly deliveries: List<Delivery> = [],
 }
+
+pub Side is Json
 
 pub fn Side.new(name: Name) -> Side {
   var players: [Name; team_size] = [name; team_size]

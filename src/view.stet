@@ -25,6 +25,7 @@ const table_width = 53
 pub fn show(edit state: App) {
   cards = state.book.replay()
   line.draw([banner.scores(state.book, cards, state.innings), banner.standing(state.book, cards)])
+  if state.save_failure is some(reason) { ui.label(" Not saved: {reason}", style: line.alert) }
   match state.screen {
     :overs => overs_screen(edit state, cards.of(state.innings))
     :scorecard => ui.panel("Scorecard", padding: (1, 0), () => both_scorecards(state.book, cards))
