@@ -31,6 +31,8 @@ pub fn Book.replay(self) -> Cards {
   // The chase is played against the first innings' total as it stands now.
   claim result.chase.terms == Terms { overs: @overs, target: result.first.total + 1 }
   claim result.first.terms == Terms { overs: @overs }
+  claim result.first.cells.map(cell => cell.ball) == @first.deliveries
+  claim result.chase.cells.map(cell => cell.ball) == @chase.deliveries
 
   first = card.replay(@first.deliveries, @first.order, Terms { overs: @overs })
   chase =

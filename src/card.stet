@@ -1,8 +1,10 @@
 // Replays an innings' deliveries, to work out who faced each one and to build the scorecard.
 import ./attack { Attack, Misfit }
 import ./crease { Contradiction, Crease }
-import ./delivery { Delivery, Dismissal, Player, balls_per_over, team_size }
+import ./delivery { Delivery, Player, balls_per_over, team_size }
 import ./figures { Batting, Bowling, Extras }
+import ./laws
+import ./lineup { Lineup }
 import ./order { Order }
 
 pub type Overs = Int where it >= 1
@@ -38,10 +40,7 @@ pub type Card {
   pub readonly balls: Size = 0,
   pub readonly extras: Extras = Extras {},
   pub readonly batting: [Batting; team_size] = [Batting {}; team_size],
-  pub readonly crease: Crease,
-  pub readonly batting_order: List<Player>,
-  pub readonly waiting: List<Player>,
-  is_all_out: Bool = false,
+  pub readonly lineup: Lineup,
   pub readonly bowling: [Bowling; team_size] = [Bowling {}; team_size],
   pub readonly bowling_order: List<Player> = [],
   pub readonly attack: Attack = Attack.new(),
@@ -54,20 +53,59 @@ pub type Card {
   claim @balls == @bowling.sum(bowler => bowler.balls)
   claim @total == @bowling.sum(bowler => bowler.runs) + @extras.byes + @extras.leg_byes
 
-pub fn replay(deliveries: [Delivery], order: Order, terms: Terms) -> Card {
-  var card = Card {
-    terms,
-    crease: Crease { striker: order.players[0], non_striker: order.players[1] },
-    batting_order: copy order.players[..2],
-    waiting: copy order.players[2..],
+  // Each figure is what the entries add up to.
+  claim @total == @cells.sum(cell => laws.scored(cell))
+  claim @wickets == @cells.count(cell => cell.out is not none)
+  claim every p in 0..team_size {
+    @batting[p].runs == @cells.sum(cell => laws.scored_by(p, cell))
+  }
+  claim every p in 0..team_size {
+    @bowling[p].runs == @cells.sum(cell => laws.conceded_by(p, cell))
   }
 
+  // Only legal deliveries use up a ball.
+  claim @balls == @cells.count(cell => laws.is_played(cell) and laws.uses_a_ball(cell.ball))
+  claim @next_position == @cells.count(cell => laws.uses_a_ball(cell.ball))
+  claim every i, cell in @cells {
+    cell.position == @cells[..i].count(earlier => laws.uses_a_ball(earlier.ball))
+  }
+
+  // The right batter faces each ball, and no dismissal is reassigned.
+  claim every i in 1..@cells.size { laws.ends_follow(@cells[i - 1], @cells[i].crease) }
+  claim @cells.size == 0 or laws.ends_follow(@cells[@cells.size - 1], @lineup.crease)
+  claim every cell in @cells { laws.honors_dismissal(cell) and laws.is_fairly_flagged(cell) }
+
+  // A batter who's out takes no further part, and so can't be out twice.
+  claim every later in 0..@cells.size {
+    every earlier in 0..later { laws.stays_out(@cells[earlier], @cells[later]) }
+  }
+  claim every cell in @cells {
+    if cell.out is some(batter) {
+      not @lineup.waiting.has(batter) and (@wickets == 10 or not laws.is_in(batter, @lineup.crease))
+    }
+  }
+
+  // Entries are played until the innings ends, and not after.
+  claim @lineup.waiting.size == max(9 - @wickets, 0) and @wickets <= 10
+  claim laws.has_ended(@terms, @balls, @total, @wickets) or @balls == @next_position
+  claim @balls <= @terms.overs * 6
+  claim every i, cell in @cells {
+    laws.is_played(cell) != laws.has_ended_after(@terms, @cells[..i])
+  }
+
+pub fn replay(deliveries: [Delivery], order: Order, terms: Terms) -> Card {
+  // Every entry has its cell, as it was typed.
+  claim result.cells.map(cell => cell.ball) == deliveries
+  claim result.terms == terms
+  claim result.crease_at(0) == Crease { striker: order.players[0], non_striker: order.players[1] }
+
+  var card = Card { terms, lineup: Lineup.new(order) }
   for ball in deliveries { card.add(ball) }
   card
 }
 
 pub fn Card.is_over(self) -> Bool {
-  @is_all_out or @balls / balls_per_over >= @terms.overs or @reaches_target(@total)
+  @wickets == team_size - 1 or @balls / balls_per_over >= @terms.overs or @reaches_target(@total)
 }
 
 fn Card.reaches_target(self, total: Int) -> Bool {
@@ -75,11 +113,29 @@ fn Card.reaches_target(self, total: Int) -> Bool {
 }
 
 fn Card.add(edit self, ball: Delivery) {
-  crease = @crease
-  bowler_on = @attack.bowler_on()
   problem = @problem_with(ball)
   dismissal = if lets_dismissal_stand(problem) { ball.dismissal } else { none }
-  if problem is not :after_innings { @play(ball, dismissal) }
+  ends_over = ball.kind.is_legal and @balls % balls_per_over == balls_per_over - 1
+  is_maiden = ends_over and @is_maiden_so_far(ball)
+  crease = @lineup.crease
+  bowler_on = @attack.bowler_on()
+
+  if problem is not :after_innings {
+    @total += ball.team_runs()
+    @batting[crease.striker].add(ball)
+    @bowling[ball.bowler].add(ball, dismissal, is_maiden)
+    @extras.add(ball)
+    if ball.kind.is_legal { @balls += 1 }
+    if dismissal is not none { @wickets += 1 }
+
+    if ball.runs % 2 == 1 { @lineup.swap_ends() }
+    if dismissal is some(standing) { @lineup.replace_batter(standing) }
+    if ends_over { @lineup.swap_ends() }
+
+    @bowling_order.push_unique(ball.bowler)
+    @attack.add(ball)
+    if ends_over { @attack.end_over(ball.bowler) }
+  }
 
   @cells.push(Cell {
     ball,
@@ -100,7 +156,9 @@ fn Card.problem_with(self, ball: Delivery) -> Problem? {
   if @is_over() { return :after_innings }
   if ball.dismissal is some(dismissal) {
     is_won = @reaches_target(@total + ball.team_runs())
-    if @crease.contradiction(ball, dismissal, is_won) is some(found) { return :dismissal(found) }
+    if @lineup.crease.contradiction(ball, dismissal, is_won) is some(found) {
+      return :dismissal(found)
+    }
   }
 
   :bowler(try @attack.misfit(ball))
@@ -114,42 +172,10 @@ fn lets_dismissal_stand(problem: Problem?) -> Bool {
   }
 }
 
-fn Card.play(edit self, ball: Delivery, dismissal: Dismissal?) {
-  @total += ball.team_runs()
-  @batting[@crease.striker].add(ball)
-  @bowling[ball.bowler].add(ball)
-  @extras.add(ball)
-  if ball.kind.is_legal { @balls += 1 }
-
-  @bowling_order.push_unique(ball.bowler)
-  @attack.add(ball)
-  if ball.runs % 2 == 1 { @crease = @crease.swapped() }
-  if dismissal is some(standing) { @dismiss(standing, ball.bowler) }
-  if ball.kind.is_legal and @balls % balls_per_over == 0 { @end_over(ball) }
-}
-
-fn Card.dismiss(edit self, dismissal: Dismissal, bowler: Player) {
-  @wickets += 1
-  if dismissal.how.credits_bowler { @bowling[bowler].wickets += 1 }
-  if @waiting.is_empty() {
-    @is_all_out = true
-  } else {
-    incoming = @waiting.remove(0)
-    @batting_order.push(incoming)
-    @crease = @crease.replacing(dismissal.batter, incoming, dismissal.end)
-  }
-}
-
-// The last ball doesn't have its cell yet.
-fn Card.end_over(edit self, last_ball: Delivery) {
-  bowler = last_ball.bowler
-  earlier = @cells[@over_span(@next_position / balls_per_over).0..]
-  is_maiden = last_ball.bowler_runs() == 0
-    and earlier.all(cell => cell.ball.bowler == bowler and cell.ball.bowler_runs() == 0)
-  if is_maiden { @bowling[bowler].maidens += 1 }
-
-  @attack.end_over(bowler)
-  @crease = @crease.swapped()
+fn Card.is_maiden_so_far(self, next: Delivery) -> Bool {
+  (from, _) = @over_span(@next_position / balls_per_over)
+  next.bowler_runs() == 0
+    and @cells[from..].all(cell => cell.ball.bowler == next.bowler and cell.ball.bowler_runs() == 0)
 }
 
 // Returns the cell in which this batter was out.
@@ -174,7 +200,7 @@ pub fn Card.first_flag_from(self, start: Size) -> Size? {
 // Returns how many legal balls come before the cell at this index, which may be the next one.
 pub fn Card.position_at(self, at: Size) -> Size { @cells.get(at)?.position else @next_position }
 
-pub fn Card.crease_at(self, at: Size) -> Crease { @cells.get(at)?.crease else @crease }
+pub fn Card.crease_at(self, at: Size) -> Crease { @cells.get(at)?.crease else @lineup.crease }
 
 // Returns the indexes of an over's first cell and of the cell after its last. Overs count from 0.
 pub fn Card.over_span(self, over: Size) -> (Size, Size) {

@@ -1,4 +1,4 @@
-import ./delivery { End, How, Kind, Runs }
+import ./delivery { Dismissal, End, How, Kind, Runs }
 
 fn ball(kind: Kind, runs: Runs, bowler: Player = 10) -> Delivery { Delivery { kind, runs, bowler } }
 
@@ -29,15 +29,15 @@ test "the batters swap ends after odd runs" {
 }
 
 test "the other batter faces the next over, unless they ran a single off the last ball" {
-  expect card_for(hits([0, 0, 0, 0, 0, 0])).crease.striker == 1
-  expect card_for(hits([0, 0, 0, 0, 0, 1])).crease.striker == 0
+  expect card_for(hits([0, 0, 0, 0, 0, 0])).lineup.crease.striker == 1
+  expect card_for(hits([0, 0, 0, 0, 0, 1])).lineup.crease.striker == 0
 }
 
 test "an illegal delivery is bowled again, even at either end of an over" {
   illegal = ball(each(Kind.wide, Kind.no_ball, Kind.no_ball_bye, Kind.no_ball_leg_bye), 0)
   card = card_for([illegal] + hits([0, 0, 0, 0, 0]) + [illegal] + hits([0]) + [illegal])
   expect card.balls == 6 and card.total == 3
-  expect strikers(card) == [0, 0, 0, 0, 0, 0, 0, 0, 1] and card.crease.striker == 1
+  expect strikers(card) == [0, 0, 0, 0, 0, 0, 0, 0, 1] and card.lineup.crease.striker == 1
 }
 
 test "three runs go to the batter or to the right extras, and change the strike" {
@@ -51,7 +51,7 @@ test "three runs go to the batter or to the right extras, and change the strike"
     (Kind.no_ball_leg_bye, Batting { balls: 1 }, Extras { no_balls: 1, leg_byes: 3 }),
   )
   card = card_for([ball(kind, 3)])
-  expect card.batting[0] == batter and card.extras == extras and card.crease.striker == 1
+  expect card.batting[0] == batter and card.extras == extras and card.lineup.crease.striker == 1
 }
 
 test "entries after the last over are flagged, and add nothing" {
@@ -106,8 +106,9 @@ fn dismissed(card: Card) -> List<Player> { card.cells.filter_map(cell => cell.ou
 
 test "the next batter faces after a wicket, unless it ended the over" {
   card = card_for([wicket(:caught, 0)])
-  expect card.crease == Crease { striker: 2, non_striker: 1 } and card.bowling[10].wickets == 1
-  expect card_for(dots(5, 10) + [wicket(:bowled, 0)]).crease
+  expect card.lineup.crease == Crease { striker: 2, non_striker: 1 }
+    and card.bowling[10].wickets == 1
+  expect card_for(dots(5, 10) + [wicket(:bowled, 0)]).lineup.crease
     == Crease { striker: 1, non_striker: 2 }
 }
 
@@ -119,7 +120,7 @@ test "a run out keeps its runs, isn't the bowler's, and puts the new batter at t
     (1, End.bowlers, Crease { striker: 0, non_striker: 2 }),
   )
   card = card_for([wicket(:run_out, batter, runs: 1, end: end)])
-  expect card.crease == crease and card.batting[0].runs == 1 and flags(card).is_empty()
+  expect card.lineup.crease == crease and card.batting[0].runs == 1 and flags(card).is_empty()
   expect card.wickets == 1 and card.bowling[10].wickets == 0
 }
 

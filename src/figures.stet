@@ -1,5 +1,5 @@
 // The columns of a scorecard, and what one delivery adds to each.
-import ./delivery { Delivery }
+import ./delivery { Delivery, Dismissal }
 
 pub data Batting { runs: Size = 0, balls: Size = 0, fours: Size = 0, sixes: Size = 0 }
 
@@ -26,7 +26,10 @@ pub fn Batting.add(edit self, ball: Delivery) {
 
 pub data Bowling { balls: Size = 0, maidens: Size = 0, runs: Size = 0, wickets: Size = 0 }
 
-pub fn Bowling.add(edit self, ball: Delivery) {
+// `dismissal` is the ball's own, if the replay lets it stand.
+pub fn Bowling.add(edit self, ball: Delivery, dismissal: Dismissal?, completes_maiden: Bool) {
   @runs += ball.bowler_runs()
   if ball.kind.is_legal { @balls += 1 }
+  if completes_maiden { @maidens += 1 }
+  if dismissal is some(standing) and standing.how.credits_bowler { @wickets += 1 }
 }

@@ -14,7 +14,7 @@ const column_width = 5
 
 pub fn full(card: Card, batters: Side, fielders: Side) -> List<Line> {
   var lines: List<Line> = [Line.of(row(batters.name, "", ["R", "B", "4s", "6s"]), strong)]
-  for batter in card.batting_order {
+  for batter in card.lineup.appeared {
     figures = card.batting[batter]
     numbers = [figures.runs, figures.balls, figures.fours, figures.sixes].map(n => "{n}")
     text =
@@ -55,13 +55,13 @@ pub fn summary(card: Card, batters: Side, fielders: Side, rows: Size) -> List<Li
     lower.push(Line.of(summary_row(fielders.players[bowler], figures), style))
   }
 
-  var lines = List<Line>(), surplus = card.batting_order.size + lower.size - rows
+  var lines = List<Line>(), surplus = card.lineup.appeared.size + lower.size - rows
   if surplus > 0 {
     lines.push(Line.of("… s shows them all", faint))
     surplus += 1
   }
 
-  for batter in card.batting_order {
+  for batter in card.lineup.appeared {
     if surplus > 0 and card.exit_of(batter) is not none {
       surplus -= 1
       continue
@@ -89,7 +89,7 @@ fn bowling_figures(card: Card, bowler: Player) -> List<Text> {
 // Marks the striker with a star, and a batter whose dismissal is flagged with an exclamation mark.
 fn marked(card: Card, batter: Player, name: Str) -> Text {
   if card.is_dismissal_flagged(batter) { return "{name}!" }
-  if batter == card.crease.striker and not card.is_over() { "{name}*" } else { name }
+  if batter == card.lineup.crease.striker and not card.is_over() { "{name}*" } else { name }
 }
 
 fn batter_style(card: Card, batter: Player) -> Style {

@@ -1,0 +1,90 @@
+// The rules of the replay, as terms for its claims. They're written from the spec and the Laws of
+// cricket, and share no arithmetic with the code that they check.
+import ./card { Cell, Terms }
+import ./crease { Crease }
+import ./delivery { Delivery, Player }
+
+pub spec fn uses_a_ball(ball: Delivery) -> Bool {
+  ball.kind is not :wide | :no_ball | :no_ball_bye | :no_ball_leg_bye
+}
+
+pub spec fn is_played(cell: Cell) -> Bool { cell.problem is not :after_innings }
+
+pub spec fn scored(cell: Cell) -> Int {
+  if not is_played(cell) {
+    0
+  } else if uses_a_ball(cell.ball) {
+    cell.ball.runs
+  } else {
+    cell.ball.runs + 1
+  }
+}
+
+pub spec fn scored_by(batter: Int, cell: Cell) -> Int {
+  is_off_the_bat = cell.ball.kind is :fair | :no_ball
+  if is_played(cell) and is_off_the_bat and cell.crease.striker == batter {
+    cell.ball.runs
+  } else {
+    0
+  }
+}
+
+pub spec fn conceded_by(bowler: Int, cell: Cell) -> Int {
+  has_byes = cell.ball.kind is :bye | :leg_bye | :no_ball_bye | :no_ball_leg_bye
+  if not is_played(cell) or cell.ball.bowler != bowler { return 0 }
+  if has_byes { scored(cell) - cell.ball.runs } else { scored(cell) }
+}
+
+pub spec fn has_ended(terms: Terms, balls: Int, total: Int, wickets: Int) -> Bool {
+  balls >= terms.overs * 6 or wickets >= 10 or (terms.target is some(target) and total >= target)
+}
+
+pub spec fn has_ended_after(terms: Terms, cells: [Cell]) -> Bool {
+  balls = cells.count(cell => is_played(cell) and uses_a_ball(cell.ball))
+  wickets = cells.count(cell => cell.out is not none)
+  has_ended(terms, balls, cells.sum(cell => scored(cell)), wickets)
+}
+
+// Odd runs swap the batters, and so does the sixth legal ball of an over. Both together cancel.
+pub spec fn ends_follow(cell: Cell, next: Crease) -> Bool {
+  ends_over = uses_a_ball(cell.ball) and cell.position % 6 == 5
+  is_swapped = (cell.ball.runs % 2 == 1) != ends_over
+  if not is_played(cell) or cell.out is not none { return true }
+  if is_swapped {
+    next.striker == cell.crease.non_striker and next.non_striker == cell.crease.striker
+  } else {
+    next == cell.crease
+  }
+}
+
+pub spec fn is_in(batter: Player, crease: Crease) -> Bool {
+  batter == crease.striker or batter == crease.non_striker
+}
+
+// Nobody is out but the batter who was recorded. Unless the entry is flagged, that batter is out,
+// was in, and was on strike if only the striker can be out that way.
+pub spec fn honors_dismissal(cell: Cell) -> Bool {
+  dismissal = cell.ball.dismissal else return cell.out is none
+  could_be_out = dismissal.batter == cell.crease.striker
+    or (dismissal.batter == cell.crease.non_striker and dismissal.how is :run_out | :obstructing)
+  (cell.out is none or cell.out == dismissal.batter)
+    and (cell.problem is not none or (cell.out is not none and could_be_out))
+}
+
+// A flag that blames who was batting is true.
+pub spec fn is_fairly_flagged(cell: Cell) -> Bool {
+  some(:dismissal(contradiction)) = cell.problem else return true
+  dismissal = cell.ball.dismissal else return false
+  match contradiction {
+    :not_batting => not is_in(dismissal.batter, cell.crease)
+    :not_on_strike => {
+      dismissal.batter == cell.crease.non_striker and dismissal.how is not :run_out | :obstructing
+    }
+    :already_won | :not_off_this_ball => true
+  }
+}
+
+pub spec fn stays_out(earlier: Cell, later: Cell) -> Bool {
+  batter = earlier.out else return true
+  later.out != batter and not (is_played(later) and is_in(batter, later.crease))
+}
