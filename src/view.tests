@@ -1,6 +1,7 @@
 // A Session runs the view with no terminal.
 import extra/tui { Frame }
 import ./delivery { Dismissal }
+import ./history
 import ./wording
 
 const up = "\x1b[A"
@@ -229,4 +230,39 @@ test "changing the batting order moves the runs, and flags a dismissal instead o
   expect card.batting[1].runs == 4 and card.batting[0].runs == 0 and card.batting[2].runs == 6
   expect card.cells[1].out == 0 and card.cells[1].problem == :dismissal(:not_on_strike)
   expect state.notice == "Home 1 bats at 2. 2 balls changed batter."
+}
+
+type Columns = Int where 0 <= it <= 140
+type Rows = Int where 0 <= it <= 30
+
+fn dismissals_in(scorebook: Book) -> List<Dismissal> {
+  (scorebook.first.deliveries + scorebook.chase.deliveries).filter_map(ball => ball.dismissal)
+}
+
+test "whatever is pressed, a dismissal changes only on purpose, and undo takes it all back" (
+  choices: List<u8>,
+  columns: Columns,
+  rows: Rows,
+) {
+  var state = App.new(Book.new(2)), session = ui.Session.new((columns, rows))
+  _ = type_into(edit state, "ok1xb4xcaw0.3oj2xrn1bd\t{opening}6xl")
+  start = state.book
+  state.history = history.History.new()
+
+  _ = session.render((edit provider) => with ui.View = edit provider { show(edit state) })
+  for choice in choices.first_items(60) {
+    events = session.active_events().filter(event => event is not :key(:char('q'), _))
+    event = events[choice % events.size]
+    was = dismissals_in(state.book)
+    is_on_purpose = state.question is not none | some(:bowler_of_over | :relief_bowler)
+      or event is :key(:char('u' | 'r') | :delete | :backspace, _)
+
+    session.send_event(event)
+    _ = session.render((edit provider) => with ui.View = edit provider { show(edit state) })
+    expect is_on_purpose or dismissals_in(state.book) == was
+    expect state.cursor <= state.batters().deliveries.size
+  }
+
+  for _ in choices { state.undo() }
+  expect state.book == start
 }
