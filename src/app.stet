@@ -1,7 +1,7 @@
 // The state of the interface, and what the scorer can do to it.
 import unicode
 import ./book { Book, Cards, Innings }
-import ./card { Card, Overs }
+import ./card { Card, Cell, Overs }
 import ./delivery { Delivery, Dismissal, End, How, Kind, Player, Runs, balls_per_over }
 import ./history { History, Version }
 import ./order { Place }
@@ -26,6 +26,10 @@ pub type Screen = overs | scorecard | setup | help
 
 pub type Setting = overs | team_name | player_name(Place)
 
+// The bowler of the next ball, which has no delivery yet to hold them. The choice lapses if a
+// correction changes which ball is next.
+pub data BowlerChoice { innings: Innings, position: Size, bowler: Player }
+
 pub data App {
   book: Book,
   screen: Screen = :overs,
@@ -35,8 +39,7 @@ pub data App {
   // What has been typed so far of an entry, which its runs will finish.
   kind: Kind = :fair,
   question: Question? = none,
-  // The scorer's choice for the next ball, which has no delivery yet to hold it.
-  chosen_bowler: Player? = none,
+  chosen_bowler: BowlerChoice? = none,
   // The deliveries that the last correction gave to another batter.
   reworked: Set<Size> = Set(),
   notice: Text = "",
@@ -81,11 +84,7 @@ pub fn App.move_by_overs(edit self, overs: Int) {
 pub fn App.move_to_end(edit self) { @move_to(@batters().deliveries.size) }
 
 pub fn App.show_innings(edit self, innings: Innings) {
-  if innings != @innings {
-    @reworked.clear()
-    @chosen_bowler = none
-  }
-
+  if innings != @innings { @reworked.clear() }
   @innings = innings
   @move_to_end()
 }
@@ -159,7 +158,22 @@ fn App.add(edit self, entry: Entry) {
 }
 
 pub fn App.next_bowler(self, card: Card) -> Player? {
-  @chosen_bowler else card.attack.likely_bowler()
+  choice = @chosen_bowler else return card.attack.likely_bowler()
+  is_current = choice.innings == @innings and choice.position == card.position_at(card.cells.size)
+  if is_current { choice.bowler } else { card.attack.likely_bowler() }
+}
+
+fn App.set_next_bowler(edit self, bowler: Player) {
+  card = @card()
+  position = card.position_at(card.cells.size)
+  @chosen_bowler = BowlerChoice { innings: @innings, position, bowler }
+}
+
+// A last ball that's taken back is about to be typed again, for the same bowler.
+fn App.keep_bowler_of(edit self, removed: Cell) {
+  if not @is_correcting() and removed.problem is not :bowler(_) {
+    @set_next_bowler(removed.ball.bowler)
+  }
 }
 
 pub fn App.ask(edit self, question: Question) { @question = question }
@@ -167,7 +181,7 @@ pub fn App.ask(edit self, question: Question) { @question = question }
 pub fn App.choose_bowler(edit self, bowler: Player) {
   match @question.take() {
     some(:bowler_of(entry)) => {
-      @chosen_bowler = bowler
+      @set_next_bowler(bowler)
       @add(entry)
     }
     some(:bowler_of_over) => @change_bowler(bowler, takes_over: false)
@@ -179,15 +193,17 @@ pub fn App.choose_bowler(edit self, bowler: Player) {
 // Changes the whole over, or the rest of it if this bowler takes over.
 fn App.change_bowler(edit self, bowler: Player, takes_over: Bool) {
   card = @card()
-  (start, to) = card.over_span(card.position_at(@cursor) / balls_per_over)
+  over = card.position_at(@cursor) / balls_per_over
+  (start, to) = card.over_span(over)
   from = if takes_over { @cursor } else { start }
   if from == to {
-    @chosen_bowler = bowler
+    @set_next_bowler(bowler)
     return @cancel()
   }
 
   before = @begin_correction()
   @book.side(@innings).correct_bowler(from, to, bowler, takes_over: from > start)
+  if card.position_at(card.cells.size) / balls_per_over == over { @chosen_bowler = none }
   balls = if takes_over { "the rest of the over" } else { "the over" }
   wickets = card.cells[from..to].count(cell => cell.ball.dismissal is not none)
   moved = if wickets == 0 { "" } else { ", with its {wickets.with_noun("wicket", "wickets")}" }
@@ -260,6 +276,7 @@ pub fn App.delete_ball(edit self) {
   before = @begin_correction()
   ball = @batters().deliveries[@cursor]
   @book.side(@innings).remove(@cursor)
+  @keep_bowler_of(before.of(@innings).cells[@cursor])
   var change = "deleted {wording.symbol(ball)}"
   if ball.dismissal is some(dismissal) { change.add(" ({@describe(dismissal)})") }
   @report(before, change)
@@ -332,11 +349,12 @@ pub fn App.redo(edit self) {
 }
 
 fn App.restore(edit self, version: Version) {
+  before = @book.replay()
   @book = version.book.value
   @innings = version.innings
-  @chosen_bowler = none
   @reworked.clear()
   @move_to(version.cursor)
+  if before.of(@innings).cells.get(@cursor) is some(removed) { @keep_bowler_of(removed) }
 }
 
 fn App.say(edit self, notice: Str) {
@@ -355,7 +373,6 @@ fn App.report_from(edit self, at: Size, before: Cards, change: Str) {
   was = before.of(@innings)
   now = after.of(@innings)
   @cancel()
-  @chosen_bowler = none
   @reworked = reworked_cells(was, now, at)
   @notice = change
   if now.total != was.total { @notice.add(" Total {was.total} → {now.total}.") }

@@ -266,3 +266,14 @@ test "whatever is pressed, a dismissal changes only on purpose, and undo takes i
   for _ in choices { state.undo() }
   expect state.book == start
 }
+
+test "the bowler chosen for a new over isn't lost by a correction, or by retyping the first ball" {
+  detour = each("{home}4\r", "{home}4u\r", "\t\t", "1u", "1{backspace}", "1{backspace}ur")
+  expect bowlers_after(maidens(2) + "oa{detour}6")[11..] == [9, 0]
+}
+
+test "a chosen bowler isn't used in the wrong place" {
+  expect bowlers_after(maidens(2) + "oa{backspace}6")[11..] == [9]
+  expect bowlers_after(maidens(2) + "oaw0{backspace}u\rob6")[12..] == [1, 1]
+  expect screen_after("\t4").contains("Who bowled that ball?")
+}
