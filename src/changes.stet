@@ -1,0 +1,79 @@
+// What goes with every change to the book: undoing it, and saying what it did.
+part of app
+
+// Call this before each change to the book, so that it can be undone.
+fn App.remember(edit self) {
+  @history.remember(Version { book: Frozen.of(@book), innings: @innings, cursor: @cursor })
+}
+
+// Returns the cards as they are, for `report` to compare with.
+fn App.begin_correction(edit self) -> Cards {
+  @remember()
+  @book.replay()
+}
+
+pub fn App.undo(edit self) {
+  version = @history.undo(@book) else return @say("There's nothing to undo.")
+  @restore(version)
+  @say("Undone. Press r to redo it.")
+}
+
+pub fn App.redo(edit self) {
+  version = @history.redo(@book) else return @say("There's nothing to redo.")
+  was_new_ball = version.cursor == @book.side(version.innings).deliveries.size
+  @restore(version)
+  if was_new_ball { @move_to_end() }
+  @say("Redone.")
+}
+
+fn App.restore(edit self, version: Version) {
+  before = @book.replay()
+  @book = version.book.value
+  @innings = version.innings
+  @reworked.clear()
+  @move_to(version.cursor)
+  if before.of(@innings).cells.get(@cursor) is some(removed) { @keep_bowler_of(removed) }
+}
+
+fn App.say(edit self, notice: Str) {
+  @cancel()
+  @notice = notice
+}
+
+fn App.report(edit self, before: Cards, change: Str) {
+  number = wording.ball_number(before.of(@innings).position_at(@cursor))
+  @report_from(@cursor, before, "{number}: {change}.")
+}
+
+// Says what a correction at this cell has done to the rest of the match.
+fn App.report_from(edit self, at: Size, before: Cards, change: Str) {
+  after = @book.replay()
+  was = before.of(@innings)
+  now = after.of(@innings)
+  @cancel()
+  @reworked = reworked_cells(was, now, at)
+  @notice = change
+  if now.total != was.total { @notice.add(" Total {was.total} → {now.total}.") }
+  if after.target() != before.target() {
+    @notice.add(" Target {before.target()} → {after.target()}.")
+  }
+
+  if not @reworked.is_empty() {
+    @notice.add(" {@reworked.size.with_noun("ball", "balls")} changed batter.")
+  }
+}
+
+// Compares the cells from `at` on. They're matched from the end, as one may have come or gone.
+fn reworked_cells(before: Card, after: Card, at: Size) -> Set<Size> {
+  shift = after.cells.size - before.cells.size
+  var reworked = Set<Size>()
+  for i in at + max(shift, 0)..after.cells.size {
+    was = before.cells[i - shift]
+    now = after.cells[i]
+    if was.counts() and now.counts() and was.crease.striker != now.crease.striker {
+      reworked.add(i)
+    }
+  }
+
+  reworked
+}

@@ -1,0 +1,183 @@
+// Entering and correcting deliveries, with their bowlers and dismissals.
+part of app
+
+// Byes and leg byes combine with a no-ball that was typed first. Any other kind starts again.
+table combine(typed: Kind, added: Kind) -> Kind {
+  :no_ball or :no_ball_bye or :no_ball_leg_bye | :bye => :no_ball_bye
+  :no_ball or :no_ball_bye or :no_ball_leg_bye | :leg_bye => :no_ball_leg_bye
+  _ | _ => added
+}
+
+// There's no such thing as no byes.
+table kind_for(typed: Kind, runs: Runs) -> Kind {
+  :bye or :leg_bye                 | 0 => :fair
+  :no_ball_bye or :no_ball_leg_bye | 0 => :no_ball
+  _                                | _ => typed
+}
+
+pub fn App.type_kind(edit self, kind: Kind) { @kind = combine(@kind, kind) }
+
+// Typing runs over a wicket keeps the dismissal, which is flagged if the two can't go together.
+pub fn App.type_runs(edit self, runs: Runs) {
+  kind = kind_for(@kind, runs)
+  if not @is_correcting() { return @add(Entry { kind, runs }) }
+
+  before = @begin_correction()
+  was = wording.symbol(@batters().deliveries[@cursor])
+  @book.side(@innings).correct_runs(@cursor, kind, runs)
+  now = wording.symbol(@batters().deliveries[@cursor])
+  @report(before, "{was} is now {now}")
+}
+
+fn App.add(edit self, entry: Entry) {
+  card = @card()
+  if card.is_over() { return @say("That ball wasn't entered.") }
+
+  bowler = @next_bowler(card) else return @ask(:bowler_of(entry))
+  takes_over = card.attack.bowler_on() is some(other) and other != bowler
+  ball = Delivery {
+    kind: entry.kind,
+    runs: entry.runs,
+    bowler,
+    takes_over,
+    dismissal: entry.dismissal,
+  }
+
+  @remember()
+  @book.side(@innings).insert(@cursor, ball)
+  @chosen_bowler = none
+  @reworked.clear()
+  @move_to(@cursor + 1)
+  if entry.dismissal is some(dismissal) { @notice = "{@describe(dismissal)}." }
+}
+
+pub fn App.next_bowler(self, card: Card) -> Player? {
+  choice = @chosen_bowler else return card.attack.likely_bowler()
+  is_current = choice.innings == @innings and choice.position == card.position_at(card.cells.size)
+  if is_current { choice.bowler } else { card.attack.likely_bowler() }
+}
+
+fn App.set_next_bowler(edit self, bowler: Player) {
+  card = @card()
+  position = card.position_at(card.cells.size)
+  @chosen_bowler = BowlerChoice { innings: @innings, position, bowler }
+}
+
+// A last ball that's taken back is about to be typed again, for the same bowler.
+fn App.keep_bowler_of(edit self, removed: Cell) {
+  if not @is_correcting() and removed.problem is not :bowler(_) {
+    @set_next_bowler(removed.ball.bowler)
+  }
+}
+
+pub fn App.ask(edit self, question: Question) { @question = question }
+
+pub fn App.choose_bowler(edit self, bowler: Player) {
+  match @question.take() {
+    some(:bowler_of(entry)) => {
+      @set_next_bowler(bowler)
+      @add(entry)
+    }
+    some(:bowler_of_over) => @change_bowler(bowler, takes_over: false)
+    some(:relief_bowler) => @change_bowler(bowler, takes_over: true)
+    else => panic("the question isn't about a bowler")
+  }
+}
+
+// Changes the whole over, or the rest of it if this bowler takes over.
+fn App.change_bowler(edit self, bowler: Player, takes_over: Bool) {
+  card = @card()
+  over = card.position_at(@cursor) / balls_per_over
+  (start, to) = card.over_span(over)
+  from = if takes_over { @cursor } else { start }
+  if from == to {
+    @set_next_bowler(bowler)
+    return @cancel()
+  }
+
+  before = @begin_correction()
+  @book.side(@innings).correct_bowler(from, to, bowler, takes_over: from > start)
+  if card.position_at(card.cells.size) / balls_per_over == over { @chosen_bowler = none }
+  balls = if takes_over { "the rest of the over" } else { "the over" }
+  wickets = card.cells[from..to].count(cell => cell.ball.dismissal is not none)
+  moved = if wickets == 0 { "" } else { ", with its {wickets.with_noun("wicket", "wickets")}" }
+  @report(before, "{balls} goes to {@fielders().players[bowler]}{moved}")
+}
+
+pub fn App.choose_how(edit self, how: How) {
+  if not how.is_striker_only { return @ask(:who_is_out(how)) }
+  dismissal = Dismissal { how, batter: @card().crease_at(@cursor).striker }
+  @ask_for_fielder(0, dismissal)
+}
+
+pub fn App.choose_end(edit self, runs: Runs, dismissal: Dismissal, end: End) {
+  @ask_for_fielder(runs, Dismissal { ..dismissal, end })
+}
+
+fn App.ask_for_fielder(edit self, runs: Runs, dismissal: Dismissal) {
+  if dismissal.how.has_fielder {
+    @ask(:fielder(runs, dismissal))
+  } else {
+    @enter_wicket(runs, dismissal)
+  }
+}
+
+pub fn App.enter_wicket(edit self, runs: Runs, dismissal: Dismissal) {
+  kind = kind_for(@kind, runs)
+  if not @is_correcting() { return @add(Entry { kind, runs, dismissal }) }
+
+  before = @begin_correction()
+  was = @batters().deliveries[@cursor]
+  @book.side(@innings).correct_runs(@cursor, kind, runs)
+  @book.side(@innings).correct_dismissal(@cursor, dismissal)
+  var change = @describe(dismissal)
+  if was.dismissal is some(earlier) and earlier.batter != dismissal.batter {
+    change.add(", instead of {@batters().players[earlier.batter]}")
+  }
+
+  if was.kind != kind or was.runs != runs {
+    change.add("; {wording.symbol(was)} is now {wording.symbol(@batters().deliveries[@cursor])}")
+  }
+
+  @report(before, change)
+}
+
+pub fn App.recorded_dismissal(self) -> Dismissal? { @batters().deliveries.get(@cursor)?.dismissal }
+
+pub fn App.withdraw_dismissal(edit self) {
+  dismissal = @recorded_dismissal() else return
+  before = @begin_correction()
+  @book.side(@innings).correct_dismissal(@cursor, none)
+  @report(before, "{@batters().players[dismissal.batter]} wasn't out")
+}
+
+pub fn App.describe(self, dismissal: Dismissal) -> Text {
+  "{@batters().players[dismissal.batter]} out, {dismissal.how.title}"
+}
+
+// Makes room for a delivery that was missed. It starts as a dot ball, to be typed over.
+pub fn App.insert_ball(edit self) {
+  if not @is_correcting() { return }
+  before = @begin_correction()
+  cell = before.of(@innings).cells[@cursor]
+  bowler = cell.bowler_on else cell.ball.bowler
+  @book.side(@innings).insert(@cursor, Delivery { kind: :fair, runs: 0, bowler })
+  @report(before, "inserted a dot ball")
+}
+
+pub fn App.delete_ball(edit self) {
+  if not @is_correcting() { return }
+  before = @begin_correction()
+  ball = @batters().deliveries[@cursor]
+  @book.side(@innings).remove(@cursor)
+  @keep_bowler_of(before.of(@innings).cells[@cursor])
+  var change = "deleted {wording.symbol(ball)}"
+  if ball.dismissal is some(dismissal) { change.add(" ({@describe(dismissal)})") }
+  @report(before, change)
+}
+
+pub fn App.delete_previous_ball(edit self) {
+  if @cursor == 0 { return }
+  @move_to(@cursor - 1)
+  @delete_ball()
+}

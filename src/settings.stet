@@ -1,0 +1,37 @@
+// Changing the match's length, the names and the batting order.
+part of app
+
+pub fn App.value_of(self, setting: Setting) -> Text {
+  match setting {
+    :overs => "{@book.overs}"
+    :team_name => @batters().name
+    :player_name(place) => @batters().players[@batters().order.players[place]]
+  }
+}
+
+// Returns false if the value is refused. A blank one leaves the setting as it is.
+pub fn App.change_setting(edit self, setting: Setting, typed: Str) -> Bool {
+  @cancel()
+  value = Name.of(unicode.trim(typed)) else return true
+  var changed = copy @book
+  match setting {
+    :overs => changed.overs = parse_overs(value) else {
+      @say("The overs have to be a whole number, from 1 up.")
+      return false
+    }
+    :team_name => changed.side(@innings).name = value
+    :player_name(place) => changed.side(@innings).players[@batters().order.players[place]] = value
+  }
+
+  @remember()
+  @book = changed
+  true
+}
+
+fn parse_overs(text: Str) -> Overs? { Overs.of(try text.to_int()) }
+
+pub fn App.swap_batters(edit self, a: Place, b: Place) {
+  before = @begin_correction()
+  @book.side(@innings).order.swap(a, b)
+  @report_from(0, before, "{@value_of(:player_name(b))} bats at {b + 1}.")
+}
