@@ -7,6 +7,8 @@ import ./wording
 
 const name_width = 18
 
+fn has_target(cards: Cards) -> Bool { cards.first.is_over() or not cards.chase.cells.is_empty() }
+
 pub fn scores(scorebook: Book, cards: Cards, shown: Innings) -> Line {
   var scores = Line {}
   for innings in Innings.all {
@@ -17,8 +19,11 @@ pub fn scores(scorebook: Book, cards: Cards, shown: Innings) -> Line {
     scores.add(" ")
   }
 
-  scores.add(" Target ", faint)
-  scores.add("{cards.target()}", strong)
+  if has_target(cards) {
+    scores.add(" Target ", faint)
+    scores.add("{cards.target()}", strong)
+  }
+
   scores
 }
 
@@ -35,7 +40,7 @@ fn match_status(scorebook: Book, cards: Cards) -> Text {
     :chased(wickets) => "{chasers} won by {wickets.with_noun("wicket", "wickets")}"
     :defended(runs) => "{defenders} won by {runs.with_noun("run", "runs")}"
     :tied => "Match tied"
-    :undecided if cards.first.is_over() or not cards.chase.cells.is_empty() => {
+    :undecided if has_target(cards) => {
       balls_left = i128(scorebook.overs) * balls_per_over - cards.chase.balls
       balls = if balls_left == 1 { "ball" } else { "balls" }
       "{chasers} need {cards.target() - cards.chase.total} from {balls_left} {balls}"

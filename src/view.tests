@@ -277,3 +277,8 @@ test "a chosen bowler isn't used in the wrong place" {
   expect bowlers_after(maidens(2) + "oaw0{backspace}u\rob6")[12..] == [1, 1]
   expect screen_after("\t4").contains("Who bowled that ball?")
 }
+
+test "the target is shown once the first innings has ended" {
+  expect not screen_after(maidens(19)).contains("Target")
+  expect screen_after(maidens(20)).contains("Target 1 Away need 1 from 120 balls")
+}
