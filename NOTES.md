@@ -4,6 +4,7 @@
 - **Which format?** The spec has "the chase", so this is limited-overs cricket: eleven a side, one innings each. Free hits, bowlers' quotas, rain rules and super overs differ by competition, and aren't applied.
 - **What if the umpire miscounts an over?** The spec says that an over is six legal balls, so it always is here, though the Laws would let a five-ball over stand.
 - **What does the card show while a dismissal is flagged?** The spec only says that it isn't reassigned. If the batter it names is at the crease, that batter stays out. If not, nobody is out until the scorer mends it.
+- **Are events between deliveries wanted?** The spec's table holds only deliveries, so there's no entry for a retirement, a batter who's timed out, a run out before the ball is bowled, penalty runs or a short run. Without a retirement, the balls after one go to the wrong batter.
 
 ## Rules that must always hold
 1. The team's total is always the batters' runs plus the extras.
@@ -13,3 +14,18 @@
 5. A correction changes only the entry that I corrected. Later entries that no longer fit are highlighted, and never rewritten or dropped.
 6. The target is always one more than the first innings' total, as it stands now.
 7. What I've scored isn't lost when the program stops, and I'm told if it can't be saved.
+
+## Other rules
+- A correction that adds or removes a legal ball moves the end of every later over. Each ball stays with its recorded bowler, and one that lands in another bowler's over is flagged. Inserting or deleting a ball clears those flags.
+- A bowler who bowls in two overs running is flagged, and not refused.
+- A new over goes to whoever last bowled from that end, unless the scorer chooses. If nobody has, it asks.
+- The new batter is the next in the order, and goes to the end where the wicket fell. Changing the order on the teams screen is a correction like any other.
+- Either batter can be run out, so a run out isn't flagged just because the strike changed.
+- Typing runs over a wicket keeps the dismissal. `x` retypes the whole cell, and `x` then `-` withdraws the dismissal.
+- A wicket off the ball that reaches the target is flagged, and isn't counted.
+- No ball can be added to an innings that has ended. The chase can begin before the first innings has ended, but the result is then marked provisional, as it is while anything is flagged.
+- The digit is the runs that were run or came from a boundary, so at most 9, without the one for a wide or a no-ball. Any 4 or 6 off the bat counts as a boundary.
+- Byes and leg byes off a no-ball aren't charged to the bowler. A no-ball counts as a ball faced, and a wide doesn't.
+- A batter's name under a cell turns yellow if the last correction gave them that ball.
+- A new match has 20 overs. Undo reaches back to when the program started.
+- A change is saved within about a tenth of a second, and on leaving. If a save fails, or another program has changed the file, a warning stays up and scoring goes on. If it still fails on leaving, the match is printed and the exit code is 1.
