@@ -34,6 +34,10 @@ pub fn Book.replay(self) -> Cards {
   claim result.first.cells.map(cell => cell.ball) == @first.deliveries
   claim result.chase.cells.map(cell => cell.ball) == @chase.deliveries
 
+  // Each side bats in its own order.
+  claim result.first.lineup.appeared + result.first.lineup.waiting == @first.order.players
+  claim result.chase.lineup.appeared + result.chase.lineup.waiting == @chase.order.players
+
   first = card.replay(@first.deliveries, @first.order, Terms { overs: @overs })
   chase =
     card.replay(@chase.deliveries, @chase.order, Terms { overs: @overs, target: first.total + 1 })

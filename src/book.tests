@@ -38,3 +38,12 @@ test "a higher target reopens a chase that was won" {
   cards = scorebook.replay()
   expect cards.target() == 12 and cards.outcome() == :undecided and cards.is_first_innings_short()
 }
+
+test "each side bats in its own order" {
+  var scorebook = one_over_match(ten_runs, [6])
+  scorebook.first.order.swap(0, 4)
+  scorebook.chase.order.swap(0, 7)
+  cards = scorebook.replay()
+  expect cards.first.lineup.appeared == [4, 1] and cards.first.batting[4].runs == 10
+  expect cards.chase.lineup.appeared == [7, 1] and cards.chase.batting[7].runs == 6
+}

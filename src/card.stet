@@ -63,6 +63,14 @@ pub type Card {
     @bowling[p].runs == @cells.sum(cell => laws.conceded_by(p, cell))
   }
 
+  // So is the score after each entry.
+  claim every i, cell in @cells {
+    cell.total_after == @cells[..i + 1].sum(earlier => laws.scored(earlier))
+  }
+  claim every i, cell in @cells {
+    cell.wickets_after == @cells[..i + 1].count(earlier => earlier.out is not none)
+  }
+
   // Only legal deliveries use up a ball.
   claim @balls == @cells.count(cell => laws.is_played(cell) and laws.uses_a_ball(cell.ball))
   claim @next_position == @cells.count(cell => laws.uses_a_ball(cell.ball))
@@ -74,6 +82,14 @@ pub type Card {
   claim every i in 1..@cells.size { laws.ends_follow(@cells[i - 1], @cells[i].crease) }
   claim @cells.size == 0 or laws.ends_follow(@cells[@cells.size - 1], @lineup.crease)
   claim every cell in @cells { laws.honors_dismissal(cell) and laws.is_fairly_flagged(cell) }
+
+  // A wicket brings in the next batter, at the right end.
+  claim @lineup.appeared.size == min(@wickets + 2, 11)
+  claim every i in 1..@cells.size {
+    laws.new_batter_follows(@cells[i - 1], @cells[i].crease, @lineup.appeared)
+  }
+  claim @cells.size == 0
+    or laws.new_batter_follows(@cells[@cells.size - 1], @lineup.crease, @lineup.appeared)
 
   // A batter who's out takes no further part, and so can't be out twice.
   claim every later in 0..@cells.size {
@@ -98,6 +114,7 @@ pub fn replay(deliveries: [Delivery], order: Order, terms: Terms) -> Card {
   claim result.cells.map(cell => cell.ball) == deliveries
   claim result.terms == terms
   claim result.crease_at(0) == Crease { striker: order.players[0], non_striker: order.players[1] }
+  claim result.lineup.appeared + result.lineup.waiting == order.players
 
   var card = Card { terms, lineup: Lineup.new(order) }
   for ball in deliveries { card.add(ball) }

@@ -45,16 +45,32 @@ pub spec fn has_ended_after(terms: Terms, cells: [Cell]) -> Bool {
   has_ended(terms, balls, cells.sum(cell => scored(cell)), wickets)
 }
 
+spec fn ends_over(cell: Cell) -> Bool { uses_a_ball(cell.ball) and cell.position % 6 == 5 }
+
 // Odd runs swap the batters, and so does the sixth legal ball of an over. Both together cancel.
 pub spec fn ends_follow(cell: Cell, next: Crease) -> Bool {
-  ends_over = uses_a_ball(cell.ball) and cell.position % 6 == 5
-  is_swapped = (cell.ball.runs % 2 == 1) != ends_over
+  is_swapped = (cell.ball.runs % 2 == 1) != ends_over(cell)
   if not is_played(cell) or cell.out is not none { return true }
   if is_swapped {
     next.striker == cell.crease.non_striker and next.non_striker == cell.crease.striker
   } else {
     next == cell.crease
   }
+}
+
+// After the first wicket the third batter in the order comes in, and so on until the tenth. They go
+// to the end where it fell, so they face next if that was the striker's, unless the over has ended.
+pub spec fn new_batter_follows(cell: Cell, next: Crease, order: [Player]) -> Bool {
+  if cell.out is none or cell.wickets_after == 10 { return true }
+  dismissal = cell.ball.dismissal else return false
+  incoming = order.get(cell.wickets_after + 1) else return false
+  (newcomer, partner) = if (dismissal.end is :strikers) != ends_over(cell) {
+    (next.striker, next.non_striker)
+  } else {
+    (next.non_striker, next.striker)
+  }
+
+  newcomer == incoming and partner != dismissal.batter and is_in(partner, cell.crease)
 }
 
 pub spec fn is_in(batter: Player, crease: Crease) -> Bool {
