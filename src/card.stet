@@ -1,4 +1,6 @@
 // Replays an innings' deliveries, to work out who faced each one and to build the scorecard.
+part proofs/card
+
 import ./attack { Attack, Misfit }
 import ./crease { Contradiction, Crease }
 import ./delivery { Delivery, Player, balls_per_over, team_size }
@@ -52,6 +54,14 @@ pub type Card {
   // The bowlers' figures account for every legal ball, and every run but the byes and leg byes.
   claim @balls == @bowling.sum(bowler => bowler.balls)
   claim @total == @bowling.sum(bowler => bowler.runs) + @extras.byes + @extras.leg_byes
+
+  // The scorecard's rows leave nobody out.
+  claim every p in 0..team_size { @lineup.appeared.has(p) or @batting[p] == Batting {} }
+  claim every p in 0..team_size { @bowling_order.has(p) or @bowling[p] == Bowling {} }
+  claim every p in 0..team_size { @bowling_order.count(bowler => bowler == p) <= 1 }
+  claim every cell in @cells {
+    if cell.out is some(batter) { @lineup.appeared.has(batter) }
+  }
 
   // Each figure is what the entries add up to.
   claim @total == @cells.sum(cell => laws.scored(cell))

@@ -1,6 +1,6 @@
 // Who is batting, who has batted, and who is still to come.
 import ./crease { Crease }
-import ./delivery { Dismissal, Player }
+import ./delivery { Dismissal, Player, team_size }
 import ./order { Order }
 
 pub type Lineup {
@@ -15,6 +15,11 @@ pub type Lineup {
   claim every i in 0..@waiting.size {
     every j in 0..i { @waiting[i] != @waiting[j] }
   }
+
+  // Each batter appears once, on coming in.
+  claim @appeared.has(@crease.striker) and @appeared.has(@crease.non_striker)
+  claim every next in @waiting { not @appeared.has(next) }
+  claim every p in 0..team_size { @appeared.count(batter => batter == p) <= 1 }
 
 pub fn Lineup.new(order: Order) -> Lineup {
   Lineup {

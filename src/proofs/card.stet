@@ -1,0 +1,26 @@
+// What follows from a card's claims.
+part of card
+
+// The runs of the batters that the scorecard lists, with the extras, make up the total.
+pub proof fn listed_runs_add_up(card: Card) {
+  claim card.total == card.lineup.appeared.sum(p => card.batting[p].runs) + card.extras.total()
+
+  runs = card.batting[..].map(batter => Int(batter.runs))
+  sum_of_listed(card.lineup.appeared, runs)
+  sum_same(card.lineup.appeared, p => runs[p], p => card.batting[p].runs)
+}
+
+// A list that names once each player who has runs adds up to the whole team's runs.
+proof fn sum_of_listed(listed: [Player], runs: [Int]) {
+  require runs.size == team_size
+  require every p in 0..team_size { listed.count(other => other == p) <= 1 }
+  require every p in 0..team_size { listed.has(p) or runs[p] == 0 }
+  claim listed.sum(p => runs[p]) == runs.sum()
+
+  if listed.last() is some(last) {
+    rest = listed[..listed.size - 1]
+    without_last = runs.with_item_at(last, 0)
+    sum_of_listed(rest, without_last)
+    sum_same(rest, p => runs[p], p => without_last[p])
+  }
+}
