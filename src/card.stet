@@ -72,6 +72,19 @@ pub type Card {
   claim every p in 0..team_size {
     @bowling[p].runs == @cells.sum(cell => laws.conceded_by(p, cell))
   }
+  claim every p in 0..team_size {
+    @batting[p].balls == @cells.count(cell => laws.is_faced_by(p, cell))
+  }
+  claim every p in 0..team_size {
+    @bowling[p].balls == @cells.count(cell => laws.is_legal_ball_by(p, cell))
+  }
+  claim every p in 0..team_size {
+    @bowling[p].wickets == @cells.count(cell => laws.is_wicket_for(p, cell))
+  }
+  claim @extras.wides == @cells.sum(cell => laws.wides(cell))
+  claim @extras.no_balls == @cells.count(cell => laws.is_no_ball(cell))
+  claim @extras.byes == @cells.sum(cell => laws.byes(cell))
+  claim @extras.leg_byes == @cells.sum(cell => laws.leg_byes(cell))
 
   // So is the score after each entry.
   claim every i, cell in @cells {

@@ -35,6 +35,37 @@ pub spec fn conceded_by(bowler: Int, cell: Cell) -> Int {
   if has_byes { scored(cell) - cell.ball.runs } else { scored(cell) }
 }
 
+pub spec fn is_faced_by(batter: Int, cell: Cell) -> Bool {
+  is_played(cell) and cell.crease.striker == batter and cell.ball.kind is not :wide
+}
+
+pub spec fn is_legal_ball_by(bowler: Int, cell: Cell) -> Bool {
+  is_played(cell) and cell.ball.bowler == bowler and uses_a_ball(cell.ball)
+}
+
+pub spec fn is_wicket_for(bowler: Int, cell: Cell) -> Bool {
+  dismissal = cell.ball.dismissal else return false
+  cell.out is not none
+    and cell.ball.bowler == bowler
+    and dismissal.how is :bowled | :caught | :lbw | :stumped | :hit_wicket
+}
+
+pub spec fn wides(cell: Cell) -> Int {
+  if cell.ball.kind is :wide { scored(cell) } else { 0 }
+}
+
+pub spec fn is_no_ball(cell: Cell) -> Bool {
+  is_played(cell) and cell.ball.kind is :no_ball | :no_ball_bye | :no_ball_leg_bye
+}
+
+pub spec fn byes(cell: Cell) -> Int {
+  if is_played(cell) and cell.ball.kind is :bye | :no_ball_bye { cell.ball.runs } else { 0 }
+}
+
+pub spec fn leg_byes(cell: Cell) -> Int {
+  if is_played(cell) and cell.ball.kind is :leg_bye | :no_ball_leg_bye { cell.ball.runs } else { 0 }
+}
+
 pub spec fn has_ended(terms: Terms, balls: Int, total: Int, wickets: Int) -> Bool {
   balls >= terms.overs * 6 or wickets >= 10 or (terms.target is some(target) and total >= target)
 }
