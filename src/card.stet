@@ -104,7 +104,8 @@ pub type Card {
   // The right batter faces each ball, and no dismissal is reassigned.
   claim every i in 1..@cells.size { laws.ends_follow(@cells[i - 1], @cells[i].crease) }
   claim @cells.size == 0 or laws.ends_follow(@cells[@cells.size - 1], @lineup.crease)
-  claim every cell in @cells { laws.honors_dismissal(cell) and laws.is_fairly_flagged(cell) }
+  claim every cell in @cells { laws.honors_dismissal(@terms, cell) }
+  claim every cell in @cells { laws.is_fairly_flagged(@terms, cell) }
 
   // A wicket brings in the next batter, at the right end.
   claim @lineup.appeared.size == min(@wickets + 2, 11)

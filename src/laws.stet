@@ -1,8 +1,8 @@
 // The rules of the replay, as terms for its claims. They're written from the spec and the Laws of
 // cricket, and share no arithmetic with the code that they check.
 import ./card { Cell, Terms }
-import ./crease { Crease }
-import ./delivery { Delivery, Player }
+import ./crease { Contradiction, Crease }
+import ./delivery { Delivery, How, Player }
 
 pub spec fn uses_a_ball(ball: Delivery) -> Bool {
   ball.kind is not :wide | :no_ball | :no_ball_bye | :no_ball_leg_bye
@@ -108,26 +108,56 @@ pub spec fn is_in(batter: Player, crease: Crease) -> Bool {
   batter == crease.striker or batter == crease.non_striker
 }
 
-// Nobody is out but the batter who was recorded. Unless the entry is flagged, that batter is out,
-// was in, and was on strike if only the striker can be out that way.
-pub spec fn honors_dismissal(cell: Cell) -> Bool {
-  dismissal = cell.ball.dismissal else return cell.out is none
-  could_be_out = dismissal.batter == cell.crease.striker
-    or (dismissal.batter == cell.crease.non_striker and dismissal.how is :run_out | :obstructing)
-  (cell.out is none or cell.out == dismissal.batter)
-    and (cell.problem is not none or (cell.out is not none and could_be_out))
+// A ball's runs come before its wicket, and the match is over as soon as they reach the target.
+spec fn is_won_by(terms: Terms, cell: Cell) -> Bool {
+  terms.target is some(target) and cell.total_after >= target
 }
 
-// A flag that blames who was batting is true.
-pub spec fn is_fairly_flagged(cell: Cell) -> Bool {
-  some(:dismissal(contradiction)) = cell.problem else return true
+spec fn can_be_either_batter(how: How) -> Bool { how is :run_out | :obstructing }
+
+// A batter can be run out or obstruct the field off anything. The other ways leave no runs to take.
+// A no-ball allows only hitting the ball twice, and a wide only a stumping or hitting the wicket.
+spec fn can_fall_to(how: How, ball: Delivery) -> Bool {
+  if can_be_either_batter(how) { return true }
+  if ball.runs > 0 { return false }
+  match ball.kind {
+    :fair => true
+    :no_ball => how is :hit_twice
+    :wide => how is :stumped | :hit_wicket
+    :bye | :leg_bye | :no_ball_bye | :no_ball_leg_bye => false
+  }
+}
+
+pub spec fn is_true_of(contradiction: Contradiction, terms: Terms, cell: Cell) -> Bool {
   dismissal = cell.ball.dismissal else return false
   match contradiction {
+    :already_won => is_won_by(terms, cell)
     :not_batting => not is_in(dismissal.batter, cell.crease)
+    :not_off_this_ball => not can_fall_to(dismissal.how, cell.ball)
     :not_on_strike => {
-      dismissal.batter == cell.crease.non_striker and dismissal.how is not :run_out | :obstructing
+      dismissal.batter == cell.crease.non_striker and not can_be_either_batter(dismissal.how)
     }
-    :already_won | :not_off_this_ball => true
+  }
+}
+
+// Nobody is out but the batter who was recorded. That batter is out, flagged or not, if they were
+// in and the match was still to be won.
+pub spec fn honors_dismissal(terms: Terms, cell: Cell) -> Bool {
+  dismissal = cell.ball.dismissal else return cell.out is none
+  if is_played(cell) and is_in(dismissal.batter, cell.crease) and not is_won_by(terms, cell) {
+    cell.out == dismissal.batter
+  } else {
+    cell.out is none
+  }
+}
+
+// A flag on a dismissal gives a true reason. A dismissal with no such flag has nothing against it,
+// so a bowler's flag can't stand in for one.
+pub spec fn is_fairly_flagged(terms: Terms, cell: Cell) -> Bool {
+  match cell.problem {
+    some(:after_innings) => true
+    some(:dismissal(contradiction)) => is_true_of(contradiction, terms, cell)
+    none | some(:bowler(_)) => every reason: Contradiction { not is_true_of(reason, terms, cell) }
   }
 }
 

@@ -1,6 +1,19 @@
 // What follows from a card's claims.
 part of card
 
+// A recorded wicket never drops off the card, or stays on it with the wrong batter, unflagged.
+pub proof fn no_silent_dismissal(card: Card, at: Size) {
+  require at < card.cells.size and card.cells[at].problem is none | some(:bowler(_))
+  claim card.cells[at].out == card.cells[at].ball.dismissal?.batter
+  claim if card.cells[at].ball.dismissal is some(dismissal) {
+    dismissal.batter == card.cells[at].crease.striker or dismissal.how is :run_out | :obstructing
+  }
+
+  prove not laws.is_true_of(:already_won, card.terms, card.cells[at])
+  prove not laws.is_true_of(:not_batting, card.terms, card.cells[at])
+  prove not laws.is_true_of(:not_on_strike, card.terms, card.cells[at])
+}
+
 // The runs of the batters that the scorecard lists, with the extras, make up the total.
 pub proof fn listed_runs_add_up(card: Card) {
   claim card.total == card.lineup.appeared.sum(p => card.batting[p].runs) + card.extras.total()
