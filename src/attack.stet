@@ -6,8 +6,8 @@ pub type Misfit = over_belongs_to(Player) | bowled_last_over
 // A correction can push a delivery into the over before or after its own. Such a delivery is left
 // out of these lists, so that it's flagged, and the over's other deliveries aren't.
 pub type Attack {
-  this_over: List<Player> = [],
-  last_over: List<Player> = [],
+  pub readonly this_over: List<Player> = [],
+  pub readonly last_over: List<Player> = [],
   // Who bowled the last over from this end, until the new over's first delivery.
   same_end: Player? = none,
 }

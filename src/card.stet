@@ -1,5 +1,5 @@
 // Replays an innings' deliveries, to work out who faced each one and to build the scorecard.
-part proofs/card
+part proofs/card, proofs/bowlers
 
 import ./attack { Attack, Misfit }
 import ./crease { Contradiction, Crease }
@@ -125,6 +125,10 @@ pub type Card {
     }
   }
 
+  // A bowler's flag is true, and a ball in the wrong over doesn't go unflagged.
+  claim laws.bowlers_are_fairly_flagged(@cells)
+  claim is_tracking(@attack, @balls, @cells)
+
   // Entries are played until the innings ends, and not after.
   claim @lineup.waiting.size == max(9 - @wickets, 0) and @wickets <= 10
   claim laws.has_ended(@terms, @balls, @total, @wickets) or @balls == @next_position
@@ -141,7 +145,13 @@ pub fn replay(deliveries: [Delivery], order: Order, terms: Terms) -> Card {
   claim result.lineup.appeared + result.lineup.waiting == order.players
 
   var card = Card { terms, lineup: Lineup.new(order) }
-  for ball in deliveries { card.add(ball) }
+  for at, ball in deliveries {
+    // Without this, the prover has to search for it among all of the card's claims.
+    invariant card.cells.map(cell => cell.ball) == deliveries[..at]
+
+    card.add(ball)
+  }
+
   card
 }
 
@@ -154,6 +164,10 @@ fn Card.reaches_target(self, total: Int) -> Bool {
 }
 
 fn Card.add(edit self, ball: Delivery) {
+  claim @cells.map(cell => cell.ball) == (old @cells).map(cell => cell.ball) + [ball]
+  claim @terms == old @terms and @crease_at(0) == (old self).crease_at(0)
+  claim @lineup.appeared + @lineup.waiting == old @lineup.appeared + old @lineup.waiting
+
   problem = @problem_with(ball)
   dismissal = if lets_dismissal_stand(problem) { ball.dismissal } else { none }
   ends_over = ball.kind.is_legal and @balls % balls_per_over == balls_per_over - 1
@@ -190,6 +204,7 @@ fn Card.add(edit self, ball: Delivery) {
   })
 
   if ball.kind.is_legal { @next_position += 1 }
+  proof bowlers_stay_fair(old @cells, @cells, old @attack, @attack, old @balls, @balls)
 }
 
 // Returns the most serious problem, if there are several.

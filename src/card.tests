@@ -92,6 +92,12 @@ test "one bowler may take over from another, and then neither bowls the next ove
   expect flags(card_for(shared_over + dots(1, each(9, 10)))) == [(6, :bowler(:bowled_last_over))]
 }
 
+test "a bowler who bowls over after over is flagged in each but the first" {
+  card = card_for(dots(13, 10))
+  expect flags(card) == List.filled_by(7, i => (6 + i, Problem.bowler(:bowled_last_over)))
+  expect card.bowling[10].balls == 13
+}
+
 fn wicket(
   how: How,
   batter: Player,

@@ -165,3 +165,52 @@ pub spec fn stays_out(earlier: Cell, later: Cell) -> Bool {
   batter = earlier.out else return true
   later.out != batter and not (is_played(later) and is_in(batter, later.crease))
 }
+
+pub spec fn over_of(cell: Cell) -> Int { cell.position / 6 }
+
+pub spec fn has_bowled(bowler: Player, over: Int, cells: [Cell]) -> Bool {
+  cells.count(cell => over_of(cell) == over and cell.ball.bowler == bowler) > 0
+}
+
+// A flag on a bowler gives a true reason. It doesn't blame one who takes over, or who carries on
+// from an unflagged ball.
+spec fn is_bowler_fairly_flagged(cell: Cell, earlier: [Cell]) -> Bool {
+  some(:bowler(misfit)) = cell.problem else return true
+  last = earlier.last() else return false
+  match misfit {
+    :bowled_last_over => has_bowled(cell.ball.bowler, over_of(cell) - 1, earlier)
+    :over_belongs_to(other) => {
+      has_bowled(other, over_of(cell), earlier)
+        and other != cell.ball.bowler
+        and not cell.ball.takes_over
+        and (last.problem is not none or last.ball.bowler == other)
+    }
+  }
+}
+
+// Unless one of the two balls is flagged, nobody bowls in two overs running.
+spec fn bowler_rests(earlier: Cell, later: Cell) -> Bool {
+  earlier.problem is not none
+    or later.problem is not none
+    or over_of(later) != over_of(earlier) + 1
+    or later.ball.bowler != earlier.ball.bowler
+}
+
+// Unless one of the two balls is flagged, an over changes hands only where the scorer said so.
+spec fn bowler_carries_on(cells: [Cell], earlier: Int, later: Int) -> Bool {
+  if not 0 <= earlier < later < cells.size { return true }
+  cells[earlier].problem is not none
+    or cells[later].problem is not none
+    or over_of(cells[later]) != over_of(cells[earlier])
+    or cells[later].ball.bowler == cells[earlier].ball.bowler
+    or any at in earlier + 1..later + 1 { cells[at].ball.takes_over }
+}
+
+pub spec fn bowlers_are_fairly_flagged(cells: [Cell]) -> Bool {
+  opaque
+  every later, cell in cells {
+    is_bowler_fairly_flagged(cell, cells[..later]) and every earlier in 0..later {
+      bowler_rests(cells[earlier], cell) and bowler_carries_on(cells, earlier, later)
+    }
+  }
+}
