@@ -2,6 +2,7 @@
 import json { Json }
 import ./card { Card, Overs, Terms }
 import ./delivery { team_size }
+import ./laws
 import ./side { Side }
 
 pub type Innings = first | chase
@@ -38,6 +39,10 @@ pub fn Book.replay(self) -> Cards {
   claim result.first.lineup.appeared + result.first.lineup.waiting == @first.order.players
   claim result.chase.lineup.appeared + result.chase.lineup.waiting == @chase.order.players
 
+  // A side that has passed the other's total has won, and nobody wins by no wickets.
+  claim (result.chase.total > result.first.total)
+    == (result.outcome() is :chased(wickets) and wickets >= 1)
+
   first = card.replay(@first.deliveries, @first.order, Terms { overs: @overs })
   chase =
     card.replay(@chase.deliveries, @chase.order, Terms { overs: @overs, target: first.total + 1 })
@@ -50,7 +55,11 @@ pub fn Cards.of(self, innings: Innings) -> read Card {
 
 pub fn Cards.target(self) -> Size { @chase.terms.target else panic("a chase has a target") }
 
-pub fn Cards.flag_count(self) -> Int { @first.flag_count() + @chase.flag_count() }
+pub fn Cards.flag_count(self) -> Int {
+  claim result == (@first.cells + @chase.cells).count(cell => cell.problem is not none)
+
+  @first.flag_count() + @chase.flag_count()
+}
 
 // A correction can leave the first innings a ball short after the chase has begun.
 pub fn Cards.is_first_innings_short(self) -> Bool {
@@ -59,6 +68,12 @@ pub fn Cards.is_first_innings_short(self) -> Bool {
 
 // Returns the next flagged cell after this one, going round both innings.
 pub fn Cards.next_flag(self, innings: Innings, at: Size) -> (Innings, Size)? {
+  // It says that nothing is flagged only if that's so.
+  claim match result {
+    some((found_in, found)) => @of(found_in).cells.get(found)?.problem is not none
+    none => @flag_count() == 0
+  }
+
   if @of(innings).first_flag_from(at + 1) is some(later) { return (innings, later) }
   if @of(innings.other()).first_flag_from(0) is some(other) { return (innings.other(), other) }
   (innings, try @of(innings).first_flag_from(0))
@@ -67,6 +82,16 @@ pub fn Cards.next_flag(self, innings: Innings, at: Size) -> (Innings, Size)? {
 pub type Outcome = undecided | chased(wickets: Size) | defended(runs: Size) | tied
 
 pub fn Cards.outcome(self) -> Outcome {
+  // There's a result once the chase has ended, and the side with more runs wins.
+  claim (result is :undecided)
+    != laws.has_ended(@chase.terms, @chase.balls, @chase.total, @chase.wickets)
+  claim match result {
+    :chased(wickets) => @chase.total > @first.total and wickets + @chase.wickets == 10
+    :defended(runs) => runs > 0 and @chase.total + runs == @first.total
+    :tied => @chase.total == @first.total
+    :undecided => true
+  }
+
   if not @chase.is_over() { return :undecided }
   if @chase.total > @first.total { return :chased(team_size - 1 - @chase.wickets) }
   if @chase.total == @first.total { :tied } else { :defended(@first.total - @chase.total) }

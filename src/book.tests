@@ -1,4 +1,4 @@
-import ./delivery { Delivery, Runs }
+import ./delivery { Delivery, Dismissal, Player, Runs }
 
 fn one_over_match(first: [Runs], chase: [Runs]) -> Book {
   var scorebook = Book.new(1)
@@ -21,6 +21,18 @@ test "the chase is won, tied or lost by one run" {
   expect one_over_match(ten_runs, [6, 4, 0, 0, 0, 0]).replay().outcome() == :tied
   expect one_over_match(ten_runs, [6, 3, 0, 0, 0, 0]).replay().outcome() == :defended(1)
   expect one_over_match([], []).replay().outcome() == :undecided
+}
+
+test "a chase is won by the wickets that the chasing side has left" {
+  (lost, outcome) = each((3, Outcome.chased(7)), (9, Outcome.chased(1)), (10, Outcome.defended(1)))
+  var scorebook = one_over_match([6, 5], [])
+  for batter in 1..=lost {
+    dismissal = Dismissal { how: :run_out, batter: Player(batter), end: :bowlers }
+    scorebook.chase.insert(batter - 1, Delivery { kind: :wide, runs: 0, bowler: 10, dismissal })
+  }
+
+  scorebook.chase.insert(lost, Delivery { kind: :fair, runs: 9, bowler: 10 })
+  expect scorebook.replay().outcome() == outcome
 }
 
 test "a lower target ends the chase sooner, and the balls after that are flagged and kept" {

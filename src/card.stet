@@ -133,6 +133,7 @@ pub type Card {
   claim @lineup.waiting.size == max(9 - @wickets, 0) and @wickets <= 10
   claim laws.has_ended(@terms, @balls, @total, @wickets) or @balls == @next_position
   claim @balls <= @terms.overs * 6
+  claim if @terms.target is some(target) and @total >= target { @wickets < 10 }
   claim every i, cell in @cells {
     laws.is_played(cell) != laws.has_ended_after(@terms, @cells[..i])
   }
@@ -246,6 +247,12 @@ pub fn Card.is_dismissal_flagged(self, batter: Player) -> Bool {
 pub fn Card.flag_count(self) -> Size { @cells.count(cell => cell.problem is not none) }
 
 pub fn Card.first_flag_from(self, start: Size) -> Size? {
+  claim if result is some(found) {
+    start <= found < @cells.size and @cells[found].problem is not none
+  }
+
+  claim every at in start..(result else @cells.size) { @cells[at].problem is none }
+
   for at in start..@cells.size {
     if @cells[at].problem is not none { return at }
   }
