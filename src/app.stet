@@ -4,7 +4,7 @@ part entries, settings, changes
 import unicode
 import ./book { Book, Cards, Innings }
 import ./card { Card, Cell, Overs }
-import ./delivery { Delivery, Dismissal, End, How, Kind, Player, Runs, balls_per_over }
+import ./delivery { Delivery, Dismissal, End, How, Kind, Player, Runs, balls_per_over, team_size }
 import ./history { History, Version }
 import ./order { Place }
 import ./side { Name, Side }

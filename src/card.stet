@@ -100,6 +100,10 @@ pub type Card {
   claim every i, cell in @cells {
     cell.position == @cells[..i].count(earlier => laws.uses_a_ball(earlier.ball))
   }
+  claim every later, cell in @cells {
+    cell.position <= @next_position
+      and every earlier in 0..later { @cells[earlier].position <= cell.position }
+  }
 
   // The right batter faces each ball, and no dismissal is reassigned.
   claim every i in 1..@cells.size { laws.ends_follow(@cells[i - 1], @cells[i].crease) }
@@ -267,6 +271,8 @@ pub fn Card.crease_at(self, at: Size) -> Crease { @cells.get(at)?.crease else @l
 
 // Returns the indexes of an over's first cell and of the cell after its last. Overs count from 0.
 pub fn Card.over_span(self, over: Size) -> (Size, Size) {
+  claim every at, cell in @cells { (result.0 <= at < result.1) == (laws.over_of(cell) == over) }
+
   from = @cells.partition_point(cell => cell.position / balls_per_over < over)
   (from, @cells.partition_point(cell => cell.position / balls_per_over <= over))
 }

@@ -1,6 +1,33 @@
 // Entering and correcting deliveries, with their bowlers and dismissals.
 part of app
 
+spec fn entries(state: App) -> [Delivery] { state.book.side(state.innings).deliveries }
+
+// The book is as it was, except that the innings on show now has exactly these entries.
+spec fn has_only_entries_changed(now: App, was: App, expected: [Delivery]) -> Bool {
+  side = now.book.side(was.innings)
+  earlier = was.book.side(was.innings)
+  side.deliveries == expected
+    and (side.name, side.players, side.order) == (earlier.name, earlier.players, earlier.order)
+    and now.book.side(was.innings.other()) == was.book.side(was.innings.other())
+    and now.book.overs == was.book.overs
+    and now.innings == was.innings
+}
+
+// The cell under the cursor keeps its bowler and has this entry, and nothing else has changed. At
+// the end of the innings it's a new cell, unless the ball was refused or is waiting for its bowler.
+spec fn has_entered(now: App, was: App, kind: Kind, runs: Runs, dismissal: Dismissal?) -> Bool {
+  at = was.cursor
+  if entries(was).get(at) is some(ball) {
+    retyped = Delivery { ..ball, kind, runs, dismissal }
+    return has_only_entries_changed(now, was, entries(was).with_item_at(at, retyped))
+  }
+
+  added = entries(now).get(at) else return now.book == was.book
+  (added.kind, added.runs, added.dismissal) == (kind, runs, dismissal)
+    and has_only_entries_changed(now, was, entries(was) + [added])
+}
+
 // Byes and leg byes combine with a no-ball that was typed first. Any other kind starts again.
 table combine(typed: Kind, added: Kind) -> Kind {
   :no_ball or :no_ball_bye or :no_ball_leg_bye | :bye => :no_ball_bye
@@ -19,6 +46,14 @@ pub fn App.type_kind(edit self, kind: Kind) { @kind = combine(@kind, kind) }
 
 // Typing runs over a wicket keeps the dismissal, which is flagged if the two can't go together.
 pub fn App.type_runs(edit self, runs: Runs) {
+  claim has_entered(
+    self,
+    old self,
+    kind_for(old @kind, runs),
+    runs,
+    (old self).recorded_dismissal(),
+  )
+
   kind = kind_for(@kind, runs)
   if not @is_correcting() { return @add(Entry { kind, runs }) }
 
@@ -86,6 +121,22 @@ pub fn App.choose_bowler(edit self, bowler: Player) {
 
 // Changes the whole over, or the rest of it if this bowler takes over.
 fn App.change_bowler(edit self, bowler: Player, takes_over: Bool) {
+  claim has_only_entries_changed(self, old self, entries(self))
+  claim entries(self).size == entries(old self).size and every at, ball in entries(self) {
+    ball == Delivery { ..entries(old self)[at], bowler: ball.bowler, takes_over: ball.takes_over }
+  }
+
+  claim if (old self).card() returns was {
+    every at, cell in was.cells {
+      if cell.position / 6 == was.position_at(old @cursor) / 6
+          and (not takes_over or at >= old @cursor) {
+        entries(self)[at].bowler == bowler
+      } else {
+        entries(self)[at] == cell.ball
+      }
+    }
+  }
+
   card = @card()
   over = card.position_at(@cursor) / balls_per_over
   (start, to) = card.over_span(over)
@@ -122,7 +173,10 @@ fn App.ask_for_fielder(edit self, runs: Runs, dismissal: Dismissal) {
   }
 }
 
+// This retypes the whole cell, so an old cell's runs and kind go too.
 pub fn App.enter_wicket(edit self, runs: Runs, dismissal: Dismissal) {
+  claim has_entered(self, old self, kind_for(old @kind, runs), runs, dismissal)
+
   kind = kind_for(@kind, runs)
   if not @is_correcting() { return @add(Entry { kind, runs, dismissal }) }
 
@@ -145,6 +199,11 @@ pub fn App.enter_wicket(edit self, runs: Runs, dismissal: Dismissal) {
 pub fn App.recorded_dismissal(self) -> Dismissal? { @batters().deliveries.get(@cursor)?.dismissal }
 
 pub fn App.withdraw_dismissal(edit self) {
+  claim match entries(old self).get(old @cursor) {
+    some(ball) => has_entered(self, old self, ball.kind, ball.runs, none)
+    none => @book == old @book
+  }
+
   dismissal = @recorded_dismissal() else return
   before = @begin_correction()
   @book.side(@innings).correct_dismissal(@cursor, none)
@@ -157,6 +216,18 @@ pub fn App.describe(self, dismissal: Dismissal) -> Text {
 
 // Makes room for a delivery that was missed. It starts as a dot ball, to be typed over.
 pub fn App.insert_ball(edit self) {
+  claim if (old self).is_correcting() {
+    entries(self).get(old @cursor) is some(dot)
+      and dot == Delivery { kind: :fair, runs: 0, bowler: dot.bowler }
+      and has_only_entries_changed(
+        self,
+        old self,
+        entries(old self)[..old @cursor] + [dot] + entries(old self)[old @cursor..],
+      )
+  } else {
+    @book == old @book
+  }
+
   if not @is_correcting() { return }
   before = @begin_correction()
   cell = before.of(@innings).cells[@cursor]
@@ -166,6 +237,12 @@ pub fn App.insert_ball(edit self) {
 }
 
 pub fn App.delete_ball(edit self) {
+  claim if (old self).is_correcting() {
+    has_only_entries_changed(self, old self, entries(old self).without(old @cursor))
+  } else {
+    @book == old @book
+  }
+
   if not @is_correcting() { return }
   before = @begin_correction()
   ball = @batters().deliveries[@cursor]

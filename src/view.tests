@@ -1,6 +1,7 @@
 // A Session runs the view with no terminal.
 import extra/tui { Frame }
-import ./delivery { Dismissal }
+import ./book { Innings }
+import ./delivery { Dismissal, Player }
 import ./history
 import ./wording
 
@@ -161,6 +162,29 @@ test "typing runs over a wicket keeps the dismissal, until it's withdrawn" {
   expect symbols_after("xb{home}n0x-") == "nb"
 }
 
+test "x on an old cell retypes its runs and its kind too" {
+  (old_cell, wicket, symbol) = each(
+    ("4", "xb", "W"),
+    ("w2", "xb", "W"),
+    ("l1", "wxsa", "wd+W"),
+    ("4", "nxrs2sa", "nb+2+W"),
+    ("nbxrs1sa", "xl", "W"),
+  )
+  expect symbols_after("2{old_cell}6{left}{left}{wicket}") == "2 {symbol} 6"
+  expect state_after("w2{home}xb").notice
+    == "0.1: Home 1 out, bowled; wd+2 is now W. Total 3 → 0. Target 4 → 1."
+}
+
+test "a wicket on an old cell is for the batters who were in at that ball" {
+  keys = "1.xbxb{home}{right}x"
+  expect screen_after(keys).contains("Home 2 is on strike.")
+  screen = screen_after(keys + "r")
+  expect screen.contains("s Home 2, the striker") and screen.contains("n Home 1, the non-striker")
+
+  (answers, batter) = each(("b", 1), ("rs0sa", 1), ("rn0ba", 0), ("on1s", 0))
+  expect state_after(keys + answers).batters().deliveries[1].dismissal?.batter == Player(batter)
+}
+
 test "it says when a wicket goes with a deleted ball, or to another bowler" {
   expect state_after("xb{backspace}").notice == "0.1: deleted W (Home 1 out, bowled)."
   expect state_after("xboa").notice == "0.2: the over goes to Away 1, with its 1 wicket."
@@ -217,6 +241,14 @@ test "the overs, the team and its players are typed one after another" {
   expect state.book.first.players[..3] == ["Rory Burns", "Home 2", "Ollie Pope"]
   _ = type_into(edit state, "\t{up}\rTom Lammonby\r")
   expect state.book.chase.players[2] == "Tom Lammonby"
+}
+
+test "after the order has changed, a new name goes to the batter on that row" {
+  (tab, innings, other) = each(("", Innings.first, "Home 2"), ("\t", Innings.chase, "Away 2"))
+  state = state_after("{tab}t{down}{down}+\rRory Burns\r")
+  expect state.book.side(innings).players[..2] == ["Rory Burns", other]
+  expect state.value_of(:player_name(0)) == other
+    and state.value_of(:player_name(1)) == "Rory Burns"
 }
 
 test "a number of overs that makes no sense is refused" {
