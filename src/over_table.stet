@@ -100,21 +100,19 @@ fn tile_at(state: App, card: Card, at: Size) -> Tile {
     return Tile { symbol: "_", style: Style {}, batter }
   }
 
+  batter_style = if state.reworked.has(at) { line.changed } else { faint }
+
   // The mark shows a flag on a terminal that has no colors.
   if cell.problem is not none {
     return Tile {
       symbol: "{wording.symbol(cell.ball)}!",
       style: Style { ..line.alert, underline: true, strike: not cell.counts() },
       batter: if cell.counts() { batter } else { "" },
+      batter_style,
     }
   }
 
-  Tile {
-    symbol: wording.symbol(cell.ball),
-    style: style_of(cell.ball),
-    batter,
-    batter_style: if state.reworked.has(at) { line.changed } else { faint },
-  }
+  Tile { symbol: wording.symbol(cell.ball), style: style_of(cell.ball), batter, batter_style }
 }
 
 fn style_of(ball: Delivery) -> Style {

@@ -75,6 +75,29 @@ test "typing over an old cell replays the innings, and says what changed" {
   expect state.notice == "0.1: 1 is now 2. Total 9 → 10. Target 10 → 11. 2 balls changed batter."
 }
 
+// Returns each piece of the screen's text whose style passes the test.
+fn styled_after(keys: Str, is_wanted: fn(Style) -> Bool) -> List<Text> {
+  var state = App.new(Book.new(20))
+  runs = type_into(edit state, opening + keys).runs().flat_map(row => row)
+  runs
+    .filter(run => is_wanted(run.style) and not run.text.is_blank())
+    .map(run => Text(run.text.trim()))
+}
+
+fn yellow_after(keys: Str) -> List<Text> { styled_after(keys, style => style.color is :yellow) }
+
+test "the name under a ball is yellow if the last correction gave it to another batter" {
+  expect yellow_after("4144{home}{right}2\r") == ["1", "1"]
+  expect yellow_after("4144{home}{right}3\r").is_empty()
+  expect yellow_after("4144{home}{right}2\r{each("u\r", ".", "{home}6\r")}").is_empty()
+}
+
+test "a flagged entry is red, and its batter's name is still yellow if that changed" {
+  expect yellow_after("1xb{home}2\r") == ["1"]
+  expect styled_after("1xb{home}2\r", style => style.color is :red and style.underline) == ["W!"]
+  expect styled_after(maidens(20) + "{home}i\r", style => style.strike) == ["•!"]
+}
+
 test "a ball can be inserted or deleted" {
   expect symbols_after("123{left}i4") == "1 2 4 3"
   expect symbols_after("123{home}{delete}") == "2 3"
