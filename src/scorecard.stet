@@ -17,8 +17,10 @@ pub fn full(card: Card, batters: Side, fielders: Side) -> List<Line> {
   for batter in card.lineup.appeared {
     figures = card.batting[batter]
     numbers = [figures.runs, figures.balls, figures.fours, figures.sixes].map(n => "{n}")
-    text =
-      row(marked(card, batter, batters.players[batter]), how_out(card, batter, fielders), numbers)
+
+    // The name is cut first, to leave room for its mark.
+    name = marked(card, batter, tui.truncate(batters.players[batter], name_width - 2))
+    text = row(name, how_out(card, batter, fielders), numbers)
     lines.push(Line.of(text, batter_style(card, batter)))
   }
 

@@ -1,6 +1,7 @@
 // A Session runs the view with no terminal.
 import extra/tui { Frame }
 import ./book { Innings }
+import ./card { Overs }
 import ./delivery { Dismissal, Player }
 import ./history
 import ./wording
@@ -32,8 +33,8 @@ fn state_after(keys: Str) -> App {
 }
 
 // Returns the screen's text, with each run of spaces and line breaks as one space.
-fn screen_after(keys: Str) -> Text {
-  var state = App.new(Book.new(20))
+fn screen_after(keys: Str, overs: Overs = 20) -> Text {
+  var state = App.new(Book.new(overs))
   type_into(edit state, opening + keys).text().words().list().join(" ")
 }
 
@@ -220,6 +221,48 @@ test "the scorecard beside the table follows a correction" {
   expect after.contains("Home 1* 10 (3)") and after.contains("Home 2 0 (0)")
   expect after.contains("Extras 1 │") and after.contains("Away 11 0.3-0-11-0")
   expect screen_after("1xb{home}2").contains("Home 2! 0 (0)")
+}
+
+test "the scorecard beside the table counts every kind of extra" {
+  screen = screen_after("w1n4nb2nl1b3l1")
+  expect screen.contains("Home 16/0") and screen.contains("Extras 12 │")
+  expect screen.contains("Home 1* 0 (1)") and screen.contains("Home 2 4 (4)")
+}
+
+test "a long name keeps its marks on the scorecard" {
+  var state = state_after("")
+  state.book.first.players[0] = "Shivnarine Chanderpaul"
+  expect type_into(edit state, "").text().contains("Chanderpaul*")
+  expect type_into(edit state, "s").text().contains("Shivnarine Chan…*")
+  expect type_into(edit state, "sxb{home}n0").text().contains("Chanderpaul!")
+  expect type_into(edit state, "s").text().contains("Shivnarine Chan…!")
+}
+
+test "the banner gives each result, and says when it's provisional" {
+  (keys, expected) = each(
+    (".....4\tok.....", "Target 5 Away need 5 from 1 ball ╭"),
+    (".....4\tok.....1", "Target 5 Home won by 3 runs ╭"),
+    (".....4\tok.....4", "Target 5 Match tied ╭"),
+    (".....4\tokxbxb6", "Target 5 Away won by 8 wickets ╭"),
+    ("4\tok6", "Target 5 Away won by 10 wickets Provisional: first innings unfinished ╭"),
+  )
+  expect screen_after(keys, overs: 1).contains(expected)
+}
+
+test "each flag says why its entry doesn't fit" {
+  (keys, reason) = each(
+    (
+      "xbxb{home}x-",
+      "0.2 has Home 3 out, bowled, but Home 1 and Home 2 were batting, so it isn't counted.",
+    ),
+    ("......ok.", "1.1 was bowled by Away 11, who bowled in the over before."),
+    (
+      "\tokwxsa",
+      "0.1 has Away 1 out, stumped, but the match was already won, so it isn't counted.",
+    ),
+    ("xb{home}l2", "0.1 has Home 1 out, bowled, but that can't happen with 2 leg byes."),
+  )
+  expect screen_after(keys + "f").contains(reason)
 }
 
 test "the full scorecard says how each batter was out" {
