@@ -1,0 +1,154 @@
+// The claims stop at the replayed card. These tests read the figures back off the screen, for any
+// entries, and check that they're the card's and that they add up.
+import extra/term_ui as ui
+import ./app { App }
+import ./book { Book, Innings }
+import ./delivery { Delivery, Dismissal, How, Kind, Player, Runs }
+import ./order { Place }
+import ./view
+import ./wording
+
+// Only a few players are named, so that most dismissals are of someone who comes in.
+type FewPlayers = Int where 0 <= it <= 3
+type Step { kind: Kind, runs: Runs, bowler: FewPlayers, wicket: (How, FewPlayers)? }
+type Steps = List<Step> where it.size <= 30
+type Play { steps: Steps, swap: (Place, Place) }
+
+// A player's name is one word, which is H or A and then a letter for their place on the team sheet.
+fn name_of(innings: Innings, player: Int) -> Text {
+  (if innings is :first { "H" } else { "A" }) + "abcdefghijk"[player..player + 1]
+}
+
+fn match_of(first: Play, chase: Play, shown: Innings) -> App {
+  var scorebook = Book.new(2)
+  for (innings, play) in [(Innings.first, first), (Innings.chase, chase)] {
+    edit side = scorebook.side(innings)
+    for player, edit name in side.players { name = name_of(innings, player) }
+    side.order.swap(play.swap.0, play.swap.1)
+    for at, step in play.steps {
+      dismissal =
+        step.wicket.map(((how, place)) => Dismissal { how, batter: side.order.players[place] })
+      side.insert(at, Delivery { kind: step.kind, runs: step.runs, bowler: step.bowler, dismissal })
+    }
+  }
+
+  var state = App.new(scorebook)
+  state.show_innings(shown)
+  state
+}
+
+fn screen_of(take state: App, columns: Int) -> Text {
+  var session = ui.Session.new((columns, 70))
+  session.render((edit provider) => with ui.View = edit provider { view.show(edit state) }).text()
+}
+
+// Returns the words of each row of a panel. The table is panel 0, and the scorecard is panel 1.
+fn rows_of(screen: Str, panel: Int) -> List<List<Text>> {
+  inside = screen.lines().filter_map(row => row.split_text("│").get(1 + 2 * panel))
+  inside.map(row => row.words().map(word => Text(word))).filter(words => not words.is_empty())
+}
+
+fn number(word: Str) -> Int { word.to_int() else panic("{word} isn't a number") }
+
+// Returns the row that starts with this name, whatever its mark.
+fn row_for(rows: [List<Text>], name: Str) -> List<Text>? {
+  rows.first_where(row => row[0].trim_suffix("*").trim_suffix("!") == name)
+}
+
+test "the scorecard beside the table has the card's figures, and they add up to the total" (
+  first: Play,
+  chase: Play,
+  shown: Innings,
+) {
+  state = match_of(first, chase, shown)
+  card = state.card()
+  screen = screen_of(state, 80)
+  rows = rows_of(screen, 1)
+
+  var sum = number((row_for(rows, "Extras") else panic("no extras"))[1])
+  for player in 0..11 {
+    if row_for(rows, name_of(shown, player)) is some(row) {
+      expect row[1..] == ["{card.batting[player].runs}", "({card.batting[player].balls})"]
+      sum += number(row[1])
+    }
+
+    figures = card.bowling[player]
+    overs = "{figures.balls / 6}.{figures.balls % 6}"
+    expect (row_for(rows, name_of(shown.other(), player)).map(row => row[1]) else "0.0-0-0-0")
+      == "{overs}-{figures.maidens}-{figures.runs}-{figures.wickets}"
+  }
+
+  expect screen.lines()[0].contains(" {state.batters().name} {sum}/{card.wickets} (")
+}
+
+// Checks one innings' rows of a full scorecard.
+fn expect_full_card(rows: [List<Text>], state: App, innings: Innings) {
+  card = state.book.replay().of(innings)
+  extras = row_for(rows, "Extras") else panic("no extras")
+  kinds = card.extras
+  expect extras[1..9].join(" ")
+    == "b {kinds.byes}, lb {kinds.leg_byes}, w {kinds.wides}, nb {kinds.no_balls}"
+
+  var sum = number(extras[9])
+  for player in 0..11 {
+    if row_for(rows, name_of(innings, player)) is some(row) {
+      batter = card.batting[player]
+      numbers = row.last_items(4).map(word => number(word))
+      expect numbers == [batter.runs, batter.balls, batter.fours, batter.sixes].map(n => Int(n))
+      expect (row[1] == "not") == card.cells.all(cell => cell.out != Player(player))
+      sum += numbers[0]
+    }
+
+    bowler = card.bowling[player]
+    figures = row_for(rows, name_of(innings.other(), player)).map(row => row[1..].join(" "))
+    expect (figures else "0.0 0 0 0")
+      == "{bowler.balls / 6}.{bowler.balls % 6} {bowler.maidens} {bowler.runs} {bowler.wickets}"
+  }
+
+  total = row_for(rows, "Total") else panic("no total")
+  expect number(total[5]) == sum and sum == card.total and number(total[1]) == card.wickets
+}
+
+test "so has the full scorecard, on a wide terminal and on its own screen" (
+  first: Play,
+  chase: Play,
+  shown: Innings,
+) {
+  var state = match_of(first, chase, shown)
+  expect_full_card(rows_of(screen_of(state, 140), 1), state, shown)
+
+  state.toggle(:scorecard)
+  rows = rows_of(screen_of(state, 80), 0)
+  chase_at = rows.find_where(row => row[0] == "Away") else rows.size
+  expect_full_card(rows[..chase_at], state, :first)
+  if not chase.steps.is_empty() { expect_full_card(rows[chase_at..], state, :chase) }
+}
+
+test "the table shows every entry in order, with its flag and who faced it" (
+  first: Play,
+  chase: Play,
+  shown: Innings,
+) {
+  state = match_of(first, chase, shown)
+  card = state.card()
+
+  // At this width, the cells and the names under them are in columns 15 to 42 of the panel.
+  var cells = List<Text>(), batters = List<Text>(), sum = 0
+  for row in screen_of(state, 80).lines().filter_map(row => row.split_text("│").get(1)) {
+    characters = row.char_list()
+    for word in characters[15..43].map(character => "{character}").join("").words() {
+      if word.starts_with(name_of(shown, 0)[..1]) { batters.push(word) } else { cells.push(word) }
+    }
+
+    if row.trim().words().last()?.strip_prefix("+") is some(runs) { sum += number(runs) }
+  }
+
+  typed =
+    card.cells.map(cell => wording.symbol(cell.ball) + if cell.problem is none { "" } else { "!" })
+  expect cells == typed + [if card.is_over() { "end" } else { "_" }]
+
+  var strikers = card.cells.filter(cell => cell.counts()).map(cell => cell.crease.striker)
+  if not card.is_over() { strikers.push(card.lineup.crease.striker) }
+  expect batters == strikers.map(striker => name_of(shown, striker))
+  expect sum == card.total
+}
