@@ -2,7 +2,8 @@
 import tasks
 import extra/tui
 import server/scenarios {
-  HostProcess, becomes_true, main_host, read_file, run_command, start_command, write_file,
+  HostProcess, becomes_true, main_host, power_loss, read_file, run_command, start_command,
+  write_file,
 }
 
 fn on_machine(scene: fn()) { scenarios.run(main, autostart: false, scene) }
@@ -54,6 +55,58 @@ test "after a signal, the match carries on with its flags" with scenarios {
     scorer.signal(if is_killed { :kill } else { :term })
     _ = scorer.wait_for_exit(10s)
     press(start("Home 1/1 (0.2)"), "f", "has Home 1 out, bowled, but Home 2 was on strike")
+  })
+}
+
+test "a ball is saved soon after it's typed, even if the scorer is busy" with scenarios {
+  (opening, busy) = each(("", "\x1b[D"), ("x", "z"), ("t\r", "a"), ("s", "s"))
+  on_machine(() => {
+    scorer = start_new_match()
+    scorer.type_text("6{opening}")
+    for _ in 0..5 {
+      _ = tasks.sleep(40ms)
+      scorer.type_text(busy)
+    }
+
+    expect saved_total() == 10
+  })
+}
+
+test "the last ball is saved if the terminal is closed" with scenarios {
+  on_machine(() => {
+    scorer = start_new_match()
+    scorer.type_text("6")
+    _ = tasks.sleep(20ms)
+    expect saved_total() == 4
+    scorer.signal(:hup)
+    expect scorer.wait_for_exit(10s) is not none and saved_total() == 10
+  })
+}
+
+test "whatever fails, the file has a whole match, and a clean exit means it's the last"
+    with scenarios {
+  on_machine(() => {
+    scorer = start_new_match()
+    exit_code = simulate(() => {
+      scorer.type_text("6")
+      _ = tasks.sleep(150ms)
+      scorer.type_text("1q")
+      scorer.wait_for_exit(20m)
+    })
+
+    power_loss()
+    expect saved_total() is 4 | 10 | 11 and exit_code is not none
+    if exit_code == 0 { expect saved_total() == 11 }
+    if exit_code == 1 { expect scorer.terminal_output().contains(`"runs":1`) }
+  })
+}
+
+test "a match that's reopened during the chase carries on with the chase" with scenarios {
+  on_machine(() => {
+    scorer = start_new_match()
+    scorer.type_text("\tok1q")
+    expect scorer.wait_for_exit(5s) == 0
+    press(start("Away 1/0 (0.1)"), "2", "Home 4/0 (0.1)   Away 3/0 (0.2)")
   })
 }
 
