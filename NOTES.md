@@ -29,3 +29,4 @@
 - A batter's name under a cell turns yellow if the last correction gave them that ball.
 - A new match has 20 overs. Undo reaches back to when the program started.
 - A change is saved within about a tenth of a second, and on leaving. If a save fails, or another program has changed the file, a warning stays up and scoring goes on. If it still fails on leaving, the match is printed and the exit code is 1.
+- On leaving, a program that has saved looks at the file once more. If it's gone, it's written again. If something else has changed it, even a second scorer who carried on, that counts as a failed save.

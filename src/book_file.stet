@@ -29,6 +29,13 @@ pub fn BookFile.holds(self, scorebook: Book) -> Bool {
   @saved is some(saved) and saved == scorebook
 }
 
+// Makes the next save try again, unless the file still has what this program last wrote to it.
+pub fn BookFile.recheck(edit self, path: Path) {
+  written = @last_written else return
+  is_intact = (io.read(path) == written) catch _ { false }
+  if not is_intact { @saved = none }
+}
+
 pub fn BookFile.save(edit self, path: Path, scorebook: Book) {
   if @holds(scorebook) { return }
   @saved = none

@@ -77,6 +77,8 @@ fn main() -> u8 {
     io.report(1, "scorebook: can't use the terminal: {e}")
   }
 
+  // Another program may have removed or replaced the file since the last change was saved.
+  state.file.recheck(path)
   state.file.save(path, state.app.book) catch e {
     Console.print(json.encode(state.app.book))
     return io.report(1, "scorebook: can't save the match, so it's printed above: {e}")

@@ -145,6 +145,38 @@ test "of two scorers who type at once, one is saved, and the other is told" with
   })
 }
 
+test "a file that was removed after the last ball is written again on leaving" with scenarios {
+  on_machine(() => {
+    scorer = start_new_match()
+    main_host().edit_disk(disk => disk.files.retain((name, _) => not name.ends_with("match.json")))
+    expect read_file("match.json") is none
+    scorer.type_text("q")
+    expect scorer.wait_for_exit(5s) == 0 and saved_total() == 4
+  })
+}
+
+test "if the file was replaced after the last ball, the match is printed on leaving"
+    with scenarios {
+  on_machine(() => {
+    scorer = start_new_match()
+    write_file("match.json", "shopping list")
+    scorer.type_text("q")
+    expect scorer.wait_for_exit(5s) == 1 and scorer.terminal_output().contains(`"runs":4`)
+    expect read_file("match.json") == "shopping list"
+  })
+}
+
+test "someone who only looked at the match leaves cleanly while the scorer goes on" with scenarios {
+  on_machine(() => {
+    scorer = start_new_match()
+    onlooker = start("Home 4/0")
+    scorer.type_text("6")
+    expect becomes_true(5s, () => saved_total() == 10)
+    onlooker.type_text("q")
+    expect onlooker.wait_for_exit(5s) == 0 and saved_total() == 10
+  })
+}
+
 test "a file that isn't a valid match is left alone" with scenarios {
   valid = json.encode(Book.new(20))
   contents = each(
