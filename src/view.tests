@@ -44,6 +44,7 @@ fn symbols_after(keys: Str) -> Text {
 
 test "a digit enters a ball, and a letter before it makes it an extra" {
   expect symbols_after("14.w0w2n0n4nb2nl1b4l1") == "1 4 • wd wd+2 nb nb+4 nb+2b nb+1lb 4b 1lb"
+  expect symbols_after("035789") == "• 3 5 7 8 9"
   expect symbols_after("b0nl0w{backspace}3") == "• nb 3"
   expect screen_after("w0n4nb2l1").contains("Home 10/0 (0.1)")
 }
@@ -90,6 +91,7 @@ fn yellow_after(keys: Str) -> List<Text> { styled_after(keys, style => style.col
 test "the name under a ball is yellow if the last correction gave it to another batter" {
   expect yellow_after("4144{home}{right}2\r") == ["1", "1"]
   expect yellow_after("4144{home}{right}3\r").is_empty()
+  expect yellow_after("\tok444\t6144{home}{right}2\t").is_empty()
   expect yellow_after("4144{home}{right}2\r{each("u\r", ".", "{home}6\r")}").is_empty()
 }
 
@@ -114,6 +116,17 @@ test "correcting the first innings moves the target, and flags the end of the ch
   screen = screen_after(keys + "\t{home}2f")
   expect screen.contains("Target 3 Away won by 10 wickets Provisional: 1 entry flagged")
   expect screen.contains("4 2! end") and screen.contains("0.2 comes after the innings ended")
+}
+
+test "a ball that's no longer counted isn't said to have changed batter" {
+  expect state_after("4\tok..1{home}5").notice == "0.1: • is now 5. Total 1 → 5."
+}
+
+test "f goes round the flags of both innings" {
+  keys = "5xb\tok44\t{home}2"
+  flags = ["f", "ff", "fff"].map(presses => state_after(keys + presses))
+  expect flags.map(state => (state.innings, state.cursor))
+    == [(:first, 1), (:chase, 1), (:first, 1)]
 }
 
 test "no ball is added to an innings that's over" {
@@ -143,6 +156,10 @@ test "o changes the whole over's bowler, and O the rest of it" {
   expect state_after(each("...Oa..", "....{left}{left}Oa")).card().flag_count() == 0
 }
 
+test "a bowler who took over carries on from that end" {
+  expect bowlers_after("...Oa...oj.......")[12..] == [0]
+}
+
 test "a ball that becomes a wide leaves its over short, until the missing ball is inserted" {
   keys = maidens(3) + "{home}w0f"
   expect screen_after(keys).contains("0.6 was bowled by Away 10, but is in Away 11's over.")
@@ -160,6 +177,20 @@ test "x records the striker's dismissal, and asks for what else it needs" {
   expect dismissals_after("xrn2b\r") == [Dismissal { how: :run_out, batter: 1, end: :bowlers }]
   expect symbols_after("xlwxsanbxrs1sa") == "W wd+W nb+1b+W"
   expect symbols_after("......xbc") == "• • • • • • W"
+}
+
+test "each way of being out has its key, and its words on the full scorecard" {
+  (keys, row) = each(
+    ("b", "Home 1 b Away 11 0"),
+    ("c\r", "Home 1 c sub b Away 11 0"),
+    ("l", "Home 1 lbw b Away 11 0"),
+    ("sa", "Home 1 st Away 1 b Away 11 0"),
+    ("h", "Home 1 hit wicket b Away 11 0"),
+    ("t", "Home 1 hit the ball twice 0"),
+    ("rs2s\r", "Home 1 run out (sub) 2"),
+    ("os3b", "Home 1 obstructing the field 3"),
+  )
+  expect screen_after("x{keys}s").contains(row)
 }
 
 test "a way of being out that the ball rules out isn't offered, and Esc drops the entry" {
@@ -288,7 +319,18 @@ test "keys don't score while another screen hides the table" {
 
 test "every kind of change can be undone and redone" {
   keys = "14xb\t{opening}2\t"
-  change = each("6", "xl", "{home}2", "{home}i", backspace, "oa", "{left}x-", "{left}xca")
+  change = each(
+    "6",
+    "xl",
+    "{home}2",
+    "{home}i",
+    backspace,
+    "oa",
+    "{left}x-",
+    "{left}xca",
+    "t{down}{down}+",
+    "t{down.repeat(12)}\rDan Worrall\r",
+  )
   expect state_after(keys + change).book != state_after(keys).book
   expect state_after(keys + change + "u").book == state_after(keys).book
   expect state_after(keys + change + "ur").book == state_after(keys + change).book
@@ -307,6 +349,9 @@ test "the overs, the team and its players are typed one after another" {
   expect state.book.first.players[..3] == ["Rory Burns", "Home 2", "Ollie Pope"]
   _ = type_into(edit state, "\t{up}\rTom Lammonby\r")
   expect state.book.chase.players[2] == "Tom Lammonby"
+
+  renamed = state_after("\tt{down}\rSomerset\r").book
+  expect renamed.first.name == "Home" and renamed.chase.name == "Somerset"
 }
 
 test "after the order has changed, a new name goes to the batter on that row" {
