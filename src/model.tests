@@ -18,6 +18,7 @@ type Pitch {
   doubted: List<Int> = [],
   runs: [Int; 11] = [0; 11],
   faced: [Int; 11] = [0; 11],
+  hits: List<(Player, Runs)> = [],
   conceded_in_over: Map<Int, Int> = Map(),
   taken: [Int; 2] = [0, 0],
 }
@@ -49,7 +50,11 @@ fn Pitch.bowl(edit self, ball: Delivery, target: Int) {
   @total += penalty + ball.runs
   @conceded_in_over.get_or_insert(@legal / 6, 0) += penalty + if is_byes { 0 } else { ball.runs }
   if not is_wide { @faced[striker] += 1 }
-  if not is_wide and not is_byes { @runs[striker] += ball.runs }
+  if not is_wide and not is_byes {
+    @runs[striker] += ball.runs
+    @hits.push((striker, ball.runs))
+  }
+
   for _ in 0..ball.runs { @at_end.reverse() }
 
   if ball.dismissal is some(wicket) {
@@ -108,6 +113,8 @@ test "the replay agrees with a model of the pitch" (
 
   for batter, figures in replayed.batting {
     expect figures.runs == pitch.runs[batter] and figures.balls == pitch.faced[batter]
+    expect figures.fours == pitch.hits.count(hit => hit.0 == batter and hit.1 == 4)
+    expect figures.sixes == pitch.hits.count(hit => hit.0 == batter and hit.1 == 6)
   }
 
   for end in 0..2 {

@@ -56,6 +56,24 @@ test "a row is six legal balls, with its runs, the total and who faced each" {
   expect screen.contains("│ 2 Away 10 • _ 8/0 │") and screen.contains("│ 1 1 +0 │")
 }
 
+test "a row has the score as its over ended, and names a bowler who took over" {
+  screen = screen_after("4xb.Oa...ojxb")
+  expect screen.contains("│ 1 Away 11 4 W • • • • 4/1 │")
+  expect screen.contains("│ Away 1 1 1 3 3 3 3 +4 │") and screen.contains("│ 2 Away 10 W _ 4/2 │")
+}
+
+test "the line under the table describes the ball at the cursor" {
+  (moves, expected) = each(
+    (0, "0.1 Away 11 to Home 1: 1 run"),
+    (1, "0.2 Away 11 to Home 2: 3 wides"),
+    (2, "0.2 Away 11 to Home 2: no-ball and 2 byes"),
+    (3, "0.2 Away 11 to Home 2: no-ball and 2 leg byes"),
+    (4, "0.2 Away 1 to Home 2: no run, Home 2 out, lbw"),
+    (5, "0.3 Away 1 to Home 3 "),
+  )
+  expect screen_after("1w2nb2nl2Oaxl{home}{right.repeat(moves)}").contains(expected)
+}
+
 test "a long over wraps, and the table scrolls to the cursor" {
   expect screen_after("w0".repeat(30) + "6").count("wd") == 30
   expect screen_after(maidens(19) + "6").contains("20 Away 10 6 _")
@@ -260,6 +278,13 @@ test "the scorecard beside the table counts every kind of extra" {
   expect screen.contains("Home 1* 0 (1)") and screen.contains("Home 2 4 (4)")
 }
 
+test "if the scorecard beside the table is short of room, it says so and keeps those who are in" {
+  screen = screen_after("1" + "xb".repeat(5) + "oa1" + "xb".repeat(4) + "Ob.oc.Od.")
+  expect screen.contains("││ … s shows them all │") and screen.contains("││ Home 1* 2 (4) │")
+  expect not screen.contains("││ Home 4 ") and screen.contains("││ Home 5 0 (1) │")
+  expect screen.contains("││ Away 4 0.1-0-0-0 │")
+}
+
 test "a long name keeps its marks on the scorecard" {
   var state = state_after("")
   state.book.first.players[0] = "Shivnarine Chanderpaul"
@@ -271,13 +296,19 @@ test "a long name keeps its marks on the scorecard" {
 
 test "the banner gives each result, and says when it's provisional" {
   (keys, expected) = each(
-    (".....4\tok.....", "Target 5 Away need 5 from 1 ball ╭"),
+    (".....4\tok1xb...", "Target 5 Away need 4 from 1 ball ╭"),
     (".....4\tok.....1", "Target 5 Home won by 3 runs ╭"),
     (".....4\tok.....4", "Target 5 Match tied ╭"),
     (".....4\tokxbxb6", "Target 5 Away won by 8 wickets ╭"),
     ("4\tok6", "Target 5 Away won by 10 wickets Provisional: first innings unfinished ╭"),
   )
   expect screen_after(keys, overs: 1).contains(expected)
+}
+
+test "an entry that isn't counted adds no ball to the banner, and no wicket to the scorecard" {
+  screen = screen_after("4.....{home}is", overs: 1)
+  expect screen.contains("Home 4/0 (1.0)") and not screen.contains("*")
+  expect screen_after("xb4xb6xrn0b\r{home}x-s").contains("Wickets fell at 10 │")
 }
 
 test "each flag says why its entry doesn't fit" {
