@@ -22,3 +22,16 @@ test "any match is the same when it's read back" (overs: Overs, first: Team, cha
   file.save("match.json", scorebook)
   expect BookFile.open("match.json").saved == scorebook
 }
+
+// A save can fail after it has replaced the file, as when the last sync fails.
+test "wherever a save fails, the next one works, even if the scorer has undone the change" {
+  var file = BookFile.open("match.json")
+  file.save("match.json", Book.new(20))
+  simulate(() => {
+    file.save("match.json", Book.new(30)) catch _ {}
+  })
+
+  next = Book.new(each(20, 30, 40))
+  file.save("match.json", next)
+  expect BookFile.open("match.json").saved == next
+}
