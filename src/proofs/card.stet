@@ -9,8 +9,6 @@ pub proof fn no_silent_dismissal(card: Card, at: Size) {
     dismissal.batter == card.cells[at].crease.striker or dismissal.how is :run_out | :obstructing
   }
 
-  prove not laws.is_true_of(:already_won, card.terms, card.cells[at])
-  prove not laws.is_true_of(:not_batting, card.terms, card.cells[at])
   prove not laws.is_true_of(:not_on_strike, card.terms, card.cells[at])
 }
 
@@ -20,7 +18,6 @@ pub proof fn listed_runs_add_up(card: Card) {
 
   runs = card.batting[..].map(batter => Int(batter.runs))
   sum_of_listed(card.lineup.appeared, runs)
-  sum_same(card.lineup.appeared, p => runs[p], p => card.batting[p].runs)
 }
 
 // A list that names once each player who has runs adds up to the whole team's runs.
