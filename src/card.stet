@@ -185,6 +185,10 @@ fn Card.add(edit self, ball: Delivery) {
     @batting[crease.striker].add(ball)
     @bowling[ball.bowler].add(ball, dismissal, is_maiden)
     @extras.add(ball)
+
+    // Each run is charged to the bowler or is a bye. Saying so here keeps the proof short.
+    prove @total == @bowling.sum(bowler => bowler.runs) + @extras.byes + @extras.leg_byes
+
     if ball.kind.is_legal { @balls += 1 }
     if dismissal is not none { @wickets += 1 }
 

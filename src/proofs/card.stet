@@ -9,6 +9,7 @@ pub proof fn no_silent_dismissal(card: Card, at: Size) {
     dismissal.batter == card.cells[at].crease.striker or dismissal.how is :run_out | :obstructing
   }
 
+  // No contradiction is true of this cell, and this is the one that says who was on strike.
   prove not laws.is_true_of(:not_on_strike, card.terms, card.cells[at])
 }
 
