@@ -17,7 +17,7 @@
 
 ## Other rules
 - A correction that adds or removes a legal ball moves the end of every later over. Each ball stays with its recorded bowler, and one that lands in another bowler's over is flagged. Inserting or deleting a ball clears those flags.
-- A bowler who bowls in two overs running is flagged, and not refused.
+- A bowler who bowls in two overs running is flagged, and not refused. The next ball isn't assumed to be theirs: it goes to whoever had the over, and if nobody had, it asks.
 - A new over goes to whoever last bowled from that end, unless the scorer chooses. If nobody has, it asks.
 - The new batter is the next in the order, and goes to the end where the wicket fell. Changing the order on the teams screen is a correction like any other.
 - Either batter can be run out, so a run out isn't flagged just because the strike changed.
@@ -26,7 +26,7 @@
 - No ball can be added to an innings that has ended. The chase can begin before the first innings has ended, but the result is then marked provisional, as it is while anything is flagged.
 - The digit is the runs that were run or came from a boundary, so at most 9, without the one for a wide or a no-ball. Any 4 or 6 off the bat counts as a boundary.
 - Byes and leg byes off a no-ball aren't charged to the bowler. A no-ball counts as a ball faced, and a wide doesn't.
-- A batter's name under a cell turns yellow if the last correction gave them that ball.
+- A batter's name under a cell turns yellow if the last correction gave them that ball, even if the cell is flagged. That lasts until a new ball, an undo or a look at the other innings.
 - A new match has 20 overs. Undo reaches back to when the program started.
 - A change is saved within about a tenth of a second, and on leaving. If a save fails, or another program has changed the file, a warning stays up and scoring goes on. If it still fails on leaving, the match is printed and the exit code is 1.
 - On leaving, a program that has saved looks at the file once more. If it's gone, it's written again. If something else has changed it, even a second scorer who carried on, that counts as a failed save.

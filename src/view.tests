@@ -109,7 +109,7 @@ fn yellow_after(keys: Str) -> List<Text> { styled_after(keys, style => style.col
 test "the name under a ball is yellow if the last correction gave it to another batter" {
   expect yellow_after("4144{home}{right}2\r") == ["1", "1"]
   expect yellow_after("4144{home}{right}3\r").is_empty()
-  expect yellow_after("\tok444\t6144{home}{right}2\t").is_empty()
+  expect yellow_after("6144\tok...\t{home}{right}2\t").is_empty()
   expect yellow_after("4144{home}{right}2\r{each("u\r", ".", "{home}6\r")}").is_empty()
 }
 
@@ -176,6 +176,11 @@ test "o changes the whole over's bowler, and O the rest of it" {
 
 test "a bowler who took over carries on from that end" {
   expect bowlers_after("...Oa...oj.......")[12..] == [0]
+}
+
+test "the next ball doesn't go to a bowler who was flagged, unless the scorer chooses them again" {
+  expect bowlers_after("......oj.Ok..")[6..] == [9, 10, 9]
+  expect screen_after("......ok..").contains("Who bowled that ball?")
 }
 
 test "a ball that becomes a wide leaves its over short, until the missing ball is inserted" {
