@@ -25,16 +25,36 @@ To see a correction, start a new match and press Esc. Type `1k` (a single, bowle
 Either put the single back, or type `xb` there to say that it was Home 1 after all.
 
 ## What's proved
-For any deliveries, in any batting order (src/card.stet, in the terms of src/laws.stet):
-- The total is the batters' runs plus the extras. It's also the bowlers' runs plus the byes and leg byes. The total, and each batter's and bowler's runs, are what the entries add up to.
+These hold for any deliveries and any batting order, whenever the code returns. That it never panics isn't proved.
+
+**An innings** (src/card.stet and src/proofs/, in the terms of src/laws.stet):
+- The total is the batters' runs plus the extras. It's also the bowlers' runs plus the byes and leg byes.
+- The total, the score after each ball, each kind of extra, each batter's runs and balls faced, and each bowler's balls, runs and wickets are what the entries add up to.
+- The scorecard's lists of batters and bowlers leave out nobody who has figures, and name nobody twice. The listed batters' runs and the extras make the total.
 - Wides and no-balls never use up a ball, and every other delivery in the innings uses one.
-- The first two in the order open. After a ball with no wicket, the strike follows odd runs and the end of the over.
-- Nobody is given out but the batter who was recorded. A dismissal is flagged unless that batter is given out, was at the crease, and was on strike if that way of being out needs it. A batter who's out never bats again, and isn't out twice.
+- The first two in the order open, and the strike follows odd runs and the end of the over. After a wicket, the next in the order comes in at the end where it fell.
+- Nobody is given out but the batter who was recorded. That batter is out exactly when the ball counts, they were in, and its runs didn't win the match. A batter who's out never bats again, and isn't out twice.
+- A counted ball's dismissal has a flag of its own exactly when the match was already won, its batter wasn't in, its batter had to be on strike and wasn't, or the ball rules it out. The reason that's given is true.
+- If a bowler bowls in two overs running, or an over changes hands where nobody was said to take over, one of the two balls is flagged. A bowler's flag is true: they bowled in the over before, or the other bowler that it names has bowled in this one. The second kind is never put on a bowler who takes over, or who carries on from an unflagged ball.
 - Every entry keeps its cell, as typed. It's counted until the overs, the wickets or the target end the innings, and flagged after that.
-- The chase is played to one more than the first innings' total as it now stands (src/book.stet).
-- Correcting runs or a bowler changes no dismissal, and each correction, insertion or deletion leaves the other entries alone (src/side.stet).
+
+**The match** (src/book.stet):
+- Each side bats in its own order, and the chase is played to one more than the first innings' total as it now stands.
+- There's a result once the chase has ended. The side with more runs wins, by the difference or by the wickets that it has left, which is at least one.
+- The count of flags covers both innings, and the search for the next one finds a flagged entry if there is any.
+
+**Corrections** (src/entries.stet, src/settings.stet and src/side.stet):
+- Typing runs or a wicket over a cell, withdrawing its dismissal, inserting a ball or deleting one does that, and changes nothing else in the match. Typing runs keeps the dismissal, and typing a wicket replaces the runs and the kind too. A new ball leaves the earlier ones alone.
+- Choosing a bowler for balls already typed gives them that over, or the rest of it, and changes no runs, dismissal or other over.
+- Changing a name, the overs or the order changes no entry. A player's new name goes to whoever bats at that place, and to nobody else.
 
 ## What's only tested
-Who comes in after a wicket and at which end, balls faced, maidens, bowlers' wickets, and the flags for a dismissal that the ball rules out are compared with an independent model (src/model.tests). Example tests cover the kinds of extras, the flags for a bowler in the wrong over, and the result. The screen, the keys that make the corrections, undo and saving are only tested, including with random keys, a full disk, signals and two scorers on one file.
+The proofs start at an action, such as "type these runs here", and stop at the replayed card. So these are only tested:
+- **From a key to its action** (src/view.tests): the kind of ball that the letters make, the batters that a wicket's questions offer, which innings is on show, whether a new ball is accepted and who bowls it, and undo. Random keys are tried too.
+- **From the card to the screen.** For generated matches, the scorecards and the table are read back off the screen, compared with the card, and added up (src/screen.tests). Examples cover the banner, the wording and the colors.
+- **Maidens, fours and sixes** are compared with an independent model, along with the strike and the dismissals (src/model.tests).
+- **Which ball is blamed** when one slips into a neighboring over (src/card.tests).
+- **Saving** (src/main.tests and src/book_file.tests), including with crashes, power cuts, a full disk, signals and two scorers on one file.
 
-A saved file is checked as it's read, and one that isn't a valid match is refused and left alone.
+## What's checked as it runs
+A saved file is checked as it's read, and one that isn't a valid match is refused and left alone. Each save checks that no other program has changed the file, and so does leaving after a save.
