@@ -457,6 +457,17 @@ test "a chosen bowler isn't used in the wrong place" {
   expect screen_after("\t4").contains("Who bowled that ball?")
 }
 
+test "undoing or redoing a change of bowler puts the next ball's bowler back too" {
+  expect bowlers_after("...oa.uu4") == [10, 10, 10, 10]
+  expect bowlers_after("...w0oauurr4") == [0, 0, 0, 0, 0]
+}
+
+test "undo takes back the choice of the next bowler, and not the ball before it" {
+  expect symbols_after(".....6oau") == "• • • • • 6"
+  expect bowlers_after("...Oau.") == [10, 10, 10, 10]
+  expect bowlers_after(".....6oaur.")[5..] == [10, 0]
+}
+
 test "the target is shown once the first innings has ended" {
   expect not screen_after(maidens(19)).contains("Target")
   expect screen_after(maidens(20)).contains("Target 1 Away need 1 from 120 balls")
