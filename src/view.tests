@@ -468,6 +468,70 @@ test "undo takes back the choice of the next bowler, and not the ball before it"
   expect bowlers_after(".....6oaur.")[5..] == [10, 0]
 }
 
+// Whole actions, since single random keys seldom finish an over or a question.
+table Action | keys: Str {
+  dot        | "."
+  five_dots  | "....."
+  wide       | "w0"
+  wicket     | "xb"
+  over_to_a  | "oa"
+  over_to_b  | "ob"
+  relief     | "Od"
+  insert     | "i"
+  remove     | delete
+  take_back  | backspace
+  step_back  | left
+  to_first   | home
+  to_next    | "\r"
+  other_side | "\t"
+}
+
+type Actions = List<Action> where it.size <= 25
+
+// Presses the keys one at a time, and shows the state to `watch` after each. If it's asked who
+// bowled a ball, it answers.
+fn act(edit state: App, action: Action, watch: fn(App)) {
+  presses = if action is :five_dots { List.filled(5, Text(".")) } else { [Text(action.keys)] }
+  for keys in presses {
+    _ = type_into(edit state, keys)
+    if state.question is some(:bowler_of(_)) { _ = type_into(edit state, "c") }
+    watch(state)
+  }
+}
+
+// What the scorer has entered, and who would get the next ball of each innings.
+fn work_of(state: App) -> (Book, List<Player?>) {
+  bowlers = Innings.all.map(innings => {
+    shown = App { ..state, innings }
+    shown.next_bowler(shown.card())
+  })
+
+  (state.book, bowlers)
+}
+
+test "undo and redo retrace every step, with who was to bowl next" (actions: Actions) {
+  var state = App.new(Book.new(20))
+  var trail: List<(Book, List<Player?>)> = [work_of(state)]
+  for action in actions { act(edit state, action, now => trail.push(work_of(now))) }
+
+  var undone: List<(Book, List<Player?>)> = [work_of(state)]
+  for _ in trail {
+    state.undo()
+    undone.push(work_of(state))
+  }
+
+  var redone: List<(Book, List<Player?>)> = [work_of(state)]
+  for _ in trail {
+    state.redo()
+    redone.push(work_of(state))
+  }
+
+  trail.dedup()
+  undone.dedup()
+  redone.dedup()
+  expect undone.reversed() == trail and redone == trail
+}
+
 test "the target is shown once the first innings has ended" {
   expect not screen_after(maidens(19)).contains("Target")
   expect screen_after(maidens(20)).contains("Target 1 Away need 1 from 120 balls")
