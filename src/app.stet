@@ -3,9 +3,10 @@ part entries, settings, changes
 
 import unicode
 import ./book { Book, Cards, Innings }
+import ./bowler_choice { BowlerChoice }
 import ./card { Card, Cell, Overs }
 import ./delivery { Delivery, Dismissal, End, How, Kind, Player, Runs, balls_per_over, team_size }
-import ./history { History, Version }
+import ./history { History, Version, Work }
 import ./order { Place }
 import ./side { Name, Side }
 import ./wording
@@ -27,10 +28,6 @@ pub type Question =
 pub type Screen = overs | scorecard | setup | help
 
 pub type Setting = overs | team_name | player_name(Place)
-
-// The bowler of the next ball, which has no delivery yet to hold them. The choice lapses if a
-// correction changes which ball is next.
-pub data BowlerChoice { innings: Innings, position: Size, bowler: Player }
 
 pub data App {
   book: Book,

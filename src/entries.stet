@@ -64,11 +64,12 @@ pub fn App.type_runs(edit self, runs: Runs) {
   @report(before, "{was} is now {now}")
 }
 
-fn App.add(edit self, entry: Entry) {
+// `answer` is who bowled it, if the scorer has been asked.
+fn App.add(edit self, entry: Entry, answer: Player? = none) {
   card = @card()
   if card.is_over() { return @say("That ball wasn't entered.") }
 
-  bowler = @next_bowler(card) else return @ask(:bowler_of(entry))
+  bowler = (answer else @next_bowler(card)) else return @ask(:bowler_of(entry))
   takes_over = card.attack.bowler_on() is some(other) and other != bowler
   ball = Delivery {
     kind: entry.kind,
@@ -109,10 +110,7 @@ pub fn App.ask(edit self, question: Question) { @question = question }
 
 pub fn App.choose_bowler(edit self, bowler: Player) {
   match @question.take() {
-    some(:bowler_of(entry)) => {
-      @set_next_bowler(bowler)
-      @add(entry)
-    }
+    some(:bowler_of(entry)) => @add(entry, answer: bowler)
     some(:bowler_of_over) => @change_bowler(bowler, takes_over: false)
     some(:relief_bowler) => @change_bowler(bowler, takes_over: true)
     else => panic("the question isn't about a bowler")
@@ -142,6 +140,7 @@ fn App.change_bowler(edit self, bowler: Player, takes_over: Bool) {
   (start, to) = card.over_span(over)
   from = if takes_over { @cursor } else { start }
   if from == to {
+    @remember()
     @set_next_bowler(bowler)
     return @cancel()
   }

@@ -376,7 +376,9 @@ test "undo goes to where the change was, and a new change ends the chance to red
   expect symbols_after("123uu4r") == "1 4" and symbols_after("123uurr4") == "1 2 3 4"
   state = state_after("123{home}2\tu")
   expect state.innings == :first and state.cursor == 0
-  expect state_after("u").notice == "There's nothing to undo."
+
+  // The first u takes back the choice of the opening bowler.
+  expect state_after("uu").notice == "There's nothing to undo."
 }
 
 test "the overs, the team and its players are typed one after another" {

@@ -1,0 +1,6 @@
+// The bowler of the next ball, which has no delivery yet to hold them.
+import ./book { Innings }
+import ./delivery { Player }
+
+// The choice lapses if a correction changes which ball is next.
+pub data BowlerChoice { innings: Innings, position: Size, bowler: Player }
