@@ -534,6 +534,11 @@ test "undo and redo retrace every step, with who was to bowl next" (actions: Act
   expect undone.reversed() == trail and redone == trail
 }
 
+test "a wicket that slipped into another bowler's over is still flagged when it's typed again" {
+  screen = screen_after("......ojxb{home}w0\r{backspace}xbf")
+  expect screen.contains("0.6 was bowled by Away 10, but is in Away 11's over.")
+}
+
 test "the target is shown once the first innings has ended" {
   expect not screen_after(maidens(19)).contains("Target")
   expect screen_after(maidens(20)).contains("Target 1 Away need 1 from 120 balls")
