@@ -539,6 +539,19 @@ test "a wicket that slipped into another bowler's over is still flagged when it'
   expect screen.contains("0.6 was bowled by Away 10, but is in Away 11's over.")
 }
 
+// A cell shows only its worst problem, so some runs start with a flagged wicket in the wrong over.
+test "nobody takes over an over unless the scorer says so" (actions: Actions) {
+  slipped = "......ojxb{home}w0\r"
+  var state = state_after(each("", slipped, slipped + backspace))
+  for action in actions.filter(action => action is not :relief) {
+    act(edit state, action, now => {
+      expect (now.book.first.deliveries + now.book.chase.deliveries).all(
+        ball => not ball.takes_over
+      )
+    })
+  }
+}
+
 test "the target is shown once the first innings has ended" {
   expect not screen_after(maidens(19)).contains("Target")
   expect screen_after(maidens(20)).contains("Target 1 Away need 1 from 120 balls")
