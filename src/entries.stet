@@ -70,7 +70,8 @@ fn App.add(edit self, entry: Entry, answer: Player? = none) {
   if card.is_over() { return @say("That ball wasn't entered.") }
 
   bowler = (answer else @next_bowler(card)) else return @ask(:bowler_of(entry))
-  takes_over = card.attack.bowler_on() is some(other) and other != bowler
+  is_relief = @current_choice(card)?.takes_over else false
+  takes_over = is_relief and card.attack.bowler_on() is some(other) and other != bowler
   ball = Delivery {
     kind: entry.kind,
     runs: entry.runs,
@@ -88,21 +89,25 @@ fn App.add(edit self, entry: Entry, answer: Player? = none) {
 }
 
 pub fn App.next_bowler(self, card: Card) -> Player? {
-  choice = @chosen_bowler else return card.attack.likely_bowler()
-  is_current = choice.innings == @innings and choice.position == card.position_at(card.cells.size)
-  if is_current { choice.bowler } else { card.attack.likely_bowler() }
+  @current_choice(card)?.bowler else card.attack.likely_bowler()
 }
 
-fn App.set_next_bowler(edit self, bowler: Player) {
+fn App.current_choice(self, card: Card) -> BowlerChoice? {
+  choice = try @chosen_bowler
+  is_current = choice.innings == @innings and choice.position == card.position_at(card.cells.size)
+  if is_current { choice } else { none }
+}
+
+fn App.set_next_bowler(edit self, bowler: Player, takes_over: Bool) {
   card = @card()
   position = card.position_at(card.cells.size)
-  @chosen_bowler = BowlerChoice { innings: @innings, position, bowler }
+  @chosen_bowler = BowlerChoice { innings: @innings, position, bowler, takes_over }
 }
 
 // A last ball that's taken back is about to be typed again, for the same bowler.
 fn App.keep_bowler_of(edit self, removed: Cell) {
   if not @is_correcting() and removed.problem is not :bowler(_) {
-    @set_next_bowler(removed.ball.bowler)
+    @set_next_bowler(removed.ball.bowler, removed.ball.takes_over)
   }
 }
 
@@ -141,7 +146,7 @@ fn App.change_bowler(edit self, bowler: Player, takes_over: Bool) {
   from = if takes_over { @cursor } else { start }
   if from == to {
     @remember()
-    @set_next_bowler(bowler)
+    @set_next_bowler(bowler, takes_over)
     return @cancel()
   }
 

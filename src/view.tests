@@ -174,6 +174,11 @@ test "o changes the whole over's bowler, and O the rest of it" {
   expect state_after(each("...Oa..", "....{left}{left}Oa")).card().flag_count() == 0
 }
 
+test "a bowler still takes over if their first ball is taken back and typed again" {
+  state = state_after("...Oa.{each(backspace, "u")}4.")
+  expect state.card().bowling[0].balls == 2 and state.card().flag_count() == 0
+}
+
 test "a bowler who took over carries on from that end" {
   expect bowlers_after("...Oa...oj.......")[12..] == [0]
 }
