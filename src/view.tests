@@ -557,6 +557,14 @@ test "nobody takes over an over unless the scorer says so" (actions: Actions) {
   }
 }
 
+test "a takeover that a correction pushes into the next over is flagged, and doesn't claim it" {
+  shared_over = "w0.....Oa."
+  expect screen_after("{shared_over}{home}.\r4").contains("Who bowled that ball?")
+  screen = screen_after("{shared_over}oj...{home}.f")
+  expect screen.contains("1 entry flagged") and screen.contains("│ 2 Away 10 •! • • • _")
+  expect screen.contains("1.1 has Away 1 taking over, but nobody had this over.")
+}
+
 test "the target is shown once the first innings has ended" {
   expect not screen_after(maidens(19)).contains("Target")
   expect screen_after(maidens(20)).contains("Target 1 Away need 1 from 120 balls")
