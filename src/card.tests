@@ -92,6 +92,42 @@ test "one bowler may take over from another, and then neither bowls the next ove
   expect flags(card_for(shared_over + dots(1, each(9, 10)))) == [(6, :bowler(:bowled_last_over))]
 }
 
+type BallOfOver = Int where 0 <= it <= 5
+type PlannedOver { wide_before: BallOfOver, relief_from: BallOfOver }
+type Slot = Int where 0 <= it < 21
+
+// Each over has a wide and bowlers of its own. Nobody takes over if `relief_from` is 0.
+fn innings_of(overs: [PlannedOver]) -> List<Delivery> {
+  var deliveries = List<Delivery>()
+  for over, plan in overs {
+    for legal in 0..6 {
+      is_relief = 0 < plan.relief_from <= legal
+      bowler = Player(2 * over + if is_relief { 1 } else { 0 })
+      first = deliveries.size
+      if legal == plan.wide_before { deliveries.push(ball(:wide, 0, bowler)) }
+      deliveries.push(ball(:fair, 0, bowler))
+      deliveries[first].takes_over = is_relief and legal == plan.relief_from
+    }
+  }
+
+  deliveries
+}
+
+test "when a correction moves the overs, the first flag is on the first ball that moved" (
+  overs: [PlannedOver; 3],
+  at: Slot,
+) {
+  var deliveries = innings_of(overs)
+  before = card_for(deliveries)
+  expect before.flag_count() == 0
+
+  deliveries[at].kind = if deliveries[at].kind is :wide { :fair } else { :wide }
+  after = card_for(deliveries)
+  over_of = after.cells.map(cell => cell.position / 6)
+  has_moved = List.filled_by(deliveries.size, i => over_of[i] != before.cells[i].position / 6)
+  expect after.first_flag_from(0) == has_moved.find(true)
+}
+
 test "a bowler who bowls over after over is flagged in each but the first" {
   card = card_for(dots(13, 10))
   expect flags(card) == List.filled_by(7, i => (6 + i, Problem.bowler(:bowled_last_over)))

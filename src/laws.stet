@@ -206,11 +206,20 @@ spec fn bowler_carries_on(cells: [Cell], earlier: Int, later: Int) -> Bool {
     or any at in earlier + 1..later + 1 { cells[at].ball.takes_over }
 }
 
+// Unless it's flagged, a takeover comes partway through an over.
+spec fn takes_over_partway(cell: Cell, earlier: [Cell]) -> Bool {
+  cell.problem is not none
+    or not cell.ball.takes_over
+    or any bowler in 0..11 { has_bowled(bowler, over_of(cell), earlier) }
+}
+
 pub spec fn bowlers_are_fairly_flagged(cells: [Cell]) -> Bool {
   opaque
   every later, cell in cells {
-    is_bowler_fairly_flagged(cell, cells[..later]) and every earlier in 0..later {
-      bowler_rests(cells[earlier], cell) and bowler_carries_on(cells, earlier, later)
-    }
+    is_bowler_fairly_flagged(cell, cells[..later])
+      and takes_over_partway(cell, cells[..later])
+      and every earlier in 0..later {
+        bowler_rests(cells[earlier], cell) and bowler_carries_on(cells, earlier, later)
+      }
   }
 }
