@@ -16,7 +16,8 @@
 7. What I've scored isn't lost when the program stops, and I'm told if it can't be saved.
 
 ## Other rules
-- A correction that adds or removes a legal ball moves the end of every later over. Each ball stays with its recorded bowler, and one that lands in another bowler's over is flagged. Inserting or deleting a ball clears those flags.
+- A correction that adds or removes a legal ball moves the end of every later over. Each ball stays with its recorded bowler, and one that lands in another bowler's over is flagged. Inserting or deleting a ball clears those flags. Where a second bowler took over, the first flag is on the first ball that moved, but later ones may fall on its neighbors.
+- A takeover that a correction leaves at the start of an over is flagged. If the over is really that bowler's, `o` says so.
 - A bowler who bowls in two overs running is flagged, and not refused. The next ball isn't assumed to be theirs: it goes to whoever had the over, and if nobody had, it asks.
 - A new over goes to whoever last bowled from that end, unless the scorer chooses. If nobody has, it asks.
 - The new batter is the next in the order, and goes to the end where the wicket fell. Changing the order on the teams screen is a correction like any other.

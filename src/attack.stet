@@ -1,7 +1,7 @@
 // Follows whose turn it is to bowl.
 import ./delivery { Delivery, Player }
 
-pub type Misfit = over_belongs_to(Player) | bowled_last_over
+pub type Misfit = over_belongs_to(Player) | bowled_last_over | nobody_to_relieve
 
 // A correction can push a delivery into the over before or after its own. Such a delivery is left
 // out of these lists, so that it's flagged, and the over's other deliveries aren't.
@@ -21,7 +21,7 @@ pub fn Attack.likely_bowler(self) -> Player? { @bowler_on() else @same_end }
 
 pub fn Attack.misfit(self, ball: Delivery) -> Misfit? {
   if @last_over.has(ball.bowler) { return :bowled_last_over }
-  bowler = try @bowler_on()
+  bowler = @bowler_on() else return if ball.takes_over { :nobody_to_relieve } else { none }
   if bowler == ball.bowler or ball.takes_over { none } else { :over_belongs_to(bowler) }
 }
 

@@ -36,6 +36,7 @@ fn explain(state: App, cell: Cell, problem: Problem) -> Text {
     :dismissal(contradiction) => explain_dismissal(state, cell, contradiction)
     :bowler(:over_belongs_to(other)) => "was bowled by {bowler}, but is in {bowlers[other]}'s over."
     :bowler(:bowled_last_over) => "was bowled by {bowler}, who bowled in the over before."
+    :bowler(:nobody_to_relieve) => "has {bowler} taking over, but nobody had this over."
   }
 }
 

@@ -151,12 +151,19 @@ fn App.change_bowler(edit self, bowler: Player, takes_over: Bool) {
   }
 
   before = @begin_correction()
-  @book.side(@innings).correct_bowler(from, to, bowler, takes_over: from > start)
+  is_relief = from > start and has_bowler_to_relieve(card.cells[from], bowler)
+  @book.side(@innings).correct_bowler(from, to, bowler, takes_over: is_relief)
   if card.position_at(card.cells.size) / balls_per_over == over { @chosen_bowler = none }
   balls = if takes_over { "the rest of the over" } else { "the over" }
   wickets = card.cells[from..to].count(cell => cell.ball.dismissal is not none)
   moved = if wickets == 0 { "" } else { ", with its {wickets.with_noun("wicket", "wickets")}" }
   @report(before, "{balls} goes to {@fielders().players[bowler]}{moved}")
+}
+
+// The replay doesn't follow the bowlers past the end of the innings, so there the scorer is
+// trusted.
+fn has_bowler_to_relieve(cell: Cell, bowler: Player) -> Bool {
+  not cell.counts() or (cell.bowler_on is some(other) and other != bowler)
 }
 
 pub fn App.choose_how(edit self, how: How) {

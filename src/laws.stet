@@ -172,14 +172,18 @@ pub spec fn has_bowled(bowler: Player, over: Int, cells: [Cell]) -> Bool {
   cells.count(cell => over_of(cell) == over and cell.ball.bowler == bowler) > 0
 }
 
-// A flag on a bowler gives a true reason. It doesn't blame one who takes over, or who carries on
-// from an unflagged ball.
+// A flag on a bowler gives a true reason. It doesn't say that the over is another's if this bowler
+// takes over, or carries on from an unflagged ball.
 spec fn is_bowler_fairly_flagged(cell: Cell, earlier: [Cell]) -> Bool {
   some(:bowler(misfit)) = cell.problem else return true
-  last = earlier.last() else return false
   match misfit {
+    :nobody_to_relieve => {
+      cell.ball.takes_over
+        and every other in earlier { over_of(other) != over_of(cell) or other.problem is not none }
+    }
     :bowled_last_over => has_bowled(cell.ball.bowler, over_of(cell) - 1, earlier)
     :over_belongs_to(other) => {
+      last = earlier.last() else return false
       has_bowled(other, over_of(cell), earlier)
         and other != cell.ball.bowler
         and not cell.ball.takes_over

@@ -565,6 +565,27 @@ test "a takeover that a correction pushes into the next over is flagged, and doe
   expect screen.contains("1.1 has Away 1 taking over, but nobody had this over.")
 }
 
+test "O records no takeover where nobody else had the over" {
+  after_slip = "w0......oj..{home}.\r{left}{left}Oa"
+  expect state_after(after_slip).card().flag_count() == 1
+  expect state_after(after_slip + backspace).card().flag_count() == 0
+  expect state_after("w0.{left}Ok{backspace}").card().flag_count() == 0
+}
+
+test "O past the end of the innings still holds once the overs are put right" {
+  var state = state_after(maidens(2))
+  state.book.overs = 1
+  _ = type_into(edit state, "{left}Oa")
+  state.book.overs = 2
+  expect state.card().bowling[0].balls == 1 and state.card().flag_count() == 0
+}
+
+test "a takeover with no ball left before it is flagged, until the over is given to that bowler" {
+  keys = "w0Oa.{home}{delete}"
+  expect state_after(keys).card().flag_count() == 1
+  expect state_after(keys + "oa").card().flag_count() == 0
+}
+
 test "the target is shown once the first innings has ended" {
   expect not screen_after(maidens(19)).contains("Target")
   expect screen_after(maidens(20)).contains("Target 1 Away need 1 from 120 balls")
