@@ -586,6 +586,14 @@ test "a takeover with no ball left before it is flagged, until the over is given
   expect state_after(keys + "oa").card().flag_count() == 0
 }
 
+test "giving the over to whoever made its stumping flags the dismissal, and the batter stays out" {
+  screen = screen_after("xsaoaf")
+  expect screen.contains("Home 0/1 (0.1)") and screen.contains("1 entry flagged")
+  expect screen.contains("0.1 has Home 1 out, stumped, but Away 1 can't both bowl and keep wicket.")
+  expect state_after("xsaoafxsb").card().flag_count() == 0
+  expect state_after(each("xcaoa", "xrs0saoa", "xs\roa")).card().flag_count() == 0
+}
+
 test "the target is shown once the first innings has ended" {
   expect not screen_after(maidens(19)).contains("Target")
   expect screen_after(maidens(20)).contains("Target 1 Away need 1 from 120 balls")
