@@ -13,6 +13,14 @@ pub proof fn no_silent_dismissal(card: Card, at: Size) {
   prove not laws.is_true_of(:not_on_strike, card.terms, card.cells[at])
 }
 
+// Whatever was corrected, the card never has one player at both ends of an unflagged stumping.
+pub proof fn keeper_is_not_bowling(card: Card, cell: Cell) {
+  require card.cells.has(cell) and cell.problem is none | some(:bowler(_))
+  claim if cell.ball.dismissal is some(dismissal) and dismissal.how is :stumped {
+    dismissal.fielder != cell.ball.bowler
+  }
+}
+
 // The runs of the batters that the scorecard lists, with the extras, make up the total.
 pub proof fn listed_runs_add_up(card: Card) {
   claim card.total == card.lineup.appeared.sum(p => card.batting[p].runs) + card.extras.total()
