@@ -22,6 +22,7 @@
 - A new over goes to whoever last bowled from that end, unless the scorer chooses. If nobody has, it asks.
 - The new batter is the next in the order, and goes to the end where the wicket fell. Changing the order on the teams screen is a correction like any other.
 - Either batter can be run out, so a run out isn't flagged just because the strike changed.
+- A stumping by the ball's own bowler is flagged, and the batter stays out.
 - Typing runs over a wicket keeps the dismissal. `x` retypes the whole cell, and `x` then `-` withdraws the dismissal.
 - A wicket off the ball that reaches the target is flagged, and isn't counted.
 - No ball can be added to an innings that has ended. The chase can begin before the first innings has ended, but the result is then marked provisional, as it is while anything is flagged.

@@ -44,6 +44,7 @@ fn explain_dismissal(state: App, cell: Cell, contradiction: Contradiction) -> Te
   dismissal = cell.ball.dismissal else panic("only a dismissal can be contradicted")
   batters = state.batters().players
   striker = batters[cell.crease.striker]
+  bowler = state.fielders().players[cell.ball.bowler]
   reason = match contradiction {
     :already_won => "the match was already won, so it isn't counted"
     :not_batting => {
@@ -51,6 +52,7 @@ fn explain_dismissal(state: App, cell: Cell, contradiction: Contradiction) -> Te
     }
     :not_off_this_ball => "that can't happen with {wording.describe(cell.ball)}"
     :not_on_strike => "{striker} was on strike"
+    :stumped_by_bowler => "{bowler} can't both bowl and keep wicket"
   }
 
   "has {state.describe(dismissal)}, but {reason}."

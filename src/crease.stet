@@ -23,6 +23,7 @@ pub table Contradiction | stands: Bool {
   not_batting           | false
   not_off_this_ball     | true
   not_on_strike         | true
+  stumped_by_bowler     | true
 }
 
 // `is_won` says whether this ball's runs reach the target, since they come before its wicket.
@@ -36,5 +37,6 @@ pub fn Crease.contradiction(
   if not @has(dismissal.batter) { return :not_batting }
   if not dismissal.how.is_possible(ball.kind, ball.runs) { return :not_off_this_ball }
   if dismissal.how.is_striker_only and dismissal.batter != @striker { return :not_on_strike }
+  if dismissal.how is :stumped and dismissal.fielder == ball.bowler { return :stumped_by_bowler }
   none
 }

@@ -137,6 +137,7 @@ pub spec fn is_true_of(contradiction: Contradiction, terms: Terms, cell: Cell) -
     :not_on_strike => {
       dismissal.batter == cell.crease.non_striker and not can_be_either_batter(dismissal.how)
     }
+    :stumped_by_bowler => dismissal.how is :stumped and dismissal.fielder == cell.ball.bowler
   }
 }
 
