@@ -304,6 +304,14 @@ test "a long name keeps its marks on the scorecard" {
   expect type_into(edit state, "s").text().contains("Shivnarine Chan…!")
 }
 
+test "a name from a team sheet is shortened to its surname, and not to its (c) or (wk)" {
+  var state = state_after("xsa")
+  state.book.first.players[0] = "Ben Stokes (c)"
+  state.book.chase.players[0] = "Alex Carey (wk)"
+  expect type_into(edit state, "").text().contains("││ Stokes ")
+  expect type_into(edit state, "s").text().contains("st Carey b Away 11")
+}
+
 test "the banner gives each result, and says when it's provisional" {
   (keys, expected) = each(
     (".....4\tok1xb...", "Target 5 Away need 4 from 1 ball ╭"),
