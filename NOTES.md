@@ -29,6 +29,7 @@
 - The digit is the runs that were run or came from a boundary, so at most 9, without the one for a wide or a no-ball. Any 4 or 6 off the bat counts as a boundary.
 - Byes and leg byes off a no-ball aren't charged to the bowler. A no-ball counts as a ball faced, and a wide doesn't.
 - A batter's name under a cell turns yellow if the last correction gave them that ball, even if the cell is flagged. That lasts until a new ball, an undo or a look at the other innings.
+- A name that doesn't fit is shortened to its last word, leaving out notes such as (c) or †. Under a cell it's the first three letters of that.
 - A new match has 20 overs. Undo reaches back to when the program started, and choosing the next ball's bowler is a step of its own.
 - A change is saved within about a tenth of a second, and on leaving. If a save fails, or another program has changed the file, a warning stays up and scoring goes on. If it still fails on leaving, the match is printed and the exit code is 1.
 - On leaving, a program that has saved looks at the file once more. If it's gone, it's written again. If something else has changed it, even a second scorer who carried on, that counts as a failed save.

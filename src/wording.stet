@@ -43,7 +43,18 @@ pub fn describe(ball: Delivery) -> Text {
   }
 }
 
-pub fn surname(name: Str) -> Str { unicode.words(name).last() else name }
+// The last word that isn't a team sheet's note, such as (c & wk) or †.
+pub fn surname(name: Str) -> Str {
+  var found = name, is_in_brackets = false
+  for word in unicode.words(name) {
+    if word.starts_with("(") { is_in_brackets = true }
+    is_mark = word.chars.all(c => not unicode.is_letter(c) and not c.is_digit())
+    if not is_in_brackets and not is_mark { found = word }
+    if word.contains(")") { is_in_brackets = false }
+  }
+
+  found
+}
 
 // Falls back on the surname if the whole name doesn't fit.
 pub fn name_within(name: Str, columns: Size) -> Text {
