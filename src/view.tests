@@ -312,6 +312,14 @@ test "a name from a team sheet is shortened to its surname, and not to its (c) o
   expect type_into(edit state, "s").text().contains("st Carey b Away 11")
 }
 
+test "the target fits in 80 columns beside two long names that were both bowled out" {
+  var state = App.new(Book.new(20))
+  state.book.first.name = "Kolkata Knight Riders"
+  state.book.chase.name = "Royal Challengers Bengaluru"
+  innings = opening + maidens(10) + "6".repeat(20) + "xb".repeat(10)
+  expect type_into(edit state, "{innings}\t{innings}").text().contains("Target 121")
+}
+
 test "the banner gives each result, and says when it's provisional" {
   (keys, expected) = each(
     (".....4\tok1xb...", "Target 5 Away need 4 from 1 ball ╭"),
