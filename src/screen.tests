@@ -5,6 +5,7 @@ import ./app { App }
 import ./book { Book, Innings }
 import ./delivery { Delivery, Dismissal, How, Kind, Player, Runs }
 import ./order { Place }
+import ./side { Name }
 import ./view
 import ./wording
 
@@ -151,4 +152,29 @@ test "the table shows every entry in order, with its flag and who faced it" (
   if not card.is_over() { strikers.push(card.lineup.crease.striker) }
   expect batters == strikers.map(striker => name_of(shown, striker))
   expect sum == card.total
+}
+
+type Blows = Int where 0 <= it <= 280
+
+// Both sides hit this many sixes and are then bowled out, which makes the widest score for it.
+test "whatever the teams are called, a 50-over match's scores and target fit in 80 columns" (
+  name: Name,
+  sixes: Blows,
+) {
+  var scorebook = Book.new(50)
+  for innings in Innings.all {
+    edit side = scorebook.side(innings)
+    side.name = name + "x".repeat(each(0, 20))
+    for at in 0..sixes {
+      side.insert(at, Delivery { kind: :fair, runs: 6, bowler: 0 })
+    }
+
+    for batter in 1..=10 {
+      dismissal = Dismissal { how: :run_out, batter: Player(batter) }
+      side.insert(sixes + batter - 1, Delivery { kind: :fair, runs: 0, bowler: 0, dismissal })
+    }
+  }
+
+  top = Text(screen_of(App.new(scorebook), 80).lines()[0])
+  expect top.count(" {6 * sixes}/10 (") == 2 and top.trim().ends_with("Target {6 * sixes + 1}")
 }
