@@ -5,7 +5,8 @@ import ./delivery { balls_per_over }
 import ./line { Line, faint, strong }
 import ./wording
 
-const name_width = 18
+// In 80 columns, this leaves room for two scores such as 1000/10 (49.5) and the target.
+const name_width = 16
 
 fn has_target(cards: Cards) -> Bool { cards.first.is_over() or not cards.chase.cells.is_empty() }
 
