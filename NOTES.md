@@ -5,6 +5,11 @@
 - **What if the umpire miscounts an over?** The spec says that an over is six legal balls, so it always is here, though the Laws would let a five-ball over stand.
 - **What does the card show while a dismissal is flagged?** The spec only says that it isn't reassigned. If the batter it names is at the crease, that batter stays out. If not, nobody is out until the scorer mends it.
 - **Are events between deliveries wanted?** The spec's table holds only deliveries, so there's no entry for a retirement, a batter who's timed out, a run out before the ball is bowled, penalty runs or a short run. Without a retirement, the balls after one go to the wrong batter.
+- **Should more corrections flag a run out?** One isn't flagged when the strike changes, since the batters may have crossed. Nor is it when 4 or 6 is typed over it, since those can be run, but the card then shows a boundary and a run out off one ball. Either could be flagged until the scorer confirms it.
+- **Should a takeover outlive its first ball?** It's stored on that ball, so deleting the ball flags the rest of the spell, and new balls go back to the first bowler until `O` is pressed again. Moving it to the next ball would avoid that, but would change an entry that wasn't corrected, against rule 5.
+- **Should the choice of the next bowler last longer?** Until their first ball is typed, it's lost on leaving, or if another ball is added, or if the last one is taken back. The over then goes to whoever last bowled from that end, as the table shows. It could be saved, or each over could ask.
+- **What should `wb2` and `lb1` mean?** A second letter replaces the first, except in `nb` and `nl`, so both are byes off a legal ball, as the prompt says. A scorer might mean three wides, or a leg bye.
+- **How should two players with one surname be told apart?** Hardik and Krunal Pandya are both "Pandya" beside the table and in "b Pandya", and "Pan" under a cell. The line under the table has the whole name. Initials would need more room.
 
 ## Rules that must always hold
 1. The team's total is always the batters' runs plus the extras.

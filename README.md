@@ -34,8 +34,9 @@ These hold for any deliveries and any batting order, whenever the code returns. 
 - Wides and no-balls never use up a ball, and every other delivery in the innings uses one.
 - The first two in the order open, and the strike follows odd runs and the end of the over. After a wicket, the next in the order comes in at the end where it fell.
 - Nobody is given out but the batter who was recorded. That batter is out exactly when the ball counts, they were in, and its runs didn't win the match. A batter who's out never bats again, and isn't out twice.
-- A counted ball's dismissal has a flag of its own exactly when the match was already won, its batter wasn't in, its batter had to be on strike and wasn't, or the ball rules it out. The reason that's given is true.
-- If a bowler bowls in two overs running, or an over changes hands where nobody was said to take over, one of the two balls is flagged. A bowler's flag is true: they bowled in the over before, or the other bowler that it names has bowled in this one. The second kind is never put on a bowler who takes over, or who carries on from an unflagged ball.
+- A counted ball's dismissal has a flag of its own exactly when the match was already won, its batter wasn't in, its batter had to be on strike and wasn't, the ball rules it out, or it's a stumping by the bowler. The reason that's given is true.
+- If a bowler bowls in two overs running, or an over changes hands where nobody was said to take over, one of the two balls is flagged. So is a takeover on an over's first ball.
+- A bowler's flag is true: they bowled in the over before, or they took over when the over had no unflagged ball, or the other bowler that it names has bowled in this one. The last kind is never put on a bowler who takes over, or who carries on from an unflagged ball.
 - Every entry keeps its cell, as typed. It's counted until the overs, the wickets or the target end the innings, and flagged after that.
 
 **The match** (src/book.stet):
@@ -50,10 +51,10 @@ These hold for any deliveries and any batting order, whenever the code returns. 
 
 ## What's only tested
 The proofs start at an action, such as "type these runs here", and stop at the replayed card. So these are only tested:
-- **From a key to its action** (src/view.tests): the kind of ball that the letters make, the batters that a wicket's questions offer, which innings is on show, whether a new ball is accepted and who bowls it, and undo. Random keys are tried too.
+- **From a key to its action** (src/view.tests): the kind of ball that the letters make, the batters that a wicket's questions offer, which innings is on show, whether a new ball is accepted, who bowls it and whether they take over, moving a batter in the order, and undo. Random keys are tried too, and random runs of actions are undone and redone.
 - **From the card to the screen.** For generated matches, the scorecards and the table are read back off the screen, compared with the card, and added up (src/screen.tests). Examples cover the banner, the wording and the colors.
 - **Maidens, fours and sixes** are compared with an independent model, along with the strike and the dismissals (src/model.tests).
-- **Which ball is blamed** when one slips into a neighboring over (src/card.tests).
+- **Which ball is blamed** when one slips into a neighboring over: the first flag is on the first ball that moved (src/card.tests).
 - **Saving** (src/main.tests and src/book_file.tests), including with crashes, power cuts, a full disk, signals and two scorers on one file.
 
 ## What's checked as it runs
