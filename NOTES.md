@@ -1,12 +1,7 @@
 # Notes
 
 ## Open questions
-- **Which format?** The spec has "the chase", so this is limited-overs cricket: eleven a side, one innings each. Free hits, bowlers' quotas, rain rules and super overs differ by competition, and aren't applied.
-- **What if the umpire miscounts an over?** The spec says that an over is six legal balls, so it always is here, though the Laws would let a five-ball over stand.
-- **What does the card show while a dismissal is flagged?** The spec only says that it isn't reassigned. If the batter it names is at the crease, that batter stays out. If not, nobody is out until the scorer mends it.
-- **Are events between deliveries wanted?** The spec's table holds only deliveries, so there's no entry for a retirement, a batter who's timed out, a run out before the ball is bowled, penalty runs or a short run. Without a retirement, the balls after one go to the wrong batter.
-- **Should more corrections flag a run out?** One isn't flagged when the strike changes, since the batters may have crossed. Nor is it when 4 or 6 is typed over it, since those can be run, but the card then shows a boundary and a run out off one ball. Either could be flagged until the scorer confirms it.
-- **Should a takeover outlive its first ball?** It's stored on that ball, so deleting the ball flags the rest of the spell, and new balls go back to the first bowler until `O` is pressed again. Moving it to the next ball would avoid that, but would change an entry that wasn't corrected, against rule 5.
+- **Should 4 or 6 typed over a run out be flagged?** It isn't, since those can be run, but the card then shows a boundary and a run out off one ball.
 - **Should the choice of the next bowler last longer?** Until their first ball is typed, it's lost on leaving, or if another ball is added, or if the last one is taken back. The over then goes to whoever last bowled from that end, as the table shows. It could be saved, or each over could ask.
 - **What should `wb2` and `lb1` mean?** A second letter replaces the first, except in `nb` and `nl`, so both are byes off a legal ball, as the prompt says. A scorer might mean three wides, or a leg bye.
 - **How should two players with one surname be told apart?** Hardik and Krunal Pandya are both "Pandya" beside the table and in "b Pandya", and "Pan" under a cell. The line under the table has the whole name. Initials would need more room.
@@ -21,6 +16,11 @@
 7. What I've scored isn't lost when the program stops, and I'm told if it can't be saved.
 
 ## Other rules
+- This is limited-overs cricket: eleven a side, one innings each. Free hits, bowlers' quotas, rain rules and super overs aren't applied.
+- An over is always six legal balls, even if the umpire miscounts.
+- There's no entry yet for an event between deliveries: a retirement, a batter who's timed out, a run out before the ball is bowled, penalty runs or a short run. The owner wants them in a later ticket. Until then, the balls after a retirement go to the wrong batter.
+- While a dismissal is flagged, the batter it names stays out if they were at the crease. If not, nobody is out until the scorer mends it.
+- A takeover is stored on its first ball and goes with it, so deleting that ball flags the rest of the spell.
 - A correction that adds or removes a legal ball moves the end of every later over. Each ball stays with its recorded bowler, and one that lands in another bowler's over is flagged. Inserting or deleting a ball clears those flags. Where a second bowler took over, the first flag is on the first ball that moved, but later ones may fall on its neighbors.
 - A takeover that a correction leaves at the start of an over is flagged. If the over is really that bowler's, `o` says so.
 - A bowler who bowls in two overs running is flagged, and not refused. The next ball isn't assumed to be theirs: it goes to whoever had the over, and if nobody had, it asks.
