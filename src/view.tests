@@ -614,3 +614,20 @@ test "the target is shown once the first innings has ended" {
   expect not screen_after(maidens(19)).contains("Target")
   expect screen_after(maidens(20)).contains("Target 1 Away need 1 from 120 balls")
 }
+
+// Checks who bowled the balls from this one on, and that nothing is flagged.
+fn expect_bowlers(keys: Str, from: Size, expected: [Int]) {
+  expect bowlers_after(keys)[from..] == expected
+  expect state_after(keys).card().flag_count() == 0
+}
+
+test "deleting an old ball doesn't change who bowls next" {
+  expect_bowlers("w0......oj...{home}{delete}\r4", 6, [9, 9, 9, 9])
+  expect_bowlers("..Oj.{home}{delete}\r4", 0, [10, 9, 9])
+}
+
+test "after o, the over's remaining balls go to that bowler" {
+  expect_bowlers("...{backspace}oj4", 0, [9, 9, 9])
+}
+
+test "O at the start of an over is no takeover" { expect_bowlers("......Oj4", 6, [9]) }
