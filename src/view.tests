@@ -631,3 +631,21 @@ test "after o, the over's remaining balls go to that bowler" {
 }
 
 test "O at the start of an over is no takeover" { expect_bowlers("......Oj4", 6, [9]) }
+
+test "lb is leg byes, and a b or an l leaves a wide a wide" {
+  expect symbols_after("lb1wb2nlb1") == "1lb wd+2 nb+1lb"
+  expect screen_after("lb1wb2nlb1").contains("Home 6/0 (0.1)")
+  card = state_after("lb1wb2nlb1").card()
+  expect card.extras.byes == 0 and card.extras.leg_byes == 2
+  expect card.extras.wides == 3 and card.extras.no_balls == 1
+  expect card.bowling[10].runs == 4 and card.lineup.crease.striker == 0
+  expect symbols_after("wl2wlb1wb0") == "wd+2 wd+1 wd"
+}
+
+test "in any other pair of letters, the second replaces the first" {
+  expect symbols_after("bl1nbl1bw1lw1nw1wn1bn1ln1") == "1lb nb+1lb wd+1 wd+1 wd+1 nb+1 nb+1 nb+1"
+}
+
+test "a wide is still a wide if its bowler is chosen, or the keys are looked up, before its runs" {
+  expect symbols_after(".w{each("oj", "Oj", "??")}2") == "• wd+2"
+}
