@@ -42,7 +42,16 @@ table kind_for(typed: Kind, runs: Runs) -> Kind {
   _                                | _ => typed
 }
 
-pub fn App.type_kind(edit self, kind: Kind) { @kind = combine(@kind, kind) }
+pub fn App.type_kind(edit self, kind: Kind) {
+  require kind is not :fair  // It has no letter.
+
+  // No later letter makes a wide or a no-ball legal again, and nor do its runs.
+  claim every runs: Runs {
+    kind_for(@kind, runs).is_legal == ((old @kind).is_legal and kind.is_legal)
+  }
+
+  @kind = combine(@kind, kind)
+}
 
 // Typing runs over a wicket keeps the dismissal, which is flagged if the two can't go together.
 pub fn App.type_runs(edit self, runs: Runs) {

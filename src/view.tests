@@ -2,7 +2,7 @@
 import extra/tui { Frame }
 import ./book { Innings }
 import ./card { Overs }
-import ./delivery { Dismissal, Player }
+import ./delivery { Delivery, Dismissal, Kind, Player }
 import ./history
 import ./wording
 
@@ -648,4 +648,34 @@ test "in any other pair of letters, the second replaces the first" {
 
 test "a wide is still a wide if its bowler is chosen, or the keys are looked up, before its runs" {
   expect symbols_after(".w{each("oj", "Oj", "??")}2") == "• wd+2"
+}
+
+// What can be typed partway through an entry without dropping it.
+table Prefix | keys: Str {
+  wide       | "w"
+  no_ball    | "n"
+  bye        | "b"
+  leg_bye    | "l"
+  over_to_a  | "oa"
+  relief     | "Od"
+  help       | "??"
+  card       | "ss"
+  teams      | "tt"
+}
+
+type Prefixes = List<Prefix> where it.size <= 6
+
+test "a ball uses up one of the over exactly if neither w nor n was typed for it" (
+  prefixes: Prefixes,
+) {
+  (place, other_balls) = each((".", 1), ("...{left}{left}", 2))
+  keys = place + prefixes.map(prefix => prefix.keys).join("") + each("0", "3", "xrs1sb")
+  is_illegal = prefixes.has(:wide) or prefixes.has(:no_ball)
+  expect state_after(keys).card().balls == other_balls + if is_illegal { 0 } else { 1 }
+}
+
+test "the letters that the table writes for a kind of ball are the keys for that kind" {
+  ball = Delivery { kind: each(Kind.all), runs: 2, bowler: 10 }
+  letters = wording.symbol(ball).replace("wd", "w").replace("nb", "n").replace("+", "")
+  expect state_after(letters.replace("2", "") + "2").batters().deliveries == [ball]
 }
