@@ -3,12 +3,11 @@
 ## Open questions
 - **Should 4 or 6 typed over a run out be flagged?** It isn't, since those can be run, but the card then shows a boundary and a run out off one ball.
 - **Should the choice of the next bowler last longer?** Until their first ball is typed, it's lost on leaving, or if another ball is added, or if the last one is taken back. The over then goes to whoever last bowled from that end, as the table shows. It could be saved, or each over could ask.
-- **What should `wb2` and `lb1` mean?** A second letter replaces the first, except in `nb` and `nl`, so both are byes off a legal ball, as the prompt says. A scorer might mean three wides, or a leg bye.
 - **How should two players with one surname be told apart?** Hardik and Krunal Pandya are both "Pandya" beside the table and in "b Pandya", and "Pan" under a cell. The line under the table has the whole name. Initials would need more room.
 
 ## Rules that must always hold
 1. The team's total is always the batters' runs plus the extras.
-2. A wide or a no-ball never uses up a ball of the over.
+2. A wide or a no-ball never uses up a ball of the over. Once I've typed `w` or `n`, that ball is one of them.
 3. Nobody is given out but the batter I recorded, and if a correction contradicts that dismissal, it's flagged.
 4. Each ball goes to the batter who faced it: they swap ends after odd runs, and the bowling changes ends after each over.
 5. A correction changes only the entry that I corrected. Later entries that no longer fit are highlighted, and never rewritten or dropped.
@@ -32,6 +31,8 @@
 - A wicket off the ball that reaches the target is flagged, and isn't counted.
 - No ball can be added to an innings that has ended. The chase can begin before the first innings has ended, but the result is then marked provisional, as it is while anything is flagged.
 - The digit is the runs that were run or came from a boundary, so at most 9, without the one for a wide or a no-ball. Any 4 or 6 off the bat counts as a boundary.
+- `lb` is leg byes, and `nlb` is leg byes off a no-ball. After `w`, a `b` or an `l` leaves the ball a wide. Otherwise a second letter replaces the first, except that `n` stays before `b` or `l`.
+- An entry that's half typed lasts through a choice of bowler or a look at another screen. Esc, Backspace, moving, undo, redo or another change drops it, and its prompt goes.
 - Byes and leg byes off a no-ball aren't charged to the bowler. A no-ball counts as a ball faced, and a wide doesn't.
 - A batter's name under a cell turns yellow if the last correction gave them that ball, even if the cell is flagged. That lasts until a new ball, an undo or a look at the other innings.
 - A name that doesn't fit is shortened to its last word, leaving out notes such as (c) or †. Under a cell it's the first three letters of that.

@@ -9,7 +9,7 @@ The match is saved in that file as it changes, and carries on from it next time.
 | Keys | What they do |
 |-|-|
 | `0` to `9`, `.` | Runs off the bat. On an old cell, a correction |
-| `w`, `n`, `b` or `l`, then runs | Wide, no-ball, byes or leg byes: `w0`, `n4`, `l1`, `nb2` |
+| `w`, `n`, `b`, `l` or `lb`, then runs | Wide, no-ball, byes or leg byes: `w0`, `n4`, `lb1`, `nb2`, `nlb1` |
 | `x` | A wicket, after `w` or `n` if it fell to one. It asks how |
 | `o`, `O` | Choose the over's bowler, or who takes over from this ball |
 | Arrows, Home, Enter | Move about, go to the first ball, go back to the next ball |
@@ -45,13 +45,14 @@ These hold for any deliveries and any batting order, whenever the code returns. 
 - The count of flags covers both innings, and the search for the next one finds a flagged entry if there is any.
 
 **Corrections** (src/entries.stet, src/settings.stet and src/side.stet):
+- Once `w` or `n` is typed for a ball, no later letter or number of runs makes it a legal one.
 - Typing runs or a wicket over a cell, withdrawing its dismissal, inserting a ball or deleting one does that, and changes nothing else in the match. Typing runs keeps the dismissal, and typing a wicket replaces the runs and the kind too. A new ball leaves the earlier ones alone.
 - Choosing a bowler for balls already typed gives them that over, or the rest of it, and changes no runs, dismissal or other over.
 - Changing a name, the overs or the order changes no entry. A player's new name goes to whoever bats at that place, and to nobody else.
 
 ## What's only tested
 The proofs start at an action, such as "type these runs here", and stop at the replayed card. So these are only tested:
-- **From a key to its action** (src/view.tests): the kind of ball that the letters make, the batters that a wicket's questions offer, which innings is on show, whether a new ball is accepted, who bowls it and whether they take over, moving a batter in the order, and undo. Random keys are tried too, and random runs of actions are undone and redone.
+- **From a key to its action** (src/view.tests): which kind of extra the letters make, that a half-typed entry outlasts a choice of bowler or another screen, the batters that a wicket's questions offer, which innings is on show, whether a new ball is accepted, who bowls it and whether they take over, moving a batter in the order, and undo. Random keys are tried too, and random runs of actions are undone and redone.
 - **From the card to the screen.** For generated matches, the scorecards and the table are read back off the screen, compared with the card, and added up (src/screen.tests). Examples cover the banner, the wording and the colors.
 - **Maidens, fours and sixes** are compared with an independent model, along with the strike and the dismissals (src/model.tests).
 - **Which ball is blamed** when one slips into a neighboring over: the first flag is on the first ball that moved (src/card.tests).

@@ -95,8 +95,9 @@ pub fn App.move_to_next_flag(edit self) {
   @move_to(at)
 }
 
+// An entry that's half typed waits for the scorer to come back.
 pub fn App.toggle(edit self, screen: Screen) {
-  @cancel()
+  @notice.clear()
   @screen = if @screen == screen { :overs } else { screen }
 }
 

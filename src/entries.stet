@@ -28,11 +28,14 @@ spec fn has_entered(now: App, was: App, kind: Kind, runs: Runs, dismissal: Dismi
     and has_only_entries_changed(now, was, entries(was) + [added])
 }
 
-// Byes and leg byes combine with a no-ball that was typed first. Any other kind starts again.
+// Byes and leg byes combine with a no-ball that was typed first, and off a wide they're wides. The
+// b of lb is only the rest of the word. Any other kind starts again.
 table combine(typed: Kind, added: Kind) -> Kind {
-  :no_ball or :no_ball_bye or :no_ball_leg_bye | :bye => :no_ball_bye
+  :wide                        | :bye or :leg_bye         => :wide
+  :leg_bye or :no_ball_leg_bye | :bye                     => typed
+  :no_ball or :no_ball_bye     | :bye                     => :no_ball_bye
   :no_ball or :no_ball_bye or :no_ball_leg_bye | :leg_bye => :no_ball_leg_bye
-  _ | _ => added
+  _                            | _                        => added
 }
 
 // There's no such thing as no byes.
@@ -123,12 +126,15 @@ fn App.keep_bowler_of(edit self, removed: Cell) {
 pub fn App.ask(edit self, question: Question) { @question = question }
 
 pub fn App.choose_bowler(edit self, bowler: Player) {
+  half_typed = @kind
   match @question.take() {
-    some(:bowler_of(entry)) => @add(entry, answer: bowler)
+    some(:bowler_of(entry)) => return @add(entry, answer: bowler)
     some(:bowler_of_over) => @change_bowler(bowler, takes_over: false)
     some(:relief_bowler) => @change_bowler(bowler, takes_over: true)
     else => panic("the question isn't about a bowler")
   }
+
+  @kind = half_typed
 }
 
 // Changes the whole over, or the rest of it if this bowler takes over.

@@ -5,7 +5,7 @@ import ./line { Line, fitted }
 const keys: List<(Text, Text)> = [
   ("0-9 .", "Runs off the bat. On an old cell, this corrects it"),
   ("w n", "Wide or no-ball, and then any runs taken: w0, n4"),
-  ("b l", "Byes or leg byes, and then how many: b1, l2, nb4"),
+  ("b l", "Byes or leg byes, and then how many: b1, lb2, nb4, nlb1"),
   ("x", "A wicket. Type w or n first if it fell to one"),
   ("x -", "Withdraw this cell's dismissal"),
   ("o O", "Choose this over's bowler, or who takes over from this ball"),
