@@ -202,3 +202,12 @@ test "it says so if there's no terminal, or no folder for the file" with scenari
     expect run_command("missing/match.json").stderr.contains("can't open the match")
   })
 }
+
+test "a boundary typed over a run out is still flagged after leaving" with scenarios {
+  on_machine(() => {
+    scorer = start("Batting first")
+    scorer.type_text("tokxrs0sa\x1b[H4q")
+    expect scorer.wait_for_exit(5s) == 0
+    press(start("Home 4/1"), "f", "4+W!")
+  })
+}

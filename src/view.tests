@@ -679,3 +679,24 @@ test "the letters that the table writes for a kind of ball are the keys for that
   letters = wording.symbol(ball).replace("wd", "w").replace("nb", "n").replace("+", "")
   expect state_after(letters.replace("2", "") + "2").batters().deliveries == [ball]
 }
+
+const four_over_run_out = "xrs0sa{home}4"
+
+test "a boundary typed over a run out is flagged, and the batter stays out" {
+  screen = screen_after(four_over_run_out)
+  expect screen.contains("4+W!") and screen.contains("Home 4/1")
+  expect screen.contains("1 entry flagged")
+  expect screen.contains("0.1 has Home 1 out, run out, but the ball is dead after a boundary.")
+  expect state_after("xrs0sa{home}{each("6", "w4")}").card().flag_count() == 1
+  expect state_after("xrs0sa{home}2").card().flag_count() == 0
+}
+
+test "the boundary's flag goes when the cell is retyped, or its dismissal is withdrawn" {
+  (keys, row) = each(
+    ("xrs4sa", "Home 1 run out (Away 1) 4 1 0 0"),
+    ("x-", "Home 1* not out 4 1 1 0"),
+    ("2", "Home 1 run out (Away 1) 2 1 0 0"),
+  )
+  screen = screen_after("{four_over_run_out}{keys}s")
+  expect screen.contains(row) and not screen.contains("flagged")
+}
