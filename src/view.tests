@@ -700,3 +700,57 @@ test "the boundary's flag goes when the cell is retyped, or its dismissal is wit
   screen = screen_after("{four_over_run_out}{keys}s")
   expect screen.contains(row) and not screen.contains("flagged")
 }
+
+table Letters | keys: Str | is_off_the_bat: Bool {
+  plain       | ""        | true
+  no_ball     | "n"       | true
+  wide        | "w"       | false
+  bye         | "b"       | false
+  leg_bye     | "lb"      | false
+  no_ball_bye | "nb"      | false
+  no_ball_lb  | "nlb"     | false
+}
+
+table Digit | runs: Int {
+  zero      | 0
+  one       | 1
+  four      | 4
+  five      | 5
+  six       | 6
+}
+
+type Retyping = runs(Letters, Digit) | run_out(Letters, Digit) | obstruction(Digit) | withdrawal
+type Retypings = List<Retyping> where it.size <= 6
+
+test "however a cell is retyped, only a typed 4 or 6 is a boundary, and nobody is run out off one" (
+  steps: Retypings,
+) {
+  var state = state_after("xrs0sa{home}")
+  var is_out = true, boundary: Int? = none, is_off_the_bat = true
+  for step in steps {
+    match step {
+      :runs(letters, digit) => {
+        _ = type_into(edit state, "{letters.keys}{digit.runs}")
+        boundary = if digit is :four | :six { digit.runs } else { none }
+        is_off_the_bat = letters.is_off_the_bat
+      }
+      :run_out(letters, digit) => _ = type_into(edit state, "{letters.keys}xrs{digit.runs}sa")
+      :obstruction(digit) => _ = type_into(edit state, "xon{digit.runs}b")
+      :withdrawal => {
+        if is_out { _ = type_into(edit state, "x-") }
+        is_out = false
+      }
+    }
+
+    if step is :run_out(_, _) | :obstruction(_) {
+      is_out = true
+      boundary = none
+    }
+
+    card = state.card()
+    expect (card.wickets == 1) == is_out
+    expect (card.cells[0].problem is some(:dismissal(_))) == (is_out and boundary is not none)
+    expect (card.batting[0].fours == 1) == (is_off_the_bat and boundary == 4)
+    expect (card.batting[0].sixes == 1) == (is_off_the_bat and boundary == 6)
+  }
+}
