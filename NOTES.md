@@ -1,7 +1,7 @@
 # Notes
 
 ## Open questions
-- **Should 4 or 6 typed over a run out be flagged?** It isn't, since those can be run, but the card then shows a boundary and a run out off one ball.
+- **Is a 4 or 6 that was given as runs completed a boundary once the run out is withdrawn?** It isn't, since the scorer said that they were run, though the cell then reads like any other 4 or 6. Typing the digit over it makes it one.
 - **Should the choice of the next bowler last longer?** Until their first ball is typed, it's lost on leaving, or if another ball is added, or if the last one is taken back. The over then goes to whoever last bowled from that end, as the table shows. It could be saved, or each over could ask.
 - **How should two players with one surname be told apart?** Hardik and Krunal Pandya are both "Pandya" beside the table and in "b Pandya", and "Pan" under a cell. The line under the table has the whole name. Initials would need more room.
 
@@ -26,11 +26,12 @@
 - A new over goes to whoever last bowled from that end, unless the scorer chooses. If nobody has, it asks.
 - The new batter is the next in the order, and goes to the end where the wicket fell. Changing the order on the teams screen is a correction like any other.
 - Either batter can be run out, so a run out isn't flagged just because the strike changed.
+- A 4 or 6 typed over a run out or an obstruction, with any letters before it, flags the dismissal, and the batter stays out. Other runs, `x` then `-`, or retyping the cell with `x` clears the flag. In a match saved before this rule, such runs were completed.
 - A stumping by the ball's own bowler is flagged, and the batter stays out.
 - Typing runs over a wicket keeps the dismissal. `x` retypes the whole cell, and `x` then `-` withdraws the dismissal.
 - A wicket off the ball that reaches the target is flagged, and isn't counted.
 - No ball can be added to an innings that has ended. The chase can begin before the first innings has ended, but the result is then marked provisional, as it is while anything is flagged.
-- The digit is the runs that were run or came from a boundary, so at most 9, without the one for a wide or a no-ball. Any 4 or 6 off the bat counts as a boundary.
+- The digit is the runs that were run or came from a boundary, so at most 9, without the one for a wide or a no-ball. A 4 or 6 is a boundary, unless it was given with `x` as runs completed. Only boundaries off the bat count in a batter's 4s and 6s.
 - `lb` is leg byes, and `nlb` is leg byes off a no-ball. After `w`, a `b` or an `l` leaves the ball a wide. Otherwise a second letter replaces the first, except that `n` stays before `b` or `l`.
 - An entry that's half typed lasts through a choice of bowler or a look at another screen. Esc, Backspace, moving, undo, redo or another change drops it, and its prompt goes.
 - Byes and leg byes off a no-ball aren't charged to the bowler. A no-ball counts as a ball faced, and a wide doesn't.

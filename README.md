@@ -34,7 +34,7 @@ These hold for any deliveries and any batting order, whenever the code returns. 
 - Wides and no-balls never use up a ball, and every other delivery in the innings uses one.
 - The first two in the order open, and the strike follows odd runs and the end of the over. After a wicket, the next in the order comes in at the end where it fell.
 - Nobody is given out but the batter who was recorded. That batter is out exactly when the ball counts, they were in, and its runs didn't win the match. A batter who's out never bats again, and isn't out twice.
-- A counted ball's dismissal has a flag of its own exactly when the match was already won, its batter wasn't in, its batter had to be on strike and wasn't, the ball rules it out, or it's a stumping by the bowler. The reason that's given is true.
+- A counted ball's dismissal has a flag of its own exactly when the match was already won, its batter wasn't in, its batter had to be on strike and wasn't, the ball rules it out, it fell to a boundary, or it's a stumping by the bowler. The reason that's given is true.
 - If a bowler bowls in two overs running, or an over changes hands where nobody was said to take over, one of the two balls is flagged. So is a takeover on an over's first ball.
 - A bowler's flag is true: they bowled in the over before, or they took over when the over had no unflagged ball, or the other bowler that it names has bowled in this one. The last kind is never put on a bowler who takes over, or who carries on from an unflagged ball.
 - Every entry keeps its cell, as typed. It's counted until the overs, the wickets or the target end the innings, and flagged after that.
@@ -46,7 +46,7 @@ These hold for any deliveries and any batting order, whenever the code returns. 
 
 **Corrections** (src/entries.stet, src/settings.stet and src/side.stet):
 - Once `w` or `n` is typed for a ball, no later letter or number of runs makes it a legal one.
-- Typing runs or a wicket over a cell, withdrawing its dismissal, inserting a ball or deleting one does that, and changes nothing else in the match. Typing runs keeps the dismissal, and typing a wicket replaces the runs and the kind too. A new ball leaves the earlier ones alone.
+- Typing runs or a wicket over a cell, withdrawing its dismissal, inserting a ball or deleting one does that, and changes nothing else in the match. Typing runs keeps the dismissal, and typing a wicket replaces the runs and the kind too. Runs given with a wicket are recorded as completed, and runs typed alone aren't. A new ball leaves the earlier ones alone.
 - Choosing a bowler for balls already typed gives them that over, or the rest of it, and changes no runs, dismissal or other over.
 - Changing a name, the overs or the order changes no entry. A player's new name goes to whoever bats at that place, and to nobody else.
 
@@ -56,7 +56,7 @@ The proofs start at an action, such as "type these runs here", and stop at the r
 - **From the card to the screen.** For generated matches, the scorecards and the table are read back off the screen, compared with the card, and added up (src/screen.tests). Examples cover the banner, the wording and the colors.
 - **Maidens, fours and sixes** are compared with an independent model, along with the strike and the dismissals (src/model.tests).
 - **Which ball is blamed** when one slips into a neighboring over: the first flag is on the first ball that moved (src/card.tests).
-- **Saving** (src/main.tests and src/book_file.tests), including with crashes, power cuts, a full disk, signals and two scorers on one file.
+- **Saving** (src/main.tests and src/book_file.tests), including with crashes, power cuts, a full disk, signals, two scorers on one file, and a file from an earlier version.
 
 ## What's checked as it runs
 A saved file is checked as it's read, and one that isn't a valid match is refused and left alone. Each save checks that no other program has changed the file, and so does leaving after a save.

@@ -12,7 +12,7 @@ import ./side { Name, Side }
 import ./wording
 
 // What happened to a ball, without who bowled it.
-pub data Entry { kind: Kind, runs: Runs, dismissal: Dismissal? = none }
+pub data Entry { kind: Kind, runs: Runs, dismissal: Dismissal? = none, is_all_run: Bool = false }
 
 // Each question holds the answers that came before it.
 pub type Question =

@@ -37,7 +37,7 @@ test "a chase is won by the wickets that the chasing side has left" {
 
 test "a lower target ends the chase sooner, and the balls after that are flagged and kept" {
   var scorebook = one_over_match(ten_runs, [6, 1, 2, 0])
-  scorebook.first.correct_runs(0, :fair, 0)
+  scorebook.first.correct_runs(0, :fair, 0, is_all_run: false)
   cards = scorebook.replay()
   expect cards.target() == 7 and cards.outcome() == :chased(10) and cards.chase.total == 7
   expect cards.chase.cells.map(cell => cell.problem) == [none, none, :after_innings, :after_innings]
@@ -46,7 +46,7 @@ test "a lower target ends the chase sooner, and the balls after that are flagged
 
 test "a higher target reopens a chase that was won" {
   var scorebook = one_over_match(ten_runs, [6, 4, 1])
-  scorebook.first.correct_runs(1, :wide, 0)
+  scorebook.first.correct_runs(1, :wide, 0, is_all_run: false)
   cards = scorebook.replay()
   expect cards.target() == 12 and cards.outcome() == :undecided and cards.is_first_innings_short()
 }

@@ -35,3 +35,17 @@ test "wherever a save fails, the next one works, even if the scorer has undone t
   file.save("match.json", next)
   expect BookFile.open("match.json").saved == next
 }
+
+test "in a file from before boundaries were recorded, a run out's runs were completed" {
+  (how, flags, fours) = each(("run_out", 0, 1), ("obstructing", 0, 1), ("caught", 1, 2))
+  four = `{"kind":"fair","runs":4,"bowler":10,"takes_over":false,"dismissal":`
+  wicket = `{"how":"HOW","batter":0,"end":"strikers","fielder":null}`.replace("HOW", how)
+  players = `"players":["a","b","c","d","e","f","g","h","i","j","k"]`
+  first = `{"name":"Home",` + players + `,"deliveries":[` + four + "null}," + four + wicket + "}]}"
+  chase = `{"name":"Away",` + players + `,"deliveries":[]}`
+  io.save("match.json", `{"overs":20,"first":` + first + `,"chase":` + chase + "}")
+
+  card = (BookFile.open("match.json").saved else panic("it wasn't read")).replay().first
+  expect card.batting[0].runs == 8 and card.wickets == 1
+  expect card.flag_count() == flags and card.batting[0].fours == fours
+}

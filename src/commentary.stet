@@ -51,6 +51,7 @@ fn explain_dismissal(state: App, cell: Cell, contradiction: Contradiction) -> Te
       "{striker} and {batters[cell.crease.non_striker]} were batting, so it isn't counted"
     }
     :not_off_this_ball => "that can't happen with {wording.describe(cell.ball)}"
+    :off_a_boundary => "the ball is dead after a boundary"
     :not_on_strike => "{striker} was on strike"
     :stumped_by_bowler => "{bowler} can't both bowl and keep wicket"
   }

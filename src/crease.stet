@@ -22,6 +22,7 @@ pub table Contradiction | stands: Bool {
   already_won           | false
   not_batting           | false
   not_off_this_ball     | true
+  off_a_boundary        | true
   not_on_strike         | true
   stumped_by_bowler     | true
 }
@@ -36,6 +37,7 @@ pub fn Crease.contradiction(
   if is_won { return :already_won }
   if not @has(dismissal.batter) { return :not_batting }
   if not dismissal.how.is_possible(ball.kind, ball.runs) { return :not_off_this_ball }
+  if ball.is_boundary() { return :off_a_boundary }
   if dismissal.how.is_striker_only and dismissal.batter != @striker { return :not_on_strike }
   if dismissal.how is :stumped and dismissal.fielder == ball.bowler { return :stumped_by_bowler }
   none

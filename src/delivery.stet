@@ -1,4 +1,5 @@
 // What the scorer records for one ball. Who faced it isn't here, since the replay works that out.
+import json { Json }
 
 pub const team_size = 11
 pub const balls_per_over = 6
@@ -53,7 +54,32 @@ pub data Delivery {
   // The scorer said that this bowler replaced another, partway through an over.
   takes_over: Bool = false,
   dismissal: Dismissal? = none,
+  // The runs were given with a wicket, as runs completed, so a 4 or a 6 wasn't a boundary.
+  is_all_run: Bool = false,
 }
+
+pub Delivery is Json {
+  version = 2
+
+  fn upgrade(take old: DeliveryV1) -> Delivery {
+    DeliveryV1 { kind, runs, bowler, takes_over, dismissal } = take old
+    is_all_run = dismissal?.how is some(:run_out | :obstructing)
+    Delivery { kind, runs, bowler, takes_over, dismissal, is_all_run }
+  }
+}
+
+// Older files don't say how the runs were given.
+data DeliveryV1 {
+  kind: Kind,
+  runs: Runs,
+  bowler: Player,
+  takes_over: Bool = false,
+  dismissal: Dismissal? = none,
+}
+
+pub DeliveryV1 is Json
+
+pub fn Delivery.is_boundary(self) -> Bool { @runs is 4 | 6 and not @is_all_run }
 
 pub fn Delivery.team_runs(self) -> Size {
   if @kind.is_legal { @runs } else { @runs + 1 }

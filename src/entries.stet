@@ -16,15 +16,16 @@ spec fn has_only_entries_changed(now: App, was: App, expected: [Delivery]) -> Bo
 
 // The cell under the cursor keeps its bowler and has this entry, and nothing else has changed. At
 // the end of the innings it's a new cell, unless the ball was refused or is waiting for its bowler.
-spec fn has_entered(now: App, was: App, kind: Kind, runs: Runs, dismissal: Dismissal?) -> Bool {
+spec fn has_entered(now: App, was: App, entry: Entry) -> Bool {
+  Entry { kind, runs, dismissal, is_all_run } = entry
   at = was.cursor
   if entries(was).get(at) is some(ball) {
-    retyped = Delivery { ..ball, kind, runs, dismissal }
+    retyped = Delivery { ..ball, kind, runs, dismissal, is_all_run }
     return has_only_entries_changed(now, was, entries(was).with_item_at(at, retyped))
   }
 
   added = entries(now).get(at) else return now.book == was.book
-  (added.kind, added.runs, added.dismissal) == (kind, runs, dismissal)
+  (added.kind, added.runs, added.dismissal, added.is_all_run) == (kind, runs, dismissal, is_all_run)
     and has_only_entries_changed(now, was, entries(was) + [added])
 }
 
@@ -58,20 +59,19 @@ pub fn App.type_kind(edit self, kind: Kind) {
 
 // Typing runs over a wicket keeps the dismissal, which is flagged if the two can't go together.
 pub fn App.type_runs(edit self, runs: Runs) {
-  claim has_entered(
-    self,
-    old self,
-    kind_for(old @kind, runs),
+  claim has_entered(self, old self, Entry {
+    kind: kind_for(old @kind, runs),
     runs,
-    (old self).recorded_dismissal(),
-  )
+    dismissal: (old self).recorded_dismissal(),
+    is_all_run: false,
+  })
 
   kind = kind_for(@kind, runs)
   if not @is_correcting() { return @add(Entry { kind, runs }) }
 
   before = @begin_correction()
   was = wording.symbol(@batters().deliveries[@cursor])
-  @book.side(@innings).correct_runs(@cursor, kind, runs)
+  @book.side(@innings).correct_runs(@cursor, kind, runs, is_all_run: false)
   now = wording.symbol(@batters().deliveries[@cursor])
   @report(before, "{was} is now {now}")
 }
@@ -90,6 +90,7 @@ fn App.add(edit self, entry: Entry, answer: Player? = none) {
     bowler,
     takes_over,
     dismissal: entry.dismissal,
+    is_all_run: entry.is_all_run,
   }
 
   @remember()
@@ -201,14 +202,21 @@ fn App.ask_for_fielder(edit self, runs: Runs, dismissal: Dismissal) {
 
 // This retypes the whole cell, so an old cell's runs and kind go too.
 pub fn App.enter_wicket(edit self, runs: Runs, dismissal: Dismissal) {
-  claim has_entered(self, old self, kind_for(old @kind, runs), runs, dismissal)
+  claim has_entered(self, old self, Entry {
+    kind: kind_for(old @kind, runs),
+    runs,
+    dismissal,
+    is_all_run: true,
+  })
 
   kind = kind_for(@kind, runs)
-  if not @is_correcting() { return @add(Entry { kind, runs, dismissal }) }
+  if not @is_correcting() {
+    return @add(Entry { kind, runs, dismissal, is_all_run: true })
+  }
 
   before = @begin_correction()
   was = @batters().deliveries[@cursor]
-  @book.side(@innings).correct_runs(@cursor, kind, runs)
+  @book.side(@innings).correct_runs(@cursor, kind, runs, is_all_run: true)
   @book.side(@innings).correct_dismissal(@cursor, dismissal)
   var change = @describe(dismissal)
   if was.dismissal is some(earlier) and earlier.batter != dismissal.batter {
@@ -226,7 +234,11 @@ pub fn App.recorded_dismissal(self) -> Dismissal? { @batters().deliveries.get(@c
 
 pub fn App.withdraw_dismissal(edit self) {
   claim match entries(old self).get(old @cursor) {
-    some(ball) => has_entered(self, old self, ball.kind, ball.runs, none)
+    some(ball) => has_entered(self, old self, Entry {
+      kind: ball.kind,
+      runs: ball.runs,
+      is_all_run: ball.is_all_run,
+    })
     none => @book == old @book
   }
 

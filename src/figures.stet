@@ -20,8 +20,8 @@ pub fn Extras.add(edit self, ball: Delivery) {
 pub fn Batting.add(edit self, ball: Delivery) {
   @runs += ball.batter_runs()
   if ball.kind is not :wide { @balls += 1 }
-  if ball.batter_runs() == 4 { @fours += 1 }
-  if ball.batter_runs() == 6 { @sixes += 1 }
+  if ball.is_boundary() and ball.batter_runs() == 4 { @fours += 1 }
+  if ball.is_boundary() and ball.batter_runs() == 6 { @sixes += 1 }
 }
 
 pub data Bowling { balls: Size = 0, maidens: Size = 0, runs: Size = 0, wickets: Size = 0 }

@@ -134,6 +134,7 @@ pub spec fn is_true_of(contradiction: Contradiction, terms: Terms, cell: Cell) -
     :already_won => is_won_by(terms, cell)
     :not_batting => not is_in(dismissal.batter, cell.crease)
     :not_off_this_ball => not can_fall_to(dismissal.how, cell.ball)
+    :off_a_boundary => (cell.ball.runs == 4 or cell.ball.runs == 6) and not cell.ball.is_all_run
     :not_on_strike => {
       dismissal.batter == cell.crease.non_striker and not can_be_either_batter(dismissal.how)
     }

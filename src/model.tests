@@ -5,7 +5,7 @@ import ./delivery { Delivery, Dismissal, End, How, Kind, Player, Runs }
 import ./order { Order, Place }
 
 type Named = striker | non_striker | anyone(Player)
-type Step { kind: Kind, runs: Runs, wicket: (How, Named, End)?, is_plain: Bool }
+type Step { kind: Kind, runs: Runs, wicket: (How, Named, End)?, is_plain: Bool, were_run: Bool }
 type FewOvers = Int where 1 <= it <= 5
 
 type Pitch {
@@ -36,7 +36,13 @@ fn Pitch.delivery_for(self, step: Step) -> Delivery {
     :anyone(player) => player
   }
 
-  Delivery { kind, runs, bowler, dismissal: Dismissal { how, batter, end } }
+  Delivery {
+    kind,
+    runs,
+    bowler,
+    dismissal: Dismissal { how, batter, end },
+    is_all_run: step.were_run,
+  }
 }
 
 fn Pitch.bowl(edit self, ball: Delivery, target: Int) {
@@ -45,6 +51,7 @@ fn Pitch.bowl(edit self, ball: Delivery, target: Int) {
   is_wide = ball.kind is :wide
   is_no_ball = ball.kind.name.starts_with("no_ball")
   is_byes = ball.kind.name.ends_with("bye")
+  reached_rope = [4, 6].has(ball.runs) and not ball.is_all_run
   penalty = if is_wide or is_no_ball { 1 } else { 0 }
 
   @total += penalty + ball.runs
@@ -52,7 +59,7 @@ fn Pitch.bowl(edit self, ball: Delivery, target: Int) {
   if not is_wide { @faced[striker] += 1 }
   if not is_wide and not is_byes {
     @runs[striker] += ball.runs
-    @hits.push((striker, ball.runs))
+    if reached_rope { @hits.push((striker, ball.runs)) }
   }
 
   for _ in 0..ball.runs { @at_end.reverse() }
@@ -61,7 +68,7 @@ fn Pitch.bowl(edit self, ball: Delivery, target: Int) {
     is_out = @at_end.has(wicket.batter) and @total < target
     is_clean = wicket.batter == striker and ball.runs == 0 and not is_byes
     is_believable = match wicket.how {
-      :run_out | :obstructing => true
+      :run_out | :obstructing => not reached_rope
       :stumped | :hit_wicket => is_clean and not is_no_ball
       :hit_twice => is_clean and not is_wide
       :bowled | :caught | :lbw => is_clean and penalty == 0

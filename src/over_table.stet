@@ -118,5 +118,5 @@ fn tile_at(state: App, card: Card, at: Size) -> Tile {
 fn style_of(ball: Delivery) -> Style {
   if ball.dismissal is not none { return Style { color: :magenta, bold: true } }
   if ball.kind is not :fair { return Style { color: :cyan } }
-  if ball.runs is 4 | 6 { Style { color: :green, bold: true } } else { Style {} }
+  if ball.is_boundary() { Style { color: :green, bold: true } } else { Style {} }
 }

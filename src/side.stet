@@ -34,13 +34,14 @@ pub fn Side.remove(edit self, at: Size) {
   _ = @deliveries.remove(at)
 }
 
-pub fn Side.correct_runs(edit self, at: Size, kind: Kind, runs: Runs) {
+pub fn Side.correct_runs(edit self, at: Size, kind: Kind, runs: Runs, is_all_run: Bool) {
   require at < @deliveries.size
-  claim @deliveries[at] == Delivery { ..(old @deliveries)[at], kind, runs }
+  claim @deliveries[at] == Delivery { ..(old @deliveries)[at], kind, runs, is_all_run }
   claim differ_only_in(@deliveries, old @deliveries, at, at + 1)
 
   @deliveries[at].kind = kind
   @deliveries[at].runs = runs
+  @deliveries[at].is_all_run = is_all_run
 }
 
 // This is the only way to change a delivery's dismissal.
