@@ -211,3 +211,18 @@ test "a boundary typed over a run out is still flagged after leaving" with scena
     press(start("Home 4/1"), "f", "4+W!")
   })
 }
+
+test "a choice of bowler is still there after leaving" with scenarios {
+  (keys, score, figures) = each(
+    ("......oj.....4oi", "Home 4/0 (2.0)", "Away 9        0.1-0-4-0"),
+    ("...Oj", "Home 0/0 (0.3)", "Away 10       0.1-0-4-0"),
+  )
+  on_machine(() => {
+    scorer = start("Batting first")
+    scorer.type_text("tok{keys}q")
+    expect scorer.wait_for_exit(5s) == 0
+    again = start(score)
+    press(again, "4", figures)
+    expect not screen(again).contains("flagged")
+  })
+}

@@ -754,3 +754,27 @@ test "however a cell is retyped, only a typed 4 or 6 is a boundary, and nobody i
     expect (card.batting[0].sixes == 1) == (is_off_the_bat and boundary == 6)
   }
 }
+
+// Two overs that end with a four, and then Away 9 is chosen for the third.
+const third_over_chosen = "......oj.....4oi"
+
+test "the bowler chosen for an over gets it, however many balls are taken back and retyped" {
+  detour = each(backspace, "1{backspace}{backspace}", "{backspace.repeat(8)}.......")
+  expect_bowlers("{third_over_chosen}{detour}61", 5, [10, 9, 9, 9, 9, 9, 9, 8])
+}
+
+test "the bowler chosen for an over gets it, whatever is done in the other innings" {
+  expect_bowlers("{third_over_chosen}\toa.{backspace}.\t1", 11, [9, 8])
+}
+
+test "if a correction moves the overs, a choice stays with the over's number" {
+  expect bowlers_after("{third_over_chosen}{home}w0\r61")[11..] == [9, 9, 8]
+  expect bowlers_after("{third_over_chosen}{home}i\r61")[12..] == [9, 8, 8]
+  expect bowlers_after("{third_over_chosen}.{home}w0\r1")[12..] == [8, 8]
+  expect bowlers_after("{third_over_chosen}.{home}w0\r{backspace}61")[11..] == [9, 9, 8]
+  expect_bowlers("...Oj{home}{delete}\r4", 0, [10, 10, 9])
+}
+
+test "a takeover waits for the balls before it to be retyped" {
+  expect_bowlers("...Oj{each("", ".{backspace}")}{backspace}{backspace}w0.4", 0, [10, 10, 10, 9])
+}
