@@ -1,4 +1,5 @@
 // A Session runs the view with no terminal.
+import json
 import extra/tui { Frame }
 import ./book { Innings }
 import ./card { Overs }
@@ -777,4 +778,82 @@ test "if a correction moves the overs, a choice stays with the over's number" {
 
 test "a takeover waits for the balls before it to be retyped" {
   expect_bowlers("...Oj{each("", ".{backspace}")}{backspace}{backspace}w0.4", 0, [10, 10, 10, 9])
+}
+
+// Leaves and starts again, and goes back to the same cell.
+fn reopened(state: App) -> App {
+  scorebook = json.decode_saved<Book>(json.encode(state.book))
+  App { ..App.new(scorebook), innings: state.innings, cursor: state.cursor }
+}
+
+// Returns the over that the cursor is in, with the indexes of its first ball and of the next
+// over's.
+fn over_at_cursor(state: App) -> (Size, (Size, Size)) {
+  card = state.card()
+  over = card.position_at(state.cursor) / 6
+  (over, card.over_span(over))
+}
+
+test "whatever else is done, the first ball typed in an over goes to the bowler chosen for it" (
+  actions: Actions,
+  reopens: Bool,
+) {
+  var state = state_after(third_over_chosen)
+
+  // An over is waiting if its bowler was chosen before it had a ball, and none has been typed
+  // since.
+  var chosen = Map<(Innings, Size), Player>(), waiting = Set<(Innings, Size)>()
+  for over in 0..3 { chosen[(:first, over)] = Player(10 - over) }
+  _ = waiting.add((:first, 2))
+  for action in actions {
+    for step in if action is :five_dots { List.filled(5, Action.dot) } else { [action] } {
+      if reopens { state = reopened(state) }
+      (over, (from, to)) = over_at_cursor(state)
+      key = (state.innings, over)
+      is_asked = state.next_bowler(state.card()) is none
+      act(edit state, step, _ => {})
+
+      if step is :over_to_a | :over_to_b | :relief {
+        _ = waiting.swap_remove(key)
+        if from == to { _ = waiting.add(key) }
+        chosen[key] = if step is :over_to_a { 0 } else if step is :over_to_b { 1 } else { 3 }
+        if step is :relief and state.cursor > from { _ = chosen.swap_remove(key) }
+      } else if step is :dot | :wide | :wicket and state.cursor > to {
+        if chosen.get(key) is some(bowler) and (from == to or waiting.has(key)) {
+          expect state.batters().deliveries[to].bowler == bowler
+        }
+
+        _ = waiting.swap_remove(key)
+        if is_asked { chosen[key] = 2 }
+      }
+    }
+  }
+}
+
+type TakenBack = Int where 0 <= it <= 14
+
+test "balls that are taken back and retyped keep their bowlers, and so does the ball after" (
+  actions: Actions,
+  count: TakenBack,
+  reopens: Bool,
+) {
+  var state = state_after("......oj...")
+  for action in actions.filter(it => it is :dot | :five_dots | :wide | :over_to_a | :relief) {
+    var next = copy state
+    act(edit next, action, _ => {})
+    if next.card().flag_count() == 0 { state = next }
+  }
+
+  var straight = copy state
+  act(edit straight, :dot, _ => {})
+
+  removed = state.batters().deliveries.last_items(count).map(ball => ball.kind)
+  _ = type_into(edit state, backspace.repeat(removed.size) + "\tob.{backspace}\t")
+  if reopens { state = reopened(state) }
+  for kind in removed {
+    _ = type_into(edit state, if kind is :wide { "w0" } else { "." })
+  }
+
+  act(edit state, :dot, _ => {})
+  expect state.batters().deliveries == straight.batters().deliveries
 }
