@@ -2,7 +2,6 @@
 
 ## Open questions
 - **Is a 4 or 6 that was given as runs completed a boundary once the run out is withdrawn?** It isn't, since the scorer said that they were run, though the cell then reads like any other 4 or 6. Typing the digit over it makes it one.
-- **Should the choice of the next bowler last longer?** Until their first ball is typed, it's lost on leaving, or if another ball is added, or if the last one is taken back. The over then goes to whoever last bowled from that end, as the table shows. It could be saved, or each over could ask.
 - **How should two players with one surname be told apart?** Hardik and Krunal Pandya are both "Pandya" beside the table and in "b Pandya", and "Pan" under a cell. The line under the table has the whole name. Initials would need more room.
 
 ## Rules that must always hold
@@ -19,11 +18,13 @@
 - An over is always six legal balls, even if the umpire miscounts.
 - There's no entry yet for an event between deliveries: a retirement, a batter who's timed out, a run out before the ball is bowled, penalty runs or a short run. The owner wants them in a later ticket. Until then, the balls after a retirement go to the wrong batter.
 - While a dismissal is flagged, the batter it names stays out if they were at the crease. If not, nobody is out until the scorer mends it.
-- A takeover is stored on its first ball and goes with it, so deleting that ball flags the rest of the spell.
+- A takeover is stored on its first ball and goes with it, so deleting that ball flags the rest of the spell. If it was the last ball, retyping it brings the takeover back.
 - A correction that adds or removes a legal ball moves the end of every later over. Each ball stays with its recorded bowler, and one that lands in another bowler's over is flagged. Inserting or deleting a ball clears those flags. Where a second bowler took over, the first flag is on the first ball that moved, but later ones may fall on its neighbors.
 - A takeover that a correction leaves at the start of an over is flagged. If the over is really that bowler's, `o` says so.
 - A bowler who bowls in two overs running is flagged, and not refused. The next ball isn't assumed to be theirs: it goes to whoever had the over, and if nobody had, it asks.
 - A new over goes to whoever last bowled from that end, unless the scorer chooses. If nobody has, it asks.
+- The bowler chosen for an over, by `o`, by `O` or when asked, gets the first ball that's typed in it, until the scorer chooses again or undoes the choice. The choice is saved with the match, and stays with the over's number if a correction moves the overs.
+- A last ball that's taken back is retyped for the same bowler, and a takeover waits until the balls before it are retyped. But a ball that a correction had moved in from another over is retyped for the bowler of the over that it's now in, if its bowler was flagged or it came before the chosen bowler's first.
 - The new batter is the next in the order, and goes to the end where the wicket fell. Changing the order on the teams screen is a correction like any other.
 - Either batter can be run out, so a run out isn't flagged just because the strike changed.
 - A 4 or 6 typed over a run out or an obstruction, with any letters before it, flags the dismissal, and the batter stays out. Other runs, `x` then `-`, or retyping the cell with `x` clears the flag. In a match saved before this rule, such runs were completed.
@@ -37,6 +38,6 @@
 - Byes and leg byes off a no-ball aren't charged to the bowler. A no-ball counts as a ball faced, and a wide doesn't.
 - A batter's name under a cell turns yellow if the last correction gave them that ball, even if the cell is flagged. That lasts until a new ball, an undo or a look at the other innings.
 - A name that doesn't fit is shortened to its last word, leaving out notes such as (c) or †. Under a cell it's the first three letters of that.
-- A new match has 20 overs. Undo reaches back to when the program started, and choosing the next ball's bowler is a step of its own.
+- A new match has 20 overs. Undo reaches back to when the program started, and choosing a bowler is a step of its own.
 - A change is saved within about a tenth of a second, and on leaving. If a save fails, or another program has changed the file, a warning stays up and scoring goes on. If it still fails on leaving, the match is printed and the exit code is 1.
 - On leaving, a program that has saved looks at the file once more. If it's gone, it's written again. If something else has changed it, even a second scorer who carried on, that counts as a failed save.

@@ -46,13 +46,13 @@ These hold for any deliveries and any batting order, whenever the code returns. 
 
 **Corrections** (src/entries.stet, src/settings.stet and src/side.stet):
 - Once `w` or `n` is typed for a ball, no later letter or number of runs makes it a legal one.
-- Typing runs or a wicket over a cell, withdrawing its dismissal, inserting a ball or deleting one does that, and changes nothing else in the match. Typing runs keeps the dismissal, and typing a wicket replaces the runs and the kind too. Runs given with a wicket are recorded as completed, and runs typed alone aren't. A new ball leaves the earlier ones alone.
+- Typing runs or a wicket over a cell, withdrawing its dismissal, inserting a ball or deleting one does that, and changes nothing else in the match, except that a new ball or taking back the last one may change who is waiting to bowl. Typing runs keeps the dismissal, and typing a wicket replaces the runs and the kind too. Runs given with a wicket are recorded as completed, and runs typed alone aren't. A new ball leaves the earlier ones alone.
 - Choosing a bowler for balls already typed gives them that over, or the rest of it, and changes no runs, dismissal or other over.
 - Changing a name, the overs or the order changes no entry. A player's new name goes to whoever bats at that place, and to nobody else.
 
 ## What's only tested
 The proofs start at an action, such as "type these runs here", and stop at the replayed card. So these are only tested:
-- **From a key to its action** (src/view.tests): which kind of extra the letters make, that a half-typed entry outlasts a choice of bowler or another screen, the batters that a wicket's questions offer, which innings is on show, whether a new ball is accepted, who bowls it and whether they take over, moving a batter in the order, and undo. Random keys are tried too, and random runs of actions are undone and redone.
+- **From a key to its action** (src/view.tests): which kind of extra the letters make, that a half-typed entry outlasts a choice of bowler or another screen, the batters that a wicket's questions offer, which innings is on show, whether a new ball is accepted, who bowls it and whether they take over, moving a batter in the order, and undo. Random keys are tried too, and random runs of actions are undone and redone. In random runs that include leaving and starting again, each over's first ball goes to its chosen bowler, and retyped balls keep their bowlers.
 - **From the card to the screen.** For generated matches, the scorecards and the table are read back off the screen, compared with the card, and added up (src/screen.tests). Examples cover the banner, the wording and the colors.
 - **Maidens, fours and sixes** are compared with an independent model, along with the strike and the dismissals (src/model.tests).
 - **Which ball is blamed** when one slips into a neighboring over: the first flag is on the first ball that moved (src/card.tests).

@@ -3,10 +3,10 @@ part entries, settings, changes
 
 import unicode
 import ./book { Book, Cards, Innings }
-import ./bowler_choice { BowlerChoice }
+import ./bowler_choice { BowlerChoice, BowlerChoices }
 import ./card { Card, Cell, Overs }
 import ./delivery { Delivery, Dismissal, End, How, Kind, Player, Runs, balls_per_over, team_size }
-import ./history { History, Version, Work }
+import ./history { History, Version }
 import ./order { Place }
 import ./side { Name, Side }
 import ./wording
@@ -38,7 +38,6 @@ pub data App {
   // What has been typed so far of an entry, which its runs will finish.
   kind: Kind = :fair,
   question: Question? = none,
-  chosen_bowler: BowlerChoice? = none,
   // The deliveries that the last correction gave to another batter.
   reworked: Set<Size> = Set(),
   notice: Text = "",

@@ -271,6 +271,9 @@ pub fn Card.first_flag_from(self, start: Size) -> Size? {
 // Returns how many legal balls come before the cell at this index, which may be the next one.
 pub fn Card.position_at(self, at: Size) -> Size { @cells.get(at)?.position else @next_position }
 
+// Returns the over that a new ball would go in, counted from 0.
+pub fn Card.next_over(self) -> Size { @next_position / balls_per_over }
+
 pub fn Card.crease_at(self, at: Size) -> Crease { @cells.get(at)?.crease else @lineup.crease }
 
 // Returns the indexes of an over's first cell and of the cell after its last. Overs count from 0.

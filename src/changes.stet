@@ -1,13 +1,9 @@
 // What goes with every change to the book: undoing it, and saying what it did.
 part of app
 
-fn App.work(self) -> Work {
-  Work { book: Frozen.of(@book), chosen_bowler: @chosen_bowler }
-}
-
-// Call this before each change to the book or the next bowler, so that it can be undone.
+// Call this before each change to the book, so that it can be undone.
 fn App.remember(edit self) {
-  @history.remember(Version { work: @work(), innings: @innings, cursor: @cursor })
+  @history.remember(Version { book: Frozen.of(@book), innings: @innings, cursor: @cursor })
 }
 
 // Returns the cards as they are, for `report` to compare with.
@@ -17,13 +13,13 @@ fn App.begin_correction(edit self) -> Cards {
 }
 
 pub fn App.undo(edit self) {
-  version = @history.undo(@work()) else return @say("There's nothing to undo.")
+  version = @history.undo(Frozen.of(@book)) else return @say("There's nothing to undo.")
   @restore(version)
   @say("Undone. Press r to redo it.")
 }
 
 pub fn App.redo(edit self) {
-  version = @history.redo(@work()) else return @say("There's nothing to redo.")
+  version = @history.redo(Frozen.of(@book)) else return @say("There's nothing to redo.")
   was_new_ball = version.cursor == @book.side(version.innings).deliveries.size
   @restore(version)
   if was_new_ball { @move_to_end() }
@@ -31,8 +27,7 @@ pub fn App.redo(edit self) {
 }
 
 fn App.restore(edit self, version: Version) {
-  @book = version.work.book.value
-  @chosen_bowler = version.work.chosen_bowler
+  @book = version.book.value
   @innings = version.innings
   @reworked.clear()
   @move_to(version.cursor)

@@ -3,7 +3,10 @@ part of app
 
 spec fn entries(state: App) -> [Delivery] { state.book.side(state.innings).deliveries }
 
-// The book is as it was, except that the innings on show now has exactly these entries.
+spec fn choices_in(state: App) -> BowlerChoices { state.book.side(state.innings).choices }
+
+// The book is as it was, except that the innings on show now has exactly these entries. It says
+// nothing about that innings' choices of bowler.
 spec fn has_only_entries_changed(now: App, was: App, expected: [Delivery]) -> Bool {
   side = now.book.side(was.innings)
   earlier = was.book.side(was.innings)
@@ -22,6 +25,7 @@ spec fn has_entered(now: App, was: App, entry: Entry) -> Bool {
   if entries(was).get(at) is some(ball) {
     retyped = Delivery { ..ball, kind, runs, dismissal, is_all_run }
     return has_only_entries_changed(now, was, entries(was).with_item_at(at, retyped))
+      and choices_in(now) == choices_in(was)
   }
 
   added = entries(now).get(at) else return now.book == was.book
@@ -95,7 +99,13 @@ fn App.add(edit self, entry: Entry, answer: Player? = none) {
 
   @remember()
   @book.side(@innings).insert(@cursor, ball)
-  @chosen_bowler = none
+  over = card.next_over()
+  edit choices = @book.side(@innings).choices
+  if answer is not none {
+    choices.choose(BowlerChoice { over, bowler }, has_a_ball: true)
+  }
+
+  choices.use_one(over)
   @reworked.clear()
   @move_to(@cursor + 1)
   if entry.dismissal is some(dismissal) { @notice = "{@describe(dismissal)}." }
@@ -106,22 +116,20 @@ pub fn App.next_bowler(self, card: Card) -> Player? {
 }
 
 fn App.current_choice(self, card: Card) -> BowlerChoice? {
-  choice = try @chosen_bowler
-  is_current = choice.innings == @innings and choice.position == card.position_at(card.cells.size)
-  if is_current { choice } else { none }
-}
-
-fn App.set_next_bowler(edit self, bowler: Player, takes_over: Bool) {
-  card = @card()
-  position = card.position_at(card.cells.size)
-  @chosen_bowler = BowlerChoice { innings: @innings, position, bowler, takes_over }
+  (from, to) = card.over_span(card.next_over())
+  @batters().choices.next(card.next_over(), is_over_empty: from == to)
 }
 
 // A last ball that's taken back is about to be typed again, for the same bowler.
 fn App.keep_bowler_of(edit self, removed: Cell) {
-  if not @is_correcting() and removed.problem is not :bowler(_) {
-    @set_next_bowler(removed.ball.bowler, removed.ball.takes_over)
+  if @is_correcting() { return }
+  choice = BowlerChoice {
+    over: removed.position / balls_per_over,
+    bowler: removed.ball.bowler,
+    takes_over: removed.ball.takes_over,
   }
+
+  @book.side(@innings).choices.take_back(choice, is_bowler_flagged: removed.problem is :bowler(_))
 }
 
 pub fn App.ask(edit self, question: Question) { @question = question }
@@ -160,16 +168,13 @@ fn App.change_bowler(edit self, bowler: Player, takes_over: Bool) {
   over = card.position_at(@cursor) / balls_per_over
   (start, to) = card.over_span(over)
   from = if takes_over { @cursor } else { start }
-  if from == to {
-    @remember()
-    @set_next_bowler(bowler, takes_over)
-    return @cancel()
-  }
-
   before = @begin_correction()
+  choice = BowlerChoice { over, bowler, takes_over: from > start }
+  @book.side(@innings).choices.choose(choice, has_a_ball: from < to)
+  if from == to { return @cancel() }
+
   is_relief = from > start and has_bowler_to_relieve(card.cells[from], bowler)
   @book.side(@innings).correct_bowler(from, to, bowler, takes_over: is_relief)
-  if card.position_at(card.cells.size) / balls_per_over == over { @chosen_bowler = none }
   balls = if takes_over { "the rest of the over" } else { "the over" }
   wickets = card.cells[from..to].count(cell => cell.ball.dismissal is not none)
   moved = if wickets == 0 { "" } else { ", with its {wickets.with_noun("wicket", "wickets")}" }
@@ -256,6 +261,7 @@ pub fn App.describe(self, dismissal: Dismissal) -> Text {
 pub fn App.insert_ball(edit self) {
   claim if (old self).is_correcting() {
     entries(self).get(old @cursor) is some(dot)
+      and choices_in(self) == choices_in(old self)
       and dot == Delivery { kind: :fair, runs: 0, bowler: dot.bowler }
       and has_only_entries_changed(
         self,
@@ -280,6 +286,9 @@ pub fn App.delete_ball(edit self) {
   } else {
     @book == old @book
   }
+
+  // Only taking back the last ball has a say in who bowls next.
+  claim old @cursor + 1 == entries(old self).size or choices_in(self) == choices_in(old self)
 
   if not @is_correcting() { return }
   before = @begin_correction()

@@ -1,12 +1,8 @@
-// Earlier versions of the scorer's work, for undo and redo.
+// Earlier versions of the book, for undo and redo.
 import ./book { Book, Innings }
-import ./bowler_choice { BowlerChoice }
-
-// All that a change can alter, and so all that undo puts back.
-pub data Work { book: Frozen<Book>, chosen_bowler: BowlerChoice? }
 
 // `innings` and `cursor` say where the change was made, so that undoing it can show the place.
-pub data Version { work: Work, innings: Innings, cursor: Size }
+pub data Version { book: Frozen<Book>, innings: Innings, cursor: Size }
 
 pub type History { past: List<Version> = [], future: List<Version> = [] }
 
@@ -17,14 +13,14 @@ pub fn History.remember(edit self, take version: Version) {
   @future.clear()
 }
 
-pub fn History.undo(edit self, take current: Work) -> Version? {
+pub fn History.undo(edit self, take current: Frozen<Book>) -> Version? {
   version = try @past.pop()
-  @future.push(Version { ..version, work: current })
+  @future.push(Version { ..version, book: current })
   version
 }
 
-pub fn History.redo(edit self, take current: Work) -> Version? {
+pub fn History.redo(edit self, take current: Frozen<Book>) -> Version? {
   version = try @future.pop()
-  @past.push(Version { ..version, work: current })
+  @past.push(Version { ..version, book: current })
   version
 }

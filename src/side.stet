@@ -1,5 +1,6 @@
 // A team, with the deliveries of its innings as the scorer typed them.
 import json { Json }
+import ./bowler_choice { BowlerChoices }
 import ./delivery { Delivery, Dismissal, Kind, Player, Runs, team_size }
 import ./order { Order }
 
@@ -10,6 +11,8 @@ pub type Side {
   pub players: [Name; team_size],
   pub order: Order = Order.new(),
   pub readonly deliveries: List<Delivery> = [],
+  // Who is to bowl to this team.
+  pub choices: BowlerChoices = BowlerChoices.new(),
 }
 
 pub Side is Json

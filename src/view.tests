@@ -857,3 +857,21 @@ test "balls that are taken back and retyped keep their bowlers, and so does the 
   act(edit state, :dot, _ => {})
   expect state.batters().deliveries == straight.batters().deliveries
 }
+
+test "a takeover that's left waiting at the start of its over is no takeover" {
+  state = state_after("......oj.Oi{home}w0\r4")
+  expect state.batters().deliveries[7] == Delivery { kind: :fair, runs: 4, bowler: 8 }
+}
+
+test "a chosen bowler who was flagged still gets the ball when it's retyped" {
+  expect bowlers_after("......ok.{backspace}4")[6..] == [10]
+  expect bowlers_after("......oj.Ok.{backspace}4")[6..] == [9, 10]
+}
+
+test "a wicket that was pushed into an over doesn't take it from its chosen bowler when retyped" {
+  expect bowlers_after("......oj.....xboi{home}i\r{backspace}4")[12..] == [8]
+}
+
+test "once its bowler has had a ball, a choice doesn't take an over that has moved under it" {
+  expect_bowlers("{third_over_chosen}..{home}{delete.repeat(6)}\r4", 6, [8, 8, 8])
+}
