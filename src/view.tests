@@ -875,3 +875,18 @@ test "a wicket that was pushed into an over doesn't take it from its chosen bowl
 test "once its bowler has had a ball, a choice doesn't take an over that has moved under it" {
   expect_bowlers("{third_over_chosen}..{home}{delete.repeat(6)}\r4", 6, [8, 8, 8])
 }
+
+test "new balls stay with a bowler whose takeover was deleted, and are flagged until it's put back" {
+  keys = "000Oj00{home}{right.repeat(3)}{delete}\r4"
+  expect bowlers_after(keys) == [10, 10, 10, 9, 9]
+  expect screen_after(keys).contains("2 entries flagged")
+
+  card = state_after("{keys}{left}{left}Oj").card()
+  expect card.flag_count() == 0 and card.bowling[9].balls == 2 and card.bowling[9].runs == 4
+}
+
+test "they stay with that bowler if the last ball shows its wicket's flag instead" {
+  keys = "000Oj1xb{home}{right.repeat(3)}{delete}\r4"
+  expect state_after(keys).card().cells[3].problem == :dismissal(:not_on_strike)
+  expect bowlers_after(keys) == [10, 10, 10, 9, 9]
+}
