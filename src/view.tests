@@ -890,3 +890,35 @@ test "they stay with that bowler if the last ball shows its wicket's flag instea
   expect state_after(keys).card().cells[3].problem == :dismissal(:not_on_strike)
   expect bowlers_after(keys) == [10, 10, 10, 9, 9]
 }
+
+type FewBowlers = Int where 0 <= it <= 2
+type Bowled { bowler: FewBowlers, takes_over: Bool, is_wide: Bool, is_wicket: Bool }
+type Spells = List<Bowled> where it.size <= 16
+
+// Corrections can leave any balls in an over, so these are drawn, and not typed.
+test "partway through an over, whoever bowled the last ball carries on, with the same flag" (
+  spells: Spells,
+) {
+  var scorebook = Book.new(20)
+  for at, ball in spells {
+    scorebook.first.insert(at, Delivery {
+      kind: if ball.is_wide { :wide } else { :fair },
+      runs: 0,
+      bowler: ball.bowler,
+      takes_over: ball.takes_over,
+      dismissal: if ball.is_wicket { Dismissal { how: :bowled, batter: 10 } } else { none },
+    })
+
+    var state = App.new(scorebook)
+    act(edit state, :dot, _ => {})
+
+    // A wicket's flag would hide the bowler's.
+    state.book.first.correct_dismissal(at, none)
+    cells = state.card().cells
+    (last, added) = (cells[at], cells[at + 1])
+    is_same_over = last.position / 6 == added.position / 6
+    if is_same_over and last.problem is none | some(:bowler(:over_belongs_to(_))) {
+      expect added.ball.bowler == last.ball.bowler and added.problem == last.problem
+    }
+  }
+}
