@@ -22,6 +22,7 @@
 - A correction that adds or removes a legal ball moves the end of every later over. Each ball stays with its recorded bowler, and one that lands in another bowler's over is flagged. Inserting or deleting a ball clears those flags. Where a second bowler took over, the first flag is on the first ball that moved, but later ones may fall on its neighbors.
 - A takeover that a correction leaves at the start of an over is flagged. If the over is really that bowler's, `o` says so.
 - A bowler who bowls in two overs running is flagged, and not refused. The next ball isn't assumed to be theirs: it goes to whoever had the over, and if nobody had, it asks.
+- If the last ball of an unfinished over is in another's over, the next goes to that ball's bowler and is flagged too, unless the scorer has chosen a bowler for it or is retyping it. That holds even if the last ball shows its dismissal's flag instead.
 - A new over goes to whoever last bowled from that end, unless the scorer chooses. If nobody has, it asks.
 - The bowler chosen for an over, by `o`, by `O` or when asked, gets the first ball that's typed in it, until the scorer chooses again or undoes the choice. The choice is saved with the match, and stays with the over's number if a correction moves the overs.
 - A last ball that's taken back is retyped for the same bowler, and a takeover waits until the balls before it are retyped. But a ball that a correction had moved in from another over is retyped for the bowler of the over that it's now in, if its bowler was flagged or it came before the chosen bowler's first.

@@ -52,7 +52,7 @@ These hold for any deliveries and any batting order, whenever the code returns. 
 
 ## What's only tested
 The proofs start at an action, such as "type these runs here", and stop at the replayed card. So these are only tested:
-- **From a key to its action** (src/view.tests): which kind of extra the letters make, that a half-typed entry outlasts a choice of bowler or another screen, the batters that a wicket's questions offer, which innings is on show, whether a new ball is accepted, who bowls it and whether they take over, moving a batter in the order, and undo. Random keys are tried too, and random runs of actions are undone and redone. In random runs that include leaving and starting again, each over's first ball goes to its chosen bowler, and retyped balls keep their bowlers.
+- **From a key to its action** (src/view.tests): which kind of extra the letters make, that a half-typed entry outlasts a choice of bowler or another screen, the batters that a wicket's questions offer, which innings is on show, whether a new ball is accepted, who bowls it and whether they take over, moving a batter in the order, and undo. Random keys are tried too, and random runs of actions are undone and redone. In random runs that include leaving and starting again, each over's first ball goes to its chosen bowler, and retyped balls keep their bowlers. In generated overs, a bowler who's flagged as being in another's over carries on.
 - **From the card to the screen.** For generated matches, the scorecards and the table are read back off the screen, compared with the card, and added up (src/screen.tests). Examples cover the banner, the wording and the colors.
 - **Maidens, fours and sixes** are compared with an independent model, along with the strike and the dismissals (src/model.tests).
 - **Which ball is blamed** when one slips into a neighboring over: the first flag is on the first ball that moved (src/card.tests).

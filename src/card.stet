@@ -274,6 +274,15 @@ pub fn Card.position_at(self, at: Size) -> Size { @cells.get(at)?.position else 
 // Returns the over that a new ball would go in, counted from 0.
 pub fn Card.next_over(self) -> Size { @next_position / balls_per_over }
 
+// Whoever bowled the last ball carries on, even in another's over, since that one has gone off.
+pub fn Card.likely_bowler(self) -> Player? {
+  if @cells.last() is some(last) and @attack.misfit(last.ball) is :over_belongs_to(_) {
+    return last.ball.bowler
+  }
+
+  @attack.likely_bowler()
+}
+
 pub fn Card.crease_at(self, at: Size) -> Crease { @cells.get(at)?.crease else @lineup.crease }
 
 // Returns the indexes of an over's first cell and of the cell after its last. Overs count from 0.

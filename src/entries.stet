@@ -112,7 +112,7 @@ fn App.add(edit self, entry: Entry, answer: Player? = none) {
 }
 
 pub fn App.next_bowler(self, card: Card) -> Player? {
-  @current_choice(card)?.bowler else card.attack.likely_bowler()
+  @current_choice(card)?.bowler else card.likely_bowler()
 }
 
 fn App.current_choice(self, card: Card) -> BowlerChoice? {
