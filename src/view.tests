@@ -5,6 +5,7 @@ import ./book { Innings }
 import ./card { Overs }
 import ./delivery { Delivery, Dismissal, Kind, Player }
 import ./history
+import ./side { Name }
 import ./wording
 
 const up = "\x1b[A"
@@ -921,4 +922,39 @@ test "partway through an over, whoever bowled the last ball carries on, with the
       expect added.ball.bowler == last.ball.bowler and added.problem == last.problem
     }
   }
+}
+
+// Returns the screen as `screen_after` does, for a match with namesakes on both sides.
+fn namesakes_after(openers: [Name; 2], keys: Str) -> Text {
+  var state = App.new(Book.new(20))
+  for player, name in openers { state.book.first.players[player] = name }
+  state.book.first.players[2] = "Travis Head"
+  state.book.chase.players[1] = "Hardik Pandya"
+  state.book.chase.players[2] = "Krunal Pandya"
+  state.book.chase.players[9] = "Suryakumar Yadav"
+  state.book.chase.players[10] = "Kuldeep Yadav"
+  type_into(edit state, opening + keys).text().words().list().join(" ")
+}
+
+test "two of a side who share a surname are shown with their initials" {
+  marshes: [Name; 2] = ["Mitchell Marsh", "Shaun Marsh"]
+  screen = namesakes_after(marshes, "1xcb")
+  expect screen.contains("│ 1 K Yadav 1 W _ ") and screen.contains("│ MMa SMa Hea +1 │")
+  expect screen.contains("││ M Marsh 1 (1)") and screen.contains("││ K Yadav 0.2-0-1-1")
+  expect namesakes_after(marshes, "1xcbs").contains("Shaun Marsh c H Pandya b K Yadav")
+}
+
+test "if they share an initial too, they're shown with their places in the order" {
+  sharmas: [Name; 2] = ["Rohit Sharma", "Rahul Sharma"]
+  screen = namesakes_after(sharmas, "1xcb")
+  expect screen.contains("│ R#1 R#2 Hea +1 │")
+  expect screen.contains("││ R Sharma#1 1 (1)") and screen.contains("││ R Sharma#2 0 (1)")
+  expect namesakes_after(sharmas, "1xcbs").contains("Rahul Sharma c H Pandya")
+  expect namesakes_after(sharmas, "1t{down}{down}{down}+t").contains("│ R#1 Hea +1 │")
+  expect namesakes_after(sharmas, "t{down}{down}{down}+t1xb1").contains("│ R#1 Hea R#3 R#1 +2 │")
+}
+
+test "surnames that only begin alike get initials under a cell, and nowhere else" {
+  screen = namesakes_after(["Alyssa Healy (c)", "†Heather Knight"], "1xcb")
+  expect screen.contains("│ AHe Kni THe +1 │") and screen.contains("││ Healy 1 (1)")
 }
