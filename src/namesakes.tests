@@ -1,0 +1,105 @@
+// Lays out an innings in which everyone bats and bowls, and reads each player's name back from
+// every place that shortens it.
+import extra/tui
+import ./app { App }
+import ./book { Book }
+import ./delivery { Delivery, Dismissal, Player }
+import ./line { Line }
+import ./over_table
+import ./scorecard
+
+table Given | text: Str {
+  no_name   | ""
+  rohit     | "Rohit "
+  rahul     | "Rahul "
+  keeper    | "†Kumar "
+  very_long | "Warnakulasuriya Patabendige "
+}
+
+// The last three are what a shortened name might look like.
+table Family | text: Str {
+  sharma     | "Sharma"
+  shaw       | "Shaw"
+  long       | "Sivaramakrishnan"
+  longer     | "Sivaramakrishnanan"
+  wide       | "山田太郎山田太郎"
+  wider      | "山田太郎山田次郎"
+  short      | "Li"
+  initialed  | "RSh"
+  numbered   | "R#1"
+  number     | "#10"
+}
+
+data Person { given: Given, family: Family, is_captain: Bool }
+
+fn Person.name(self) -> Text {
+  "{@given.text}{@family.text}{if @is_captain { " (c)" } else { "" }}"
+}
+
+// Both sides have these names. Each player faces the first ball of one over, which their namesake
+// bowls. Some overs cost more, since a bowler's figures take room from their name.
+fn innings_of(people: [Person; 11]) -> App {
+  var scorebook = Book.new(20)
+  for player, person in people {
+    scorebook.first.players[player] = person.name()
+    scorebook.chase.players[player] = person.name()
+    for ball in 0..6 {
+      is_out = ball == 0 and player < 9
+      scorebook.first.insert(player * 6 + ball, Delivery {
+        kind: :fair,
+        runs: if ball > 0 and player % 2 == 0 { 6 } else { 0 },
+        bowler: player,
+        dismissal: if is_out { Dismissal { how: :bowled, batter: player } } else { none },
+      })
+    }
+  }
+
+  App.new(scorebook)
+}
+
+fn pieces(row: Line) -> List<Text> {
+  row.runs.filter(run => not run.text.is_blank()).map(run => Text(run.text.trim()))
+}
+
+// Returns what a row says before this many figures, without a batter's mark.
+fn before_figures(row: Line, figures: Size) -> Text {
+  words = pieces(row)[0].words().list()
+  words[..words.size - figures].join(" ").trim_suffix("*")
+}
+
+fn name_column(row: Line) -> Text {
+  tui.truncate(pieces(row)[0], 18).trim_suffix("…").trim().trim_suffix("*")
+}
+
+// Returns a list for each place, with the names in the order of the team sheet.
+fn names_shown(state: App) -> List<List<Text>> {
+  card = state.card()
+  overs = over_table.lines(state, card, 100, 30)[..22].chunks(2).map(pair => copy pair)
+  summary = scorecard.summary(card, state.batters(), state.fielders(), 30)
+  full = scorecard.full(card, state.batters(), state.fielders())
+  [
+    overs.map(pair => pieces(pair[0])[1]),
+    overs.map(pair => pieces(pair[1])[0]),
+    summary[..11].map(row => before_figures(row, 2)),
+    summary.last_items(11).map(row => before_figures(row, 1)),
+    full[1..12].map(row => name_column(row)),
+    full[1..10].map(row => Text(before_figures(row, 4).cut_text(" b ").1 else panic("not bowled"))),
+    full.last_items(11).map(row => before_figures(row, 4)),
+  ]
+}
+
+test "no two of a side look the same anywhere, and a shared surname is never alone" (
+  people: [Person; 11],
+) {
+  for shown in names_shown(innings_of(people)) {
+    for player, name in shown {
+      person = people[player]
+      for other in 0..shown.size {
+        if people[other] != person { expect shown[other] != name }
+      }
+
+      is_shared = people.count(other => other.family == person.family) > 1
+      if is_shared and person.given is not :no_name { expect name != person.family.text }
+    }
+  }
+}
