@@ -2,7 +2,6 @@
 
 ## Open questions
 - **Is a 4 or 6 that was given as runs completed a boundary once the run out is withdrawn?** It isn't, since the scorer said that they were run, though the cell then reads like any other 4 or 6. Typing the digit over it makes it one.
-- **How should two players with one surname be told apart?** Hardik and Krunal Pandya are both "Pandya" beside the table and in "b Pandya", and "Pan" under a cell. The line under the table has the whole name. Initials would need more room.
 
 ## Rules that must always hold
 1. The team's total is always the batters' runs plus the extras.
@@ -12,6 +11,7 @@
 5. A correction changes only the entry that I corrected. Later entries that no longer fit are highlighted, and never rewritten or dropped.
 6. The target is always one more than the first innings' total, as it stands now.
 7. What I've scored isn't lost when the program stops, and I'm told if it can't be saved.
+8. Two players of a side with different names never look the same.
 
 ## Other rules
 - This is limited-overs cricket: eleven a side, one innings each. Free hits, bowlers' quotas, rain rules and super overs aren't applied.
@@ -39,6 +39,7 @@
 - Byes and leg byes off a no-ball aren't charged to the bowler. A no-ball counts as a ball faced, and a wide doesn't.
 - A batter's name under a cell turns yellow if the last correction gave them that ball, even if the cell is flagged. That lasts until a new ball, an undo or a look at the other innings.
 - A name that doesn't fit is shortened to its last word, leaving out notes such as (c) or †. Under a cell it's the first three letters of that.
+- Surnames are the same whatever their case or notes. A name of one word has no initial to add, so it stays as it is unless it looks like another. Two players with the very same name are numbered too, except where whole names are shown: under the table, in questions and on the teams screen.
 - A new match has 20 overs. Undo reaches back to when the program started, and choosing a bowler is a step of its own.
 - A change is saved within about a tenth of a second, and on leaving. If a save fails, or another program has changed the file, a warning stays up and scoring goes on. If it still fails on leaving, the match is printed and the exit code is 1.
 - On leaving, a program that has saved looks at the file once more. If it's gone, it's written again. If something else has changed it, even a second scorer who carried on, that counts as a failed save.

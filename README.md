@@ -24,6 +24,8 @@ To see a correction, start a new match and press Esc. Type `1k` (a single, bowle
 
 Either put the single back, or type `xb` there to say that it was Home 1 after all.
 
+A name that doesn't fit is shortened to its surname, with an initial if two of the side share it: `K Yadav`. Under a cell it's three letters, or the initial and two letters if those are shared: `MMa`. Players who still look alike get `#` and their place in the batting order, as the teams screen has it, and the name is cut to make room: `R Sharma#1` on the card, and `R#1` under a cell.
+
 ## What's proved
 These hold for any deliveries and any batting order, whenever the code returns. That it never panics isn't proved.
 
@@ -54,6 +56,7 @@ These hold for any deliveries and any batting order, whenever the code returns. 
 The proofs start at an action, such as "type these runs here", and stop at the replayed card. So these are only tested:
 - **From a key to its action** (src/view.tests): which kind of extra the letters make, that a half-typed entry outlasts a choice of bowler or another screen, the batters that a wicket's questions offer, which innings is on show, whether a new ball is accepted, who bowls it and whether they take over, moving a batter in the order, and undo. Random keys are tried too, and random runs of actions are undone and redone. In random runs that include leaving and starting again, each over's first ball goes to its chosen bowler, and retyped balls keep their bowlers. In generated overs, a bowler who's flagged as being in another's over carries on.
 - **From the card to the screen.** For generated matches, the scorecards and the table are read back off the screen, compared with the card, and added up (src/screen.tests). Examples cover the banner, the wording and the colors.
+- **Names.** For generated sides, no two players look the same in the table or on either scorecard (src/names.tests).
 - **Maidens, fours and sixes** are compared with an independent model, along with the strike and the dismissals (src/model.tests).
 - **Which ball is blamed** when one slips into a neighboring over: the first flag is on the first ball that moved (src/card.tests).
 - **Saving** (src/main.tests and src/book_file.tests), including with crashes, power cuts, a full disk, signals, two scorers on one file, and a file from an earlier version.

@@ -4,6 +4,7 @@ import ./app { App }
 import ./card { Card, Cell }
 import ./delivery { Delivery, Player, balls_per_over }
 import ./line { Line, faint, strong }
+import ./names
 import ./wording
 
 const number_width = 3
@@ -14,15 +15,22 @@ const min_cell_width = 3
 
 data Tile { symbol: Text, style: Style, batter: Text, batter_style: Style = faint }
 
+// Each side's names, as the table shortens them.
+data Labels { batters: List<Text>, bowlers: List<Text> }
+
 // Returns the lines around the cursor that fit in this many columns and rows.
 pub fn lines(state: App, card: Card, columns: Size, rows: Size) -> List<Line> {
   last_over = card.position_at(card.cells.size) / balls_per_over
   cursor_over = card.position_at(state.cursor) / balls_per_over
+  labels = Labels {
+    batters: names.under_cells(state.batters()),
+    bowlers: names.within(state.fielders(), bowler_width),
+  }
 
   // An over takes at least two lines, so any that's further from the cursor is out of sight.
   var all_lines = List<Line>(), cursor_line = 0
   for over in max(cursor_over - rows, 0)..=min(cursor_over + rows, last_over) {
-    if add_over(edit all_lines, state, card, over, columns) is some(at) { cursor_line = at }
+    if add_over(edit all_lines, state, card, labels, over, columns) is some(at) { cursor_line = at }
   }
 
   // Lines come in pairs, which scrolling keeps together.
@@ -33,22 +41,29 @@ pub fn lines(state: App, card: Card, columns: Size, rows: Size) -> List<Line> {
 }
 
 // Returns the line that has the cursor, if it's in this over. A long over wraps.
-fn add_over(edit out: List<Line>, state: App, card: Card, over: Size, columns: Size) -> Size? {
+fn add_over(
+  edit out: List<Line>,
+  state: App,
+  card: Card,
+  labels: Labels,
+  over: Size,
+  columns: Size,
+) -> Size? {
   (from, to) = card.over_span(over)
   has_next_cell = card.position_at(card.cells.size) / balls_per_over == over
   tiles_end = columns - summary_width
 
   var top = Line.of("{over + 1} ".pad_start(number_width + 1), faint), bottom = Line {}
   bowlers = bowlers_of(state, card, card.cells[from..to])
-  if bowlers.first() is some(first) { top.add(bowler_label(state, first)) }
+  if bowlers.first() is some(first) { top.add(labels.bowlers[first]) }
   if bowlers.size > 1 {
     bottom.pad_to(number_width + 1)
-    bottom.add(bowler_label(state, bowlers[bowlers.size - 1]))
+    bottom.add(labels.bowlers[bowlers[bowlers.size - 1]])
   }
 
   var cursor_line: Size? = none
   for at in from..if has_next_cell { to + 1 } else { to } {
-    tile = tile_at(state, card, at)
+    tile = tile_at(state, card, labels, at)
     width = max(tui.display_width(tile.symbol), tui.display_width(tile.batter))
     if at > from and top.width() + 1 + max(width, min_cell_width) > tiles_end {
       out.append([replace(edit top, Line {}), replace(edit bottom, Line {})])
@@ -89,12 +104,8 @@ fn bowlers_of(state: App, card: Card, cells: [Cell]) -> List<Player> {
   if bowlers.is_empty() { [first.ball.bowler] } else { bowlers }
 }
 
-fn bowler_label(state: App, bowler: Player) -> Text {
-  wording.name_within(state.fielders().players[bowler], bowler_width)
-}
-
-fn tile_at(state: App, card: Card, at: Size) -> Tile {
-  batter = wording.short_name(state.batters().players[card.crease_at(at).striker])
+fn tile_at(state: App, card: Card, labels: Labels, at: Size) -> Tile {
+  batter = labels.batters[card.crease_at(at).striker]
   cell = card.cells.get(at) else {
     if card.is_over() { return Tile { symbol: "end", style: faint, batter: "" } }
     return Tile { symbol: "_", style: Style {}, batter }

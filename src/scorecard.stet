@@ -3,6 +3,7 @@ import extra/tui { Style }
 import ./card { Card, Cell }
 import ./delivery { Dismissal, Player }
 import ./line { Line, faint, fitted, strong }
+import ./names
 import ./side { Side }
 import ./wording
 
@@ -10,17 +11,19 @@ pub const summary_width = 23
 pub const full_width = 66
 const name_width = 18
 const how_out_width = 28
+const surname_width = 11
 const column_width = 5
 
 pub fn full(card: Card, batters: Side, fielders: Side) -> List<Line> {
   var lines: List<Line> = [Line.of(row(batters.name, "", ["R", "B", "4s", "6s"]), strong)]
+
+  // The names are cut first, to leave room for their marks.
+  batter_names = names.cut_to(batters, name_width - 2)
+  surnames = names.within(fielders, surname_width)
   for batter in card.lineup.appeared {
     figures = card.batting[batter]
     numbers = [figures.runs, figures.balls, figures.fours, figures.sixes].map(n => "{n}")
-
-    // The name is cut first, to leave room for its mark.
-    name = marked(card, batter, tui.truncate(batters.players[batter], name_width - 2))
-    text = row(name, how_out(card, batter, fielders), numbers)
+    text = row(marked(card, batter, batter_names[batter]), how_out(card, batter, surnames), numbers)
     lines.push(Line.of(text, batter_style(card, batter)))
   }
 
@@ -36,8 +39,9 @@ pub fn full(card: Card, batters: Side, fielders: Side) -> List<Line> {
   }
 
   lines.append([Line {}, Line.of(row("Bowling", "", ["O", "M", "R", "W"]), strong)])
+  bowler_names = names.cut_to(fielders, name_width - 1)
   for bowler in card.bowling_order {
-    lines.push(Line.of(row(fielders.players[bowler], "", bowling_figures(card, bowler))))
+    lines.push(Line.of(row(bowler_names[bowler], "", bowling_figures(card, bowler))))
   }
 
   lines
@@ -54,7 +58,8 @@ pub fn summary(card: Card, batters: Side, fielders: Side, rows: Size) -> List<Li
   for bowler in card.bowling_order {
     style = if card.attack.bowler_on() == bowler { strong } else { Style {} }
     figures = bowling_figures(card, bowler).join("-")
-    lower.push(Line.of(summary_row(fielders.players[bowler], figures), style))
+    name = names.within(fielders, room_beside(figures))[bowler]
+    lower.push(Line.of(summary_row(name, figures), style))
   }
 
   var lines = List<Line>(), surplus = card.lineup.appeared.size + lower.size - rows
@@ -71,17 +76,18 @@ pub fn summary(card: Card, batters: Side, fielders: Side, rows: Size) -> List<Li
 
     figures = card.batting[batter]
     score = "{figures.runs}{"({figures.balls})".pad_start(6)}"
-    name = wording.name_within(batters.players[batter], summary_width - 12)
+
+    // One column is left for the batter's mark.
+    name = names.within(batters, min(surname_width, room_beside(score) - 1))[batter]
     lines.push(Line.of(summary_row(marked(card, batter, name), score), batter_style(card, batter)))
   }
 
   lines + lower
 }
 
-fn summary_row(name: Str, figures: Str) -> Text {
-  room = max(summary_width - figures.size - 1, 1)
-  "{fitted(wording.name_within(name, room), room)} {figures}"
-}
+fn room_beside(figures: Str) -> Size { max(summary_width - figures.size - 1, 1) }
+
+fn summary_row(name: Str, figures: Str) -> Text { "{fitted(name, room_beside(figures))} {figures}" }
 
 fn bowling_figures(card: Card, bowler: Player) -> List<Text> {
   figures = card.bowling[bowler]
@@ -99,11 +105,11 @@ fn batter_style(card: Card, batter: Player) -> Style {
   if card.exit_of(batter) is none { strong } else { Style {} }
 }
 
-fn how_out(card: Card, batter: Player, fielders: Side) -> Text {
+fn how_out(card: Card, batter: Player, fielders: [Text]) -> Text {
   ball = card.exit_of(batter)?.ball else return "not out"
   dismissal = ball.dismissal else panic("a batter is only out by a dismissal")
-  bowler = fielder_name(fielders, ball.bowler)
-  fielder = if dismissal.fielder is some(player) { fielder_name(fielders, player) } else { "sub" }
+  bowler = fielders[ball.bowler]
+  fielder = if dismissal.fielder is some(player) { fielders[player] } else { "sub" }
   match dismissal.how {
     :bowled => "b {bowler}"
     :caught if dismissal.fielder == ball.bowler => "c & b {bowler}"
@@ -113,8 +119,4 @@ fn how_out(card: Card, batter: Player, fielders: Side) -> Text {
     :run_out => "run out ({fielder})"
     :hit_twice | :obstructing => dismissal.how.title
   }
-}
-
-fn fielder_name(fielders: Side, player: Player) -> Text {
-  wording.name_within(fielders.players[player], 11)
 }

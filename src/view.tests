@@ -940,7 +940,7 @@ test "two of a side who share a surname are shown with their initials" {
   marshes: [Name; 2] = ["Mitchell Marsh", "Shaun Marsh"]
   screen = namesakes_after(marshes, "1xcb")
   expect screen.contains("│ 1 K Yadav 1 W _ ") and screen.contains("│ MMa SMa Hea +1 │")
-  expect screen.contains("││ M Marsh 1 (1)") and screen.contains("││ K Yadav 0.2-0-1-1")
+  expect screen.contains("││ M Marsh 1 (1)") and screen.contains("││ Kuldeep Yadav 0.2-0-1-1")
   expect namesakes_after(marshes, "1xcbs").contains("Shaun Marsh c H Pandya b K Yadav")
 }
 

@@ -1,6 +1,5 @@
 // How the scorebook writes things down.
 import unicode
-import extra/tui
 import ./delivery { Delivery, balls_per_over }
 
 // A count of legal balls, as in 3.2 for three overs and two balls.
@@ -43,26 +42,27 @@ pub fn describe(ball: Delivery) -> Text {
   }
 }
 
-// The last word that isn't a team sheet's note, such as (c & wk) or †.
-pub fn surname(name: Str) -> Str {
-  var found = name, is_in_brackets = false
+fn is_mark(c: Char) -> Bool { not unicode.is_letter(c) and not c.is_digit() }
+
+// The words that aren't a team sheet's notes, such as (c & wk) or †.
+fn name_words(name: Str) -> List<Str> {
+  var found = List<Str>(), is_in_brackets = false
   for word in unicode.words(name) {
     if word.starts_with("(") { is_in_brackets = true }
-    is_mark = word.chars.all(c => not unicode.is_letter(c) and not c.is_digit())
-    if not is_in_brackets and not is_mark { found = word }
+    if not is_in_brackets and not word.chars.all(c => is_mark(c)) { found.push(word) }
     if word.contains(")") { is_in_brackets = false }
   }
 
   found
 }
 
-// Falls back on the surname if the whole name doesn't fit.
-pub fn name_within(name: Str, columns: Size) -> Text {
-  if tui.display_width(name) <= columns { name } else { tui.truncate(surname(name), columns) }
+pub fn surname(name: Str) -> Str { name_words(name).last() else name }
+
+// A name of one word has none.
+pub fn initial(name: Str) -> Str? {
+  [first, _, ..] = name_words(name) else return none
+  unicode.first_graphemes(unicode.split_prefix_where(first, c => is_mark(c)).1, 1)
 }
 
-// Short enough to go under a cell.
-pub fn short_name(name: Str) -> Str { unicode.first_graphemes(surname(name), 3) }
-
 expect overs(6) == "1.0" and ball_number(5) == "0.6" and ball_number(6) == "1.1"
-expect short_name("Heather Knight") == "Kni" and short_name("Home 10") == "10"
+expect initial("(c) †Alex Carey") == "A" and initial("Carey (wk)") is none

@@ -1,9 +1,8 @@
 // Lays out an innings in which everyone bats and bowls, and reads each player's name back from
 // every place that shortens it.
-import extra/tui
 import ./app { App }
 import ./book { Book }
-import ./delivery { Delivery, Dismissal, Player }
+import ./delivery { Delivery, Dismissal }
 import ./line { Line }
 import ./over_table
 import ./scorecard
@@ -99,7 +98,46 @@ test "no two of a side look the same anywhere, and a shared surname is never alo
       }
 
       is_shared = people.count(other => other.family == person.family) > 1
-      if is_shared and person.given is not :no_name { expect name != person.family.text }
+      if is_shared and person.given is not :no_name {
+        expect name != person.family.text or name.ends_with("#{player + 1}")
+      }
     }
   }
+}
+
+fn side_with(given: [Text]) -> Side {
+  var team = Side.new("Home")
+  for player, name in given { team.players[player] = name }
+  team
+}
+
+test "a name that's like no other is shortened by itself, whoever else is told apart" {
+  team =
+    side_with(["Heather Knight", "Jo Root", "Rohit Sharma", "Rahul Sharma", "Sivaramakrishnan"])
+  expect under_cells(team) == ["Kni", "Roo", "R#3", "R#4", "Siv", "6", "7", "8", "9", "10", "11"]
+  expect within(team, 9)[..5] == ["Knight", "Jo Root", "R Sharm#3", "R Sharm#4", "Sivarama…"]
+}
+
+test "a surname is shared whatever its case, and whatever note is joined to it" {
+  team = side_with(["Mitchell Marsh", "Shaun {each("MARSH", "Marsh†", "Marsh(c)")}"])
+  expect within(team, 9)[0] == "M Marsh" and under_cells(team)[0] == "MMa"
+}
+
+test "names that differ only in what can't be seen are numbered" {
+  team = side_with(["Zoë Li", each("Zoe\u{308} Li", "Zoë  Li", "Zoë Li\u{200b}", "Zoë Li*")])
+  expect cut_to(team, 16)[0] == "Zoë Li#1" and cut_to(team, 16)[1].ends_with("#2")
+}
+
+type Columns = Int where 3 <= it <= 17
+
+test "any names are told apart within the room that there is" (
+  players: [side.Name; 11],
+  columns: Columns,
+) {
+  team = side_with(players)
+  for shown in [within(team, columns), cut_to(team, columns)] {
+    expect Set.of(shown).size == 11 and shown.all(name => tui.display_width(name) <= columns)
+  }
+
+  expect Set.of(under_cells(team)).size == 11
 }
