@@ -870,11 +870,31 @@ test "a chosen bowler who was flagged still gets the ball when it's retyped" {
 }
 
 test "a wicket that was pushed into an over doesn't take it from its chosen bowler when retyped" {
-  expect bowlers_after("......oj.....xboi{home}i\r{backspace}4")[12..] == [8]
+  expect bowlers_after("......oj.....xb{each("o", "O")}i{home}i\r{backspace}4")[12..] == [8]
 }
 
 test "once its bowler has had a ball, a choice doesn't take an over that has moved under it" {
   expect_bowlers("{third_over_chosen}..{home}{delete.repeat(6)}\r4", 6, [8, 8, 8])
+}
+
+test "an over that has been emptied goes to whoever was last chosen for it, however that was" {
+  (keys, bowler) = each(
+    ("......4j{home}w0\r", 9),
+    ("{third_over_chosen}.Oh.{home}w0{right}w0\r", 7),
+    ("{third_over_chosen}..{home}{delete.repeat(6)}\r{backspace}{backspace}", 9),
+  )
+  state = state_after(keys)
+  expect state.next_bowler(state.card()) == Player(bowler)
+}
+
+test "a takeover that hasn't had a ball outlasts the next over, but a ball taken back doesn't" {
+  expect_bowlers(".....Oj{home}i\roa.{backspace}{home}{delete}\r4", 4, [10, 9])
+  expect bowlers_after("......{backspace}{home}i\roj..{home}{delete.repeat(3)}\r4")[3..]
+    == [9, 9, 9]
+}
+
+test "a takeover that was put on a typed ball isn't used again for a new one" {
+  expect state_after("...{left}{left}Oj{delete}\r4").card().flag_count() == 2
 }
 
 test "new balls stay with a bowler whose takeover was deleted, and are flagged until it's put back" {
