@@ -20,7 +20,7 @@ data Labels { batters: List<Text>, bowlers: List<Text> }
 
 // Returns the lines around the cursor that fit in this many columns and rows.
 pub fn lines(state: App, card: Card, columns: Size, rows: Size) -> List<Line> {
-  last_over = card.position_at(card.cells.size) / balls_per_over
+  last_over = card.next_over()
   cursor_over = card.position_at(state.cursor) / balls_per_over
   labels = Labels {
     batters: names.under_cells(state.batters()),
@@ -50,7 +50,7 @@ fn add_over(
   columns: Size,
 ) -> Size? {
   (from, to) = card.over_span(over)
-  has_next_cell = card.position_at(card.cells.size) / balls_per_over == over
+  has_next_cell = card.next_over() == over
   tiles_end = columns - summary_width
 
   var top = Line.of("{over + 1} ".pad_start(number_width + 1), faint), bottom = Line {}
