@@ -5,7 +5,7 @@
 
 ## Rules that must always hold
 1. The team's total is always the batters' runs plus the extras.
-2. A wide or a no-ball never uses up a ball of the over. Once I've typed `w` or `n`, that ball is one of them.
+2. A wide or a no-ball never uses up a ball of the over. Nor does any ball once I've typed `w` or `n` for it.
 3. Nobody is given out but the batter I recorded, and if a correction contradicts that dismissal, it's flagged.
 4. Each ball goes to the batter who faced it: they swap ends after odd runs, and the bowling changes ends after each over.
 5. A correction changes only the entry that I corrected. Later entries that no longer fit are highlighted, and never rewritten or dropped.

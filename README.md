@@ -48,8 +48,8 @@ These hold for any deliveries and any batting order, whenever the code returns. 
 
 **Corrections** (src/entries.stet, src/settings.stet and src/side.stet):
 - Once `w` or `n` is typed for a ball, no later letter or number of runs makes it a legal one.
-- Typing runs or a wicket over a cell, withdrawing its dismissal, inserting a ball or deleting one does that, and changes nothing else in the match, except that a new ball or taking back the last one may change who is waiting to bowl. Typing runs keeps the dismissal, and typing a wicket replaces the runs and the kind too. Runs given with a wicket are recorded as completed, and runs typed alone aren't. A new ball leaves the earlier ones alone.
-- Choosing a bowler for balls already typed gives them that over, or the rest of it, and changes no runs, dismissal or other over.
+- Typing runs or a wicket over a cell, withdrawing its dismissal, inserting a ball or deleting one does that, and changes nothing else in the match, except that a new ball or taking back the last one may change who is waiting to bowl. Typing runs keeps the dismissal, and typing a wicket replaces the runs and the kind too. Runs given after `x` are recorded as completed, so they're no boundary, and runs typed over a cell aren't. A new ball leaves the earlier ones alone. Who is then waiting to bowl is only tested.
+- Choosing a bowler for balls already typed gives them that over, or the rest of it, and changes no runs, no dismissal and no ball of another over.
 - Changing a name, the overs or the order changes no entry. A player's new name goes to whoever bats at that place, and to nobody else.
 
 ## What's only tested
