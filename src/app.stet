@@ -12,11 +12,16 @@ import ./side { Name, Side }
 import ./wording
 
 // What happened to a ball, without who bowled it.
-pub data Entry { kind: Kind, runs: Runs, dismissal: Dismissal? = none, is_all_run: Bool = false }
+pub data TypedBall {
+  kind: Kind,
+  runs: Runs,
+  dismissal: Dismissal? = none,
+  is_all_run: Bool = false,
+}
 
 // Each question holds the answers that came before it.
 pub type Question =
-  | bowler_of(Entry)
+  | bowler_of(TypedBall)
   | bowler_of_over
   | relief_bowler
   | how_out

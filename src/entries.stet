@@ -19,8 +19,8 @@ spec fn has_only_entries_changed(now: App, was: App, expected: [Delivery]) -> Bo
 
 // The cell under the cursor keeps its bowler and has this entry, and nothing else has changed. At
 // the end of the innings it's a new cell, unless the ball was refused or is waiting for its bowler.
-spec fn has_entered(now: App, was: App, entry: Entry) -> Bool {
-  Entry { kind, runs, dismissal, is_all_run } = entry
+spec fn has_entered(now: App, was: App, entry: TypedBall) -> Bool {
+  TypedBall { kind, runs, dismissal, is_all_run } = entry
   at = was.cursor
   if entries(was).get(at) is some(ball) {
     retyped = Delivery { ..ball, kind, runs, dismissal, is_all_run }
@@ -63,7 +63,7 @@ pub fn App.type_kind(edit self, kind: Kind) {
 
 // Typing runs over a wicket keeps the dismissal, which is flagged if the two can't go together.
 pub fn App.type_runs(edit self, runs: Runs) {
-  claim has_entered(self, old self, Entry {
+  claim has_entered(self, old self, TypedBall {
     kind: kind_for(old @kind, runs),
     runs,
     dismissal: (old self).recorded_dismissal(),
@@ -71,7 +71,7 @@ pub fn App.type_runs(edit self, runs: Runs) {
   })
 
   kind = kind_for(@kind, runs)
-  if not @is_correcting() { return @add(Entry { kind, runs }) }
+  if not @is_correcting() { return @add(TypedBall { kind, runs }) }
 
   before = @begin_correction()
   was = wording.symbol(@batters().deliveries[@cursor])
@@ -81,7 +81,7 @@ pub fn App.type_runs(edit self, runs: Runs) {
 }
 
 // `answer` is who bowled it, if the scorer has been asked.
-fn App.add(edit self, entry: Entry, answer: Player? = none) {
+fn App.add(edit self, entry: TypedBall, answer: Player? = none) {
   card = @card()
   if card.is_over() { return @say("That ball wasn't entered.") }
 
@@ -207,7 +207,7 @@ fn App.ask_for_fielder(edit self, runs: Runs, dismissal: Dismissal) {
 
 // This retypes the whole cell, so an old cell's runs and kind go too.
 pub fn App.enter_wicket(edit self, runs: Runs, dismissal: Dismissal) {
-  claim has_entered(self, old self, Entry {
+  claim has_entered(self, old self, TypedBall {
     kind: kind_for(old @kind, runs),
     runs,
     dismissal,
@@ -216,7 +216,7 @@ pub fn App.enter_wicket(edit self, runs: Runs, dismissal: Dismissal) {
 
   kind = kind_for(@kind, runs)
   if not @is_correcting() {
-    return @add(Entry { kind, runs, dismissal, is_all_run: true })
+    return @add(TypedBall { kind, runs, dismissal, is_all_run: true })
   }
 
   before = @begin_correction()
@@ -239,7 +239,7 @@ pub fn App.recorded_dismissal(self) -> Dismissal? { @batters().deliveries.get(@c
 
 pub fn App.withdraw_dismissal(edit self) {
   claim match entries(old self).get(old @cursor) {
-    some(ball) => has_entered(self, old self, Entry {
+    some(ball) => has_entered(self, old self, TypedBall {
       kind: ball.kind,
       runs: ball.runs,
       is_all_run: ball.is_all_run,
