@@ -6,6 +6,7 @@ import ./book { Book, Cards, Innings }
 import ./bowler_choice { BowlerChoice, BowlerChoices }
 import ./card { Card, Cell, Overs }
 import ./delivery { Delivery, Dismissal, End, How, Kind, Player, Runs, balls_per_over, team_size }
+import ./entry { Entry }
 import ./history { History, Version }
 import ./order { Place }
 import ./side { Name, Side }
@@ -38,7 +39,7 @@ pub data App {
   book: Book,
   screen: Screen = :overs,
   innings: Innings = :first,
-  // A delivery's index, or the number of deliveries for the empty cell where the next one goes.
+  // An entry's index, or the number of entries for the empty cell where the next one goes.
   cursor: Size = 0,
   // What has been typed so far of an entry, which its runs will finish.
   kind: Kind = :fair,
@@ -56,7 +57,7 @@ pub data App {
 // Starts at the end of the innings that's in progress.
 pub fn App.new(scorebook: Book) -> App {
   var state = App { book: scorebook }
-  state.show_innings(if scorebook.chase.deliveries.is_empty() { :first } else { :chase })
+  state.show_innings(if scorebook.chase.entries.is_empty() { :first } else { :chase })
   state
 }
 
@@ -66,11 +67,11 @@ pub fn App.fielders(self) -> read Side { @book.side(@innings.other()) }
 
 pub fn App.card(self) -> Card { @book.replay().of(@innings) }
 
-pub fn App.is_correcting(self) -> Bool { @cursor < @batters().deliveries.size }
+pub fn App.is_correcting(self) -> Bool { @cursor < @batters().entries.size }
 
 // Moving discards an entry that's half typed. It stops at either end of the innings.
 pub fn App.move_to(edit self, at: Int) {
-  @cursor = at.clamp(0, @batters().deliveries.size)
+  @cursor = at.clamp(0, @batters().entries.size)
   @cancel()
 }
 
@@ -84,7 +85,7 @@ pub fn App.move_by_overs(edit self, overs: Int) {
   @move_to(min(from + column, if is_last_over { to } else { to - 1 }))
 }
 
-pub fn App.move_to_end(edit self) { @move_to(@batters().deliveries.size) }
+pub fn App.move_to_end(edit self) { @move_to(@batters().entries.size) }
 
 pub fn App.show_innings(edit self, innings: Innings) {
   if innings != @innings { @reworked.clear() }

@@ -32,8 +32,8 @@ pub fn Book.replay(self) -> Cards {
   // The chase is played against the first innings' total as it stands now.
   claim result.chase.terms == Terms { overs: @overs, target: result.first.total + 1 }
   claim result.first.terms == Terms { overs: @overs }
-  claim result.first.cells.map(cell => cell.ball) == @first.deliveries
-  claim result.chase.cells.map(cell => cell.ball) == @chase.deliveries
+  claim result.first.cells.map(cell => cell.entry) == @first.entries
+  claim result.chase.cells.map(cell => cell.entry) == @chase.entries
 
   // Each side bats in its own order.
   claim result.first.lineup.appeared + result.first.lineup.waiting == @first.order.players
@@ -43,9 +43,9 @@ pub fn Book.replay(self) -> Cards {
   claim (result.chase.total > result.first.total)
     == (result.outcome() is :chased(wickets) and wickets >= 1)
 
-  first = card.replay(@first.deliveries, @first.order, Terms { overs: @overs })
+  first = card.replay(@first.entries, @first.order, Terms { overs: @overs })
   chase =
-    card.replay(@chase.deliveries, @chase.order, Terms { overs: @overs, target: first.total + 1 })
+    card.replay(@chase.entries, @chase.order, Terms { overs: @overs, target: first.total + 1 })
   Cards { first, chase }
 }
 

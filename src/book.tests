@@ -3,11 +3,11 @@ import ./delivery { Delivery, Dismissal, Player, Runs }
 fn one_over_match(first: [Runs], chase: [Runs]) -> Book {
   var scorebook = Book.new(1)
   for at, runs in first {
-    scorebook.first.insert(at, Delivery { kind: :fair, runs, bowler: 10 })
+    scorebook.first.insert(at, :ball(Delivery { kind: :fair, runs, bowler: 10 }))
   }
 
   for at, runs in chase {
-    scorebook.chase.insert(at, Delivery { kind: :fair, runs, bowler: 10 })
+    scorebook.chase.insert(at, :ball(Delivery { kind: :fair, runs, bowler: 10 }))
   }
 
   scorebook
@@ -28,10 +28,15 @@ test "a chase is won by the wickets that the chasing side has left" {
   var scorebook = one_over_match([6, 5], [])
   for batter in 1..=lost {
     dismissal = Dismissal { how: :run_out, batter: Player(batter), end: :bowlers }
-    scorebook.chase.insert(batter - 1, Delivery { kind: :wide, runs: 0, bowler: 10, dismissal })
+    scorebook.chase.insert(batter - 1, :ball(Delivery {
+      kind: :wide,
+      runs: 0,
+      bowler: 10,
+      dismissal,
+    }))
   }
 
-  scorebook.chase.insert(lost, Delivery { kind: :fair, runs: 9, bowler: 10 })
+  scorebook.chase.insert(lost, :ball(Delivery { kind: :fair, runs: 9, bowler: 10 }))
   expect scorebook.replay().outcome() == outcome
 }
 

@@ -1,12 +1,13 @@
 import system { FakeDisk }
 import ./card { Overs }
-import ./delivery { Delivery, Player }
+import ./delivery { Player }
+import ./entry { Entry }
 import ./order { Place }
 import ./side { Name }
 
 with Fs, Disk, FileInfo, FileControl = FakeDisk.new()
 
-data Team { name: Name, renamed: (Player, Name), swap: (Place, Place), deliveries: List<Delivery> }
+data Team { name: Name, renamed: (Player, Name), swap: (Place, Place), entries: List<Entry> }
 
 test "any match is the same when it's read back" (overs: Overs, first: Team, chase: Team) {
   var scorebook = Book.new(overs)
@@ -15,7 +16,7 @@ test "any match is the same when it's read back" (overs: Overs, first: Team, cha
     batters.name = team.name
     batters.players[team.renamed.0] = team.renamed.1
     batters.order.swap(team.swap.0, team.swap.1)
-    for at, ball in team.deliveries { batters.insert(at, ball) }
+    for at, entry in team.entries { batters.insert(at, entry) }
   }
 
   var file = BookFile.open("match.json")
@@ -48,4 +49,20 @@ test "in a file from before boundaries were recorded, a run out's runs were comp
   card = (BookFile.open("match.json").saved else panic("it wasn't read")).replay().first
   expect card.batting[0].runs == 8 and card.wickets == 1
   expect card.flag_count() == flags and card.batting[0].fours == fours
+}
+
+test "a file from before events keeps its balls, its order and its choice of bowler" {
+  four = `{"stet_version":2,"kind":"fair","runs":4,"bowler":10,"is_all_run":true}`
+  choice = `{"over":0,"bowler":9,"takes_over":true}`
+  players = `"players":["a","b","c","d","e","f","g","h","i","j","k"]`
+  order = `"order":{"players":[4,1,2,3,0,5,6,7,8,9,10]}`
+  choices = `"choices":{"chosen":[` + choice + `],"waiting":[` + choice + "]}"
+  first = [`{"name":"Home"`, players, order, `"deliveries":[` + four + "]", choices + "}"].join(",")
+  chase = `{"name":"Away",` + players + `,"deliveries":[]}`
+  io.save("match.json", `{"overs":20,"first":` + first + `,"chase":` + chase + "}")
+
+  scorebook = BookFile.open("match.json").saved else panic("it wasn't read")
+  figures = scorebook.replay().first.batting[4]
+  expect figures.runs == 4 and figures.fours == 0
+  expect scorebook.first.choices.next(0, is_over_empty: false)?.bowler == 9
 }

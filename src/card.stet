@@ -1,9 +1,10 @@
-// Replays an innings' deliveries, to work out who faced each one and to build the scorecard.
+// Replays an innings' entries, to work out who faced each ball and to build the scorecard.
 part proofs/card, proofs/bowlers
 
 import ./attack { Attack, Misfit }
 import ./crease { Contradiction, Crease }
 import ./delivery { Delivery, Player, balls_per_over, team_size }
+import ./entry { Entry, Event }
 import ./figures { Batting, Bowling, Extras }
 import ./laws
 import ./lineup { Lineup }
@@ -17,22 +18,24 @@ pub data Terms { overs: Overs, target: Size? = none }
 // Why an entry doesn't fit what came before it.
 pub type Problem = after_innings | dismissal(Contradiction) | bowler(Misfit)
 
-// A delivery, with what the replay found out about it. `position`, `crease` and `bowler_on` are as
-// they were before it was bowled, and `position` counts legal balls.
+// An entry, with what the replay found out about it. `position`, `crease` and `bowler_on` are as
+// they were before it, and `position` counts legal balls.
 pub data Cell {
-  ball: Delivery,
+  entry: Entry,
   position: Size,
   crease: Crease,
   bowler_on: Player?,
   total_after: Size,
   wickets_after: Size,
-  // Who the card has as out off this ball.
+  // Who the card has as out by this entry.
   out: Player?,
   problem: Problem?,
 }
 
 // An entry that comes after the innings has ended stays in the table, but adds nothing to the card.
 pub fn Cell.counts(self) -> Bool { @problem is not :after_innings }
+
+pub fn Cell.ball(self) -> Delivery? { @entry.delivery() }
 
 pub type Card {
   pub readonly terms: Terms,
@@ -95,10 +98,10 @@ pub type Card {
   }
 
   // Only legal deliveries use up a ball.
-  claim @balls == @cells.count(cell => laws.is_played(cell) and laws.uses_a_ball(cell.ball))
-  claim @next_position == @cells.count(cell => laws.uses_a_ball(cell.ball))
+  claim @balls == @cells.count(cell => laws.is_played(cell) and laws.uses_a_ball(cell.entry))
+  claim @next_position == @cells.count(cell => laws.uses_a_ball(cell.entry))
   claim every i, cell in @cells {
-    cell.position == @cells[..i].count(earlier => laws.uses_a_ball(earlier.ball))
+    cell.position == @cells[..i].count(earlier => laws.uses_a_ball(earlier.entry))
   }
   claim every later, cell in @cells {
     cell.position <= @next_position
@@ -130,8 +133,8 @@ pub type Card {
   }
 
   // A bowler's flag is true, and a ball in the wrong over doesn't go unflagged.
-  claim laws.bowlers_are_fairly_flagged(@cells)
-  claim is_tracking(@attack, @balls, @cells)
+  claim laws.bowlers_are_fairly_flagged(laws.balls_of(@cells))
+  claim is_tracking(@attack, @balls, laws.balls_of(@cells))
 
   // Entries are played until the innings ends, and not after.
   claim @lineup.waiting.size == max(9 - @wickets, 0) and @wickets <= 10
@@ -142,19 +145,22 @@ pub type Card {
     laws.is_played(cell) != laws.has_ended_after(@terms, @cells[..i])
   }
 
-pub fn replay(deliveries: [Delivery], order: Order, terms: Terms) -> Card {
+pub fn replay(entries: [Entry], order: Order, terms: Terms) -> Card {
   // Every entry has its cell, as it was typed.
-  claim result.cells.map(cell => cell.ball) == deliveries
+  claim result.cells.map(cell => cell.entry) == entries
   claim result.terms == terms
   claim result.crease_at(0) == Crease { striker: order.players[0], non_striker: order.players[1] }
   claim result.lineup.appeared + result.lineup.waiting == order.players
 
   var card = Card { terms, lineup: Lineup.new(order) }
-  for at, ball in deliveries {
+  for at, entry in entries {
     // Without this, the prover has to search for it among all of the card's claims.
-    invariant card.cells.map(cell => cell.ball) == deliveries[..at]
+    invariant card.cells.map(cell => cell.entry) == entries[..at]
 
-    card.add(ball)
+    match entry {
+      :ball(ball) => card.add_ball(ball)
+      :event(event) => card.add_event(event)
+    }
   }
 
   card
@@ -168,8 +174,8 @@ fn Card.reaches_target(self, total: Int) -> Bool {
   @terms.target is some(target) and total >= target
 }
 
-fn Card.add(edit self, ball: Delivery) {
-  claim @cells.map(cell => cell.ball) == (old @cells).map(cell => cell.ball) + [ball]
+fn Card.add_ball(edit self, ball: Delivery) {
+  claim @cells.map(cell => cell.entry) == (old @cells).map(cell => cell.entry) + [:ball(ball)]
   claim @terms == old @terms and @crease_at(0) == (old self).crease_at(0)
   claim @lineup.appeared + @lineup.waiting == old @lineup.appeared + old @lineup.waiting
 
@@ -202,7 +208,7 @@ fn Card.add(edit self, ball: Delivery) {
   }
 
   @cells.push(Cell {
-    ball,
+    entry: :ball(ball),
     position: @next_position,
     crease,
     bowler_on,
@@ -213,7 +219,42 @@ fn Card.add(edit self, ball: Delivery) {
   })
 
   if ball.kind.is_legal { @next_position += 1 }
-  proof bowlers_stay_fair(old @cells, @cells, old @attack, @attack, old @balls, @balls)
+  proof bowlers_stay_fair(
+    laws.balls_of(old @cells),
+    laws.balls_of(@cells),
+    old @attack,
+    @attack,
+    old @balls,
+    @balls,
+  )
+}
+
+fn Card.add_event(edit self, event: Event) {
+  claim @cells.map(cell => cell.entry) == (old @cells).map(cell => cell.entry) + [:event(event)]
+  claim @terms == old @terms and @crease_at(0) == (old self).crease_at(0)
+  claim @lineup.appeared + @lineup.waiting == old @lineup.appeared + old @lineup.waiting
+
+  // An event never uses up a ball, changes a bowler's figures or has a say in whose over it is.
+  claim @balls == old @balls and @bowling == old @bowling and @attack == old @attack
+
+  problem: Problem? = if @is_over() { :after_innings } else { none }
+  crease = @lineup.crease
+  if problem is none {
+    match event {
+      :swap => @lineup.swap_ends()
+    }
+  }
+
+  @cells.push(Cell {
+    entry: :event(event),
+    position: @next_position,
+    crease,
+    bowler_on: @attack.bowler_on(),
+    total_after: @total,
+    wickets_after: @wickets,
+    out: none,
+    problem,
+  })
 }
 
 // Returns the most serious problem, if there are several.
@@ -239,8 +280,10 @@ fn lets_dismissal_stand(problem: Problem?) -> Bool {
 
 fn Card.is_maiden_so_far(self, next: Delivery) -> Bool {
   (from, _) = @over_span(@next_position / balls_per_over)
-  next.bowler_runs() == 0
-    and @cells[from..].all(cell => cell.ball.bowler == next.bowler and cell.ball.bowler_runs() == 0)
+  next.bowler_runs() == 0 and @cells[from..].all(cell => {
+    ball = cell.ball() else return true
+    ball.bowler == next.bowler and ball.bowler_runs() == 0
+  })
 }
 
 // Returns the cell in which this batter was out.
@@ -249,7 +292,7 @@ pub fn Card.exit_of(self, batter: Player) -> read Cell? {
 }
 
 pub fn Card.is_dismissal_flagged(self, batter: Player) -> Bool {
-  @cells.any(cell => cell.problem is not none and cell.ball.dismissal?.batter == batter)
+  @cells.any(cell => cell.problem is not none and cell.ball()?.dismissal?.batter == batter)
 }
 
 pub fn Card.flag_count(self) -> Size { @cells.count(cell => cell.problem is not none) }
@@ -276,8 +319,9 @@ pub fn Card.next_over(self) -> Size { @next_position / balls_per_over }
 
 // Whoever bowled the last ball carries on, even in another's over, since that one has gone off.
 pub fn Card.likely_bowler(self) -> Player? {
-  if @cells.last() is some(last) and @attack.misfit(last.ball) is :over_belongs_to(_) {
-    return last.ball.bowler
+  last = @cells.last_where(cell => cell.entry is :ball(_))
+  if last?.entry is some(:ball(ball)) and @attack.misfit(ball) is :over_belongs_to(_) {
+    return ball.bowler
   }
 
   @attack.likely_bowler()

@@ -17,7 +17,13 @@ fn flags(card: Card) -> List<(Int, Problem)> {
 
 fn hits(runs: [Runs]) -> List<Delivery> { runs.map(each_ball => ball(:fair, each_ball)) }
 
-fn card_for(deliveries: [Delivery]) -> Card { replay(deliveries, Order.new(), Terms { overs: 20 }) }
+fn as_entries(deliveries: [Delivery]) -> List<Entry> {
+  deliveries.map(each_ball => Entry.ball(each_ball))
+}
+
+fn card_for(deliveries: [Delivery], terms: Terms = Terms { overs: 20 }) -> Card {
+  replay(as_entries(deliveries), Order.new(), terms)
+}
 
 fn strikers(card: Card) -> List<Player> { card.cells.map(cell => cell.crease.striker) }
 
@@ -55,10 +61,7 @@ test "three runs go to the batter or to the right extras, and change the strike"
 }
 
 test "entries after the last over are flagged, and add nothing" {
-  card = replay(hits([1, 1, 1, 1, 1, 1]) + [ball(:wide, 0)] + hits([4, 4]), Order.new(), Terms {
-    overs: 1,
-  })
-
+  card = card_for(hits([1, 1, 1, 1, 1, 1]) + [ball(:wide, 0)] + hits([4, 4]), Terms { overs: 1 })
   expect card.is_over() and card.total == 6 and card.balls == 6 and card.flag_count() == 3
   expect card.over_span(1) == (6, 9)
 }
@@ -201,6 +204,17 @@ test "a dismissal that the delivery rules out is flagged" {
 }
 
 test "nobody is out after the winning run" {
-  card = replay([wicket(:stumped, 0, :wide)], Order.new(), Terms { overs: 1, target: 1 })
+  card = card_for([wicket(:stumped, 0, :wide)], Terms { overs: 1, target: 1 })
   expect flags(card) == [(0, :dismissal(:already_won))] and card.wickets == 0 and card.total == 1
+}
+
+test "a change of ends uses no ball and spoils no maiden, and after a sixth ball opens the next over" {
+  half = as_entries(dots(3, 10)) + [:event(:swap)]
+  card = replay(half + half, Order.new(), Terms { overs: 20 })
+  expect card.batting[0].balls == 3
+    and card.batting[1].balls == 3
+    and card.lineup.crease.striker == 1
+  expect card.bowling[10] == Bowling { balls: 6, maidens: 1 } and flags(card).is_empty()
+  expect card.over_span(1) == (7, 8)
+  expect flags(replay(half + half, Order.new(), Terms { overs: 1 })) == [(7, :after_innings)]
 }

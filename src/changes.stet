@@ -20,7 +20,7 @@ pub fn App.undo(edit self) {
 
 pub fn App.redo(edit self) {
   version = @history.redo(Frozen.of(@book)) else return @say("There's nothing to redo.")
-  was_new_ball = version.cursor == @book.side(version.innings).deliveries.size
+  was_new_ball = version.cursor == @book.side(version.innings).entries.size
   @restore(version)
   if was_new_ball { @move_to_end() }
   @say("Redone.")
@@ -68,9 +68,8 @@ fn reworked_cells(before: Card, after: Card, at: Size) -> Set<Size> {
   for i in at + max(shift, 0)..after.cells.size {
     was = before.cells[i - shift]
     now = after.cells[i]
-    if was.counts() and now.counts() and was.crease.striker != now.crease.striker {
-      reworked.add(i)
-    }
+    is_faced = now.entry is :ball(_) and was.counts() and now.counts()
+    if is_faced and was.crease.striker != now.crease.striker { reworked.add(i) }
   }
 
   reworked

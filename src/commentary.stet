@@ -1,5 +1,6 @@
 // Describes the cell under the cursor, and says why if it's flagged.
 import ./app { App }
+import ./attack { Misfit }
 import ./card { Card, Cell, Problem }
 import ./crease { Contradiction }
 import ./line { Line }
@@ -21,36 +22,45 @@ pub fn on_cell(state: App, card: Card) -> Line {
     return Line.of("{number} {explain(state, cell, problem)}", line.alert)
   }
 
-  bowler = state.fielders().players[cell.ball.bowler]
-  var commentary = Line.of("{number} {bowler} to {striker}: {wording.describe(cell.ball)}")
-  if cell.ball.dismissal is some(dismissal) { commentary.add(", {state.describe(dismissal)}") }
+  ball = cell.ball() else return Line.of("{number} the batters change ends")
+  bowler = state.fielders().players[ball.bowler]
+  var commentary = Line.of("{number} {bowler} to {striker}: {wording.describe(ball)}")
+  if ball.dismissal is some(dismissal) { commentary.add(", {state.describe(dismissal)}") }
 
   commentary
 }
 
 fn explain(state: App, cell: Cell, problem: Problem) -> Text {
-  bowlers = state.fielders().players
-  bowler = bowlers[cell.ball.bowler]
   match problem {
     :after_innings => "comes after the innings ended, so it isn't counted."
     :dismissal(contradiction) => explain_dismissal(state, cell, contradiction)
-    :bowler(:over_belongs_to(other)) => "was bowled by {bowler}, but is in {bowlers[other]}'s over."
-    :bowler(:bowled_last_over) => "was bowled by {bowler}, who bowled in the over before."
-    :bowler(:nobody_to_relieve) => "has {bowler} taking over, but nobody had this over."
+    :bowler(misfit) => explain_bowler(state, cell, misfit)
+  }
+}
+
+fn explain_bowler(state: App, cell: Cell, misfit: Misfit) -> Text {
+  ball = cell.ball() else panic("only a ball has a bowler")
+  bowlers = state.fielders().players
+  bowler = bowlers[ball.bowler]
+  match misfit {
+    :over_belongs_to(other) => "was bowled by {bowler}, but is in {bowlers[other]}'s over."
+    :bowled_last_over => "was bowled by {bowler}, who bowled in the over before."
+    :nobody_to_relieve => "has {bowler} taking over, but nobody had this over."
   }
 }
 
 fn explain_dismissal(state: App, cell: Cell, contradiction: Contradiction) -> Text {
-  dismissal = cell.ball.dismissal else panic("only a dismissal can be contradicted")
+  ball = cell.ball() else panic("only a ball has a dismissal")
+  dismissal = ball.dismissal else panic("only a dismissal can be contradicted")
   batters = state.batters().players
   striker = batters[cell.crease.striker]
-  bowler = state.fielders().players[cell.ball.bowler]
+  bowler = state.fielders().players[ball.bowler]
   reason = match contradiction {
     :already_won => "the match was already won, so it isn't counted"
     :not_batting => {
       "{striker} and {batters[cell.crease.non_striker]} were batting, so it isn't counted"
     }
-    :not_off_this_ball => "that can't happen with {wording.describe(cell.ball)}"
+    :not_off_this_ball => "that can't happen with {wording.describe(ball)}"
     :off_a_boundary => "the ball is dead after a boundary"
     :not_on_strike => "{striker} was on strike"
     :stumped_by_bowler => "{bowler} can't both bowl and keep wicket"

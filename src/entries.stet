@@ -1,36 +1,38 @@
 // Entering and correcting deliveries, with their bowlers and dismissals.
 part of app
 
-spec fn entries(state: App) -> [Delivery] { state.book.side(state.innings).deliveries }
+spec fn entries(state: App) -> [Entry] { state.book.side(state.innings).entries }
 
 spec fn choices_in(state: App) -> BowlerChoices { state.book.side(state.innings).choices }
 
 // The book is as it was, except that the innings on show now has exactly these entries. It says
 // nothing about that innings' choices of bowler.
-spec fn has_only_entries_changed(now: App, was: App, expected: [Delivery]) -> Bool {
+spec fn has_only_entries_changed(now: App, was: App, expected: [Entry]) -> Bool {
   side = now.book.side(was.innings)
   earlier = was.book.side(was.innings)
-  side.deliveries == expected
+  side.entries == expected
     and (side.name, side.players, side.order) == (earlier.name, earlier.players, earlier.order)
     and now.book.side(was.innings.other()) == was.book.side(was.innings.other())
     and now.book.overs == was.book.overs
     and now.innings == was.innings
 }
 
-// The cell under the cursor keeps its bowler and has this entry, and nothing else has changed. At
+// The cell under the cursor keeps its bowler and has this ball, and nothing else has changed. At
 // the end of the innings it's a new cell, unless the ball was refused or is waiting for its bowler.
-spec fn has_entered(now: App, was: App, entry: TypedBall) -> Bool {
-  TypedBall { kind, runs, dismissal, is_all_run } = entry
+// An event is left as it is.
+spec fn has_entered(now: App, was: App, typed: TypedBall) -> Bool {
+  TypedBall { kind, runs, dismissal, is_all_run } = typed
   at = was.cursor
-  if entries(was).get(at) is some(ball) {
-    retyped = Delivery { ..ball, kind, runs, dismissal, is_all_run }
+  if entries(was).get(at) is some(entry) {
+    :ball(ball) = entry else return now.book == was.book
+    retyped = Entry.ball(Delivery { ..ball, kind, runs, dismissal, is_all_run })
     return has_only_entries_changed(now, was, entries(was).with_item_at(at, retyped))
       and choices_in(now) == choices_in(was)
   }
 
-  added = entries(now).get(at) else return now.book == was.book
+  some(:ball(added)) = entries(now).get(at) else return now.book == was.book
   (added.kind, added.runs, added.dismissal, added.is_all_run) == (kind, runs, dismissal, is_all_run)
-    and has_only_entries_changed(now, was, entries(was) + [added])
+    and has_only_entries_changed(now, was, entries(was) + [:ball(added)])
 }
 
 // Byes and leg byes combine with a no-ball that was typed first, and off a wide they're wides. The
@@ -70,15 +72,25 @@ pub fn App.type_runs(edit self, runs: Runs) {
     is_all_run: false,
   })
 
+  if @refuse_on_event() { return }
   kind = kind_for(@kind, runs)
   if not @is_correcting() { return @add(TypedBall { kind, runs }) }
 
   before = @begin_correction()
-  was = wording.symbol(@batters().deliveries[@cursor])
+  was = wording.symbol(@batters().entries[@cursor])
   @book.side(@innings).correct_runs(@cursor, kind, runs, is_all_run: false)
-  now = wording.symbol(@batters().deliveries[@cursor])
+  now = wording.symbol(@batters().entries[@cursor])
   @report(before, "{was} is now {now}")
 }
+
+// Returns true, with a notice, if the cursor is on an event.
+fn App.refuse_on_event(edit self) -> Bool {
+  if not @is_on_event() { return false }
+  @say("An event can't be typed over. Delete it, or press i to put a ball before it.")
+  true
+}
+
+fn App.is_on_event(self) -> Bool { @batters().entries.get(@cursor) is some(:event(_)) }
 
 // `answer` is who bowled it, if the scorer has been asked.
 fn App.add(edit self, entry: TypedBall, answer: Player? = none) {
@@ -98,7 +110,7 @@ fn App.add(edit self, entry: TypedBall, answer: Player? = none) {
   }
 
   @remember()
-  @book.side(@innings).insert(@cursor, ball)
+  @book.side(@innings).insert(@cursor, :ball(ball))
   over = card.next_over()
   edit choices = @book.side(@innings).choices
   if answer is not none {
@@ -122,11 +134,12 @@ fn App.current_choice(self, card: Card) -> BowlerChoice? {
 
 // A last ball that's taken back is about to be typed again, for the same bowler.
 fn App.keep_bowler_of(edit self, removed: Cell) {
+  ball = removed.ball() else return
   if @is_correcting() { return }
   choice = BowlerChoice {
     over: removed.position / balls_per_over,
-    bowler: removed.ball.bowler,
-    takes_over: removed.ball.takes_over,
+    bowler: ball.bowler,
+    takes_over: ball.takes_over,
   }
 
   @book.side(@innings).choices.take_back(choice, is_bowler_flagged: removed.problem is :bowler(_))
@@ -149,17 +162,22 @@ pub fn App.choose_bowler(edit self, bowler: Player) {
 // Changes the whole over, or the rest of it if this bowler takes over.
 fn App.change_bowler(edit self, bowler: Player, takes_over: Bool) {
   claim has_only_entries_changed(self, old self, entries(self))
-  claim entries(self).size == entries(old self).size and every at, ball in entries(self) {
-    ball == Delivery { ..entries(old self)[at], bowler: ball.bowler, takes_over: ball.takes_over }
+  claim entries(self).size == entries(old self).size and every at, entry in entries(self) {
+    if entry is :ball(ball) and entries(old self)[at] is :ball(was) {
+      ball == Delivery { ..was, bowler: ball.bowler, takes_over: ball.takes_over }
+    } else {
+      entry == entries(old self)[at]
+    }
   }
 
   claim if (old self).card() returns was {
     every at, cell in was.cells {
-      if cell.position / 6 == was.position_at(old @cursor) / 6
+      if cell.entry is :ball(_)
+          and cell.position / 6 == was.position_at(old @cursor) / 6
           and (not takes_over or at >= old @cursor) {
-        entries(self)[at].bowler == bowler
+        entries(self)[at] is :ball(ball) and ball.bowler == bowler
       } else {
-        entries(self)[at] == cell.ball
+        entries(self)[at] == cell.entry
       }
     }
   }
@@ -176,7 +194,7 @@ fn App.change_bowler(edit self, bowler: Player, takes_over: Bool) {
   is_relief = from > start and has_bowler_to_relieve(card.cells[from], bowler)
   @book.side(@innings).correct_bowler(from, to, bowler, takes_over: is_relief)
   balls = if takes_over { "the rest of the over" } else { "the over" }
-  wickets = card.cells[from..to].count(cell => cell.ball.dismissal is not none)
+  wickets = card.cells[from..to].count(cell => cell.ball()?.dismissal is not none)
   moved = if wickets == 0 { "" } else { ", with its {wickets.with_noun("wicket", "wickets")}" }
   @report(before, "{balls} goes to {@fielders().players[bowler]}{moved}")
 }
@@ -214,13 +232,12 @@ pub fn App.enter_wicket(edit self, runs: Runs, dismissal: Dismissal) {
     is_all_run: true,
   })
 
+  if @refuse_on_event() { return }
   kind = kind_for(@kind, runs)
-  if not @is_correcting() {
-    return @add(TypedBall { kind, runs, dismissal, is_all_run: true })
-  }
+  was = @batters().ball_at(@cursor)
+    else return @add(TypedBall { kind, runs, dismissal, is_all_run: true })
 
   before = @begin_correction()
-  was = @batters().deliveries[@cursor]
   @book.side(@innings).correct_runs(@cursor, kind, runs, is_all_run: true)
   @book.side(@innings).correct_dismissal(@cursor, dismissal)
   var change = @describe(dismissal)
@@ -229,22 +246,24 @@ pub fn App.enter_wicket(edit self, runs: Runs, dismissal: Dismissal) {
   }
 
   if was.kind != kind or was.runs != runs {
-    change.add("; {wording.symbol(was)} is now {wording.symbol(@batters().deliveries[@cursor])}")
+    change.add(
+      "; {wording.symbol(:ball(was))} is now {wording.symbol(@batters().entries[@cursor])}"
+    )
   }
 
   @report(before, change)
 }
 
-pub fn App.recorded_dismissal(self) -> Dismissal? { @batters().deliveries.get(@cursor)?.dismissal }
+pub fn App.recorded_dismissal(self) -> Dismissal? { @batters().ball_at(@cursor)?.dismissal }
 
 pub fn App.withdraw_dismissal(edit self) {
   claim match entries(old self).get(old @cursor) {
-    some(ball) => has_entered(self, old self, TypedBall {
+    some(:ball(ball)) => has_entered(self, old self, TypedBall {
       kind: ball.kind,
       runs: ball.runs,
       is_all_run: ball.is_all_run,
     })
-    none => @book == old @book
+    none | some(:event(_)) => @book == old @book
   }
 
   dismissal = @recorded_dismissal() else return
@@ -260,23 +279,22 @@ pub fn App.describe(self, dismissal: Dismissal) -> Text {
 // Makes room for a delivery that was missed. It starts as a dot ball, to be typed over.
 pub fn App.insert_ball(edit self) {
   claim if (old self).is_correcting() {
-    entries(self).get(old @cursor) is some(dot)
+    entries(self).get(old @cursor) is some(:ball(dot))
       and choices_in(self) == choices_in(old self)
       and dot == Delivery { kind: :fair, runs: 0, bowler: dot.bowler }
       and has_only_entries_changed(
         self,
         old self,
-        entries(old self)[..old @cursor] + [dot] + entries(old self)[old @cursor..],
+        entries(old self)[..old @cursor] + [:ball(dot)] + entries(old self)[old @cursor..],
       )
   } else {
     @book == old @book
   }
 
-  if not @is_correcting() { return }
+  next = @batters().ball_at(@cursor) else return
   before = @begin_correction()
-  cell = before.of(@innings).cells[@cursor]
-  bowler = cell.bowler_on else cell.ball.bowler
-  @book.side(@innings).insert(@cursor, Delivery { kind: :fair, runs: 0, bowler })
+  bowler = before.of(@innings).cells[@cursor].bowler_on else next.bowler
+  @book.side(@innings).insert(@cursor, :ball(Delivery { kind: :fair, runs: 0, bowler }))
   @report(before, "inserted a dot ball")
 }
 
@@ -292,11 +310,11 @@ pub fn App.delete_ball(edit self) {
 
   if not @is_correcting() { return }
   before = @begin_correction()
-  ball = @batters().deliveries[@cursor]
+  entry = @batters().entries[@cursor]
   @book.side(@innings).remove(@cursor)
   @keep_bowler_of(before.of(@innings).cells[@cursor])
-  var change = "deleted {wording.symbol(ball)}"
-  if ball.dismissal is some(dismissal) { change.add(" ({@describe(dismissal)})") }
+  var change = "deleted {wording.symbol(entry)}"
+  if entry.delivery()?.dismissal is some(dismissal) { change.add(" ({@describe(dismissal)})") }
   @report(before, change)
 }
 

@@ -1,69 +1,74 @@
 // The rules of the replay, as terms for its claims. They're written from the spec and the Laws of
 // cricket, and share no arithmetic with the code that they check.
-import ./card { Cell, Terms }
+import ./card { Cell, Problem, Terms }
 import ./crease { Contradiction, Crease }
-import ./delivery { Delivery, How, Player }
+import ./delivery { Delivery, Dismissal, How, Player }
+import ./entry { Entry }
 
-pub spec fn uses_a_ball(ball: Delivery) -> Bool {
-  ball.kind is not :wide | :no_ball | :no_ball_bye | :no_ball_leg_bye
+pub spec fn uses_a_ball(entry: Entry) -> Bool {
+  entry is :ball(ball) and ball.kind is not :wide | :no_ball | :no_ball_bye | :no_ball_leg_bye
 }
 
 pub spec fn is_played(cell: Cell) -> Bool { cell.problem is not :after_innings }
 
+// The cell's delivery, if it has one and that came before the innings ended.
+spec fn played_ball(cell: Cell) -> Delivery? {
+  if is_played(cell) and cell.entry is :ball(ball) { ball } else { none }
+}
+
+pub spec fn dismissal_in(cell: Cell) -> Dismissal? {
+  if cell.entry is :ball(ball) { ball.dismissal } else { none }
+}
+
 pub spec fn scored(cell: Cell) -> Int {
-  if not is_played(cell) {
-    0
-  } else if uses_a_ball(cell.ball) {
-    cell.ball.runs
-  } else {
-    cell.ball.runs + 1
-  }
+  ball = played_ball(cell) else return 0
+  if uses_a_ball(cell.entry) { ball.runs } else { ball.runs + 1 }
 }
 
 pub spec fn scored_by(batter: Int, cell: Cell) -> Int {
-  is_off_the_bat = cell.ball.kind is :fair | :no_ball
-  if is_played(cell) and is_off_the_bat and cell.crease.striker == batter {
-    cell.ball.runs
-  } else {
-    0
-  }
+  ball = played_ball(cell) else return 0
+  if ball.kind is :fair | :no_ball and cell.crease.striker == batter { ball.runs } else { 0 }
 }
 
 pub spec fn conceded_by(bowler: Int, cell: Cell) -> Int {
-  has_byes = cell.ball.kind is :bye | :leg_bye | :no_ball_bye | :no_ball_leg_bye
-  if not is_played(cell) or cell.ball.bowler != bowler { return 0 }
-  if has_byes { scored(cell) - cell.ball.runs } else { scored(cell) }
+  ball = played_ball(cell) else return 0
+  has_byes = ball.kind is :bye | :leg_bye | :no_ball_bye | :no_ball_leg_bye
+  if ball.bowler != bowler { return 0 }
+  if has_byes { scored(cell) - ball.runs } else { scored(cell) }
 }
 
 pub spec fn is_faced_by(batter: Int, cell: Cell) -> Bool {
-  is_played(cell) and cell.crease.striker == batter and cell.ball.kind is not :wide
+  played_ball(cell) is some(ball) and cell.crease.striker == batter and ball.kind is not :wide
 }
 
 pub spec fn is_legal_ball_by(bowler: Int, cell: Cell) -> Bool {
-  is_played(cell) and cell.ball.bowler == bowler and uses_a_ball(cell.ball)
+  played_ball(cell) is some(ball) and ball.bowler == bowler and uses_a_ball(cell.entry)
 }
 
 pub spec fn is_wicket_for(bowler: Int, cell: Cell) -> Bool {
-  dismissal = cell.ball.dismissal else return false
+  :ball(ball) = cell.entry else return false
+  dismissal = ball.dismissal else return false
   cell.out is not none
-    and cell.ball.bowler == bowler
+    and ball.bowler == bowler
     and dismissal.how is :bowled | :caught | :lbw | :stumped | :hit_wicket
 }
 
 pub spec fn wides(cell: Cell) -> Int {
-  if cell.ball.kind is :wide { scored(cell) } else { 0 }
+  if played_ball(cell) is some(ball) and ball.kind is :wide { scored(cell) } else { 0 }
 }
 
 pub spec fn is_no_ball(cell: Cell) -> Bool {
-  is_played(cell) and cell.ball.kind is :no_ball | :no_ball_bye | :no_ball_leg_bye
+  played_ball(cell) is some(ball) and ball.kind is :no_ball | :no_ball_bye | :no_ball_leg_bye
 }
 
 pub spec fn byes(cell: Cell) -> Int {
-  if is_played(cell) and cell.ball.kind is :bye | :no_ball_bye { cell.ball.runs } else { 0 }
+  ball = played_ball(cell) else return 0
+  if ball.kind is :bye | :no_ball_bye { ball.runs } else { 0 }
 }
 
 pub spec fn leg_byes(cell: Cell) -> Int {
-  if is_played(cell) and cell.ball.kind is :leg_bye | :no_ball_leg_bye { cell.ball.runs } else { 0 }
+  ball = played_ball(cell) else return 0
+  if ball.kind is :leg_bye | :no_ball_leg_bye { ball.runs } else { 0 }
 }
 
 pub spec fn has_ended(terms: Terms, balls: Int, total: Int, wickets: Int) -> Bool {
@@ -71,16 +76,21 @@ pub spec fn has_ended(terms: Terms, balls: Int, total: Int, wickets: Int) -> Boo
 }
 
 pub spec fn has_ended_after(terms: Terms, cells: [Cell]) -> Bool {
-  balls = cells.count(cell => is_played(cell) and uses_a_ball(cell.ball))
+  balls = cells.count(cell => is_played(cell) and uses_a_ball(cell.entry))
   wickets = cells.count(cell => cell.out is not none)
   has_ended(terms, balls, cells.sum(cell => scored(cell)), wickets)
 }
 
-spec fn ends_over(cell: Cell) -> Bool { uses_a_ball(cell.ball) and cell.position % 6 == 5 }
+spec fn ends_over(cell: Cell) -> Bool { uses_a_ball(cell.entry) and cell.position % 6 == 5 }
 
 // Odd runs swap the batters, and so does the sixth legal ball of an over. Both together cancel.
+// So does the scorer's saying that they changed ends.
 pub spec fn ends_follow(cell: Cell, next: Crease) -> Bool {
-  is_swapped = (cell.ball.runs % 2 == 1) != ends_over(cell)
+  is_swapped = match cell.entry {
+    :ball(ball) => (ball.runs % 2 == 1) != ends_over(cell)
+    :event(:swap) => true
+  }
+
   if not is_played(cell) or cell.out is not none { return true }
   if is_swapped {
     next.striker == cell.crease.non_striker and next.non_striker == cell.crease.striker
@@ -93,7 +103,7 @@ pub spec fn ends_follow(cell: Cell, next: Crease) -> Bool {
 // to the end where it fell, so they face next if that was the striker's, unless the over has ended.
 pub spec fn new_batter_follows(cell: Cell, next: Crease, order: [Player]) -> Bool {
   if cell.out is none or cell.wickets_after == 10 { return true }
-  dismissal = cell.ball.dismissal else return false
+  dismissal = dismissal_in(cell) else return false
   incoming = order.get(cell.wickets_after + 1) else return false
   (newcomer, partner) = if (dismissal.end is :strikers) != ends_over(cell) {
     (next.striker, next.non_striker)
@@ -129,23 +139,24 @@ spec fn can_fall_to(how: How, ball: Delivery) -> Bool {
 }
 
 pub spec fn is_true_of(contradiction: Contradiction, terms: Terms, cell: Cell) -> Bool {
-  dismissal = cell.ball.dismissal else return false
+  :ball(ball) = cell.entry else return false
+  dismissal = ball.dismissal else return false
   match contradiction {
     :already_won => is_won_by(terms, cell)
     :not_batting => not is_in(dismissal.batter, cell.crease)
-    :not_off_this_ball => not can_fall_to(dismissal.how, cell.ball)
-    :off_a_boundary => (cell.ball.runs == 4 or cell.ball.runs == 6) and not cell.ball.is_all_run
+    :not_off_this_ball => not can_fall_to(dismissal.how, ball)
+    :off_a_boundary => (ball.runs == 4 or ball.runs == 6) and not ball.is_all_run
     :not_on_strike => {
       dismissal.batter == cell.crease.non_striker and not can_be_either_batter(dismissal.how)
     }
-    :stumped_by_bowler => dismissal.how is :stumped and dismissal.fielder == cell.ball.bowler
+    :stumped_by_bowler => dismissal.how is :stumped and dismissal.fielder == ball.bowler
   }
 }
 
 // Nobody is out but the batter who was recorded. That batter is out, flagged or not, if they were
 // in and the match was still to be won.
 pub spec fn honors_dismissal(terms: Terms, cell: Cell) -> Bool {
-  dismissal = cell.ball.dismissal else return cell.out is none
+  dismissal = dismissal_in(cell) else return cell.out is none
   if is_played(cell) and is_in(dismissal.batter, cell.crease) and not is_won_by(terms, cell) {
     cell.out == dismissal.batter
   } else {
@@ -170,23 +181,33 @@ pub spec fn stays_out(earlier: Cell, later: Cell) -> Bool {
 
 pub spec fn over_of(cell: Cell) -> Int { cell.position / 6 }
 
-pub spec fn has_bowled(bowler: Player, over: Int, cells: [Cell]) -> Bool {
-  cells.count(cell => over_of(cell) == over and cell.ball.bowler == bowler) > 0
+// The rules for bowlers are about the deliveries alone, so no event can have a say in them.
+pub spec data Bowled { ball: Delivery, over: Int, problem: Problem? }
+
+pub spec fn balls_of(cells: [Cell]) -> [Bowled] { cells.filter_map(cell => as_bowled(cell)) }
+
+spec fn as_bowled(cell: Cell) -> Bowled? {
+  :ball(ball) = cell.entry else return none
+  Bowled { ball, over: over_of(cell), problem: cell.problem }
+}
+
+pub spec fn has_bowled(bowler: Player, over: Int, cells: [Bowled]) -> Bool {
+  cells.count(cell => cell.over == over and cell.ball.bowler == bowler) > 0
 }
 
 // A flag on a bowler gives a true reason. It doesn't say that the over is another's if this bowler
 // takes over, or carries on from an unflagged ball.
-spec fn is_bowler_fairly_flagged(cell: Cell, earlier: [Cell]) -> Bool {
+spec fn is_bowler_fairly_flagged(cell: Bowled, earlier: [Bowled]) -> Bool {
   some(:bowler(misfit)) = cell.problem else return true
   match misfit {
     :nobody_to_relieve => {
       cell.ball.takes_over
-        and every other in earlier { over_of(other) != over_of(cell) or other.problem is not none }
+        and every other in earlier { other.over != cell.over or other.problem is not none }
     }
-    :bowled_last_over => has_bowled(cell.ball.bowler, over_of(cell) - 1, earlier)
+    :bowled_last_over => has_bowled(cell.ball.bowler, cell.over - 1, earlier)
     :over_belongs_to(other) => {
       last = earlier.last() else return false
-      has_bowled(other, over_of(cell), earlier)
+      has_bowled(other, cell.over, earlier)
         and other != cell.ball.bowler
         and not cell.ball.takes_over
         and (last.problem is not none or last.ball.bowler == other)
@@ -195,31 +216,31 @@ spec fn is_bowler_fairly_flagged(cell: Cell, earlier: [Cell]) -> Bool {
 }
 
 // Unless one of the two balls is flagged, nobody bowls in two overs running.
-spec fn bowler_rests(earlier: Cell, later: Cell) -> Bool {
+spec fn bowler_rests(earlier: Bowled, later: Bowled) -> Bool {
   earlier.problem is not none
     or later.problem is not none
-    or over_of(later) != over_of(earlier) + 1
+    or later.over != earlier.over + 1
     or later.ball.bowler != earlier.ball.bowler
 }
 
 // Unless one of the two balls is flagged, an over changes hands only where the scorer said so.
-spec fn bowler_carries_on(cells: [Cell], earlier: Int, later: Int) -> Bool {
+spec fn bowler_carries_on(cells: [Bowled], earlier: Int, later: Int) -> Bool {
   if not 0 <= earlier < later < cells.size { return true }
   cells[earlier].problem is not none
     or cells[later].problem is not none
-    or over_of(cells[later]) != over_of(cells[earlier])
+    or cells[later].over != cells[earlier].over
     or cells[later].ball.bowler == cells[earlier].ball.bowler
     or any at in earlier + 1..later + 1 { cells[at].ball.takes_over }
 }
 
 // Unless it's flagged, a takeover comes partway through an over.
-spec fn takes_over_partway(cell: Cell, earlier: [Cell]) -> Bool {
+spec fn takes_over_partway(cell: Bowled, earlier: [Bowled]) -> Bool {
   cell.problem is not none
     or not cell.ball.takes_over
-    or any bowler in 0..11 { has_bowled(bowler, over_of(cell), earlier) }
+    or any bowler in 0..11 { has_bowled(bowler, cell.over, earlier) }
 }
 
-pub spec fn bowlers_are_fairly_flagged(cells: [Cell]) -> Bool {
+pub spec fn bowlers_are_fairly_flagged(cells: [Bowled]) -> Bool {
   opaque
   every later, cell in cells {
     is_bowler_fairly_flagged(cell, cells[..later])

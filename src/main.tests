@@ -185,7 +185,7 @@ test "a file that isn't a valid match is left alone" with scenarios {
     valid.replace(`"overs":20`, `"overs":0`),
     valid.replace("[0,1,2,", "[0,0,2,"),
     valid.replace("[0,1,2,", "[0,2,"),
-    valid.replace(`"deliveries":[]`, `"deliveries":[{"kind":"fair","runs":1,"bowler":11}]`),
+    valid.replace(`"entries":[]`, `"entries":[{"ball":{"kind":"fair","runs":1,"bowler":11}}]`),
   )
   on_machine(() => {
     write_file("match.json", contents)

@@ -2,6 +2,7 @@
 // and the bowling changes ends. The model calls none of the program's rules.
 import ./card { Terms }
 import ./delivery { Delivery, Dismissal, End, How, Kind, Player, Runs }
+import ./entry { Entry }
 import ./order { Order, Place }
 
 type Named = striker | non_striker | anyone(Player)
@@ -99,16 +100,16 @@ test "the replay agrees with a model of the pitch" (
   var pitch = Pitch { order: batting.players, at_end: [batting.players[0], batting.players[1]] }
 
   // The steps are repeated, so that a short list still reaches the end of an innings.
-  var deliveries = List<Delivery>()
+  var entries = List<Entry>()
   for step in steps + steps + steps {
     ball = pitch.delivery_for(step)
-    deliveries.push(ball)
+    entries.push(:ball(ball))
     if pitch.legal < overs * 6 and pitch.out.size < 10 and pitch.total < target {
       pitch.bowl(ball, target)
     }
   }
 
-  replayed = card.replay(deliveries, batting, Terms { overs, target: Size(target) })
+  replayed = card.replay(entries, batting, Terms { overs, target: Size(target) })
   expect replayed.total == pitch.total and replayed.balls == pitch.legal
   expect replayed.cells.filter_map(cell => cell.out) == pitch.out
   for at, cell in replayed.cells {

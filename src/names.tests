@@ -44,12 +44,12 @@ fn innings_of(people: [Person; 11]) -> App {
     scorebook.chase.players[player] = person.name()
     for ball in 0..6 {
       is_out = ball == 0 and player < 9
-      scorebook.first.insert(player * 6 + ball, Delivery {
+      scorebook.first.insert(player * 6 + ball, :ball(Delivery {
         kind: :fair,
         runs: if ball > 0 and player % 2 == 0 { 6 } else { 0 },
         bowler: player,
         dismissal: if is_out { Dismissal { how: :bowled, batter: player } } else { none },
-      })
+      }))
     }
   }
 

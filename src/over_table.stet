@@ -1,8 +1,9 @@
-// Lays out the table of overs. Each delivery is a cell, with the batter who faced it underneath.
+// Lays out the table of overs. Each entry is a cell, with its batter underneath.
 import extra/tui { Style }
 import ./app { App }
 import ./card { Card, Cell }
-import ./delivery { Delivery, Player, balls_per_over }
+import ./delivery { Player, balls_per_over }
+import ./entry { Entry }
 import ./line { Line, faint, strong }
 import ./names
 import ./wording
@@ -81,7 +82,7 @@ fn add_over(
   }
 
   if to > from and card.cells[from].counts() {
-    runs = card.cells[from..to].sum(cell => if cell.counts() { cell.ball.team_runs() } else { 0 })
+    runs = card.cells[from..to].sum(cell => if cell.counts() { cell.entry.team_runs() } else { 0 })
     last = card.cells[to - 1]
     top.pad_to(tiles_end)
     top.add("{last.total_after}/{last.wickets_after}".pad_start(summary_width), strong)
@@ -95,38 +96,45 @@ fn add_over(
 
 // Leaves out the bowler of a ball that has slipped in from another over, unless there's no other.
 fn bowlers_of(state: App, card: Card, cells: [Cell]) -> List<Player> {
-  first = cells.first() else {
+  first = cells.filter_map(cell => cell.ball()).first() else {
     return if state.next_bowler(card) is some(next) and not card.is_over() { [next] } else { [] }
   }
 
-  var bowlers = cells.filter(cell => cell.problem is not :bowler(_)).map(cell => cell.ball.bowler)
+  var bowlers =
+    cells.filter(cell => cell.problem is not :bowler(_)).filter_map(cell => cell.ball()?.bowler)
   bowlers.dedup()
-  if bowlers.is_empty() { [first.ball.bowler] } else { bowlers }
+  if bowlers.is_empty() { [first.bowler] } else { bowlers }
 }
 
 fn tile_at(state: App, card: Card, labels: Labels, at: Size) -> Tile {
-  batter = labels.batters[card.crease_at(at).striker]
   cell = card.cells.get(at) else {
     if card.is_over() { return Tile { symbol: "end", style: faint, batter: "" } }
-    return Tile { symbol: "_", style: Style {}, batter }
+    return Tile { symbol: "_", style: Style {}, batter: labels.batters[card.lineup.crease.striker] }
   }
 
+  batter: Text = if batter_under(cell) is some(player) { labels.batters[player] } else { "" }
   batter_style = if state.reworked.has(at) { line.changed } else { faint }
 
   // The mark shows a flag on a terminal that has no colors.
   if cell.problem is not none {
     return Tile {
-      symbol: "{wording.symbol(cell.ball)}!",
+      symbol: "{wording.symbol(cell.entry)}!",
       style: Style { ..line.alert, underline: true, strike: not cell.counts() },
-      batter: if cell.counts() { batter } else { "" },
+      batter,
       batter_style,
     }
   }
 
-  Tile { symbol: wording.symbol(cell.ball), style: style_of(cell.ball), batter, batter_style }
+  Tile { symbol: wording.symbol(cell.entry), style: style_of(cell.entry), batter, batter_style }
 }
 
-fn style_of(ball: Delivery) -> Style {
+// Nobody faces an event, or a ball that isn't counted.
+fn batter_under(cell: Cell) -> Player? {
+  if cell.entry is :ball(_) and cell.counts() { cell.crease.striker } else { none }
+}
+
+fn style_of(entry: Entry) -> Style {
+  ball = entry.delivery() else return Style { color: :cyan }
   if ball.dismissal is not none { return Style { color: :magenta, bold: true } }
   if ball.kind is not :fair { return Style { color: :cyan } }
   if ball.is_boundary() { Style { color: :green, bold: true } } else { Style {} }

@@ -106,7 +106,7 @@ fn batter_style(card: Card, batter: Player) -> Style {
 }
 
 fn how_out(card: Card, batter: Player, fielders: [Text]) -> Text {
-  ball = card.exit_of(batter)?.ball else return "not out"
+  some(:ball(ball)) = card.exit_of(batter)?.entry else return "not out"
   dismissal = ball.dismissal else panic("a batter is only out by a dismissal")
   bowler = fielders[ball.bowler]
   fielder = if dismissal.fielder is some(player) { fielders[player] } else { "sub" }

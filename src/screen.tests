@@ -29,7 +29,12 @@ fn match_of(first: Play, chase: Play, shown: Innings) -> App {
     for at, step in play.steps {
       dismissal =
         step.wicket.map(((how, place)) => Dismissal { how, batter: side.order.players[place] })
-      side.insert(at, Delivery { kind: step.kind, runs: step.runs, bowler: step.bowler, dismissal })
+      side.insert(at, :ball(Delivery {
+        kind: step.kind,
+        runs: step.runs,
+        bowler: step.bowler,
+        dismissal,
+      }))
     }
   }
 
@@ -145,7 +150,7 @@ test "the table shows every entry in order, with its flag and who faced it" (
   }
 
   typed =
-    card.cells.map(cell => wording.symbol(cell.ball) + if cell.problem is none { "" } else { "!" })
+    card.cells.map(cell => wording.symbol(cell.entry) + if cell.problem is none { "" } else { "!" })
   expect cells == typed + [if card.is_over() { "end" } else { "_" }]
 
   var strikers = card.cells.filter(cell => cell.counts()).map(cell => cell.crease.striker)
@@ -166,12 +171,17 @@ test "whatever the teams are called, a 50-over match's scores and target fit in 
     edit side = scorebook.side(innings)
     side.name = name + "x".repeat(each(0, 20))
     for at in 0..sixes {
-      side.insert(at, Delivery { kind: :fair, runs: 6, bowler: 0 })
+      side.insert(at, :ball(Delivery { kind: :fair, runs: 6, bowler: 0 }))
     }
 
     for batter in 1..=10 {
       dismissal = Dismissal { how: :run_out, batter: Player(batter) }
-      side.insert(sixes + batter - 1, Delivery { kind: :fair, runs: 0, bowler: 0, dismissal })
+      side.insert(sixes + batter - 1, :ball(Delivery {
+        kind: :fair,
+        runs: 0,
+        bowler: 0,
+        dismissal,
+      }))
     }
   }
 

@@ -12,8 +12,8 @@ pub fn App.value_of(self, setting: Setting) -> Text {
 // Returns false if the value is refused. A blank one leaves the setting as it is.
 pub fn App.change_setting(edit self, setting: Setting, typed: Str) -> Bool {
   // No entry changes, and the only player to be renamed is the one who bats at that place.
-  claim @book.first.deliveries == old @book.first.deliveries
-    and @book.chase.deliveries == old @book.chase.deliveries
+  claim @book.first.entries == old @book.first.entries
+    and @book.chase.entries == old @book.chase.entries
   claim @fielders() == (old self).fielders() and @batters().order == (old self).batters().order
   claim every p in 0..team_size {
     @batters().players[p] == (old self).batters().players[p]
@@ -44,8 +44,7 @@ pub fn App.change_setting(edit self, setting: Setting, typed: Str) -> Bool {
 fn parse_overs(text: Str) -> Overs? { Overs.of(try text.to_int()) }
 
 pub fn App.swap_batters(edit self, a: Place, b: Place) {
-  claim @batters().deliveries == (old self).batters().deliveries
-    and @fielders() == (old self).fielders()
+  claim @batters().entries == (old self).batters().entries and @fielders() == (old self).fielders()
 
   before = @begin_correction()
   @book.side(@innings).order.swap(a, b)

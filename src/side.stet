@@ -1,7 +1,8 @@
-// A team, with the deliveries of its innings as the scorer typed them.
+// A team, with the entries of its innings as the scorer typed them.
 import json { Json }
 import ./bowler_choice { BowlerChoices }
 import ./delivery { Delivery, Dismissal, Kind, Player, Runs, team_size }
+import ./entry { Entry }
 import ./order { Order }
 
 pub type Name = Text where not it.is_blank(), "can't be blank"
@@ -10,12 +11,30 @@ pub type Side {
   pub name: Name,
   pub players: [Name; team_size],
   pub order: Order = Order.new(),
-  pub readonly deliveries: List<Delivery> = [],
+  pub readonly entries: List<Entry> = [],
   // Who is to bowl to this team.
   pub choices: BowlerChoices = BowlerChoices.new(),
 }
 
-pub Side is Json
+pub Side is Json {
+  version = 2
+
+  fn upgrade(take old: SideV1) -> Side {
+    SideV1 { name, players, order, deliveries, choices } = take old
+    Side { name, players, order, entries: deliveries.map(ball => Entry.ball(ball)), choices }
+  }
+}
+
+// Older files have no events.
+data SideV1 {
+  name: Name,
+  players: [Name; team_size],
+  order: Order = Order.new(),
+  deliveries: List<Delivery> = [],
+  choices: BowlerChoices = BowlerChoices.new(),
+}
+
+pub SideV1 is Json
 
 pub fn Side.new(name: Name) -> Side {
   var players: [Name; team_size] = [name; team_size]
@@ -23,54 +42,60 @@ pub fn Side.new(name: Name) -> Side {
   Side { name, players }
 }
 
-pub fn Side.insert(edit self, at: Size, ball: Delivery) {
-  require at <= @deliveries.size
-  claim @deliveries == (old @deliveries)[..at] + [ball] + (old @deliveries)[at..]
+// Returns none for an event, or for the empty cell at the end.
+pub fn Side.ball_at(self, at: Size) -> Delivery? { (try @entries.get(at)).delivery() }
 
-  @deliveries.insert(at, ball)
+pub fn Side.insert(edit self, at: Size, entry: Entry) {
+  require at <= @entries.size
+  claim @entries == (old @entries)[..at] + [entry] + (old @entries)[at..]
+
+  @entries.insert(at, entry)
 }
 
 pub fn Side.remove(edit self, at: Size) {
-  require at < @deliveries.size
-  claim @deliveries == (old @deliveries)[..at] + (old @deliveries)[at + 1..]
+  require at < @entries.size
+  claim @entries == (old @entries)[..at] + (old @entries)[at + 1..]
 
-  _ = @deliveries.remove(at)
+  _ = @entries.remove(at)
 }
 
 pub fn Side.correct_runs(edit self, at: Size, kind: Kind, runs: Runs, is_all_run: Bool) {
-  require at < @deliveries.size
-  claim @deliveries[at] == Delivery { ..(old @deliveries)[at], kind, runs, is_all_run }
-  claim differ_only_in(@deliveries, old @deliveries, at, at + 1)
+  require at < @entries.size
+  claim (old @entries)[at] is :ball(was)
+    and @entries[at] == :ball(Delivery { ..was, kind, runs, is_all_run })
+  claim differ_only_in(@entries, old @entries, at, at + 1)
 
-  @deliveries[at].kind = kind
-  @deliveries[at].runs = runs
-  @deliveries[at].is_all_run = is_all_run
+  ball = @ball_at(at) else panic("an event has no runs to correct")
+  @entries[at] = :ball(Delivery { ..ball, kind, runs, is_all_run })
 }
 
 // This is the only way to change a delivery's dismissal.
 pub fn Side.correct_dismissal(edit self, at: Size, dismissal: Dismissal?) {
-  require at < @deliveries.size
-  claim @deliveries[at] == Delivery { ..(old @deliveries)[at], dismissal }
-  claim differ_only_in(@deliveries, old @deliveries, at, at + 1)
+  require at < @entries.size
+  claim (old @entries)[at] is :ball(was) and @entries[at] == :ball(Delivery { ..was, dismissal })
+  claim differ_only_in(@entries, old @entries, at, at + 1)
 
-  @deliveries[at].dismissal = dismissal
+  ball = @ball_at(at) else panic("an event has no dismissal to correct")
+  @entries[at] = :ball(Delivery { ..ball, dismissal })
 }
 
 // Gives a run of deliveries to one bowler, who may have taken over from another at the first.
 pub fn Side.correct_bowler(edit self, from: Size, to: Size, bowler: Player, takes_over: Bool) {
-  require from <= to <= @deliveries.size
-  claim differ_only_in(@deliveries, old @deliveries, from, to)
+  require from <= to <= @entries.size
+  claim differ_only_in(@entries, old @entries, from, to)
   claim every i in from..to {
-    @deliveries[i]
-      == Delivery { ..(old @deliveries)[i], bowler, takes_over: takes_over and i == from }
+    @entries[i] == with_bowler((old @entries)[i], bowler, takes_over and i == from)
   }
 
   for i in from..to {
-    @deliveries[i].bowler = bowler
-    @deliveries[i].takes_over = takes_over and i == from
+    @entries[i] = with_bowler(@entries[i], bowler, takes_over and i == from)
   }
 }
 
-spec fn differ_only_in(after: [Delivery], before: [Delivery], from: Int, to: Int) -> Bool {
+fn with_bowler(entry: Entry, bowler: Player, takes_over: Bool) -> Entry {
+  if entry is :ball(ball) { :ball(Delivery { ..ball, bowler, takes_over }) } else { entry }
+}
+
+spec fn differ_only_in(after: [Entry], before: [Entry], from: Int, to: Int) -> Bool {
   after.size == before.size and every i in 0..after.size { from <= i < to or after[i] == before[i] }
 }

@@ -5,7 +5,7 @@ import ./book { Innings }
 import ./card { Overs }
 import ./delivery { Delivery, Dismissal, Kind, Player }
 import ./history
-import ./side { Name }
+import ./side { Name, Side }
 import ./wording
 
 const up = "\x1b[A"
@@ -21,6 +21,8 @@ const opening = "ok"
 
 // Six dot balls for each over, with the last two players bowling.
 fn maidens(overs: Int) -> Text { "......oj" + ".".repeat((overs - 1) * 6) }
+
+fn Side.deliveries(self) -> List<Delivery> { @entries.filter_map(entry => entry.delivery()) }
 
 fn type_into(edit state: App, keys: Str) -> Frame {
   var session = ui.Session.new((80, 24))
@@ -41,7 +43,7 @@ fn screen_after(keys: Str, overs: Overs = 20) -> Text {
 }
 
 fn symbols_after(keys: Str) -> Text {
-  state_after(keys).batters().deliveries.map(ball => wording.symbol(ball)).join(" ")
+  state_after(keys).batters().entries.map(entry => wording.symbol(entry)).join(" ")
 }
 
 test "a digit enters a ball, and a letter before it makes it an extra" {
@@ -151,7 +153,7 @@ test "f goes round the flags of both innings" {
 
 test "no ball is added to an innings that's over" {
   state = state_after(maidens(20) + "4")
-  expect state.batters().deliveries.size == 120 and state.notice.contains("wasn't entered")
+  expect state.batters().deliveries().size == 120 and state.notice.contains("wasn't entered")
 }
 
 test "the largest number of overs can be shown" {
@@ -160,7 +162,7 @@ test "the largest number of overs can be shown" {
 }
 
 fn bowlers_after(keys: Str) -> List<Int> {
-  state_after(keys).batters().deliveries.map(ball => Int(ball.bowler))
+  state_after(keys).batters().deliveries().map(ball => Int(ball.bowler))
 }
 
 test "it asks for the second over's bowler, and then the two alternate" {
@@ -198,7 +200,7 @@ test "a ball that becomes a wide leaves its over short, until the missing ball i
 }
 
 fn dismissals_after(keys: Str) -> List<Dismissal> {
-  state_after(keys).batters().deliveries.filter_map(ball => ball.dismissal)
+  state_after(keys).batters().deliveries().filter_map(ball => ball.dismissal)
 }
 
 test "x records the striker's dismissal, and asks for what else it needs" {
@@ -267,7 +269,7 @@ test "a wicket on an old cell is for the batters who were in at that ball" {
   expect screen.contains("s Home 2, the striker") and screen.contains("n Home 1, the non-striker")
 
   (answers, batter) = each(("b", 1), ("rs0sa", 1), ("rn0ba", 0), ("on1s", 0))
-  expect state_after(keys + answers).batters().deliveries[1].dismissal?.batter == Player(batter)
+  expect state_after(keys + answers).batters().deliveries()[1].dismissal?.batter == Player(batter)
 }
 
 test "it says when a wicket goes with a deleted ball, or to another bowler" {
@@ -440,7 +442,7 @@ type Columns = Int where 0 <= it <= 140
 type Rows = Int where 0 <= it <= 30
 
 fn dismissals_in(scorebook: Book) -> List<Dismissal> {
-  (scorebook.first.deliveries + scorebook.chase.deliveries).filter_map(ball => ball.dismissal)
+  (scorebook.first.deliveries() + scorebook.chase.deliveries()).filter_map(ball => ball.dismissal)
 }
 
 test "whatever is pressed, a dismissal changes only on purpose, and undo takes it all back" (
@@ -464,7 +466,7 @@ test "whatever is pressed, a dismissal changes only on purpose, and undo takes i
     session.send_event(event)
     _ = session.render((edit provider) => with ui.View = edit provider { show(edit state) })
     expect is_on_purpose or dismissals_in(state.book) == was
-    expect state.cursor <= state.batters().deliveries.size
+    expect state.cursor <= state.batters().entries.size
   }
 
   for _ in choices { state.undo() }
@@ -568,7 +570,7 @@ test "nobody takes over an over unless the scorer says so" (actions: Actions) {
   var state = state_after(each("", slipped, slipped + backspace))
   for action in actions.filter(action => action is not :relief) {
     act(edit state, action, now => {
-      expect (now.book.first.deliveries + now.book.chase.deliveries).all(
+      expect (now.book.first.deliveries() + now.book.chase.deliveries()).all(
         ball => not ball.takes_over
       )
     })
@@ -678,8 +680,8 @@ test "a ball uses up one of the over exactly if neither w nor n was typed for it
 
 test "the letters that the table writes for a kind of ball are the keys for that kind" {
   ball = Delivery { kind: each(Kind.all), runs: 2, bowler: 10 }
-  letters = wording.symbol(ball).replace("wd", "w").replace("nb", "n").replace("+", "")
-  expect state_after(letters.replace("2", "") + "2").batters().deliveries == [ball]
+  letters = wording.symbol(:ball(ball)).replace("wd", "w").replace("nb", "n").replace("+", "")
+  expect state_after(letters.replace("2", "") + "2").batters().deliveries() == [ball]
 }
 
 const four_over_run_out = "xrs0sa{home}4"
@@ -821,7 +823,7 @@ test "whatever else is done, the first ball typed in an over goes to the bowler 
         if step is :relief and state.cursor > from { _ = chosen.swap_remove(key) }
       } else if step is :dot | :wide | :wicket and state.cursor > to {
         if chosen.get(key) is some(bowler) and (from == to or waiting.has(key)) {
-          expect state.batters().deliveries[to].bowler == bowler
+          expect state.batters().deliveries()[to].bowler == bowler
         }
 
         _ = waiting.swap_remove(key)
@@ -848,7 +850,7 @@ test "balls that are taken back and retyped keep their bowlers, and so does the 
   var straight = copy state
   act(edit straight, :dot, _ => {})
 
-  removed = state.batters().deliveries.last_items(count).map(ball => ball.kind)
+  removed = state.batters().deliveries().last_items(count).map(ball => ball.kind)
   _ = type_into(edit state, backspace.repeat(removed.size) + "\tob.{backspace}\t")
   if reopens { state = reopened(state) }
   for kind in removed {
@@ -856,12 +858,12 @@ test "balls that are taken back and retyped keep their bowlers, and so does the 
   }
 
   act(edit state, :dot, _ => {})
-  expect state.batters().deliveries == straight.batters().deliveries
+  expect state.batters().deliveries() == straight.batters().deliveries()
 }
 
 test "a takeover that's left waiting at the start of its over is no takeover" {
   state = state_after("......oj.Oi{home}w0\r4")
-  expect state.batters().deliveries[7] == Delivery { kind: :fair, runs: 4, bowler: 8 }
+  expect state.batters().deliveries()[7] == Delivery { kind: :fair, runs: 4, bowler: 8 }
 }
 
 test "a chosen bowler who was flagged still gets the ball when it's retyped" {
@@ -922,13 +924,13 @@ test "partway through an over, whoever bowled the last ball carries on, with the
 ) {
   var scorebook = Book.new(20)
   for at, ball in spells {
-    scorebook.first.insert(at, Delivery {
+    scorebook.first.insert(at, :ball(Delivery {
       kind: if ball.is_wide { :wide } else { :fair },
       runs: 0,
       bowler: ball.bowler,
       takes_over: ball.takes_over,
       dismissal: if ball.is_wicket { Dismissal { how: :bowled, batter: 10 } } else { none },
-    })
+    }))
 
     var state = App.new(scorebook)
     act(edit state, :dot, _ => {})
@@ -939,7 +941,7 @@ test "partway through an over, whoever bowled the last ball carries on, with the
     (last, added) = (cells[at], cells[at + 1])
     is_same_over = last.position / 6 == added.position / 6
     if is_same_over and last.problem is none | some(:bowler(:over_belongs_to(_))) {
-      expect added.ball.bowler == last.ball.bowler and added.problem == last.problem
+      expect added.ball()?.bowler == ball.bowler and added.problem == last.problem
     }
   }
 }

@@ -1,6 +1,7 @@
 // How the scorebook writes things down.
 import unicode
 import ./delivery { Delivery, balls_per_over }
+import ./entry { Entry }
 
 // A count of legal balls, as in 3.2 for three overs and two balls.
 pub fn overs(balls: Size) -> Text { "{balls / balls_per_over}.{balls % balls_per_over}" }
@@ -11,7 +12,14 @@ pub fn ball_number(position: Size) -> Text {
 }
 
 // What a cell of the table shows.
-pub fn symbol(ball: Delivery) -> Text {
+pub fn symbol(entry: Entry) -> Text {
+  match entry {
+    :ball(ball) => ball_symbol(ball)
+    :event(:swap) => "swap"
+  }
+}
+
+fn ball_symbol(ball: Delivery) -> Text {
   if ball.dismissal is none { return runs_symbol(ball) }
   if ball.team_runs() == 0 { "W" } else { "{runs_symbol(ball)}+W" }
 }

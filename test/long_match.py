@@ -14,6 +14,7 @@ OVERS = 5000
 
 
 def side(name, deliveries):
+    """Returns a side as the first version saved it."""
     players = [f"{name} {n}" for n in range(1, 12)]
     return {"name": name, "players": players, "deliveries": deliveries}
 
@@ -57,5 +58,5 @@ finally:
 
 with open("match.json") as file:
     saved = json.load(file)
-assert [ball["runs"] for ball in saved["first"]["deliveries"]] == [0] + [1] * (balls - 1)
-assert len(saved["chase"]["deliveries"]) == balls
+assert [cell["ball"]["runs"] for cell in saved["first"]["entries"]] == [0] + [1] * (balls - 1)
+assert len(saved["chase"]["entries"]) == balls

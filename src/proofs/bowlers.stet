@@ -1,10 +1,10 @@
-// Why each ball that's added keeps the bowlers' flags true. It's apart from `Card.add` so that the
-// card's other proofs don't have to search through it.
+// Why each ball that's added keeps the bowlers' flags true. It's apart from `Card.add_ball` so that
+// the card's other proofs don't have to search through it.
 part of card
 
 // The attack lists only bowlers who bowled in this over and the last, and lists every one of them
 // who wasn't flagged.
-spec fn is_tracking(attack: Attack, balls: Int, cells: [Cell]) -> Bool {
+spec fn is_tracking(attack: Attack, balls: Int, cells: [laws.Bowled]) -> Bool {
   opaque
   over = balls / 6
   (every p in 0..team_size {
@@ -18,35 +18,41 @@ spec fn is_tracking(attack: Attack, balls: Int, cells: [Cell]) -> Bool {
     and (cells.size == 0 or is_still_on(attack, cells[cells.size - 1]))
 }
 
-spec fn is_listed(attack: Attack, over: Int, cell: Cell) -> Bool {
+spec fn is_listed(attack: Attack, over: Int, cell: laws.Bowled) -> Bool {
   cell.problem is not none
-    or (laws.over_of(cell) == over and attack.this_over.has(cell.ball.bowler))
-    or (laws.over_of(cell) == over - 1 and attack.last_over.has(cell.ball.bowler))
-    or laws.over_of(cell) < over - 1
+    or (cell.over == over and attack.this_over.has(cell.ball.bowler))
+    or (cell.over == over - 1 and attack.last_over.has(cell.ball.bowler))
+    or cell.over < over - 1
 }
 
-spec fn is_still_on(attack: Attack, cell: Cell) -> Bool {
+spec fn is_still_on(attack: Attack, cell: laws.Bowled) -> Bool {
   cell.problem is not none
     or attack.this_over.is_empty()
     or attack.this_over.last() == cell.ball.bowler
 }
 
-spec fn is_on_or_relieved(attack: Attack, over: Int, cells: [Cell], at: Int) -> Bool {
+spec fn is_on_or_relieved(attack: Attack, over: Int, cells: [laws.Bowled], at: Int) -> Bool {
   cell = cells.get(at) else return true
   cell.problem is not none
-    or laws.over_of(cell) != over
+    or cell.over != over
     or attack.this_over.last() == cell.ball.bowler
     or any later in at + 1..cells.size { cells[later].ball.takes_over }
 }
 
 // What one cell does to the attack and to the count of balls.
-spec fn moves_on(cell: Cell, before: Attack, after: Attack, balls: Int, next_balls: Int) -> Bool {
-  if not laws.is_played(cell) { return after == before and next_balls == balls }
+spec fn moves_on(
+  cell: laws.Bowled,
+  before: Attack,
+  after: Attack,
+  balls: Int,
+  next_balls: Int,
+) -> Bool {
+  if cell.problem is :after_innings { return after == before and next_balls == balls }
   bowler = cell.ball.bowler
   misfit = before.misfit(cell.ball)
   is_new = misfit is none and before.this_over.last() != bowler
   bowlers = if is_new { before.this_over[..] + [bowler] } else { before.this_over[..] }
-  cell.position == balls
+  cell.over == balls / 6
     and balls <= next_balls <= balls + 1
     and match cell.problem {
       none => misfit is none
@@ -62,8 +68,8 @@ spec fn moves_on(cell: Cell, before: Attack, after: Attack, balls: Int, next_bal
 }
 
 proof fn bowlers_stay_fair(
-  cells: [Cell],
-  next_cells: [Cell],
+  cells: [laws.Bowled],
+  next_cells: [laws.Bowled],
   before: Attack,
   after: Attack,
   balls: Size,

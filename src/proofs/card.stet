@@ -4,8 +4,8 @@ part of card
 // A recorded wicket never drops off the card, or stays on it with the wrong batter, unflagged.
 pub proof fn no_silent_dismissal(card: Card, at: Size) {
   require at < card.cells.size and card.cells[at].problem is none | some(:bowler(_))
-  claim card.cells[at].out == card.cells[at].ball.dismissal?.batter
-  claim if card.cells[at].ball.dismissal is some(dismissal) {
+  claim card.cells[at].out == laws.dismissal_in(card.cells[at])?.batter
+  claim if laws.dismissal_in(card.cells[at]) is some(dismissal) {
     dismissal.batter == card.cells[at].crease.striker or dismissal.how is :run_out | :obstructing
   }
 
@@ -16,8 +16,10 @@ pub proof fn no_silent_dismissal(card: Card, at: Size) {
 // Whatever was corrected, the card never has one player at both ends of an unflagged stumping.
 pub proof fn keeper_is_not_bowling(card: Card, cell: Cell) {
   require card.cells.has(cell) and cell.problem is none | some(:bowler(_))
-  claim if cell.ball.dismissal is some(dismissal) and dismissal.how is :stumped {
-    dismissal.fielder != cell.ball.bowler
+  claim if cell.entry is :ball(ball)
+      and ball.dismissal is some(dismissal)
+      and dismissal.how is :stumped {
+    dismissal.fielder != ball.bowler
   }
 }
 
