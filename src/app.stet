@@ -1,12 +1,12 @@
 // The state of the interface, and what the scorer can do to it.
-part entries, settings, changes
+part entries, events, settings, changes
 
 import unicode
 import ./book { Book, Cards, Innings }
 import ./bowler_choice { BowlerChoice, BowlerChoices }
 import ./card { Card, Cell, Overs }
 import ./delivery { Delivery, Dismissal, End, How, Kind, Player, Runs, balls_per_over, team_size }
-import ./entry { Entry }
+import ./entry { Entry, Event }
 import ./history { History, Version }
 import ./order { Place }
 import ./side { Name, Side }
@@ -30,6 +30,7 @@ pub type Question =
   | runs_completed(Dismissal)
   | which_end(Runs, Dismissal)
   | fielder(Runs, Dismissal)
+  | which_event
 
 pub type Screen = overs | scorecard | setup | help
 

@@ -20,9 +20,9 @@ pub fn App.undo(edit self) {
 
 pub fn App.redo(edit self) {
   version = @history.redo(Frozen.of(@book)) else return @say("There's nothing to redo.")
-  was_new_ball = version.cursor == @book.side(version.innings).entries.size
+  was_at_end = version.cursor == @book.side(version.innings).entries.size
   @restore(version)
-  if was_new_ball { @move_to_end() }
+  if was_at_end { @move_to_end() }
   @say("Redone.")
 }
 

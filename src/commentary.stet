@@ -22,7 +22,11 @@ pub fn on_cell(state: App, card: Card) -> Line {
     return Line.of("{number} {explain(state, cell, problem)}", line.alert)
   }
 
-  ball = cell.ball() else return Line.of("{number} the batters change ends")
+  ball = match cell.entry {
+    :ball(ball) => ball
+    :event(event) => return Line.of("{number} {state.describe_event(event)}")
+  }
+
   bowler = state.fielders().players[ball.bowler]
   var commentary = Line.of("{number} {bowler} to {striker}: {wording.describe(ball)}")
   if ball.dismissal is some(dismissal) { commentary.add(", {state.describe(dismissal)}") }

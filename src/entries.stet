@@ -56,10 +56,11 @@ pub fn App.type_kind(edit self, kind: Kind) {
   require kind is not :fair  // It has no letter.
 
   // No later letter makes a wide or a no-ball legal again, and nor do its runs.
-  claim every runs: Runs {
+  claim (old self).is_on_event() or every runs: Runs {
     kind_for(@kind, runs).is_legal == ((old @kind).is_legal and kind.is_legal)
   }
 
+  if @refuse_on_event() { return }
   @kind = combine(@kind, kind)
 }
 
@@ -205,6 +206,10 @@ fn has_bowler_to_relieve(cell: Cell, bowler: Player) -> Bool {
   not cell.counts() or (cell.bowler_on is some(other) and other != bowler)
 }
 
+pub fn App.begin_wicket(edit self) {
+  if not @refuse_on_event() { @ask(:how_out) }
+}
+
 pub fn App.choose_how(edit self, how: How) {
   if not how.is_striker_only { return @ask(:who_is_out(how)) }
   dismissal = Dismissal { how, batter: @card().crease_at(@cursor).striker }
@@ -298,7 +303,7 @@ pub fn App.insert_ball(edit self) {
   @report(before, "inserted a dot ball")
 }
 
-pub fn App.delete_ball(edit self) {
+pub fn App.delete_entry(edit self) {
   claim if (old self).is_correcting() {
     has_only_entries_changed(self, old self, entries(old self).without(old @cursor))
   } else {
@@ -314,12 +319,13 @@ pub fn App.delete_ball(edit self) {
   @book.side(@innings).remove(@cursor)
   @keep_bowler_of(before.of(@innings).cells[@cursor])
   var change = "deleted {wording.symbol(entry)}"
+  if entry is :event(event) { change.add(" ({@describe_event(event)})") }
   if entry.delivery()?.dismissal is some(dismissal) { change.add(" ({@describe(dismissal)})") }
   @report(before, change)
 }
 
-pub fn App.delete_previous_ball(edit self) {
+pub fn App.delete_previous_entry(edit self) {
   if @cursor == 0 { return }
   @move_to(@cursor - 1)
-  @delete_ball()
+  @delete_entry()
 }

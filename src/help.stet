@@ -6,8 +6,8 @@ const keys: List<(Text, Text)> = [
   ("0-9 .", "Runs off the bat. On an old cell, this corrects it"),
   ("w n", "Wide or no-ball, and then any runs taken: w0, n4"),
   ("b l", "Byes or leg byes, and then how many: b1, lb2, nb4, nlb1"),
-  ("x", "A wicket. Type w or n first if it fell to one"),
-  ("x -", "Withdraw this cell's dismissal"),
+  ("x", "A wicket, after w or n if it fell to one. x - withdraws it"),
+  ("e", "An event between balls, such as a retirement or penalty runs"),
   ("o O", "Choose this over's bowler, or who takes over from this ball"),
   ("Esc", "Drop an entry that's half typed"),
   ("", ""),

@@ -34,6 +34,7 @@ table title(question: Question) -> Str {
   :runs_completed(_) => "How many runs were completed?"
   :which_end(_, _)   => "At which end?"
   :fielder(_, _)     => "Which fielder?"
+  :which_event       => "Which event?"
 }
 
 fn answers(edit state: App, question: Question) {
@@ -62,6 +63,7 @@ fn answers(edit state: App, question: Question) {
 
       if ui.is_pressed(:enter, help: "a substitute") { state.enter_wicket(runs, dismissal) }
     }
+    :which_event => pick_event(edit state)
   }
 }
 
@@ -77,6 +79,10 @@ fn pick_how(edit state: App) {
     ui.label(" Recorded: {state.describe(recorded)}.", style: line.changed)
     if option('-', "nobody was out") { state.withdraw_dismissal() }
   }
+}
+
+fn pick_event(edit state: App) {
+  if option('s', "the batters change ends") { state.enter_event(:swap) }
 }
 
 fn pick_batter(state: App) -> Player? {

@@ -106,16 +106,17 @@ fn scoring_keys(edit state: App) {
   if ui.is_pressed(:char('b')) { state.type_kind(:bye) }
   if ui.is_pressed(:char('l')) { state.type_kind(:leg_bye) }
   if questions.typed_runs() is some(runs) { state.type_runs(runs) }
-  if ui.is_pressed(:char('x'), help: "wicket") { state.ask(:how_out) }
+  if ui.is_pressed(:char('x'), help: "wicket") { state.begin_wicket() }
+  if ui.is_pressed(:char('e'), help: "event") { state.ask(:which_event) }
   if ui.is_pressed(:char('o')) { state.ask(:bowler_of_over) }
   if ui.is_pressed(:char('O')) { state.ask(:relief_bowler) }
   if ui.is_pressed(:escape) { state.cancel() }
   if ui.is_pressed(:char('i')) { state.insert_ball() }
   if ui.is_pressed(:char('u'), help: "undo") { state.undo() }
   if ui.is_pressed(:char('r')) { state.redo() }
-  if ui.is_pressed(:delete) { state.delete_ball() }
+  if ui.is_pressed(:delete) { state.delete_entry() }
   if ui.is_pressed(:backspace) {
-    if state.kind is :fair { state.delete_previous_ball() } else { state.cancel() }
+    if state.kind is :fair { state.delete_previous_entry() } else { state.cancel() }
   }
 }
 

@@ -383,6 +383,8 @@ test "every kind of change can be undone and redone" {
   change = each(
     "6",
     "xl",
+    "es",
+    "{home}es",
     "{home}2",
     "{home}i",
     backspace,
@@ -979,4 +981,44 @@ test "if they share an initial too, they're shown with their places in the order
 test "surnames that only begin alike get initials under a cell, and nowhere else" {
   screen = namesakes_after(["Alyssa Healy (c)", "†Heather Knight"], "1xcb")
   expect screen.contains("│ AHe Kni THe +1 │") and screen.contains("││ Healy 1 (1)")
+}
+
+test "e puts an event at the end, or before the old cell, where the cursor stays" {
+  expect symbols_after("1es4") == "1 swap 4" and symbols_after("14{left}eses6") == "1 swap swap 6"
+  expect screen_after("1es4").contains("│ 1 Away 11 1 swap 4 _ 5/0 │")
+    and screen_after("1es4").contains("│ 1 1 1 +5 │")
+  expect state_after("1es4").card().batting[0].runs == 5
+  expect screen_after("1es{left}").contains("0.2 the batters change ends")
+
+  state = state_after("1es4{home}es")
+  expect state.notice == "0.1: the batters change ends. 2 balls changed batter."
+    and state.reworked == Set.of([1, 3])
+}
+
+test "an event is deleted like a ball" {
+  expect symbols_after("1es4{left}{each(backspace, left + delete)}") == "1 4"
+  expect state_after("es{backspace}").notice == "0.1: deleted swap (the batters change ends)."
+}
+
+test "runs or a wicket typed over an event are refused, with a notice" {
+  keys = "1es4{left}{left}"
+  typed = each("2", ".", "w", "n4", "lb1", "x", "xb")
+  expect state_after(keys + typed).book == state_after(keys).book
+  expect screen_after(keys + typed).contains("An event can't be typed over.")
+  expect symbols_after("{keys}{typed}u") == "1 swap"
+}
+
+test "an event drops an entry that's half typed" { expect symbols_after("wes2") == "swap 2" }
+
+test "an event after the innings is refused, or flagged if a correction put it there" {
+  refused = screen_after("......es", overs: 1)
+  expect refused.contains("That event wasn't entered.") and not refused.contains("swap")
+  flagged = screen_after(".....es.{home}if", overs: 1)
+  expect flagged.contains("swap! •! end") and flagged.contains("1.1 comes after the innings ended")
+}
+
+test "the keys all fit in 80 by 24" {
+  expect screen_after("").contains("e event") and screen_after("").ends_with("q quit")
+  expect screen_after("?").contains("An event between balls")
+    and screen_after("?").contains("q Quit")
 }
