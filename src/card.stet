@@ -327,6 +327,13 @@ pub fn Card.likely_bowler(self) -> Player? {
   @attack.likely_bowler()
 }
 
+// Returns the index of the first delivery in this range of cells, or `to` if it has none.
+pub fn Card.first_ball_in(self, from: Size, to: Size) -> Size {
+  require from <= to <= @cells.size
+
+  from + (@cells[from..to].find_where(cell => cell.entry is :ball(_)) else to - from)
+}
+
 pub fn Card.crease_at(self, at: Size) -> Crease { @cells.get(at)?.crease else @lineup.crease }
 
 // Returns the indexes of an over's first cell and of the cell after its last. Overs count from 0.

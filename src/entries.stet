@@ -5,6 +5,10 @@ spec fn entries(state: App) -> [Entry] { state.book.side(state.innings).entries 
 
 spec fn choices_in(state: App) -> BowlerChoices { state.book.side(state.innings).choices }
 
+spec fn has_ball_from(state: App, from: Int) -> Bool {
+  any at, entry in entries(state) { at >= from and entry is :ball(_) }
+}
+
 // The book is as it was, except that the innings on show now has exactly these entries. It says
 // nothing about that innings' choices of bowler.
 spec fn has_only_entries_changed(now: App, was: App, expected: [Entry]) -> Bool {
@@ -93,10 +97,13 @@ fn App.refuse_on_event(edit self) -> Bool {
 
 fn App.is_on_event(self) -> Bool { @batters().entries.get(@cursor) is some(:event(_)) }
 
-// `answer` is who bowled it, if the scorer has been asked.
+// Enters a ball that has no other after it, though it may have events. `answer` is who bowled it,
+// if the scorer has been asked.
 fn App.add(edit self, entry: TypedBall, answer: Player? = none) {
-  card = @card()
-  if card.is_over() { return @say("That ball wasn't entered.") }
+  before = @book.replay()
+  card = before.of(@innings)
+  is_inserted = @is_correcting()
+  if card.is_over() and not is_inserted { return @say("That ball wasn't entered.") }
 
   bowler = (answer else @next_bowler(card)) else return @ask(:bowler_of(entry))
   is_relief = @current_choice(card)?.takes_over else false
@@ -119,6 +126,8 @@ fn App.add(edit self, entry: TypedBall, answer: Player? = none) {
   }
 
   choices.use_one(over)
+  if is_inserted { return @report(before, "inserted a dot ball") }
+
   @reworked.clear()
   @move_to(@cursor + 1)
   if entry.dismissal is some(dismissal) { @notice = "{@describe(dismissal)}." }
@@ -130,13 +139,13 @@ pub fn App.next_bowler(self, card: Card) -> Player? {
 
 fn App.current_choice(self, card: Card) -> BowlerChoice? {
   (from, to) = card.over_span(card.next_over())
-  @batters().choices.next(card.next_over(), is_over_empty: from == to)
+  @batters().choices.next(card.next_over(), is_over_empty: card.first_ball_in(from, to) == to)
 }
 
 // A last ball that's taken back is about to be typed again, for the same bowler.
 fn App.keep_bowler_of(edit self, removed: Cell) {
   ball = removed.ball() else return
-  if @is_correcting() { return }
+  if @batters().ball_from(@cursor) is not none { return }
   choice = BowlerChoice {
     over: removed.position / balls_per_over,
     bowler: ball.bowler,
@@ -185,8 +194,9 @@ fn App.change_bowler(edit self, bowler: Player, takes_over: Bool) {
 
   card = @card()
   over = card.position_at(@cursor) / balls_per_over
-  (start, to) = card.over_span(over)
-  from = if takes_over { @cursor } else { start }
+  (first_cell, to) = card.over_span(over)
+  start = card.first_ball_in(first_cell, to)
+  from = if takes_over { card.first_ball_in(@cursor, to) } else { start }
   before = @begin_correction()
   choice = BowlerChoice { over, bowler, takes_over: from > start }
   @book.side(@innings).choices.choose(choice, has_a_ball: from < to)
@@ -283,20 +293,28 @@ pub fn App.describe(self, dismissal: Dismissal) -> Text {
 
 // Makes room for a delivery that was missed. It starts as a dot ball, to be typed over.
 pub fn App.insert_ball(edit self) {
-  claim if (old self).is_correcting() {
+  claim if (old self).is_correcting() and @book != old @book {
     entries(self).get(old @cursor) is some(:ball(dot))
-      and choices_in(self) == choices_in(old self)
-      and dot == Delivery { kind: :fair, runs: 0, bowler: dot.bowler }
+      and dot == Delivery { kind: :fair, runs: 0, bowler: dot.bowler, takes_over: dot.takes_over }
       and has_only_entries_changed(
         self,
         old self,
         entries(old self)[..old @cursor] + [:ball(dot)] + entries(old self)[old @cursor..],
       )
   } else {
-    @book == old @book
+    @book == old @book and (not (old self).is_correcting() or @question is some(:bowler_of(_)))
   }
 
-  next = @batters().ball_at(@cursor) else return
+  // Where only events follow, it gets its bowler as a new ball does, and may have to ask.
+  claim if has_ball_from(old self, old @cursor) {
+    @book != old @book
+      and choices_in(self) == choices_in(old self)
+      and entries(self).get(old @cursor) is some(:ball(dot))
+      and not dot.takes_over
+  }
+
+  if not @is_correcting() { return }
+  next = @batters().ball_from(@cursor) else return @add(TypedBall { kind: :fair, runs: 0 })
   before = @begin_correction()
   bowler = before.of(@innings).cells[@cursor].bowler_on else next.bowler
   @book.side(@innings).insert(@cursor, :ball(Delivery { kind: :fair, runs: 0, bowler }))
@@ -311,7 +329,9 @@ pub fn App.delete_entry(edit self) {
   }
 
   // Only taking back the last ball has a say in who bowls next.
-  claim old @cursor + 1 == entries(old self).size or choices_in(self) == choices_in(old self)
+  claim choices_in(self) == choices_in(old self)
+    or (entries(old self).get(old @cursor) is some(:ball(_))
+      and not has_ball_from(old self, old @cursor + 1))
 
   if not @is_correcting() { return }
   before = @begin_correction()

@@ -45,6 +45,11 @@ pub fn Side.new(name: Name) -> Side {
 // Returns none for an event, or for the empty cell at the end.
 pub fn Side.ball_at(self, at: Size) -> Delivery? { (try @entries.get(at)).delivery() }
 
+// Returns the first delivery from this cell on.
+pub fn Side.ball_from(self, at: Size) -> Delivery? {
+  (try @entries[at..].first_where(entry => entry is :ball(_))).delivery()
+}
+
 pub fn Side.insert(edit self, at: Size, entry: Entry) {
   require at <= @entries.size
   claim @entries == (old @entries)[..at] + [entry] + (old @entries)[at..]

@@ -503,6 +503,7 @@ table Action | keys: Str {
   five_dots  | "....."
   wide       | "w0"
   wicket     | "xb"
+  swap       | "es"
   over_to_a  | "oa"
   over_to_b  | "ob"
   relief     | "Od"
@@ -815,17 +816,22 @@ test "whatever else is done, the first ball typed in an over goes to the bowler 
       if reopens { state = reopened(state) }
       (over, (from, to)) = over_at_cursor(state)
       key = (state.innings, over)
+      at = state.cursor
+      was = copy state.batters().entries
+      balls = List.filled_by(to - from, i => from + i).filter(cell => was[cell] is :ball(_))
       is_asked = state.next_bowler(state.card()) is none
       act(edit state, step, _ => {})
 
       if step is :over_to_a | :over_to_b | :relief {
         _ = waiting.swap_remove(key)
-        if from == to { _ = waiting.add(key) }
+        if balls.is_empty() { _ = waiting.add(key) }
         chosen[key] = if step is :over_to_a { 0 } else if step is :over_to_b { 1 } else { 3 }
-        if step is :relief and state.cursor > from { _ = chosen.swap_remove(key) }
-      } else if step is :dot | :wide | :wicket and state.cursor > to {
-        if chosen.get(key) is some(bowler) and (from == to or waiting.has(key)) {
-          expect state.batters().deliveries()[to].bowler == bowler
+        if step is :relief and balls.any(cell => cell < at) { _ = chosen.swap_remove(key) }
+      } else if step is :dot | :wide | :wicket | :insert
+          and state.batters().entries.size > was.size
+          and balls.all(cell => cell < at) {
+        if chosen.get(key) is some(bowler) and (balls.is_empty() or waiting.has(key)) {
+          expect state.batters().ball_at(at)?.bowler == bowler
         }
 
         _ = waiting.swap_remove(key)
@@ -1021,4 +1027,70 @@ test "the keys all fit in 80 by 24" {
   expect screen_after("").contains("e event") and screen_after("").ends_with("q quit")
   expect screen_after("?").contains("An event between balls")
     and screen_after("?").contains("q Quit")
+}
+
+test "o and O on an event start from the next ball" {
+  expect_bowlers("...es..{left.repeat(3)}Oj", 0, [10, 10, 10, 9, 9])
+  expect_bowlers("...es{each("", left)}Oj\r.", 0, [10, 10, 10, 9])
+  expect_bowlers("......es{each("o", "O")}j.", 5, [10, 9])
+  expect_bowlers("......ojes..{left}{left}Oa", 5, [10, 0, 0])
+}
+
+test "a ball that's inserted before an event gets the bowler of that over" {
+  expect_bowlers("......ojes.{left}{left}i", 5, [10, 9, 9])
+  expect_bowlers("......ojes{left}i", 5, [10, 9])
+  expect_bowlers("......es{left}ic\r.", 5, [10, 2, 2])
+  expect symbols_after("1es{left}i4") == "1 4 swap"
+  expect screen_after(".....es{left}i", overs: 1).contains("swap! end")
+}
+
+test "a ball with only events after it is retyped for the same bowler" {
+  expect_bowlers("...Oj.es{left}{backspace}\r4", 0, [10, 10, 10, 9])
+}
+
+// Who bowled each ball and its flag, the bowlers' figures, and who is to bowl.
+fn bowling_of(state: App) -> (List<(Player, Bool, Bool)>, List<(Size, Size, Size)>, Player?) {
+  card = state.card()
+  balls = card.cells.filter_map(
+    cell => cell.ball().map(ball => (ball.bowler, ball.takes_over, cell.problem is :bowler(_)))
+  )
+  (balls, card.bowling.map(it => (it.balls, it.maidens, it.runs)), state.next_bowler(card))
+}
+
+// Returns the index of the cell that has this many balls before it, and is a ball or the end.
+fn cell_of_ball(state: App, balls: Size) -> Size {
+  var seen = 0
+  for at, entry in state.batters().entries {
+    if entry is :event(_) { continue }
+    if seen == balls { return at }
+    seen += 1
+  }
+
+  state.batters().entries.size
+}
+
+type Interrupted = List<(Action, Bool)> where it.size <= 25
+
+test "whatever is done, events make no difference to who bowls or to their figures" (
+  steps: Interrupted,
+) {
+  var plain = state_after(third_over_chosen), eventful = copy plain
+  for (action, has_event) in steps {
+    if action is :other_side | :wicket | :swap { continue }
+    if has_event { _ = type_into(edit eventful, "es") }
+
+    // Backspace would take the event, so both go back to the ball and delete that.
+    if action is :take_back {
+      if plain.cursor == 0 { continue }
+      plain.move_to(plain.cursor - 1)
+    }
+
+    eventful.move_to(cell_of_ball(eventful, plain.cursor))
+    same = if action is :take_back { Action.remove } else { action }
+    act(edit plain, same, _ => {})
+    act(edit eventful, same, _ => {})
+    eventful.move_to(cell_of_ball(eventful, plain.cursor))
+    expect bowling_of(eventful) == bowling_of(plain)
+    expect eventful.batters().choices == plain.batters().choices
+  }
 }
