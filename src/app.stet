@@ -6,7 +6,7 @@ import ./book { Book, Cards, Innings }
 import ./bowler_choice { BowlerChoice, BowlerChoices }
 import ./card { Card, Cell, Overs }
 import ./delivery { Delivery, Dismissal, End, How, Kind, Player, Runs, balls_per_over, team_size }
-import ./entry { Entry, Event }
+import ./entry { Entry, Event, penalty_runs }
 import ./history { History, Version }
 import ./order { Place }
 import ./side { Name, Side }
@@ -58,7 +58,8 @@ pub data App {
 // Starts at the end of the innings that's in progress.
 pub fn App.new(scorebook: Book) -> App {
   var state = App { book: scorebook }
-  state.show_innings(if scorebook.chase.entries.is_empty() { :first } else { :chase })
+  is_chasing = not scorebook.chase.entries.is_empty() and scorebook.replay().has_chase_begun()
+  state.show_innings(if is_chasing { :chase } else { :first })
   state
 }
 

@@ -8,8 +8,6 @@ import ./wording
 // In 80 columns, this leaves room for two scores such as 1000/10 (49.5) and the target.
 const name_width = 16
 
-fn has_target(cards: Cards) -> Bool { cards.first.is_over() or not cards.chase.cells.is_empty() }
-
 pub fn scores(scorebook: Book, cards: Cards, shown: Innings) -> Line {
   var scores = Line {}
   for innings in Innings.all {
@@ -20,7 +18,7 @@ pub fn scores(scorebook: Book, cards: Cards, shown: Innings) -> Line {
     scores.add(" ")
   }
 
-  if has_target(cards) {
+  if cards.has_chase_begun() {
     scores.add(" Target ", faint)
     scores.add("{cards.target()}", strong)
   }
@@ -41,7 +39,7 @@ fn match_status(scorebook: Book, cards: Cards) -> Text {
     :chased(wickets) => "{chasers} won by {wickets.with_noun("wicket", "wickets")}"
     :defended(runs) => "{defenders} won by {runs.with_noun("run", "runs")}"
     :tied => "Match tied"
-    :undecided if has_target(cards) => {
+    :undecided if cards.has_chase_begun() => {
       balls_left = i128(scorebook.overs) * balls_per_over - cards.chase.balls
       balls = if balls_left == 1 { "ball" } else { "balls" }
       "{chasers} need {cards.target() - cards.chase.total} from {balls_left} {balls}"

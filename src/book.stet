@@ -29,8 +29,13 @@ pub fn Book.side(self, innings: Innings) -> edit Side {
 pub data Cards { first: Card, chase: Card }
 
 pub fn Book.replay(self) -> Cards {
-  // The chase is played against the first innings' total as it stands now.
-  claim result.chase.terms == Terms { overs: @overs, target: result.first.total + 1 }
+  // The chase is played against the first innings' total as it stands now, once it has begun.
+  claim if result.first.is_over() or @chase.entries.any(entry => entry is :ball(_)) {
+    result.chase.terms == Terms { overs: @overs, target: result.first.total + 1 }
+  } else {
+    result.chase.terms == Terms { overs: @overs }
+  }
+
   claim result.first.terms == Terms { overs: @overs }
   claim result.first.cells.map(cell => cell.entry) == @first.entries
   claim result.chase.cells.map(cell => cell.entry) == @chase.entries
@@ -39,13 +44,14 @@ pub fn Book.replay(self) -> Cards {
   claim result.first.lineup.appeared + result.first.lineup.waiting == @first.order.players
   claim result.chase.lineup.appeared + result.chase.lineup.waiting == @chase.order.players
 
-  // A side that has passed the other's total has won, and nobody wins by no wickets.
-  claim (result.chase.total > result.first.total)
+  // A side that has passed the other's total in a chase has won, and nobody wins by no wickets.
+  claim (result.has_chase_begun() and result.chase.total > result.first.total)
     == (result.outcome() is :chased(wickets) and wickets >= 1)
 
   first = card.replay(@first.entries, @first.order, Terms { overs: @overs })
-  chase =
-    card.replay(@chase.entries, @chase.order, Terms { overs: @overs, target: first.total + 1 })
+  has_begun = first.is_over() or @chase.ball_from(0) is not none
+  target: Size? = if has_begun { first.total + 1 } else { none }
+  chase = card.replay(@chase.entries, @chase.order, Terms { overs: @overs, target })
   Cards { first, chase }
 }
 
@@ -53,7 +59,10 @@ pub fn Cards.of(self, innings: Innings) -> read Card {
   if innings is :first { @first } else { @chase }
 }
 
-pub fn Cards.target(self) -> Size { @chase.terms.target else panic("a chase has a target") }
+// Until it has, the chasing side may have penalty runs, but there's nothing to chase.
+pub fn Cards.has_chase_begun(self) -> Bool { @chase.terms.target is not none }
+
+pub fn Cards.target(self) -> Size { @first.total + 1 }
 
 pub fn Cards.flag_count(self) -> Int {
   claim result == (@first.cells + @chase.cells).count(cell => cell.problem is not none)
@@ -62,9 +71,7 @@ pub fn Cards.flag_count(self) -> Int {
 }
 
 // A correction can leave the first innings a ball short after the chase has begun.
-pub fn Cards.is_first_innings_short(self) -> Bool {
-  not @first.is_over() and not @chase.cells.is_empty()
-}
+pub fn Cards.is_first_innings_short(self) -> Bool { not @first.is_over() and @has_chase_begun() }
 
 // Returns the next flagged cell after this one, going round both innings.
 pub fn Cards.next_flag(self, innings: Innings, at: Size) -> (Innings, Size)? {
@@ -82,9 +89,10 @@ pub fn Cards.next_flag(self, innings: Innings, at: Size) -> (Innings, Size)? {
 pub type Outcome = undecided | chased(wickets: Size) | defended(runs: Size) | tied
 
 pub fn Cards.outcome(self) -> Outcome {
-  // There's a result once the chase has ended, and the side with more runs wins.
+  // There's a result once the chase has begun and ended, and the side with more runs wins.
   claim (result is :undecided)
-    != laws.has_ended(@chase.terms, @chase.balls, @chase.total, @chase.wickets)
+    != (@has_chase_begun()
+      and laws.has_ended(@chase.terms, @chase.balls, @chase.total, @chase.wickets))
   claim match result {
     :chased(wickets) => @chase.total > @first.total and wickets + @chase.wickets == 10
     :defended(runs) => runs > 0 and @chase.total + runs == @first.total
@@ -92,7 +100,7 @@ pub fn Cards.outcome(self) -> Outcome {
     :undecided => true
   }
 
-  if not @chase.is_over() { return :undecided }
+  if not @has_chase_begun() or not @chase.is_over() { return :undecided }
   if @chase.total > @first.total { return :chased(team_size - 1 - @chase.wickets) }
   if @chase.total == @first.total { :tied } else { :defended(@first.total - @chase.total) }
 }

@@ -4,7 +4,7 @@ part proofs/card, proofs/bowlers
 import ./attack { Attack, Misfit }
 import ./crease { Contradiction, Crease }
 import ./delivery { Delivery, Player, balls_per_over, team_size }
-import ./entry { Entry, Event }
+import ./entry { Entry, Event, penalty_runs }
 import ./figures { Batting, Bowling, Extras }
 import ./laws
 import ./lineup { Lineup }
@@ -12,7 +12,7 @@ import ./order { Order }
 
 pub type Overs = Int where it >= 1
 
-// What ends an innings. Only the chase has a target.
+// What ends an innings. Only the chase has a target, once it has begun.
 pub data Terms { overs: Overs, target: Size? = none }
 
 // Why an entry doesn't fit what came before it.
@@ -49,14 +49,17 @@ pub type Card {
   pub readonly bowling: [Bowling; team_size] = [Bowling {}; team_size],
   pub readonly bowling_order: List<Player> = [],
   pub readonly attack: Attack = Attack.new(),
+  pub readonly has_delivery: Bool = false,
   // Unlike `balls`, this goes on past the end of the innings, so that every entry has its place.
   next_position: Size = 0,
 }
   // The team's total is the batters' runs plus the extras.
   claim @total == @batting.sum(batter => batter.runs) + @extras.total()
-  // The bowlers' figures account for every legal ball, and every run but the byes and leg byes.
+  // The bowlers' figures account for every legal ball, and every run but byes, leg byes and
+  // penalties.
   claim @balls == @bowling.sum(bowler => bowler.balls)
-  claim @total == @bowling.sum(bowler => bowler.runs) + @extras.byes + @extras.leg_byes
+  claim @total
+    == @bowling.sum(bowler => bowler.runs) + @extras.byes + @extras.leg_byes + @extras.penalties
 
   // The scorecard's rows leave nobody out.
   claim every p in 0..team_size { @lineup.appeared.has(p) or @batting[p] == Batting {} }
@@ -88,6 +91,8 @@ pub type Card {
   claim @extras.no_balls == @cells.count(cell => laws.is_no_ball(cell))
   claim @extras.byes == @cells.sum(cell => laws.byes(cell))
   claim @extras.leg_byes == @cells.sum(cell => laws.leg_byes(cell))
+  claim @extras.penalties == @cells.sum(cell => laws.penalties(cell))
+  claim @has_delivery == @cells.any(cell => cell.entry is :ball(_))
 
   // So is the score after each entry.
   claim every i, cell in @cells {
@@ -136,13 +141,13 @@ pub type Card {
   claim laws.bowlers_are_fairly_flagged(laws.balls_of(@cells))
   claim is_tracking(@attack, @balls, laws.balls_of(@cells))
 
-  // Entries are played until the innings ends, and not after.
+  // Entries are played until the innings ends, and only penalty runs after.
   claim @lineup.waiting.size == max(9 - @wickets, 0) and @wickets <= 10
   claim laws.has_ended(@terms, @balls, @total, @wickets) or @balls == @next_position
   claim @balls <= @terms.overs * 6
   claim if @terms.target is some(target) and @total >= target { @wickets < 10 }
   claim every i, cell in @cells {
-    laws.is_played(cell) != laws.has_ended_after(@terms, @cells[..i])
+    laws.is_played(cell) == laws.is_in_time(@terms, @cells[..i], cell)
   }
 
 pub fn replay(entries: [Entry], order: Order, terms: Terms) -> Card {
@@ -170,6 +175,11 @@ pub fn Card.is_over(self) -> Bool {
   @wickets == team_size - 1 or @balls / balls_per_over >= @terms.overs or @reaches_target(@total)
 }
 
+// Says whether this event may be added. Penalty runs may until the side's chase has ended.
+pub fn Card.accepts(self, event: Event) -> Bool {
+  not @is_over() or (event is :penalty and @terms.target is none)
+}
+
 fn Card.reaches_target(self, total: Int) -> Bool {
   @terms.target is some(target) and total >= target
 }
@@ -193,7 +203,8 @@ fn Card.add_ball(edit self, ball: Delivery) {
     @extras.add(ball)
 
     // Each run is charged to the bowler or is a bye. Saying so here keeps the proof short.
-    prove @total == @bowling.sum(bowler => bowler.runs) + @extras.byes + @extras.leg_byes
+    prove @total
+      == @bowling.sum(bowler => bowler.runs) + @extras.byes + @extras.leg_byes + @extras.penalties
 
     if ball.kind.is_legal { @balls += 1 }
     if dismissal is not none { @wickets += 1 }
@@ -218,6 +229,7 @@ fn Card.add_ball(edit self, ball: Delivery) {
     problem,
   })
 
+  @has_delivery = true
   if ball.kind.is_legal { @next_position += 1 }
   proof bowlers_stay_fair(
     laws.balls_of(old @cells),
@@ -237,11 +249,15 @@ fn Card.add_event(edit self, event: Event) {
   // An event never uses up a ball, changes a bowler's figures or has a say in whose over it is.
   claim @balls == old @balls and @bowling == old @bowling and @attack == old @attack
 
-  problem: Problem? = if @is_over() { :after_innings } else { none }
+  problem = @problem_with_event(event)
   crease = @lineup.crease
   if problem is none {
     match event {
       :swap => @lineup.swap_ends()
+      :penalty => {
+        @total += penalty_runs
+        @extras.penalties += penalty_runs
+      }
     }
   }
 
@@ -268,6 +284,12 @@ fn Card.problem_with(self, ball: Delivery) -> Problem? {
   }
 
   :bowler(try @attack.misfit(ball))
+}
+
+fn Card.problem_with_event(self, event: Event) -> Problem? {
+  // These may have been awarded before there was a target, so reaching it doesn't cancel them.
+  is_head_start = event is :penalty and not @has_delivery and @wickets < team_size - 1
+  if @accepts(event) or is_head_start { none } else { :after_innings }
 }
 
 fn lets_dismissal_stand(problem: Problem?) -> Bool {

@@ -2,7 +2,9 @@
 import json { Json }
 import ./delivery { Delivery }
 
-pub type Event = swap
+pub const penalty_runs = 5
+
+pub type Event = swap | penalty
 
 pub type Entry = ball(Delivery) | event(Event)
 
@@ -15,6 +17,7 @@ pub fn Entry.delivery(self) -> Delivery? {
 pub fn Entry.team_runs(self) -> Size {
   match self {
     :ball(ball) => ball.team_runs()
+    :event(:penalty) => penalty_runs
     :event(_) => 0
   }
 }

@@ -13,7 +13,10 @@ pub fn App.enter_event(edit self, event: Event) {
 
   claim choices_in(self) == choices_in(old self)
 
-  if not @is_correcting() and @card().is_over() { return @say("That event wasn't entered.") }
+  if not @is_correcting() and not @card().accepts(event) {
+    return @say("That event wasn't entered.")
+  }
+
   before = @begin_correction()
   @book.side(@innings).insert(@cursor, :event(event))
   @report(before, @describe_event(event))
@@ -23,5 +26,6 @@ pub fn App.enter_event(edit self, event: Event) {
 pub fn App.describe_event(self, event: Event) -> Text {
   match event {
     :swap => "the batters change ends"
+    :penalty => "{penalty_runs} penalty runs"
   }
 }

@@ -3,9 +3,15 @@ import ./delivery { Delivery, Dismissal }
 
 pub data Batting { runs: Size = 0, balls: Size = 0, fours: Size = 0, sixes: Size = 0 }
 
-pub data Extras { wides: Size = 0, no_balls: Size = 0, byes: Size = 0, leg_byes: Size = 0 }
+pub data Extras {
+  wides: Size = 0,
+  no_balls: Size = 0,
+  byes: Size = 0,
+  leg_byes: Size = 0,
+  penalties: Size = 0,
+}
 
-pub fn Extras.total(self) -> Int { @wides + @no_balls + @byes + @leg_byes }
+pub fn Extras.total(self) -> Int { @wides + @no_balls + @byes + @leg_byes + @penalties }
 
 pub fn Extras.add(edit self, ball: Delivery) {
   if ball.kind is :no_ball | :no_ball_bye | :no_ball_leg_bye { @no_balls += 1 }

@@ -20,8 +20,12 @@ pub spec fn dismissal_in(cell: Cell) -> Dismissal? {
   if cell.entry is :ball(ball) { ball.dismissal } else { none }
 }
 
+pub spec fn penalties(cell: Cell) -> Int {
+  if is_played(cell) and cell.entry is :event(:penalty) { 5 } else { 0 }
+}
+
 pub spec fn scored(cell: Cell) -> Int {
-  ball = played_ball(cell) else return 0
+  ball = played_ball(cell) else return penalties(cell)
   if uses_a_ball(cell.entry) { ball.runs } else { ball.runs + 1 }
 }
 
@@ -75,10 +79,19 @@ pub spec fn has_ended(terms: Terms, balls: Int, total: Int, wickets: Int) -> Boo
   balls >= terms.overs * 6 or wickets >= 10 or (terms.target is some(target) and total >= target)
 }
 
-pub spec fn has_ended_after(terms: Terms, cells: [Cell]) -> Bool {
+spec fn has_ended_after(terms: Terms, cells: [Cell]) -> Bool {
   balls = cells.count(cell => is_played(cell) and uses_a_ball(cell.entry))
   wickets = cells.count(cell => cell.out is not none)
   has_ended(terms, balls, cells.sum(cell => scored(cell)), wickets)
+}
+
+// Penalty runs count whenever there's no target. They also count before a chase's first delivery,
+// unless the side is already out.
+pub spec fn is_in_time(terms: Terms, earlier: [Cell], cell: Cell) -> Bool {
+  if not has_ended_after(terms, earlier) { return true }
+  is_before_first_ball = not earlier.any(other => other.entry is :ball(_))
+  is_out = earlier.count(other => other.out is not none) >= 10
+  cell.entry is :event(:penalty) and (terms.target is none or (is_before_first_ball and not is_out))
 }
 
 spec fn ends_over(cell: Cell) -> Bool { uses_a_ball(cell.entry) and cell.position % 6 == 5 }
@@ -88,7 +101,7 @@ spec fn ends_over(cell: Cell) -> Bool { uses_a_ball(cell.entry) and cell.positio
 pub spec fn ends_follow(cell: Cell, next: Crease) -> Bool {
   is_swapped = match cell.entry {
     :ball(ball) => (ball.runs % 2 == 1) != ends_over(cell)
-    :event(:swap) => true
+    :event(event) => event is :swap
   }
 
   if not is_played(cell) or cell.out is not none { return true }

@@ -226,3 +226,18 @@ test "a choice of bowler is still there after leaving" with scenarios {
     expect not screen(again).contains("flagged")
   })
 }
+
+test "events are still there after leaving, and penalty runs don't begin the chase" with scenarios {
+  on_machine(() => {
+    scorer = start("Batting first")
+    press(scorer, "tok...ep...ojepes4", "Home 14/0 (1.1)")
+    press(scorer, "\tep\t", "Away 5/0 (0.0)")
+    _ = tasks.sleep(1s)
+    before = screen(scorer)
+    scorer.type_text("q")
+    expect scorer.wait_for_exit(5s) == 0
+    again = start("Home 14/0 (1.1)")
+    expect screen(again) == before
+    press(again, "s", "pen 10")
+  })
+}

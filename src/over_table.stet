@@ -81,7 +81,7 @@ fn add_over(
     if at == state.cursor { cursor_line = out.size }
   }
 
-  if to > from and card.cells[from].counts() {
+  if card.cells[from..to].any(cell => cell.counts()) {
     runs = card.cells[from..to].sum(cell => if cell.counts() { cell.entry.team_runs() } else { 0 })
     last = card.cells[to - 1]
     top.pad_to(tiles_end)

@@ -83,6 +83,7 @@ fn pick_how(edit state: App) {
 
 fn pick_event(edit state: App) {
   if option('s', "the batters change ends") { state.enter_event(:swap) }
+  if option('p', "five penalty runs to {state.batters().name}") { state.enter_event(:penalty) }
 }
 
 fn pick_batter(state: App) -> Player? {

@@ -2,6 +2,7 @@
 import extra/tui { Style }
 import ./card { Card, Cell }
 import ./delivery { Dismissal, Player }
+import ./figures { Extras }
 import ./line { Line, faint, fitted, strong }
 import ./names
 import ./side { Side }
@@ -27,9 +28,7 @@ pub fn full(card: Card, batters: Side, fielders: Side) -> List<Line> {
     lines.push(Line.of(text, batter_style(card, batter)))
   }
 
-  extras = card.extras
-  kinds = "b {extras.byes}, lb {extras.leg_byes}, w {extras.wides}, nb {extras.no_balls}"
-  lines.push(Line.of(row("Extras", kinds, ["{extras.total()}"])))
+  lines.push(Line.of(extras_row(card.extras)))
   progress = "{card.wickets.with_noun("wicket", "wickets")}, {wording.overs(card.balls)} overs"
   lines.push(Line.of(row("Total", progress, ["{card.total}"]), strong))
 
@@ -48,8 +47,20 @@ pub fn full(card: Card, batters: Side, fielders: Side) -> List<Line> {
 }
 
 fn row(name: Str, detail: Str, numbers: [Text]) -> Text {
-  columns = numbers.map(number => " {number}".pad_start(column_width)).join("")
-  "{fitted(name, name_width - 1)} {fitted(detail, how_out_width)}{columns}"
+  "{fitted(name, name_width - 1)} {fitted(detail, how_out_width)}{columns(numbers)}"
+}
+
+fn columns(numbers: [Text]) -> Text {
+  numbers.map(number => " {number}".pad_start(column_width)).join("")
+}
+
+// With penalty runs the list may not fit its column, so it starts further left and is never cut.
+fn extras_row(extras: Extras) -> Text {
+  var kinds = "b {extras.byes}, lb {extras.leg_byes}, w {extras.wides}, nb {extras.no_balls}"
+  if extras.penalties > 0 { kinds.add(", pen {extras.penalties}") }
+  detail = kinds.pad_end(how_out_width)
+  heading = "Extras ".pad_end(max(name_width + how_out_width - detail.size, 0))
+  "{heading}{detail}{columns(["{extras.total()}"])}"
 }
 
 // If there aren't enough rows, the batters who were out first are left off.

@@ -1,7 +1,7 @@
 // How the scorebook writes things down.
 import unicode
 import ./delivery { Delivery, balls_per_over }
-import ./entry { Entry }
+import ./entry { Entry, penalty_runs }
 
 // A count of legal balls, as in 3.2 for three overs and two balls.
 pub fn overs(balls: Size) -> Text { "{balls / balls_per_over}.{balls % balls_per_over}" }
@@ -16,6 +16,7 @@ pub fn symbol(entry: Entry) -> Text {
   match entry {
     :ball(ball) => ball_symbol(ball)
     :event(:swap) => "swap"
+    :event(:penalty) => "{penalty_runs}pen"
   }
 }
 
