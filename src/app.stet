@@ -6,7 +6,7 @@ import ./book { Book, Cards, Innings }
 import ./bowler_choice { BowlerChoice, BowlerChoices }
 import ./card { Card, Cell, Overs }
 import ./delivery { Delivery, Dismissal, End, How, Kind, Player, Runs, balls_per_over, team_size }
-import ./entry { Entry, Event, penalty_runs }
+import ./entry { Entry, Event, Exit, penalty_runs }
 import ./history { History, Version }
 import ./order { Place }
 import ./side { Name, Side }
@@ -31,6 +31,8 @@ pub type Question =
   | which_end(Runs, Dismissal)
   | fielder(Runs, Dismissal)
   | which_event
+  | who_retires(Exit)
+  | who_ran_out(non_striker: Player)
 
 pub type Screen = overs | scorecard | setup | help
 

@@ -41,8 +41,7 @@ pub fn Book.replay(self) -> Cards {
   claim result.chase.cells.map(cell => cell.entry) == @chase.entries
 
   // Each side bats in its own order.
-  claim result.first.lineup.appeared + result.first.lineup.waiting == @first.order.players
-  claim result.chase.lineup.appeared + result.chase.lineup.waiting == @chase.order.players
+  claim result.first.lineup.order == @first.order and result.chase.lineup.order == @chase.order
 
   // A side that has passed the other's total in a chase has won, and nobody wins by no wickets.
   claim (result.has_chase_begun() and result.chase.total > result.first.total)
@@ -92,7 +91,8 @@ pub fn Cards.outcome(self) -> Outcome {
   // There's a result once the chase has begun and ended, and the side with more runs wins.
   claim (result is :undecided)
     != (@has_chase_begun()
-      and laws.has_ended(@chase.terms, @chase.balls, @chase.total, @chase.wickets))
+      and (@chase.lineup.roster.opening is :empty(_)
+        or laws.has_ended(@chase.terms, @chase.balls, @chase.total, @chase.wickets)))
   claim match result {
     :chased(wickets) => @chase.total > @first.total and wickets + @chase.wickets == 10
     :defended(runs) => runs > 0 and @chase.total + runs == @first.total

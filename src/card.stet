@@ -4,10 +4,10 @@ part proofs/card, proofs/bowlers
 import ./attack { Attack, Misfit }
 import ./crease { Contradiction, Crease }
 import ./delivery { Delivery, Player, balls_per_over, team_size }
-import ./entry { Entry, Event, penalty_runs }
+import ./entry { Entry, Event, Leaving, penalty_runs }
 import ./figures { Batting, Bowling, Extras }
 import ./laws
-import ./lineup { Lineup }
+import ./lineup { Lineup, Roster }
 import ./order { Order }
 
 pub type Overs = Int where it >= 1
@@ -15,15 +15,16 @@ pub type Overs = Int where it >= 1
 // What ends an innings. Only the chase has a target, once it has begun.
 pub data Terms { overs: Overs, target: Size? = none }
 
-// Why an entry doesn't fit what came before it.
-pub type Problem = after_innings | dismissal(Contradiction) | bowler(Misfit)
+// Why an entry doesn't fit what came before it. `wrong_batter` is for an event.
+pub type Problem = after_innings | dismissal(Contradiction) | bowler(Misfit) | wrong_batter
 
-// An entry, with what the replay found out about it. `position`, `crease` and `bowler_on` are as
-// they were before it, and `position` counts legal balls.
+// An entry, with what the replay found out about it. `position`, `crease`, `roster` and `bowler_on`
+// are as they were before it, and `position` counts legal balls.
 pub data Cell {
   entry: Entry,
   position: Size,
   crease: Crease,
+  roster: Roster,
   bowler_on: Player?,
   total_after: Size,
   wickets_after: Size,
@@ -113,28 +114,29 @@ pub type Card {
       and every earlier in 0..later { @cells[earlier].position <= cell.position }
   }
 
-  // The right batter faces each ball, and no dismissal is reassigned.
-  claim every i in 1..@cells.size { laws.ends_follow(@cells[i - 1], @cells[i].crease) }
-  claim @cells.size == 0 or laws.ends_follow(@cells[@cells.size - 1], @lineup.crease)
-  claim every cell in @cells { laws.honors_dismissal(@terms, cell) }
-  claim every cell in @cells { laws.is_fairly_flagged(@terms, cell) }
-
-  // A wicket brings in the next batter, at the right end.
-  claim @lineup.appeared.size == min(@wickets + 2, 11)
+  // The right batter faces each ball, and whoever leaves is replaced at the right end.
   claim every i in 1..@cells.size {
-    laws.new_batter_follows(@cells[i - 1], @cells[i].crease, @lineup.appeared)
+    laws.batters_follow(@lineup.order.players, @cells[i - 1], @cells[i].crease, @cells[i].roster)
   }
   claim @cells.size == 0
-    or laws.new_batter_follows(@cells[@cells.size - 1], @lineup.crease, @lineup.appeared)
+    or laws.batters_follow(
+      @lineup.order.players,
+      @cells[@cells.size - 1],
+      @lineup.crease,
+      @lineup.roster,
+    )
+  claim every cell in @cells { laws.is_consistent(cell.crease, cell.roster) }
+
+  // No dismissal or event is reassigned, and one that doesn't fit is flagged.
+  claim every cell in @cells { laws.honors_dismissal(@terms, cell) }
+  claim every cell in @cells { laws.is_fairly_flagged(@terms, cell) }
 
   // A batter who's out takes no further part, and so can't be out twice.
   claim every later in 0..@cells.size {
     every earlier in 0..later { laws.stays_out(@cells[earlier], @cells[later]) }
   }
   claim every cell in @cells {
-    if cell.out is some(batter) {
-      not @lineup.waiting.has(batter) and (@wickets == 10 or not laws.is_in(batter, @lineup.crease))
-    }
+    if cell.out is some(batter) { @lineup.roster.standings[batter] is :out }
   }
 
   // A bowler's flag is true, and a ball in the wrong over doesn't go unflagged.
@@ -142,7 +144,7 @@ pub type Card {
   claim is_tracking(@attack, @balls, laws.balls_of(@cells))
 
   // Entries are played until the innings ends, and only penalty runs after.
-  claim @lineup.waiting.size == max(9 - @wickets, 0) and @wickets <= 10
+  claim @wickets <= 10
   claim laws.has_ended(@terms, @balls, @total, @wickets) or @balls == @next_position
   claim @balls <= @terms.overs * 6
   claim if @terms.target is some(target) and @total >= target { @wickets < 10 }
@@ -155,7 +157,7 @@ pub fn replay(entries: [Entry], order: Order, terms: Terms) -> Card {
   claim result.cells.map(cell => cell.entry) == entries
   claim result.terms == terms
   claim result.crease_at(0) == Crease { striker: order.players[0], non_striker: order.players[1] }
-  claim result.lineup.appeared + result.lineup.waiting == order.players
+  claim result.lineup.order == order and laws.is_opening_roster(result.roster_at(0))
 
   var card = Card { terms, lineup: Lineup.new(order) }
   for at, entry in entries {
@@ -172,7 +174,15 @@ pub fn replay(entries: [Entry], order: Order, terms: Terms) -> Card {
 }
 
 pub fn Card.is_over(self) -> Bool {
-  @wickets == team_size - 1 or @balls / balls_per_over >= @terms.overs or @reaches_target(@total)
+  @lineup.is_short()
+    or @wickets == team_size - 1
+    or @balls / balls_per_over >= @terms.overs
+    or @reaches_target(@total)
+}
+
+// Returns the card as it was before this cell.
+pub fn Card.before(self, at: Size) -> Card {
+  replay(@cells[..at].map(cell => cell.entry), @lineup.order, @terms)
 }
 
 // Says whether this event may be added. Penalty runs may until the side's chase has ended.
@@ -187,13 +197,14 @@ fn Card.reaches_target(self, total: Int) -> Bool {
 fn Card.add_ball(edit self, ball: Delivery) {
   claim @cells.map(cell => cell.entry) == (old @cells).map(cell => cell.entry) + [:ball(ball)]
   claim @terms == old @terms and @crease_at(0) == (old self).crease_at(0)
-  claim @lineup.appeared + @lineup.waiting == old @lineup.appeared + old @lineup.waiting
+  claim @lineup.order == old @lineup.order and @roster_at(0) == (old self).roster_at(0)
 
   problem = @problem_with(ball)
   dismissal = if lets_dismissal_stand(problem) { ball.dismissal } else { none }
   ends_over = ball.kind.is_legal and @balls % balls_per_over == balls_per_over - 1
   is_maiden = ends_over and @is_maiden_so_far(ball)
   crease = @lineup.crease
+  roster = @lineup.roster
   bowler_on = @attack.bowler_on()
 
   if problem is not :after_innings {
@@ -209,8 +220,12 @@ fn Card.add_ball(edit self, ball: Delivery) {
     if ball.kind.is_legal { @balls += 1 }
     if dismissal is not none { @wickets += 1 }
 
+    @lineup.settle()
     if ball.runs % 2 == 1 { @lineup.swap_ends() }
-    if dismissal is some(standing) { @lineup.replace_batter(standing) }
+    if dismissal is some(standing) {
+      @lineup.replace_batter(standing.batter, standing.end, is_out: true)
+    }
+
     if ends_over { @lineup.swap_ends() }
 
     @bowling_order.push_unique(ball.bowler)
@@ -222,6 +237,7 @@ fn Card.add_ball(edit self, ball: Delivery) {
     entry: :ball(ball),
     position: @next_position,
     crease,
+    roster,
     bowler_on,
     total_after: @total,
     wickets_after: @wickets,
@@ -244,15 +260,25 @@ fn Card.add_ball(edit self, ball: Delivery) {
 fn Card.add_event(edit self, event: Event) {
   claim @cells.map(cell => cell.entry) == (old @cells).map(cell => cell.entry) + [:event(event)]
   claim @terms == old @terms and @crease_at(0) == (old self).crease_at(0)
-  claim @lineup.appeared + @lineup.waiting == old @lineup.appeared + old @lineup.waiting
+  claim @lineup.order == old @lineup.order and @roster_at(0) == (old self).roster_at(0)
 
   // An event never uses up a ball, changes a bowler's figures or has a say in whose over it is.
   claim @balls == old @balls and @bowling == old @bowling and @attack == old @attack
 
   problem = @problem_with_event(event)
   crease = @lineup.crease
-  if problem is none {
+  roster = @lineup.roster
+  var out: Player? = none
+  if problem is not :after_innings {
     match event {
+      // The batter goes if they were at the crease, even if the event is flagged.
+      :leaving(Leaving { exit, batter, .. }) => if crease.has(batter) {
+        @lineup.replace_batter(batter, crease.end_of(batter), is_out: exit.is_wicket)
+        if exit.is_wicket {
+          @wickets += 1
+          out = batter
+        }
+      }
       :swap => @lineup.swap_ends()
       :penalty => {
         @total += penalty_runs
@@ -265,10 +291,11 @@ fn Card.add_event(edit self, event: Event) {
     entry: :event(event),
     position: @next_position,
     crease,
+    roster,
     bowler_on: @attack.bowler_on(),
     total_after: @total,
     wickets_after: @wickets,
-    out: none,
+    out,
     problem,
   })
 }
@@ -288,15 +315,17 @@ fn Card.problem_with(self, ball: Delivery) -> Problem? {
 
 fn Card.problem_with_event(self, event: Event) -> Problem? {
   // These may have been awarded before there was a target, so reaching it doesn't cancel them.
-  is_head_start = event is :penalty and not @has_delivery and @wickets < team_size - 1
-  if @accepts(event) or is_head_start { none } else { :after_innings }
+  is_head_start =
+    event is :penalty and not @has_delivery and not @lineup.is_short() and @wickets < team_size - 1
+  if not @accepts(event) and not is_head_start { return :after_innings }
+  if @lineup.fits(event) { none } else { :wrong_batter }
 }
 
 fn lets_dismissal_stand(problem: Problem?) -> Bool {
   match problem {
     none | some(:bowler(_)) => true
     some(:dismissal(contradiction)) => contradiction.stands
-    some(:after_innings) => false
+    some(:after_innings | :wrong_batter) => false
   }
 }
 
@@ -313,8 +342,8 @@ pub fn Card.exit_of(self, batter: Player) -> read Cell? {
   @cells.last_where(cell => cell.out == batter)
 }
 
-pub fn Card.is_dismissal_flagged(self, batter: Player) -> Bool {
-  @cells.any(cell => cell.problem is not none and cell.ball()?.dismissal?.batter == batter)
+pub fn Card.is_leaving_flagged(self, batter: Player) -> Bool {
+  @cells.any(cell => cell.problem is not none and cell.entry.leaver() == batter)
 }
 
 pub fn Card.flag_count(self) -> Size { @cells.count(cell => cell.problem is not none) }
@@ -357,6 +386,8 @@ pub fn Card.first_ball_in(self, from: Size, to: Size) -> Size {
 }
 
 pub fn Card.crease_at(self, at: Size) -> Crease { @cells.get(at)?.crease else @lineup.crease }
+
+pub spec fn Card.roster_at(self, at: Size) -> Roster { @cells.get(at)?.roster else @lineup.roster }
 
 // Returns the indexes of an over's first cell and of the cell after its last. Overs count from 0.
 pub fn Card.over_span(self, over: Size) -> (Size, Size) {

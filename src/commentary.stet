@@ -39,7 +39,22 @@ fn explain(state: App, cell: Cell, problem: Problem) -> Text {
     :after_innings => "comes after the innings ended, so it isn't counted."
     :dismissal(contradiction) => explain_dismissal(state, cell, contradiction)
     :bowler(misfit) => explain_bowler(state, cell, misfit)
+    :wrong_batter => explain_event(state, cell)
   }
+}
+
+fn explain_event(state: App, cell: Cell) -> Text {
+  :event(:leaving(leaving)) = cell.entry else panic("only a leaving can name the wrong batter")
+  is_in = cell.crease.has(leaving.batter)
+  reason = match leaving.exit {
+    :retired_hurt | :retired_out => "wasn't batting"
+    :run_out if is_in => "was on strike, not the non-striker"
+    :run_out => "wasn't the non-striker"
+    :timed_out => "wasn't the new batter"
+  }
+
+  name = state.batters().players[leaving.batter]
+  "has {name} {leaving.exit.title}, but {name} {reason}{if is_in { "" } else { ", so it isn't counted" }}."
 }
 
 fn explain_bowler(state: App, cell: Cell, misfit: Misfit) -> Text {

@@ -7,6 +7,10 @@ pub fn Crease.has(self, batter: Player) -> Bool { batter == @striker or batter =
 
 pub fn Crease.swapped(self) -> Crease { Crease { striker: @non_striker, non_striker: @striker } }
 
+pub fn Crease.end_of(self, batter: Player) -> End {
+  if batter == @striker { :strikers } else { :bowlers }
+}
+
 // The new batter goes to the end where the wicket fell, whichever way the two had run.
 pub fn Crease.replacing(self, out: Player, incoming: Player, end: End) -> Crease {
   survivor = if out == @striker { @non_striker } else { @striker }

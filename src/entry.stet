@@ -1,10 +1,28 @@
 // What the scorer records in one cell: a delivery, or something that happened between two.
 import json { Json }
-import ./delivery { Delivery }
+import ./delivery { Delivery, Player }
 
 pub const penalty_runs = 5
 
-pub type Event = swap | penalty
+// The ways to leave between deliveries. Only the non-striker can be run out then.
+pub table Exit | is_wicket: Bool | title: Str {
+  retired_hurt | false           | "retired hurt"
+  retired_out  | true            | "retired out"
+  run_out      | true            | "run out"
+  timed_out    | true            | "timed out"
+}
+
+// Like a dismissal, it names the batter, so that a replay can be checked against it.
+pub data Leaving { exit: Exit, batter: Player, fielder: Player? = none }
+
+pub type Event = leaving(Leaving) | swap | penalty
+
+pub fn Event.batter(self) -> Player? {
+  match self {
+    :leaving(leaving) => leaving.batter
+    :swap | :penalty => none
+  }
+}
 
 pub type Entry = ball(Delivery) | event(Event)
 
@@ -19,5 +37,14 @@ pub fn Entry.team_runs(self) -> Size {
     :ball(ball) => ball.team_runs()
     :event(:penalty) => penalty_runs
     :event(_) => 0
+  }
+}
+
+// Returns the batter who's recorded as leaving, whether they're out or hurt.
+pub fn Entry.leaver(self) -> Player? {
+  match self {
+    :ball(ball) => ball.dismissal?.batter
+    :event(:leaving(leaving)) => leaving.batter
+    :event(_) => none
   }
 }

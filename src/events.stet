@@ -25,6 +25,7 @@ pub fn App.enter_event(edit self, event: Event) {
 
 pub fn App.describe_event(self, event: Event) -> Text {
   match event {
+    :leaving(leaving) => "{@batters().players[leaving.batter]} {leaving.exit.title}"
     :swap => "the batters change ends"
     :penalty => "{penalty_runs} penalty runs"
   }

@@ -4,6 +4,7 @@ import ./card { Cell, Problem, Terms }
 import ./crease { Contradiction, Crease }
 import ./delivery { Delivery, Dismissal, How, Player }
 import ./entry { Entry }
+import ./lineup { Roster }
 
 pub spec fn uses_a_ball(entry: Entry) -> Bool {
   entry is :ball(ball) and ball.kind is not :wide | :no_ball | :no_ball_bye | :no_ball_leg_bye
@@ -88,9 +89,10 @@ spec fn has_ended_after(terms: Terms, cells: [Cell]) -> Bool {
 // Penalty runs count whenever there's no target. They also count before a chase's first delivery,
 // unless the side is already out.
 pub spec fn is_in_time(terms: Terms, earlier: [Cell], cell: Cell) -> Bool {
-  if not has_ended_after(terms, earlier) { return true }
+  is_short = cell.roster.opening is :empty(_)
+  if not is_short and not has_ended_after(terms, earlier) { return true }
   is_before_first_ball = not earlier.any(other => other.entry is :ball(_))
-  is_out = earlier.count(other => other.out is not none) >= 10
+  is_out = is_short or earlier.count(other => other.out is not none) >= 10
   cell.entry is :event(:penalty) and (terms.target is none or (is_before_first_ball and not is_out))
 }
 
@@ -98,36 +100,97 @@ spec fn ends_over(cell: Cell) -> Bool { uses_a_ball(cell.entry) and cell.positio
 
 // Odd runs swap the batters, and so does the sixth legal ball of an over. Both together cancel.
 // So does the scorer's saying that they changed ends.
-pub spec fn ends_follow(cell: Cell, next: Crease) -> Bool {
+spec fn ends_follow(cell: Cell, next: Crease) -> Bool {
   is_swapped = match cell.entry {
     :ball(ball) => (ball.runs % 2 == 1) != ends_over(cell)
     :event(event) => event is :swap
   }
 
-  if not is_played(cell) or cell.out is not none { return true }
-  if is_swapped {
+  if is_played(cell) and is_swapped {
     next.striker == cell.crease.non_striker and next.non_striker == cell.crease.striker
   } else {
     next == cell.crease
   }
 }
 
-// After the first wicket the third batter in the order comes in, and so on until the tenth. They go
-// to the end where it fell, so they face next if that was the striker's, unless the over has ended.
-pub spec fn new_batter_follows(cell: Cell, next: Crease, order: [Player]) -> Bool {
-  if cell.out is none or cell.wickets_after == 10 { return true }
-  dismissal = dismissal_in(cell) else return false
-  incoming = order.get(cell.wickets_after + 1) else return false
-  (newcomer, partner) = if (dismissal.end is :strikers) != ends_over(cell) {
+// Who leaves the crease at this cell, whether they're out or hurt.
+pub spec fn leaver(cell: Cell) -> Player? {
+  :event(:leaving(leaving)) = cell.entry else return cell.out
+  if is_played(cell) and is_in(leaving.batter, cell.crease) { leaving.batter } else { none }
+}
+
+// The first in the order who's yet to bat comes in, if anyone is. They go to the end where the
+// batter stood or the wicket fell, so they face next if that was the striker's, unless the over has
+// ended.
+spec fn is_replaced(
+  batter: Player,
+  order: [Player],
+  cell: Cell,
+  next: Crease,
+  after: Roster,
+) -> Bool {
+  is_strikers_end = match dismissal_in(cell) {
+    some(dismissal) => dismissal.end is :strikers
+    none => batter == cell.crease.striker
+  }
+
+  (newcomer, partner) = if is_strikers_end != ends_over(cell) {
     (next.striker, next.non_striker)
   } else {
     (next.non_striker, next.striker)
   }
 
-  newcomer == incoming and partner != dismissal.batter and is_in(partner, cell.crease)
+  before = cell.roster.standings
+  is_filled = match order.first_where(p => before[p] is :yet_to_bat) {
+    some(first) => newcomer == first and after.opening == :new_batter(first)
+    none => newcomer == batter and after.opening == :empty(batter)
+  }
+
+  is_filled
+    and partner != batter
+    and is_in(partner, cell.crease)
+    and (if cell.out is none {
+      after.standings[batter] is :hurt
+    } else {
+      after.standings[batter] is :out
+    })
+    and every p in 0..11 {
+      p == batter or p == newcomer or after.standings[p] == before[p]
+    }
 }
 
-pub spec fn is_in(batter: Player, crease: Crease) -> Bool {
+// What one cell does to the batters. The new batter is new until the next delivery.
+pub spec fn batters_follow(order: [Player], cell: Cell, next: Crease, after: Roster) -> Bool {
+  if leaver(cell) is some(batter) { return is_replaced(batter, order, cell, next, after) }
+  ends_follow(cell, next)
+    and after.standings == cell.roster.standings
+    and if played_ball(cell) is none {
+      after.opening == cell.roster.opening
+    } else {
+      after.opening is :closed
+    }
+}
+
+// Those who are batting are the two at the crease, unless one has left and nobody replaced them.
+pub spec fn is_consistent(crease: Crease, roster: Roster) -> Bool {
+  crease.striker != crease.non_striker
+    and (every p in 0..11 {
+      (roster.standings[p] is :batting)
+        == (is_in(p, crease) and not (roster.opening is :empty(gone) and gone == p))
+    })
+    and match roster.opening {
+      :closed => true
+      :new_batter(batter) => is_in(batter, crease)
+      :empty(batter) => is_in(batter, crease) and roster.standings[batter] is :hurt | :out
+    }
+}
+
+// At the start nobody has left, and the openers aren't new batters.
+pub spec fn is_opening_roster(roster: Roster) -> Bool {
+  roster.opening is :closed and every p in 0..11 { roster.standings[p] is :yet_to_bat | :batting }
+}
+
+pub spec fn is_in(batter: Int, crease: Crease) -> Bool {
   batter == crease.striker or batter == crease.non_striker
 }
 
@@ -169,6 +232,11 @@ pub spec fn is_true_of(contradiction: Contradiction, terms: Terms, cell: Cell) -
 // Nobody is out but the batter who was recorded. That batter is out, flagged or not, if they were
 // in and the match was still to be won.
 pub spec fn honors_dismissal(terms: Terms, cell: Cell) -> Bool {
+  if cell.entry is :event(:leaving(leaving)) and leaving.exit is not :retired_hurt {
+    is_out = is_played(cell) and is_in(leaving.batter, cell.crease)
+    return if is_out { cell.out == leaving.batter } else { cell.out is none }
+  }
+
   dismissal = dismissal_in(cell) else return cell.out is none
   if is_played(cell) and is_in(dismissal.batter, cell.crease) and not is_won_by(terms, cell) {
     cell.out == dismissal.batter
@@ -177,19 +245,34 @@ pub spec fn honors_dismissal(terms: Terms, cell: Cell) -> Bool {
   }
 }
 
-// A flag on a dismissal gives a true reason. A dismissal with no such flag has nothing against it,
-// so a bowler's flag can't stand in for one.
+// The event's batter wasn't batting, wasn't the non-striker or wasn't the new batter.
+pub spec fn names_wrong_batter(cell: Cell) -> Bool {
+  :event(:leaving(leaving)) = cell.entry else return false
+  match leaving.exit {
+    :retired_hurt | :retired_out => cell.roster.standings[leaving.batter] is not :batting
+    :run_out => leaving.batter != cell.crease.non_striker
+    :timed_out => not (cell.roster.opening is :new_batter(batter) and batter == leaving.batter)
+  }
+}
+
+// A flag on a dismissal or an event gives a true reason. One with no such flag has nothing against
+// it, so a bowler's flag can't stand in for one. An event never has a bowler's flag.
 pub spec fn is_fairly_flagged(terms: Terms, cell: Cell) -> Bool {
   match cell.problem {
     some(:after_innings) => true
     some(:dismissal(contradiction)) => is_true_of(contradiction, terms, cell)
-    none | some(:bowler(_)) => every reason: Contradiction { not is_true_of(reason, terms, cell) }
+    some(:wrong_batter) => names_wrong_batter(cell)
+    none | some(:bowler(_)) => {
+      (cell.problem is none or cell.entry is :ball(_))
+        and not names_wrong_batter(cell)
+        and every reason: Contradiction { not is_true_of(reason, terms, cell) }
+    }
   }
 }
 
 pub spec fn stays_out(earlier: Cell, later: Cell) -> Bool {
   batter = earlier.out else return true
-  later.out != batter and not (is_played(later) and is_in(batter, later.crease))
+  later.out != batter and not (played_ball(later) is not none and is_in(batter, later.crease))
 }
 
 pub spec fn over_of(cell: Cell) -> Int { cell.position / 6 }

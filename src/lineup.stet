@@ -1,40 +1,87 @@
 // Who is batting, who has batted, and who is still to come.
 import ./crease { Crease }
-import ./delivery { Dismissal, Player, team_size }
+import ./delivery { End, Player, team_size }
+import ./entry { Event }
+import ./laws
 import ./order { Order }
 
+pub type Standing = yet_to_bat | batting | hurt | out
+
+// What became of the end that a batter last left. It's `closed` from the next delivery on. If it's
+// `empty`, nobody was yet to bat, and the crease still names the batter who left.
+pub type Opening = closed | new_batter(Player) | empty(Player)
+
+// How each of the team stands, by their place on the team sheet.
+pub data Roster { standings: [Standing; team_size], opening: Opening = :closed }
+
 pub type Lineup {
+  pub readonly order: Order,
   pub readonly crease: Crease,
+  pub readonly roster: Roster,
   // Everyone who has come in, including the two at the crease.
   pub readonly appeared: List<Player>,
-  pub readonly waiting: List<Player>,
 }
   // Nobody is in two places at once.
-  claim @crease.striker != @crease.non_striker
-  claim every next in @waiting { next != @crease.striker and next != @crease.non_striker }
-  claim every i in 0..@waiting.size {
-    every j in 0..i { @waiting[i] != @waiting[j] }
-  }
+  claim laws.is_consistent(@crease, @roster)
 
   // Each batter appears once, on coming in.
-  claim @appeared.has(@crease.striker) and @appeared.has(@crease.non_striker)
-  claim every next in @waiting { not @appeared.has(next) }
+  claim every p in 0..team_size {
+    @appeared.has(p) == (@roster.standings[p] is not :yet_to_bat)
+  }
   claim every p in 0..team_size { @appeared.count(batter => batter == p) <= 1 }
 
 pub fn Lineup.new(order: Order) -> Lineup {
+  crease = Crease { striker: order.players[0], non_striker: order.players[1] }
+  var standings = [Standing.yet_to_bat; team_size]
+  standings[crease.striker] = :batting
+  standings[crease.non_striker] = :batting
   Lineup {
-    crease: Crease { striker: order.players[0], non_striker: order.players[1] },
-    appeared: copy order.players[..2],
-    waiting: copy order.players[2..],
+    order,
+    crease,
+    roster: Roster { standings },
+    appeared: [crease.striker, crease.non_striker],
+  }
+}
+
+pub fn Lineup.is_short(self) -> Bool { @roster.opening is :empty(_) }
+
+pub fn Lineup.new_batter(self) -> Player? {
+  if @roster.opening is :new_batter(batter) { batter } else { none }
+}
+
+// Says whether this event could happen to the batter that it names.
+pub fn Lineup.fits(self, event: Event) -> Bool {
+  match event {
+    :leaving(leaving) => match leaving.exit {
+      :retired_hurt | :retired_out => @crease.has(leaving.batter)
+      :run_out => @crease.non_striker == leaving.batter
+      :timed_out => @new_batter() == leaving.batter
+    }
+    :swap | :penalty => true
   }
 }
 
 pub fn Lineup.swap_ends(edit self) { @crease = @crease.swapped() }
 
-// Nobody comes in after the last wicket, so then the crease stays as it was.
-pub fn Lineup.replace_batter(edit self, dismissal: Dismissal) {
-  if @waiting.is_empty() { return }
-  incoming = @waiting.remove(0)
-  @appeared.push(incoming)
-  @crease = @crease.replacing(dismissal.batter, incoming, dismissal.end)
+// Once a ball has been bowled, nobody is new.
+pub fn Lineup.settle(edit self) {
+  require not @is_short()
+
+  @roster.opening = :closed
+}
+
+// The first in the order who's yet to bat goes to `end`.
+pub fn Lineup.replace_batter(edit self, batter: Player, end: End, is_out: Bool) {
+  require @crease.has(batter) and not @is_short()
+
+  next = @order.players.first_where(player => @roster.standings[player] is :yet_to_bat)
+  @crease = @crease.replacing(batter, next else batter, end)
+  @roster.standings[batter] = if is_out { :out } else { :hurt }
+  if next is some(incoming) {
+    @roster.standings[incoming] = :batting
+    @roster.opening = :new_batter(incoming)
+    @appeared.push(incoming)
+  } else {
+    @roster.opening = :empty(batter)
+  }
 }

@@ -128,14 +128,15 @@ fn tile_at(state: App, card: Card, labels: Labels, at: Size) -> Tile {
   Tile { symbol: wording.symbol(cell.entry), style: style_of(cell.entry), batter, batter_style }
 }
 
-// Nobody faces an event, or a ball that isn't counted.
+// An event shows the batter that it names. Nobody faces a ball that isn't counted.
 fn batter_under(cell: Cell) -> Player? {
-  if cell.entry is :ball(_) and cell.counts() { cell.crease.striker } else { none }
+  if cell.entry is :event(event) { return event.batter() }
+  if cell.counts() { cell.crease.striker } else { none }
 }
 
 fn style_of(entry: Entry) -> Style {
+  if entry.leaver() is not none { return Style { color: :magenta, bold: true } }
   ball = entry.delivery() else return Style { color: :cyan }
-  if ball.dismissal is not none { return Style { color: :magenta, bold: true } }
   if ball.kind is not :fair { return Style { color: :cyan } }
   if ball.is_boundary() { Style { color: :green, bold: true } } else { Style {} }
 }

@@ -2,6 +2,7 @@
 import extra/term_ui as ui
 import ./app { App, Question }
 import ./delivery { Dismissal, How, Player, Runs, team_size }
+import ./entry { Leaving }
 import ./line { Line }
 
 const player_keys: [Char; team_size] = ['a', 'b', 'c', 'd', 'e', 'f', 'g', 'h', 'i', 'j', 'k']
@@ -35,6 +36,8 @@ table title(question: Question) -> Str {
   :which_end(_, _)   => "At which end?"
   :fielder(_, _)     => "Which fielder?"
   :which_event       => "Which event?"
+  :who_retires(_)    => "Who retires?"
+  :who_ran_out(_)    => "Which fielder?"
 }
 
 fn answers(edit state: App, question: Question) {
@@ -64,6 +67,19 @@ fn answers(edit state: App, question: Question) {
       if ui.is_pressed(:enter, help: "a substitute") { state.enter_wicket(runs, dismissal) }
     }
     :which_event => pick_event(edit state)
+    :who_retires(exit) => {
+      if pick_batter(state) is some(batter) {
+        state.enter_event(:leaving(Leaving { exit, batter }))
+      }
+    }
+    :who_ran_out(batter) => {
+      run_out = Leaving { exit: :run_out, batter }
+      if pick_fielder(state) is some(fielder) {
+        state.enter_event(:leaving(Leaving { ..run_out, fielder }))
+      }
+
+      if ui.is_pressed(:enter, help: "a substitute") { state.enter_event(:leaving(run_out)) }
+    }
   }
 }
 
@@ -82,6 +98,21 @@ fn pick_how(edit state: App) {
 }
 
 fn pick_event(edit state: App) {
+  card = state.card().before(state.cursor)
+  names = state.batters().players
+  non_striker = card.lineup.crease.non_striker
+  if option('h', "retired hurt") { state.ask(:who_retires(:retired_hurt)) }
+  if option('r', "retired out") { state.ask(:who_retires(:retired_out)) }
+  if option('n', "{names[non_striker]}, the non-striker, is run out before the ball") {
+    state.ask(:who_ran_out(non_striker))
+  }
+
+  if not card.is_over() and card.lineup.new_batter() is some(batter) {
+    if option('t', "{names[batter]}, the new batter, is timed out") {
+      state.enter_event(:leaving(Leaving { exit: :timed_out, batter }))
+    }
+  }
+
   if option('s', "the batters change ends") { state.enter_event(:swap) }
   if option('p', "five penalty runs to {state.batters().name}") { state.enter_event(:penalty) }
 }

@@ -1,7 +1,8 @@
 // Lays out an innings' scorecard, in full or as a summary to go beside the table.
 import extra/tui { Style }
 import ./card { Card, Cell }
-import ./delivery { Dismissal, Player }
+import ./delivery { Delivery, Dismissal, Player }
+import ./entry { Exit }
 import ./figures { Extras }
 import ./line { Line, faint, fitted, strong }
 import ./names
@@ -63,7 +64,7 @@ fn extras_row(extras: Extras) -> Text {
   "{heading}{detail}{columns(["{extras.total()}"])}"
 }
 
-// If there aren't enough rows, the batters who were out first are left off.
+// If there aren't enough rows, the first batters who have gone are left off.
 pub fn summary(card: Card, batters: Side, fielders: Side, rows: Size) -> List<Line> {
   var lower: List<Line> = [Line.of(summary_row("Extras", "{card.extras.total()}      ")), Line {}]
   for bowler in card.bowling_order {
@@ -80,7 +81,7 @@ pub fn summary(card: Card, batters: Side, fielders: Side, rows: Size) -> List<Li
   }
 
   for batter in card.lineup.appeared {
-    if surplus > 0 and card.exit_of(batter) is not none {
+    if surplus > 0 and not is_batting(card, batter) {
       surplus -= 1
       continue
     }
@@ -105,22 +106,41 @@ fn bowling_figures(card: Card, bowler: Player) -> List<Text> {
   [wording.overs(figures.balls), "{figures.maidens}", "{figures.runs}", "{figures.wickets}"]
 }
 
-// Marks the striker with a star, and a batter whose dismissal is flagged with an exclamation mark.
+// Marks the striker with a star, and a batter whose leaving is flagged with an exclamation mark.
 fn marked(card: Card, batter: Player, name: Str) -> Text {
-  if card.is_dismissal_flagged(batter) { return "{name}!" }
+  if card.is_leaving_flagged(batter) { return "{name}!" }
   if batter == card.lineup.crease.striker and not card.is_over() { "{name}*" } else { name }
 }
 
 fn batter_style(card: Card, batter: Player) -> Style {
-  if card.is_dismissal_flagged(batter) { return line.alert }
-  if card.exit_of(batter) is none { strong } else { Style {} }
+  if card.is_leaving_flagged(batter) { return line.alert }
+  if is_batting(card, batter) { strong } else { Style {} }
+}
+
+fn is_batting(card: Card, batter: Player) -> Bool {
+  card.lineup.roster.standings[batter] is :batting
 }
 
 fn how_out(card: Card, batter: Player, fielders: [Text]) -> Text {
-  some(:ball(ball)) = card.exit_of(batter)?.entry else return "not out"
+  if card.lineup.roster.standings[batter] is :hurt { return Exit.retired_hurt.title }
+  match card.exit_of(batter)?.entry {
+    none => "not out"
+    some(:ball(ball)) => how_dismissed(ball, fielders)
+    some(:event(:leaving(leaving))) if leaving.exit is :run_out =>
+      "run out ({fielder_name(leaving.fielder, fielders)})"
+    some(:event(:leaving(leaving))) => leaving.exit.title
+    some(:event(_)) => panic("no other event takes a wicket")
+  }
+}
+
+fn fielder_name(fielder: Player?, fielders: [Text]) -> Text {
+  if fielder is some(player) { fielders[player] } else { "sub" }
+}
+
+fn how_dismissed(ball: Delivery, fielders: [Text]) -> Text {
   dismissal = ball.dismissal else panic("a batter is only out by a dismissal")
   bowler = fielders[ball.bowler]
-  fielder = if dismissal.fielder is some(player) { fielders[player] } else { "sub" }
+  fielder = fielder_name(dismissal.fielder, fielders)
   match dismissal.how {
     :bowled => "b {bowler}"
     :caught if dismissal.fielder == ball.bowler => "c & b {bowler}"

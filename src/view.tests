@@ -1146,3 +1146,87 @@ test "penalty runs after the first innings count, even behind a ball that doesn'
   screen = screen_after("......ep{home}i", overs: 1)
   expect screen.contains("•! 5pen end 5/0 │") and screen.contains("Target 6")
 }
+
+fn strikers_after(keys: Str) -> List<Int> {
+  faced = state_after(keys).card().cells.filter(cell => cell.entry is :ball(_) and cell.counts())
+  faced.map(cell => cell.crease.striker + 1)
+}
+
+test "a batter who retires hurt is replaced at that end, and isn't a wicket" {
+  table_screen = screen_after("41ehn2")
+  expect table_screen.contains("│ 1 Away 11 4 1 hurt 2 _ 7/0 │")
+  expect table_screen.contains("│ 1 1 1 2 2 +7 │") and table_screen.contains("Home 7/0 (0.3)")
+  expect screen_after("41ehn2s").contains("Home 1 retired hurt 5 2 1 0")
+  expect state_after("41ehn2").card().lineup.crease.non_striker == 2
+}
+
+test "a batter who's run out before the ball, timed out or retired out is a wicket for no bowler" {
+  screen = screen_after("1enketerss")
+  for expected in [
+    "Home 1/3 (0.1)",
+    "Home 1 run out (Away 11) 1",
+    "Home 2 retired out 0",
+    "Home 3 timed out 0",
+    "Home 4 not out",
+    "Home 5* not out",
+    "Wickets fell at 1, 1, 1 │",
+    "Away 11 0.1 0 1 0",
+  ] {
+    expect screen.contains(expected)
+  }
+
+  expect symbols_after("1enketers") == "1 out out out"
+  expect screen_after("en\rs").contains("Home 2 run out (sub)")
+}
+
+test "a batter is new from a wicket or a retirement until the next delivery" {
+  (keys, is_offered) = each(
+    ("", false),
+    ("xb", true),
+    ("ehnesep", true),
+    ("xbet", true),
+    ("xbw0", false),
+    ("xb.{left}", true),
+    ("xb{left}", false),
+    (".....xb", false),
+  )
+  expect screen_after("{keys}e", overs: 1).contains("is timed out") == is_offered
+}
+
+test "a correction flags a run out before the ball, and its batter stays out" {
+  expect strikers_after("1enk4") == [1, 2]
+  keys = "1enk4{home}2"
+  screen = screen_after("{keys}f")
+  expect screen.contains("2 out! 4") and screen.contains("Home 6/1 (0.2)")
+  expect screen.contains("0.2 has Home 1 run out, but Home 1 was on strike, not the non-striker.")
+  expect screen_after("{keys}s").contains("Home 1! run out (Away 11)")
+  expect strikers_after(keys) == [1, 3] and strikers_after("{keys}u") == [1, 2]
+  expect state_after("{keys}u").card().flag_count() == 0
+}
+
+test "a retirement that's put in later moves the runs, and flags that batter's dismissal" {
+  keys = ".4xb{home}{right}ehs"
+  expect symbols_after(keys) == "• hurt 4 W" and strikers_after(keys) == [1, 3, 3]
+  screen = screen_after("{keys}f")
+  expect screen.contains("Home 4/0 (0.3)") and screen.contains("1 entry flagged")
+  expect screen.contains("0.3 has Home 1 out, bowled, but Home 3 and Home 2 were batting")
+}
+
+test "a leaving that's flagged says why, and its batter goes only if they were at the crease" {
+  (keys, reason, wickets) = each(
+    ("xbehs{home}x-", "Home 3 retired hurt, but Home 3 wasn't batting, so it isn't counted.", 0),
+    ("xbers{home}x-", "Home 3 retired out, but Home 3 wasn't batting, so it isn't counted.", 0),
+    ("xbesenk{home}x-", "Home 3 run out, but Home 3 wasn't the non-striker, so it isn't", 0),
+    ("xbet{home}x-", "Home 3 timed out, but Home 3 wasn't the new batter, so it isn't", 0),
+    ("xbet{left}i", "Home 3 timed out, but Home 3 wasn't the new batter.", 2),
+  )
+  expect screen_after("{keys}f").contains(reason) and state_after(keys).card().wickets == wickets
+}
+
+test "the innings ends when nobody is yet to bat, even with wickets left" {
+  keys = "ehs".repeat(10)
+  expect screen_after("{keys}4").contains("That ball wasn't entered.")
+  expect screen_after(keys).contains("Home 0/0 (0.0)") and screen_after(keys).contains("Target 1")
+  expect screen_after("4.....\t{keys}", overs: 1).contains("Home won by 4 runs")
+  expect screen_after("4\t{keys}", overs: 1).contains("First innings of 1 over ╭")
+}

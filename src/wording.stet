@@ -15,6 +15,7 @@ pub fn ball_number(position: Size) -> Text {
 pub fn symbol(entry: Entry) -> Text {
   match entry {
     :ball(ball) => ball_symbol(ball)
+    :event(:leaving(leaving)) => if leaving.exit.is_wicket { "out" } else { "hurt" }
     :event(:swap) => "swap"
     :event(:penalty) => "{penalty_runs}pen"
   }

@@ -4,7 +4,8 @@ part of card
 // A recorded wicket never drops off the card, or stays on it with the wrong batter, unflagged.
 pub proof fn no_silent_dismissal(card: Card, at: Size) {
   require at < card.cells.size and card.cells[at].problem is none | some(:bowler(_))
-  claim card.cells[at].out == laws.dismissal_in(card.cells[at])?.batter
+  claim laws.leaver(card.cells[at]) == card.cells[at].entry.leaver()
+  claim if card.cells[at].entry is :ball(ball) { card.cells[at].out == ball.dismissal?.batter }
   claim if laws.dismissal_in(card.cells[at]) is some(dismissal) {
     dismissal.batter == card.cells[at].crease.striker or dismissal.how is :run_out | :obstructing
   }
