@@ -33,6 +33,7 @@ pub type Question =
   | which_event
   | who_retires(Exit)
   | who_ran_out(non_striker: Player)
+  | who_came_in
 
 pub type Screen = overs | scorecard | setup | help
 

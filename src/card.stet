@@ -64,6 +64,9 @@ pub type Card {
 
   // The scorecard's rows leave nobody out.
   claim every p in 0..team_size { @lineup.appeared.has(p) or @batting[p] == Batting {} }
+  claim if @lineup.roster.opening is :new_batter(batter, :yet_to_bat) {
+    @batting[batter] == Batting {}
+  }
   claim every p in 0..team_size { @bowling_order.has(p) or @bowling[p] == Bowling {} }
   claim every p in 0..team_size { @bowling_order.count(bowler => bowler == p) <= 1 }
   claim every cell in @cells {
@@ -190,6 +193,11 @@ pub fn Card.accepts(self, event: Event) -> Bool {
   not @is_over() or (event is :penalty and @terms.target is none)
 }
 
+// Returns who could be brought in now, in batting order.
+pub fn Card.could_come_in(self) -> List<Player> {
+  @lineup.order.players.filter(batter => @lineup.can_come_in(batter) and @accepts(:came_in(batter)))
+}
+
 fn Card.reaches_target(self, total: Int) -> Bool {
   @terms.target is some(target) and total >= target
 }
@@ -279,6 +287,7 @@ fn Card.add_event(edit self, event: Event) {
           out = batter
         }
       }
+      :came_in(batter) => if @lineup.can_come_in(batter) { @lineup.bring_in(batter) }
       :swap => @lineup.swap_ends()
       :penalty => {
         @total += penalty_runs

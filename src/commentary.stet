@@ -3,6 +3,8 @@ import ./app { App }
 import ./attack { Misfit }
 import ./card { Card, Cell, Problem }
 import ./crease { Contradiction }
+import ./delivery { Player }
+import ./entry { Leaving }
 import ./line { Line }
 import ./wording
 
@@ -44,7 +46,24 @@ fn explain(state: App, cell: Cell, problem: Problem) -> Text {
 }
 
 fn explain_event(state: App, cell: Cell) -> Text {
-  :event(:leaving(leaving)) = cell.entry else panic("only a leaving can name the wrong batter")
+  match cell.entry {
+    :event(:leaving(leaving)) => explain_leaving(state, cell, leaving)
+    :event(:came_in(batter)) => explain_arrival(state, cell, batter)
+    :event(:swap | :penalty) | :ball(_) => panic("it's not an event that names a batter")
+  }
+}
+
+fn explain_arrival(state: App, cell: Cell, batter: Player) -> Text {
+  reason = match cell.roster.standings[batter] {
+    :batting => "they were already batting"
+    :out => "they were out"
+    :yet_to_bat | :hurt => "there was no new batter"
+  }
+
+  "has {state.batters().players[batter]} in, but they couldn't come in, as {reason}."
+}
+
+fn explain_leaving(state: App, cell: Cell, leaving: Leaving) -> Text {
   is_in = cell.crease.has(leaving.batter)
   reason = match leaving.exit {
     :retired_hurt | :retired_out => "wasn't batting"

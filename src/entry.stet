@@ -15,11 +15,13 @@ pub table Exit | is_wicket: Bool | title: Str {
 // Like a dismissal, it names the batter, so that a replay can be checked against it.
 pub data Leaving { exit: Exit, batter: Player, fielder: Player? = none }
 
-pub type Event = leaving(Leaving) | swap | penalty
+// `came_in` names who came in, in place of the new batter.
+pub type Event = leaving(Leaving) | came_in(Player) | swap | penalty
 
 pub fn Event.batter(self) -> Player? {
   match self {
     :leaving(leaving) => leaving.batter
+    :came_in(batter) => batter
     :swap | :penalty => none
   }
 }

@@ -26,6 +26,7 @@ pub fn App.enter_event(edit self, event: Event) {
 pub fn App.describe_event(self, event: Event) -> Text {
   match event {
     :leaving(leaving) => "{@batters().players[leaving.batter]} {leaving.exit.title}"
+    :came_in(batter) => "{@batters().players[batter]} comes in"
     :swap => "the batters change ends"
     :penalty => "{penalty_runs} penalty runs"
   }

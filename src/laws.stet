@@ -142,7 +142,7 @@ spec fn is_replaced(
 
   before = cell.roster.standings
   is_filled = match order.first_where(p => before[p] is :yet_to_bat) {
-    some(first) => newcomer == first and after.opening == :new_batter(first)
+    some(first) => newcomer == first and after.opening == :new_batter(first, :yet_to_bat)
     none => newcomer == batter and after.opening == :empty(batter)
   }
 
@@ -159,9 +159,41 @@ spec fn is_replaced(
     }
 }
 
+spec fn is_new(batter: Player, roster: Roster) -> Bool {
+  roster.opening is :new_batter(latest, _) and latest == batter
+}
+
+spec fn is_free_to_come(batter: Player, roster: Roster) -> Bool {
+  roster.opening is not :closed and roster.standings[batter] is :yet_to_bat | :hurt
+}
+
+// The batter takes the end that was last left, and whoever had it goes back to being as they were.
+spec fn is_brought_in(batter: Player, cell: Cell, next: Crease, after: Roster) -> Bool {
+  before = cell.roster.standings
+  (displaced, was) = match cell.roster.opening {
+    :new_batter(latest, standing) => (latest, standing)
+    :empty(gone) => (gone, before[gone])
+    :closed => return false
+  }
+
+  next.striker == (if cell.crease.striker == displaced { batter } else { cell.crease.striker })
+    and next.non_striker
+      == (if cell.crease.non_striker == displaced { batter } else { cell.crease.non_striker })
+    and after.opening == :new_batter(batter, before[batter])
+    and every p in 0..11 {
+      p == batter or after.standings[p] == if p == displaced { was } else { before[p] }
+    }
+}
+
 // What one cell does to the batters. The new batter is new until the next delivery.
 pub spec fn batters_follow(order: [Player], cell: Cell, next: Crease, after: Roster) -> Bool {
   if leaver(cell) is some(batter) { return is_replaced(batter, order, cell, next, after) }
+  if is_played(cell)
+      and cell.entry is :event(:came_in(batter))
+      and is_free_to_come(batter, cell.roster) {
+    return is_brought_in(batter, cell, next, after)
+  }
+
   ends_follow(cell, next)
     and after.standings == cell.roster.standings
     and if played_ball(cell) is none {
@@ -180,7 +212,7 @@ pub spec fn is_consistent(crease: Crease, roster: Roster) -> Bool {
     })
     and match roster.opening {
       :closed => true
-      :new_batter(batter) => is_in(batter, crease)
+      :new_batter(batter, was) => is_in(batter, crease) and was is :yet_to_bat | :hurt
       :empty(batter) => is_in(batter, crease) and roster.standings[batter] is :hurt | :out
     }
 }
@@ -245,13 +277,18 @@ pub spec fn honors_dismissal(terms: Terms, cell: Cell) -> Bool {
   }
 }
 
-// The event's batter wasn't batting, wasn't the non-striker or wasn't the new batter.
+// The event's batter wasn't batting, wasn't the non-striker, wasn't the new batter or couldn't come
+// in. It's no fault to name someone who came in then anyway.
 pub spec fn names_wrong_batter(cell: Cell) -> Bool {
+  if cell.entry is :event(:came_in(batter)) {
+    return not is_free_to_come(batter, cell.roster) and not is_new(batter, cell.roster)
+  }
+
   :event(:leaving(leaving)) = cell.entry else return false
   match leaving.exit {
     :retired_hurt | :retired_out => cell.roster.standings[leaving.batter] is not :batting
     :run_out => leaving.batter != cell.crease.non_striker
-    :timed_out => not (cell.roster.opening is :new_batter(batter) and batter == leaving.batter)
+    :timed_out => not is_new(leaving.batter, cell.roster)
   }
 }
 

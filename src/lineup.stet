@@ -7,9 +7,10 @@ import ./order { Order }
 
 pub type Standing = yet_to_bat | batting | hurt | out
 
-// What became of the end that a batter last left. It's `closed` from the next delivery on. If it's
-// `empty`, nobody was yet to bat, and the crease still names the batter who left.
-pub type Opening = closed | new_batter(Player) | empty(Player)
+// What became of the end that a batter last left. It's `closed` from the next delivery on. A new
+// batter `was` hurt or yet to bat. If it's `empty`, nobody was yet to bat, and the crease still
+// names the batter who left.
+pub type Opening = closed | new_batter(batter: Player, was: Standing) | empty(Player)
 
 // How each of the team stands, by their place on the team sheet.
 pub data Roster { standings: [Standing; team_size], opening: Opening = :closed }
@@ -46,7 +47,11 @@ pub fn Lineup.new(order: Order) -> Lineup {
 pub fn Lineup.is_short(self) -> Bool { @roster.opening is :empty(_) }
 
 pub fn Lineup.new_batter(self) -> Player? {
-  if @roster.opening is :new_batter(batter) { batter } else { none }
+  if @roster.opening is :new_batter(batter, _) { batter } else { none }
+}
+
+pub fn Lineup.can_come_in(self, batter: Player) -> Bool {
+  @roster.opening is not :closed and @roster.standings[batter] is :yet_to_bat | :hurt
 }
 
 // Says whether this event could happen to the batter that it names.
@@ -57,6 +62,7 @@ pub fn Lineup.fits(self, event: Event) -> Bool {
       :run_out => @crease.non_striker == leaving.batter
       :timed_out => @new_batter() == leaving.batter
     }
+    :came_in(batter) => @can_come_in(batter) or @new_batter() == batter
     :swap | :penalty => true
   }
 }
@@ -79,9 +85,23 @@ pub fn Lineup.replace_batter(edit self, batter: Player, end: End, is_out: Bool) 
   @roster.standings[batter] = if is_out { :out } else { :hurt }
   if next is some(incoming) {
     @roster.standings[incoming] = :batting
-    @roster.opening = :new_batter(incoming)
+    @roster.opening = :new_batter(incoming, :yet_to_bat)
     @appeared.push(incoming)
   } else {
     @roster.opening = :empty(batter)
   }
+}
+
+// The new batter makes way, and goes back to being as they were.
+pub fn Lineup.bring_in(edit self, batter: Player) {
+  require @can_come_in(batter)
+
+  :new_batter(displaced, was) = @roster.opening else panic("there's no new batter")
+  @roster.standings[displaced] = was
+  if was is :yet_to_bat { @appeared.retain(other => other != displaced) }
+
+  @crease = @crease.replacing(displaced, batter, @crease.end_of(displaced))
+  @roster.opening = :new_batter(batter, @roster.standings[batter])
+  @roster.standings[batter] = :batting
+  @appeared.push_unique(batter)
 }

@@ -38,6 +38,7 @@ table title(question: Question) -> Str {
   :which_event       => "Which event?"
   :who_retires(_)    => "Who retires?"
   :who_ran_out(_)    => "Which fielder?"
+  :who_came_in       => "Who came in?"
 }
 
 fn answers(edit state: App, question: Question) {
@@ -80,6 +81,12 @@ fn answers(edit state: App, question: Question) {
 
       if ui.is_pressed(:enter, help: "a substitute") { state.enter_event(:leaving(run_out)) }
     }
+    :who_came_in => {
+      for batter in state.card().before(state.cursor).could_come_in() {
+        name = state.batters().players[batter]
+        if option(player_keys[batter], name) { state.enter_event(:came_in(batter)) }
+      }
+    }
   }
 }
 
@@ -111,6 +118,10 @@ fn pick_event(edit state: App) {
     if option('t', "{names[batter]}, the new batter, is timed out") {
       state.enter_event(:leaving(Leaving { exit: :timed_out, batter }))
     }
+  }
+
+  if not card.could_come_in().is_empty() and option('i', "someone else came in") {
+    state.ask(:who_came_in)
   }
 
   if option('s', "the batters change ends") { state.enter_event(:swap) }

@@ -1230,3 +1230,54 @@ test "the innings ends when nobody is yet to bat, even with wickets left" {
   expect screen_after("4.....\t{keys}", overs: 1).contains("Home won by 4 runs")
   expect screen_after("4\t{keys}", overs: 1).contains("First innings of 1 over ╭")
 }
+
+test "a hurt batter comes back by i, to the same row, and whoever made way is yet to bat" {
+  keys = "41ehn2xbeia6"
+  screen = screen_after("{keys}s")
+  expect screen.contains("Home 13/1 (0.5)") and not screen.contains("Home 4")
+  expect screen.contains(
+    "│ Home 1* not out 11 3 1 1 │ │ Home 2 b Away 11 2 2 0 0 │ │ Home 3 not out 0 0 0 0 │ │ Extras"
+  )
+  expect screen_after("{keys}xbs").contains("Home 4 not out")
+  expect screen_after(keys).contains("4 1 hurt 2 W in 6 ")
+    and screen_after(keys).contains("│ 1 1 1 2 2 1 1")
+}
+
+test "whoever makes way keeps their place in the order, or is hurt again" {
+  expect strikers_after("xbeigeiexbxbxbxb.j") == [1, 5, 3, 4, 6, 7]
+  expect state_after("xbeig").book.first.order == state_after("").book.first.order
+  screen = screen_after("4ehsxbeiaeigs")
+  expect screen.contains("Home 1 retired hurt 4") and screen.contains("Home 7* not out")
+  expect screen_after("xbeigets").contains("Home 7 timed out")
+}
+
+test "i offers those who are yet to bat or hurt, by their usual letters, if there's a new batter" {
+  screen = screen_after("t{down.repeat(6)}+tehsxbei")
+  expect screen.contains("a Home 1")
+    and screen.contains("e Home 5")
+    and screen.contains("k Home 11")
+  expect ["b Home 2", "c Home 3", "d Home 4"].all(choice => not screen.contains(choice))
+  expect screen_after("xbe").contains("someone else")
+  expect not screen_after(each("e", "xb.e", "ers".repeat(9) + "e")).contains("someone else")
+}
+
+test "a correction flags an i that has no new batter, and it does nothing until it's deleted" {
+  expect strikers_after("xbeig4") == [1, 7]
+  keys = "xbeig4{home}x-"
+  screen = screen_after("{keys}f")
+  expect screen.contains("• in! 4") and screen.contains("Home 4/0 (0.2)")
+  expect screen.contains(
+    "0.2 has Home 7 in, but they couldn't come in, as there was no new batter."
+  )
+  expect strikers_after(keys) == [1, 1] and not screen_after("{keys}s").contains("Home 7")
+
+  expect state_after("{keys}{right}2").book == state_after(keys).book
+  expect state_after("{keys}{right}2{delete}").card().flag_count() == 0
+}
+
+test "an i is flagged if its batter was in or out already, but not if they came in then anyway" {
+  anyway = state_after("xbeid4{home}ehn").card()
+  expect anyway.flag_count() == 0 and anyway.batting[3].runs == 4
+  expect screen_after("xbeid{home}ehnehnf").contains("as they were already batting.")
+  expect screen_after("ehseia{home}ersf").contains("as they were out.")
+}

@@ -16,6 +16,7 @@ pub fn symbol(entry: Entry) -> Text {
   match entry {
     :ball(ball) => ball_symbol(ball)
     :event(:leaving(leaving)) => if leaving.exit.is_wicket { "out" } else { "hurt" }
+    :event(:came_in(_)) => "in"
     :event(:swap) => "swap"
     :event(:penalty) => "{penalty_runs}pen"
   }
