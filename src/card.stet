@@ -52,6 +52,7 @@ pub type Card {
   pub readonly attack: Attack = Attack.new(),
   pub readonly has_delivery: Bool = false,
   // Unlike `balls`, this goes on past the end of the innings, so that every entry has its place.
+  // But it waits while a hurt batter could come back, since the over would then go on from there.
   next_position: Size = 0,
 }
   // The team's total is the batters' runs plus the extras.
@@ -108,9 +109,9 @@ pub type Card {
 
   // Only legal deliveries use up a ball.
   claim @balls == @cells.count(cell => laws.is_played(cell) and laws.uses_a_ball(cell.entry))
-  claim @next_position == @cells.count(cell => laws.uses_a_ball(cell.entry))
+  claim @next_position == @cells.count(cell => laws.takes_a_place(@terms, cell))
   claim every i, cell in @cells {
-    cell.position == @cells[..i].count(earlier => laws.uses_a_ball(earlier.entry))
+    cell.position == @cells[..i].count(earlier => laws.takes_a_place(@terms, earlier))
   }
   claim every later, cell in @cells {
     cell.position <= @next_position
@@ -146,7 +147,7 @@ pub type Card {
   claim laws.bowlers_are_fairly_flagged(laws.balls_of(@cells))
   claim is_tracking(@attack, @balls, laws.balls_of(@cells))
 
-  // Entries are played until the innings ends, and only penalty runs after.
+  // Entries are played until the innings ends, and after that only as `is_in_time` allows.
   claim @wickets <= 10
   claim laws.has_ended(@terms, @balls, @total, @wickets) or @balls == @next_position
   claim @balls <= @terms.overs * 6
@@ -176,11 +177,11 @@ pub fn replay(entries: [Entry], order: Order, terms: Terms) -> Card {
   card
 }
 
-pub fn Card.is_over(self) -> Bool {
-  @lineup.is_short()
-    or @wickets == team_size - 1
-    or @balls / balls_per_over >= @terms.overs
-    or @reaches_target(@total)
+pub fn Card.is_over(self) -> Bool { @lineup.is_short() or @is_over_for_good() }
+
+// An innings that has only run short of batters goes on if a hurt one comes back.
+fn Card.is_over_for_good(self) -> Bool {
+  @wickets == team_size - 1 or @balls / balls_per_over >= @terms.overs or @reaches_target(@total)
 }
 
 // Returns the card as it was before this cell.
@@ -190,7 +191,11 @@ pub fn Card.before(self, at: Size) -> Card {
 
 // Says whether this event may be added. Penalty runs may until the side's chase has ended.
 pub fn Card.accepts(self, event: Event) -> Bool {
-  not @is_over() or (event is :penalty and @terms.target is none)
+  match event {
+    :came_in(_) => not @is_over_for_good()
+    :penalty => not @is_over() or @terms.target is none
+    :leaving(_) | :swap => not @is_over()
+  }
 }
 
 // Returns who could be brought in now, in batting order.
@@ -208,6 +213,7 @@ fn Card.add_ball(edit self, ball: Delivery) {
   claim @lineup.order == old @lineup.order and @roster_at(0) == (old self).roster_at(0)
 
   problem = @problem_with(ball)
+  is_waiting = @is_over() and not @is_over_for_good()
   dismissal = if lets_dismissal_stand(problem) { ball.dismissal } else { none }
   ends_over = ball.kind.is_legal and @balls % balls_per_over == balls_per_over - 1
   is_maiden = ends_over and @is_maiden_so_far(ball)
@@ -254,7 +260,7 @@ fn Card.add_ball(edit self, ball: Delivery) {
   })
 
   @has_delivery = true
-  if ball.kind.is_legal { @next_position += 1 }
+  if ball.kind.is_legal and not is_waiting { @next_position += 1 }
   proof bowlers_stay_fair(
     laws.balls_of(old @cells),
     laws.balls_of(@cells),
@@ -342,7 +348,7 @@ fn Card.is_maiden_so_far(self, next: Delivery) -> Bool {
   (from, _) = @over_span(@next_position / balls_per_over)
   next.bowler_runs() == 0 and @cells[from..].all(cell => {
     ball = cell.ball() else return true
-    ball.bowler == next.bowler and ball.bowler_runs() == 0
+    not cell.counts() or (ball.bowler == next.bowler and ball.bowler_runs() == 0)
   })
 }
 
@@ -379,7 +385,7 @@ pub fn Card.next_over(self) -> Size { @next_position / balls_per_over }
 
 // Whoever bowled the last ball carries on, even in another's over, since that one has gone off.
 pub fn Card.likely_bowler(self) -> Player? {
-  last = @cells.last_where(cell => cell.entry is :ball(_))
+  last = @cells.last_where(cell => cell.entry is :ball(_) and cell.counts())
   if last?.entry is some(:ball(ball)) and @attack.misfit(ball) is :over_belongs_to(_) {
     return ball.bowler
   }

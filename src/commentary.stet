@@ -12,6 +12,12 @@ pub fn on_cell(state: App, card: Card) -> Line {
   number = wording.ball_number(card.position_at(state.cursor))
   striker = state.batters().players[card.crease_at(state.cursor).striker]
   cell = card.cells.get(state.cursor) else {
+    if card.is_over() and not card.could_come_in().is_empty() {
+      return Line.of(
+        "The innings is over, unless e brings back a hurt batter. Tab shows the other."
+      )
+    }
+
     if card.is_over() {
       return Line.of("The innings is over. Tab shows the other one.")
     }

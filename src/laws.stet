@@ -86,11 +86,19 @@ spec fn has_ended_after(terms: Terms, cells: [Cell]) -> Bool {
   has_ended(terms, balls, cells.sum(cell => scored(cell)), wickets)
 }
 
-// Penalty runs count whenever there's no target. They also count before a chase's first delivery,
-// unless the side is already out.
+// A legal ball has its own place in an over, even after the innings, unless that might yet go on.
+pub spec fn takes_a_place(terms: Terms, cell: Cell) -> Bool {
+  uses_a_ball(cell.entry)
+    and (is_played(cell) or has_ended(terms, cell.position, cell.total_after, cell.wickets_after))
+}
+
+// A batter can come in while nothing but a lack of batters has ended the innings. Penalty runs
+// count whenever there's no target. They also count before a chase's first delivery, unless the
+// side is already out.
 pub spec fn is_in_time(terms: Terms, earlier: [Cell], cell: Cell) -> Bool {
   is_short = cell.roster.opening is :empty(_)
-  if not is_short and not has_ended_after(terms, earlier) { return true }
+  can_go_on = not is_short or cell.entry is :event(:came_in(_))
+  if can_go_on and not has_ended_after(terms, earlier) { return true }
   is_before_first_ball = not earlier.any(other => other.entry is :ball(_))
   is_out = is_short or earlier.count(other => other.out is not none) >= 10
   cell.entry is :event(:penalty) and (terms.target is none or (is_before_first_ball and not is_out))

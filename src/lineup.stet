@@ -92,11 +92,16 @@ pub fn Lineup.replace_batter(edit self, batter: Player, end: End, is_out: Bool) 
   }
 }
 
-// The new batter makes way, and goes back to being as they were.
+// The new batter, if there is one, makes way and goes back to being as they were.
 pub fn Lineup.bring_in(edit self, batter: Player) {
   require @can_come_in(batter)
 
-  :new_batter(displaced, was) = @roster.opening else panic("there's no new batter")
+  (displaced, was) = match @roster.opening {
+    :new_batter(latest, standing) => (latest, standing)
+    :empty(gone) => (gone, @roster.standings[gone])
+    :closed => panic("no end is open")
+  }
+
   @roster.standings[displaced] = was
   if was is :yet_to_bat { @appeared.retain(other => other != displaced) }
 

@@ -1281,3 +1281,41 @@ test "an i is flagged if its batter was in or out already, but not if they came 
   expect screen_after("xbeid{home}ehnehnf").contains("as they were already batting.")
   expect screen_after("ehseia{home}ersf").contains("as they were out.")
 }
+
+// Home 1 is hurt, and nine wickets then leave Home 9 with no partner.
+fn short_of_batters() -> Text { "ehs" + "xb".repeat(6) + "oj" + "xb".repeat(3) }
+
+test "a hurt batter can come back when nobody else is left, and the innings goes on" {
+  keys = short_of_batters()
+  screen = screen_after("{keys}s")
+  expect screen.contains("Home 0/9 (1.3)") and screen.contains("Target 1")
+  expect screen.contains("Home 9 not out") and screen.contains("Home 1 retired hurt")
+  expect screen_after(keys).contains("unless e brings back a hurt batter")
+  expect state_after("{keys}{each("4", "es", "ehs")}").book == state_after(keys).book
+
+  expect screen_after("{keys}eia4").contains("Home 4/9 (1.4)")
+  expect strikers_after("{keys}eia4").last() == 1
+  ended = screen_after("{keys}eia4xbe")
+  expect ended.contains("Home 4/10 (1.5)") and not ended.contains("someone else")
+}
+
+test "the batter who comes back goes to the empty end" {
+  (wicket, striker) = each(("xb", 1), ("xrn0bk", 11), ("xrn1sk", 1), ("enk", 11), ("ers", 1))
+  keys = "ehs" + "xb".repeat(6) + "ojxbxb"
+  expect strikers_after("{keys}{wicket}eia.").last() == striker
+  expect strikers_after("{keys}...xbeia.").last() == 9
+}
+
+test "nobody comes back once the overs are up" {
+  keys = "ehs" + "xb".repeat(6) + "ojxbxb...xb"
+  expect screen_after("{keys}e", overs: 3).contains("someone else")
+  expect not screen_after("{keys}e", overs: 2).contains("someone else")
+}
+
+test "balls from before the batter came back are flagged, and use up none of the over" {
+  keys = "{short_of_batters()}eia...{left.repeat(4)}i4i4i4i4\r"
+  screen = screen_after("{keys}s")
+  expect screen.contains("Home 0/9 (2.0)") and screen.contains("4 entries flagged")
+  expect screen.contains("Away 10 1.0 1 0 3")
+  expect screen_after(keys).contains("2.1 Away 11 to Home 9")
+}
