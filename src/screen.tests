@@ -4,6 +4,7 @@ import extra/term_ui as ui
 import ./app { App }
 import ./book { Book, Innings }
 import ./delivery { Delivery, Dismissal, How, Kind, Player, Runs }
+import ./entry { Event }
 import ./order { Place }
 import ./side { Name }
 import ./view
@@ -11,7 +12,15 @@ import ./wording
 
 // Only a few players are named, so that most dismissals are of someone who comes in.
 type FewPlayers = Int where 0 <= it <= 3
-type Step { kind: Kind, runs: Runs, bowler: FewPlayers, wicket: (How, FewPlayers)? }
+
+type Step {
+  kind: Kind,
+  runs: Runs,
+  bowler: FewPlayers,
+  wicket: (How, FewPlayers)?,
+  event_after: Event?,
+}
+
 type Steps = List<Step> where it.size <= 30
 type Play { steps: Steps, swap: (Place, Place) }
 
@@ -26,15 +35,17 @@ fn match_of(first: Play, chase: Play, shown: Innings) -> App {
     edit side = scorebook.side(innings)
     for player, edit name in side.players { name = name_of(innings, player) }
     side.order.swap(play.swap.0, play.swap.1)
-    for at, step in play.steps {
+    for step in play.steps {
       dismissal =
         step.wicket.map(((how, place)) => Dismissal { how, batter: side.order.players[place] })
-      side.insert(at, :ball(Delivery {
+      side.insert(side.entries.size, :ball(Delivery {
         kind: step.kind,
         runs: step.runs,
         bowler: step.bowler,
         dismissal,
       }))
+
+      if step.event_after is some(event) { side.insert(side.entries.size, :event(event)) }
     }
   }
 
@@ -92,16 +103,19 @@ fn expect_full_card(rows: [List<Text>], state: App, innings: Innings) {
   card = state.book.replay().of(innings)
   extras = row_for(rows, "Extras") else panic("no extras")
   kinds = card.extras
-  expect extras[1..9].join(" ")
-    == "b {kinds.byes}, lb {kinds.leg_byes}, w {kinds.wides}, nb {kinds.no_balls}"
+  penalties = if kinds.penalties == 0 { "" } else { ", pen {kinds.penalties}" }
+  expect extras[1..extras.size - 1].join(" ")
+    == "b {kinds.byes}, lb {kinds.leg_byes}, w {kinds.wides}, nb {kinds.no_balls}{penalties}"
 
-  var sum = number(extras[9])
+  var sum = number(extras[extras.size - 1])
   for player in 0..11 {
     if row_for(rows, name_of(innings, player)) is some(row) {
       batter = card.batting[player]
       numbers = row.last_items(4).map(word => number(word))
       expect numbers == [batter.runs, batter.balls, batter.fours, batter.sixes].map(n => Int(n))
-      expect (row[1] == "not") == card.cells.all(cell => cell.out != Player(player))
+      is_hurt = card.lineup.roster.standings[player] is :hurt
+      expect (row[1..3] == ["retired", "hurt"]) == is_hurt
+      expect (row[1] == "not" or is_hurt) == card.cells.all(cell => cell.out != Player(player))
       sum += numbers[0]
     }
 
@@ -130,7 +144,7 @@ test "so has the full scorecard, on a wide terminal and on its own screen" (
   if not chase.steps.is_empty() { expect_full_card(rows[chase_at..], state, :chase) }
 }
 
-test "the table shows every entry in order, with its flag and who faced it" (
+test "the table shows every entry in order, with its flag and its batter" (
   first: Play,
   chase: Play,
   shown: Innings,
@@ -153,7 +167,13 @@ test "the table shows every entry in order, with its flag and who faced it" (
     card.cells.map(cell => wording.symbol(cell.entry) + if cell.problem is none { "" } else { "!" })
   expect cells == typed + [if card.is_over() { "end" } else { "_" }]
 
-  var strikers = card.cells.filter(cell => cell.counts()).map(cell => cell.crease.striker)
+  var strikers = card.cells.filter_map(cell => match cell.entry {
+    :ball(_) if cell.counts() => cell.crease.striker
+    :event(:leaving(leaving)) => leaving.batter
+    :event(:came_in(batter)) => batter
+    else => none
+  })
+
   if not card.is_over() { strikers.push(card.lineup.crease.striker) }
   expect batters == strikers.map(striker => name_of(shown, striker))
   expect sum == card.total

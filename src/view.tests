@@ -4,6 +4,7 @@ import extra/tui { Frame }
 import ./book { Innings }
 import ./card { Overs }
 import ./delivery { Delivery, Dismissal, Kind, Player }
+import ./entry { Event }
 import ./history
 import ./side { Name, Side }
 import ./wording
@@ -447,13 +448,23 @@ fn dismissals_in(scorebook: Book) -> List<Dismissal> {
   (scorebook.first.deliveries() + scorebook.chase.deliveries()).filter_map(ball => ball.dismissal)
 }
 
-test "whatever is pressed, a dismissal changes only on purpose, and undo takes it all back" (
+fn events_in(scorebook: Book) -> List<Event> {
+  entries = scorebook.first.entries + scorebook.chase.entries
+  entries.filter_map(entry => if entry is :event(event) { event } else { none })
+}
+
+test "whatever is pressed, a dismissal or an event changes only on purpose, and undo takes it all back" (
   choices: List<u8>,
   columns: Columns,
   rows: Rows,
 ) {
   var state = App.new(Book.new(2)), session = ui.Session.new((columns, rows))
-  _ = type_into(edit state, "ok1xb4xcaw0.3oj2xrn1bd\t{opening}6xl")
+  keys = each(
+    "ok1xb4xcaw0.3oj2xrn1bd\t{opening}6xl",
+    "ok1ehn4xbeiaepesenk.\tep\t{home}{right}",
+    "{opening}{short_of_batters()}eia4{left}",
+  )
+  _ = type_into(edit state, keys)
   start = state.book
   state.history = history.History.new()
 
@@ -461,13 +472,13 @@ test "whatever is pressed, a dismissal changes only on purpose, and undo takes i
   for choice in choices.first_items(60) {
     events = session.active_events().filter(event => event is not :key(:char('q'), _))
     event = events[choice % events.size]
-    was = dismissals_in(state.book)
+    was = (dismissals_in(state.book), events_in(state.book))
     is_on_purpose = state.question is not none | some(:bowler_of_over | :relief_bowler)
       or event is :key(:char('u' | 'r') | :delete | :backspace, _)
 
     session.send_event(event)
     _ = session.render((edit provider) => with ui.View = edit provider { show(edit state) })
-    expect is_on_purpose or dismissals_in(state.book) == was
+    expect is_on_purpose or (dismissals_in(state.book), events_in(state.book)) == was
     expect state.cursor <= state.batters().entries.size
   }
 
