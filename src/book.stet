@@ -30,8 +30,9 @@ pub data Cards { first: Card, chase: Card }
 
 pub fn Book.replay(self) -> Cards {
   // The chase is played against the first innings' total as it stands now, once it has begun.
-  claim if result.first.is_over() or @chase.entries.any(entry => entry is :ball(_)) {
+  claim if laws.is_over(result.first) or @chase.entries.any(entry => entry is :ball(_)) {
     result.chase.terms == Terms { overs: @overs, target: result.first.total + 1 }
+      and result.chase.terms.target == result.target()
   } else {
     result.chase.terms == Terms { overs: @overs }
   }
@@ -42,6 +43,7 @@ pub fn Book.replay(self) -> Cards {
 
   // Each side bats in its own order.
   claim result.first.lineup.order == @first.order and result.chase.lineup.order == @chase.order
+  claim laws.opens_in_order(result.first) and laws.opens_in_order(result.chase)
 
   // A side that has passed the other's total in a chase has won, and nobody wins by no wickets.
   claim (result.has_chase_begun() and result.chase.total > result.first.total)
@@ -89,10 +91,7 @@ pub type Outcome = undecided | chased(wickets: Size) | defended(runs: Size) | ti
 
 pub fn Cards.outcome(self) -> Outcome {
   // There's a result once the chase has begun and ended, and the side with more runs wins.
-  claim (result is :undecided)
-    != (@has_chase_begun()
-      and (@chase.lineup.roster.opening is :empty(_)
-        or laws.has_ended(@chase.terms, @chase.balls, @chase.total, @chase.wickets)))
+  claim (result is :undecided) != (@has_chase_begun() and laws.is_over(@chase))
   claim match result {
     :chased(wickets) => @chase.total > @first.total and wickets + @chase.wickets == 10
     :defended(runs) => runs > 0 and @chase.total + runs == @first.total

@@ -4,7 +4,7 @@ part proofs/card, proofs/bowlers
 import ./attack { Attack, Misfit }
 import ./crease { Contradiction, Crease }
 import ./delivery { Delivery, Player, balls_per_over, team_size }
-import ./entry { Entry, Event, Leaving, penalty_runs }
+import ./entry { Entry, Event, penalty_runs }
 import ./figures { Batting, Bowling, Extras }
 import ./laws
 import ./lineup { Lineup, Roster }
@@ -65,8 +65,10 @@ pub type Card {
 
   // The scorecard's rows leave nobody out.
   claim every p in 0..team_size { @lineup.appeared.has(p) or @batting[p] == Batting {} }
-  claim if @lineup.roster.opening is :new_batter(batter, :yet_to_bat) {
-    @batting[batter] == Batting {}
+  claim every p in 0..team_size {
+    if @lineup.roster.opening is :new_batter(batter, :yet_to_bat) and batter == p {
+      @batting[p] == Batting {}
+    }
   }
   claim every p in 0..team_size { @bowling_order.has(p) or @bowling[p] == Bowling {} }
   claim every p in 0..team_size { @bowling_order.count(bowler => bowler == p) <= 1 }
@@ -109,6 +111,7 @@ pub type Card {
 
   // Only legal deliveries use up a ball.
   claim @balls == @cells.count(cell => laws.is_played(cell) and laws.uses_a_ball(cell.entry))
+  claim @balls <= @next_position
   claim @next_position == @cells.count(cell => laws.takes_a_place(@terms, cell))
   claim every i, cell in @cells {
     cell.position == @cells[..i].count(earlier => laws.takes_a_place(@terms, earlier))
@@ -120,15 +123,10 @@ pub type Card {
 
   // The right batter faces each ball, and whoever leaves is replaced at the right end.
   claim every i in 1..@cells.size {
-    laws.batters_follow(@lineup.order.players, @cells[i - 1], @cells[i].crease, @cells[i].roster)
+    laws.batters_follow(@lineup.order.players, @cells[i - 1], laws.batters_at(@cells[i]))
   }
   claim @cells.size == 0
-    or laws.batters_follow(
-      @lineup.order.players,
-      @cells[@cells.size - 1],
-      @lineup.crease,
-      @lineup.roster,
-    )
+    or laws.batters_follow(@lineup.order.players, @cells[@cells.size - 1], laws.batters_of(@lineup))
   claim every cell in @cells { laws.is_consistent(cell.crease, cell.roster) }
 
   // No dismissal or event is reassigned, and one that doesn't fit is flagged.
@@ -160,8 +158,7 @@ pub fn replay(entries: [Entry], order: Order, terms: Terms) -> Card {
   // Every entry has its cell, as it was typed.
   claim result.cells.map(cell => cell.entry) == entries
   claim result.terms == terms
-  claim result.crease_at(0) == Crease { striker: order.players[0], non_striker: order.players[1] }
-  claim result.lineup.order == order and laws.is_opening_roster(result.roster_at(0))
+  claim result.lineup.order == order and laws.opens_in_order(result)
 
   var card = Card { terms, lineup: Lineup.new(order) }
   for at, entry in entries {
@@ -209,8 +206,8 @@ fn Card.reaches_target(self, total: Int) -> Bool {
 
 fn Card.add_ball(edit self, ball: Delivery) {
   claim @cells.map(cell => cell.entry) == (old @cells).map(cell => cell.entry) + [:ball(ball)]
-  claim @terms == old @terms and @crease_at(0) == (old self).crease_at(0)
-  claim @lineup.order == old @lineup.order and @roster_at(0) == (old self).roster_at(0)
+  claim @terms == old @terms and @lineup.order == old @lineup.order
+  claim laws.at_start(self) == laws.at_start(old self)
 
   problem = @problem_with(ball)
   is_waiting = @is_over() and not @is_over_for_good()
@@ -234,13 +231,7 @@ fn Card.add_ball(edit self, ball: Delivery) {
     if ball.kind.is_legal { @balls += 1 }
     if dismissal is not none { @wickets += 1 }
 
-    @lineup.settle()
-    if ball.runs % 2 == 1 { @lineup.swap_ends() }
-    if dismissal is some(standing) {
-      @lineup.replace_batter(standing.batter, standing.end, is_out: true)
-    }
-
-    if ends_over { @lineup.swap_ends() }
+    @lineup.add_ball(ball, dismissal, ends_over)
 
     @bowling_order.push_unique(ball.bowler)
     @attack.add(ball)
@@ -273,8 +264,8 @@ fn Card.add_ball(edit self, ball: Delivery) {
 
 fn Card.add_event(edit self, event: Event) {
   claim @cells.map(cell => cell.entry) == (old @cells).map(cell => cell.entry) + [:event(event)]
-  claim @terms == old @terms and @crease_at(0) == (old self).crease_at(0)
-  claim @lineup.order == old @lineup.order and @roster_at(0) == (old self).roster_at(0)
+  claim @terms == old @terms and @lineup.order == old @lineup.order
+  claim laws.at_start(self) == laws.at_start(old self)
 
   // An event never uses up a ball, changes a bowler's figures or has a say in whose over it is.
   claim @balls == old @balls and @bowling == old @bowling and @attack == old @attack
@@ -284,21 +275,15 @@ fn Card.add_event(edit self, event: Event) {
   roster = @lineup.roster
   var out: Player? = none
   if problem is not :after_innings {
-    match event {
-      // The batter goes if they were at the crease, even if the event is flagged.
-      :leaving(Leaving { exit, batter, .. }) => if crease.has(batter) {
-        @lineup.replace_batter(batter, crease.end_of(batter), is_out: exit.is_wicket)
-        if exit.is_wicket {
-          @wickets += 1
-          out = batter
-        }
-      }
-      :came_in(batter) => if @lineup.can_come_in(batter) { @lineup.bring_in(batter) }
-      :swap => @lineup.swap_ends()
-      :penalty => {
-        @total += penalty_runs
-        @extras.penalties += penalty_runs
-      }
+    @lineup.add_event(event)
+    if event is :leaving(leaving) and leaving.exit.is_wicket and crease.has(leaving.batter) {
+      @wickets += 1
+      out = leaving.batter
+    }
+
+    if event is :penalty {
+      @total += penalty_runs
+      @extras.penalties += penalty_runs
     }
   }
 
@@ -401,8 +386,6 @@ pub fn Card.first_ball_in(self, from: Size, to: Size) -> Size {
 }
 
 pub fn Card.crease_at(self, at: Size) -> Crease { @cells.get(at)?.crease else @lineup.crease }
-
-pub spec fn Card.roster_at(self, at: Size) -> Roster { @cells.get(at)?.roster else @lineup.roster }
 
 // Returns the indexes of an over's first cell and of the cell after its last. Overs count from 0.
 pub fn Card.over_span(self, over: Size) -> (Size, Size) {

@@ -1,10 +1,10 @@
 // The rules of the replay, as terms for its claims. They're written from the spec and the Laws of
 // cricket, and share no arithmetic with the code that they check.
-import ./card { Cell, Problem, Terms }
+import ./card { Card, Cell, Problem, Terms }
 import ./crease { Contradiction, Crease }
 import ./delivery { Delivery, Dismissal, How, Player }
-import ./entry { Entry }
-import ./lineup { Roster }
+import ./entry { Entry, Event }
+import ./lineup { Lineup, Roster, Standing }
 
 pub spec fn uses_a_ball(entry: Entry) -> Bool {
   entry is :ball(ball) and ball.kind is not :wide | :no_ball | :no_ball_bye | :no_ball_leg_bye
@@ -80,6 +80,11 @@ pub spec fn has_ended(terms: Terms, balls: Int, total: Int, wickets: Int) -> Boo
   balls >= terms.overs * 6 or wickets >= 10 or (terms.target is some(target) and total >= target)
 }
 
+pub spec fn is_over(card: Card) -> Bool {
+  card.lineup.roster.opening is :empty(_)
+    or has_ended(card.terms, card.balls, card.total, card.wickets)
+}
+
 spec fn has_ended_after(terms: Terms, cells: [Cell]) -> Bool {
   balls = cells.count(cell => is_played(cell) and uses_a_ball(cell.entry))
   wickets = cells.count(cell => cell.out is not none)
@@ -106,64 +111,106 @@ pub spec fn is_in_time(terms: Terms, earlier: [Cell], cell: Cell) -> Bool {
 
 spec fn ends_over(cell: Cell) -> Bool { uses_a_ball(cell.entry) and cell.position % 6 == 5 }
 
-// Odd runs swap the batters, and so does the sixth legal ball of an over. Both together cancel.
-// So does the scorer's saying that they changed ends.
-spec fn ends_follow(cell: Cell, next: Crease) -> Bool {
-  is_swapped = match cell.entry {
-    :ball(ball) => (ball.runs % 2 == 1) != ends_over(cell)
-    :event(event) => event is :swap
-  }
-
-  if is_played(cell) and is_swapped {
-    next.striker == cell.crease.non_striker and next.non_striker == cell.crease.striker
-  } else {
-    next == cell.crease
-  }
-}
-
 // Who leaves the crease at this cell, whether they're out or hurt.
 pub spec fn leaver(cell: Cell) -> Player? {
   :event(:leaving(leaving)) = cell.entry else return cell.out
   if is_played(cell) and is_in(leaving.batter, cell.crease) { leaving.batter } else { none }
 }
 
-// The first in the order who's yet to bat comes in, if anyone is. They go to the end where the
-// batter stood or the wicket fell, so they face next if that was the striker's, unless the over has
-// ended.
-spec fn is_replaced(
-  batter: Player,
+// Where the batting side stands between two entries.
+pub spec data Batters { crease: Crease, roster: Roster }
+
+pub spec fn batters_at(cell: Cell) -> Batters {
+  Batters { crease: cell.crease, roster: cell.roster }
+}
+
+pub spec fn batters_of(lineup: Lineup) -> Batters {
+  Batters { crease: lineup.crease, roster: lineup.roster }
+}
+
+// What one cell does to the batters.
+pub spec fn batters_follow(order: [Player], cell: Cell, now: Batters) -> Bool {
+  was = batters_at(cell)
+  if not is_played(cell) { return now == was }
+  match cell.entry {
+    :ball(ball) => {
+      dismissal = if cell.out is none { none } else { ball.dismissal }
+      follows_ball(order, ball, dismissal, ends_over(cell), was, now)
+    }
+    :event(event) => follows_event(order, event, was, now)
+  }
+}
+
+// Odd runs swap the batters, and so does the sixth legal ball of an over. Both together cancel.
+// A new batter goes to the end where the wicket fell, so they face next if that was the striker's,
+// unless the over has ended. They're new until the next ball.
+pub spec fn follows_ball(
   order: [Player],
-  cell: Cell,
-  next: Crease,
-  after: Roster,
+  ball: Delivery,
+  dismissal: Dismissal?,
+  is_sixth: Bool,
+  was: Batters,
+  now: Batters,
 ) -> Bool {
-  is_strikers_end = match dismissal_in(cell) {
-    some(dismissal) => dismissal.end is :strikers
-    none => batter == cell.crease.striker
+  opaque
+  if dismissal is some(wicket) {
+    return is_replaced(order, wicket.batter, :out, (wicket.end is :strikers) != is_sixth, was, now)
   }
 
-  (newcomer, partner) = if is_strikers_end != ends_over(cell) {
-    (next.striker, next.non_striker)
+  now.roster.standings == was.roster.standings
+    and now.roster.opening is :closed
+    and if (ball.runs % 2 == 1) != is_sixth {
+      is_swapped(was.crease, now.crease)
+    } else {
+      now.crease == was.crease
+    }
+}
+
+// A batter who leaves is replaced at the end where they stood. An event does nothing if its batter
+// isn't there to leave, or isn't free to come in.
+pub spec fn follows_event(order: [Player], event: Event, was: Batters, now: Batters) -> Bool {
+  opaque
+  match event {
+    :leaving(leaving) if is_in(leaving.batter, was.crease) => {
+      standing: Standing = if leaving.exit is :retired_hurt { :hurt } else { :out }
+      is_replaced(order, leaving.batter, standing, leaving.batter == was.crease.striker, was, now)
+    }
+    :came_in(batter) if is_free_to_come(batter, was.roster) => is_brought_in(batter, was, now)
+    :swap => is_swapped(was.crease, now.crease) and now.roster == was.roster
+    :leaving(_) | :came_in(_) | :penalty => now == was
+  }
+}
+
+spec fn is_swapped(was: Crease, now: Crease) -> Bool {
+  now.striker == was.non_striker and now.non_striker == was.striker
+}
+
+// The first in the order who's yet to bat comes in, if anyone is.
+spec fn is_replaced(
+  order: [Player],
+  batter: Player,
+  standing: Standing,
+  faces_next: Bool,
+  was: Batters,
+  now: Batters,
+) -> Bool {
+  (newcomer, partner) = if faces_next {
+    (now.crease.striker, now.crease.non_striker)
   } else {
-    (next.non_striker, next.striker)
+    (now.crease.non_striker, now.crease.striker)
   }
 
-  before = cell.roster.standings
-  is_filled = match order.first_where(p => before[p] is :yet_to_bat) {
-    some(first) => newcomer == first and after.opening == :new_batter(first, :yet_to_bat)
-    none => newcomer == batter and after.opening == :empty(batter)
+  is_filled = match order.first_where(p => was.roster.standings[p] is :yet_to_bat) {
+    some(first) => newcomer == first and now.roster.opening == :new_batter(first, :yet_to_bat)
+    none => newcomer == batter and now.roster.opening == :empty(batter)
   }
 
   is_filled
     and partner != batter
-    and is_in(partner, cell.crease)
-    and (if cell.out is none {
-      after.standings[batter] is :hurt
-    } else {
-      after.standings[batter] is :out
-    })
+    and is_in(partner, was.crease)
+    and now.roster.standings[batter] == standing
     and every p in 0..11 {
-      p == batter or p == newcomer or after.standings[p] == before[p]
+      p == batter or p == newcomer or now.roster.standings[p] == was.roster.standings[p]
     }
 }
 
@@ -176,38 +223,24 @@ spec fn is_free_to_come(batter: Player, roster: Roster) -> Bool {
 }
 
 // The batter takes the end that was last left, and whoever had it goes back to being as they were.
-spec fn is_brought_in(batter: Player, cell: Cell, next: Crease, after: Roster) -> Bool {
-  before = cell.roster.standings
-  (displaced, was) = match cell.roster.opening {
-    :new_batter(latest, standing) => (latest, standing)
+spec fn is_brought_in(batter: Player, was: Batters, now: Batters) -> Bool {
+  before = was.roster.standings
+  (displaced, standing) = match was.roster.opening {
+    :new_batter(latest, earlier) => (latest, earlier)
     :empty(gone) => (gone, before[gone])
     :closed => return false
   }
 
-  next.striker == (if cell.crease.striker == displaced { batter } else { cell.crease.striker })
-    and next.non_striker
-      == (if cell.crease.non_striker == displaced { batter } else { cell.crease.non_striker })
-    and after.opening == :new_batter(batter, before[batter])
-    and every p in 0..11 {
-      p == batter or after.standings[p] == if p == displaced { was } else { before[p] }
-    }
-}
-
-// What one cell does to the batters. The new batter is new until the next delivery.
-pub spec fn batters_follow(order: [Player], cell: Cell, next: Crease, after: Roster) -> Bool {
-  if leaver(cell) is some(batter) { return is_replaced(batter, order, cell, next, after) }
-  if is_played(cell)
-      and cell.entry is :event(:came_in(batter))
-      and is_free_to_come(batter, cell.roster) {
-    return is_brought_in(batter, cell, next, after)
+  expected = if was.crease.striker == displaced {
+    Crease { ..was.crease, striker: batter }
+  } else {
+    Crease { ..was.crease, non_striker: batter }
   }
 
-  ends_follow(cell, next)
-    and after.standings == cell.roster.standings
-    and if played_ball(cell) is none {
-      after.opening == cell.roster.opening
-    } else {
-      after.opening is :closed
+  now.crease == expected
+    and now.roster.opening == :new_batter(batter, before[batter])
+    and every p in 0..11 {
+      p == batter or now.roster.standings[p] == if p == displaced { standing } else { before[p] }
     }
 }
 
@@ -225,9 +258,17 @@ pub spec fn is_consistent(crease: Crease, roster: Roster) -> Bool {
     }
 }
 
-// At the start nobody has left, and the openers aren't new batters.
-pub spec fn is_opening_roster(roster: Roster) -> Bool {
-  roster.opening is :closed and every p in 0..11 { roster.standings[p] is :yet_to_bat | :batting }
+// The first two in the order open. They aren't new batters, and nobody has left yet.
+pub spec fn opens_in_order(card: Card) -> Bool {
+  order = card.lineup.order.players
+  start = at_start(card)
+  start.crease == Crease { striker: order[0], non_striker: order[1] }
+    and start.roster.opening is :closed
+    and every p in 0..11 { start.roster.standings[p] is :yet_to_bat | :batting }
+}
+
+pub spec fn at_start(card: Card) -> Batters {
+  if card.cells.first() is some(first) { batters_at(first) } else { batters_of(card.lineup) }
 }
 
 pub spec fn is_in(batter: Int, crease: Crease) -> Bool {

@@ -1,7 +1,7 @@
 // Who is batting, who has batted, and who is still to come.
 import ./crease { Crease }
-import ./delivery { End, Player, team_size }
-import ./entry { Event }
+import ./delivery { Delivery, Dismissal, End, Player, team_size }
+import ./entry { Event, Leaving }
 import ./laws
 import ./order { Order }
 
@@ -67,17 +67,51 @@ pub fn Lineup.fits(self, event: Event) -> Bool {
   }
 }
 
-pub fn Lineup.swap_ends(edit self) { @crease = @crease.swapped() }
+fn Lineup.swap_ends(edit self) { @crease = @crease.swapped() }
 
-// Once a ball has been bowled, nobody is new.
-pub fn Lineup.settle(edit self) {
+// `dismissal` is the ball's own, if the replay lets it stand.
+pub fn Lineup.add_ball(edit self, ball: Delivery, dismissal: Dismissal?, ends_over: Bool) {
   require not @is_short()
+  claim @order == old @order
+  claim laws.follows_ball(
+    @order.players,
+    ball,
+    dismissal,
+    ends_over,
+    laws.batters_of(old self),
+    laws.batters_of(self),
+  )
+
+  // Whoever has been in is still on the card, and isn't new.
+  claim every p in 0..team_size {
+    if (old @appeared).has(p) {
+      @appeared.has(p) and not (@roster.opening is :new_batter(batter, _) and batter == p)
+    }
+  }
 
   @roster.opening = :closed
+  if ball.runs % 2 == 1 { @swap_ends() }
+  if dismissal is some(standing) { @replace_batter(standing.batter, standing.end, is_out: true) }
+  if ends_over { @swap_ends() }
+}
+
+// A batter who's at the crease leaves it even if the event doesn't otherwise fit.
+pub fn Lineup.add_event(edit self, event: Event) {
+  claim @order == old @order
+  claim laws.follows_event(@order.players, event, laws.batters_of(old self), laws.batters_of(self))
+
+  match event {
+    :leaving(Leaving { exit, batter, .. }) => if @crease.has(batter) {
+      @replace_batter(batter, @crease.end_of(batter), is_out: exit.is_wicket)
+    }
+    :came_in(batter) => if @can_come_in(batter) { @bring_in(batter) }
+    :swap => @swap_ends()
+    :penalty => {}
+  }
 }
 
 // The first in the order who's yet to bat goes to `end`.
-pub fn Lineup.replace_batter(edit self, batter: Player, end: End, is_out: Bool) {
+fn Lineup.replace_batter(edit self, batter: Player, end: End, is_out: Bool) {
   require @crease.has(batter) and not @is_short()
 
   next = @order.players.first_where(player => @roster.standings[player] is :yet_to_bat)
@@ -93,7 +127,7 @@ pub fn Lineup.replace_batter(edit self, batter: Player, end: End, is_out: Bool) 
 }
 
 // The new batter, if there is one, makes way and goes back to being as they were.
-pub fn Lineup.bring_in(edit self, batter: Player) {
+fn Lineup.bring_in(edit self, batter: Player) {
   require @can_come_in(batter)
 
   (displaced, was) = match @roster.opening {

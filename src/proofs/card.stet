@@ -14,6 +14,39 @@ pub proof fn no_silent_dismissal(card: Card, at: Size) {
   prove not laws.is_true_of(:not_on_strike, card.terms, card.cells[at])
 }
 
+// A batter who has gone off faces no ball, unless they were hurt and the scorer brought them back.
+pub proof fn gone_batter_faces_no_ball(card: Card, left: Size, faced: Size, batter: Player) {
+  require left < faced < card.cells.size and laws.leaver(card.cells[left]) == batter
+  require card.cells[faced].entry is :ball(_) and laws.is_played(card.cells[faced])
+  require laws.is_in(batter, card.cells[faced].crease)
+  claim card.cells[left].entry is :event(:leaving(leaving)) and leaving.exit is :retired_hurt
+  claim any at in left + 1..faced { card.cells[at].entry == :event(:came_in(batter)) }
+
+  stays_off(card, left, faced, batter)
+}
+
+proof fn stays_off(card: Card, left: Size, later: Size, batter: Player) {
+  require left < later < card.cells.size and laws.leaver(card.cells[left]) == batter
+  claim card.cells[later].roster.standings[batter] is :hurt | :out
+    or any at in left + 1..later { card.cells[at].entry == :event(:came_in(batter)) }
+
+  if later > left + 1 { stays_off(card, left, later - 1, batter) }
+  is_off_after(
+    card.lineup.order.players,
+    card.cells[later - 1],
+    laws.batters_at(card.cells[later]),
+    batter,
+  )
+}
+
+proof fn is_off_after(order: [Player], cell: Cell, now: laws.Batters, batter: Player) {
+  require laws.is_consistent(cell.crease, cell.roster) and laws.batters_follow(order, cell, now)
+  claim if cell.roster.standings[batter] is :hurt | :out
+      and cell.entry != :event(:came_in(batter)) {
+    now.roster.standings[batter] is :hurt | :out
+  }
+}
+
 // Whatever was corrected, the card never has one player at both ends of an unflagged stumping.
 pub proof fn keeper_is_not_bowling(card: Card, cell: Cell) {
   require card.cells.has(cell) and cell.problem is none | some(:bowler(_))
