@@ -2,7 +2,7 @@
 import extra/term_ui as ui
 import ./app { App, Question }
 import ./delivery { Dismissal, How, Player, Runs, team_size }
-import ./entry { Leaving }
+import ./entry { Leaving, penalty_runs }
 import ./line { Line }
 
 const player_keys: [Char; team_size] = ['a', 'b', 'c', 'd', 'e', 'f', 'g', 'h', 'i', 'j', 'k']
@@ -110,12 +110,12 @@ fn pick_event(edit state: App) {
   non_striker = card.lineup.crease.non_striker
   if option('h', "retired hurt") { state.ask(:who_retires(:retired_hurt)) }
   if option('r', "retired out") { state.ask(:who_retires(:retired_out)) }
-  if option('n', "{names[non_striker]}, the non-striker, is run out before the ball") {
+  if option('n', "non-striker run out: {names[non_striker]}") {
     state.ask(:who_ran_out(non_striker))
   }
 
   if not card.is_over() and card.lineup.new_batter() is some(batter) {
-    if option('t', "{names[batter]}, the new batter, is timed out") {
+    if option('t', "timed out: {names[batter]}") {
       state.enter_event(:leaving(Leaving { exit: :timed_out, batter }))
     }
   }
@@ -125,7 +125,9 @@ fn pick_event(edit state: App) {
   }
 
   if option('s', "the batters change ends") { state.enter_event(:swap) }
-  if option('p', "five penalty runs to {state.batters().name}") { state.enter_event(:penalty) }
+  if option('p', "{penalty_runs} penalty runs to {state.batters().name}") {
+    state.enter_event(:penalty)
+  }
 }
 
 fn pick_batter(state: App) -> Player? {

@@ -1190,6 +1190,13 @@ test "a batter who's run out before the ball, timed out or retired out is a wick
   expect screen_after("en\rs").contains("Home 2 run out (sub)")
 }
 
+test "the list of events says who each is for, in full" {
+  screen = screen_after("xbe")
+  expect screen.contains("n non-striker run out: Home 2 │")
+    and screen.contains("t timed out: Home 3 │")
+  expect screen.contains("p 5 penalty runs to Home │")
+}
+
 test "a batter is new from a wicket or a retirement until the next delivery" {
   (keys, is_offered) = each(
     ("", false),
@@ -1201,7 +1208,7 @@ test "a batter is new from a wicket or a retirement until the next delivery" {
     ("xb{left}", false),
     (".....xb", false),
   )
-  expect screen_after("{keys}e", overs: 1).contains("is timed out") == is_offered
+  expect screen_after("{keys}e", overs: 1).contains("t timed out") == is_offered
 }
 
 test "a correction flags a run out before the ball, and its batter stays out" {
