@@ -1,5 +1,5 @@
 #!/usr/bin/env python3
-"""Corrects the first ball of a match far longer than any real one, in the built program."""
+"""Corrects the start of a match far longer than any real one, in the built program."""
 import fcntl
 import json
 import os
@@ -50,6 +50,8 @@ try:
     wait_for(terminal, "Match tied")
     os.write(terminal, b"\t\x1b[H0")
     wait_for(terminal, f"{balls - 1:,} balls changed batter")
+    os.write(terminal, b"ehnep")
+    wait_for(terminal, "5pen")
     os.write(terminal, b"q")
     wait_for(terminal, "\x1b[?1049l")  # This puts the shell's screen back.
     assert program.wait(30) == 0
@@ -58,5 +60,8 @@ finally:
 
 with open("match.json") as file:
     saved = json.load(file)
-assert [cell["ball"]["runs"] for cell in saved["first"]["entries"]] == [0] + [1] * (balls - 1)
+hurt, penalty, *rest = saved["first"]["entries"]
+assert hurt == {"event": {"leaving": {"exit": "retired_hurt", "batter": 1}}}, hurt
+assert penalty == {"event": "penalty"}, penalty
+assert [cell["ball"]["runs"] for cell in rest] == [0] + [1] * (balls - 1)
 assert len(saved["chase"]["entries"]) == balls
