@@ -11,9 +11,10 @@ The match is saved in that file as it changes, and carries on from it next time.
 | `0` to `9`, `.` | Runs off the bat. On an old cell, a correction |
 | `w`, `n`, `b`, `l` or `lb`, then runs | Wide, no-ball, byes or leg byes: `w0`, `n4`, `lb1`, `nb2`, `nlb1` |
 | `x` | A wicket, after `w` or `n` if it fell to one. It asks how |
+| `e` | An event between deliveries. It asks which |
 | `o`, `O` | Choose the over's bowler, or who takes over from this ball |
 | Arrows, Home, Enter | Move about, go to the first ball, go back to the next ball |
-| `i`, Delete, Backspace | Insert a missed ball, delete this one, delete the one before |
+| `i`, Delete, Backspace | Insert a missed ball, delete this cell, delete the one before |
 | `f` | Go to the next flagged entry, and see why it doesn't fit |
 | `u`, `r` | Undo, redo |
 | Tab, `s`, `t`, `?`, `q` | Other innings, full scorecard, teams, all the keys, quit |
@@ -24,40 +25,54 @@ To see a correction, start a new match and press Esc. Type `1k` (a single, bowle
 
 Either put the single back, or type `xb` there to say that it was Home 1 after all.
 
+An event gets its own cell, at the end or before the old cell that you're on. It isn't a delivery, so nobody faces or bowls it. It's deleted and undone like a ball, but can't be typed over.
+
+| After `e` | Event | Cell |
+|-|-|-|
+| `h`, `r` | Retired hurt, or retired out. It asks who | `hurt`, `out` |
+| `n` | The non-striker is run out before the ball. It asks which fielder | `out` |
+| `t` | The new batter is timed out | `out` |
+| `i` | Someone else came in, in place of the new batter. This is how a hurt batter returns, even when nobody else is left | `in` |
+| `s` | The batters change ends, as after a short run | `swap` |
+| `p` | Five penalty runs to the side whose innings is on show, even before the chase or after the first innings | `5pen` |
+
 A name that doesn't fit is shortened to its surname, with an initial if two of the side share it: `K Yadav`. Under a cell it's three letters, or the initial and two letters if those are shared: `MMa`. Players who still look alike get `#` and their place in the batting order, as the teams screen has it, and the name is cut to make room: `R Sharma#1` on the card, and `R#1` under a cell.
 
 ## What's proved
-These hold for any deliveries and any batting order, whenever the code returns. That it never panics isn't proved.
+These hold for any deliveries, any events and any batting order, whenever the code returns. That it never panics isn't proved.
 
 **An innings** (src/card.stet and src/proofs/, in the terms of src/laws.stet):
-- The total is the batters' runs plus the extras. It's also the bowlers' runs plus the byes and leg byes.
+- The total is the batters' runs plus the extras. It's also the bowlers' runs plus the byes, leg byes and penalty runs.
 - The total, the score after each ball, each kind of extra, each batter's runs and balls faced, and each bowler's balls, runs and wickets are what the entries add up to.
 - The scorecard's lists of batters and bowlers leave out nobody who has figures, and name nobody twice. The listed batters' runs and the extras make the total.
-- Wides and no-balls never use up a ball, and every other delivery in the innings uses one.
-- The first two in the order open, and the strike follows odd runs and the end of the over. After a wicket, the next in the order comes in at the end where it fell.
-- Nobody is given out but the batter who was recorded. That batter is out exactly when the ball counts, they were in, and its runs didn't win the match. A batter who's out never bats again, and isn't out twice.
+- Wides and no-balls never use up a ball, and every other delivery in the innings uses one. An event never uses up a ball or changes a bowler's figures.
+- The first two in the order open, and the strike follows odd runs, the end of the over and a `swap`. After a wicket or a retirement, the first in the order who's yet to bat comes in at that end, and is the new batter until the next delivery.
+- An `in` puts a batter who's hurt or yet to bat in the new batter's place, or at an end that was left empty. Whoever makes way goes back to being as they were.
+- A batter who has gone off faces no ball, unless they retired hurt and an `in` has named them since.
+- Nobody is given out but the batter who was recorded. That batter is out exactly when the ball counts, they were in, and its runs didn't win the match. An `out` or a `hurt` takes off the batter it names exactly when it counts and they were in, and only an `out` is a wicket. A batter who's out never bats again, and isn't out twice.
 - A counted ball's dismissal has a flag of its own exactly when the match was already won, its batter wasn't in, its batter had to be on strike and wasn't, the ball rules it out, it fell to a boundary, or it's a stumping by the bowler. The reason that's given is true.
-- If a bowler bowls in two overs running, or an over changes hands where nobody was said to take over, one of the two balls is flagged. So is a takeover on an over's first ball.
+- A counted event is flagged exactly when its batter wasn't batting, wasn't the non-striker, wasn't the new batter or couldn't come in, as that event requires. The words that explain it are only tested.
+- Events are left out of this rule and the next. If a bowler bowls in two overs running, or an over changes hands where nobody was said to take over, one of the two balls is flagged. So is a takeover on an over's first ball.
 - A bowler's flag is true: they bowled in the over before, or they took over when the over had no unflagged ball, or the other bowler that it names has bowled in this one. The last kind is never put on a bowler who takes over, or who carries on from an unflagged ball.
-- Every entry keeps its cell, as typed. It's counted until the overs, the wickets or the target end the innings, and flagged after that.
+- Every entry keeps its cell, as typed. It's counted until the overs, the wickets, the target or a lack of batters end the innings, and flagged after that. But an `in` counts if only batters are lacking. Penalty runs always count where there's no target, and before a chase's first ball unless the side is out.
 
 **The match** (src/book.stet):
-- Each side bats in its own order, and the chase is played to one more than the first innings' total as it now stands.
-- There's a result once the chase has ended. The side with more runs wins, by the difference or by the wickets that it has left, which is at least one.
+- Each side bats in its own order, and the chase is played to one more than the first innings' total as it now stands. Until the first innings has ended or the chase has a delivery, the chase hasn't begun, and has no target.
+- There's a result once the chase has begun and ended. The side with more runs wins, by the difference or by the wickets that it has left, which is at least one.
 - The count of flags covers both innings, and the search for the next one finds a flagged entry if there is any.
 
-**Corrections** (src/entries.stet, src/settings.stet and src/side.stet):
+**Corrections** (src/entries.stet, src/events.stet, src/settings.stet and src/side.stet):
 - Once `w` or `n` is typed for a ball, no later letter or number of runs makes it a legal one.
-- Typing runs or a wicket over a cell, withdrawing its dismissal, inserting a ball or deleting one does that, and changes nothing else in the match, except that a new ball or taking back the last one may change who is waiting to bowl. Typing runs keeps the dismissal, and typing a wicket replaces the runs and the kind too. Runs given after `x` are recorded as completed, so they're no boundary, and runs typed over a cell aren't. A new ball leaves the earlier ones alone. Who is then waiting to bowl is only tested.
-- Choosing a bowler for balls already typed gives them that over, or the rest of it, and changes no runs, no dismissal and no ball of another over.
+- Typing runs or a wicket over a cell, withdrawing its dismissal, inserting a ball or an event, or deleting either does that, and changes nothing else in the match, except that a ball with no other after it may change who is waiting to bowl when it's added or taken back. So none of them moves an event to another batter. Runs or a wicket typed over an event change nothing. Typing runs keeps the dismissal, and typing a wicket replaces the runs and the kind too. Runs given after `x` are recorded as completed, so they're no boundary, and runs typed over a cell aren't. A new ball leaves the earlier ones alone. Who is then waiting to bowl is only tested.
+- Choosing a bowler for balls already typed gives them that over, or the rest of it, and changes no runs, no dismissal, no event and no ball of another over.
 - Changing a name, the overs or the order changes no entry. A player's new name goes to whoever bats at that place, and to nobody else.
 
 ## What's only tested
 The proofs start at an action, such as "type these runs here", and stop at the replayed card. So these are only tested:
-- **From a key to its action** (src/view.tests): which kind of extra the letters make, that a half-typed entry outlasts a choice of bowler or another screen, the batters that a wicket's questions offer, which innings is on show, whether a new ball is accepted, who bowls it and whether they take over, moving a batter in the order, and undo. Random keys are tried too, and random runs of actions are undone and redone. In random runs that include leaving and starting again, each over's first ball goes to its chosen bowler, and retyped balls keep their bowlers. In generated overs, a bowler who's flagged as being in another's over carries on.
+- **From a key to its action** (src/view.tests): which kind of extra the letters make, that a half-typed entry outlasts a choice of bowler or another screen, the events and the batters that the questions offer, which innings is on show, whether a new ball or event is accepted, who bowls it and whether they take over, moving a batter in the order, and undo. Random keys are tried too, and random runs of actions are undone and redone. In random runs that include leaving and starting again, each over's first ball goes to its chosen bowler, and retyped balls keep their bowlers. In generated overs, a bowler who's flagged as being in another's over carries on. Random runs with and without events have the same bowlers.
 - **From the card to the screen.** For generated matches, the scorecards and the table are read back off the screen, compared with the card, and added up (src/screen.tests). Examples cover the banner, the wording and the colors.
 - **Names.** For generated sides, no two players look the same in the table or on either scorecard (src/names.tests).
-- **Maidens, fours and sixes** are compared with an independent model, along with the strike and the dismissals (src/model.tests).
+- **Maidens, fours and sixes** are compared with an independent model, along with the strike, the dismissals, the events and the order of the card's rows (src/model.tests).
 - **Which ball is blamed** when one slips into a neighboring over: the first flag is on the first ball that moved (src/card.tests).
 - **Saving** (src/main.tests and src/book_file.tests), including with crashes, power cuts, a full disk, signals, two scorers on one file, and a file from an earlier version.
 
