@@ -89,7 +89,11 @@ pub fn Side.correct_bowler(edit self, from: Size, to: Size, bowler: Player, take
   require from <= to <= @entries.size
   claim differ_only_in(@entries, old @entries, from, to)
   claim every i in from..to {
-    @entries[i] == with_bowler((old @entries)[i], bowler, takes_over and i == from)
+    match (old @entries)[i] {
+      :ball(was) =>
+        @entries[i] == :ball(Delivery { ..was, bowler, takes_over: takes_over and i == from })
+      :event(event) => @entries[i] == :event(event)
+    }
   }
 
   for i in from..to {
