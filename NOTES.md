@@ -1,8 +1,7 @@
 # Notes
 
 ## Open questions
-- **What if penalty runs alone reach the target, before the chase has had a ball?** Once the first innings has ended, the chasing side has won, and another `ep` is refused. All the penalty runs that come before the chase's first ball still count, unflagged, even those past the target.
-- **Can `i` bring back a hurt batter after balls that a correction has left past the end of the innings?** It can. Those balls stay flagged, and take no place in an over for as long as a hurt batter could come back, so they all sit in the over where the innings stopped.
+- **What if a short name makes two of a side look the same?** Rule 8 comes first. A player with no short name takes an initial, as for a shared surname, so beside Mahi's `Mah`, Keshav Maharaj is `KMa`. A short name never takes an initial. Any who still look alike are numbered, so "van der Dussen" and "van der Merwe" are `v#1` and `v#2` under a cell, and not both `van`.
 
 ## Rules that must always hold
 1. The team's total is always the batters' runs plus the extras.
@@ -16,6 +15,8 @@
 9. An event never uses up a ball or changes a bowler's figures.
 10. A batter who has gone off faces no ball, unless they were hurt and I bring them back.
 11. No correction moves an event to another batter, and one that it contradicts is flagged.
+12. A short name changes no entry, no score and nobody's full name.
+13. A short name stays with the player that I gave it to.
 
 ## Other rules
 - This is limited-overs cricket: eleven a side, one innings each. Free hits, bowlers' quotas, rain rules and super overs aren't applied.
@@ -26,9 +27,10 @@
 - Whoever leaves by an event is replaced at the end where they stood. Each `out` is a wicket for no bowler, and "retired hurt" isn't a wicket, so it doesn't narrow a win by wickets either.
 - The new batter is the latest to come in after a wicket or a retirement, even by `i`, until the next delivery, even a wide. Without one, or once the innings has ended, `t` and `i` aren't offered. Nor is `i` if nobody could come in.
 - A hurt batter returns only by `i`, to the same row of the card. The batter whom `i` displaces is again yet to bat, at their own place in the order, or retired hurt.
-- If a batter leaves and nobody is yet to bat, the innings ends. While balls remain and the target isn't reached, `i` is still offered, and brings a hurt batter back to the empty end.
+- If a batter leaves and nobody is yet to bat, the innings ends. While balls remain and the target isn't reached, `i` is still offered, and brings a hurt batter back to the empty end. That holds even after balls that a correction has left past the end. Those stay flagged, and take no place in an over for as long as a hurt batter could come back, so they all sit in the over where the innings stopped.
 - An event is flagged if its batter wasn't batting, wasn't the non-striker (`n`), wasn't the new batter (`t`) or couldn't come in (`i`). An `i` that names the new batter isn't flagged. A flagged leaving still takes its batter off if they were at the crease, and marks them `!` on the card. Any other flagged event does nothing.
 - Penalty runs are extras. They count after the first innings has ended, and raise the target, but not after the chase has ended.
+- Penalty runs alone can win the match, once the first innings has ended, and another `ep` is then refused. All that come before the chase's first ball count, unflagged, even those past the target.
 - While the first innings is unfinished, a chase with no delivery hasn't begun: it has no target and no result, and the match reopens in the first innings. Its first ball is accepted, and is flagged if penalty runs had already reached the target.
 - While a dismissal is flagged, the batter it names stays out if they were at the crease. If not, nobody is out until the scorer mends it.
 - A takeover is stored on its first ball and goes with it, so deleting that ball flags the rest of the spell. If it was the last ball, retyping it brings the takeover back.
@@ -51,7 +53,9 @@
 - An entry that's half typed lasts through a choice of bowler or a look at another screen. Esc, Backspace, moving, undo, redo or another change, such as an event, drops it, and its prompt goes.
 - Byes and leg byes off a no-ball aren't charged to the bowler. A no-ball counts as a ball faced, and a wide doesn't.
 - A batter's name under a cell turns yellow if the last correction gave them that ball, even if the cell is flagged. That lasts until a new ball or event, an undo or a look at the other innings.
-- A name that doesn't fit is shortened to its last word, leaving out notes such as (c) or †. Under a cell it's the first three letters of that.
+- A name that doesn't fit gives way to the player's short name, with all its words, beside an over, on both scorecards and in how a batter was out. If that's too long as well, it's cut with "…". Under a cell it's always the short name's first three characters, leaving out spaces. Questions and the line under the table never use it.
+- With no short name, a name that doesn't fit is shortened to its last word, leaving out notes such as (c) or †. Under a cell it's the first three letters of that. It keeps its initial even if the player who shares the surname has a short name.
+- `n` on a player's row asks for their short name with an empty answer, and stays on that row. An answer that changes nothing is no step to undo. If the row is too narrow for both, the full name is cut.
 - Surnames are the same whatever their case or notes. A name of one word has no initial to add, so it stays as it is unless it looks like another. Two players with the very same name are numbered too, except where whole names are shown: under the table, in questions and on the teams screen.
 - A new match has 20 overs. Undo reaches back to when the program started, and choosing a bowler is a step of its own.
 - A change is saved within about a tenth of a second, and on leaving. If a save fails, or another program has changed the file, a warning stays up and scoring goes on. If it still fails on leaving, the match is printed and the exit code is 1.
