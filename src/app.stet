@@ -54,6 +54,8 @@ pub data App {
   setup_row: Size = 0,
   // This is none unless a setting is being edited.
   typed_setting: Text? = none,
+  // This is none unless a short name is being asked for.
+  typed_short_name: Text? = none,
   save_failure: Text? = none,
   history: History = History.new(),
 }

@@ -7,7 +7,13 @@ import ./side { Name }
 
 with Fs, Disk, FileInfo, FileControl = FakeDisk.new()
 
-data Team { name: Name, renamed: (Player, Name), swap: (Place, Place), entries: List<Entry> }
+data Team {
+  name: Name,
+  renamed: (Player, Name),
+  short_names: [Name?; 11],
+  swap: (Place, Place),
+  entries: List<Entry>,
+}
 
 test "any match is the same when it's read back" (overs: Overs, first: Team, chase: Team) {
   var scorebook = Book.new(overs)
@@ -15,6 +21,7 @@ test "any match is the same when it's read back" (overs: Overs, first: Team, cha
     edit batters = scorebook.side(innings)
     batters.name = team.name
     batters.players[team.renamed.0] = team.renamed.1
+    batters.short_names = team.short_names
     batters.order.swap(team.swap.0, team.swap.1)
     for at, entry in team.entries { batters.insert(at, entry) }
   }
@@ -65,4 +72,15 @@ test "a file from before events keeps its balls, its order and its choice of bow
   figures = scorebook.replay().first.batting[4]
   expect figures.runs == 4 and figures.fours == 0
   expect scorebook.first.choices.next(0, is_over_empty: false)?.bowler == 9
+}
+
+test "a file from before short names opens with none" {
+  players = `"players":["a","b","c","d","e","f","g","h","i","j","k"]`
+  four = `{"ball":{"stet_version":2,"kind":"fair","runs":4,"bowler":10}}`
+  team = `{"stet_version":2,"name":"Home",` + players + `,"entries":[` + four + "]}"
+  io.save("match.json", `{"overs":20,"first":` + team + `,"chase":` + team + "}")
+
+  scorebook = BookFile.open("match.json").saved else panic("it wasn't read")
+  expect scorebook.first.short_names.all(name => name is none)
+  expect scorebook.replay().first.total == 4
 }

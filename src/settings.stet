@@ -43,6 +43,21 @@ pub fn App.change_setting(edit self, setting: Setting, typed: Str) -> Bool {
 
 fn parse_overs(text: Str) -> Overs? { Overs.of(try text.to_int()) }
 
+pub fn App.short_name_at(self, place: Place) -> Name? {
+  @batters().short_names[@batters().order.players[place]]
+}
+
+// A blank answer removes the short name.
+pub fn App.change_short_name(edit self, place: Place, typed: Str) {
+  @cancel()
+  short_name = Name.of(unicode.trim(typed))
+  if short_name == @short_name_at(place) { return }
+
+  @remember()
+  player = @batters().order.players[place]
+  @book.side(@innings).short_names[player] = short_name
+}
+
 pub fn App.swap_batters(edit self, a: Place, b: Place) {
   claim @batters().entries == (old self).batters().entries and @fielders() == (old self).fielders()
 

@@ -10,6 +10,8 @@ pub type Name = Text where not it.is_blank(), "can't be blank"
 pub type Side {
   pub name: Name,
   pub players: [Name; team_size],
+  // What each player goes by, if the scorer has said. Like `players`, it's in team sheet order.
+  pub short_names: [Name?; team_size] = [none; team_size],
   pub order: Order = Order.new(),
   pub readonly entries: List<Entry> = [],
   // Who is to bowl to this team.

@@ -16,6 +16,7 @@ const left = "\x1b[D"
 const home = "\x1b[H"
 const delete = "\x1b[3~"
 const backspace = "\x7f"
+const escape = "\x1b"
 
 // Chooses the last player to open the bowling.
 const opening = "ok"
@@ -394,6 +395,7 @@ test "every kind of change can be undone and redone" {
     "{left}xca",
     "t{down}{down}+",
     "t{down.repeat(12)}\rDan Worrall\r",
+    "t{down}{down}nDan\r",
   )
   expect state_after(keys + change).book != state_after(keys).book
   expect state_after(keys + change + "u").book == state_after(keys).book
@@ -1336,4 +1338,76 @@ test "balls from before the batter came back are flagged, and use up none of the
   expect screen.contains("Home 0/9 (2.0)") and screen.contains("4 entries flagged")
   expect screen.contains("Away 10 1.0 1 0 3")
   expect screen_after(keys).contains("2.1 Away 11 to Home 9")
+}
+
+// From the table, opens the teams screen at this place in the order, counted from 1.
+fn to_player(place: Int) -> Text { "t{home}{down.repeat(place + 1)}" }
+
+// Each piece is typed by itself, since Esc and the key after it would be read as one.
+fn type_pieces(edit state: App, pieces: [Text]) -> Text {
+  var screen = ""
+  for keys in pieces {
+    screen = type_into(edit state, keys).text().words().list().join(" ")
+  }
+
+  screen
+}
+
+// Gives a player of the side on show both names on the teams screen, and goes back to the table.
+fn name_player(edit state: App, place: Int, name: Str, short_name: Str) {
+  _ = type_pieces(edit state, [
+    "{to_player(place)}\r{name}\r" + if place < 11 { escape } else { "" },
+    "{home}{down.repeat(place + 1)}n{short_name}\r{escape}",
+  ])
+}
+
+fn with_de_kock(place: Int = 1) -> App {
+  var state = App.new(Book.new(20))
+  name_player(edit state, place, "Quinton de Kock", " de Kock ")
+  state
+}
+
+test "n asks for a short name, which is trimmed and shown after the name" {
+  var state = with_de_kock()
+  expect type_pieces(edit state, ["t"]).contains("│ No. 1 Quinton de Kock [de Kock] │")
+  expect type_pieces(edit state, ["n"]).contains("Short name for Quinton de Kock")
+  expect type_pieces(edit state, ["QdK\r"]).contains("Quinton de Kock [QdK] │ │ No. 2 Home 2 │")
+  expect state.typed_short_name is none and state.setup_row == 2
+}
+
+test "an empty answer removes a short name, and Esc changes nothing" {
+  var state = with_de_kock()
+  before = state.book
+  expect type_pieces(edit state, ["tnQdK{escape}"]).contains("Quinton de Kock [de Kock]")
+  expect state.book == before and state.typed_short_name is none
+  expect type_pieces(edit state, ["n{each("", "  ", "\u{a0}")}\r"]).contains("Quinton de Kock │")
+  expect state.short_name_at(0) is none
+}
+
+test "an answer that leaves the short name as it was is no step to undo" {
+  expect symbols_after("4{to_player(1)}n\ru") == ""
+  expect state_after("{to_player(1)}nQ\rn Q\ru").short_name_at(0) is none
+}
+
+test "n asks nothing on the other rows, and the line of keys that mentions it fits" {
+  keys = "t{each("", down)}"
+  expect screen_after("{keys}n") == screen_after(keys)
+  expect state_after("{keys}n").kind is :fair and state_after("{keys}n").typed_short_name is none
+
+  var state = state_after("")
+  expect type_into(edit state, keys).text().lines()[23]
+    == "enter edit  n short  tab other team  - up  + down  escape score  ? keys  q quit"
+}
+
+test "a short name goes to the batter on that row, of the side on show" {
+  (tab, innings) = each(("", Innings.first), ("\t", Innings.chase))
+  scorebook = state_after("{tab}{to_player(1)}+nBurns\r").book
+  expect scorebook.side(innings).short_names[..2] == ["Burns", none]
+  expect scorebook.side(innings.other()).short_names.all(name => name is none)
+}
+
+test "a name that fills its row doesn't hide its short name" {
+  var state = App.new(Book.new(20))
+  name_player(edit state, 1, "Amunugama ".repeat(8), "Raj")
+  expect type_pieces(edit state, ["t"]).contains("… [Raj] │")
 }
