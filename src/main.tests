@@ -241,3 +241,14 @@ test "events are still there after leaving, and penalty runs don't begin the cha
     press(again, "s", "pen 10")
   })
 }
+
+test "a short name is still with its player after leaving" with scenarios {
+  on_machine(() => {
+    scorer = start("Batting first")
+    press(scorer, "\x1b[B\x1b[Bnde Kock\r+", "No. 2  Home 1 [de Kock]")
+    scorer.type_text("tok14q")
+    expect scorer.wait_for_exit(5s) == 0
+    again = start("2   deK deK")
+    press(again, "t", "No. 2  Home 1 [de Kock]")
+  })
+}

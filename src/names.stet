@@ -8,15 +8,20 @@ import ./wording
 
 const cell_letters = 3
 
-// Falls back on the surname if the whole name doesn't fit, with an initial if another has it too.
+// If the whole name doesn't fit, falls back on the short name, or else on the surname. That takes
+// an initial if another has it too, as a surname or as the short name that's shown for them.
 pub fn within(side: Side, columns: Size) -> List<Text> {
   surnames = side.players.map(name => spelling(wording.surname(name)))
+  short_names = short_names_needed(side, columns)
   var shown = List<Text>()
   for player, name in side.players {
     shown.push(
       if tui.display_width(name) <= columns {
         name
-      } else if is_repeated(surnames, player) and wording.initial(name) is some(initial) {
+      } else if short_names[player] is some(short_name) {
+        tui.truncate(short_name, columns)
+      } else if is_shared(surnames, short_names, player)
+          and wording.initial(name) is some(initial) {
         tui.truncate("{initial} {wording.surname(name)}", columns)
       } else {
         tui.truncate(wording.surname(name), columns)
@@ -27,17 +32,26 @@ pub fn within(side: Side, columns: Size) -> List<Text> {
   told_apart(side, shown, columns)
 }
 
-// Cuts off the end of a name that doesn't fit.
+// If the whole name doesn't fit, falls back on the short name, or else cuts off the end.
 pub fn cut_to(side: Side, columns: Size) -> List<Text> {
-  told_apart(side, side.players.map(name => tui.truncate(name, columns)), columns)
+  var shown = List<Text>()
+  for player, short_name in short_names_needed(side, columns) {
+    shown.push(tui.truncate(short_name else side.players[player], columns))
+  }
+
+  told_apart(side, shown, columns)
 }
 
-// The start of the surname, with an initial in place of one letter if another's starts the same.
+// The start of the short name, or else of the surname. That has an initial in place of one letter
+// if another's surname or short name starts the same.
 pub fn under_cells(side: Side) -> List<Text> {
   var shown = side.players.map(name => surname_start(name, cell_letters))
   starts = shown.map(start => spelling(start))
+  short_starts = side.short_names.map(given => given.map(short_name => short_start(short_name)))
   for player, name in side.players {
-    if is_repeated(starts, player) and wording.initial(name) is some(initial) {
+    if short_starts[player] is some(start) {
+      shown[player] = start
+    } else if is_shared(starts, short_starts, player) and wording.initial(name) is some(initial) {
       shown[player] = "{initial}{surname_start(name, cell_letters - 1)}"
     }
   }
@@ -45,8 +59,27 @@ pub fn under_cells(side: Side) -> List<Text> {
   told_apart(side, shown, cell_letters)
 }
 
+// Has none for a player whose whole name fits.
+fn short_names_needed(side: Side, columns: Size) -> List<Text?> {
+  var needed = List<Text?>()
+  for player, name in side.players {
+    needed.push(if tui.display_width(name) > columns { side.short_names[player] } else { none })
+  }
+
+  needed
+}
+
 fn surname_start(name: Str, letters: Size) -> Text {
   unicode.first_graphemes(wording.surname(name), letters)
+}
+
+fn short_start(short_name: Str) -> Text {
+  unicode.first_graphemes(unicode.words(short_name).join(""), cell_letters)
+}
+
+fn is_shared(spellings: [Text], short_names: [Text?], player: Player) -> Bool {
+  is_repeated(spellings, player)
+    or short_names.any(other => other is some(name) and spelling(name) == spellings[player])
 }
 
 // Numbers the players who look alike. That can make one look like a third, whose own name ends

@@ -29,7 +29,7 @@ table Family | text: Str {
   number     | "#10"
 }
 
-data Person { given: Given, family: Family, is_captain: Bool }
+data Person { given: Given, family: Family, is_captain: Bool, goes_by: Family? }
 
 fn Person.name(self) -> Text {
   "{@given.text}{@family.text}{if @is_captain { " (c)" } else { "" }}"
@@ -42,6 +42,11 @@ fn innings_of(people: [Person; 11]) -> App {
   for player, person in people {
     scorebook.first.players[player] = person.name()
     scorebook.chase.players[player] = person.name()
+    if person.goes_by is some(short_name) {
+      scorebook.first.short_names[player] = Text(short_name.text)
+      scorebook.chase.short_names[player] = Text(short_name.text)
+    }
+
     for ball in 0..6 {
       is_out = ball == 0 and player < 9
       scorebook.first.insert(player * 6 + ball, :ball(Delivery {
@@ -98,7 +103,7 @@ test "no two of a side look the same anywhere, and a shared surname is never alo
       }
 
       is_shared = people.count(other => other.family == person.family) > 1
-      if is_shared and person.given is not :no_name {
+      if is_shared and person.given is not :no_name and person.goes_by != person.family {
         expect name != person.family.text or name.ends_with("#{player + 1}")
       }
     }
@@ -132,12 +137,54 @@ type Columns = Int where 3 <= it <= 17
 
 test "any names are told apart within the room that there is" (
   players: [side.Name; 11],
+  short_names: [side.Name?; 11],
   columns: Columns,
 ) {
-  team = side_with(players)
+  var team = side_with(players)
+  if each(false, true) { team.short_names = short_names }
   for shown in [within(team, columns), cut_to(team, columns)] {
     expect Set.of(shown).size == 11 and shown.all(name => tui.display_width(name) <= columns)
   }
 
   expect Set.of(under_cells(team)).size == 11
+}
+
+fn side_going_by(given: [(Text, Text)]) -> Side {
+  var team = side_with(given.map(((name, _)) => name))
+  for player, (_, short_name) in given { team.short_names[player] = side.Name.of(short_name) }
+  team
+}
+
+test "a short name is used only once the name doesn't fit, and is cut only once it doesn't" {
+  team = side_going_by([("Shakib Al Hasan", "Shakib (c)")])
+  (columns, shown) =
+    each((15, "Shakib Al Hasan"), (14, "Shakib (c)"), (10, "Shakib (c)"), (9, "Shakib (…"))
+  expect within(team, columns)[0] == shown and cut_to(team, columns)[0] == shown
+}
+
+test "under a cell, a short name has three characters that aren't spaces, even if the name fits" {
+  (short_name, shown) =
+    each(("A B de V", "ABd"), ("d\u{a0}K", "dK"), ("Zoe\u{308}y", "Zoe\u{308}"), ("O'K", "O'K"))
+  expect under_cells(side_going_by([("Li", short_name)]))[0] == shown
+}
+
+test "a player keeps their initial when their namesake gets a short name" {
+  team = side_going_by([("Mitchell Marsh", "Bison"), ("Shaun Marsh", "")])
+  expect within(team, 9)[..2] == ["Bison", "S Marsh"] and under_cells(team)[..2] == ["Bis", "SMa"]
+}
+
+test "a surname that looks like another's short name takes an initial, where that's shown" {
+  team = side_going_by([("MS Dhoni", "Mahi"), ("Gurpreet Mahi", "")])
+  expect under_cells(team)[..2] == ["Mah", "GMa"]
+  expect within(team, 7)[..2] == ["Mahi", "G Mahi"] and within(team, 8)[..2] == ["MS Dhoni", "Mahi"]
+}
+
+test "short names that look alike are numbered" {
+  team = side_going_by([
+    ("Rassie van der Dussen", "van der Dussen"),
+    ("Roelof van der Merwe", "van der Merwe"),
+  ])
+  expect under_cells(team)[..2] == ["v#1", "v#2"]
+    and within(team, 9)[..2] == ["van der#1", "van der#2"]
+  expect within(team, 11)[..2] == ["van der Du…", "van der Me…"]
 }

@@ -1411,3 +1411,65 @@ test "a name that fills its row doesn't hide its short name" {
   name_player(edit state, 1, "Amunugama ".repeat(8), "Raj")
   expect type_pieces(edit state, ["t"]).contains("… [Raj] │")
 }
+
+test "a short name is under a cell and beside the table, and the name is whole where it fits" {
+  var state = with_de_kock()
+  screen = type_pieces(edit state, ["ok4"])
+  expect screen.contains("│ deK deK +4 │") and screen.contains("││ de Kock* 4 (1)")
+  expect screen.contains("0.2 Away 11 to Quinton de Kock ")
+  expect type_pieces(edit state, ["s"]).contains("│ Quinton de Kock* not out 4 1 ")
+}
+
+test "a bowler and a fielder go by their short names, but are whole in a question" {
+  var state = App.new(Book.new(20))
+  _ = type_into(edit state, "\t")
+  name_player(edit state, 1, "Quinton de Kock", "de Kock")
+  name_player(edit state, 11, "Roelof van der Merwe", "vd Merwe")
+  question = type_pieces(edit state, ["\to"])
+  expect question.contains("a Quinton de Kock ") and question.contains("k Roelof van der Merwe ")
+
+  screen = type_pieces(edit state, ["kxca"])
+  expect screen.contains("│ 1 vd Merwe W ") and screen.contains("││ vd Merwe 0.1-0-0-1 │")
+  full = type_pieces(edit state, ["s"])
+  expect full.contains("│ Home 1 c de Kock b vd Merwe 0 1 ")
+    and full.contains("│ vd Merwe 0.1 0 0 1 │")
+}
+
+test "a short name that's too long is cut, and one that isn't needed is only under a cell" {
+  var state = App.new(Book.new(20))
+  name_player(edit state, 1, "Rassie van der Dussen", "van der Dussen")
+  name_player(edit state, 2, "MS Dhoni", "Mahi")
+  screen = type_pieces(edit state, ["ok12"])
+  expect screen.contains("│ van Mah Mah +3 │")
+  expect screen.contains("││ van der Du… 1 (1)") and screen.contains("││ MS Dhoni* 2 (1)")
+  full = type_pieces(edit state, ["s"])
+  expect full.contains("│ van der Dussen not out") and full.contains("│ MS Dhoni* not out")
+}
+
+test "a short name moves with its player, and stays when their name is retyped" {
+  var state = with_de_kock()
+  _ = type_pieces(edit state, ["t+\rQuinton de Kock (wk)\r{escape}", escape, "ok14"])
+  if each(false, true) { state = reopened(state) }
+  expect type_pieces(edit state, [""]).contains("│ 2 deK deK +5 │")
+  expect type_pieces(edit state, ["s"]).contains("│ de Kock* not out 4 1 ")
+  expect type_pieces(edit state, ["t"])
+    .contains("No. 1 Home 2 │ │ No. 2 Quinton de Kock (wk) [de Kock] │")
+}
+
+test "removing a short name brings back the surname, and is undone and redone" {
+  (keys, cell, beside) = each(("", "Koc", "Kock"), ("u", "deK", "de Kock"), ("ur", "Koc", "Kock"))
+  var state = with_de_kock()
+  screen = type_pieces(edit state, ["ok4tnQdK{escape}", "n\r{keys}{escape}"])
+  expect screen.contains("│ {cell} {cell} +4 │") and screen.contains("││ {beside}* 4 (1)")
+  expect screen.contains("Home 4/0 (0.1)")
+}
+
+test "a batter who's brought in is offered by their whole name, and then goes by the short one" {
+  var state = with_de_kock(place: 7)
+  question = type_pieces(edit state, ["okxb4{home}{right}ei"])
+  expect ["d Home 4", "g Quinton de Kock", "k Home 11"].all(choice => question.contains(choice))
+  expect not question.contains("c Home 3")
+
+  screen = type_pieces(edit state, ["g"])
+  expect screen.contains("│ 1 deK deK deK +4 │") and screen.contains("││ de Kock* 4 (1)")
+}
