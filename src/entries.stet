@@ -16,6 +16,7 @@ spec fn has_only_entries_changed(now: App, was: App, expected: [Entry]) -> Bool 
   earlier = was.book.side(was.innings)
   side.entries == expected
     and (side.name, side.players, side.order) == (earlier.name, earlier.players, earlier.order)
+    and side.short_names == earlier.short_names
     and now.book.side(was.innings.other()) == was.book.side(was.innings.other())
     and now.book.overs == was.book.overs
     and now.innings == was.innings

@@ -20,6 +20,7 @@ pub fn App.change_setting(edit self, setting: Setting, typed: Str) -> Bool {
       or (setting is :player_name(place) and @batters().order.players[place] == p)
   }
 
+  claim @batters().short_names == (old self).batters().short_names
   claim if setting is :player_name(_) and not unicode.trim(typed).is_blank() {
     @value_of(setting) == unicode.trim(typed)
   }
@@ -49,6 +50,22 @@ pub fn App.short_name_at(self, place: Place) -> Name? {
 
 // A blank answer removes the short name.
 pub fn App.change_short_name(edit self, place: Place, typed: Str) {
+  // It goes to whoever bats at that place, and nobody else's changes.
+  claim every p in 0..team_size {
+    @batters().short_names[p]
+      == if p == (old self).batters().order.players[place] {
+        Name.of(unicode.trim(typed))
+      } else {
+        (old self).batters().short_names[p]
+      }
+  }
+
+  // Nothing else in the match changes, so no entry, no full name and no score does.
+  claim @innings == old @innings and @book.overs == old @book.overs
+  claim @fielders() == (old self).fielders()
+  claim differs_only_in_short_names(@batters(), (old self).batters())
+  claim @book.replay() == (old @book).replay()
+
   @cancel()
   short_name = Name.of(unicode.trim(typed))
   if short_name == @short_name_at(place) { return }
@@ -58,8 +75,21 @@ pub fn App.change_short_name(edit self, place: Place, typed: Str) {
   @book.side(@innings).short_names[player] = short_name
 }
 
+spec fn differs_only_in_short_names(now: Side, was: Side) -> Bool {
+  (now.name, now.players, now.order) == (was.name, was.players, was.order)
+    and now.entries == was.entries
+    and now.choices == was.choices
+}
+
 pub fn App.swap_batters(edit self, a: Place, b: Place) {
   claim @batters().entries == (old self).batters().entries and @fielders() == (old self).fielders()
+
+  // A player takes both of their names to their new place.
+  claim @batters().players == (old self).batters().players
+    and @batters().short_names == (old self).batters().short_names
+  claim @batters().order.players[b] == (old self).batters().order.players[a]
+    and @short_name_at(b) == (old self).short_name_at(a)
+    and @short_name_at(a) == (old self).short_name_at(b)
 
   before = @begin_correction()
   @book.side(@innings).order.swap(a, b)
