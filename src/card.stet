@@ -1,5 +1,5 @@
 // Replays an innings' entries, to work out who faced each ball and to build the scorecard.
-part proofs/card, proofs/bowlers
+part proofs/card, proofs/bowlers, proofs/rows
 
 import ./attack { Attack, Misfit }
 import ./crease { Contradiction, Crease }
@@ -75,6 +75,9 @@ pub type Card {
   claim every cell in @cells {
     if cell.out is some(batter) { @lineup.appeared.has(batter) }
   }
+
+  // They're in the order that the batters came in, and one who returns keeps their row.
+  claim laws.rows_are_in_order(@cells, @lineup)
 
   // Each figure is what the entries add up to.
   claim @total == @cells.sum(cell => laws.scored(cell))
@@ -252,6 +255,7 @@ fn Card.add_ball(edit self, ball: Delivery) {
 
   @has_delivery = true
   if ball.kind.is_legal and not is_waiting { @next_position += 1 }
+  proof rows_stay_in_order(old @cells, @cells, old @lineup, @lineup)
   proof bowlers_stay_fair(
     laws.balls_of(old @cells),
     laws.balls_of(@cells),
@@ -298,6 +302,8 @@ fn Card.add_event(edit self, event: Event) {
     out,
     problem,
   })
+
+  proof rows_stay_in_order(old @cells, @cells, old @lineup, @lineup)
 }
 
 // Returns the most serious problem, if there are several.

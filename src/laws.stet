@@ -271,6 +271,40 @@ pub spec fn at_start(card: Card) -> Batters {
   if card.cells.first() is some(first) { batters_at(first) } else { batters_of(card.lineup) }
 }
 
+// The index of the entry that brought this batter in: the last before which they were yet to bat.
+// So a hurt batter's return doesn't count, and nor does a visit that an `in` took back. For an
+// opener it's -1.
+pub spec fn came_in_at(batter: Player, cells: [Cell]) -> Int {
+  cells.find_last_where(cell => cell.roster.standings[batter] is :yet_to_bat) else -1
+}
+
+// The openers have the first two rows, and everyone else is below all who came in before them.
+pub spec fn rows_are_in_order(cells: [Cell], lineup: Lineup) -> Bool {
+  opaque
+  rows = lineup.appeared
+  rows.size >= 2
+    and (every row in 0..2 {
+      rows[row] == lineup.order.players[row] and came_in_at(rows[row], cells) == -1
+    })
+    and every lower in 2..rows.size {
+      every upper in 0..lower {
+        came_in_at(rows[upper], cells) < came_in_at(rows[lower], cells)
+      }
+    }
+}
+
+// What one entry may do to the rows. Each stays where it is, except that of a new batter who makes
+// way and is yet to bat again. At most one is added below them.
+pub spec fn rows_follow(was: Lineup, now: Lineup) -> Bool {
+  opaque
+  makes_way = was.roster.opening is :new_batter(batter, :yet_to_bat)
+    and now.roster.standings[batter] is :yet_to_bat
+  kept = if makes_way { was.appeared.size - 1 } else { was.appeared.size }
+  2 <= kept <= now.appeared.size <= kept + 1
+    and (every row in 0..kept { now.appeared[row] == was.appeared[row] })
+    and (now.appeared.size == kept or was.roster.standings[now.appeared[kept]] is :yet_to_bat)
+}
+
 pub spec fn is_in(batter: Int, crease: Crease) -> Bool {
   batter == crease.striker or batter == crease.non_striker
 }

@@ -31,6 +31,12 @@ pub type Lineup {
   }
   claim every p in 0..team_size { @appeared.count(batter => batter == p) <= 1 }
 
+  // A new batter who hasn't batted before has the last row, which is below the openers'.
+  claim @appeared.size >= 2
+  claim if @roster.opening is :new_batter(batter, :yet_to_bat) {
+    @appeared.size > 2 and @appeared[@appeared.size - 1] == batter
+  }
+
 pub fn Lineup.new(order: Order) -> Lineup {
   crease = Crease { striker: order.players[0], non_striker: order.players[1] }
   var standings = [Standing.yet_to_bat; team_size]
@@ -72,7 +78,7 @@ fn Lineup.swap_ends(edit self) { @crease = @crease.swapped() }
 // `dismissal` is the ball's own, if the replay lets it stand.
 pub fn Lineup.add_ball(edit self, ball: Delivery, dismissal: Dismissal?, ends_over: Bool) {
   require not @is_short()
-  claim @order == old @order
+  claim @order == old @order and laws.rows_follow(old self, self)
   claim laws.follows_ball(
     @order.players,
     ball,
@@ -97,7 +103,7 @@ pub fn Lineup.add_ball(edit self, ball: Delivery, dismissal: Dismissal?, ends_ov
 
 // A batter who's at the crease leaves it even if the event doesn't otherwise fit.
 pub fn Lineup.add_event(edit self, event: Event) {
-  claim @order == old @order
+  claim @order == old @order and laws.rows_follow(old self, self)
   claim laws.follows_event(@order.players, event, laws.batters_of(old self), laws.batters_of(self))
 
   match event {
@@ -137,7 +143,7 @@ fn Lineup.bring_in(edit self, batter: Player) {
   }
 
   @roster.standings[displaced] = was
-  if was is :yet_to_bat { @appeared.retain(other => other != displaced) }
+  if was is :yet_to_bat { _ = @appeared.pop() }
 
   @crease = @crease.replacing(displaced, batter, @crease.end_of(displaced))
   @roster.opening = :new_batter(batter, @roster.standings[batter])

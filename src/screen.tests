@@ -72,6 +72,12 @@ fn row_for(rows: [List<Text>], name: Str) -> List<Text>? {
   rows.first_where(row => row[0].trim_suffix("*").trim_suffix("!") == name)
 }
 
+// Returns the batters who have rows, from the top down.
+fn batters_listed(rows: [List<Text>], innings: Innings) -> List<Player> {
+  names = List.filled_by(11, player => name_of(innings, player))
+  rows.filter_map(row => names.find(row[0].trim_suffix("*").trim_suffix("!"))).map(at => Player(at))
+}
+
 test "the scorecard beside the table has the card's figures, and they add up to the total" (
   first: Play,
   chase: Play,
@@ -95,6 +101,7 @@ test "the scorecard beside the table has the card's figures, and they add up to 
       == "{overs}-{figures.maidens}-{figures.runs}-{figures.wickets}"
   }
 
+  expect batters_listed(rows, shown) == card.lineup.appeared
   expect screen.lines()[0].contains(" {state.batters().name} {sum}/{card.wickets} (")
 }
 
@@ -125,6 +132,7 @@ fn expect_full_card(rows: [List<Text>], state: App, innings: Innings) {
       == "{bowler.balls / 6}.{bowler.balls % 6} {bowler.maidens} {bowler.runs} {bowler.wickets}"
   }
 
+  expect batters_listed(rows, innings) == card.lineup.appeared
   total = row_for(rows, "Total") else panic("no total")
   expect number(total[5]) == sum and sum == card.total and number(total[1]) == card.wickets
 }
