@@ -52,6 +52,10 @@ try:
     wait_for(terminal, f"{balls - 1:,} balls changed batter")
     os.write(terminal, b"ehnep")
     wait_for(terminal, "5pen")
+    os.write(terminal, b"t\x1b[B\x1b[Bnde Kock\r")
+    wait_for(terminal, "[de Kock]")
+    os.write(terminal, b"t")
+    wait_for(terminal, "deK")
     os.write(terminal, b"q")
     wait_for(terminal, "\x1b[?1049l")  # This puts the shell's screen back.
     assert program.wait(30) == 0
@@ -65,3 +69,4 @@ assert hurt == {"event": {"leaving": {"exit": "retired_hurt", "batter": 1}}}, hu
 assert penalty == {"event": "penalty"}, penalty
 assert [cell["ball"]["runs"] for cell in rest] == [0] + [1] * (balls - 1)
 assert len(saved["chase"]["entries"]) == balls
+assert saved["first"]["short_names"] == ["de Kock"] + [None] * 10
