@@ -4,7 +4,7 @@ A ball-by-ball cricket scorebook for the terminal. You type what happened to eac
     stet build
     tmp/main match.json
 
-The match is saved in that file as it changes, and carries on from it next time. A new match opens on the teams screen: Enter edits the overs and the names, and Esc starts scoring. The table and the scorecard fit in 80 by 24.
+The match is saved in that file as it changes, and carries on from it next time. A new match opens on the teams screen: Enter edits the overs and the names, `n` gives a player a short name, and Esc starts scoring. The table and the scorecard fit in 80 by 24.
 
 | Keys | What they do |
 |-|-|
@@ -36,7 +36,9 @@ An event gets its own cell, at the end or before the old cell that you're on. It
 | `s` | The batters change ends, as after a short run | `swap` |
 | `p` | Five penalty runs to the side whose innings is on show, even before the chase or after the first innings | `5pen` |
 
-A name that doesn't fit is shortened to its surname, with an initial if two of the side share it: `K Yadav`. Under a cell it's three letters, or the initial and two letters if those are shared: `MMa`. Players who still look alike get `#` and their place in the batting order, as the teams screen has it, and the name is cut to make room: `R Sharma#1` on the card, and `R#1` under a cell.
+On the teams screen, `n` on a player's row asks for their short name, and an empty answer removes it. The row then reads `Quinton de Kock [de Kock]`. Where the name doesn't fit, beside an over or on a scorecard, the short name is used, and is cut with "…" if it has to be. Under a cell it's the first three characters that aren't spaces: `deK`.
+
+With no short name, a name that doesn't fit is shortened to its surname, with an initial if two of the side share it: `K Yadav`. Under a cell it's three letters, or the initial and two letters if those are shared: `MMa`. Players who still look alike, even by their short names, get `#` and their place in the batting order, as the teams screen has it, and the name is cut to make room: `R Sharma#1` on the card, and `R#1` under a cell.
 
 ## What's proved
 These hold for any deliveries, any events and any batting order, whenever the code returns. That it never panics isn't proved.
@@ -45,6 +47,7 @@ These hold for any deliveries, any events and any batting order, whenever the co
 - The total is the batters' runs plus the extras. It's also the bowlers' runs plus the byes, leg byes and penalty runs.
 - The total, the score after each ball, each kind of extra, each batter's runs and balls faced, and each bowler's balls, runs and wickets are what the entries add up to.
 - The scorecard's lists of batters and bowlers leave out nobody who has figures, and name nobody twice. The listed batters' runs and the extras make the total.
+- The batters are listed in the order that they came in, with the openers first. A hurt batter keeps their row, even on returning. One who made way for an `in` before they had batted is placed by when they next come in.
 - Wides and no-balls never use up a ball, and every other delivery in the innings uses one. An event never uses up a ball or changes a bowler's figures.
 - The first two in the order open, and the strike follows odd runs, the end of the over and a `swap`. After a wicket or a retirement, the first in the order who's yet to bat comes in at that end, and is the new batter until the next delivery.
 - An `in` puts a batter who's hurt or yet to bat in the new batter's place, or at an end that was left empty. Whoever makes way goes back to being as they were.
@@ -66,15 +69,16 @@ These hold for any deliveries, any events and any batting order, whenever the co
 - Typing runs or a wicket over a cell, withdrawing its dismissal, inserting a ball or an event, or deleting either does that, and changes nothing else in the match, except that a ball with no other after it may change who is waiting to bowl when it's added or taken back. So none of them moves an event to another batter. Runs or a wicket typed over an event change nothing. Typing runs keeps the dismissal, and typing a wicket replaces the runs and the kind too. Runs given after `x` are recorded as completed, so they're no boundary, and runs typed over a cell aren't. A new ball leaves the earlier ones alone. Who is then waiting to bowl is only tested.
 - Choosing a bowler for balls already typed gives them that over, or the rest of it, and changes no runs, no dismissal, no event and no ball of another over.
 - Changing a name, the overs or the order changes no entry. A player's new name goes to whoever bats at that place, and to nobody else.
+- A short name is given to, or removed from, whoever bats at that place, and nobody else. That changes no entry, no full name and nothing on either innings' card. Retyping a name and the corrections above leave everyone's short name alone, and two batters who swap places take theirs with them.
 
 ## What's only tested
 The proofs start at an action, such as "type these runs here", and stop at the replayed card. So these are only tested:
-- **From a key to its action** (src/view.tests): which kind of extra the letters make, that a half-typed entry outlasts a choice of bowler or another screen, the events and the batters that the questions offer, which innings is on show, whether a new ball or event is accepted, who bowls it and whether they take over, moving a batter in the order, and undo. Random keys are tried too, and random runs of actions are undone and redone. In random runs that include leaving and starting again, each over's first ball goes to its chosen bowler, and retyped balls keep their bowlers. In generated overs, a bowler who's flagged as being in another's over carries on. Random runs with and without events have the same bowlers.
-- **From the card to the screen.** For generated matches, the scorecards and the table are read back off the screen, compared with the card, and added up (src/screen.tests). Examples cover the banner, the wording and the colors.
-- **Names.** For generated sides, no two players look the same in the table or on either scorecard (src/names.tests).
+- **From a key to its action** (src/view.tests): which kind of extra the letters make, that a half-typed entry outlasts a choice of bowler or another screen, the events and the batters that the questions offer, which innings is on show, whether a new ball or event is accepted, who bowls it and whether they take over, which batters `+` and `-` move, which player `n` asks about, and undo. Random keys are tried too, and random runs of actions are undone and redone. In random runs that include leaving and starting again, each over's first ball goes to its chosen bowler, and retyped balls keep their bowlers. In generated overs, a bowler who's flagged as being in another's over carries on. Random runs with and without events have the same bowlers.
+- **From the card to the screen.** For generated matches, the scorecards and the table are read back off the screen, compared with the card, including the order of the batters' rows, and added up (src/screen.tests). Examples cover the banner, the wording and the colors.
+- **Names.** For generated sides, with and without short names, no two players look the same in the table or on either scorecard (src/names.tests). Examples cover where a short name is shown, and how it's cut.
 - **Maidens, fours and sixes** are compared with an independent model, along with the strike, the dismissals, the events and the order of the card's rows (src/model.tests).
 - **Which ball is blamed** when one slips into a neighboring over: the first flag is on the first ball that moved (src/card.tests).
-- **Saving** (src/main.tests and src/book_file.tests), including with crashes, power cuts, a full disk, signals, two scorers on one file, and a file from an earlier version.
+- **Saving** (src/main.tests and src/book_file.tests), including with crashes, power cuts, a full disk, signals, two scorers on one file, and files from earlier versions. So it's only tested that short names are kept.
 
 ## What's checked as it runs
 A saved file is checked as it's read, and one that isn't a valid match is refused and left alone. Each save checks that no other program has changed the file, and so does leaving after a save.
