@@ -47,16 +47,20 @@ These hold for any deliveries, any events and any batting order, whenever the co
 - The total is the batters' runs plus the extras. It's also the bowlers' runs plus the byes, leg byes and penalty runs.
 - The total, the score after each ball, each kind of extra, each batter's runs and balls faced, and each bowler's balls, runs and wickets are what the entries add up to.
 - The scorecard's lists of batters and bowlers leave out nobody who has figures, and name nobody twice. The listed batters' runs and the extras make the total.
-- The batters are listed in the order that they came in, with the openers first. A hurt batter keeps their row, even on returning. One who made way for an `in` before they had batted is placed by when they next come in.
+- The batters are listed in the order that they came in, with the openers first. A hurt batter keeps their row, even on returning. A new batter who's replaced by an `in` before batting gets a row only when they next come in.
 - Wides and no-balls never use up a ball, and every other delivery in the innings uses one. An event never uses up a ball or changes a bowler's figures.
-- The first two in the order open, and the strike follows odd runs, the end of the over and a `swap`. After a wicket or a retirement, the first in the order who's yet to bat comes in at that end, and is the new batter until the next delivery.
+- The first two in the order open, and the strike follows odd runs, the end of the over and a `swap`. After a wicket or a retirement, the first in the order who's yet to bat comes in, and is the new batter until the next delivery. They go to the end that was recorded for the wicket, or that the batter left.
 - An `in` puts a batter who's hurt or yet to bat in the new batter's place, or at an end that was left empty. Whoever makes way goes back to being as they were.
 - A batter who has gone off faces no ball, unless they retired hurt and an `in` has named them since.
-- Nobody is given out but the batter who was recorded. That batter is out exactly when the ball counts, they were in, and its runs didn't win the match. An `out` or a `hurt` takes off the batter it names exactly when it counts and they were in, and only an `out` is a wicket. A batter who's out never bats again, and isn't out twice.
+- Nobody is given out but the batter who was recorded. That batter is out exactly when the ball counts, they were batting, and the ball's runs didn't win the match. A batter who's out never bats again, and isn't out twice.
+- An `out` or a `hurt` takes off the batter it names exactly when it counts and they were batting. Only an `out` is a wicket.
 - A counted ball's dismissal has a flag of its own exactly when the match was already won, its batter wasn't in, its batter had to be on strike and wasn't, the ball rules it out, it fell to a boundary, or it's a stumping by the bowler. The reason that's given is true.
 - A counted event is flagged exactly when its batter wasn't batting, wasn't the non-striker, wasn't the new batter or couldn't come in, as that event requires. The words that explain it are only tested.
-- Events are left out of this rule and the next. If a bowler bowls in two overs running, or an over changes hands where nobody was said to take over, one of the two balls is flagged. So is a takeover on an over's first ball.
-- A bowler's flag is true: they bowled in the over before, or they took over when the over had no unflagged ball, or the other bowler that it names has bowled in this one. The last kind is never put on a bowler who takes over, or who carries on from an unflagged ball.
+- If a bowler bowls in two overs running, or an over changes hands where nobody was said to take over, one of the two balls is flagged. So is a takeover on an over's first ball. Events between the balls make no difference.
+- The reason for a bowler's flag is true. It's one of three:
+  - They bowled in the over before.
+  - They took over, but the over had no unflagged ball yet.
+  - The over is another bowler's, who has bowled in it. That's never said of a bowler who takes over, or who carries on from an unflagged ball.
 - Every entry keeps its cell, as typed. It's counted until the overs, the wickets, the target or a lack of batters end the innings, and flagged after that. But an `in` counts if only batters are lacking. Penalty runs always count where there's no target, and before a chase's first ball unless the side is out.
 
 **The match** (src/book.stet):
@@ -65,17 +69,26 @@ These hold for any deliveries, any events and any batting order, whenever the co
 - The count of flags covers both innings, and the search for the next one finds a flagged entry if there is any.
 
 **Corrections** (src/entries.stet, src/events.stet, src/settings.stet and src/side.stet):
-- Once `w` or `n` is typed for a ball, no later letter or number of runs makes it a legal one.
-- Typing runs or a wicket over a cell, withdrawing its dismissal, inserting a ball or an event, or deleting either does that, and changes nothing else in the match, except that a ball with no other after it may change who is waiting to bowl when it's added or taken back. So none of them moves an event to another batter. Runs or a wicket typed over an event change nothing. Typing runs keeps the dismissal, and typing a wicket replaces the runs and the kind too. Runs given after `x` are recorded as completed, so they're no boundary, and runs typed over a cell aren't. A new ball leaves the earlier ones alone. Who is then waiting to bowl is only tested.
+- After `w` or `n`, no `b`, `l` or number of runs makes the ball a legal one. That isn't proved of `x` and its questions, and `x` then `-` does lose the `w` or `n` (see REVIEWS.md).
+- Typing over a ball, withdrawing its dismissal, and adding, inserting or deleting a ball or an event each change that one entry and no other. So none of them moves an event to another batter. Nothing else in the match changes, except that adding or taking back the last ball may change who bowls next.
+- Runs typed over a ball keep its dismissal. A wicket typed over it replaces its runs and its kind of extra too. Either one, typed over an event, changes nothing.
+- A 4 or 6 that's given after `x`, as runs completed, isn't a boundary. One that's typed over a ball is.
 - Choosing a bowler for balls already typed gives them that over, or the rest of it, and changes no runs, no dismissal, no event and no ball of another over.
-- Changing a name, the overs or the order changes no entry. A player's new name goes to whoever bats at that place, and to nobody else.
-- A short name is given to, or removed from, whoever bats at that place, and nobody else. That changes no entry, no full name and nothing on either innings' card. Retyping a name and the corrections above leave everyone's short name alone, and two batters who swap places take theirs with them.
+- Changing a name, the overs or the order changes no entry, though a new order can change who faced each ball. A player's new name goes to whoever bats at that place, and to nobody else.
+- A short name is given to, or removed from, whoever bats at that place, and nobody else. That changes no entry, no full name and no figure in either innings. Retyping a name and the corrections above leave everyone's short name alone, and two batters who swap places take theirs with them.
 
 ## What's only tested
 The proofs start at an action, such as "type these runs here", and stop at the replayed card. So these are only tested:
-- **From a key to its action** (src/view.tests): which kind of extra the letters make, that a half-typed entry outlasts a choice of bowler or another screen, the events and the batters that the questions offer, which innings is on show, whether a new ball or event is accepted, who bowls it and whether they take over, which batters `+` and `-` move, which player `n` asks about, and undo. Random keys are tried too, and random runs of actions are undone and redone. In random runs that include leaving and starting again, each over's first ball goes to its chosen bowler, and retyped balls keep their bowlers. In generated overs, a bowler who's flagged as being in another's over carries on. Random runs with and without events have the same bowlers.
+- **From a key to its action** (src/view.tests):
+  - which kind of extra the letters make, and that a half-typed entry outlasts a choice of bowler or another screen
+  - what the questions offer, and which batter, end and fielder their answers record
+  - whether a new ball or event is accepted, and all of entering a ball that has to ask "Who bowled that ball?"
+  - who bowls a new or inserted ball, whether they take over, and who bowls next
+  - which innings is on show, which batters `+` and `-` move, and which player `n` asks about
+  - undo and redo
+- **Undo and bowlers** are also tried with random keys and actions (src/view.tests). Every step is undone and redone. Each over's first ball goes to its chosen bowler, and retyped balls keep their bowlers, even after leaving and starting again. A bowler who's flagged as being in another's over carries on. Events make no difference to who bowls.
 - **From the card to the screen.** For generated matches, the scorecards and the table are read back off the screen, compared with the card, including the order of the batters' rows, and added up (src/screen.tests). Examples cover the banner, the wording and the colors.
-- **Names.** For generated sides, with and without short names, no two players look the same in the table or on either scorecard (src/names.tests). Examples cover where a short name is shown, and how it's cut.
+- **Names.** For generated sides, with and without short names, no two players look the same in the table or on either scorecard (src/names.tests). That misses a case in which a short name makes two bowlers look the same (see REVIEWS.md). Examples cover where a short name is shown, and how it's cut.
 - **Maidens, fours and sixes** are compared with an independent model, along with the strike, the dismissals, the events and the order of the card's rows (src/model.tests).
 - **Which ball is blamed** when one slips into a neighboring over: the first flag is on the first ball that moved (src/card.tests).
 - **Saving** (src/main.tests and src/book_file.tests), including with crashes, power cuts, a full disk, signals, two scorers on one file, and files from earlier versions. So it's only tested that short names are kept.
