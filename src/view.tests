@@ -1473,3 +1473,45 @@ test "a batter who's brought in is offered by their whole name, and then goes by
   screen = type_pieces(edit state, ["g"])
   expect screen.contains("│ 1 deK deK deK +4 │") and screen.contains("││ de Kock* 4 (1)")
 }
+
+// A new match opens on the teams screen.
+fn new_match(overs: Overs = 20) -> App {
+  var state = App.new(Book.new(overs))
+  state.toggle(:setup)
+  state
+}
+
+// Returns the screen after these pieces, the first of which is typed on the table of a new match.
+fn screen_after_pieces(pieces: [Text], overs: Overs = 20) -> Text {
+  var state = App.new(Book.new(overs))
+  type_pieces(edit state, pieces)
+}
+
+test "naming both teams leaves the scorer in the first innings" {
+  var state = new_match()
+  teams = type_pieces(edit state, ["{down}\rIndia\r{escape}", "\t{up}\rAustralia\r{escape}"])
+  expect teams.contains("Batting second") and teams.contains("Team Australia")
+  expect type_pieces(edit state, [escape]).contains("0.1 Home 1 to face")
+  expect type_pieces(edit state, ["4k"])
+    .starts_with("India 4/0 (0.1) Australia 0/0 (0.0) First innings of 20 overs ╭")
+}
+
+test "a bowler's name is mended, undone and redone without leaving the innings" {
+  var state = state_after("12t\t{down.repeat(12)}\rStarc\r")
+  expect type_pieces(edit state, [escape]).contains("0.3 Starc to Home 2")
+  expect type_pieces(edit state, ["u"]).contains("0.3 Away 11 to Home 2")
+  expect type_pieces(edit state, ["r"]).contains("0.3 Starc to Home 2")
+  expect type_pieces(edit state, ["4"]).starts_with("Home 7/0 (0.3) Away 0/0 (0.0)")
+}
+
+test "a look at the other team leaves the chase, the cell and a half-typed entry as they were" {
+  expect screen_after_pieces(["ok444444\tok1t\t{escape}", "2"], overs: 1)
+    .starts_with("Home 24/0 (1.0) Away 3/0 (0.2)")
+  wide = screen_after_pieces(["okwt\t{escape}", "0"])
+  expect wide.starts_with("Home 1/0 (0.0)") and wide.contains("Away 11 wd _")
+  expect screen_after_pieces(["ok12{home}t\t\t{escape}", "4"]).starts_with("Home 6/0 (0.2)")
+}
+
+test "Tab on the table drops a half-typed entry" {
+  expect screen_after("w\t\t0").starts_with("Home 0/0 (0.1)")
+}
