@@ -1515,3 +1515,55 @@ test "a look at the other team leaves the chase, the cell and a half-typed entry
 test "Tab on the table drops a half-typed entry" {
   expect screen_after("w\t\t0").starts_with("Home 0/0 (0.1)")
 }
+
+// All that can be done on the teams screen. What Enter's answers mean depends on the row.
+table TeamsAction | keys: Str {
+  other_team      | "\t"
+  row_above       | up
+  row_below       | down
+  answer_word     | "\rStarc\r"
+  answer_number   | "\r20\r"
+  answer_nothing  | "\r\r"
+  no_answer       | "\r"
+  short_name      | "nMo\r"
+  no_short_name   | "n\r"
+  bat_earlier     | "-"
+  bat_later       | "+"
+  undo            | "u"
+  redo            | "r"
+  look_at_keys    | "?t"
+}
+
+type TeamsActions = List<TeamsAction> where it.size <= 8
+type TopRow = Int where 0 <= it <= 3
+
+test "whatever is done to the teams, scoring goes on where it was, in the same innings" (
+  actions: TeamsActions,
+  row: TopRow,
+  is_chasing: Bool,
+  is_correcting: Bool,
+) {
+  var state = state_after("123\tok1")
+
+  // Undo can reach only changes to the teams, and one of those was made from the other innings.
+  state.history = history.History.new()
+  _ = type_into(edit state, "{if is_chasing { "\t" } else { "" }}{to_player(1)}+t\t")
+  _ = type_into(edit state, "{if is_correcting { home } else { "" }}wt{home}{down.repeat(row)}")
+
+  was = state
+  var has_changed = false
+  for action in actions {
+    _ = type_into(edit state, action.keys)
+    if state.typed_setting is not none { _ = type_into(edit state, escape) }
+    if state.book != was.book { has_changed = true }
+  }
+
+  _ = type_into(edit state, escape)
+  expect state.screen is :overs and (state.innings, state.cursor) == (was.innings, was.cursor)
+  expect state.kind == if has_changed { :fair } else { :wide }
+
+  for key in ["u", "uuuuuuuu", "r", "rrrrrrrr"] {
+    _ = type_into(edit state, key)
+    expect state.innings == was.innings
+  }
+}
