@@ -17,6 +17,7 @@
 11. No correction moves an event to another batter, and one that it contradicts is flagged.
 12. A short name changes no entry, no score and nobody's full name.
 13. A short name stays with the player that I gave it to.
+14. Nothing that I do to the teams changes which innings I'm scoring.
 
 ## Other rules
 - This is limited-overs cricket: eleven a side, one innings each. Free hits, bowlers' quotas, rain rules and super overs aren't applied.
@@ -50,7 +51,9 @@
 - No ball can be added to an innings that has ended, and nor can an event, except as above. One that a correction puts there is flagged, and isn't counted. The chase can begin before the first innings has ended, but the result is then marked provisional, as it is while anything is flagged.
 - The digit is the runs that were run or came from a boundary, so at most 9, without the one for a wide or a no-ball. A 4 or 6 is a boundary, unless it was given with `x` as runs completed, even if that run out is later withdrawn. Only boundaries off the bat count in a batter's 4s and 6s.
 - `lb` is leg byes, and `nlb` is leg byes off a no-ball. After `w`, a `b` or an `l` leaves the ball a wide. Otherwise a second letter replaces the first, except that `n` stays before `b` or `l`.
-- An entry that's half typed lasts through a choice of bowler or a look at another screen. Esc, Backspace, moving, undo, redo or another change, such as an event, drops it, and its prompt goes.
+- An entry that's half typed lasts through a choice of bowler, a look at another screen, or anything on the teams screen that changes nothing. Esc, Backspace, moving, Tab on the table, undo, redo or another change, such as an event, drops it, and its prompt goes.
+- The teams screen opens on the side that's batting. Tab there changes only which team is shown, and Esc goes back to the innings and the cell that were left.
+- Undo and redo go to the cell where the change was made. For a change to the teams, they do that only on the table of the same innings, and on the teams screen they show that team.
 - Byes and leg byes off a no-ball aren't charged to the bowler. A no-ball counts as a ball faced, and a wide doesn't.
 - A batter's name under a cell turns yellow if the last correction gave them that ball, even if the cell is flagged. That lasts until a new ball or event, an undo or a look at the other innings.
 - A name that doesn't fit gives way to the player's short name, with all its words, beside an over, on both scorecards and in how a batter was out. If that's too long as well, it's cut with "…". Under a cell it's always the short name's first three characters, leaving out spaces. Questions and the line under the table never use it.

@@ -42,6 +42,7 @@ pub type Setting = overs | team_name | player_name(Place)
 pub data App {
   book: Book,
   screen: Screen = :overs,
+  // The innings that's being scored.
   innings: Innings = :first,
   // An entry's index, or the number of entries for the empty cell where the next one goes.
   cursor: Size = 0,
@@ -51,6 +52,8 @@ pub data App {
   // The deliveries that the last correction gave to another batter.
   reworked: Set<Size> = Set(),
   notice: Text = "",
+  // The teams screen shows the team that bats in this innings.
+  setup_team: Innings = :first,
   setup_row: Size = 0,
   // This is none unless a setting is being edited.
   typed_setting: Text? = none,
@@ -110,6 +113,7 @@ pub fn App.move_to_next_flag(edit self) {
 // An entry that's half typed waits for the scorer to come back.
 pub fn App.toggle(edit self, screen: Screen) {
   @notice.clear()
+  if @screen is :overs { @setup_team = @innings }
   @screen = if @screen == screen { :overs } else { screen }
 }
 

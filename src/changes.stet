@@ -3,7 +3,8 @@ part of app
 
 // Call this before each change to the book, so that it can be undone.
 fn App.remember(edit self) {
-  @history.remember(Version { book: Frozen.of(@book), innings: @innings, cursor: @cursor })
+  team: Innings? = if @screen is :setup { @setup_team } else { none }
+  @history.remember(Version { book: Frozen.of(@book), innings: @innings, cursor: @cursor, team })
 }
 
 // Returns the cards as they are, for `report` to compare with.
@@ -22,42 +23,51 @@ pub fn App.redo(edit self) {
   version = @history.redo(Frozen.of(@book)) else return @say("There's nothing to redo.")
   was_at_end = version.cursor == @book.side(version.innings).entries.size
   @restore(version)
-  if was_at_end { @move_to_end() }
+  if was_at_end and version.team is none { @move_to_end() }
   @say("Redone.")
 }
 
 fn App.restore(edit self, version: Version) {
+  claim version.team is none or @innings == old @innings
+
+  if version.book.value != @book { @cancel() }
   @book = version.book.value
-  @innings = version.innings
+  @setup_team = version.team else version.innings
   @reworked.clear()
+
+  // A change to the teams never leads to the other innings, or moves a cursor that's out of sight.
+  if version.team is not none and (version.innings != @innings or @screen is :setup) { return }
+  @innings = version.innings
   @move_to(version.cursor)
 }
 
+// On the table, the notice takes the place of an entry that's half typed.
 fn App.say(edit self, notice: Str) {
-  @cancel()
+  if @screen is :overs { @cancel() }
   @notice = notice
 }
 
 fn App.report(edit self, before: Cards, change: Str) {
   number = wording.ball_number(before.of(@innings).position_at(@cursor))
-  @report_from(@cursor, before, "{number}: {change}.")
+  @report_from(@innings, @cursor, before, "{number}: {change}.")
 }
 
 // Says what a correction at this cell has done to the rest of the match.
-fn App.report_from(edit self, at: Size, before: Cards, change: Str) {
+fn App.report_from(edit self, innings: Innings, at: Size, before: Cards, change: Str) {
   after = @book.replay()
-  was = before.of(@innings)
-  now = after.of(@innings)
+  was = before.of(innings)
+  now = after.of(innings)
+  reworked = reworked_cells(was, now, at)
   @cancel()
-  @reworked = reworked_cells(was, now, at)
+  @reworked = if innings == @innings { reworked } else { Set() }
   @notice = change
   if now.total != was.total { @notice.add(" Total {was.total} → {now.total}.") }
   if after.target() != before.target() {
     @notice.add(" Target {before.target()} → {after.target()}.")
   }
 
-  if not @reworked.is_empty() {
-    @notice.add(" {@reworked.size.with_noun("ball", "balls")} changed batter.")
+  if not reworked.is_empty() {
+    @notice.add(" {reworked.size.with_noun("ball", "balls")} changed batter.")
   }
 }
 

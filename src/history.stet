@@ -2,7 +2,8 @@
 import ./book { Book, Innings }
 
 // `innings` and `cursor` say where the change was made, so that undoing it can show the place.
-pub data Version { book: Frozen<Book>, innings: Innings, cursor: Size }
+// `team` is the one that was on show, if it was made on the teams screen.
+pub data Version { book: Frozen<Book>, innings: Innings, cursor: Size, team: Innings? }
 
 pub type History { past: List<Version> = [], future: List<Version> = [] }
 

@@ -24,7 +24,7 @@ fn setting_at(row: Size) -> Setting {
 }
 
 pub fn show(edit state: App) {
-  title = if state.innings is :first { "Batting first" } else { "Batting second" }
+  title = if state.setup_team is :first { "Batting first" } else { "Batting second" }
   ui.panel(title, padding: (1, 0), () => ui.with_size((columns, _) => {
     state.setup_row = ui.list("settings", row_count, state.setup_row, row => {
       var entry = Line.of(fitted(label(setting_at(row)), label_width), faint)
@@ -37,7 +37,7 @@ pub fn show(edit state: App) {
 
   if ui.is_pressed(:enter, help: "edit") { state.typed_setting = "" }
   if ui.is_pressed(:char('n'), help: "short") { ask_short_name(edit state) }
-  if ui.is_pressed(:tab, help: "other team") { state.show_innings(state.innings.other()) }
+  if ui.is_pressed(:tab, help: "other team") { state.show_other_team() }
   if ui.is_pressed(:char('-'), help: "up") { move_player(edit state, -1) }
   if ui.is_pressed(:char('+'), help: "down") { move_player(edit state, 1) }
   if ui.is_pressed(:char('u')) { state.undo() }

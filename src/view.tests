@@ -1567,3 +1567,28 @@ test "whatever is done to the teams, scoring goes on where it was, in the same i
     expect state.innings == was.innings
   }
 }
+
+test "a half-typed entry outlasts an answer or an undo on the teams screen that changes nothing" {
+  keys =
+    each("r", "\r\r", "\r20\r", "\rten\r", "{down}\rHome\r", "{down}{down}n\r", "{down}{down}-")
+  var state = state_after("wt{keys}")
+  if state.typed_setting is not none { _ = type_into(edit state, escape) }
+  expect type_pieces(edit state, [escape, "0"]).starts_with("Home 1/0 (0.0)")
+}
+
+test "a change to the other team's order is reported, and turns nothing yellow in this innings" {
+  keys = "44\tok444\t{to_player(1)}\t+"
+  expect state_after(keys).notice == "Away 1 bats at 2. 3 balls changed batter."
+  expect state_after(keys).book.first == state_after("44").book.first
+  expect yellow_after("{keys}t").is_empty()
+  expect yellow_after("144{home}2\rt\tt") == ["1", "1"]
+}
+
+test "the teams screen opens on the batting side, and undo there shows the team that it changes" {
+  expect screen_after("t\ttt").contains("Batting first")
+  expect screen_after("{to_player(1)}\t+\t{each("u", "u\tr")}").contains("Batting second")
+}
+
+test "undoing a ball goes to its innings, even from the teams screen" {
+  expect screen_after("12\ttut").contains("0.2 Away 11 to Home 2")
+}
