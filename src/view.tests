@@ -1592,3 +1592,34 @@ test "the teams screen opens on the batting side, and undo there shows the team 
 test "undoing a ball goes to its innings, even from the teams screen" {
   expect screen_after("12\ttut").contains("0.2 Away 11 to Home 2")
 }
+
+test "a no-ball or a wide that's typed over a wicket holds if nobody was out" {
+  keys = "xb{left}nx-"
+  screen = screen_after(keys)
+  expect symbols_after(keys) == "nb" and screen.starts_with("Home 1/0 (0.0)")
+  expect screen.contains("││ Home 1* 0 (1)") and screen.contains("││ Away 11 0.0-0-1-0")
+  expect screen.contains("0.1: Home 1 wasn't out; W is now nb. Total 0 → 1.")
+  expect symbols_after("{keys}u") == "W" and screen_after("{keys}u").starts_with("Home 0/1 (0.1)")
+
+  wide = "xb{left}wx-"
+  expect symbols_after(wide) == "wd" and screen_after(wide).contains("││ Home 1* 0 (0)")
+}
+
+test "a wicket that's withdrawn as a no-ball leaves its over a ball short" {
+  screen = screen_after("000xb10oj000{home}{right.repeat(3)}nx-f")
+  expect screen.starts_with("Home 2/0 (1.2)") and screen.contains("1 entry flagged")
+  expect screen.contains("0.6 was bowled by Away 10, but is in Away 11's over.")
+}
+
+test "a ball whose wicket is withdrawn keeps its runs, as whatever the letters say" {
+  (letters, symbol, score, batter_runs, extras) = each(
+    ("n", "nb+2", "3/0 (0.0)", 2, 1),
+    ("w", "wd+2", "3/0 (0.0)", 0, 3),
+    ("b", "2b", "2/0 (0.1)", 0, 2),
+    ("", "2", "2/0 (0.1)", 2, 0),
+  )
+  keys = "xrs2sa{left}{letters}x-"
+  card = state_after(keys).card()
+  expect symbols_after(keys) == symbol and screen_after(keys).starts_with("Home {score}")
+  expect card.batting[0].runs == batter_runs and card.extras.total() == extras
+}
