@@ -8,6 +8,7 @@ import ./card { Card, Cell, Overs }
 import ./delivery { Delivery, Dismissal, End, How, Kind, Player, Runs, balls_per_over, team_size }
 import ./entry { Entry, Event, Exit, penalty_runs }
 import ./history { History, Version }
+import ./laws
 import ./order { Place }
 import ./side { Name, Side }
 import ./wording

@@ -40,6 +40,14 @@ spec fn has_entered(now: App, was: App, typed: TypedBall) -> Bool {
     and has_only_entries_changed(now, was, entries(was) + [:ball(added)])
 }
 
+// If `w` or `n` had been typed, the cell that it was typed on now uses up none of the over, unless
+// nothing was entered.
+spec fn keeps_illegal(now: App, was: App) -> Bool {
+  was.kind is :fair | :bye | :leg_bye
+    or now.book == was.book
+    or (entries(now).get(was.cursor) is some(entry) and not laws.uses_a_ball(entry))
+}
+
 // Byes and leg byes combine with a no-ball that was typed first, and off a wide they're wides. The
 // b of lb is only the rest of the word. Any other kind starts again.
 table combine(typed: Kind, added: Kind) -> Kind {
@@ -71,6 +79,7 @@ pub fn App.type_kind(edit self, kind: Kind) {
 
 // Typing runs over a wicket keeps the dismissal, which is flagged if the two can't go together.
 pub fn App.type_runs(edit self, runs: Runs) {
+  claim keeps_illegal(self, old self)
   claim has_entered(self, old self, TypedBall {
     kind: kind_for(old @kind, runs),
     runs,
@@ -241,6 +250,7 @@ fn App.ask_for_fielder(edit self, runs: Runs, dismissal: Dismissal) {
 
 // This retypes the whole cell, so an old cell's runs and kind go too.
 pub fn App.enter_wicket(edit self, runs: Runs, dismissal: Dismissal) {
+  claim keeps_illegal(self, old self)
   claim has_entered(self, old self, TypedBall {
     kind: kind_for(old @kind, runs),
     runs,
@@ -273,6 +283,7 @@ pub fn App.enter_wicket(edit self, runs: Runs, dismissal: Dismissal) {
 pub fn App.recorded_dismissal(self) -> Dismissal? { @batters().ball_at(@cursor)?.dismissal }
 
 pub fn App.withdraw_dismissal(edit self) {
+  claim keeps_illegal(self, old self)
   claim match entries(old self).get(old @cursor) {
     some(:ball(ball)) => has_entered(self, old self, TypedBall {
       kind: ball.kind,

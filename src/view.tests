@@ -694,6 +694,26 @@ test "a ball uses up one of the over exactly if neither w nor n was typed for it
   expect state_after(keys).card().balls == other_balls + if is_illegal { 0 } else { 1 }
 }
 
+// The answers are drawn from whatever each question offers, so a new one will be tried too.
+test "however the questions of x are answered, a ball typed with w or n uses up none of the over" (
+  prefixes: Prefixes,
+  later_answers: [u8; 5],
+) {
+  cell = each("", "4{left}", "xb{left}", "xrs2sa{left}")
+  keys = cell + each("w", "n") + prefixes.map(prefix => prefix.keys).join("") + "x"
+  var state = state_after(keys), session = ui.Session.new((80, 24))
+  _ = session.render((edit provider) => with ui.View = edit provider { show(edit state) })
+
+  for choice in [Int(each(0..8))] + later_answers.map(answer => Int(answer)) {
+    if state.question is none { break }
+    answers = session.active_events().filter(event => event is :key(:char(_) | :enter, _))
+    session.send_event(answers[choice % answers.size])
+    _ = session.render((edit provider) => with ui.View = edit provider { show(edit state) })
+  }
+
+  expect state.question is none and state.card().cells.size == 1 and state.card().balls == 0
+}
+
 test "the letters that the table writes for a kind of ball are the keys for that kind" {
   ball = Delivery { kind: each(Kind.all), runs: 2, bowler: 10 }
   letters = wording.symbol(:ball(ball)).replace("wd", "w").replace("nb", "n").replace("+", "")
