@@ -46,7 +46,7 @@
 - Either batter can be run out, so a run out isn't flagged just because the strike changed.
 - A 4 or 6 typed over a run out or an obstruction, with any letters before it, flags the dismissal, and the batter stays out. Other runs, `x` then `-`, or retyping the cell with `x` clears the flag. In a match saved before this rule, such runs were completed.
 - A stumping by the ball's own bowler is flagged, and the batter stays out.
-- Typing runs over a wicket keeps the dismissal. `x` retypes the whole cell, and `x` then `-` withdraws the dismissal.
+- Typing runs over a wicket keeps the dismissal. `x` retypes the whole cell, and `x` then `-` withdraws the dismissal. The ball then keeps its runs, and takes any letters that were typed before the `x`. With none, it keeps its kind of extra too.
 - A wicket off the ball that reaches the target is flagged, and isn't counted.
 - No ball can be added to an innings that has ended, and nor can an event, except as above. One that a correction puts there is flagged, and isn't counted. The chase can begin before the first innings has ended, but the result is then marked provisional, as it is while anything is flagged.
 - The digit is the runs that were run or came from a boundary, so at most 9, without the one for a wide or a no-ball. A 4 or 6 is a boundary, unless it was given with `x` as runs completed, even if that run out is later withdrawn. Only boundaries off the bat count in a batter's 4s and 6s.

@@ -271,32 +271,38 @@ pub fn App.enter_wicket(edit self, runs: Runs, dismissal: Dismissal) {
     change.add(", instead of {@batters().players[earlier.batter]}")
   }
 
-  if was.kind != kind or was.runs != runs {
-    change.add(
-      "; {wording.symbol(:ball(was))} is now {wording.symbol(@batters().entries[@cursor])}"
-    )
-  }
+  @report(before, change + @retyping_of(was))
+}
 
-  @report(before, change)
+// Returns the end of a notice, if the ball at the cursor no longer has the kind or runs that it
+// had.
+fn App.retyping_of(self, was: Delivery) -> Text {
+  now = @batters().ball_at(@cursor) else panic("a retyped ball is still a ball")
+  if now.kind == was.kind and now.runs == was.runs { return "" }
+  "; {wording.symbol(:ball(was))} is now {wording.symbol(:ball(now))}"
 }
 
 pub fn App.recorded_dismissal(self) -> Dismissal? { @batters().ball_at(@cursor)?.dismissal }
 
+// The ball keeps its runs. It keeps its kind too, unless letters have been typed for it.
 pub fn App.withdraw_dismissal(edit self) {
   claim keeps_illegal(self, old self)
   claim match entries(old self).get(old @cursor) {
-    some(:ball(ball)) => has_entered(self, old self, TypedBall {
-      kind: ball.kind,
+    some(:ball(ball)) if ball.dismissal is not none => has_entered(self, old self, TypedBall {
+      kind: if old @kind is :fair { ball.kind } else { kind_for(old @kind, ball.runs) },
       runs: ball.runs,
       is_all_run: ball.is_all_run,
     })
-    none | some(:event(_)) => @book == old @book
+    else => @book == old @book
   }
 
-  dismissal = @recorded_dismissal() else return
+  was = @batters().ball_at(@cursor) else return
+  dismissal = was.dismissal else return
+  kind = if @kind is :fair { was.kind } else { kind_for(@kind, was.runs) }
   before = @begin_correction()
+  @book.side(@innings).correct_runs(@cursor, kind, was.runs, was.is_all_run)
   @book.side(@innings).correct_dismissal(@cursor, none)
-  @report(before, "{@batters().players[dismissal.batter]} wasn't out")
+  @report(before, "{@batters().players[dismissal.batter]} wasn't out{@retyping_of(was)}")
 }
 
 pub fn App.describe(self, dismissal: Dismissal) -> Text {

@@ -1631,6 +1631,12 @@ test "a wicket that's withdrawn as a no-ball leaves its over a ball short" {
   expect screen.contains("0.6 was bowled by Away 10, but is in Away 11's over.")
 }
 
+test "a withdrawal keeps a wide that had no letters typed over it, and makes no byes of no runs" {
+  expect symbols_after("wxsa{left}x-") == "wd" and symbols_after("wxsa{left}nx-") == "nb"
+  expect symbols_after("xb{left}bx-") == "•" and symbols_after("xb{left}nlx-") == "nb"
+  expect state_after("xrs4sa{left}nx-").card().batting[0].fours == 0
+}
+
 test "a ball whose wicket is withdrawn keeps its runs, as whatever the letters say" {
   (letters, symbol, score, batter_runs, extras) = each(
     ("n", "nb+2", "3/0 (0.0)", 2, 1),
