@@ -1649,3 +1649,28 @@ test "a ball whose wicket is withdrawn keeps its runs, as whatever the letters s
   expect symbols_after(keys) == symbol and screen_after(keys).starts_with("Home {score}")
   expect card.batting[0].runs == batter_runs and card.extras.total() == extras
 }
+
+test "nobody comes in after a wicket off the last ball of the last over" {
+  beside = screen_after("11411xb", overs: 1)
+  expect beside.starts_with("Home 8/1 (1.0)") and not beside.contains("Home 3")
+  expect beside.contains("││ Home 1 6 (4)") and beside.contains("││ Home 2 2 (2)")
+  expect screen_after("11411xbs", overs: 1)
+    .contains("│ Home 1 b Away 11 6 4 1 0 │ │ Home 2 not out 2 2 0 0 │ │ Extras")
+
+  chase = screen_after("444444\tok00000xb{each("", "s")}", overs: 1)
+  expect chase.contains("│ Away 1 ") and chase.contains("│ Away 2 ")
+  expect not chase.contains("│ Away 3")
+}
+
+test "he comes in if a correction or more overs lets the innings go on" {
+  corrected = screen_after("11411xb{home}w1", overs: 1)
+  expect corrected.starts_with("Home 9/1 (0.5)") and not corrected.contains("flagged")
+  expect corrected.contains("││ Home 3* 0 (0)")
+  expect not screen_after("11411xb{home}w1u", overs: 1).contains("Home 3")
+  expect screen_after_pieces(["ok11411xb{home}w1ut\r2\r{escape}", escape], overs: 1)
+    .contains("││ Home 3 0 (0)")
+}
+
+test "a batter who came in for the last ball is on the card, though he didn't face it" {
+  expect screen_after("0000xrn0ba0s", overs: 1).contains("│ Home 3 not out 0 0 0 0 │")
+}
