@@ -76,7 +76,15 @@ pub type Card {
     if cell.out is some(batter) { @lineup.appeared.has(batter) }
   }
 
-  // They're in the order that the batters came in, and one who returns keeps their row.
+  // Nobody has a row who didn't come in: they were in the middle for something that counted, or are
+  // there now with a ball still to be bowled.
+  claim every p in 0..team_size {
+    not @lineup.appeared.has(p)
+      or @cells.count(cell => laws.is_in_for(p, cell)) > 0
+      or (laws.is_in(p, @lineup.crease) and @balls < @terms.overs * 6)
+  }
+
+  // The rows are in the order that the batters came in, and one who returns keeps their row.
   claim laws.rows_are_in_order(@cells, @lineup)
 
   // Each figure is what the entries add up to.

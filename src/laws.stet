@@ -309,6 +309,11 @@ pub spec fn is_in(batter: Int, crease: Crease) -> Bool {
   batter == crease.striker or batter == crease.non_striker
 }
 
+// Penalty runs show nothing of who was in, since they can count after the innings has ended.
+pub spec fn is_in_for(batter: Int, cell: Cell) -> Bool {
+  is_played(cell) and cell.entry is not :event(:penalty) and is_in(batter, cell.crease)
+}
+
 // A ball's runs come before its wicket, and the match is over as soon as they reach the target.
 spec fn is_won_by(terms: Terms, cell: Cell) -> Bool {
   terms.target is some(target) and cell.total_after >= target

@@ -21,8 +21,9 @@ type FewEvents = Int where 0 <= it <= 4
 type FewOvers = Int where 1 <= it <= 5
 
 type Pitch {
+  overs: Int,
   order: List<Player>,
-  // An end is empty if nobody was left to come in.
+  // An end is empty if nobody was left to come in, or the overs had been bowled.
   at_end: [Player?; 2],
   legal: Int = 0,
   total: Int = 0,
@@ -62,6 +63,7 @@ fn Pitch.walk_in(edit self, batter: Player, end: Int) {
 fn Pitch.walk_off(edit self, end: Int) {
   @at_end[end] = none
   @newest = none
+  if @legal == @overs * 6 { return }
   if @order.first_where(p => not @rows.has(p)) is some(next) { @walk_in(next, end) }
 }
 
@@ -105,8 +107,8 @@ fn Pitch.happen(edit self, event: Event) -> Bool {
   true
 }
 
-fn Pitch.counts(self, entry: Entry, overs: Int, target: Int?) -> Bool {
-  has_time = @legal < overs * 6 and @total < (target else Int.max_value())
+fn Pitch.counts(self, entry: Entry, target: Int?) -> Bool {
+  has_time = @legal < @overs * 6 and @total < (target else Int.max_value())
   has_pair = not @at_end.has(none)
   match entry {
     :event(:penalty) => target is none or (has_pair and (has_time or not @has_had_ball))
@@ -150,6 +152,7 @@ fn Pitch.bowl(edit self, ball: Delivery, target: Int) -> Bool {
 
   for _ in 0..ball.runs { @at_end.reverse() }
 
+  @legal += 1 - penalty
   @newest = none
   var fits = true
   if ball.dismissal is some(wicket) {
@@ -172,7 +175,6 @@ fn Pitch.bowl(edit self, ball: Delivery, target: Int) -> Bool {
     }
   }
 
-  @legal += 1 - penalty
   fits
 }
 
@@ -186,6 +188,7 @@ test "the replay agrees with a model of the pitch" (
   var batting = Order.new()
   for (a, b) in swaps { batting.swap(a, b) }
   var pitch = Pitch {
+    overs,
     order: batting.players,
     at_end: [batting.players[0], batting.players[1]],
     rows: copy batting.players[..2],
@@ -207,7 +210,7 @@ test "the replay agrees with a model of the pitch" (
       entries.push(entry)
       striker = pitch.player(:striker)
       expected.push(match entry {
-        _ if not pitch.counts(entry, overs, target) => (false, false, none)
+        _ if not pitch.counts(entry, target) => (false, false, none)
         :ball(ball) => (true, pitch.bowl(ball, target else Int.max_value()), striker)
         :event(event) => (true, pitch.happen(event), none)
       })
