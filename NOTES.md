@@ -18,6 +18,7 @@
 12. A short name changes no entry, no score and nobody's full name.
 13. A short name stays with the player that I gave it to.
 14. Nothing that I do to the teams changes which innings I'm scoring.
+15. Nobody is on the card who didn't come in.
 
 ## Other rules
 - This is limited-overs cricket: eleven a side, one innings each. Free hits, bowlers' quotas, rain rules and super overs aren't applied.
@@ -42,7 +43,7 @@
 - A new over goes to whoever last bowled from that end, unless the scorer chooses. If nobody has, it asks.
 - The bowler chosen for an over, by `o`, by `O` or when asked, gets the first ball that's typed in it, until the scorer chooses again or undoes the choice. The choice is saved with the match, and stays with the over's number if a correction moves the overs.
 - A last ball that's taken back is retyped for the same bowler, and a takeover waits until the balls before it are retyped. But a ball that a correction had moved in from another over is retyped for the bowler of the over that it's now in, if its bowler was flagged or it came before the chosen bowler's first.
-- The new batter is the first in the order who's yet to bat, and goes to the end where the wicket fell. Changing the order on the teams screen is a correction like any other.
+- The new batter is the first in the order who's yet to bat, and goes to the end where the wicket fell. Nobody comes in once the overs are bowled, unless a correction or more overs lets the innings go on. Changing the order on the teams screen is a correction like any other.
 - Either batter can be run out, so a run out isn't flagged just because the strike changed.
 - A 4 or 6 typed over a run out or an obstruction, with any letters before it, flags the dismissal, and the batter stays out. Other runs, `x` then `-`, or retyping the cell with `x` clears the flag. In a match saved before this rule, such runs were completed.
 - A stumping by the ball's own bowler is flagged, and the batter stays out.

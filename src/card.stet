@@ -134,10 +134,15 @@ pub type Card {
 
   // The right batter faces each ball, and whoever leaves is replaced at the right end.
   claim every i in 1..@cells.size {
-    laws.batters_follow(@lineup.order.players, @cells[i - 1], laws.batters_at(@cells[i]))
+    laws.batters_follow(@terms, @lineup.order.players, @cells[i - 1], laws.batters_at(@cells[i]))
   }
   claim @cells.size == 0
-    or laws.batters_follow(@lineup.order.players, @cells[@cells.size - 1], laws.batters_of(@lineup))
+    or laws.batters_follow(
+      @terms,
+      @lineup.order.players,
+      @cells[@cells.size - 1],
+      laws.batters_of(@lineup),
+    )
   claim every cell in @cells { laws.is_consistent(cell.crease, cell.roster) }
 
   // No dismissal or event is reassigned, and one that doesn't fit is flagged.
@@ -224,6 +229,7 @@ fn Card.add_ball(edit self, ball: Delivery) {
   is_waiting = @is_over() and not @is_over_for_good()
   dismissal = if lets_dismissal_stand(problem) { ball.dismissal } else { none }
   ends_over = ball.kind.is_legal and @balls % balls_per_over == balls_per_over - 1
+  is_last = ends_over and @balls / balls_per_over + 1 == @terms.overs
   is_maiden = ends_over and @is_maiden_so_far(ball)
   crease = @lineup.crease
   roster = @lineup.roster
@@ -242,7 +248,7 @@ fn Card.add_ball(edit self, ball: Delivery) {
     if ball.kind.is_legal { @balls += 1 }
     if dismissal is not none { @wickets += 1 }
 
-    @lineup.add_ball(ball, dismissal, ends_over)
+    @lineup.add_ball(ball, dismissal, ends_over, is_last)
 
     @bowling_order.push_unique(ball.bowler)
     @attack.add(ball)
@@ -399,7 +405,14 @@ pub fn Card.first_ball_in(self, from: Size, to: Size) -> Size {
   from + (@cells[from..to].find_where(cell => cell.entry is :ball(_)) else to - from)
 }
 
-pub fn Card.crease_at(self, at: Size) -> Crease { @cells.get(at)?.crease else @lineup.crease }
+// Returns the batters whom an entry at this index would be for. Past the last over, that's whoever
+// would come in if the innings went on, and not the batter who was out to its last ball.
+pub fn Card.crease_at(self, at: Size) -> Crease {
+  crease = @cells.get(at)?.crease else @lineup.crease
+  roster = @cells.get(at)?.roster else @lineup.roster
+  :empty(gone) = roster.opening else return crease
+  crease.replacing(gone, roster.next_in(@lineup.order) else gone, crease.end_of(gone))
+}
 
 // Returns the indexes of an over's first cell and of the cell after its last. Overs count from 0.
 pub fn Card.over_span(self, over: Size) -> (Size, Size) {

@@ -111,6 +111,10 @@ pub spec fn is_in_time(terms: Terms, earlier: [Cell], cell: Cell) -> Bool {
 
 spec fn ends_over(cell: Cell) -> Bool { uses_a_ball(cell.entry) and cell.position % 6 == 5 }
 
+spec fn ends_last_over(terms: Terms, cell: Cell) -> Bool {
+  uses_a_ball(cell.entry) and cell.position + 1 == terms.overs * 6
+}
+
 // Who leaves the crease at this cell, whether they're out or hurt.
 pub spec fn leaver(cell: Cell) -> Player? {
   :event(:leaving(leaving)) = cell.entry else return cell.out
@@ -129,13 +133,13 @@ pub spec fn batters_of(lineup: Lineup) -> Batters {
 }
 
 // What one cell does to the batters.
-pub spec fn batters_follow(order: [Player], cell: Cell, now: Batters) -> Bool {
+pub spec fn batters_follow(terms: Terms, order: [Player], cell: Cell, now: Batters) -> Bool {
   was = batters_at(cell)
   if not is_played(cell) { return now == was }
   match cell.entry {
     :ball(ball) => {
       dismissal = if cell.out is none { none } else { ball.dismissal }
-      follows_ball(order, ball, dismissal, ends_over(cell), was, now)
+      follows_ball(order, ball, dismissal, ends_over(cell), ends_last_over(terms, cell), was, now)
     }
     :event(event) => follows_event(order, event, was, now)
   }
@@ -143,18 +147,20 @@ pub spec fn batters_follow(order: [Player], cell: Cell, now: Batters) -> Bool {
 
 // Odd runs swap the batters, and so does the sixth legal ball of an over. Both together cancel.
 // A new batter goes to the end where the wicket fell, so they face next if that was the striker's,
-// unless the over has ended. They're new until the next ball.
+// unless the over has ended. They're new until the next ball. After the last over, nobody comes in.
 pub spec fn follows_ball(
   order: [Player],
   ball: Delivery,
   dismissal: Dismissal?,
   is_sixth: Bool,
+  is_last: Bool,
   was: Batters,
   now: Batters,
 ) -> Bool {
   opaque
   if dismissal is some(wicket) {
-    return is_replaced(order, wicket.batter, :out, (wicket.end is :strikers) != is_sixth, was, now)
+    next = if is_last { none } else { first_yet_to_bat(order, was.roster) }
+    return is_replaced(next, wicket.batter, :out, (wicket.end is :strikers) != is_sixth, was, now)
   }
 
   now.roster.standings == was.roster.standings
@@ -173,7 +179,8 @@ pub spec fn follows_event(order: [Player], event: Event, was: Batters, now: Batt
   match event {
     :leaving(leaving) if is_in(leaving.batter, was.crease) => {
       standing: Standing = if leaving.exit is :retired_hurt { :hurt } else { :out }
-      is_replaced(order, leaving.batter, standing, leaving.batter == was.crease.striker, was, now)
+      next = first_yet_to_bat(order, was.roster)
+      is_replaced(next, leaving.batter, standing, leaving.batter == was.crease.striker, was, now)
     }
     :came_in(batter) if is_free_to_come(batter, was.roster) => is_brought_in(batter, was, now)
     :swap => is_swapped(was.crease, now.crease) and now.roster == was.roster
@@ -185,9 +192,13 @@ spec fn is_swapped(was: Crease, now: Crease) -> Bool {
   now.striker == was.non_striker and now.non_striker == was.striker
 }
 
-// The first in the order who's yet to bat comes in, if anyone is.
+spec fn first_yet_to_bat(order: [Player], roster: Roster) -> Player? {
+  order.first_where(p => roster.standings[p] is :yet_to_bat)
+}
+
+// The next batter comes in, if there is one. Otherwise that end is left empty.
 spec fn is_replaced(
-  order: [Player],
+  next: Player?,
   batter: Player,
   standing: Standing,
   faces_next: Bool,
@@ -200,7 +211,7 @@ spec fn is_replaced(
     (now.crease.non_striker, now.crease.striker)
   }
 
-  is_filled = match order.first_where(p => was.roster.standings[p] is :yet_to_bat) {
+  is_filled = match next {
     some(first) => newcomer == first and now.roster.opening == :new_batter(first, :yet_to_bat)
     none => newcomer == batter and now.roster.opening == :empty(batter)
   }

@@ -8,12 +8,17 @@ import ./order { Order }
 pub type Standing = yet_to_bat | batting | hurt | out
 
 // What became of the end that a batter last left. It's `closed` from the next delivery on. A new
-// batter `was` hurt or yet to bat. If it's `empty`, nobody was yet to bat, and the crease still
-// names the batter who left.
+// batter `was` hurt or yet to bat. If it's `empty`, nobody was yet to bat or the overs had been
+// bowled, and the crease still names the batter who left.
 pub type Opening = closed | new_batter(batter: Player, was: Standing) | empty(Player)
 
 // How each of the team stands, by their place on the team sheet.
 pub data Roster { standings: [Standing; team_size], opening: Opening = :closed }
+
+// Returns the first in the order who's yet to bat.
+pub fn Roster.next_in(self, order: Order) -> Player? {
+  order.players.first_where(player => @standings[player] is :yet_to_bat)
+}
 
 pub type Lineup {
   pub readonly order: Order,
@@ -75,8 +80,15 @@ pub fn Lineup.fits(self, event: Event) -> Bool {
 
 fn Lineup.swap_ends(edit self) { @crease = @crease.swapped() }
 
-// `dismissal` is the ball's own, if the replay lets it stand.
-pub fn Lineup.add_ball(edit self, ball: Delivery, dismissal: Dismissal?, ends_over: Bool) {
+// `dismissal` is the ball's own, if the replay lets it stand. Nobody comes in after the last ball
+// of the last over.
+pub fn Lineup.add_ball(
+  edit self,
+  ball: Delivery,
+  dismissal: Dismissal?,
+  ends_over: Bool,
+  is_last: Bool,
+) {
   require not @is_short()
   claim @order == old @order and laws.rows_follow(old self, self)
   claim laws.follows_ball(
@@ -84,6 +96,7 @@ pub fn Lineup.add_ball(edit self, ball: Delivery, dismissal: Dismissal?, ends_ov
     ball,
     dismissal,
     ends_over,
+    is_last,
     laws.batters_of(old self),
     laws.batters_of(self),
   )
@@ -97,7 +110,10 @@ pub fn Lineup.add_ball(edit self, ball: Delivery, dismissal: Dismissal?, ends_ov
 
   @roster.opening = :closed
   if ball.runs % 2 == 1 { @swap_ends() }
-  if dismissal is some(standing) { @replace_batter(standing.batter, standing.end, is_out: true) }
+  if dismissal is some(standing) {
+    @replace_batter(standing.batter, standing.end, is_out: true, has_balls_left: not is_last)
+  }
+
   if ends_over { @swap_ends() }
 }
 
@@ -108,7 +124,7 @@ pub fn Lineup.add_event(edit self, event: Event) {
 
   match event {
     :leaving(Leaving { exit, batter, .. }) => if @crease.has(batter) {
-      @replace_batter(batter, @crease.end_of(batter), is_out: exit.is_wicket)
+      @replace_batter(batter, @crease.end_of(batter), is_out: exit.is_wicket, has_balls_left: true)
     }
     :came_in(batter) => if @can_come_in(batter) { @bring_in(batter) }
     :swap => @swap_ends()
@@ -116,11 +132,11 @@ pub fn Lineup.add_event(edit self, event: Event) {
   }
 }
 
-// The first in the order who's yet to bat goes to `end`.
-fn Lineup.replace_batter(edit self, batter: Player, end: End, is_out: Bool) {
+// The first in the order who's yet to bat goes to `end`, if there's a ball left to come in for.
+fn Lineup.replace_batter(edit self, batter: Player, end: End, is_out: Bool, has_balls_left: Bool) {
   require @crease.has(batter) and not @is_short()
 
-  next = @order.players.first_where(player => @roster.standings[player] is :yet_to_bat)
+  next = if has_balls_left { @roster.next_in(@order) } else { none }
   @crease = @crease.replacing(batter, next else batter, end)
   @roster.standings[batter] = if is_out { :out } else { :hurt }
   if next is some(incoming) {

@@ -107,7 +107,7 @@ fn pick_how(edit state: App) {
 fn pick_event(edit state: App) {
   card = state.card().before(state.cursor)
   names = state.batters().players
-  non_striker = card.lineup.crease.non_striker
+  non_striker = card.crease_at(state.cursor).non_striker
   if option('h', "retired hurt") { state.ask(:who_retires(:retired_hurt)) }
   if option('r', "retired out") { state.ask(:who_retires(:retired_out)) }
   if option('n', "non-striker run out: {names[non_striker]}") {

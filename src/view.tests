@@ -1674,3 +1674,11 @@ test "he comes in if a correction or more overs lets the innings go on" {
 test "a batter who came in for the last ball is on the card, though he didn't face it" {
   expect screen_after("0000xrn0ba0s", overs: 1).contains("│ Home 3 not out 0 0 0 0 │")
 }
+
+test "a wicket that's typed past the last over isn't given to the batter who was out to its last ball" {
+  var state = state_after(".....xrn0baoj.")
+  state.book.overs = 1
+  _ = type_into(edit state, "{left}xb")
+  state.book.overs = 2
+  expect state.card().cells[6].out == 2 and state.card().flag_count() == 0
+}

@@ -32,6 +32,7 @@ proof fn stays_off(card: Card, left: Size, later: Size, batter: Player) {
 
   if later > left + 1 { stays_off(card, left, later - 1, batter) }
   is_off_after(
+    card.terms,
     card.lineup.order.players,
     card.cells[later - 1],
     laws.batters_at(card.cells[later]),
@@ -39,8 +40,15 @@ proof fn stays_off(card: Card, left: Size, later: Size, batter: Player) {
   )
 }
 
-proof fn is_off_after(order: [Player], cell: Cell, now: laws.Batters, batter: Player) {
-  require laws.is_consistent(cell.crease, cell.roster) and laws.batters_follow(order, cell, now)
+proof fn is_off_after(
+  terms: Terms,
+  order: [Player],
+  cell: Cell,
+  now: laws.Batters,
+  batter: Player,
+) {
+  require laws.is_consistent(cell.crease, cell.roster)
+    and laws.batters_follow(terms, order, cell, now)
   claim if cell.roster.standings[batter] is :hurt | :out
       and cell.entry != :event(:came_in(batter)) {
     now.roster.standings[batter] is :hurt | :out

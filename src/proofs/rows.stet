@@ -18,7 +18,13 @@ pub proof fn hurt_batter_keeps_row(card: Card, at: Size, batter: Player) {
   }
 
   last = card.cells[card.cells.size - 1]
-  has_batted_after(card.lineup.order.players, last, laws.batters_of(card.lineup), batter)
+  has_batted_after(
+    card.terms,
+    card.lineup.order.players,
+    last,
+    laws.batters_of(card.lineup),
+    batter,
+  )
 }
 
 // No `in` can send this batter back to being yet to bat.
@@ -33,12 +39,19 @@ proof fn stays_batted(card: Card, at: Size, later: Size, batter: Player) {
   if later > at {
     stays_batted(card, at, later - 1, batter)
     now = laws.batters_at(card.cells[later])
-    has_batted_after(card.lineup.order.players, card.cells[later - 1], now, batter)
+    has_batted_after(card.terms, card.lineup.order.players, card.cells[later - 1], now, batter)
   }
 }
 
-proof fn has_batted_after(order: [Player], cell: Cell, now: laws.Batters, batter: Player) {
-  require laws.is_consistent(cell.crease, cell.roster) and laws.batters_follow(order, cell, now)
+proof fn has_batted_after(
+  terms: Terms,
+  order: [Player],
+  cell: Cell,
+  now: laws.Batters,
+  batter: Player,
+) {
+  require laws.is_consistent(cell.crease, cell.roster)
+    and laws.batters_follow(terms, order, cell, now)
   require laws.is_consistent(now.crease, now.roster) and has_batted(batter, cell.roster)
   claim has_batted(batter, now.roster)
 }
