@@ -1682,3 +1682,16 @@ test "a wicket that's typed past the last over isn't given to the batter who was
   state.book.overs = 2
   expect state.card().cells[6].out == 2 and state.card().flag_count() == 0
 }
+
+// The ninth wicket is typed over 1.3, so the rest of overs 2 to 4 wait for Home 1 to come back.
+fn balls_waiting() -> Text {
+  "ehs{"xb".repeat(6)}ojxbxb1111ok222222oj44{home}{right.repeat(9)}xb"
+}
+
+test "choosing an over's bowler leaves alone the later overs that wait for a hurt batter" {
+  (key, away_9, away_10) = each(("o", "1.0-0-3-3", "0.2-0-8-0"), ("O", "0.4-0-3-1", "0.4-0-8-2"))
+  screen = screen_after("{balls_waiting()}{key}i{right}eia")
+  expect screen.starts_with("Home 23/9 (3.2)") and not screen.contains("flagged")
+  expect screen.contains("││ Away 11 2.0-1-12-6")
+  expect screen.contains("││ Away 9 {away_9}") and screen.contains("││ Away 10 {away_10}")
+}
