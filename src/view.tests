@@ -1695,3 +1695,37 @@ test "choosing an over's bowler leaves alone the later overs that wait for a hur
   expect screen.contains("││ Away 11 2.0-1-12-6")
   expect screen.contains("││ Away 9 {away_9}") and screen.contains("││ Away 10 {away_10}")
 }
+
+// What's typed once the hurt batter is back.
+table Later | keys: Str {
+  dot       | "."
+  dots      | "..."
+  wide      | "w0"
+  swap      | "es"
+}
+
+type LaterPlay = List<Later> where it.size <= 10
+type BallsBefore = Int where 0 <= it <= 3
+
+test "wherever o or O is pressed while balls wait, it does what it would with the batter back" (
+  play: LaterPlay,
+  balls_before: BallsBefore,
+  cell: u8,
+) {
+  var back = state_after("ehs{"xb".repeat(6)}ojxbxb{"2".repeat(balls_before)}xb")
+  stop = back.cursor
+  _ = type_into(edit back, "eia" + play.map(step => step.keys).join(""))
+  var waiting = copy back
+  waiting.book.first.remove(stop)
+
+  // The cell is counted from the end, which is where the balls wait.
+  at = waiting.batters().entries.size - cell % (waiting.batters().entries.size + 1)
+  waiting.move_to(at)
+  back.move_to(if at < stop { at } else { at + 1 })
+  keys = each("oa", "Oa")
+  _ = type_into(edit waiting, keys)
+  _ = type_into(edit back, keys)
+
+  waiting.book.first.insert(stop, :event(:came_in(0)))
+  expect waiting.book == back.book
+}
