@@ -23,6 +23,8 @@ pub type Problem = after_innings | dismissal(Contradiction) | bowler(Misfit) | w
 pub data Cell {
   entry: Entry,
   position: Size,
+  // The legal balls before it that wait for the same hurt batter, and so aren't in `position`.
+  balls_waiting: Size,
   crease: Crease,
   roster: Roster,
   bowler_on: Player?,
@@ -54,6 +56,7 @@ pub type Card {
   // Unlike `balls`, this goes on past the end of the innings, so that every entry has its place.
   // But it waits while a hurt batter could come back, since the over would then go on from there.
   next_position: Size = 0,
+  balls_waiting: Size = 0,
 }
   // The team's total is the batters' runs plus the extras.
   claim @total == @batting.sum(batter => batter.runs) + @extras.total()
@@ -131,6 +134,10 @@ pub type Card {
     cell.position <= @next_position
       and every earlier in 0..later { @cells[earlier].position <= cell.position }
   }
+
+  // Balls wait only while an end is empty, so never before a delivery that counts.
+  claim @balls_waiting == 0 or @lineup.roster.opening is :empty(_)
+  claim every cell in @cells { cell.balls_waiting == 0 or cell.roster.opening is :empty(_) }
 
   // The right batter faces each ball, and whoever leaves is replaced at the right end.
   claim every i in 1..@cells.size {
@@ -258,6 +265,7 @@ fn Card.add_ball(edit self, ball: Delivery) {
   @cells.push(Cell {
     entry: :ball(ball),
     position: @next_position,
+    balls_waiting: @balls_waiting,
     crease,
     roster,
     bowler_on,
@@ -268,7 +276,10 @@ fn Card.add_ball(edit self, ball: Delivery) {
   })
 
   @has_delivery = true
-  if ball.kind.is_legal and not is_waiting { @next_position += 1 }
+  if ball.kind.is_legal {
+    if is_waiting { @balls_waiting += 1 } else { @next_position += 1 }
+  }
+
   proof rows_stay_in_order(old @cells, @cells, old @lineup, @lineup)
   proof bowlers_stay_fair(
     laws.balls_of(old @cells),
@@ -294,6 +305,7 @@ fn Card.add_event(edit self, event: Event) {
   var out: Player? = none
   if problem is not :after_innings {
     @lineup.add_event(event)
+    if not @lineup.is_short() { @balls_waiting = 0 }
     if event is :leaving(leaving) and leaving.exit.is_wicket and crease.has(leaving.batter) {
       @wickets += 1
       out = leaving.batter
@@ -308,6 +320,7 @@ fn Card.add_event(edit self, event: Event) {
   @cells.push(Cell {
     entry: :event(event),
     position: @next_position,
+    balls_waiting: @balls_waiting,
     crease,
     roster,
     bowler_on: @attack.bowler_on(),
@@ -398,11 +411,39 @@ pub fn Card.likely_bowler(self) -> Player? {
   @attack.likely_bowler()
 }
 
-// Returns the index of the first delivery in this range of cells, or `to` if it has none.
-pub fn Card.first_ball_in(self, from: Size, to: Size) -> Size {
-  require from <= to <= @cells.size
+// Returns the over that the cell at this index is in, or that it would be in if the hurt batter
+// whom it's waiting for had come straight back.
+pub fn Card.due_over_at(self, at: Size) -> Size {
+  claim result == @position_at(at) / 6
+    or (@cells.get(at)?.roster else @lineup.roster).opening is :empty(_)
 
-  from + (@cells[from..to].find_where(cell => cell.entry is :ball(_)) else to - from)
+  (@position_at(at) + (@cells.get(at)?.balls_waiting else @balls_waiting)) / balls_per_over
+}
+
+// Returns the indexes of the deliveries that share an over with this cell. Those that wait for a
+// hurt batter all sit in one over, but share it only if they're due to.
+pub fn Card.balls_of_over_at(self, at: Size) -> List<Size> {
+  claim every other in result { other < @cells.size }
+  claim every other, cell in @cells {
+    result.has(other)
+      == (cell.entry is :ball(_)
+        and laws.over_of(cell) == @position_at(at) / 6
+        and laws.due_over_of(cell) == @due_over_at(at))
+  }
+
+  (from, to) = @over_span(@position_at(at) / balls_per_over)
+  due_over = @due_over_at(at)
+  var balls = List<Size>()
+  for other in from..to {
+    invariant every i, cell in @cells {
+      balls.has(i)
+        == (from <= i < other and cell.entry is :ball(_) and laws.due_over_of(cell) == due_over)
+    }
+
+    if @cells[other].entry is :ball(_) and @due_over_at(other) == due_over { balls.push(other) }
+  }
+
+  balls
 }
 
 // Returns the batters whom an entry at this index would be for. Past the last over, that's whoever

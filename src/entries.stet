@@ -149,7 +149,8 @@ pub fn App.next_bowler(self, card: Card) -> Player? {
 
 fn App.current_choice(self, card: Card) -> BowlerChoice? {
   (from, to) = card.over_span(card.next_over())
-  @batters().choices.next(card.next_over(), is_over_empty: card.first_ball_in(from, to) == to)
+  is_over_empty = card.cells[from..to].all(cell => cell.entry is :event(_))
+  @batters().choices.next(card.next_over(), is_over_empty)
 }
 
 // A last ball that's taken back is about to be typed again, for the same bowler.
@@ -194,6 +195,7 @@ fn App.change_bowler(edit self, bowler: Player, takes_over: Bool) {
     every at, cell in was.cells {
       if cell.entry is :ball(_)
           and cell.position / 6 == was.position_at(old @cursor) / 6
+          and laws.due_over_of(cell) == was.due_over_at(old @cursor)
           and (not takes_over or at >= old @cursor) {
         entries(self)[at] is :ball(ball) and ball.bowler == bowler
       } else {
@@ -203,19 +205,18 @@ fn App.change_bowler(edit self, bowler: Player, takes_over: Bool) {
   }
 
   card = @card()
-  over = card.position_at(@cursor) / balls_per_over
-  (first_cell, to) = card.over_span(over)
-  start = card.first_ball_in(first_cell, to)
-  from = if takes_over { card.first_ball_in(@cursor, to) } else { start }
+  whole_over = card.balls_of_over_at(@cursor)
+  reached = whole_over.filter(at => not takes_over or at >= @cursor)
+  is_partway = takes_over and whole_over.any(at => at < @cursor)
   before = @begin_correction()
-  choice = BowlerChoice { over, bowler, takes_over: from > start }
-  @book.side(@innings).choices.choose(choice, has_a_ball: from < to)
-  if from == to { return @cancel() }
+  choice = BowlerChoice { over: card.due_over_at(@cursor), bowler, takes_over: is_partway }
+  @book.side(@innings).choices.choose(choice, has_a_ball: not reached.is_empty())
+  first = reached.first() else return @cancel()
 
-  is_relief = from > start and has_bowler_to_relieve(card.cells[from], bowler)
-  @book.side(@innings).correct_bowler(from, to, bowler, takes_over: is_relief)
+  is_relief = is_partway and has_bowler_to_relieve(card.cells[first], bowler)
+  @book.side(@innings).correct_bowler(reached, bowler, takes_over: is_relief)
   balls = if takes_over { "the rest of the over" } else { "the over" }
-  wickets = card.cells[from..to].count(cell => cell.ball()?.dismissal is not none)
+  wickets = reached.count(at => card.cells[at].ball()?.dismissal is not none)
   moved = if wickets == 0 { "" } else { ", with its {wickets.with_noun("wicket", "wickets")}" }
   @report(before, "{balls} goes to {@fielders().players[bowler]}{moved}")
 }

@@ -70,7 +70,7 @@ pub fn Side.correct_runs(edit self, at: Size, kind: Kind, runs: Runs, is_all_run
   require at < @entries.size
   claim (old @entries)[at] is :ball(was)
     and @entries[at] == :ball(Delivery { ..was, kind, runs, is_all_run })
-  claim differ_only_in(@entries, old @entries, at, at + 1)
+  claim differ_only_at(@entries, old @entries, at)
 
   ball = @ball_at(at) else panic("an event has no runs to correct")
   @entries[at] = :ball(Delivery { ..ball, kind, runs, is_all_run })
@@ -80,26 +80,25 @@ pub fn Side.correct_runs(edit self, at: Size, kind: Kind, runs: Runs, is_all_run
 pub fn Side.correct_dismissal(edit self, at: Size, dismissal: Dismissal?) {
   require at < @entries.size
   claim (old @entries)[at] is :ball(was) and @entries[at] == :ball(Delivery { ..was, dismissal })
-  claim differ_only_in(@entries, old @entries, at, at + 1)
+  claim differ_only_at(@entries, old @entries, at)
 
   ball = @ball_at(at) else panic("an event has no dismissal to correct")
   @entries[at] = :ball(Delivery { ..ball, dismissal })
 }
 
-// Gives a run of deliveries to one bowler, who may have taken over from another at the first.
-pub fn Side.correct_bowler(edit self, from: Size, to: Size, bowler: Player, takes_over: Bool) {
-  require from <= to <= @entries.size
-  claim differ_only_in(@entries, old @entries, from, to)
-  claim every i in from..to {
-    match (old @entries)[i] {
-      :ball(was) =>
-        @entries[i] == :ball(Delivery { ..was, bowler, takes_over: takes_over and i == from })
-      :event(event) => @entries[i] == :event(event)
+// Gives these deliveries to one bowler, who may have taken over from another at the first.
+pub fn Side.correct_bowler(edit self, balls: [Size], bowler: Player, takes_over: Bool) {
+  require every at in balls { at < @entries.size }
+  claim @entries.size == (old @entries).size and every i, entry in old @entries {
+    if entry is :ball(was) and balls.has(i) {
+      @entries[i] == :ball(Delivery { ..was, bowler, takes_over: takes_over and i == balls[0] })
+    } else {
+      @entries[i] == entry
     }
   }
 
-  for i in from..to {
-    @entries[i] = with_bowler(@entries[i], bowler, takes_over and i == from)
+  for at in balls {
+    @entries[at] = with_bowler(@entries[at], bowler, takes_over and at == balls[0])
   }
 }
 
@@ -107,6 +106,6 @@ fn with_bowler(entry: Entry, bowler: Player, takes_over: Bool) -> Entry {
   if entry is :ball(ball) { :ball(Delivery { ..ball, bowler, takes_over }) } else { entry }
 }
 
-spec fn differ_only_in(after: [Entry], before: [Entry], from: Int, to: Int) -> Bool {
-  after.size == before.size and every i in 0..after.size { from <= i < to or after[i] == before[i] }
+spec fn differ_only_at(after: [Entry], before: [Entry], at: Int) -> Bool {
+  after.size == before.size and every i in 0..after.size { i == at or after[i] == before[i] }
 }

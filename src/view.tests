@@ -1729,3 +1729,8 @@ test "wherever o or O is pressed while balls wait, it does what it would with th
   waiting.book.first.insert(stop, :event(:came_in(0)))
   expect waiting.book == back.book
 }
+
+test "later overs keep their bowlers too if the batter was brought back after their balls" {
+  keys = "{balls_waiting()}\reia.{each("", left, left + left)}oi"
+  expect bowlers_after(keys)[6..] == [8, 8, 8, 8, 8, 8, 10, 10, 10, 10, 10, 10, 9, 9, 8]
+}
