@@ -1734,3 +1734,23 @@ test "later overs keep their bowlers too if the batter was brought back after th
   keys = "{balls_waiting()}\reia.{each("", left, left + left)}oi"
   expect bowlers_after(keys)[6..] == [8, 8, 8, 8, 8, 8, 10, 10, 10, 10, 10, 10, 9, 9, 8]
 }
+
+// Returns the screen for 50 overs, in which one bowler's short name is another's surname.
+fn hasans_after(keys: Str) -> Text {
+  var state = App.new(Book.new(50))
+  state.book.chase.players[0] = "Hasan Mahmud"
+  state.book.chase.short_names[0] = "Hasan"
+  state.book.chase.players[1] = "Shakib Al Hasan"
+  type_pieces(edit state, [keys])
+}
+
+test "two bowlers look different on the scorecard, though their figures leave them different room" {
+  screen = hasans_after("oa111111ob{"1".repeat(108)}")
+  expect screen.contains("││ Hasan 10.0-0-60-0") and screen.contains("││ S Hasan 9.0-0-54-0")
+}
+
+test "a bowler on the scorecard doesn't look as another does beside the overs" {
+  screen = hasans_after("oa000000ob111")
+  expect screen.contains("│ 1 Hasan • ") and screen.contains("│ 2 S Hasan 1 ")
+  expect screen.contains("││ Hasan Mahmud 1.0-1-0-0") and screen.contains("││ S Hasan 0.3-0-3-0")
+}
