@@ -75,6 +75,10 @@ fn name_column(row: Line) -> Text {
   tui.truncate(pieces(row)[0], 18).trim_suffix("…").trim().trim_suffix("*")
 }
 
+fn bowled_by(row: Line) -> Text {
+  before_figures(row, 4).cut_text(" b ").1 else panic("not bowled")
+}
+
 // Returns a list for each place, with the names in the order of the team sheet.
 fn names_shown(state: App) -> List<List<Text>> {
   card = state.card()
@@ -87,7 +91,7 @@ fn names_shown(state: App) -> List<List<Text>> {
     summary[..11].map(row => before_figures(row, 2)),
     summary.last_items(11).map(row => before_figures(row, 1)),
     full[1..12].map(row => name_column(row)),
-    full[1..10].map(row => Text(before_figures(row, 4).cut_text(" b ").1 else panic("not bowled"))),
+    full[1..10].map(row => bowled_by(row)),
     full.last_items(11).map(row => before_figures(row, 4)),
   ]
 }
@@ -107,6 +111,70 @@ test "no two of a side look the same anywhere, and a shared surname is never alo
         expect name != person.family.text or name.ends_with("#{player + 1}")
       }
     }
+  }
+}
+
+// These are few, so that one player's short name is often what another's name is shortened to.
+table Word  | text: Str {
+  khan      | "Khan"
+  initialed | "A Khan"
+  numbered  | "Khan#1"
+  long      | "Sivaramakrishnan"
+}
+
+// What a bowler bowls after their first over, and so how much room their figures leave on the card.
+table Spell   | maidens: Int | wides: Int {
+  brief       | 0            | 0
+  costly      | 0            | 1
+  very_costly | 0            | 10
+  long        | 9            | 10
+  marathon    | 10           | 100
+}
+
+type NameLength = Int where 0 <= it <= 9
+
+data Bowler { first_name: NameLength, surname: Word, goes_by: Word?, spell: Spell }
+
+fn Bowler.name(self) -> Text { "{"A".repeat(@first_name)} {@surname.text}".trim() }
+
+// Each bowls one over that starts with a wicket, and then they each bowl their spell.
+fn innings_against(bowlers: [Bowler; 4]) -> App {
+  var scorebook = Book.new(50), balls = List<Delivery>()
+  for at, person in bowlers {
+    scorebook.chase.players[at] = person.name()
+    scorebook.chase.short_names[at] = person.goes_by.map(word => side.Name(word.text))
+    dot = Delivery { kind: :fair, runs: 0, bowler: Player(at) }
+    balls.push(Delivery { ..dot, dismissal: Dismissal { how: :bowled, batter: Player(at) } })
+    balls.grow_by(5, dot)
+  }
+
+  for at, person in bowlers {
+    balls.grow_by(person.spell.maidens * 6, Delivery { kind: :fair, runs: 0, bowler: Player(at) })
+    balls.grow_by(person.spell.wides, Delivery { kind: :wide, runs: 9, bowler: Player(at) })
+  }
+
+  for at, ball in balls { scorebook.first.insert(at, :ball(ball)) }
+  App { book: scorebook }
+}
+
+test "no two bowlers look the same on either scorecard, or between one and the overs" (
+  bowlers: [Bowler; 4],
+) {
+  state = innings_against(bowlers)
+  card = state.card()
+  overs = over_table.lines(state, card, 100, 8).chunks(2).map(pair => pieces(pair[0])[1])
+  summary = scorecard.summary(card, state.batters(), state.fielders(), 30)
+  full = scorecard.full(card, state.batters(), state.fielders())
+  places = [
+    overs,
+    summary.last_items(4).map(row => before_figures(row, 1)),
+    full[1..5].map(row => bowled_by(row)),
+    full.last_items(4).map(row => before_figures(row, 4)),
+  ]
+
+  var owners = Map<Text, Int>()
+  for shown in places {
+    for player, name in shown { expect owners.get_or_insert(name, player) == player }
   }
 }
 
