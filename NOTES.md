@@ -60,6 +60,7 @@
 - A batter's name under a cell turns yellow if the last correction gave them that ball, even if the cell is flagged. That lasts until a new ball or event, an undo or a look at the other innings.
 - A name that doesn't fit gives way to the player's short name, with all its words, beside an over, on both scorecards and in how a batter was out. If that's too long as well, it's cut with "…". Under a cell it's always the short name's first three characters, leaving out spaces. Questions and the line under the table never use it.
 - With no short name, a name that doesn't fit is shortened to its last word, leaving out notes such as (c) or †. Under a cell it's the first three letters of that. It keeps its initial even if the player who shares the surname has a short name.
+- A player with no short name takes an initial if their surname is another's short name, as for a shared surname, so beside Mahi's `Mah`, Keshav Maharaj is `KMa`. A short name never takes an initial. The fielding side is told apart across the overs and both scorecards, so Shakib Al Hasan is `S Hasan` in all of them if Hasan Mahmud is `Hasan` in any.
 - `n` on a player's row asks for their short name with an empty answer, and stays on that row. An answer that changes nothing is no step to undo. If the row is too narrow for both, the full name is cut.
 - Surnames are the same whatever their case or notes. A name of one word has no initial to add, so it stays as it is unless it looks like another. Two players with the very same name are numbered too, except where whole names are shown: under the table, in questions and on the teams screen.
 - A new match has 20 overs. Undo reaches back to when the program started, and choosing a bowler is a step of its own.

@@ -2,17 +2,27 @@
 // in the order of the team sheet.
 import unicode
 import extra/tui
-import ./delivery { Player }
+import ./delivery { Player, team_size }
 import ./side { Side }
 import ./wording
 
 const cell_letters = 3
+pub const beside_over_width = 9
+
+// The names that one place shows, and the room that each has there.
+pub data Listing { names: List<Text>, rooms: List<Size> }
+
+pub fn Listing.of(names: [Text], columns: Size) -> Listing {
+  Listing { names, rooms: List.filled(team_size, columns) }
+}
 
 // If the whole name doesn't fit, falls back on the short name, or else on the surname. That takes
-// an initial if another has it too, as a surname or as the short name that's shown for them.
-pub fn within(side: Side, columns: Size) -> List<Text> {
+// an initial if another has it too, as a surname or as the short name that's shown for them, here
+// or in the `narrowest` room that the screen has for this side's names.
+pub fn within(side: Side, columns: Size, narrowest: Size? = none) -> List<Text> {
   surnames = side.players.map(name => spelling(wording.surname(name)))
   short_names = short_names_needed(side, columns)
+  short_names_on_show = short_names_needed(side, narrowest else columns)
   var shown = List<Text>()
   for player, name in side.players {
     shown.push(
@@ -20,7 +30,7 @@ pub fn within(side: Side, columns: Size) -> List<Text> {
         name
       } else if short_names[player] is some(short_name) {
         tui.truncate(short_name, columns)
-      } else if is_shared(surnames, short_names, player)
+      } else if is_shared(surnames, short_names_on_show, player)
           and wording.initial(name) is some(initial) {
         tui.truncate("{initial} {wording.surname(name)}", columns)
       } else {
@@ -30,6 +40,16 @@ pub fn within(side: Side, columns: Size) -> List<Text> {
   }
 
   told_apart(side, shown, columns)
+}
+
+// As `within`, where each player has a room of their own. Pass it to `together` before it's shown.
+pub fn within_each(side: Side, rooms: [Size], narrowest: Size) -> Listing {
+  var by_room = Map<Size, List<Text>>(), names = List<Text>()
+  for player, room in rooms {
+    names.push(by_room.get_or_insert_by(room, () => within(side, room, narrowest))[player])
+  }
+
+  Listing { names, rooms }
 }
 
 // If the whole name doesn't fit, falls back on the short name, or else cuts off the end.
@@ -78,22 +98,33 @@ fn short_start(short_name: Str) -> Text {
 }
 
 fn is_shared(spellings: [Text], short_names: [Text?], player: Player) -> Bool {
-  is_repeated(spellings, player)
+  is_anothers(spellings[player], spellings, player)
     or short_names.any(other => other is some(name) and spelling(name) == spellings[player])
 }
 
-// Numbers the players who look alike. That can make one look like a third, whose own name ends
-// that way, so it goes round again. It ends because no two have the same number.
 fn told_apart(side: Side, names: [Text], columns: Size) -> List<Text> {
-  var shown = copy names
+  together(side, [Listing.of(names, columns)])[0]
+}
+
+// Returns each listing's names, with a number on any that looks like another player's in any of
+// them. That can make one look like a third, whose own name ends that way, so it goes round again.
+// It ends because no two players have the same number.
+pub fn together(side: Side, listings: [Listing]) -> List<List<Text>> {
+  var shown = listings.map(listing => listing.names)
   loop {
-    looks = shown.map(name => look(name))
-    if Set.of(looks).size == looks.size { return shown }
-    for place, player in side.order.players {
-      if is_repeated(looks, player) {
-        shown[player] = ending_in("#{place + 1}", names[player], columns)
+    looks = shown.map(names => names.map(name => look(name)))
+    var is_clear = true
+    for at, listing in listings {
+      for place, player in side.order.players {
+        if looks.any(others => is_anothers(looks[at][player], others, player)) {
+          shown[at][player] =
+            ending_in("#{place + 1}", listing.names[player], listing.rooms[player])
+          is_clear = false
+        }
       }
     }
+
+    if is_clear { return shown }
   }
 }
 
@@ -103,7 +134,9 @@ fn ending_in(tag: Str, name: Str, columns: Size) -> Text {
   tui.truncate("{name}…", room + 1).trim_suffix("…").trim_end() + tag
 }
 
-fn is_repeated(keys: [Text], player: Player) -> Bool { keys.count(key => key == keys[player]) > 1 }
+fn is_anothers(key: Str, keys: [Text], player: Player) -> Bool {
+  keys[..player].has(key) or keys[player + 1..].has(key)
+}
 
 // Leaves out case, and a note that's joined on, as in Marsh† or Marsh(c).
 fn spelling(surname: Str) -> Text {

@@ -256,3 +256,15 @@ test "short names that look alike are numbered" {
     and within(team, 9)[..2] == ["van der#1", "van der#2"]
   expect within(team, 11)[..2] == ["van der Du…", "van der Me…"]
 }
+
+test "two batters look different on the scorecard, though their figures leave them different room" {
+  var scorebook = Book.new(2000)
+  scorebook.first = side_going_by([("Hasan Ahmed", "Hasan"), ("Shakib Al Hasan", "")])
+  for at in 0..2000 {
+    scorebook.first.insert(at, :ball(Delivery { kind: :no_ball, runs: 6, bowler: 0 }))
+  }
+
+  summary = scorecard.summary(scorebook.replay().first, scorebook.first, scorebook.chase, 30)
+  expect summary[..2].map(row => pieces(row)[0].words().list().join(" "))
+    == ["Hasan* 12000(2000)", "S Hasan 0 (0)"]
+}

@@ -6,11 +6,11 @@ import ./delivery { Player, balls_per_over }
 import ./entry { Entry }
 import ./line { Line, faint, strong }
 import ./names
+import ./scorecard
 import ./wording
 
 const number_width = 3
-const bowler_width = 9
-const heading_width = number_width + bowler_width + 2
+const heading_width = number_width + names.beside_over_width + 2
 const summary_width = 7
 const min_cell_width = 3
 
@@ -25,7 +25,7 @@ pub fn lines(state: App, card: Card, columns: Size, rows: Size) -> List<Line> {
   cursor_over = card.position_at(state.cursor) / balls_per_over
   labels = Labels {
     batters: names.under_cells(state.batters()),
-    bowlers: names.within(state.fielders(), bowler_width),
+    bowlers: scorecard.fielder_names(card, state.fielders()).beside_overs,
   }
 
   // An over takes at least two lines, so any that's further from the cursor is out of sight.
