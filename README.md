@@ -4,13 +4,13 @@ A ball-by-ball cricket scorebook for the terminal. You type what happened to eac
     stet build
     tmp/main match.json
 
-The match is saved in that file as it changes, and carries on from it next time. A new match opens on the teams screen: Enter edits the overs and the names, `n` gives a player a short name, and Esc starts scoring. The table and the scorecard fit in 80 by 24.
+The match is saved in that file as it changes, and carries on from it next time. A new match opens on the teams screen: Enter edits the overs and the names, `n` gives a player a short name, Tab shows the other team, and Esc starts scoring. The table and the scorecard fit in 80 by 24.
 
 | Keys | What they do |
 |-|-|
 | `0` to `9`, `.` | Runs off the bat. On an old cell, a correction |
 | `w`, `n`, `b`, `l` or `lb`, then runs | Wide, no-ball, byes or leg byes: `w0`, `n4`, `lb1`, `nb2`, `nlb1` |
-| `x` | A wicket, after `w` or `n` if it fell to one. It asks how |
+| `x` | A wicket, after `w` or `n` if it fell to one. It asks how. `x-` withdraws a wicket, and `nx-` also makes that ball a no-ball |
 | `e` | An event between deliveries. It asks which |
 | `o`, `O` | Choose the over's bowler, or who takes over from this ball |
 | Arrows, Home, Enter | Move about, go to the first ball, go back to the next ball |
@@ -38,7 +38,19 @@ An event gets its own cell, at the end or before the old cell that you're on. It
 
 On the teams screen, `n` on a player's row asks for their short name, and an empty answer removes it. The row then reads `Quinton de Kock [de Kock]`. Where the name doesn't fit, beside an over or on a scorecard, the short name is used, and is cut with "…" if it has to be. Under a cell it's the first three characters that aren't spaces: `deK`.
 
-With no short name, a name that doesn't fit is shortened to its surname, with an initial if two of the side share it: `K Yadav`. Under a cell it's three letters, or the initial and two letters if those are shared: `MMa`. Players who still look alike, even by their short names, get `#` and their place in the batting order, as the teams screen has it, and the name is cut to make room: `R Sharma#1` on the card, and `R#1` under a cell.
+With no short name, a name that doesn't fit is shortened to its surname, except in the full scorecard's rows. It takes an initial if it's another's surname or short name too: `K Yadav`. Under a cell it's three letters, or the initial and two letters if those are shared: `MMa`. Players who still look alike, even by their short names, get `#` and their place in the batting order, as the teams screen has it, and the name is cut to make room: `R Sharma#1` on the card, and `R#1` under a cell.
+
+## Limits
+- Keys are lower case, except `O`. With Caps Lock on, `W0` is a dot ball.
+- Undoing a Backspace leaves you on the restored ball, so press Enter before you type the next.
+- A correction doesn't question a run out's batter or end, so long as that batter was in.
+- All of the winning ball's runs count, even off a no-ball whose one run would have won.
+- First-innings penalty runs can reopen a finished match, as any correction can.
+- A result stands, and isn't marked provisional, although a hurt batter could return.
+- The banner cuts long team names, and the full scorecard's rows cut players': `Ravichandran As…`.
+- Short names that look alike are numbered.
+- A note such as (c) or † needs a space between it and the name, or it's taken as part of the name.
+- The card beside a wide table can be cut off, and `s` shows it all.
 
 ## What's proved
 These hold for any deliveries, any events and any batting order, whenever the code returns. That it never panics isn't proved.
@@ -47,9 +59,10 @@ These hold for any deliveries, any events and any batting order, whenever the co
 - The total is the batters' runs plus the extras. It's also the bowlers' runs plus the byes, leg byes and penalty runs.
 - The total, the score after each ball, each kind of extra, each batter's runs and balls faced, and each bowler's balls, runs and wickets are what the entries add up to.
 - The scorecard's lists of batters and bowlers leave out nobody who has figures, and name nobody twice. The listed batters' runs and the extras make the total.
+- Nobody is listed who didn't come in: each was in the middle for a counted ball or an event other than penalty runs, or is there now with the overs not yet bowled.
 - The batters are listed in the order that they came in, with the openers first. A hurt batter keeps their row, even on returning. A new batter who's replaced by an `in` before batting gets a row only when they next come in.
 - Wides and no-balls never use up a ball, and every other delivery in the innings uses one. An event never uses up a ball or changes a bowler's figures.
-- The first two in the order open, and the strike follows odd runs, the end of the over and a `swap`. After a wicket or a retirement, the first in the order who's yet to bat comes in, and is the new batter until the next delivery. They go to the end that was recorded for the wicket, or that the batter left.
+- The first two in the order open, and the strike follows odd runs, the end of the over and a `swap`. After a wicket or a retirement, the first in the order who's yet to bat comes in, and is the new batter until the next delivery. They go to the end that was recorded for the wicket, or that the batter left. Nobody comes in after the last ball of the last over.
 - An `in` puts a batter who's hurt or yet to bat in the new batter's place, or at an end that was left empty. Whoever makes way goes back to being as they were.
 - A batter who has gone off faces no ball, unless they retired hurt and an `in` has named them since.
 - Nobody is given out but the batter who was recorded. That batter is out exactly when the ball counts, they were batting, and the ball's runs didn't win the match. A batter who's out never bats again, and isn't out twice.
@@ -69,12 +82,14 @@ These hold for any deliveries, any events and any batting order, whenever the co
 - The count of flags covers both innings, and the search for the next one finds a flagged entry if there is any.
 
 **Corrections** (src/entries.stet, src/events.stet, src/settings.stet and src/side.stet):
-- After `w` or `n`, no `b`, `l` or number of runs makes the ball a legal one. That isn't proved of `x` and its questions, and `x` then `-` does lose the `w` or `n` (see REVIEWS.md).
+- After `w` or `n`, no `b`, `l`, number of runs, wicket or "nobody was out" makes the ball a legal one. That the letters last through the questions in between is only tested.
 - Typing over a ball, withdrawing its dismissal, and adding, inserting or deleting a ball or an event each change that one entry and no other. So none of them moves an event to another batter. Nothing else in the match changes, except that adding or taking back the last ball may change who bowls next.
 - Runs typed over a ball keep its dismissal. A wicket typed over it replaces its runs and its kind of extra too. Either one, typed over an event, changes nothing.
+- A ball whose dismissal is withdrawn keeps its runs. It keeps its kind of extra too, unless letters were typed for it.
 - A 4 or 6 that's given after `x`, as runs completed, isn't a boundary. One that's typed over a ball is.
-- Choosing a bowler for balls already typed gives them that over, or the rest of it, and changes no runs, no dismissal, no event and no ball of another over.
+- Choosing a bowler for balls already typed gives them that over, or the rest of it, and changes no runs, no dismissal, no event and no ball of another over. Of the balls that wait for a hurt batter, it reaches only those that are due in that over. Which over they're due in is only tested.
 - Changing a name, the overs or the order changes no entry, though a new order can change who faced each ball. A player's new name goes to whoever bats at that place, and to nobody else.
+- Showing the other team, or changing a name, a short name, the overs or the order, keeps you in the same innings and on the same cell. It drops a half-typed entry only if the match changed. That undoing or redoing such a change keeps the innings is only tested.
 - A short name is given to, or removed from, whoever bats at that place, and nobody else. That changes no entry, no full name and no figure in either innings. Retyping a name and the corrections above leave everyone's short name alone, and two batters who swap places take theirs with them.
 
 ## What's only tested
@@ -84,11 +99,12 @@ The proofs start at an action, such as "type these runs here", and stop at the r
   - what the questions offer, and which batter, end and fielder their answers record
   - whether a new ball or event is accepted, and all of entering a ball that has to ask "Who bowled that ball?"
   - who bowls a new or inserted ball, whether they take over, and who bowls next
-  - which innings is on show, which batters `+` and `-` move, and which player `n` asks about
+  - which innings and which team are on show, which batters `+` and `-` move, and which player `n` asks about
   - undo and redo
-- **Undo and bowlers** are also tried with random keys and actions (src/view.tests). Every step is undone and redone. Each over's first ball goes to its chosen bowler, and retyped balls keep their bowlers, even after leaving and starting again. A bowler who's flagged as being in another's over carries on. Events make no difference to who bowls.
+- **Undo and bowlers** are also tried with random keys and actions (src/view.tests). Every step is undone and redone. Each over's first ball goes to its chosen bowler, and retyped balls keep their bowlers, even after leaving and starting again. A bowler who's flagged as being in another's over carries on. Events make no difference to who bowls. While balls wait for a hurt batter, `o` and `O` do as they would with the batter back.
+- **The teams screen** is tried with random actions, after which scoring goes on where it was (src/view.tests).
 - **From the card to the screen.** For generated matches, the scorecards and the table are read back off the screen, compared with the card, including the order of the batters' rows, and added up (src/screen.tests). Examples cover the banner, the wording and the colors.
-- **Names.** For generated sides, with and without short names, no two players look the same in the table or on either scorecard (src/names.tests). That misses a case in which a short name makes two bowlers look the same (see REVIEWS.md). Examples cover where a short name is shown, and how it's cut.
+- **Names.** For generated sides, with and without short names, no two players look the same in the table or on either scorecard (src/names.tests). Nor do two bowlers between the overs and a scorecard, whatever room their figures leave. Examples cover where a short name is shown, and how it's cut.
 - **Maidens, fours and sixes** are compared with an independent model, along with the strike, the dismissals, the events and the order of the card's rows (src/model.tests).
 - **Which ball is blamed** when one slips into a neighboring over: the first flag is on the first ball that moved (src/card.tests).
 - **Saving** (src/main.tests and src/book_file.tests), including with crashes, power cuts, a full disk, signals, two scorers on one file, and files from earlier versions. So it's only tested that short names are kept.
