@@ -54,7 +54,7 @@ try:
     wait_for(terminal, "5pen")
     os.write(terminal, b"t\x1b[B\x1b[Bnde Kock\r")
     wait_for(terminal, "[de Kock]")
-    os.write(terminal, b"t")
+    os.write(terminal, b"\tt")  # A look at the other team stays in this innings.
     wait_for(terminal, "deK")
     os.write(terminal, b"q")
     wait_for(terminal, "\x1b[?1049l")  # This puts the shell's screen back.
