@@ -32,7 +32,7 @@ The owner has settled the earlier questions, and those in REVIEWS.md, as the pro
 - The new batter is the latest to come in after a wicket or a retirement, even by `i`, until the next delivery, even a wide. Without one, or once the innings has ended, `t` and `i` aren't offered. Nor is `i` if nobody could come in.
 - A hurt batter returns only by `i`, to the same row of the card. The batter whom `i` displaces is again yet to bat, at their own place in the order, or retired hurt.
 - If a batter leaves and nobody is yet to bat, the innings ends. While balls remain and the target isn't reached, `i` is still offered, and brings a hurt batter back to the empty end. That holds even after balls that a correction has left past the end. Those stay flagged, and take no place in an over for as long as a hurt batter could come back, so they all sit in the over where the innings stopped.
-- For `o` and `O`, a ball that waits for a hurt batter is in the over that it would be in had he come straight back, and so is the empty cell after it. That holds even if an `in` was put after those balls. Chosen from a waiting ball, a later over's bowler gets no ball that's counted.
+- For `o` and `O`, a ball that waits for a hurt batter is in the over that it would be in had he come straight back, and so is the empty cell after it. That holds even if an `in` was put after those balls. Neither key reaches outside the over that the cursor sits in on the table.
 - An event is flagged if its batter wasn't batting, wasn't the non-striker (`n`), wasn't the new batter (`t`) or couldn't come in (`i`). An `i` that names the new batter isn't flagged. A flagged leaving still takes its batter off if they were at the crease, and marks them `!` on the card. Any other flagged event does nothing.
 - Penalty runs are extras. The first innings' count even after it has ended, and raise the target, so they can reopen a finished match, as any correction can. The chase's don't count after it has ended.
 - Penalty runs alone can win the match, once the first innings has ended, and another `ep` is then refused. All that come before the chase's first ball count, unflagged, even those past the target.

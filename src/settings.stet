@@ -106,7 +106,8 @@ spec fn differs_only_in_short_names(now: Side, was: Side) -> Bool {
 }
 
 pub fn App.swap_batters(edit self, a: Place, b: Place) {
-  claim a == b or keeps_place(self, old self)
+  require a != b
+  claim keeps_place(self, old self)
   claim @team().entries == (old self).team().entries and other_team(self) == other_team(old self)
 
   // A player takes both of their names to their new place.
