@@ -694,13 +694,22 @@ test "a ball uses up one of the over exactly if neither w nor n was typed for it
   expect state_after(keys).card().balls == other_balls + if is_illegal { 0 } else { 1 }
 }
 
+table CellUnderCursor | keys: Str {
+  next                | ""
+  runs                | "4{left}"
+  bowled              | "xb{left}"
+  run_out             | "xrs2sa{left}"
+}
+
 // The answers are drawn from whatever each question offers, so a new one will be tried too.
 test "however the questions of x are answered, a ball typed with w or n uses up none of the over" (
+  cell: CellUnderCursor,
+  is_wide: Bool,
   prefixes: Prefixes,
   later_answers: [u8; 5],
 ) {
-  cell = each("", "4{left}", "xb{left}", "xrs2sa{left}")
-  keys = cell + each("w", "n") + prefixes.map(prefix => prefix.keys).join("") + "x"
+  letter = if is_wide { "w" } else { "n" }
+  keys = cell.keys + letter + prefixes.map(prefix => prefix.keys).join("") + "x"
   var state = state_after(keys), session = ui.Session.new((80, 24))
   _ = session.render((edit provider) => with ui.View = edit provider { show(edit state) })
 
