@@ -28,8 +28,15 @@ fn Side.deliveries(self) -> List<Delivery> { @entries.filter_map(entry => entry.
 
 fn type_into(edit state: App, keys: Str) -> Frame {
   var session = ui.Session.new((80, 24))
-  session.send_keys(keys)
+
+  // As in the program, Esc and the key after it aren't read as one.
+  session.send_keys(keys, uses_alt: false)
   session.render((edit provider) => with ui.View = edit provider { show(edit state) })
+}
+
+// Returns the screen's text, with each run of spaces and line breaks as one space.
+fn type_and_read(edit state: App, keys: Str) -> Text {
+  type_into(edit state, keys).text().words().list().join(" ")
 }
 
 fn state_after(keys: Str) -> App {
@@ -38,11 +45,12 @@ fn state_after(keys: Str) -> App {
   state
 }
 
-// Returns the screen's text, with each run of spaces and line breaks as one space.
-fn screen_after(keys: Str, overs: Overs = 20) -> Text {
-  var state = App.new(Book.new(overs))
-  type_into(edit state, opening + keys).text().words().list().join(" ")
+fn screen_in(scorebook: Book, keys: Str) -> Text {
+  var state = App.new(scorebook)
+  type_and_read(edit state, opening + keys)
 }
+
+fn screen_after(keys: Str, overs: Overs = 20) -> Text { screen_in(Book.new(overs), keys) }
 
 fn symbols_after(keys: Str) -> Text {
   state_after(keys).batters().entries.map(entry => wording.symbol(entry)).join(" ")
@@ -464,7 +472,7 @@ test "whatever is pressed, a dismissal or an event changes only on purpose, and 
   keys = each(
     "ok1xb4xcaw0.3oj2xrn1bd\t{opening}6xl",
     "ok1ehn4xbeiaepesenk.\tep\t{home}{right}",
-    "{opening}{short_of_batters()}eia4{left}",
+    "{opening}{short_of_batters}eia4{left}",
   )
   _ = type_into(edit state, keys)
   start = state.book
@@ -996,38 +1004,38 @@ test "partway through an over, whoever bowled the last ball carries on, with the
   }
 }
 
-// Returns the screen as `screen_after` does, for a match with namesakes on both sides.
-fn namesakes_after(openers: [Name; 2], keys: Str) -> Text {
-  var state = App.new(Book.new(20))
-  for player, name in openers { state.book.first.players[player] = name }
-  state.book.first.players[2] = "Travis Head"
-  state.book.chase.players[1] = "Hardik Pandya"
-  state.book.chase.players[2] = "Krunal Pandya"
-  state.book.chase.players[9] = "Suryakumar Yadav"
-  state.book.chase.players[10] = "Kuldeep Yadav"
-  type_into(edit state, opening + keys).text().words().list().join(" ")
+// A match with namesakes on both sides.
+fn namesakes(openers: [Name; 2]) -> Book {
+  var scorebook = Book.new(20)
+  for player, name in openers { scorebook.first.players[player] = name }
+  scorebook.first.players[2] = "Travis Head"
+  scorebook.chase.players[1] = "Hardik Pandya"
+  scorebook.chase.players[2] = "Krunal Pandya"
+  scorebook.chase.players[9] = "Suryakumar Yadav"
+  scorebook.chase.players[10] = "Kuldeep Yadav"
+  scorebook
 }
 
 test "two of a side who share a surname are shown with their initials" {
-  marshes: [Name; 2] = ["Mitchell Marsh", "Shaun Marsh"]
-  screen = namesakes_after(marshes, "1xcb")
+  marshes = namesakes(["Mitchell Marsh", "Shaun Marsh"])
+  screen = screen_in(marshes, "1xcb")
   expect screen.contains("│ 1 K Yadav 1 W _ ") and screen.contains("│ MMa SMa Hea +1 │")
   expect screen.contains("││ M Marsh 1 (1)") and screen.contains("││ Kuldeep Yadav 0.2-0-1-1")
-  expect namesakes_after(marshes, "1xcbs").contains("Shaun Marsh c H Pandya b K Yadav")
+  expect screen_in(marshes, "1xcbs").contains("Shaun Marsh c H Pandya b K Yadav")
 }
 
 test "if they share an initial too, they're shown with their places in the order" {
-  sharmas: [Name; 2] = ["Rohit Sharma", "Rahul Sharma"]
-  screen = namesakes_after(sharmas, "1xcb")
+  sharmas = namesakes(["Rohit Sharma", "Rahul Sharma"])
+  screen = screen_in(sharmas, "1xcb")
   expect screen.contains("│ R#1 R#2 Hea +1 │")
   expect screen.contains("││ R Sharma#1 1 (1)") and screen.contains("││ R Sharma#2 0 (1)")
-  expect namesakes_after(sharmas, "1xcbs").contains("Rahul Sharma c H Pandya")
-  expect namesakes_after(sharmas, "1t{down}{down}{down}+t").contains("│ R#1 Hea +1 │")
-  expect namesakes_after(sharmas, "t{down}{down}{down}+t1xb1").contains("│ R#1 Hea R#3 R#1 +2 │")
+  expect screen_in(sharmas, "1xcbs").contains("Rahul Sharma c H Pandya")
+  expect screen_in(sharmas, "1t{down}{down}{down}+t").contains("│ R#1 Hea +1 │")
+  expect screen_in(sharmas, "t{down}{down}{down}+t1xb1").contains("│ R#1 Hea R#3 R#1 +2 │")
 }
 
 test "surnames that only begin alike get initials under a cell, and nowhere else" {
-  screen = namesakes_after(["Alyssa Healy (c)", "†Heather Knight"], "1xcb")
+  screen = screen_in(namesakes(["Alyssa Healy (c)", "†Heather Knight"]), "1xcb")
   expect screen.contains("│ AHe Kni THe +1 │") and screen.contains("││ Healy 1 (1)")
 }
 
@@ -1331,11 +1339,14 @@ test "an i is flagged if its batter was in or out already, but not if they came 
   expect screen_after("ehseia{home}ersf").contains("as they were out.")
 }
 
-// Home 1 is hurt, and nine wickets then leave Home 9 with no partner.
-fn short_of_batters() -> Text { "ehs" + "xb".repeat(6) + "oj" + "xb".repeat(3) }
+// Home 1 is hurt, and eight wickets then leave the last two who are fit to bat.
+const last_pair_in: Text = "ehs" + "xb".repeat(6) + "ojxbxb"
+
+// The ninth wicket leaves Home 9 with no partner.
+const short_of_batters: Text = last_pair_in + "xb"
 
 test "a hurt batter can come back when nobody else is left, and the innings goes on" {
-  keys = short_of_batters()
+  keys = short_of_batters
   screen = screen_after("{keys}s")
   expect screen.contains("Home 0/9 (1.3)") and screen.contains("Target 1")
   expect screen.contains("Home 9 not out") and screen.contains("Home 1 retired hurt")
@@ -1350,19 +1361,18 @@ test "a hurt batter can come back when nobody else is left, and the innings goes
 
 test "the batter who comes back goes to the empty end" {
   (wicket, striker) = each(("xb", 1), ("xrn0bk", 11), ("xrn1sk", 1), ("enk", 11), ("ers", 1))
-  keys = "ehs" + "xb".repeat(6) + "ojxbxb"
-  expect strikers_after("{keys}{wicket}eia.").last() == striker
-  expect strikers_after("{keys}...xbeia.").last() == 9
+  expect strikers_after("{last_pair_in}{wicket}eia.").last() == striker
+  expect strikers_after("{last_pair_in}...xbeia.").last() == 9
 }
 
 test "nobody comes back once the overs are up" {
-  keys = "ehs" + "xb".repeat(6) + "ojxbxb...xb"
+  keys = "{last_pair_in}...xb"
   expect screen_after("{keys}e", overs: 3).contains("someone else")
   expect not screen_after("{keys}e", overs: 2).contains("someone else")
 }
 
 test "balls from before the batter came back are flagged, and use up none of the over" {
-  keys = "{short_of_batters()}eia...{left.repeat(4)}i4i4i4i4\r"
+  keys = "{short_of_batters}eia...{left.repeat(4)}i4i4i4i4\r"
   screen = screen_after("{keys}s")
   expect screen.contains("Home 0/9 (2.0)") and screen.contains("4 entries flagged")
   expect screen.contains("Away 10 1.0 1 0 3")
@@ -1372,22 +1382,10 @@ test "balls from before the batter came back are flagged, and use up none of the
 // From the table, opens the teams screen at this place in the order, counted from 1.
 fn to_player(place: Int) -> Text { "t{home}{down.repeat(place + 1)}" }
 
-// Each piece is typed by itself, since Esc and the key after it would be read as one.
-fn type_pieces(edit state: App, pieces: [Text]) -> Text {
-  var screen = ""
-  for keys in pieces {
-    screen = type_into(edit state, keys).text().words().list().join(" ")
-  }
-
-  screen
-}
-
 // Gives a player of the side on show both names on the teams screen, and goes back to the table.
 fn name_player(edit state: App, place: Int, name: Str, short_name: Str) {
-  _ = type_pieces(edit state, [
-    "{to_player(place)}\r{name}\r" + if place < 11 { escape } else { "" },
-    "{home}{down.repeat(place + 1)}n{short_name}\r{escape}",
-  ])
+  _ = type_into(edit state, "{to_player(place)}\r{name}\r" + if place < 11 { escape } else { "" })
+  _ = type_into(edit state, "{home}{down.repeat(place + 1)}n{short_name}\r{escape}")
 }
 
 fn with_de_kock(place: Int = 1) -> App {
@@ -1398,18 +1396,18 @@ fn with_de_kock(place: Int = 1) -> App {
 
 test "n asks for a short name, which is trimmed and shown after the name" {
   var state = with_de_kock()
-  expect type_pieces(edit state, ["t"]).contains("│ No. 1 Quinton de Kock [de Kock] │")
-  expect type_pieces(edit state, ["n"]).contains("Short name for Quinton de Kock")
-  expect type_pieces(edit state, ["QdK\r"]).contains("Quinton de Kock [QdK] │ │ No. 2 Home 2 │")
+  expect type_and_read(edit state, "t").contains("│ No. 1 Quinton de Kock [de Kock] │")
+  expect type_and_read(edit state, "n").contains("Short name for Quinton de Kock")
+  expect type_and_read(edit state, "QdK\r").contains("Quinton de Kock [QdK] │ │ No. 2 Home 2 │")
   expect state.typed_short_name is none and state.setup_row == 2
 }
 
 test "an empty answer removes a short name, and Esc changes nothing" {
   var state = with_de_kock()
   before = state.book
-  expect type_pieces(edit state, ["tnQdK{escape}"]).contains("Quinton de Kock [de Kock]")
+  expect type_and_read(edit state, "tnQdK{escape}").contains("Quinton de Kock [de Kock]")
   expect state.book == before and state.typed_short_name is none
-  expect type_pieces(edit state, ["n{each("", "  ", "\u{a0}")}\r"]).contains("Quinton de Kock │")
+  expect type_and_read(edit state, "n{each("", "  ", "\u{a0}")}\r").contains("Quinton de Kock │")
   expect state.short_name_at(0) is none
 }
 
@@ -1438,15 +1436,15 @@ test "a short name goes to the batter on that row, of the side on show" {
 test "a name that fills its row doesn't hide its short name" {
   var state = App.new(Book.new(20))
   name_player(edit state, 1, "Amunugama ".repeat(8), "Raj")
-  expect type_pieces(edit state, ["t"]).contains("… [Raj] │")
+  expect type_and_read(edit state, "t").contains("… [Raj] │")
 }
 
 test "a short name is under a cell and beside the table, and the name is whole where it fits" {
   var state = with_de_kock()
-  screen = type_pieces(edit state, ["ok4"])
+  screen = type_and_read(edit state, "ok4")
   expect screen.contains("│ deK deK +4 │") and screen.contains("││ de Kock* 4 (1)")
   expect screen.contains("0.2 Away 11 to Quinton de Kock ")
-  expect type_pieces(edit state, ["s"]).contains("│ Quinton de Kock* not out 4 1 ")
+  expect type_and_read(edit state, "s").contains("│ Quinton de Kock* not out 4 1 ")
 }
 
 test "a bowler and a fielder go by their short names, but are whole in a question" {
@@ -1454,12 +1452,12 @@ test "a bowler and a fielder go by their short names, but are whole in a questio
   _ = type_into(edit state, "\t")
   name_player(edit state, 1, "Quinton de Kock", "de Kock")
   name_player(edit state, 11, "Roelof van der Merwe", "vd Merwe")
-  question = type_pieces(edit state, ["\to"])
+  question = type_and_read(edit state, "\to")
   expect question.contains("a Quinton de Kock ") and question.contains("k Roelof van der Merwe ")
 
-  screen = type_pieces(edit state, ["kxca"])
+  screen = type_and_read(edit state, "kxca")
   expect screen.contains("│ 1 vd Merwe W ") and screen.contains("││ vd Merwe 0.1-0-0-1 │")
-  full = type_pieces(edit state, ["s"])
+  full = type_and_read(edit state, "s")
   expect full.contains("│ Home 1 c de Kock b vd Merwe 0 1 ")
     and full.contains("│ vd Merwe 0.1 0 0 1 │")
 }
@@ -1468,38 +1466,38 @@ test "a short name that's too long is cut, and one that isn't needed is only und
   var state = App.new(Book.new(20))
   name_player(edit state, 1, "Rassie van der Dussen", "van der Dussen")
   name_player(edit state, 2, "MS Dhoni", "Mahi")
-  screen = type_pieces(edit state, ["ok12"])
+  screen = type_and_read(edit state, "ok12")
   expect screen.contains("│ van Mah Mah +3 │")
   expect screen.contains("││ van der Du… 1 (1)") and screen.contains("││ MS Dhoni* 2 (1)")
-  full = type_pieces(edit state, ["s"])
+  full = type_and_read(edit state, "s")
   expect full.contains("│ van der Dussen not out") and full.contains("│ MS Dhoni* not out")
 }
 
 test "a short name moves with its player, and stays when their name is retyped" {
   var state = with_de_kock()
-  _ = type_pieces(edit state, ["t+\rQuinton de Kock (wk)\r{escape}", escape, "ok14"])
+  _ = type_into(edit state, "t+\rQuinton de Kock (wk)\r{escape}{escape}ok14")
   if each(false, true) { state = reopened(state) }
-  expect type_pieces(edit state, [""]).contains("│ 2 deK deK +5 │")
-  expect type_pieces(edit state, ["s"]).contains("│ de Kock* not out 4 1 ")
-  expect type_pieces(edit state, ["t"])
+  expect type_and_read(edit state, "").contains("│ 2 deK deK +5 │")
+  expect type_and_read(edit state, "s").contains("│ de Kock* not out 4 1 ")
+  expect type_and_read(edit state, "t")
     .contains("No. 1 Home 2 │ │ No. 2 Quinton de Kock (wk) [de Kock] │")
 }
 
 test "removing a short name brings back the surname, and is undone and redone" {
   (keys, cell, beside) = each(("", "Koc", "Kock"), ("u", "deK", "de Kock"), ("ur", "Koc", "Kock"))
   var state = with_de_kock()
-  screen = type_pieces(edit state, ["ok4tnQdK{escape}", "n\r{keys}{escape}"])
+  screen = type_and_read(edit state, "ok4tnQdK{escape}n\r{keys}{escape}")
   expect screen.contains("│ {cell} {cell} +4 │") and screen.contains("││ {beside}* 4 (1)")
   expect screen.contains("Home 4/0 (0.1)")
 }
 
 test "a batter who's brought in is offered by their whole name, and then goes by the short one" {
   var state = with_de_kock(place: 7)
-  question = type_pieces(edit state, ["okxb4{home}{right}ei"])
+  question = type_and_read(edit state, "okxb4{home}{right}ei")
   expect ["d Home 4", "g Quinton de Kock", "k Home 11"].all(choice => question.contains(choice))
   expect not question.contains("c Home 3")
 
-  screen = type_pieces(edit state, ["g"])
+  screen = type_and_read(edit state, "g")
   expect screen.contains("│ 1 deK deK deK +4 │") and screen.contains("││ de Kock* 4 (1)")
 }
 
@@ -1510,35 +1508,29 @@ fn new_match(overs: Overs = 20) -> App {
   state
 }
 
-// Returns the screen after these pieces, the first of which is typed on the table of a new match.
-fn screen_after_pieces(pieces: [Text], overs: Overs = 20) -> Text {
-  var state = App.new(Book.new(overs))
-  type_pieces(edit state, pieces)
-}
-
 test "naming both teams leaves the scorer in the first innings" {
   var state = new_match()
-  teams = type_pieces(edit state, ["{down}\rIndia\r{escape}", "\t{up}\rAustralia\r{escape}"])
+  teams = type_and_read(edit state, "{down}\rIndia\r{escape}\t{up}\rAustralia\r{escape}")
   expect teams.contains("Batting second") and teams.contains("Team Australia")
-  expect type_pieces(edit state, [escape]).contains("0.1 Home 1 to face")
-  expect type_pieces(edit state, ["4k"])
+  expect type_and_read(edit state, escape).contains("0.1 Home 1 to face")
+  expect type_and_read(edit state, "4k")
     .starts_with("India 4/0 (0.1) Australia 0/0 (0.0) First innings of 20 overs ╭")
 }
 
 test "a bowler's name is mended, undone and redone without leaving the innings" {
   var state = state_after("12t\t{down.repeat(12)}\rStarc\r")
-  expect type_pieces(edit state, [escape]).contains("0.3 Starc to Home 2")
-  expect type_pieces(edit state, ["u"]).contains("0.3 Away 11 to Home 2")
-  expect type_pieces(edit state, ["r"]).contains("0.3 Starc to Home 2")
-  expect type_pieces(edit state, ["4"]).starts_with("Home 7/0 (0.3) Away 0/0 (0.0)")
+  expect type_and_read(edit state, escape).contains("0.3 Starc to Home 2")
+  expect type_and_read(edit state, "u").contains("0.3 Away 11 to Home 2")
+  expect type_and_read(edit state, "r").contains("0.3 Starc to Home 2")
+  expect type_and_read(edit state, "4").starts_with("Home 7/0 (0.3) Away 0/0 (0.0)")
 }
 
 test "a look at the other team leaves the chase, the cell and a half-typed entry as they were" {
-  expect screen_after_pieces(["ok444444\tok1t\t{escape}", "2"], overs: 1)
+  expect screen_after("444444\tok1t\t{escape}2", overs: 1)
     .starts_with("Home 24/0 (1.0) Away 3/0 (0.2)")
-  wide = screen_after_pieces(["okwt\t{escape}", "0"])
+  wide = screen_after("wt\t{escape}0")
   expect wide.starts_with("Home 1/0 (0.0)") and wide.contains("Away 11 wd _")
-  expect screen_after_pieces(["ok12{home}t\t\t{escape}", "4"]).starts_with("Home 6/0 (0.2)")
+  expect screen_after("12{home}t\t\t{escape}4").starts_with("Home 6/0 (0.2)")
 }
 
 test "Tab on the table drops a half-typed entry" {
@@ -1602,7 +1594,7 @@ test "a half-typed entry outlasts an answer or an undo on the teams screen that 
     each("r", "\r\r", "\r20\r", "\rten\r", "{down}\rHome\r", "{down}{down}n\r", "{down}{down}-")
   var state = state_after("wt{keys}")
   if state.typed_setting is not none { _ = type_into(edit state, escape) }
-  expect type_pieces(edit state, [escape, "0"]).starts_with("Home 1/0 (0.0)")
+  expect type_and_read(edit state, "{escape}0").starts_with("Home 1/0 (0.0)")
 }
 
 test "a change to the other team's order is reported, and turns nothing yellow in this innings" {
@@ -1676,7 +1668,7 @@ test "he comes in if a correction or more overs lets the innings go on" {
   expect corrected.starts_with("Home 9/1 (0.5)") and not corrected.contains("flagged")
   expect corrected.contains("││ Home 3* 0 (0)")
   expect not screen_after("11411xb{home}w1u", overs: 1).contains("Home 3")
-  expect screen_after_pieces(["ok11411xb{home}w1ut\r2\r{escape}", escape], overs: 1)
+  expect screen_after("11411xb{home}w1ut\r2\r{escape}{escape}", overs: 1)
     .contains("││ Home 3 0 (0)")
 }
 
@@ -1693,13 +1685,11 @@ test "a wicket that's typed past the last over isn't given to the batter who was
 }
 
 // The ninth wicket is typed over 1.3, so the rest of overs 2 to 4 wait for Home 1 to come back.
-fn balls_waiting() -> Text {
-  "ehs{"xb".repeat(6)}ojxbxb1111ok222222oj44{home}{right.repeat(9)}xb"
-}
+const balls_waiting: Text = "{last_pair_in}1111ok222222oj44{home}{right.repeat(9)}xb"
 
 test "choosing an over's bowler leaves alone the later overs that wait for a hurt batter" {
   (key, away_9, away_10) = each(("o", "1.0-0-3-3", "0.2-0-8-0"), ("O", "0.4-0-3-1", "0.4-0-8-2"))
-  screen = screen_after("{balls_waiting()}{key}i{right}eia")
+  screen = screen_after("{balls_waiting}{key}i{right}eia")
   expect screen.starts_with("Home 23/9 (3.2)") and not screen.contains("flagged")
   expect screen.contains("││ Away 11 2.0-1-12-6")
   expect screen.contains("││ Away 9 {away_9}") and screen.contains("││ Away 10 {away_10}")
@@ -1721,7 +1711,7 @@ test "wherever o or O is pressed while balls wait, it does what it would with th
   balls_before: BallsBefore,
   cell: u8,
 ) {
-  var back = state_after("ehs{"xb".repeat(6)}ojxbxb{"2".repeat(balls_before)}xb")
+  var back = state_after("{last_pair_in}{"2".repeat(balls_before)}xb")
   stop = back.cursor
   _ = type_into(edit back, "eia" + play.map(step => step.keys).join(""))
   var waiting = copy back
@@ -1740,26 +1730,26 @@ test "wherever o or O is pressed while balls wait, it does what it would with th
 }
 
 test "later overs keep their bowlers too if the batter was brought back after their balls" {
-  keys = "{balls_waiting()}\reia.{each("", left, left + left)}oi"
+  keys = "{balls_waiting}\reia.{each("", left, left + left)}oi"
   expect bowlers_after(keys)[6..] == [8, 8, 8, 8, 8, 8, 10, 10, 10, 10, 10, 10, 9, 9, 8]
 }
 
-// Returns the screen for 50 overs, in which one bowler's short name is another's surname.
-fn hasans_after(keys: Str) -> Text {
-  var state = App.new(Book.new(50))
-  state.book.chase.players[0] = "Hasan Mahmud"
-  state.book.chase.short_names[0] = "Hasan"
-  state.book.chase.players[1] = "Shakib Al Hasan"
-  type_pieces(edit state, [keys])
+// A 50-over match in which one bowler's short name is another's surname.
+fn hasans() -> Book {
+  var scorebook = Book.new(50)
+  scorebook.chase.players[0] = "Hasan Mahmud"
+  scorebook.chase.short_names[0] = "Hasan"
+  scorebook.chase.players[1] = "Shakib Al Hasan"
+  scorebook
 }
 
 test "two bowlers look different on the scorecard, though their figures leave them different room" {
-  screen = hasans_after("oa111111ob{"1".repeat(108)}")
+  screen = screen_in(hasans(), "oa111111ob{"1".repeat(108)}")
   expect screen.contains("││ Hasan 10.0-0-60-0") and screen.contains("││ S Hasan 9.0-0-54-0")
 }
 
 test "a bowler on the scorecard doesn't look as another does beside the overs" {
-  screen = hasans_after("oa000000ob111")
+  screen = screen_in(hasans(), "oa000000ob111")
   expect screen.contains("│ 1 Hasan • ") and screen.contains("│ 2 S Hasan 1 ")
   expect screen.contains("││ Hasan Mahmud 1.0-1-0-0") and screen.contains("││ S Hasan 0.3-0-3-0")
 }
