@@ -195,7 +195,7 @@ test "a file that isn't a valid match is left alone" with scenarios {
   })
 }
 
-test "it says so if there's no terminal, or no folder for the file" with scenarios {
+test "the program says so if there's no terminal, or no folder for the file" with scenarios {
   on_machine(() => {
     result = run_command("match.json")
     expect result.exit_code == 1 and result.stderr.contains("can't use the terminal")

@@ -137,7 +137,7 @@ fn expect_full_card(rows: [List<Text>], state: App, innings: Innings) {
   expect number(total[5]) == sum and sum == card.total and number(total[1]) == card.wickets
 }
 
-test "so has the full scorecard, on a wide terminal and on its own screen" (
+test "the full scorecard has the card's figures, on a wide terminal and on its own screen" (
   first: Play,
   chase: Play,
   shown: Innings,

@@ -63,14 +63,14 @@ test "a digit enters a ball, and a letter before it makes it an extra" {
   expect screen_after("w0n4nb2l1").contains("Home 10/0 (0.1)")
 }
 
-test "a row is six legal balls, with its runs, the total and who faced each" {
+test "a row of the table is six legal balls, with its runs, the total and who faced each" {
   screen = screen_after("1w0..4.2oj.")
   expect screen.contains("│ 1 Away 11 1 wd • • 4 • 2 8/0 │")
   expect screen.contains("│ 1 2 2 2 2 2 2 +8 │")
   expect screen.contains("│ 2 Away 10 • _ 8/0 │") and screen.contains("│ 1 1 +0 │")
 }
 
-test "a row has the score as its over ended, and names a bowler who took over" {
+test "a row of the table has the score as its over ended, and names a bowler who took over" {
   screen = screen_after("4xb.Oa...ojxb")
   expect screen.contains("│ 1 Away 11 4 W • • • • 4/1 │")
   expect screen.contains("│ Away 1 1 1 3 3 3 3 +4 │") and screen.contains("│ 2 Away 10 W _ 4/2 │")
@@ -175,7 +175,7 @@ fn bowlers_after(keys: Str) -> List<Int> {
   state_after(keys).batters().deliveries().map(ball => Int(ball.bowler))
 }
 
-test "it asks for the second over's bowler, and then the two alternate" {
+test "the second over's bowler is asked for, and then the two openers alternate" {
   expect screen_after("......4").contains("Who bowled that ball?")
   expect symbols_after("......4c") == "• • • • • • 4"
   expect bowlers_after("......4c......")[5..] == [10, 2, 2, 2, 2, 2, 2, 10]
@@ -282,7 +282,7 @@ test "a wicket on an old cell is for the batters who were in at that ball" {
   expect state_after(keys + answers).batters().deliveries()[1].dismissal?.batter == Player(batter)
 }
 
-test "it says when a wicket goes with a deleted ball, or to another bowler" {
+test "a notice says when a wicket goes with a deleted ball, or to another bowler" {
   expect state_after("xb{backspace}").notice == "0.1: deleted W (Home 1 out, bowled)."
   expect state_after("xboa").notice == "0.2: the over goes to Away 1, with its 1 wicket."
 }
@@ -670,7 +670,7 @@ test "lb is leg byes, and a b or an l leaves a wide a wide" {
   expect symbols_after("wl2wlb1wb0") == "wd+2 wd+1 wd"
 }
 
-test "in any other pair of letters, the second replaces the first" {
+test "a second letter that doesn't combine with the first replaces it" {
   expect symbols_after("bl1nbl1bw1lw1nw1wn1bn1ln1") == "1lb nb+1lb wd+1 wd+1 wd+1 nb+1 nb+1 nb+1"
 }
 
@@ -748,7 +748,7 @@ test "a boundary typed over a run out is flagged, and the batter stays out" {
   expect state_after("xrs0sa{home}2").card().flag_count() == 0
 }
 
-test "the boundary's flag goes when the cell is retyped, or its dismissal is withdrawn" {
+test "the flag on a run out off a boundary goes when it's retyped, or the dismissal is withdrawn" {
   (keys, row) = each(
     ("xrs4sa", "Home 1 run out (Away 1) 4 1 0 0"),
     ("x-", "Home 1* not out 4 1 1 0"),
@@ -966,7 +966,7 @@ test "new balls stay with a bowler whose takeover was deleted, and are flagged u
   expect card.flag_count() == 0 and card.bowling[9].balls == 2 and card.bowling[9].runs == 4
 }
 
-test "they stay with that bowler if the last ball shows its wicket's flag instead" {
+test "new balls stay with a bowler whose takeover was deleted, even if a wicket's flag hides theirs" {
   keys = "000Oj1xb{home}{right.repeat(3)}{delete}\r4"
   expect state_after(keys).card().cells[3].problem == :dismissal(:not_on_strike)
   expect bowlers_after(keys) == [10, 10, 10, 9, 9]
@@ -1024,7 +1024,7 @@ test "two of a side who share a surname are shown with their initials" {
   expect screen_in(marshes, "1xcbs").contains("Shaun Marsh c H Pandya b K Yadav")
 }
 
-test "if they share an initial too, they're shown with their places in the order" {
+test "two of a side who share a surname and an initial are shown with their places in the order" {
   sharmas = namesakes(["Rohit Sharma", "Rahul Sharma"])
   screen = screen_in(sharmas, "1xcb")
   expect screen.contains("│ R#1 R#2 Hea +1 │")
@@ -1288,7 +1288,7 @@ test "the innings ends when nobody is yet to bat, even with wickets left" {
   expect screen_after("4\t{keys}", overs: 1).contains("First innings of 1 over ╭")
 }
 
-test "a hurt batter comes back by i, to the same row, and whoever made way is yet to bat" {
+test "a hurt batter comes back by ei, to the same row, and whoever made way is yet to bat" {
   keys = "41ehn2xbeia6"
   screen = screen_after("{keys}s")
   expect screen.contains("Home 13/1 (0.5)") and not screen.contains("Home 4")
@@ -1300,7 +1300,7 @@ test "a hurt batter comes back by i, to the same row, and whoever made way is ye
     and screen_after(keys).contains("│ 1 1 1 2 2 1 1")
 }
 
-test "whoever makes way keeps their place in the order, or is hurt again" {
+test "a new batter who makes way for another keeps their place in the order, or is hurt again" {
   expect strikers_after("xbeigeiexbxbxbxb.j") == [1, 5, 3, 4, 6, 7]
   expect state_after("xbeig").book.first.order == state_after("").book.first.order
   screen = screen_after("4ehsxbeiaeigs")
@@ -1308,7 +1308,7 @@ test "whoever makes way keeps their place in the order, or is hurt again" {
   expect screen_after("xbeigets").contains("Home 7 timed out")
 }
 
-test "i offers those who are yet to bat or hurt, by their usual letters, if there's a new batter" {
+test "ei offers those who are yet to bat or hurt, by their usual letters, if there's a new batter" {
   screen = screen_after("t{down.repeat(6)}+tehsxbei")
   expect screen.contains("a Home 1")
     and screen.contains("e Home 5")
@@ -1318,7 +1318,7 @@ test "i offers those who are yet to bat or hurt, by their usual letters, if ther
   expect not screen_after(each("e", "xb.e", "ers".repeat(9) + "e")).contains("someone else")
 }
 
-test "a correction flags an i that has no new batter, and it does nothing until it's deleted" {
+test "a correction flags an `in` that has no new batter, and it does nothing until it's deleted" {
   expect strikers_after("xbeig4") == [1, 7]
   keys = "xbeig4{home}x-"
   screen = screen_after("{keys}f")
@@ -1332,7 +1332,7 @@ test "a correction flags an i that has no new batter, and it does nothing until 
   expect state_after("{keys}{right}2{delete}").card().flag_count() == 0
 }
 
-test "an i is flagged if its batter was in or out already, but not if they came in then anyway" {
+test "an `in` is flagged if its batter was in or out already, but not if they came in then anyway" {
   anyway = state_after("xbeid4{home}ehn").card()
   expect anyway.flag_count() == 0 and anyway.batting[3].runs == 4
   expect screen_after("xbeid{home}ehnehnf").contains("as they were already batting.")
@@ -1359,19 +1359,19 @@ test "a hurt batter can come back when nobody else is left, and the innings goes
   expect ended.contains("Home 4/10 (1.5)") and not ended.contains("someone else")
 }
 
-test "the batter who comes back goes to the empty end" {
+test "a hurt batter who comes back when nobody else is left goes to the empty end" {
   (wicket, striker) = each(("xb", 1), ("xrn0bk", 11), ("xrn1sk", 1), ("enk", 11), ("ers", 1))
   expect strikers_after("{last_pair_in}{wicket}eia.").last() == striker
   expect strikers_after("{last_pair_in}...xbeia.").last() == 9
 }
 
-test "nobody comes back once the overs are up" {
+test "no hurt batter comes back once the overs are up" {
   keys = "{last_pair_in}...xb"
   expect screen_after("{keys}e", overs: 3).contains("someone else")
   expect not screen_after("{keys}e", overs: 2).contains("someone else")
 }
 
-test "balls from before the batter came back are flagged, and use up none of the over" {
+test "balls from before a hurt batter came back are flagged, and use up none of the over" {
   keys = "{short_of_batters}eia...{left.repeat(4)}i4i4i4i4\r"
   screen = screen_after("{keys}s")
   expect screen.contains("Home 0/9 (2.0)") and screen.contains("4 entries flagged")
@@ -1402,7 +1402,7 @@ test "n asks for a short name, which is trimmed and shown after the name" {
   expect state.typed_short_name is none and state.setup_row == 2
 }
 
-test "an empty answer removes a short name, and Esc changes nothing" {
+test "an empty answer to n removes a short name, and Esc changes nothing" {
   var state = with_de_kock()
   before = state.book
   expect type_and_read(edit state, "tnQdK{escape}").contains("Quinton de Kock [de Kock]")
@@ -1416,7 +1416,7 @@ test "an answer that leaves the short name as it was is no step to undo" {
   expect state_after("{to_player(1)}nQ\rn Q\ru").short_name_at(0) is none
 }
 
-test "n asks nothing on the other rows, and the line of keys that mentions it fits" {
+test "n asks nothing on a row that isn't a player's, and the line of keys that mentions it fits" {
   keys = "t{each("", down)}"
   expect screen_after("{keys}n") == screen_after(keys)
   expect state_after("{keys}n").kind is :fair and state_after("{keys}n").typed_short_name is none
@@ -1491,7 +1491,7 @@ test "removing a short name brings back the surname, and is undone and redone" {
   expect screen.contains("Home 4/0 (0.1)")
 }
 
-test "a batter who's brought in is offered by their whole name, and then goes by the short one" {
+test "a batter who's brought in is offered by their whole name, and then goes by their short name" {
   var state = with_de_kock(place: 7)
   question = type_and_read(edit state, "okxb4{home}{right}ei")
   expect ["d Home 4", "g Quinton de Kock", "k Home 11"].all(choice => question.contains(choice))
@@ -1663,7 +1663,7 @@ test "nobody comes in after a wicket off the last ball of the last over" {
   expect not chase.contains("│ Away 3")
 }
 
-test "he comes in if a correction or more overs lets the innings go on" {
+test "after a last-ball wicket, a batter comes in if a correction or more overs leaves a ball" {
   corrected = screen_after("11411xb{home}w1", overs: 1)
   expect corrected.starts_with("Home 9/1 (0.5)") and not corrected.contains("flagged")
   expect corrected.contains("││ Home 3* 0 (0)")
@@ -1706,7 +1706,7 @@ table Later | keys: Str {
 type LaterPlay = List<Later> where it.size <= 10
 type BallsBefore = Int where 0 <= it <= 3
 
-test "wherever o or O is pressed while balls wait, it does what it would with the batter back" (
+test "wherever o or O is pressed while balls wait, it does what it would with the hurt batter back" (
   play: LaterPlay,
   balls_before: BallsBefore,
   cell: u8,
@@ -1729,7 +1729,7 @@ test "wherever o or O is pressed while balls wait, it does what it would with th
   expect waiting.book == back.book
 }
 
-test "later overs keep their bowlers too if the batter was brought back after their balls" {
+test "o leaves later overs alone even if the hurt batter was brought back after their balls" {
   keys = "{balls_waiting}\reia.{each("", left, left + left)}oi"
   expect bowlers_after(keys)[6..] == [8, 8, 8, 8, 8, 8, 10, 10, 10, 10, 10, 10, 9, 9, 8]
 }
