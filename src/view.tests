@@ -1,59 +1,17 @@
-// A Session runs the view with no terminal.
-import json
-import extra/tui { Frame }
+// These are being moved to src/view_tests/, by subject.
 import ./book { Innings }
 import ./card { Overs }
 import ./delivery { Delivery, Dismissal, Kind, Player }
 import ./entry { Event }
 import ./history
-import ./side { Name, Side }
+import ./side { Name }
 import ./wording
-
-const up = "\x1b[A"
-const down = "\x1b[B"
-const right = "\x1b[C"
-const left = "\x1b[D"
-const home = "\x1b[H"
-const delete = "\x1b[3~"
-const backspace = "\x7f"
-const escape = "\x1b"
-
-// Chooses the last player to open the bowling.
-const opening = "ok"
-
-// Six dot balls for each over, with the last two players bowling.
-fn maidens(overs: Int) -> Text { "......oj" + ".".repeat((overs - 1) * 6) }
-
-fn Side.deliveries(self) -> List<Delivery> { @entries.filter_map(entry => entry.delivery()) }
-
-fn type_into(edit state: App, keys: Str) -> Frame {
-  var session = ui.Session.new((80, 24))
-
-  // As in the program, Esc and the key after it aren't read as one.
-  session.send_keys(keys, uses_alt: false)
-  session.render((edit provider) => with ui.View = edit provider { show(edit state) })
-}
-
-// Returns the screen's text, with each run of spaces and line breaks as one space.
-fn type_and_read(edit state: App, keys: Str) -> Text {
-  type_into(edit state, keys).text().words().list().join(" ")
-}
-
-fn state_after(keys: Str) -> App {
-  var state = App.new(Book.new(20))
-  _ = type_into(edit state, opening + keys)
-  state
-}
-
-fn screen_in(scorebook: Book, keys: Str) -> Text {
-  var state = App.new(scorebook)
-  type_and_read(edit state, opening + keys)
-}
-
-fn screen_after(keys: Str, overs: Overs = 20) -> Text { screen_in(Book.new(overs), keys) }
-
-fn symbols_after(keys: Str) -> Text {
-  state_after(keys).batters().entries.map(entry => wording.symbol(entry)).join(" ")
+import ./view_tests/actions { Action, Actions, act }
+import ./view_tests/typing {
+  backspace, bowlers_after, delete, deliveries_of, dismissals_after, down, escape, expect_bowlers,
+  home, last_pair_in, left, maidens, opening, reopened, right, screen_after, screen_in,
+  short_of_batters, state_after, strikers_after, styled_after, symbols_after, to_player,
+  type_and_read, type_into, up, yellow_after,
 }
 
 test "a digit enters a ball, and a letter before it makes it an extra" {
@@ -109,17 +67,6 @@ test "typing over an old cell replays the innings, and says what changed" {
   expect state.notice == "0.1: 1 is now 2. Total 9 → 10. Target 10 → 11. 2 balls changed batter."
 }
 
-// Returns each piece of the screen's text whose style passes the test.
-fn styled_after(keys: Str, is_wanted: fn(Style) -> Bool) -> List<Text> {
-  var state = App.new(Book.new(20))
-  runs = type_into(edit state, opening + keys).runs().flat_map(row => row)
-  runs
-    .filter(run => is_wanted(run.style) and not run.text.is_blank())
-    .map(run => Text(run.text.trim()))
-}
-
-fn yellow_after(keys: Str) -> List<Text> { styled_after(keys, style => style.color is :yellow) }
-
 test "the name under a ball is yellow if the last correction gave it to another batter" {
   expect yellow_after("4144{home}{right}2\r") == ["1", "1"]
   expect yellow_after("4144{home}{right}3\r").is_empty()
@@ -163,16 +110,12 @@ test "f goes round the flags of both innings" {
 
 test "no ball is added to an innings that's over" {
   state = state_after(maidens(20) + "4")
-  expect state.batters().deliveries().size == 120 and state.notice.contains("wasn't entered")
+  expect deliveries_of(state.batters()).size == 120 and state.notice.contains("wasn't entered")
 }
 
 test "the largest number of overs can be shown" {
   var state = App.new(Book.new(Int.max_value()))
   expect type_into(edit state, "ok4\tok1").text().contains("need 4 from 55340232221128654841 balls")
-}
-
-fn bowlers_after(keys: Str) -> List<Int> {
-  state_after(keys).batters().deliveries().map(ball => Int(ball.bowler))
 }
 
 test "the second over's bowler is asked for, and then the two openers alternate" {
@@ -207,10 +150,6 @@ test "a ball that becomes a wide leaves its over short, until the missing ball i
   expect screen_after(keys).contains("0.6 was bowled by Away 10, but is in Away 11's over.")
   card = state_after(keys + "i").card()
   expect card.flag_count() == 0 and card.bowling[10].balls == 12 and card.bowling[10].maidens == 1
-}
-
-fn dismissals_after(keys: Str) -> List<Dismissal> {
-  state_after(keys).batters().deliveries().filter_map(ball => ball.dismissal)
 }
 
 test "x records the striker's dismissal, and asks for what else it needs" {
@@ -279,7 +218,7 @@ test "a wicket on an old cell is for the batters who were in at that ball" {
   expect screen.contains("s Home 2, the striker") and screen.contains("n Home 1, the non-striker")
 
   (answers, batter) = each(("b", 1), ("rs0sa", 1), ("rn0ba", 0), ("on1s", 0))
-  expect state_after(keys + answers).batters().deliveries()[1].dismissal?.batter == Player(batter)
+  expect deliveries_of(state_after(keys + answers).batters())[1].dismissal?.batter == Player(batter)
 }
 
 test "a notice says when a wicket goes with a deleted ball, or to another bowler" {
@@ -455,7 +394,9 @@ type Columns = Int where 0 <= it <= 140
 type Rows = Int where 0 <= it <= 30
 
 fn dismissals_in(scorebook: Book) -> List<Dismissal> {
-  (scorebook.first.deliveries() + scorebook.chase.deliveries()).filter_map(ball => ball.dismissal)
+  (deliveries_of(scorebook.first) + deliveries_of(scorebook.chase)).filter_map(
+    ball => ball.dismissal
+  )
 }
 
 fn events_in(scorebook: Book) -> List<Event> {
@@ -518,38 +459,6 @@ test "undo takes back the choice of the next bowler, and not the ball before it"
   expect bowlers_after(".....6oaur.")[5..] == [10, 0]
 }
 
-// Whole actions, since single random keys seldom finish an over or a question.
-table Action | keys: Str {
-  dot        | "."
-  five_dots  | "....."
-  wide       | "w0"
-  wicket     | "xb"
-  swap       | "es"
-  over_to_a  | "oa"
-  over_to_b  | "ob"
-  relief     | "Od"
-  insert     | "i"
-  remove     | delete
-  take_back  | backspace
-  step_back  | left
-  to_first   | home
-  to_next    | "\r"
-  other_side | "\t"
-}
-
-type Actions = List<Action> where it.size <= 25
-
-// Presses the keys one at a time, and shows the state to `watch` after each. If it's asked who
-// bowled a ball, it answers.
-fn act(edit state: App, action: Action, watch: fn(App)) {
-  presses = if action is :five_dots { List.filled(5, Text(".")) } else { [Text(action.keys)] }
-  for keys in presses {
-    _ = type_into(edit state, keys)
-    if state.question is some(:bowler_of(_)) { _ = type_into(edit state, "c") }
-    watch(state)
-  }
-}
-
 // What the scorer has entered, and who would get the next ball of each innings.
 fn work_of(state: App) -> (Book, List<Player?>) {
   bowlers = Innings.all.map(innings => {
@@ -594,7 +503,7 @@ test "nobody takes over an over unless the scorer says so" (actions: Actions) {
   var state = state_after(each("", slipped, slipped + backspace))
   for action in actions.filter(action => action is not :relief) {
     act(edit state, action, now => {
-      expect (now.book.first.deliveries() + now.book.chase.deliveries()).all(
+      expect (deliveries_of(now.book.first) + deliveries_of(now.book.chase)).all(
         ball => not ball.takes_over
       )
     })
@@ -641,12 +550,6 @@ test "giving the over to whoever made its stumping flags the dismissal, and the 
 test "the target is shown once the first innings has ended" {
   expect not screen_after(maidens(19)).contains("Target")
   expect screen_after(maidens(20)).contains("Target 1 Away need 1 from 120 balls")
-}
-
-// Checks who bowled the balls from this one on, and that nothing is flagged.
-fn expect_bowlers(keys: Str, from: Size, expected: [Int]) {
-  expect bowlers_after(keys)[from..] == expected
-  expect state_after(keys).card().flag_count() == 0
 }
 
 test "deleting an old ball doesn't change who bowls next" {
@@ -734,7 +637,7 @@ test "however the questions of x are answered, a ball typed with w or n uses up 
 test "the letters that the table writes for a kind of ball are the keys for that kind" {
   ball = Delivery { kind: each(Kind.all), runs: 2, bowler: 10 }
   letters = wording.symbol(:ball(ball)).replace("wd", "w").replace("nb", "n").replace("+", "")
-  expect state_after(letters.replace("2", "") + "2").batters().deliveries() == [ball]
+  expect deliveries_of(state_after(letters.replace("2", "") + "2").batters()) == [ball]
 }
 
 const four_over_run_out = "xrs0sa{home}4"
@@ -836,12 +739,6 @@ test "a takeover waits for the balls before it to be retyped" {
   expect_bowlers("...Oj{each("", ".{backspace}")}{backspace}{backspace}w0.4", 0, [10, 10, 10, 9])
 }
 
-// Leaves and starts again, and goes back to the same cell.
-fn reopened(state: App) -> App {
-  scorebook = json.decode_saved<Book>(json.encode(state.book))
-  App { ..App.new(scorebook), innings: state.innings, cursor: state.cursor }
-}
-
 // Returns the over that the cursor is in, with the indexes of its first ball and of the next
 // over's.
 fn over_at_cursor(state: App) -> (Size, (Size, Size)) {
@@ -908,7 +805,7 @@ test "balls that are taken back and retyped keep their bowlers, and so does the 
   var straight = copy state
   act(edit straight, :dot, _ => {})
 
-  removed = state.batters().deliveries().last_items(count).map(ball => ball.kind)
+  removed = deliveries_of(state.batters()).last_items(count).map(ball => ball.kind)
   _ = type_into(edit state, backspace.repeat(removed.size) + "\tob.{backspace}\t")
   if reopens { state = reopened(state) }
   for kind in removed {
@@ -916,12 +813,12 @@ test "balls that are taken back and retyped keep their bowlers, and so does the 
   }
 
   act(edit state, :dot, _ => {})
-  expect state.batters().deliveries() == straight.batters().deliveries()
+  expect deliveries_of(state.batters()) == deliveries_of(straight.batters())
 }
 
 test "a takeover that's left waiting at the start of its over is no takeover" {
   state = state_after("......oj.Oi{home}w0\r4")
-  expect state.batters().deliveries()[7] == Delivery { kind: :fair, runs: 4, bowler: 8 }
+  expect deliveries_of(state.batters())[7] == Delivery { kind: :fair, runs: 4, bowler: 8 }
 }
 
 test "a chosen bowler who was flagged still gets the ball when it's retyped" {
@@ -1197,11 +1094,6 @@ test "penalty runs after the first innings count, even behind a ball that doesn'
   expect screen.contains("•! 5pen end 5/0 │") and screen.contains("Target 6")
 }
 
-fn strikers_after(keys: Str) -> List<Int> {
-  faced = state_after(keys).card().cells.filter(cell => cell.entry is :ball(_) and cell.counts())
-  faced.map(cell => cell.crease.striker + 1)
-}
-
 test "a batter who retires hurt is replaced at that end, and isn't a wicket" {
   table_screen = screen_after("41ehn2")
   expect table_screen.contains("│ 1 Away 11 4 1 hurt 2 _ 7/0 │")
@@ -1339,12 +1231,6 @@ test "an `in` is flagged if its batter was in or out already, but not if they ca
   expect screen_after("ehseia{home}ersf").contains("as they were out.")
 }
 
-// Home 1 is hurt, and eight wickets then leave the last two who are fit to bat.
-const last_pair_in: Text = "ehs" + "xb".repeat(6) + "ojxbxb"
-
-// The ninth wicket leaves Home 9 with no partner.
-const short_of_batters: Text = last_pair_in + "xb"
-
 test "a hurt batter can come back when nobody else is left, and the innings goes on" {
   keys = short_of_batters
   screen = screen_after("{keys}s")
@@ -1378,9 +1264,6 @@ test "balls from before a hurt batter came back are flagged, and use up none of 
   expect screen.contains("Away 10 1.0 1 0 3")
   expect screen_after(keys).contains("2.1 Away 11 to Home 9")
 }
-
-// From the table, opens the teams screen at this place in the order, counted from 1.
-fn to_player(place: Int) -> Text { "t{home}{down.repeat(place + 1)}" }
 
 // Gives a player of the side on show both names on the teams screen, and goes back to the table.
 fn name_player(edit state: App, place: Int, name: Str, short_name: Str) {
