@@ -1,64 +1,16 @@
 // These are being moved to src/view_tests/, by subject.
 import ./book { Innings }
 import ./card { Overs }
-import ./delivery { Delivery, Dismissal, Kind, Player }
+import ./delivery { Delivery, Dismissal, Player }
 import ./entry { Event }
 import ./history
 import ./side { Name }
-import ./wording
 import ./view_tests/actions { Action, Actions, act }
 import ./view_tests/typing {
   backspace, bowlers_after, delete, deliveries_of, dismissals_after, down, escape, expect_bowlers,
   home, last_pair_in, left, maidens, opening, reopened, right, screen_after, screen_in,
   short_of_batters, state_after, strikers_after, styled_after, symbols_after, to_player,
   type_and_read, type_into, up, yellow_after,
-}
-
-test "a digit enters a ball, and a letter before it makes it an extra" {
-  expect symbols_after("14.w0w2n0n4nb2nl1b4l1") == "1 4 • wd wd+2 nb nb+4 nb+2b nb+1lb 4b 1lb"
-  expect symbols_after("035789") == "• 3 5 7 8 9"
-  expect symbols_after("b0nl0w{backspace}3") == "• nb 3"
-  expect screen_after("w0n4nb2l1").contains("Home 10/0 (0.1)")
-}
-
-test "a row of the table is six legal balls, with its runs, the total and who faced each" {
-  screen = screen_after("1w0..4.2oj.")
-  expect screen.contains("│ 1 Away 11 1 wd • • 4 • 2 8/0 │")
-  expect screen.contains("│ 1 2 2 2 2 2 2 +8 │")
-  expect screen.contains("│ 2 Away 10 • _ 8/0 │") and screen.contains("│ 1 1 +0 │")
-}
-
-test "a row of the table has the score as its over ended, and names a bowler who took over" {
-  screen = screen_after("4xb.Oa...ojxb")
-  expect screen.contains("│ 1 Away 11 4 W • • • • 4/1 │")
-  expect screen.contains("│ Away 1 1 1 3 3 3 3 +4 │") and screen.contains("│ 2 Away 10 W _ 4/2 │")
-}
-
-test "the line under the table describes the ball at the cursor" {
-  (moves, expected) = each(
-    (0, "0.1 Away 11 to Home 1: 1 run"),
-    (1, "0.2 Away 11 to Home 2: 3 wides"),
-    (2, "0.2 Away 11 to Home 2: no-ball and 2 byes"),
-    (3, "0.2 Away 11 to Home 2: no-ball and 2 leg byes"),
-    (4, "0.2 Away 1 to Home 2: no run, Home 2 out, lbw"),
-    (5, "0.3 Away 1 to Home 3 "),
-  )
-  expect screen_after("1w2nb2nl2Oaxl{home}{right.repeat(moves)}").contains(expected)
-}
-
-test "a long over wraps, and the table scrolls to the cursor" {
-  expect screen_after("w0".repeat(30) + "6").count("wd") == 30
-  expect screen_after(maidens(19) + "6").contains("20 Away 10 6 _")
-  expect screen_after(maidens(19) + home).contains("│ 1 Away 11 • •")
-}
-
-test "up and down keep to a column, as far as the over reaches" {
-  keys = "w0w0" + maidens(2) + ".."
-  expect state_after(keys + up).cursor == 10
-  expect state_after(keys + up.repeat(5)).cursor == 2
-  expect state_after(keys + home + right.repeat(7) + down).cursor == 13
-  expect state_after(keys + home + right.repeat(7) + down + down).cursor == 16
-  expect state_after("......" + home + down).cursor == 6
 }
 
 test "typing over an old cell replays the innings, and says what changed" {
@@ -226,28 +178,6 @@ test "a notice says when a wicket goes with a deleted ball, or to another bowler
   expect state_after("xboa").notice == "0.2: the over goes to Away 1, with its 1 wicket."
 }
 
-test "the scorecard beside the table follows a correction" {
-  before = screen_after("144w0")
-  expect before.contains("Home 1 1 (1)") and before.contains("Home 2* 8 (2)")
-  after = screen_after("144w0{home}2")
-  expect after.contains("Home 1* 10 (3)") and after.contains("Home 2 0 (0)")
-  expect after.contains("Extras 1 │") and after.contains("Away 11 0.3-0-11-0")
-  expect screen_after("1xb{home}2").contains("Home 2! 0 (0)")
-}
-
-test "the scorecard beside the table counts every kind of extra" {
-  screen = screen_after("w1n4nb2nl1b3l1")
-  expect screen.contains("Home 16/0") and screen.contains("Extras 12 │")
-  expect screen.contains("Home 1* 0 (1)") and screen.contains("Home 2 4 (4)")
-}
-
-test "if the scorecard beside the table is short of room, it says so and keeps those who are in" {
-  screen = screen_after("1" + "xb".repeat(5) + "oa1" + "xb".repeat(4) + "Ob.oc.Od.")
-  expect screen.contains("││ … s shows them all │") and screen.contains("││ Home 1* 2 (4) │")
-  expect not screen.contains("││ Home 4 ") and screen.contains("││ Home 5 0 (1) │")
-  expect screen.contains("││ Away 4 0.1-0-0-0 │")
-}
-
 test "a long name keeps its marks on the scorecard" {
   var state = state_after("")
   state.book.first.players[0] = "Shivnarine Chanderpaul"
@@ -304,27 +234,6 @@ test "each flag says why its entry doesn't fit" {
     ("xb{home}l2", "0.1 has Home 1 out, bowled, but that can't happen with 2 leg byes."),
   )
   expect screen_after(keys + "f").contains(reason)
-}
-
-test "the full scorecard says how each batter was out" {
-  screen = screen_after("4xcaxckwxsbl1xrs1sc6ojs")
-  for expected in [
-    "Home 1 c Away 1 b Away 11 4 2 1 0",
-    "Home 2 run out (Away 3) 1 1 0 0",
-    "Home 3 c & b Away 11 0 1 0 0",
-    "Home 4 st Away 2 b Away 11 0 0 0 0",
-    "Home 6 not out 6 1 0 1",
-    "Extras b 0, lb 1, w 1, nb 0 2",
-    "Total 4 wickets, 1.0 overs 13",
-    "Wickets fell at 4, 4, 5, 7",
-    "Away 11 1.0 0 12 3",
-  ] {
-    expect screen.contains(expected)
-  }
-}
-
-test "keys don't score while another screen hides the table" {
-  expect screen_after("?").contains("Insert a dot ball") and symbols_after("?4?s4s1") == "1"
 }
 
 test "every kind of change can be undone and redone" {
@@ -562,83 +471,6 @@ test "after o, the over's remaining balls go to that bowler" {
 }
 
 test "O at the start of an over is no takeover" { expect_bowlers("......Oj4", 6, [9]) }
-
-test "lb is leg byes, and a b or an l leaves a wide a wide" {
-  expect symbols_after("lb1wb2nlb1") == "1lb wd+2 nb+1lb"
-  expect screen_after("lb1wb2nlb1").contains("Home 6/0 (0.1)")
-  card = state_after("lb1wb2nlb1").card()
-  expect card.extras.byes == 0 and card.extras.leg_byes == 2
-  expect card.extras.wides == 3 and card.extras.no_balls == 1
-  expect card.bowling[10].runs == 4 and card.lineup.crease.striker == 0
-  expect symbols_after("wl2wlb1wb0") == "wd+2 wd+1 wd"
-}
-
-test "a second letter that doesn't combine with the first replaces it" {
-  expect symbols_after("bl1nbl1bw1lw1nw1wn1bn1ln1") == "1lb nb+1lb wd+1 wd+1 wd+1 nb+1 nb+1 nb+1"
-}
-
-test "a wide is still a wide if its bowler is chosen, or the keys are looked up, before its runs" {
-  expect symbols_after(".w{each("oj", "Oj", "??")}2") == "• wd+2"
-}
-
-// What can be typed partway through an entry without dropping it.
-table Prefix | keys: Str {
-  wide       | "w"
-  no_ball    | "n"
-  bye        | "b"
-  leg_bye    | "l"
-  over_to_a  | "oa"
-  relief     | "Od"
-  help       | "??"
-  card       | "ss"
-  teams      | "tt"
-}
-
-type Prefixes = List<Prefix> where it.size <= 6
-
-test "a ball uses up one of the over exactly if neither w nor n was typed for it" (
-  prefixes: Prefixes,
-) {
-  (place, other_balls) = each((".", 1), ("...{left}{left}", 2))
-  keys = place + prefixes.map(prefix => prefix.keys).join("") + each("0", "3", "xrs1sb")
-  is_illegal = prefixes.has(:wide) or prefixes.has(:no_ball)
-  expect state_after(keys).card().balls == other_balls + if is_illegal { 0 } else { 1 }
-}
-
-table CellUnderCursor | keys: Str {
-  next                | ""
-  runs                | "4{left}"
-  bowled              | "xb{left}"
-  run_out             | "xrs2sa{left}"
-}
-
-// The answers are drawn from whatever each question offers, so a new one will be tried too.
-test "however the questions of x are answered, a ball typed with w or n uses up none of the over" (
-  cell: CellUnderCursor,
-  is_wide: Bool,
-  prefixes: Prefixes,
-  later_answers: [u8; 5],
-) {
-  letter = if is_wide { "w" } else { "n" }
-  keys = cell.keys + letter + prefixes.map(prefix => prefix.keys).join("") + "x"
-  var state = state_after(keys), session = ui.Session.new((80, 24))
-  _ = session.render((edit provider) => with ui.View = edit provider { show(edit state) })
-
-  for choice in [Int(each(0..8))] + later_answers.map(answer => Int(answer)) {
-    if state.question is none { break }
-    answers = session.active_events().filter(event => event is :key(:char(_) | :enter, _))
-    session.send_event(answers[choice % answers.size])
-    _ = session.render((edit provider) => with ui.View = edit provider { show(edit state) })
-  }
-
-  expect state.question is none and state.card().cells.size == 1 and state.card().balls == 0
-}
-
-test "the letters that the table writes for a kind of ball are the keys for that kind" {
-  ball = Delivery { kind: each(Kind.all), runs: 2, bowler: 10 }
-  letters = wording.symbol(:ball(ball)).replace("wd", "w").replace("nb", "n").replace("+", "")
-  expect deliveries_of(state_after(letters.replace("2", "") + "2").batters()) == [ball]
-}
 
 const four_over_run_out = "xrs0sa{home}4"
 
@@ -961,19 +793,11 @@ test "runs or a wicket typed over an event are refused, with a notice" {
   expect symbols_after("{keys}{typed}u") == "1 swap"
 }
 
-test "an event drops an entry that's half typed" { expect symbols_after("wes2") == "swap 2" }
-
 test "an event after the innings is refused, or flagged if a correction put it there" {
   refused = screen_after("......es", overs: 1)
   expect refused.contains("That event wasn't entered.") and not refused.contains("swap")
   flagged = screen_after(".....es.{home}if", overs: 1)
   expect flagged.contains("swap! •! end") and flagged.contains("1.1 comes after the innings ended")
-}
-
-test "the keys all fit in 80 by 24" {
-  expect screen_after("").contains("e event") and screen_after("").ends_with("q quit")
-  expect screen_after("?").contains("An event between balls")
-    and screen_after("?").contains("q Quit")
 }
 
 test "o and O on an event start from the next ball" {
@@ -1051,11 +875,6 @@ test "penalty runs are extras, and spoil no maiden" {
   expect screen.contains("Home 1* not out 4 7 1 0")
   expect screen_after(keys).contains("│ 2 Away 10 5pen swap 4 _ 14/0 │")
   expect not screen_after("4s").contains("pen")
-}
-
-test "the extras are shown in full, however many there are" {
-  expect screen_after("b9b9l9l9w9nb0{"n0".repeat(9)}epeps")
-    .contains("Extras b 18, lb 18, w 10, nb 10, pen 10 66")
 }
 
 test "penalty runs count before the chase has begun, and after the first innings has ended" {
@@ -1414,10 +1233,6 @@ test "a look at the other team leaves the chase, the cell and a half-typed entry
   wide = screen_after("wt\t{escape}0")
   expect wide.starts_with("Home 1/0 (0.0)") and wide.contains("Away 11 wd _")
   expect screen_after("12{home}t\t\t{escape}4").starts_with("Home 6/0 (0.2)")
-}
-
-test "Tab on the table drops a half-typed entry" {
-  expect screen_after("w\t\t0").starts_with("Home 0/0 (0.1)")
 }
 
 // All that can be done on the teams screen. What Enter's answers mean depends on the row.
