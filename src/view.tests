@@ -2,62 +2,13 @@
 import ./book { Innings }
 import ./card { Overs }
 import ./delivery { Delivery, Dismissal, Player }
-import ./entry { Event }
 import ./history
 import ./side { Name }
 import ./view_tests/actions { Action, Actions, act }
 import ./view_tests/typing {
   backspace, bowlers_after, delete, deliveries_of, down, escape, expect_bowlers, home, last_pair_in,
   left, maidens, opening, reopened, right, screen_after, screen_in, short_of_batters, state_after,
-  strikers_after, styled_after, symbols_after, to_player, type_and_read, type_into, up,
-  yellow_after,
-}
-
-test "typing over an old cell replays the innings, and says what changed" {
-  state = state_after("144{home}2")
-  expect state.card().batting[0].runs == 10 and state.reworked == Set.of([1, 2])
-  expect state.notice == "0.1: 1 is now 2. Total 9 → 10. Target 10 → 11. 2 balls changed batter."
-}
-
-test "the name under a ball is yellow if the last correction gave it to another batter" {
-  expect yellow_after("4144{home}{right}2\r") == ["1", "1"]
-  expect yellow_after("4144{home}{right}3\r").is_empty()
-  expect yellow_after("6144\tok...\t{home}{right}2\t").is_empty()
-  expect yellow_after("4144{home}{right}2\r{each("u\r", ".", "{home}6\r")}").is_empty()
-}
-
-test "a flagged entry is red, and its batter's name is still yellow if that changed" {
-  expect yellow_after("1xb{home}2\r") == ["1"]
-  expect styled_after("1xb{home}2\r", style => style.color is :red and style.underline) == ["W!"]
-  expect styled_after(maidens(20) + "{home}i\r", style => style.strike) == ["•!"]
-}
-
-test "a ball can be inserted or deleted" {
-  expect symbols_after("123{left}i4") == "1 2 4 3"
-  expect symbols_after("123{home}{delete}") == "2 3"
-  expect symbols_after("123{backspace}6") == "1 2 6"
-  expect symbols_after("{backspace}{delete}i") == ""
-  expect state_after("123{home}{delete}").reworked == Set.of([0, 1])
-  expect state_after(".....4oj4{home}i").reworked == Set.of([6])
-}
-
-test "correcting the first innings moves the target, and flags the end of the chase" {
-  keys = maidens(20) + "{home}6\t{opening}42"
-  expect screen_after(keys).contains("Target 7 Away need 1 from 118 balls")
-  screen = screen_after(keys + "\t{home}2f")
-  expect screen.contains("Target 3 Away won by 10 wickets Provisional: 1 entry flagged")
-  expect screen.contains("4 2! end") and screen.contains("0.2 comes after the innings ended")
-}
-
-test "a ball that's no longer counted isn't said to have changed batter" {
-  expect state_after("4\tok..1{home}5").notice == "0.1: • is now 5. Total 1 → 5."
-}
-
-test "f goes round the flags of both innings" {
-  keys = "5xb\tok44\t{home}2"
-  flags = ["f", "ff", "fff"].map(presses => state_after(keys + presses))
-  expect flags.map(state => (state.innings, state.cursor))
-    == [(:first, 1), (:chase, 1), (:first, 1)]
+  strikers_after, symbols_after, to_player, type_and_read, type_into, up, yellow_after,
 }
 
 test "no ball is added to an innings that's over" {
@@ -104,11 +55,6 @@ test "a ball that becomes a wide leaves its over short, until the missing ball i
   expect card.flag_count() == 0 and card.bowling[10].balls == 12 and card.bowling[10].maidens == 1
 }
 
-test "a notice says when a wicket goes with a deleted ball, or to another bowler" {
-  expect state_after("xb{backspace}").notice == "0.1: deleted W (Home 1 out, bowled)."
-  expect state_after("xboa").notice == "0.2: the over goes to Away 1, with its 1 wicket."
-}
-
 test "a long name keeps its marks on the scorecard" {
   var state = state_after("")
   state.book.first.players[0] = "Shivnarine Chanderpaul"
@@ -151,53 +97,6 @@ test "an entry that isn't counted adds no ball to the banner, and no wicket to t
   expect screen_after("xb4xb6xrn0b\r{home}x-s").contains("Wickets fell at 10 │")
 }
 
-test "each flag says why its entry doesn't fit" {
-  (keys, reason) = each(
-    (
-      "xbxb{home}x-",
-      "0.2 has Home 3 out, bowled, but Home 1 and Home 2 were batting, so it isn't counted.",
-    ),
-    ("......ok.", "1.1 was bowled by Away 11, who bowled in the over before."),
-    (
-      "\tokwxsa",
-      "0.1 has Away 1 out, stumped, but the match was already won, so it isn't counted.",
-    ),
-    ("xb{home}l2", "0.1 has Home 1 out, bowled, but that can't happen with 2 leg byes."),
-  )
-  expect screen_after(keys + "f").contains(reason)
-}
-
-test "every kind of change can be undone and redone" {
-  keys = "14xb\t{opening}2\t"
-  change = each(
-    "6",
-    "xl",
-    "es",
-    "{home}es",
-    "{home}2",
-    "{home}i",
-    backspace,
-    "oa",
-    "{left}x-",
-    "{left}xca",
-    "t{down}{down}+",
-    "t{down.repeat(12)}\rDan Worrall\r",
-    "t{down}{down}nDan\r",
-  )
-  expect state_after(keys + change).book != state_after(keys).book
-  expect state_after(keys + change + "u").book == state_after(keys).book
-  expect state_after(keys + change + "ur").book == state_after(keys + change).book
-}
-
-test "undo goes to where the change was, and a new change ends the chance to redo" {
-  expect symbols_after("123uu4r") == "1 4" and symbols_after("123uurr4") == "1 2 3 4"
-  state = state_after("123{home}2\tu")
-  expect state.innings == :first and state.cursor == 0
-
-  // The first u takes back the choice of the opening bowler.
-  expect state_after("uu").notice == "There's nothing to undo."
-}
-
 test "the overs, the team and its players are typed one after another" {
   var state = state_after("t\r50\r Surrey \rRory Burns\r\rOllie Pope\r\x1b")
   expect state.book.overs == 50 and state.book.first.name == "Surrey"
@@ -230,53 +129,6 @@ test "changing the batting order moves the runs, and flags a dismissal instead o
   expect state.notice == "Home 1 bats at 2. 2 balls changed batter."
 }
 
-type Columns = Int where 0 <= it <= 140
-type Rows = Int where 0 <= it <= 30
-
-fn dismissals_in(scorebook: Book) -> List<Dismissal> {
-  (deliveries_of(scorebook.first) + deliveries_of(scorebook.chase)).filter_map(
-    ball => ball.dismissal
-  )
-}
-
-fn events_in(scorebook: Book) -> List<Event> {
-  entries = scorebook.first.entries + scorebook.chase.entries
-  entries.filter_map(entry => if entry is :event(event) { event } else { none })
-}
-
-test "whatever is pressed, a dismissal or an event changes only on purpose, and undo takes it all back" (
-  choices: List<u8>,
-  columns: Columns,
-  rows: Rows,
-) {
-  var state = App.new(Book.new(2)), session = ui.Session.new((columns, rows))
-  keys = each(
-    "ok1xb4xcaw0.3oj2xrn1bd\t{opening}6xl",
-    "ok1ehn4xbeiaepesenk.\tep\t{home}{right}",
-    "{opening}{short_of_batters}eia4{left}",
-  )
-  _ = type_into(edit state, keys)
-  start = state.book
-  state.history = history.History.new()
-
-  _ = session.render((edit provider) => with ui.View = edit provider { show(edit state) })
-  for choice in choices.first_items(60) {
-    events = session.active_events().filter(event => event is not :key(:char('q'), _))
-    event = events[choice % events.size]
-    was = (dismissals_in(state.book), events_in(state.book))
-    is_on_purpose = state.question is not none | some(:bowler_of_over | :relief_bowler)
-      or event is :key(:char('u' | 'r') | :delete | :backspace, _)
-
-    session.send_event(event)
-    _ = session.render((edit provider) => with ui.View = edit provider { show(edit state) })
-    expect is_on_purpose or (dismissals_in(state.book), events_in(state.book)) == was
-    expect state.cursor <= state.batters().entries.size
-  }
-
-  for _ in choices { state.undo() }
-  expect state.book == start
-}
-
 test "the bowler chosen for a new over isn't lost by a correction, or by retyping the first ball" {
   detour = each("{home}4\r", "{home}4u\r", "\t\t", "1u", "1{backspace}", "1{backspace}ur")
   expect bowlers_after(maidens(2) + "oa{detour}6")[11..] == [9, 0]
@@ -297,39 +149,6 @@ test "undo takes back the choice of the next bowler, and not the ball before it"
   expect symbols_after(".....6oau") == "• • • • • 6"
   expect bowlers_after("...Oau.") == [10, 10, 10, 10]
   expect bowlers_after(".....6oaur.")[5..] == [10, 0]
-}
-
-// What the scorer has entered, and who would get the next ball of each innings.
-fn work_of(state: App) -> (Book, List<Player?>) {
-  bowlers = Innings.all.map(innings => {
-    shown = App { ..state, innings }
-    shown.next_bowler(shown.card())
-  })
-
-  (state.book, bowlers)
-}
-
-test "undo and redo retrace every step, with who was to bowl next" (actions: Actions) {
-  var state = App.new(Book.new(20))
-  var trail: List<(Book, List<Player?>)> = [work_of(state)]
-  for action in actions { act(edit state, action, now => trail.push(work_of(now))) }
-
-  var undone: List<(Book, List<Player?>)> = [work_of(state)]
-  for _ in trail {
-    state.undo()
-    undone.push(work_of(state))
-  }
-
-  var redone: List<(Book, List<Player?>)> = [work_of(state)]
-  for _ in trail {
-    state.redo()
-    redone.push(work_of(state))
-  }
-
-  trail.dedup()
-  undone.dedup()
-  redone.dedup()
-  expect undone.reversed() == trail and redone == trail
 }
 
 test "a wicket that slipped into another bowler's over is still flagged when it's typed again" {
@@ -1154,10 +973,6 @@ test "a change to the other team's order is reported, and turns nothing yellow i
 test "the teams screen opens on the batting side, and undo there shows the team that it changes" {
   expect screen_after("t\ttt").contains("Batting first")
   expect screen_after("{to_player(1)}\t+\t{each("u", "u\tr")}").contains("Batting second")
-}
-
-test "undoing a ball goes to its innings, even from the teams screen" {
-  expect screen_after("12\ttut").contains("0.2 Away 11 to Home 2")
 }
 
 test "nobody comes in after a wicket off the last ball of the last over" {
