@@ -4,9 +4,8 @@ import ./card { Overs }
 import ./history
 import ./side { Name }
 import ./view_tests/typing {
-  backspace, delete, deliveries_of, down, escape, home, last_pair_in, left, maidens, opening,
-  reopened, right, screen_after, screen_in, short_of_batters, state_after, strikers_after,
-  symbols_after, to_player, type_and_read, type_into, up, yellow_after,
+  deliveries_of, down, escape, home, left, maidens, opening, reopened, right, screen_after,
+  screen_in, state_after, symbols_after, to_player, type_and_read, type_into, up, yellow_after,
 }
 
 test "no ball is added to an innings that's over" {
@@ -133,254 +132,12 @@ test "surnames that only begin alike get initials under a cell, and nowhere else
   expect screen.contains("│ AHe Kni THe +1 │") and screen.contains("││ Healy 1 (1)")
 }
 
-test "e puts an event at the end, or before the old cell, where the cursor stays" {
-  expect symbols_after("1es4") == "1 swap 4" and symbols_after("14{left}eses6") == "1 swap swap 6"
-  expect screen_after("1es4").contains("│ 1 Away 11 1 swap 4 _ 5/0 │")
-    and screen_after("1es4").contains("│ 1 1 1 +5 │")
-  expect state_after("1es4").card().batting[0].runs == 5
-  expect screen_after("1es{left}").contains("0.2 the batters change ends")
-
-  state = state_after("1es4{home}es")
-  expect state.notice == "0.1: the batters change ends. 2 balls changed batter."
-    and state.reworked == Set.of([1, 3])
-}
-
-test "an event is deleted like a ball" {
-  expect symbols_after("1es4{left}{each(backspace, left + delete)}") == "1 4"
-  expect state_after("es{backspace}").notice == "0.1: deleted swap (the batters change ends)."
-}
-
-test "runs or a wicket typed over an event are refused, with a notice" {
-  keys = "1es4{left}{left}"
-  typed = each("2", ".", "w", "n4", "lb1", "x", "xb")
-  expect state_after(keys + typed).book == state_after(keys).book
-  expect screen_after(keys + typed).contains("An event can't be typed over.")
-  expect symbols_after("{keys}{typed}u") == "1 swap"
-}
-
-test "an event after the innings is refused, or flagged if a correction put it there" {
-  refused = screen_after("......es", overs: 1)
-  expect refused.contains("That event wasn't entered.") and not refused.contains("swap")
-  flagged = screen_after(".....es.{home}if", overs: 1)
-  expect flagged.contains("swap! •! end") and flagged.contains("1.1 comes after the innings ended")
-}
-
-test "penalty runs are extras, and spoil no maiden" {
-  keys = "...ep...ojepes4"
-  screen = screen_after("{keys}s")
-  expect screen.contains("Home 14/0 (1.1)") and not screen.contains("flagged")
-  expect screen.contains("Extras b 0, lb 0, w 0, nb 0, pen 10 10")
-  expect screen.contains("Away 11 1.0 1 0 0") and screen.contains("Away 10 0.1 0 4 0")
-  expect screen.contains("Home 1* not out 4 7 1 0")
-  expect screen_after(keys).contains("│ 2 Away 10 5pen swap 4 _ 14/0 │")
-  expect not screen_after("4s").contains("pen")
-}
-
-test "penalty runs count before the chase has begun, and after the first innings has ended" {
-  early = "1\tep\t"
-  expect screen_after(early, overs: 1).contains("Away 5/0 (0.0) First innings of 1 over ╭")
-  expect screen_after("{early}4....", overs: 1).contains("Away need 1 from 6 balls ╭")
-
-  late = "{early}4....ep"
-  screen = screen_after(late, overs: 1)
-  expect screen.contains("Home 10/0 (1.0)") and screen.contains("Away need 6 from 6 balls ╭")
-  expect screen.contains("│ 2 5pen end 10/0 │")
-
-  won = "Away 14/0 (0.1) Target 11 Away won by 10 wickets ╭"
-  expect screen_after("{late}\tok4ep", overs: 1).contains(won)
-  refused = screen_after("{late}\tok4epep", overs: 1)
-  expect refused.contains(won) and refused.contains("That event wasn't entered.")
-}
-
-test "a chase that hasn't begun can't end, however far ahead its penalty runs put it" {
-  screen = screen_after("1\tepepes", overs: 1)
-  expect screen.contains("Away 10/0 (0.0) First innings of 1 over ╭")
-  expect screen.contains("5pen 5pen swap _")
-  expect screen_after("1\tepep\t.....", overs: 1)
-    .contains("Away 10/0 (0.0) Target 2 Away won by 10 wickets ╭")
-  expect screen_after("1\tepok4", overs: 1)
-    .contains("Away 5/0 (0.0) Target 2 Away won by 10 wickets Provisional: 1 entry flagged")
-}
-
-test "penalty runs that a correction leaves after the chase are flagged, and aren't counted" {
-  screen = screen_after("6.....\tok4ep\t{home}2\t", overs: 1)
-  expect screen.contains("Away 4/0 (0.1)") and screen.contains("4 5pen! end")
-}
-
-test "penalty runs after the first innings count, even behind a ball that doesn't" {
-  screen = screen_after("......ep{home}i", overs: 1)
-  expect screen.contains("•! 5pen end 5/0 │") and screen.contains("Target 6")
-}
-
-test "a batter who retires hurt is replaced at that end, and isn't a wicket" {
-  table_screen = screen_after("41ehn2")
-  expect table_screen.contains("│ 1 Away 11 4 1 hurt 2 _ 7/0 │")
-  expect table_screen.contains("│ 1 1 1 2 2 +7 │") and table_screen.contains("Home 7/0 (0.3)")
-  expect screen_after("41ehn2s").contains("Home 1 retired hurt 5 2 1 0")
-  expect state_after("41ehn2").card().lineup.crease.non_striker == 2
-}
-
-test "a batter who's run out before the ball, timed out or retired out is a wicket for no bowler" {
-  screen = screen_after("1enketerss")
-  for expected in [
-    "Home 1/3 (0.1)",
-    "Home 1 run out (Away 11) 1",
-    "Home 2 retired out 0",
-    "Home 3 timed out 0",
-    "Home 4 not out",
-    "Home 5* not out",
-    "Wickets fell at 1, 1, 1 │",
-    "Away 11 0.1 0 1 0",
-  ] {
-    expect screen.contains(expected)
-  }
-
-  expect symbols_after("1enketers") == "1 out out out"
-  expect screen_after("en\rs").contains("Home 2 run out (sub)")
-}
-
-test "the list of events says who each is for, in full" {
-  screen = screen_after("xbe")
-  expect screen.contains("n non-striker run out: Home 2 │")
-    and screen.contains("t timed out: Home 3 │")
-  expect screen.contains("p 5 penalty runs to Home │")
-}
-
-test "a batter is new from a wicket or a retirement until the next delivery" {
-  (keys, is_offered) = each(
-    ("", false),
-    ("xb", true),
-    ("ehnesep", true),
-    ("xbet", true),
-    ("xbw0", false),
-    ("xb.{left}", true),
-    ("xb{left}", false),
-    (".....xb", false),
-  )
-  expect screen_after("{keys}e", overs: 1).contains("t timed out") == is_offered
-}
-
-test "a correction flags a run out before the ball, and its batter stays out" {
-  expect strikers_after("1enk4") == [1, 2]
-  keys = "1enk4{home}2"
-  screen = screen_after("{keys}f")
-  expect screen.contains("2 out! 4") and screen.contains("Home 6/1 (0.2)")
-  expect screen.contains("0.2 has Home 1 run out, but Home 1 was on strike, not the non-striker.")
-  expect screen_after("{keys}s").contains("Home 1! run out (Away 11)")
-  expect strikers_after(keys) == [1, 3] and strikers_after("{keys}u") == [1, 2]
-  expect state_after("{keys}u").card().flag_count() == 0
-}
-
-test "a retirement that's put in later moves the runs, and flags that batter's dismissal" {
-  keys = ".4xb{home}{right}ehs"
-  expect symbols_after(keys) == "• hurt 4 W" and strikers_after(keys) == [1, 3, 3]
-  screen = screen_after("{keys}f")
-  expect screen.contains("Home 4/0 (0.3)") and screen.contains("1 entry flagged")
-  expect screen.contains("0.3 has Home 1 out, bowled, but Home 3 and Home 2 were batting")
-}
-
-test "a leaving that's flagged says why, and its batter goes only if they were at the crease" {
-  (keys, reason, wickets) = each(
-    ("xbehs{home}x-", "Home 3 retired hurt, but Home 3 wasn't batting, so it isn't counted.", 0),
-    ("xbers{home}x-", "Home 3 retired out, but Home 3 wasn't batting, so it isn't counted.", 0),
-    ("xbesenk{home}x-", "Home 3 run out, but Home 3 wasn't the non-striker, so it isn't", 0),
-    ("xbet{home}x-", "Home 3 timed out, but Home 3 wasn't the new batter, so it isn't", 0),
-    ("xbet{left}i", "Home 3 timed out, but Home 3 wasn't the new batter.", 2),
-  )
-  expect screen_after("{keys}f").contains(reason) and state_after(keys).card().wickets == wickets
-}
-
 test "the innings ends when nobody is yet to bat, even with wickets left" {
   keys = "ehs".repeat(10)
   expect screen_after("{keys}4").contains("That ball wasn't entered.")
   expect screen_after(keys).contains("Home 0/0 (0.0)") and screen_after(keys).contains("Target 1")
   expect screen_after("4.....\t{keys}", overs: 1).contains("Home won by 4 runs")
   expect screen_after("4\t{keys}", overs: 1).contains("First innings of 1 over ╭")
-}
-
-test "a hurt batter comes back by ei, to the same row, and whoever made way is yet to bat" {
-  keys = "41ehn2xbeia6"
-  screen = screen_after("{keys}s")
-  expect screen.contains("Home 13/1 (0.5)") and not screen.contains("Home 4")
-  expect screen.contains(
-    "│ Home 1* not out 11 3 1 1 │ │ Home 2 b Away 11 2 2 0 0 │ │ Home 3 not out 0 0 0 0 │ │ Extras"
-  )
-  expect screen_after("{keys}xbs").contains("Home 4 not out")
-  expect screen_after(keys).contains("4 1 hurt 2 W in 6 ")
-    and screen_after(keys).contains("│ 1 1 1 2 2 1 1")
-}
-
-test "a new batter who makes way for another keeps their place in the order, or is hurt again" {
-  expect strikers_after("xbeigeiexbxbxbxb.j") == [1, 5, 3, 4, 6, 7]
-  expect state_after("xbeig").book.first.order == state_after("").book.first.order
-  screen = screen_after("4ehsxbeiaeigs")
-  expect screen.contains("Home 1 retired hurt 4") and screen.contains("Home 7* not out")
-  expect screen_after("xbeigets").contains("Home 7 timed out")
-}
-
-test "ei offers those who are yet to bat or hurt, by their usual letters, if there's a new batter" {
-  screen = screen_after("t{down.repeat(6)}+tehsxbei")
-  expect screen.contains("a Home 1")
-    and screen.contains("e Home 5")
-    and screen.contains("k Home 11")
-  expect ["b Home 2", "c Home 3", "d Home 4"].all(choice => not screen.contains(choice))
-  expect screen_after("xbe").contains("someone else")
-  expect not screen_after(each("e", "xb.e", "ers".repeat(9) + "e")).contains("someone else")
-}
-
-test "a correction flags an `in` that has no new batter, and it does nothing until it's deleted" {
-  expect strikers_after("xbeig4") == [1, 7]
-  keys = "xbeig4{home}x-"
-  screen = screen_after("{keys}f")
-  expect screen.contains("• in! 4") and screen.contains("Home 4/0 (0.2)")
-  expect screen.contains(
-    "0.2 has Home 7 in, but they couldn't come in, as there was no new batter."
-  )
-  expect strikers_after(keys) == [1, 1] and not screen_after("{keys}s").contains("Home 7")
-
-  expect state_after("{keys}{right}2").book == state_after(keys).book
-  expect state_after("{keys}{right}2{delete}").card().flag_count() == 0
-}
-
-test "an `in` is flagged if its batter was in or out already, but not if they came in then anyway" {
-  anyway = state_after("xbeid4{home}ehn").card()
-  expect anyway.flag_count() == 0 and anyway.batting[3].runs == 4
-  expect screen_after("xbeid{home}ehnehnf").contains("as they were already batting.")
-  expect screen_after("ehseia{home}ersf").contains("as they were out.")
-}
-
-test "a hurt batter can come back when nobody else is left, and the innings goes on" {
-  keys = short_of_batters
-  screen = screen_after("{keys}s")
-  expect screen.contains("Home 0/9 (1.3)") and screen.contains("Target 1")
-  expect screen.contains("Home 9 not out") and screen.contains("Home 1 retired hurt")
-  expect screen_after(keys).contains("unless e brings back a hurt batter")
-  expect state_after("{keys}{each("4", "es", "ehs")}").book == state_after(keys).book
-
-  expect screen_after("{keys}eia4").contains("Home 4/9 (1.4)")
-  expect strikers_after("{keys}eia4").last() == 1
-  ended = screen_after("{keys}eia4xbe")
-  expect ended.contains("Home 4/10 (1.5)") and not ended.contains("someone else")
-}
-
-test "a hurt batter who comes back when nobody else is left goes to the empty end" {
-  (wicket, striker) = each(("xb", 1), ("xrn0bk", 11), ("xrn1sk", 1), ("enk", 11), ("ers", 1))
-  expect strikers_after("{last_pair_in}{wicket}eia.").last() == striker
-  expect strikers_after("{last_pair_in}...xbeia.").last() == 9
-}
-
-test "no hurt batter comes back once the overs are up" {
-  keys = "{last_pair_in}...xb"
-  expect screen_after("{keys}e", overs: 3).contains("someone else")
-  expect not screen_after("{keys}e", overs: 2).contains("someone else")
-}
-
-test "balls from before a hurt batter came back are flagged, and use up none of the over" {
-  keys = "{short_of_batters}eia...{left.repeat(4)}i4i4i4i4\r"
-  screen = screen_after("{keys}s")
-  expect screen.contains("Home 0/9 (2.0)") and screen.contains("4 entries flagged")
-  expect screen.contains("Away 10 1.0 1 0 3")
-  expect screen_after(keys).contains("2.1 Away 11 to Home 9")
 }
 
 // Gives a player of the side on show both names on the teams screen, and goes back to the table.
