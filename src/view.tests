@@ -1,21 +1,9 @@
 // These are being moved to src/view_tests/, by subject.
 import ./book { Innings }
-import ./card { Overs }
-import ./history
 import ./side { Name }
 import ./view_tests/typing {
-  deliveries_of, down, escape, home, left, maidens, opening, reopened, right, screen_after,
-  screen_in, state_after, symbols_after, to_player, type_and_read, type_into, up, yellow_after,
-}
-
-test "no ball is added to an innings that's over" {
-  state = state_after(maidens(20) + "4")
-  expect deliveries_of(state.batters()).size == 120 and state.notice.contains("wasn't entered")
-}
-
-test "the largest number of overs can be shown" {
-  var state = App.new(Book.new(Int.max_value()))
-  expect type_into(edit state, "ok4\tok1").text().contains("need 4 from 55340232221128654841 balls")
+  down, escape, home, reopened, right, screen_after, screen_in, state_after, symbols_after,
+  to_player, type_and_read, type_into,
 }
 
 test "a long name keeps its marks on the scorecard" {
@@ -33,68 +21,6 @@ test "a name from a team sheet is shortened to its surname, and not to its (c) o
   state.book.chase.players[0] = "Alex Carey (wk)"
   expect type_into(edit state, "").text().contains("││ Stokes ")
   expect type_into(edit state, "s").text().contains("st Carey b Away 11")
-}
-
-test "the target fits in 80 columns beside two long names that were both bowled out" {
-  var state = App.new(Book.new(20))
-  state.book.first.name = "Kolkata Knight Riders"
-  state.book.chase.name = "Royal Challengers Bengaluru"
-  innings = opening + maidens(10) + "6".repeat(20) + "xb".repeat(10)
-  expect type_into(edit state, "{innings}\t{innings}").text().contains("Target 121")
-}
-
-test "the banner gives each result, and says when it's provisional" {
-  (keys, expected) = each(
-    (".....4\tok1xb...", "Target 5 Away need 4 from 1 ball ╭"),
-    (".....4\tok.....1", "Target 5 Home won by 3 runs ╭"),
-    (".....4\tok.....4", "Target 5 Match tied ╭"),
-    (".....4\tokxbxb6", "Target 5 Away won by 8 wickets ╭"),
-    ("4\tok6", "Target 5 Away won by 10 wickets Provisional: first innings unfinished ╭"),
-  )
-  expect screen_after(keys, overs: 1).contains(expected)
-}
-
-test "an entry that isn't counted adds no ball to the banner, and no wicket to the scorecard" {
-  screen = screen_after("4.....{home}is", overs: 1)
-  expect screen.contains("Home 4/0 (1.0)") and not screen.contains("*")
-  expect screen_after("xb4xb6xrn0b\r{home}x-s").contains("Wickets fell at 10 │")
-}
-
-test "the overs, the team and its players are typed one after another" {
-  var state = state_after("t\r50\r Surrey \rRory Burns\r\rOllie Pope\r\x1b")
-  expect state.book.overs == 50 and state.book.first.name == "Surrey"
-  expect state.book.first.players[..3] == ["Rory Burns", "Home 2", "Ollie Pope"]
-  _ = type_into(edit state, "\t{up}\rTom Lammonby\r")
-  expect state.book.chase.players[2] == "Tom Lammonby"
-
-  renamed = state_after("\tt{down}\rSomerset\r").book
-  expect renamed.first.name == "Home" and renamed.chase.name == "Somerset"
-}
-
-test "after the order has changed, a new name goes to the batter on that row" {
-  (tab, innings, other) = each(("", Innings.first, "Home 2"), ("\t", Innings.chase, "Away 2"))
-  state = state_after("{tab}t{down}{down}+\rRory Burns\r")
-  expect state.book.side(innings).players[..2] == ["Rory Burns", other]
-  expect state.value_of(:player_name(0)) == other
-    and state.value_of(:player_name(1)) == "Rory Burns"
-}
-
-test "a number of overs that makes no sense is refused" {
-  state = state_after("t\r{each("0", "-1", "ten", "99999999999999999999")}\r")
-  expect state.book.overs == 20 and state.notice.contains("whole number")
-}
-
-test "changing the batting order moves the runs, and flags a dismissal instead of moving it" {
-  state = state_after("4xb6t{down}{down}+")
-  card = state.card()
-  expect card.batting[1].runs == 4 and card.batting[0].runs == 0 and card.batting[2].runs == 6
-  expect card.cells[1].out == 0 and card.cells[1].problem == :dismissal(:not_on_strike)
-  expect state.notice == "Home 1 bats at 2. 2 balls changed batter."
-}
-
-test "the target is shown once the first innings has ended" {
-  expect not screen_after(maidens(19)).contains("Target")
-  expect screen_after(maidens(20)).contains("Target 1 Away need 1 from 120 balls")
 }
 
 // A match with namesakes on both sides.
@@ -130,14 +56,6 @@ test "two of a side who share a surname and an initial are shown with their plac
 test "surnames that only begin alike get initials under a cell, and nowhere else" {
   screen = screen_in(namesakes(["Alyssa Healy (c)", "†Heather Knight"]), "1xcb")
   expect screen.contains("│ AHe Kni THe +1 │") and screen.contains("││ Healy 1 (1)")
-}
-
-test "the innings ends when nobody is yet to bat, even with wickets left" {
-  keys = "ehs".repeat(10)
-  expect screen_after("{keys}4").contains("That ball wasn't entered.")
-  expect screen_after(keys).contains("Home 0/0 (0.0)") and screen_after(keys).contains("Target 1")
-  expect screen_after("4.....\t{keys}", overs: 1).contains("Home won by 4 runs")
-  expect screen_after("4\t{keys}", overs: 1).contains("First innings of 1 over ╭")
 }
 
 // Gives a player of the side on show both names on the teams screen, and goes back to the table.
@@ -257,144 +175,6 @@ test "a batter who's brought in is offered by their whole name, and then goes by
 
   screen = type_and_read(edit state, "g")
   expect screen.contains("│ 1 deK deK deK +4 │") and screen.contains("││ de Kock* 4 (1)")
-}
-
-// A new match opens on the teams screen.
-fn new_match(overs: Overs = 20) -> App {
-  var state = App.new(Book.new(overs))
-  state.toggle(:setup)
-  state
-}
-
-test "naming both teams leaves the scorer in the first innings" {
-  var state = new_match()
-  teams = type_and_read(edit state, "{down}\rIndia\r{escape}\t{up}\rAustralia\r{escape}")
-  expect teams.contains("Batting second") and teams.contains("Team Australia")
-  expect type_and_read(edit state, escape).contains("0.1 Home 1 to face")
-  expect type_and_read(edit state, "4k")
-    .starts_with("India 4/0 (0.1) Australia 0/0 (0.0) First innings of 20 overs ╭")
-}
-
-test "a bowler's name is mended, undone and redone without leaving the innings" {
-  var state = state_after("12t\t{down.repeat(12)}\rStarc\r")
-  expect type_and_read(edit state, escape).contains("0.3 Starc to Home 2")
-  expect type_and_read(edit state, "u").contains("0.3 Away 11 to Home 2")
-  expect type_and_read(edit state, "r").contains("0.3 Starc to Home 2")
-  expect type_and_read(edit state, "4").starts_with("Home 7/0 (0.3) Away 0/0 (0.0)")
-}
-
-test "a look at the other team leaves the chase, the cell and a half-typed entry as they were" {
-  expect screen_after("444444\tok1t\t{escape}2", overs: 1)
-    .starts_with("Home 24/0 (1.0) Away 3/0 (0.2)")
-  wide = screen_after("wt\t{escape}0")
-  expect wide.starts_with("Home 1/0 (0.0)") and wide.contains("Away 11 wd _")
-  expect screen_after("12{home}t\t\t{escape}4").starts_with("Home 6/0 (0.2)")
-}
-
-// All that can be done on the teams screen. What Enter's answers mean depends on the row.
-table TeamsAction | keys: Str {
-  other_team      | "\t"
-  row_above       | up
-  row_below       | down
-  answer_word     | "\rStarc\r"
-  answer_number   | "\r20\r"
-  answer_nothing  | "\r\r"
-  no_answer       | "\r"
-  short_name      | "nMo\r"
-  no_short_name   | "n\r"
-  bat_earlier     | "-"
-  bat_later       | "+"
-  undo            | "u"
-  redo            | "r"
-  look_at_keys    | "?t"
-}
-
-type TeamsActions = List<TeamsAction> where it.size <= 8
-type TopRow = Int where 0 <= it <= 3
-
-test "whatever is done to the teams, scoring goes on where it was, in the same innings" (
-  actions: TeamsActions,
-  row: TopRow,
-  is_chasing: Bool,
-  is_correcting: Bool,
-) {
-  var state = state_after("123\tok1")
-
-  // Undo can reach only changes to the teams, and one of those was made from the other innings.
-  state.history = history.History.new()
-  _ = type_into(edit state, "{if is_chasing { "\t" } else { "" }}{to_player(1)}+t\t")
-  _ = type_into(edit state, "{if is_correcting { home } else { "" }}wt{home}{down.repeat(row)}")
-
-  was = state
-  var has_changed = false
-  for action in actions {
-    _ = type_into(edit state, action.keys)
-    if state.typed_setting is not none { _ = type_into(edit state, escape) }
-    if state.book != was.book { has_changed = true }
-  }
-
-  _ = type_into(edit state, escape)
-  expect state.screen is :overs and (state.innings, state.cursor) == (was.innings, was.cursor)
-  expect state.kind == if has_changed { :fair } else { :wide }
-
-  for key in ["u", "uuuuuuuu", "r", "rrrrrrrr"] {
-    _ = type_into(edit state, key)
-    expect state.innings == was.innings
-  }
-}
-
-test "a half-typed entry outlasts an answer or an undo on the teams screen that changes nothing" {
-  keys =
-    each("r", "\r\r", "\r20\r", "\rten\r", "{down}\rHome\r", "{down}{down}n\r", "{down}{down}-")
-  var state = state_after("wt{keys}")
-  if state.typed_setting is not none { _ = type_into(edit state, escape) }
-  expect type_and_read(edit state, "{escape}0").starts_with("Home 1/0 (0.0)")
-}
-
-test "a change to the other team's order is reported, and turns nothing yellow in this innings" {
-  keys = "44\tok444\t{to_player(1)}\t+"
-  expect state_after(keys).notice == "Away 1 bats at 2. 3 balls changed batter."
-  expect state_after(keys).book.first == state_after("44").book.first
-  expect yellow_after("{keys}t").is_empty()
-  expect yellow_after("144{home}2\rt\tt") == ["1", "1"]
-}
-
-test "the teams screen opens on the batting side, and undo there shows the team that it changes" {
-  expect screen_after("t\ttt").contains("Batting first")
-  expect screen_after("{to_player(1)}\t+\t{each("u", "u\tr")}").contains("Batting second")
-}
-
-test "nobody comes in after a wicket off the last ball of the last over" {
-  beside = screen_after("11411xb", overs: 1)
-  expect beside.starts_with("Home 8/1 (1.0)") and not beside.contains("Home 3")
-  expect beside.contains("││ Home 1 6 (4)") and beside.contains("││ Home 2 2 (2)")
-  expect screen_after("11411xbs", overs: 1)
-    .contains("│ Home 1 b Away 11 6 4 1 0 │ │ Home 2 not out 2 2 0 0 │ │ Extras")
-
-  chase = screen_after("444444\tok00000xb{each("", "s")}", overs: 1)
-  expect chase.contains("│ Away 1 ") and chase.contains("│ Away 2 ")
-  expect not chase.contains("│ Away 3")
-}
-
-test "after a last-ball wicket, a batter comes in if a correction or more overs leaves a ball" {
-  corrected = screen_after("11411xb{home}w1", overs: 1)
-  expect corrected.starts_with("Home 9/1 (0.5)") and not corrected.contains("flagged")
-  expect corrected.contains("││ Home 3* 0 (0)")
-  expect not screen_after("11411xb{home}w1u", overs: 1).contains("Home 3")
-  expect screen_after("11411xb{home}w1ut\r2\r{escape}{escape}", overs: 1)
-    .contains("││ Home 3 0 (0)")
-}
-
-test "a batter who came in for the last ball is on the card, though he didn't face it" {
-  expect screen_after("0000xrn0ba0s", overs: 1).contains("│ Home 3 not out 0 0 0 0 │")
-}
-
-test "a wicket that's typed past the last over isn't given to the batter who was out to its last ball" {
-  var state = state_after(".....xrn0baoj.")
-  state.book.overs = 1
-  _ = type_into(edit state, "{left}xb")
-  state.book.overs = 2
-  expect state.card().cells[6].out == 2 and state.card().flag_count() == 0
 }
 
 // A 50-over match in which one bowler's short name is another's surname.
