@@ -94,15 +94,15 @@ These hold for any deliveries, any events and any batting order, whenever the co
 
 ## What's only tested
 The proofs start at an action, such as "type these runs here", and stop at the replayed card. So these are only tested:
-- **From a key to its action** (src/view.tests):
+- **From a key to its action** (src/view_tests/):
   - which kind of extra the letters make, and that a half-typed entry outlasts a choice of bowler or another screen
   - what the questions offer, and which batter, end and fielder their answers record
   - whether a new ball or event is accepted, and all of entering a ball that has to ask "Who bowled that ball?"
   - who bowls a new or inserted ball, whether they take over, and who bowls next
   - which innings and which team are on show, which batters `+` and `-` move, and which player `n` asks about
   - undo and redo
-- **Undo and bowlers** are also tried with random keys and actions (src/view.tests). Every step is undone and redone. Each over's first ball goes to its chosen bowler, and retyped balls keep their bowlers, even after leaving and starting again. A bowler who's flagged as being in another's over carries on. Events make no difference to who bowls. While balls wait for a hurt batter, `o` and `O` do as they would with the batter back.
-- **The teams screen** is tried with random actions, after which scoring goes on where it was (src/view.tests).
+- **Undo and bowlers** are also tried with random keys and actions (src/view_tests/). Every step is undone and redone. Each over's first ball goes to its chosen bowler, and retyped balls keep their bowlers, even after leaving and starting again. A bowler who's flagged as being in another's over carries on. Events make no difference to who bowls. While balls wait for a hurt batter, `o` and `O` do as they would with the batter back.
+- **The teams screen** is tried with random actions, after which scoring goes on where it was (src/view_tests/).
 - **From the card to the screen.** For generated matches, the scorecards and the table are read back off the screen, compared with the card, including the order of the batters' rows, and added up (src/screen.tests). Examples cover the banner, the wording and the colors.
 - **Names.** For generated sides, with and without short names, no two players look the same in the table or on either scorecard (src/names.tests). Nor do two bowlers between the overs and a scorecard, whatever room their figures leave. Examples cover where a short name is shown, and how it's cut.
 - **Maidens, fours and sixes** are compared with an independent model, along with the strike, the dismissals, the events and the order of the card's rows (src/model.tests).
