@@ -32,6 +32,12 @@ test "the letters that the table writes for a kind of ball are the keys for that
   expect deliveries_of(state_after(letters.replace("2", "") + "2").batters()) == [ball]
 }
 
+test "a half-typed entry has a prompt, which Backspace clears" {
+  expect screen_after("w").contains(" wide: how many runs were taken? (x for a wicket)")
+  expect screen_after("wnl").contains(" no-ball and leg byes: how many")
+  expect screen_after("wnl{backspace}") == screen_after("")
+}
+
 test "keys don't score while another screen hides the table" {
   expect screen_after("?").contains("Insert a dot ball") and symbols_after("?4?s4s1") == "1"
 }

@@ -9,6 +9,11 @@ import ./typing {
   maidens, reopened, right, screen_after, state_after, symbols_after, type_into,
 }
 
+// Two overs that end with a four, and then Away 9 is chosen for the third.
+const third_over_chosen = "......oj.....4oi"
+
+// ---- Who bowls if the scorer doesn't say ----
+
 test "the second over's bowler is asked for, and then the two openers alternate" {
   expect screen_after("......4").contains("Who bowled that ball?")
   expect symbols_after("......4c") == "• • • • • • 4"
@@ -36,6 +41,8 @@ test "a wicket that slipped into another bowler's over is still flagged when it'
   screen = screen_after("......ojxb{home}w0\r{backspace}xbf")
   expect screen.contains("0.6 was bowled by Away 10, but is in Away 11's over.")
 }
+
+// ---- Choosing a bowler ----
 
 test "o changes the whole over's bowler, and O the rest of it" {
   expect bowlers_after("...oa.") == [0, 0, 0, 0]
@@ -69,9 +76,6 @@ test "undo takes back the choice of the next bowler, and not the ball before it"
   expect bowlers_after("...Oau.") == [10, 10, 10, 10]
   expect bowlers_after(".....6oaur.")[5..] == [10, 0]
 }
-
-// Two overs that end with a four, and then Away 9 is chosen for the third.
-const third_over_chosen = "......oj.....4oi"
 
 test "the bowler chosen for an over gets it, however many balls are taken back and retyped" {
   detour = each(backspace, "1{backspace}{backspace}", "{backspace.repeat(8)}.......")
@@ -153,6 +157,8 @@ test "whatever else is done, the first ball typed in an over goes to the bowler 
   }
 }
 
+// ---- Balls that are taken back and retyped ----
+
 test "a chosen bowler who was flagged still gets the ball when it's retyped" {
   expect bowlers_after("......ok.{backspace}4")[6..] == [10]
   expect bowlers_after("......oj.Ok.{backspace}4")[6..] == [9, 10]
@@ -189,6 +195,8 @@ test "balls that are taken back and retyped keep their bowlers, and so does the 
   act(edit state, :dot, _ => {})
   expect deliveries_of(state.batters()) == deliveries_of(straight.batters())
 }
+
+// ---- Events between the balls ----
 
 test "o and O on an event start from the next ball" {
   expect_bowlers("...es..{left.repeat(3)}Oj", 0, [10, 10, 10, 9, 9])
@@ -256,6 +264,8 @@ test "whatever is done, events make no difference to who bowls or to their figur
   }
 }
 
+// ---- Balls that wait for a hurt batter ----
+
 // The ninth wicket is typed over 1.3, so the rest of overs 2 to 4 wait for Home 1 to come back.
 const balls_waiting: Text = "{last_pair_in}1111ok222222oj44{home}{right.repeat(9)}xb"
 
@@ -265,6 +275,13 @@ test "choosing an over's bowler leaves alone the later overs that wait for a hur
   expect screen.starts_with("Home 23/9 (3.2)") and not screen.contains("flagged")
   expect screen.contains("││ Away 11 2.0-1-12-6")
   expect screen.contains("││ Away 9 {away_9}") and screen.contains("││ Away 10 {away_10}")
+}
+
+test "o leaves later overs alone though penalty runs are among the balls that wait" {
+  screen = screen_after("{balls_waiting}{right.repeat(3)}epoi{home}{right.repeat(10)}eia")
+  expect screen.starts_with("Home 28/9 (3.2)") and not screen.contains("flagged")
+  expect screen.contains("││ Away 11 2.0-1-12-6") and screen.contains("││ Away 9 1.0-0-3-3")
+  expect screen.contains("││ Away 10 0.2-0-8-0")
 }
 
 test "o leaves later overs alone even if the hurt batter was brought back after their balls" {
@@ -304,4 +321,11 @@ test "wherever o or O is pressed while balls wait, it does what it would with th
 
   waiting.book.first.insert(stop, :event(:came_in(0)))
   expect waiting.book == back.book
+}
+
+// README.md gives this as a limit.
+test "a ball that's inserted among those that wait can get an earlier over's bowler" {
+  screen = screen_after("{balls_waiting}{right.repeat(5)}iw0{home}{right.repeat(10)}eiaf")
+  expect screen.contains("1 entry flagged")
+  expect screen.contains("2.2 was bowled by Away 10, who bowled in the over before.")
 }

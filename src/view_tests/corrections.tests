@@ -64,6 +64,13 @@ test "f goes round the flags of both innings" {
     == [(:first, 1), (:chase, 1), (:first, 1)]
 }
 
+test "f with no flag, or r with nothing undone, says so and stays on its cell" {
+  flags = screen_after("12{left}f")
+  expect flags.contains("╯ 0.2 Away 11 to Home 2: 2 runs Nothing is flagged.")
+  redo = screen_after("12{left}fr")
+  expect redo.contains("╯ 0.2 Away 11 to Home 2: 2 runs There's nothing to redo.")
+}
+
 test "correcting the first innings moves the target, and flags the end of the chase" {
   keys = maidens(20) + "{home}6\t{opening}42"
   expect screen_after(keys).contains("Target 7 Away need 1 from 118 balls")

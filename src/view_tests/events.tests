@@ -63,6 +63,12 @@ test "a batter who's run out before the ball, timed out or retired out is a wick
   expect screen_after("en\rs").contains("Home 2 run out (sub)")
 }
 
+test "a run out before the ball names its fielder, and gives no bowler a row" {
+  screen = screen_after("ends")
+  expect screen.starts_with("Home 0/1 (0.0)") and screen.contains("│ Home 2 run out (Away 4) ")
+  expect screen.contains("│ Bowling O M R W │ │ │") and not screen.contains("Away 11")
+}
+
 test "a batter is new from a wicket or a retirement until the next delivery" {
   (keys, is_offered) = each(
     ("", false),

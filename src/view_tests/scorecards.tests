@@ -1,5 +1,5 @@
 // The scorecard beside the table, and the full one.
-import ./typing { home, screen_after }
+import ./typing { home, screen_after, state_after, type_and_read }
 
 test "the scorecard beside the table follows a correction" {
   before = screen_after("144w0")
@@ -21,6 +21,16 @@ test "if the scorecard beside the table is short of room, it says so and keeps t
   expect screen.contains("││ … s shows them all │") and screen.contains("││ Home 1* 2 (4) │")
   expect not screen.contains("││ Home 4 ") and screen.contains("││ Home 5 0 (1) │")
   expect screen.contains("││ Away 4 0.1-0-0-0 │")
+}
+
+test "the table has the short scorecard beside it from 80 columns, and the full one from 123" {
+  (columns, is_short, is_full) =
+    each((79, false, false), (80, true, false), (122, true, false), (123, false, true))
+  var state = state_after("4")
+  screen = type_and_read(edit state, "", columns)
+  expect screen.contains("Scorecard") == (is_short or is_full)
+  expect screen.contains("││ Away 11 0.1-0-4-0 │") == is_short
+  expect screen.contains("not out") == is_full and screen.contains("││ Total ") == is_full
 }
 
 test "the full scorecard says how each batter was out" {

@@ -40,6 +40,12 @@ test "an answer that leaves the short name as it was is no step to undo" {
   expect state_after("{to_player(1)}nQ\rn Q\ru").short_name_at(0) is none
 }
 
+test "giving a short name drops a half-typed entry" {
+  screen = screen_after("wt{down}{down}nMo\r{escape}0")
+  expect screen.starts_with("Home 0/0 (0.1)")
+  expect screen.contains("│ 1 Away 11 • _ 0/0 │") and screen.contains("│ Mo Mo +0 │")
+}
+
 test "n asks nothing on a row that isn't a player's, and the line of keys that mentions it fits" {
   keys = "t{each("", down)}"
   expect screen_after("{keys}n") == screen_after(keys)

@@ -1,5 +1,9 @@
 // The table of overs, the lines under it, and moving about in it.
-import ./typing { down, home, maidens, right, screen_after, state_after, up }
+import extra/tui { Style }
+import ./typing {
+  down, end, home, left, maidens, page_down, page_up, right, screen_after, state_after,
+  styled_after, type_and_read, up,
+}
 
 test "a row of the table is six legal balls, with its runs, the total and who faced each" {
   screen = screen_after("1w0..4.2oj.")
@@ -40,6 +44,37 @@ test "up and down keep to a column, as far as the over reaches" {
   expect state_after(keys + home + right.repeat(7) + down + down).cursor == 16
   expect state_after("......" + home + down).cursor == 6
 }
+
+test "Page Up and Page Down move five overs, and the title says when that's a correction" {
+  var state = state_after("000000oj" + ".".repeat(39))
+  for (key, ball) in [
+    ("", "7.4"),
+    (page_up, "2.4"),
+    (page_up, "0.4"),
+    (page_down, "5.4"),
+    (page_down, "7.4"),
+    (home, "0.1"),
+    (end, "7.4"),
+  ] {
+    screen = type_and_read(edit state, key)
+    title = if ball == "7.4" { "Overs" } else { "Correcting · Enter goes back to the next ball" }
+    expect screen.contains("╯ {ball} ") and screen.contains(" {title} ─")
+  }
+}
+
+fn is_plain_after(keys: Str, symbol: Str) -> Bool {
+  styled_after(keys, style => style == Style {}).any(text => text.words().has(symbol))
+}
+
+test "a boundary is green, an extra is cyan, a wicket is magenta, and other runs are plain" {
+  keys = "465n4xbep"
+  expect styled_after(keys, style => style.color is :green) == ["4", "6"]
+  expect styled_after(keys, style => style.color is :cyan and not style.bold) == ["nb+4", "5pen"]
+  expect styled_after(keys, style => style.color is :magenta) == ["W"]
+  expect is_plain_after(keys, "5")
+}
+
+test "a 4 that was all run is plain" { expect is_plain_after("xrs4sa{left}x-\r", "4") }
 
 test "the keys all fit in 80 by 24" {
   expect screen_after("").contains("e event") and screen_after("").ends_with("q quit")

@@ -8,6 +8,12 @@ import ./typing {
   screen_after, state_after, type_into,
 }
 
+test "O on an old ball says who has the rest of the over, and with which wickets" {
+  screen = screen_after("1xb2{left}{left}Oj")
+  expect screen.contains("0.2: the rest of the over goes to Away 10, with its 1 wicket.")
+  expect screen.contains("││ Away 11 0.1-0-1-0") and screen.contains("││ Away 10 0.2-0-2-1")
+}
+
 test "a bowler who took over carries on from that end" {
   expect bowlers_after("...Oa...oj.......")[12..] == [0]
 }

@@ -15,6 +15,9 @@ pub const down = "\x1b[B"
 pub const right = "\x1b[C"
 pub const left = "\x1b[D"
 pub const home = "\x1b[H"
+pub const end = "\x1b[F"
+pub const page_up = "\x1b[5~"
+pub const page_down = "\x1b[6~"
 pub const delete = "\x1b[3~"
 pub const backspace = "\x7f"
 pub const escape = "\x1b"
@@ -34,8 +37,8 @@ pub const short_of_batters: Text = last_pair_in + "xb"
 // From the table, opens the teams screen at this place in the order, counted from 1.
 pub fn to_player(place: Int) -> Text { "t{home}{down.repeat(place + 1)}" }
 
-pub fn type_into(edit state: App, keys: Str) -> Frame {
-  var session = ui.Session.new((80, 24))
+pub fn type_into(edit state: App, keys: Str, columns: Int = 80) -> Frame {
+  var session = ui.Session.new((columns, 24))
 
   // As in the program, Esc and the key after it aren't read as one.
   session.send_keys(keys, uses_alt: false)
@@ -43,8 +46,8 @@ pub fn type_into(edit state: App, keys: Str) -> Frame {
 }
 
 // Returns the screen's text, with each run of spaces and line breaks as one space.
-pub fn type_and_read(edit state: App, keys: Str) -> Text {
-  type_into(edit state, keys).text().words().list().join(" ")
+pub fn type_and_read(edit state: App, keys: Str, columns: Int = 80) -> Text {
+  type_into(edit state, keys, columns).text().words().list().join(" ")
 }
 
 pub fn state_after(keys: Str) -> App {
