@@ -74,3 +74,13 @@ test "a bowler on the scorecard doesn't look as another does beside the overs" {
   expect screen.contains("│ 1 Hasan • ") and screen.contains("│ 2 S Hasan 1 ")
   expect screen.contains("││ Hasan Mahmud 1.0-1-0-0") and screen.contains("││ S Hasan 0.3-0-3-0")
 }
+
+test "a whole name isn't numbered for looking like a shortened one that has its number already" {
+  var scorebook = Book.new(20)
+  scorebook.chase.players[0] = "Rohit Sharma"
+  scorebook.chase.players[1] = "R Sharma"
+  keys = "oa000000ob1"
+  expect screen_in(scorebook, keys).contains("│ 1 R Sharm#1 • ")
+  expect screen_in(scorebook, keys).contains("│ 2 R Sharm#2 1 ")
+  expect screen_in(scorebook, "{keys}s").contains("│ R Sharma 0.1 0 1 0 │")
+}
