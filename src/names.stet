@@ -4,7 +4,6 @@ import unicode
 import extra/tui
 import ./delivery { Player, team_size }
 import ./side { Side }
-import ./wording
 
 const cell_letters = 3
 pub const beside_over_width = 9
@@ -20,7 +19,7 @@ pub fn Listing.of(names: [Text], columns: Size) -> Listing {
 // an initial if another has it too, as a surname or as the short name that's shown for them, here
 // or in the `narrowest` room that the screen has for this side's names.
 pub fn within(side: Side, columns: Size, narrowest: Size? = none) -> List<Text> {
-  surnames = side.players.map(name => spelling(wording.surname(name)))
+  surnames = side.players.map(name => spelling(surname(name)))
   short_names = short_names_needed(side, columns)
   short_names_on_show = short_names_needed(side, narrowest else columns)
   var shown = List<Text>()
@@ -30,11 +29,10 @@ pub fn within(side: Side, columns: Size, narrowest: Size? = none) -> List<Text> 
         name
       } else if short_names[player] is some(short_name) {
         tui.truncate(short_name, columns)
-      } else if is_shared(surnames, short_names_on_show, player)
-          and wording.initial(name) is some(initial) {
-        tui.truncate("{initial} {wording.surname(name)}", columns)
+      } else if is_shared(surnames, short_names_on_show, player) and initial(name) is some(letter) {
+        tui.truncate("{letter} {surname(name)}", columns)
       } else {
-        tui.truncate(wording.surname(name), columns)
+        tui.truncate(surname(name), columns)
       }
     )
   }
@@ -71,8 +69,8 @@ pub fn under_cells(side: Side) -> List<Text> {
   for player, name in side.players {
     if short_starts[player] is some(start) {
       shown[player] = start
-    } else if is_shared(starts, short_starts, player) and wording.initial(name) is some(initial) {
-      shown[player] = "{initial}{surname_start(name, cell_letters - 1)}"
+    } else if is_shared(starts, short_starts, player) and initial(name) is some(letter) {
+      shown[player] = "{letter}{surname_start(name, cell_letters - 1)}"
     }
   }
 
@@ -89,8 +87,32 @@ fn short_names_needed(side: Side, columns: Size) -> List<Text?> {
   needed
 }
 
+fn is_mark(c: Char) -> Bool { not unicode.is_letter(c) and not c.is_digit() }
+
+// The words that aren't a team sheet's notes, such as (c & wk) or †.
+fn name_words(name: Str) -> List<Str> {
+  var found = List<Str>(), is_in_brackets = false
+  for word in unicode.words(name) {
+    if word.starts_with("(") { is_in_brackets = true }
+    if not is_in_brackets and not word.chars.all(c => is_mark(c)) { found.push(word) }
+    if word.contains(")") { is_in_brackets = false }
+  }
+
+  found
+}
+
+fn surname(name: Str) -> Str { name_words(name).last() else name }
+
+// A name of one word has none.
+fn initial(name: Str) -> Str? {
+  [first, _, ..] = name_words(name) else return none
+  unicode.first_graphemes(unicode.split_prefix_where(first, c => is_mark(c)).1, 1)
+}
+
+expect initial("(c) †Alex Carey") == "A" and initial("Carey (wk)") is none
+
 fn surname_start(name: Str, letters: Size) -> Text {
-  unicode.first_graphemes(wording.surname(name), letters)
+  unicode.first_graphemes(surname(name), letters)
 }
 
 fn short_start(short_name: Str) -> Text {
@@ -139,8 +161,8 @@ fn is_anothers(key: Str, keys: [Text], player: Player) -> Bool {
 }
 
 // Leaves out case, and a note that's joined on, as in Marsh† or Marsh(c).
-fn spelling(surname: Str) -> Text {
-  unicode.name_key(unicode.trim_where(surname.cut('(').0, c => unicode.is_punctuation_or_symbol(c)))
+fn spelling(name: Str) -> Text {
+  unicode.name_key(unicode.trim_where(name.cut('(').0, c => unicode.is_punctuation_or_symbol(c)))
 }
 
 // What the eye can tell of a name: nothing of spaces, of characters that aren't drawn, or of the

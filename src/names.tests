@@ -1,5 +1,5 @@
-// Lays out an innings in which everyone bats and bowls, and reads each player's name back from
-// every place that shortens it.
+// Some of these lay out an innings in which everyone bats and bowls, and read each player's name
+// back from every place that shortens it. The rest shorten a side's names directly.
 import ./app { App }
 import ./book { Book }
 import ./delivery { Delivery, Dismissal }
@@ -267,4 +267,25 @@ test "two batters look different on the scorecard, though their figures leave th
   summary = scorecard.summary(scorebook.replay().first, scorebook.first, scorebook.chase, 30)
   expect summary[..2].map(row => pieces(row)[0].words().list().join(" "))
     == ["Hasan* 12000(2000)", "S Hasan 0 (0)"]
+}
+
+// What a team sheet puts beside a name.
+table Note | text: Str {
+  captain  | "(c)"
+  keeper   | "(wk)"
+  both     | "(c & wk)"
+  dagger   | "†"
+  star     | "*"
+}
+
+type Notes = List<Note> where it.size <= 3
+
+test "whatever notes stand around a name, it's shortened to its surname" (
+  before: Notes,
+  after: Notes,
+) {
+  (first, last) =
+    each(("Nat", "Sciver-Brunt"), ("Kevin", "O'Brien"), ("Home", "10"), ("विराट", "कोहली"))
+  words = before.map(note => note.text) + [first, last] + after.map(note => note.text)
+  expect surname(words.join(" ")) == last
 }

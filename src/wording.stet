@@ -1,5 +1,4 @@
 // How the scorebook writes things down.
-import unicode
 import ./delivery { Delivery, balls_per_over }
 import ./entry { Entry, penalty_runs }
 
@@ -53,27 +52,4 @@ pub fn describe(ball: Delivery) -> Text {
   }
 }
 
-fn is_mark(c: Char) -> Bool { not unicode.is_letter(c) and not c.is_digit() }
-
-// The words that aren't a team sheet's notes, such as (c & wk) or †.
-fn name_words(name: Str) -> List<Str> {
-  var found = List<Str>(), is_in_brackets = false
-  for word in unicode.words(name) {
-    if word.starts_with("(") { is_in_brackets = true }
-    if not is_in_brackets and not word.chars.all(c => is_mark(c)) { found.push(word) }
-    if word.contains(")") { is_in_brackets = false }
-  }
-
-  found
-}
-
-pub fn surname(name: Str) -> Str { name_words(name).last() else name }
-
-// A name of one word has none.
-pub fn initial(name: Str) -> Str? {
-  [first, _, ..] = name_words(name) else return none
-  unicode.first_graphemes(unicode.split_prefix_where(first, c => is_mark(c)).1, 1)
-}
-
 expect overs(6) == "1.0" and ball_number(5) == "0.6" and ball_number(6) == "1.1"
-expect initial("(c) †Alex Carey") == "A" and initial("Carey (wk)") is none
