@@ -1,90 +1,167 @@
-// Shortens a side's names all together, so that no two of its players look the same. Each list is
-// in the order of the team sheet.
+// Shortens a side's names for each place on the screen, so that no two of its players look the
+// same. Each list is in the order of the team sheet, and every public function's is fit to show.
+import arrays
 import unicode
 import extra/tui
+import ./card { Card }
 import ./delivery { Player, team_size }
 import ./side { Side }
+import ./widths
+import ./wording
 
-const cell_letters = 3
-pub const beside_over_width = 9
+// ---- The places that show names ----
 
-// The names that one place shows, and the room that each has there.
-pub data Listing { names: List<Text>, rooms: List<Size> }
-
-pub fn Listing.of(names: [Text], columns: Size) -> Listing {
-  Listing { names, rooms: List.filled(team_size, columns) }
+pub data FielderNames {
+  beside_overs: List<Text>,
+  in_summary: List<Text>,
+  in_how_out: List<Text>,
+  in_full: List<Text>,
 }
 
-// If the whole name doesn't fit, falls back on the short name, or else on the surname. That takes
-// an initial if another has it too, as a surname or as the short name that's shown for them, here
-// or in the `narrowest` room that the screen has for this side's names.
-pub fn within(side: Side, columns: Size, narrowest: Size? = none) -> List<Text> {
-  surnames = side.players.map(name => spelling(surname(name)))
-  short_names = short_names_needed(side, columns)
-  short_names_on_show = short_names_needed(side, narrowest else columns)
-  var shown = List<Text>()
-  for player, name in side.players {
-    shown.push(
-      if tui.display_width(name) <= columns {
-        name
-      } else if short_names[player] is some(short_name) {
-        tui.truncate(short_name, columns)
-      } else if is_shared(surnames, short_names_on_show, player) and initial(name) is some(letter) {
-        tui.truncate("{letter} {surname(name)}", columns)
-      } else {
-        tui.truncate(surname(name), columns)
-      }
-    )
-  }
+// The table is seen beside either scorecard, so these are all told apart together.
+pub fn of_fielders(card: Card, side: Side) -> FielderNames {
+  rooms = card.bowling.map(figures => widths.beside_figures(wording.bowling_summary(figures)))
+  [beside_overs, in_summary, in_how_out, in_full] = fit(side, [
+    Listing.of(:surname, widths.beside_over),
+    Listing { fallback: :surname, rooms },
+    Listing.of(:surname, widths.in_how_out),
+    Listing.of(:whole_name, widths.in_full_card),
+  ])
 
-  told_apart(side, shown, columns)
+  FielderNames { beside_overs, in_summary, in_how_out, in_full }
 }
 
-// As `within`, where each player has a room of their own. Pass it to `together` before it's shown.
-pub fn within_each(side: Side, rooms: [Size], narrowest: Size) -> Listing {
-  var by_room = Map<Size, List<Text>>(), names = List<Text>()
-  for player, room in rooms {
-    names.push(by_room.get_or_insert_by(room, () => within(side, room, narrowest))[player])
-  }
+// A batter's row ends in a mark, such as the striker's star.
+const mark_width = 1
 
-  Listing { names, rooms }
+pub fn batters_in_full(side: Side) -> List<Text> {
+  fit_alone(side, Listing.of(:whole_name, widths.in_full_card - mark_width))
 }
 
-// If the whole name doesn't fit, falls back on the short name, or else cuts off the end.
-pub fn cut_to(side: Side, columns: Size) -> List<Text> {
-  var shown = List<Text>()
-  for player, short_name in short_names_needed(side, columns) {
-    shown.push(tui.truncate(short_name else side.players[player], columns))
-  }
+pub fn batters_in_summary(card: Card, side: Side) -> List<Text> {
+  rooms = card.batting.map(figures => {
+    room = widths.beside_figures(wording.batting_summary(figures)) - mark_width
+    Size(min(room, widths.batter_in_summary))
+  })
 
-  told_apart(side, shown, columns)
+  fit_alone(side, Listing { fallback: :surname, rooms })
 }
 
 // The start of the short name, or else of the surname. That has an initial in place of one letter
 // if another's surname or short name starts the same.
 pub fn under_cells(side: Side) -> List<Text> {
-  var shown = side.players.map(name => surname_start(name, cell_letters))
-  starts = shown.map(start => spelling(start))
+  var names = side.players.map(name => surname_start(name, widths.under_cell))
+  starts = names.map(start => spelling(start))
   short_starts = side.short_names.map(given => given.map(short_name => short_start(short_name)))
   for player, name in side.players {
     if short_starts[player] is some(start) {
-      shown[player] = start
+      names[player] = start
     } else if is_shared(starts, short_starts, player) and initial(name) is some(letter) {
-      shown[player] = "{letter}{surname_start(name, cell_letters - 1)}"
+      names[player] = "{letter}{surname_start(name, widths.under_cell - 1)}"
     }
   }
 
-  told_apart(side, shown, cell_letters)
+  numbered_in_room(side, names, widths.under_cell)
 }
 
-// Has none for a player whose whole name fits.
-fn short_names_needed(side: Side, columns: Size) -> List<Text?> {
-  var needed = List<Text?>()
-  for player, name in side.players {
-    needed.push(if tui.display_width(name) > columns { side.short_names[player] } else { none })
+fn surname_start(name: Str, letters: Size) -> Text {
+  unicode.first_graphemes(surname(name), letters)
+}
+
+fn short_start(short_name: Str) -> Text {
+  unicode.first_graphemes(unicode.words(short_name).join(""), widths.under_cell)
+}
+
+// ---- Fitting names to their room ----
+
+// What's shown, cut if it has to be, for a name that doesn't fit and has no short name.
+type Fallback = surname | whole_name
+
+// One place that lists a side's names, with the room that each player has there.
+data Listing { fallback: Fallback, rooms: List<Size> }
+
+fn Listing.of(fallback: Fallback, room: Size) -> Listing {
+  Listing { fallback, rooms: List.filled(team_size, room) }
+}
+
+// Returns the names for listings that can be on the screen together.
+//
+// Those that look alike in the same room get their numbers first, and only then are the listings
+// compared. Otherwise R Sharma would be numbered even in full, for looking like Rohit Sharma
+// beside an over, who by then is R Sharm#1.
+fn fit<n>(side: Side, listings: [Listing; n]) -> [List<Text>; n] {
+  narrowest = listings.flat_map(listing => listing.rooms).min() else panic("a side has players")
+  surnames = surnames_of(side, narrowest)
+  drafts = arrays.map(listings, listing => {
+    fallbacks = if listing.fallback is :surname {
+      surnames
+    } else {
+      side.players.map(name => Text(name))
+    }
+
+    draft_for(side, fallbacks, listing.rooms)
+  })
+
+  numbered(side, drafts)
+}
+
+fn fit_alone(side: Side, listing: Listing) -> List<Text> { fit(side, [listing])[0] }
+
+// Each player is named as they would be if the whole side had the same room as they have.
+fn draft_for(side: Side, fallbacks: [Text], rooms: [Size]) -> Draft {
+  var by_room = Map<Size, List<Text>>(), names = List<Text>()
+  for player, room in rooms {
+    whole_side = by_room.get_or_insert_by(
+      room,
+      () => numbered_in_room(side, shortened(side, fallbacks, room), room),
+    )
+    names.push(whole_side[player])
   }
 
-  needed
+  Draft { names, rooms }
+}
+
+// A name that doesn't fit gives way to the short name, or else to its fallback.
+fn shortened(side: Side, fallbacks: [Text], room: Size) -> List<Text> {
+  List.filled_by(team_size, player => {
+    name = side.players[player]
+    if tui.display_width(name) <= room { return name }
+    tui.truncate(side.short_names[player] else fallbacks[player], room)
+  })
+}
+
+// ---- Surnames and initials ----
+
+// A surname takes an initial if another player has it too, as a surname or as a short name that's
+// on show. The narrowest room decides that, since it's where the most short names are needed.
+fn surnames_of(side: Side, narrowest: Size) -> List<Text> {
+  spellings = side.players.map(name => spelling(surname(name)))
+  short_names_on_show: List<Text?> = List.filled_by(team_size, player => {
+    if tui.display_width(side.players[player]) > narrowest {
+      side.short_names[player]
+    } else {
+      none
+    }
+  })
+
+  List.filled_by(team_size, player => {
+    name = side.players[player]
+    if is_shared(spellings, short_names_on_show, Player(player)) and initial(name) is some(letter) {
+      "{letter} {surname(name)}"
+    } else {
+      Text(surname(name))
+    }
+  })
+}
+
+fn is_shared(spellings: [Text], short_names: [Text?], player: Player) -> Bool {
+  is_anothers(spellings[player], spellings, player)
+    or short_names.any(other => other is some(name) and spelling(name) == spellings[player])
+}
+
+// Leaves out case, and a note that's joined on, as in Marsh† or Marsh(c).
+fn spelling(name: Str) -> Text {
+  unicode.name_key(unicode.trim_where(name.cut('(').0, c => unicode.is_punctuation_or_symbol(c)))
 }
 
 fn is_mark(c: Char) -> Bool { not unicode.is_letter(c) and not c.is_digit() }
@@ -111,36 +188,27 @@ fn initial(name: Str) -> Str? {
 
 expect initial("(c) †Alex Carey") == "A" and initial("Carey (wk)") is none
 
-fn surname_start(name: Str, letters: Size) -> Text {
-  unicode.first_graphemes(surname(name), letters)
+// ---- Numbering the names that still look alike ----
+
+// Names that fit their rooms, but may yet need a number.
+data Draft { names: List<Text>, rooms: List<Size> }
+
+fn numbered_in_room(side: Side, names: [Text], room: Size) -> List<Text> {
+  numbered(side, [Draft { names, rooms: List.filled(team_size, room) }])[0]
 }
 
-fn short_start(short_name: Str) -> Text {
-  unicode.first_graphemes(unicode.words(short_name).join(""), cell_letters)
-}
-
-fn is_shared(spellings: [Text], short_names: [Text?], player: Player) -> Bool {
-  is_anothers(spellings[player], spellings, player)
-    or short_names.any(other => other is some(name) and spelling(name) == spellings[player])
-}
-
-fn told_apart(side: Side, names: [Text], columns: Size) -> List<Text> {
-  together(side, [Listing.of(names, columns)])[0]
-}
-
-// Returns each listing's names, with a number on any that looks like another player's in any of
+// Returns each draft's names, with a number on any that looks like another player's in any of
 // them. That can make one look like a third, whose own name ends that way, so it goes round again.
 // It ends because no two players have the same number.
-pub fn together(side: Side, listings: [Listing]) -> List<List<Text>> {
-  var shown = listings.map(listing => listing.names)
+fn numbered<n>(side: Side, drafts: [Draft; n]) -> [List<Text>; n] {
+  var shown = arrays.map(drafts, draft => draft.names)
   loop {
     looks = shown.map(names => names.map(name => look(name)))
     var is_clear = true
-    for at, listing in listings {
+    for at, draft in drafts {
       for place, player in side.order.players {
         if looks.any(others => is_anothers(looks[at][player], others, player)) {
-          shown[at][player] =
-            ending_in("#{place + 1}", listing.names[player], listing.rooms[player])
+          shown[at][player] = ending_in("#{place + 1}", draft.names[player], draft.rooms[player])
           is_clear = false
         }
       }
@@ -158,11 +226,6 @@ fn ending_in(tag: Str, name: Str, columns: Size) -> Text {
 
 fn is_anothers(key: Str, keys: [Text], player: Player) -> Bool {
   keys[..player].has(key) or keys[player + 1..].has(key)
-}
-
-// Leaves out case, and a note that's joined on, as in Marsh† or Marsh(c).
-fn spelling(name: Str) -> Text {
-  unicode.name_key(unicode.trim_where(name.cut('(').0, c => unicode.is_punctuation_or_symbol(c)))
 }
 
 // What the eye can tell of a name: nothing of spaces, of characters that aren't drawn, or of the

@@ -178,6 +178,10 @@ test "no two bowlers look the same on either scorecard, or between one and the o
   }
 }
 
+fn within(team: Side, room: Size) -> List<Text> { fit_alone(team, Listing.of(:surname, room)) }
+
+fn cut_to(team: Side, room: Size) -> List<Text> { fit_alone(team, Listing.of(:whole_name, room)) }
+
 fn side_with(given: [Text]) -> Side {
   var team = Side.new("Home")
   for player, name in given { team.players[player] = name }

@@ -6,12 +6,12 @@ import ./delivery { Player, balls_per_over }
 import ./entry { Entry }
 import ./line { Line, faint, strong }
 import ./names
-import ./scorecard
+import ./widths
 import ./wording
 
 const number_width = 3
-const heading_width = number_width + names.beside_over_width + 2
-const summary_width = 7
+const heading_width = number_width + widths.beside_over + 2
+const score_width = 7
 const min_cell_width = 3
 
 data Tile { symbol: Text, style: Style, batter: Text, batter_style: Style = faint }
@@ -25,7 +25,7 @@ pub fn lines(state: App, card: Card, columns: Size, rows: Size) -> List<Line> {
   cursor_over = card.position_at(state.cursor) / balls_per_over
   labels = Labels {
     batters: names.under_cells(state.batters()),
-    bowlers: scorecard.fielder_names(card, state.fielders()).beside_overs,
+    bowlers: names.of_fielders(card, state.fielders()).beside_overs,
   }
 
   // An over takes at least two lines, so any that's further from the cursor is out of sight.
@@ -52,7 +52,7 @@ fn add_over(
 ) -> Size? {
   (from, to) = card.over_span(over)
   has_next_cell = card.next_over() == over
-  tiles_end = columns - summary_width
+  tiles_end = columns - score_width
 
   var top = Line.of("{over + 1} ".pad_start(number_width + 1), faint), bottom = Line {}
   bowlers = bowlers_of(state, card, card.cells[from..to])
@@ -85,9 +85,9 @@ fn add_over(
     runs = card.cells[from..to].sum(cell => if cell.counts() { cell.entry.team_runs() } else { 0 })
     last = card.cells[to - 1]
     top.pad_to(tiles_end)
-    top.add("{last.total_after}/{last.wickets_after}".pad_start(summary_width), strong)
+    top.add("{last.total_after}/{last.wickets_after}".pad_start(score_width), strong)
     bottom.pad_to(tiles_end)
-    bottom.add("+{runs}".pad_start(summary_width), faint)
+    bottom.add("+{runs}".pad_start(score_width), faint)
   }
 
   out.append([top, bottom])

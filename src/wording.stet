@@ -1,6 +1,7 @@
 // How the scorebook writes things down.
 import ./delivery { Delivery, balls_per_over }
 import ./entry { Entry, penalty_runs }
+import ./figures { Batting, Bowling }
 
 // A count of legal balls, as in 3.2 for three overs and two balls.
 pub fn overs(balls: Size) -> Text { "{balls / balls_per_over}.{balls % balls_per_over}" }
@@ -51,5 +52,17 @@ pub fn describe(ball: Delivery) -> Text {
     :no_ball_leg_bye => "no-ball and {runs.with_noun("leg bye", "leg byes")}"
   }
 }
+
+// Runs, and then balls faced in brackets.
+pub fn batting_summary(figures: Batting) -> Text {
+  "{figures.runs}{"({figures.balls})".pad_start(6)}"
+}
+
+// Overs, maidens, runs and wickets.
+pub fn bowling_figures(figures: Bowling) -> List<Text> {
+  [overs(figures.balls), "{figures.maidens}", "{figures.runs}", "{figures.wickets}"]
+}
+
+pub fn bowling_summary(figures: Bowling) -> Text { bowling_figures(figures).join("-") }
 
 expect overs(6) == "1.0" and ball_number(5) == "0.6" and ball_number(6) == "1.1"
