@@ -81,7 +81,7 @@ These hold for any deliveries, any events and any batting order, whenever the co
 - There's a result once the chase has begun and ended. The side with more runs wins, by the difference or by the wickets that it has left, which is at least one.
 - The count of flags covers both innings, and the search for the next one finds a flagged entry if there is any.
 
-**Corrections** (src/entries.stet, src/events.stet, src/settings.stet and src/side.stet):
+**Corrections** (src/balls.stet, src/wickets.stet, src/bowlers.stet, src/insert_delete.stet, src/events.stet, src/settings.stet and src/side.stet):
 - After `w` or `n`, no `b`, `l`, number of runs, wicket or "nobody was out" makes the ball a legal one. That the letters last through the questions in between is only tested.
 - Typing over a ball, withdrawing its dismissal, and adding, inserting or deleting a ball or an event each change that one entry and no other. So none of them moves an event to another batter. Nothing else in the match changes, except that adding or taking back the last ball may change who bowls next.
 - Runs typed over a ball keep its dismissal. A wicket typed over it replaces its runs and its kind of extra too. Either one, typed over an event, changes nothing.

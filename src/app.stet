@@ -1,5 +1,5 @@
 // The state of the interface, and what the scorer can do to it.
-part entries, events, settings, changes
+part balls, wickets, bowlers, events, insert_delete, settings, changes, app_laws
 
 import unicode
 import ./book { Book, Cards, Innings }
@@ -117,6 +117,8 @@ pub fn App.toggle(edit self, screen: Screen) {
   if @screen is :overs { @setup_team = @innings }
   @screen = if @screen == screen { :overs } else { screen }
 }
+
+pub fn App.ask(edit self, question: Question) { @question = question }
 
 pub fn App.cancel(edit self) {
   @kind = :fair

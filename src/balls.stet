@@ -1,0 +1,97 @@
+// Typing a ball's letters and runs, as a new ball or over an old one.
+part of app
+
+// Byes and leg byes combine with a no-ball that was typed first, and off a wide they're wides. The
+// b of lb is only the rest of the word. Any other kind starts again.
+table combine(typed: Kind, added: Kind) -> Kind {
+  :wide                        | :bye or :leg_bye         => :wide
+  :leg_bye or :no_ball_leg_bye | :bye                     => typed
+  :no_ball or :no_ball_bye     | :bye                     => :no_ball_bye
+  :no_ball or :no_ball_bye or :no_ball_leg_bye | :leg_bye => :no_ball_leg_bye
+  _                            | _                        => added
+}
+
+// There's no such thing as no byes.
+table kind_for(typed: Kind, runs: Runs) -> Kind {
+  :bye or :leg_bye                 | 0 => :fair
+  :no_ball_bye or :no_ball_leg_bye | 0 => :no_ball
+  _                                | _ => typed
+}
+
+pub fn App.type_kind(edit self, kind: Kind) {
+  require kind is not :fair  // It has no letter.
+
+  // No later letter makes a wide or a no-ball legal again, and nor do its runs.
+  claim (old self).is_on_event() or every runs: Runs {
+    kind_for(@kind, runs).is_legal == ((old @kind).is_legal and kind.is_legal)
+  }
+
+  if @refuse_on_event() { return }
+  @kind = combine(@kind, kind)
+}
+
+// Typing runs over a wicket keeps the dismissal, which is flagged if the two can't go together.
+pub fn App.type_runs(edit self, runs: Runs) {
+  claim keeps_illegal(self, old self)
+  claim has_entered(self, old self, TypedBall {
+    kind: kind_for(old @kind, runs),
+    runs,
+    dismissal: (old self).recorded_dismissal(),
+    is_all_run: false,
+  })
+
+  if @refuse_on_event() { return }
+  kind = kind_for(@kind, runs)
+  if not @is_correcting() { return @add(TypedBall { kind, runs }) }
+
+  before = @begin_correction()
+  was = wording.symbol(@batters().entries[@cursor])
+  @book.side(@innings).correct_runs(@cursor, kind, runs, is_all_run: false)
+  now = wording.symbol(@batters().entries[@cursor])
+  @report(before, "{was} is now {now}")
+}
+
+// Returns true, with a notice, if the cursor is on an event.
+fn App.refuse_on_event(edit self) -> Bool {
+  if not @is_on_event() { return false }
+  @say("An event can't be typed over. Delete it, or press i to put a ball before it.")
+  true
+}
+
+fn App.is_on_event(self) -> Bool { @batters().entries.get(@cursor) is some(:event(_)) }
+
+// Enters a ball that has no other after it, though it may have events. `answer` is who bowled it,
+// if the scorer has been asked.
+fn App.add(edit self, entry: TypedBall, answer: Player? = none) {
+  before = @book.replay()
+  card = before.of(@innings)
+  is_inserted = @is_correcting()
+  if card.is_over() and not is_inserted { return @say("That ball wasn't entered.") }
+
+  bowler = (answer else @next_bowler(card)) else return @ask(:bowler_of(entry))
+  is_relief = @current_choice(card)?.takes_over else false
+  takes_over = is_relief and card.attack.bowler_on() is some(other) and other != bowler
+  ball = Delivery {
+    kind: entry.kind,
+    runs: entry.runs,
+    bowler,
+    takes_over,
+    dismissal: entry.dismissal,
+    is_all_run: entry.is_all_run,
+  }
+
+  @remember()
+  @book.side(@innings).insert(@cursor, :ball(ball))
+  over = card.next_over()
+  edit choices = @book.side(@innings).choices
+  if answer is not none {
+    choices.choose(BowlerChoice { over, bowler }, has_a_ball: true)
+  }
+
+  choices.use_one(over)
+  if is_inserted { return @report(before, "inserted a dot ball") }
+
+  @reworked.clear()
+  @move_to(@cursor + 1)
+  if entry.dismissal is some(dismissal) { @notice = "{@describe(dismissal)}." }
+}
