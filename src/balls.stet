@@ -41,14 +41,24 @@ pub fn App.type_runs(edit self, runs: Runs) {
   })
 
   if @refuse_on_event() { return }
-  kind = kind_for(@kind, runs)
-  if not @is_correcting() { return @add(TypedBall { kind, runs }) }
+  typed = TypedBall { kind: kind_for(@kind, runs), runs, dismissal: @recorded_dismissal() }
+  if @is_correcting() { @retype(typed) } else { @add(typed) }
+}
 
+// Types over the ball at the cursor, which keeps its bowler. If the correction is about a wicket,
+// the notice starts with `wicket_news`, and gives the cell only if its kind or its runs changed.
+fn App.retype(edit self, typed: TypedBall, wicket_news: Text? = none) {
+  was = @batters().ball_at(@cursor) else panic("only a ball can be typed over")
   before = @begin_correction()
-  was = wording.symbol(@batters().entries[@cursor])
-  @book.side(@innings).correct_runs(@cursor, kind, runs, is_all_run: false)
-  now = wording.symbol(@batters().entries[@cursor])
-  @report(before, "{was} is now {now}")
+  @book.side(@innings).correct_runs(@cursor, typed.kind, typed.runs, typed.is_all_run)
+  @book.side(@innings).correct_dismissal(@cursor, typed.dismissal)
+
+  cell_news = "{wording.symbol(:ball(was))} is now {wording.symbol(@batters().entries[@cursor])}"
+  @report(before, match wicket_news {
+    none => cell_news
+    some(news) if (typed.kind, typed.runs) == (was.kind, was.runs) => news
+    some(news) => "{news}; {cell_news}"
+  })
 }
 
 // Returns true, with a notice, if the cursor is on an event.

@@ -34,27 +34,15 @@ pub fn App.enter_wicket(edit self, runs: Runs, dismissal: Dismissal) {
   })
 
   if @refuse_on_event() { return }
-  kind = kind_for(@kind, runs)
-  was = @batters().ball_at(@cursor)
-    else return @add(TypedBall { kind, runs, dismissal, is_all_run: true })
+  typed = TypedBall { kind: kind_for(@kind, runs), runs, dismissal, is_all_run: true }
+  if not @is_correcting() { return @add(typed) }
 
-  before = @begin_correction()
-  @book.side(@innings).correct_runs(@cursor, kind, runs, is_all_run: true)
-  @book.side(@innings).correct_dismissal(@cursor, dismissal)
-  var change = @describe(dismissal)
-  if was.dismissal is some(earlier) and earlier.batter != dismissal.batter {
-    change.add(", instead of {@batters().players[earlier.batter]}")
+  var news = @describe(dismissal)
+  if @recorded_dismissal() is some(earlier) and earlier.batter != dismissal.batter {
+    news.add(", instead of {@batters().players[earlier.batter]}")
   }
 
-  @report(before, change + @retyping_of(was))
-}
-
-// Returns the end of a notice, if the ball at the cursor no longer has the kind or runs that it
-// had.
-fn App.retyping_of(self, was: Delivery) -> Text {
-  now = @batters().ball_at(@cursor) else panic("a retyped ball is still a ball")
-  if now.kind == was.kind and now.runs == was.runs { return "" }
-  "; {wording.symbol(:ball(was))} is now {wording.symbol(:ball(now))}"
+  @retype(typed, news)
 }
 
 pub fn App.recorded_dismissal(self) -> Dismissal? { @batters().ball_at(@cursor)?.dismissal }
@@ -74,10 +62,8 @@ pub fn App.withdraw_dismissal(edit self) {
   was = @batters().ball_at(@cursor) else return
   dismissal = was.dismissal else return
   kind = if @kind is :fair { was.kind } else { kind_for(@kind, was.runs) }
-  before = @begin_correction()
-  @book.side(@innings).correct_runs(@cursor, kind, was.runs, was.is_all_run)
-  @book.side(@innings).correct_dismissal(@cursor, none)
-  @report(before, "{@batters().players[dismissal.batter]} wasn't out{@retyping_of(was)}")
+  typed = TypedBall { kind, runs: was.runs, is_all_run: was.is_all_run }
+  @retype(typed, "{@batters().players[dismissal.batter]} wasn't out")
 }
 
 pub fn App.describe(self, dismissal: Dismissal) -> Text {
