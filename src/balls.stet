@@ -70,38 +70,14 @@ fn App.refuse_on_event(edit self) -> Bool {
 
 fn App.is_on_event(self) -> Bool { @batters().entries.get(@cursor) is some(:event(_)) }
 
-// Enters a ball that has no other after it, though it may have events. `answer` is who bowled it,
-// if the scorer has been asked.
-fn App.add(edit self, entry: TypedBall, answer: Player? = none) {
-  before = @book.replay()
-  card = before.of(@innings)
-  is_inserted = @is_correcting()
-  if card.is_over() and not is_inserted { return @say("That ball wasn't entered.") }
-
-  bowler = (answer else @next_bowler(card)) else return @ask(:bowler_of(entry))
-  is_relief = @current_choice(card)?.takes_over else false
-  takes_over = is_relief and card.attack.bowler_on() is some(other) and other != bowler
-  ball = Delivery {
-    kind: entry.kind,
-    runs: entry.runs,
-    bowler,
-    takes_over,
-    dismissal: entry.dismissal,
-    is_all_run: entry.is_all_run,
-  }
-
-  @remember()
-  @book.side(@innings).insert(@cursor, :ball(ball))
-  over = card.next_over()
-  edit choices = @book.side(@innings).choices
-  if answer is not none {
-    choices.choose(BowlerChoice { over, bowler }, has_a_ball: true)
-  }
-
-  choices.use_one(over)
-  if is_inserted { return @report(before, "inserted a dot ball") }
+// Adds a ball at the end of the innings. `answer` is who bowled it, if the scorer has been asked.
+fn App.add(edit self, typed: TypedBall, answer: Player? = none) {
+  cards = @book.replay()
+  card = cards.of(@innings)
+  if card.is_over() { return @say("That ball wasn't entered.") }
+  if not @put_last_ball(typed, card, answer) { return }
 
   @reworked.clear()
-  @move_to(@cursor + 1)
-  if entry.dismissal is some(dismissal) { @notice = "{@describe(dismissal)}." }
+  @move_to_end()
+  if typed.dismissal is some(dismissal) { @notice = "{@describe(dismissal)}." }
 }

@@ -11,6 +11,31 @@ fn App.current_choice(self, card: Card) -> BowlerChoice? {
   @batters().choices.next(card.next_over(), is_over_empty)
 }
 
+// Puts in a ball at the cursor, where no other ball follows, and gives it to whoever bowls next. If
+// nobody is known to, it asks and returns false, and is called again with the `answer`.
+fn App.put_last_ball(edit self, typed: TypedBall, card: Card, answer: Player?) -> Bool {
+  bowler = (answer else @next_bowler(card)) else {
+    @ask(:bowler_of(typed))
+    return false
+  }
+
+  is_relief = @current_choice(card)?.takes_over else false
+  takes_over = is_relief and card.attack.bowler_on() is some(other) and other != bowler
+  TypedBall { kind, runs, dismissal, is_all_run } = typed
+  ball = Delivery { kind, runs, bowler, takes_over, dismissal, is_all_run }
+
+  @remember()
+  @book.side(@innings).insert(@cursor, :ball(ball))
+  over = card.next_over()
+  edit choices = @book.side(@innings).choices
+  if answer is not none {
+    choices.choose(BowlerChoice { over, bowler }, has_a_ball: true)
+  }
+
+  choices.use_one(over)
+  true
+}
+
 // A last ball that's taken back is about to be typed again, for the same bowler.
 fn App.keep_bowler_of(edit self, removed: Cell) {
   ball = removed.ball() else return
@@ -27,7 +52,8 @@ fn App.keep_bowler_of(edit self, removed: Cell) {
 pub fn App.choose_bowler(edit self, bowler: Player) {
   half_typed = @kind
   match @question.take() {
-    some(:bowler_of(entry)) => return @add(entry, answer: bowler)
+    some(:bowler_of(_)) if @is_correcting() => return @insert_ball(answer: bowler)
+    some(:bowler_of(typed)) => return @add(typed, answer: bowler)
     some(:bowler_of_over) => @change_bowler(bowler, takes_over: false)
     some(:relief_bowler) => @change_bowler(bowler, takes_over: true)
     else => panic("the question isn't about a bowler")

@@ -1,8 +1,9 @@
 // Inserting a ball that was missed, and deleting an entry.
 part of app
 
-// Makes room for a delivery that was missed. It starts as a dot ball, to be typed over.
-pub fn App.insert_ball(edit self) {
+// Makes room for a delivery that was missed. It starts as a dot ball, to be typed over. `answer`
+// is who bowled it, if the scorer has been asked.
+pub fn App.insert_ball(edit self, answer: Player? = none) {
   claim if (old self).is_correcting() and @book != old @book {
     entries(self).get(old @cursor) is some(:ball(dot))
       and dot == Delivery { kind: :fair, runs: 0, bowler: dot.bowler, takes_over: dot.takes_over }
@@ -24,10 +25,16 @@ pub fn App.insert_ball(edit self) {
   }
 
   if not @is_correcting() { return }
-  next = @batters().ball_from(@cursor) else return @add(TypedBall { kind: :fair, runs: 0 })
-  before = @begin_correction()
-  bowler = before.of(@innings).cells[@cursor].bowler_on else next.bowler
-  @book.side(@innings).insert(@cursor, :ball(Delivery { kind: :fair, runs: 0, bowler }))
+  before = @book.replay()
+  card = before.of(@innings)
+  if @batters().ball_from(@cursor) is some(next) {
+    bowler = card.cells[@cursor].bowler_on else next.bowler
+    @remember()
+    @book.side(@innings).insert(@cursor, :ball(Delivery { kind: :fair, runs: 0, bowler }))
+  } else if not @put_last_ball(TypedBall { kind: :fair, runs: 0 }, card, answer) {
+    return
+  }
+
   @report(before, "inserted a dot ball")
 }
 
