@@ -1,5 +1,5 @@
 // Replays an innings' entries, to work out who faced each ball and to build the scorecard.
-part proofs/card, proofs/bowlers, proofs/rows
+part stopping, proofs/card, proofs/bowlers, proofs/rows
 
 import ./attack { Attack, Misfit }
 import ./crease { Contradiction, Crease }
@@ -197,34 +197,9 @@ pub fn replay(entries: [Entry], order: Order, terms: Terms) -> Card {
   card
 }
 
-pub fn Card.is_over(self) -> Bool { @lineup.is_short() or @is_over_for_good() }
-
-// An innings that has only run short of batters goes on if a hurt one comes back.
-fn Card.is_over_for_good(self) -> Bool {
-  @wickets == team_size - 1 or @balls / balls_per_over >= @terms.overs or @reaches_target(@total)
-}
-
 // Returns the card as it was before this cell.
 pub fn Card.before(self, at: Size) -> Card {
   replay(@cells[..at].map(cell => cell.entry), @lineup.order, @terms)
-}
-
-// Says whether this event may be added. Penalty runs may until the side's chase has ended.
-pub fn Card.accepts(self, event: Event) -> Bool {
-  match event {
-    :came_in(_) => not @is_over_for_good()
-    :penalty => not @is_over() or @terms.target is none
-    :leaving(_) | :swap => not @is_over()
-  }
-}
-
-// Returns who could be brought in now, in batting order.
-pub fn Card.could_come_in(self) -> List<Player> {
-  @lineup.order.players.filter(batter => @lineup.can_come_in(batter) and @accepts(:came_in(batter)))
-}
-
-fn Card.reaches_target(self, total: Int) -> Bool {
-  @terms.target is some(target) and total >= target
 }
 
 fn Card.add_ball(edit self, ball: Delivery) {
@@ -233,7 +208,7 @@ fn Card.add_ball(edit self, ball: Delivery) {
   claim laws.at_start(self) == laws.at_start(old self)
 
   problem = @problem_with(ball)
-  is_waiting = @is_over() and not @is_over_for_good()
+  is_waiting = @stop() is :short_of_batters
   dismissal = if lets_dismissal_stand(problem) { ball.dismissal } else { none }
   ends_over = ball.kind.is_legal and @balls % balls_per_over == balls_per_over - 1
   is_last = ends_over and @balls / balls_per_over + 1 == @terms.overs
@@ -305,7 +280,7 @@ fn Card.add_event(edit self, event: Event) {
   var out: Player? = none
   if problem is not :after_innings {
     @lineup.add_event(event)
-    if not @lineup.is_short() { @balls_waiting = 0 }
+    if not @lineup.has_empty_end() { @balls_waiting = 0 }
     if event is :leaving(leaving) and leaving.exit.is_wicket and crease.has(leaving.batter) {
       @wickets += 1
       out = leaving.batter
@@ -347,10 +322,7 @@ fn Card.problem_with(self, ball: Delivery) -> Problem? {
 }
 
 fn Card.problem_with_event(self, event: Event) -> Problem? {
-  // These may have been awarded before there was a target, so reaching it doesn't cancel them.
-  is_head_start =
-    event is :penalty and not @has_delivery and not @lineup.is_short() and @wickets < team_size - 1
-  if not @accepts(event) and not is_head_start { return :after_innings }
+  if not @timing_of(event).counts { return :after_innings }
   if @lineup.fits(event) { none } else { :wrong_batter }
 }
 

@@ -55,7 +55,7 @@ pub fn Lineup.new(order: Order) -> Lineup {
   }
 }
 
-pub fn Lineup.is_short(self) -> Bool { @roster.opening is :empty(_) }
+pub fn Lineup.has_empty_end(self) -> Bool { @roster.opening is :empty(_) }
 
 pub fn Lineup.new_batter(self) -> Player? {
   if @roster.opening is :new_batter(batter, _) { batter } else { none }
@@ -89,7 +89,7 @@ pub fn Lineup.add_ball(
   ends_over: Bool,
   is_last: Bool,
 ) {
-  require not @is_short()
+  require not @has_empty_end()
   claim @order == old @order and laws.rows_follow(old self, self)
   claim laws.follows_ball(
     @order.players,
@@ -134,7 +134,7 @@ pub fn Lineup.add_event(edit self, event: Event) {
 
 // The first in the order who's yet to bat goes to `end`, if there's a ball left to come in for.
 fn Lineup.replace_batter(edit self, batter: Player, end: End, is_out: Bool, has_balls_left: Bool) {
-  require @crease.has(batter) and not @is_short()
+  require @crease.has(batter) and not @has_empty_end()
 
   next = if has_balls_left { @roster.next_in(@order) } else { none }
   @crease = @crease.replacing(batter, next else batter, end)
