@@ -23,7 +23,7 @@ pub type Problem = after_innings | dismissal(Contradiction) | bowler(Misfit) | w
 pub data Cell {
   entry: Entry,
   position: Size,
-  // The legal balls before it that wait for the same hurt batter, and so aren't in `position`.
+  // The legal balls before it that wait for the same hurt batter. See `Card.balls_waiting`.
   balls_waiting: Size,
   crease: Crease,
   roster: Roster,
@@ -54,8 +54,10 @@ pub type Card {
   pub readonly attack: Attack = Attack.new(),
   pub readonly has_delivery: Bool = false,
   // Unlike `balls`, this goes on past the end of the innings, so that every entry has its place.
-  // But it waits while a hurt batter could come back, since the over would then go on from there.
   next_position: Size = 0,
+  // A correction can leave balls after the side ran short of batters. They wait for a hurt batter,
+  // and aren't in `next_position`, since his return would resume the over where it stopped. This
+  // counts the legal ones since the end was left empty, to tell which over each is due in.
   balls_waiting: Size = 0,
 }
   // The team's total is the batters' runs plus the extras.
@@ -211,7 +213,7 @@ fn Card.add_ball(edit self, ball: Delivery) {
   is_waiting = @stop() is :short_of_batters
   dismissal = if lets_dismissal_stand(problem) { ball.dismissal } else { none }
   ends_over = ball.kind.is_legal and @balls % balls_per_over == balls_per_over - 1
-  is_last = ends_over and @balls / balls_per_over + 1 == @terms.overs
+  ends_last_over = ends_over and @balls / balls_per_over + 1 == @terms.overs
   is_maiden = ends_over and @is_maiden_so_far(ball)
   crease = @lineup.crease
   roster = @lineup.roster
@@ -230,7 +232,7 @@ fn Card.add_ball(edit self, ball: Delivery) {
     if ball.kind.is_legal { @balls += 1 }
     if dismissal is not none { @wickets += 1 }
 
-    @lineup.add_ball(ball, dismissal, ends_over, is_last)
+    @lineup.add_ball(ball, dismissal, ends_over, ends_last_over)
 
     @bowling_order.push_unique(ball.bowler)
     @attack.add(ball)
@@ -367,8 +369,31 @@ pub fn Card.first_flag_from(self, start: Size) -> Size? {
   none
 }
 
-// Returns how many legal balls come before the cell at this index, which may be the next one.
-pub fn Card.position_at(self, at: Size) -> Size { @cells.get(at)?.position else @next_position }
+// How things stand before an entry.
+data Situation { position: Size, balls_waiting: Size, crease: Crease, roster: Roster }
+
+// The index may be that of the empty cell at the end, where the next entry goes.
+fn Card.situation_at(self, at: Size) -> Situation {
+  if @cells.get(at) is some(Cell { position, balls_waiting, crease, roster, .. }) {
+    return Situation { position, balls_waiting, crease, roster }
+  }
+
+  Situation {
+    position: @next_position,
+    balls_waiting: @balls_waiting,
+    crease: @lineup.crease,
+    roster: @lineup.roster,
+  }
+}
+
+// Returns how many legal balls come before the cell at this index.
+pub fn Card.position_at(self, at: Size) -> Size { @situation_at(at).position }
+
+// Returns the batters whom an entry at this index would be for, even after the innings has stopped.
+pub fn Card.crease_at(self, at: Size) -> Crease {
+  situation = @situation_at(at)
+  situation.roster.next_pair(situation.crease, @lineup.order)
+}
 
 // Returns the over that a new ball would go in, counted from 0.
 pub fn Card.next_over(self) -> Size { @next_position / balls_per_over }
@@ -386,10 +411,10 @@ pub fn Card.likely_bowler(self) -> Player? {
 // Returns the over that the cell at this index is in, or that it would be in if the hurt batter
 // whom it's waiting for had come straight back.
 pub fn Card.due_over_at(self, at: Size) -> Size {
-  claim result == @position_at(at) / 6
-    or (@cells.get(at)?.roster else @lineup.roster).opening is :empty(_)
+  claim result == @position_at(at) / 6 or laws.roster_at(self, at).opening is :empty(_)
 
-  (@position_at(at) + (@cells.get(at)?.balls_waiting else @balls_waiting)) / balls_per_over
+  situation = @situation_at(at)
+  (situation.position + situation.balls_waiting) / balls_per_over
 }
 
 // Returns the indexes of the deliveries that share an over with this cell. Those that wait for a
@@ -416,15 +441,6 @@ pub fn Card.balls_of_over_at(self, at: Size) -> List<Size> {
   }
 
   balls
-}
-
-// Returns the batters whom an entry at this index would be for. Past the last over, that's whoever
-// would come in if the innings went on, and not the batter who was out to its last ball.
-pub fn Card.crease_at(self, at: Size) -> Crease {
-  crease = @cells.get(at)?.crease else @lineup.crease
-  roster = @cells.get(at)?.roster else @lineup.roster
-  :empty(gone) = roster.opening else return crease
-  crease.replacing(gone, roster.next_in(@lineup.order) else gone, crease.end_of(gone))
 }
 
 // Returns the indexes of an over's first cell and of the cell after its last. Overs count from 0.

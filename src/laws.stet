@@ -413,6 +413,10 @@ pub spec fn stays_out(earlier: Cell, later: Cell) -> Bool {
 
 pub spec fn over_of(cell: Cell) -> Int { cell.position / 6 }
 
+pub spec fn roster_at(card: Card, at: Int) -> Roster {
+  card.cells.get(at)?.roster else card.lineup.roster
+}
+
 pub spec fn due_over_of(cell: Cell) -> Int { (cell.position + cell.balls_waiting) / 6 }
 
 // The rules for bowlers are about the deliveries alone, so no event can have a say in them.

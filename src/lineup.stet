@@ -20,6 +20,14 @@ pub fn Roster.next_in(self, order: Order) -> Player? {
   order.players.first_where(player => @standings[player] is :yet_to_bat)
 }
 
+// Returns who would bat if the innings went on. A wicket off the last ball leaves an end empty, but
+// more overs or a correction would bring the next batter in there.
+pub fn Roster.next_pair(self, crease: Crease, order: Order) -> Crease {
+  :empty(gone) = @opening else return crease
+  incoming = @next_in(order) else return crease
+  crease.replacing(gone, incoming, crease.end_of(gone))
+}
+
 pub type Lineup {
   pub readonly order: Order,
   pub readonly crease: Crease,
@@ -87,7 +95,7 @@ pub fn Lineup.add_ball(
   ball: Delivery,
   dismissal: Dismissal?,
   ends_over: Bool,
-  is_last: Bool,
+  ends_last_over: Bool,
 ) {
   require not @has_empty_end()
   claim @order == old @order and laws.rows_follow(old self, self)
@@ -96,7 +104,7 @@ pub fn Lineup.add_ball(
     ball,
     dismissal,
     ends_over,
-    is_last,
+    ends_last_over,
     laws.batters_of(old self),
     laws.batters_of(self),
   )
@@ -111,7 +119,8 @@ pub fn Lineup.add_ball(
   @roster.opening = :closed
   if ball.runs % 2 == 1 { @swap_ends() }
   if dismissal is some(standing) {
-    @replace_batter(standing.batter, standing.end, is_out: true, has_balls_left: not is_last)
+    next = if ends_last_over { none } else { @roster.next_in(@order) }
+    @replace_batter(standing.batter, standing.end, next, is_out: true)
   }
 
   if ends_over { @swap_ends() }
@@ -124,7 +133,8 @@ pub fn Lineup.add_event(edit self, event: Event) {
 
   match event {
     :leaving(Leaving { exit, batter, .. }) => if @crease.has(batter) {
-      @replace_batter(batter, @crease.end_of(batter), is_out: exit.is_wicket, has_balls_left: true)
+      next = @roster.next_in(@order)
+      @replace_batter(batter, @crease.end_of(batter), next, is_out: exit.is_wicket)
     }
     :came_in(batter) => if @can_come_in(batter) { @bring_in(batter) }
     :swap => @swap_ends()
@@ -132,11 +142,11 @@ pub fn Lineup.add_event(edit self, event: Event) {
   }
 }
 
-// The first in the order who's yet to bat goes to `end`, if there's a ball left to come in for.
-fn Lineup.replace_batter(edit self, batter: Player, end: End, is_out: Bool, has_balls_left: Bool) {
+// The `next` batter goes to `end`. If there's none, it's left empty.
+fn Lineup.replace_batter(edit self, batter: Player, end: End, next: Player?, is_out: Bool) {
   require @crease.has(batter) and not @has_empty_end()
+  require if next is some(incoming) { @roster.standings[incoming] is :yet_to_bat }
 
-  next = if has_balls_left { @roster.next_in(@order) } else { none }
   @crease = @crease.replacing(batter, next else batter, end)
   @roster.standings[batter] = if is_out { :out } else { :hurt }
   if next is some(incoming) {
