@@ -40,6 +40,11 @@ pub type Screen = overs | scorecard | setup | help
 
 pub type Setting = overs | team_name | player_name(Place)
 
+// What a dialog on the teams screen asks for.
+pub type Prompt = setting(Setting) | short_name(Place)
+
+pub data TypedAnswer { prompt: Prompt, text: Text = "" }
+
 pub data App {
   book: Book,
   screen: Screen = :overs,
@@ -56,10 +61,8 @@ pub data App {
   // The teams screen shows the team that bats in this innings.
   setup_team: Innings = :first,
   setup_row: Size = 0,
-  // This is none unless a setting is being edited.
-  typed_setting: Text? = none,
-  // This is none unless a short name is being asked for.
-  typed_short_name: Text? = none,
+  // This is none unless the teams screen has a dialog open.
+  typed_answer: TypedAnswer? = none,
   save_failure: Text? = none,
   history: History = History.new(),
 }

@@ -1,7 +1,7 @@
 // The screen for the match's length, and for each team's names and batting order.
 import extra/term_ui as ui
 import extra/tui
-import ./app { App, Setting }
+import ./app { App, Prompt, Setting, TypedAnswer }
 import ./delivery { team_size }
 import ./line { Line, faint, fitted }
 import ./order { Place }
@@ -35,15 +35,14 @@ pub fn show(edit state: App) {
 
   ui.text(state.notice, style: line.changed)
 
-  if ui.is_pressed(:enter, help: "edit") { state.typed_setting = "" }
+  if ui.is_pressed(:enter, help: "edit") { ask_setting(edit state) }
   if ui.is_pressed(:char('n'), help: "short") { ask_short_name(edit state) }
   if ui.is_pressed(:tab, help: "other team") { state.show_other_team() }
   if ui.is_pressed(:char('-'), help: "up") { move_player(edit state, -1) }
   if ui.is_pressed(:char('+'), help: "down") { move_player(edit state, 1) }
   if ui.is_pressed(:char('u')) { state.undo() }
   if ui.is_pressed(:char('r')) { state.redo() }
-  if state.typed_setting is not none { edit_dialog(edit state) }
-  if state.typed_short_name is not none { short_name_dialog(edit state) }
+  if state.typed_answer is some(answer) { dialog(edit state, answer) }
 }
 
 fn label(setting: Setting) -> Text {
@@ -69,38 +68,64 @@ fn move_player(edit state: App, step: Int) {
   state.setup_row = first_player_row + to
 }
 
-// Enter goes on to the next row, so that a whole team can be typed in one go.
-fn edit_dialog(edit state: App) {
-  setting = setting_at(state.setup_row)
-  ui.dialog("setting {state.setup_row}", label(setting), () => {
-    var typed: Text = state.typed_setting else panic("no setting is being edited")
-    is_entered = ui.text_input("value", edit typed, placeholder: state.value_of(setting))
-    state.typed_setting = typed
-    if is_entered and state.change_setting(setting, typed) {
-      is_last_row = state.setup_row + 1 == row_count
-      state.typed_setting = if is_last_row { none } else { "" }
-      if not is_last_row { state.setup_row += 1 }
-    }
-
-    ui.label("Enter goes on to the next, and Esc stops.", style: faint)
-    if ui.is_pressed(:escape) { state.typed_setting = none }
-  })
+fn ask_setting(edit state: App) {
+  state.typed_answer = TypedAnswer { prompt: :setting(setting_at(state.setup_row)) }
 }
 
 fn ask_short_name(edit state: App) {
-  if setting_at(state.setup_row) is :player_name(_) { state.typed_short_name = "" }
+  :player_name(place) = setting_at(state.setup_row) else return
+  state.typed_answer = TypedAnswer { prompt: :short_name(place) }
 }
 
-// It has no placeholder, which would suggest that Enter keeps the short name, as it does a name.
-fn short_name_dialog(edit state: App) {
-  :player_name(place) = setting_at(state.setup_row) else panic("only a player has a short name")
-  ui.dialog("short name", "Short name for {state.value_of(:player_name(place))}", () => {
-    var typed: Text = state.typed_short_name else panic("no short name is being asked for")
-    is_entered = ui.text_input("value", edit typed)
-    if is_entered { state.change_short_name(place, typed) }
-    state.typed_short_name = if is_entered { none } else { typed }
+data DialogText { title: Text, placeholder: Text = "", hint: Text }
 
-    ui.label("Leave it empty for none. Esc changes nothing.", style: faint)
-    if ui.is_pressed(:escape) { state.typed_short_name = none }
+fn text_for(state: App, prompt: Prompt) -> DialogText {
+  match prompt {
+    :setting(setting) => DialogText {
+      title: label(setting),
+      placeholder: state.value_of(setting),
+      hint: "Enter goes on to the next, and Esc stops.",
+    }
+
+    // A placeholder would suggest that Enter keeps the short name, as it does a name.
+    :short_name(place) => DialogText {
+      title: "Short name for {state.value_of(:player_name(place))}",
+      hint: "Leave it empty for none. Esc changes nothing.",
+    }
+  }
+}
+
+fn dialog(edit state: App, answer: TypedAnswer) {
+  DialogText { title, placeholder, hint } = text_for(state, answer.prompt)
+  ui.dialog("answer {state.setup_row}", title, () => {
+    var typed = answer
+    is_entered = ui.text_input("value", edit typed.text, placeholder: placeholder)
+    state.typed_answer = typed
+    if is_entered { enter_answer(edit state, typed) }
+
+    ui.label(hint, style: faint)
+    if ui.is_pressed(:escape) { state.typed_answer = none }
   })
+}
+
+fn enter_answer(edit state: App, answer: TypedAnswer) {
+  match answer.prompt {
+    :setting(setting) => if state.change_setting(setting, answer.text) {
+      ask_next_setting(edit state)
+    }
+    :short_name(place) => {
+      state.change_short_name(place, answer.text)
+      state.typed_answer = none
+    }
+  }
+}
+
+// Going on to the next row lets a whole team be typed in one go.
+fn ask_next_setting(edit state: App) {
+  if state.setup_row + 1 == row_count {
+    state.typed_answer = none
+  } else {
+    state.setup_row += 1
+    ask_setting(edit state)
+  }
 }

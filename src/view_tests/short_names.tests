@@ -23,14 +23,14 @@ test "n asks for a short name, which is trimmed and shown after the name" {
   expect type_and_read(edit state, "t").contains("│ No. 1 Quinton de Kock [de Kock] │")
   expect type_and_read(edit state, "n").contains("Short name for Quinton de Kock")
   expect type_and_read(edit state, "QdK\r").contains("Quinton de Kock [QdK] │ │ No. 2 Home 2 │")
-  expect state.typed_short_name is none and state.setup_row == 2
+  expect state.typed_answer is none and state.setup_row == 2
 }
 
 test "an empty answer to n removes a short name, and Esc changes nothing" {
   var state = with_de_kock()
   before = state.book
   expect type_and_read(edit state, "tnQdK{escape}").contains("Quinton de Kock [de Kock]")
-  expect state.book == before and state.typed_short_name is none
+  expect state.book == before and state.typed_answer is none
   expect type_and_read(edit state, "n{each("", "  ", "\u{a0}")}\r").contains("Quinton de Kock │")
   expect state.short_name_at(0) is none
 }
@@ -49,7 +49,7 @@ test "giving a short name drops a half-typed entry" {
 test "n asks nothing on a row that isn't a player's, and the line of keys that mentions it fits" {
   keys = "t{each("", down)}"
   expect screen_after("{keys}n") == screen_after(keys)
-  expect state_after("{keys}n").kind is :fair and state_after("{keys}n").typed_short_name is none
+  expect state_after("{keys}n").kind is :fair and state_after("{keys}n").typed_answer is none
 
   var state = state_after("")
   expect type_into(edit state, keys).text().lines()[23]

@@ -89,7 +89,7 @@ test "a half-typed entry outlasts an answer or an undo on the teams screen that 
   keys =
     each("r", "\r\r", "\r20\r", "\rten\r", "{down}\rHome\r", "{down}{down}n\r", "{down}{down}-")
   var state = state_after("wt{keys}")
-  if state.typed_setting is not none { _ = type_into(edit state, escape) }
+  if state.typed_answer?.prompt is some(:setting(_)) { _ = type_into(edit state, escape) }
   expect type_and_read(edit state, "{escape}0").starts_with("Home 1/0 (0.0)")
 }
 
@@ -131,7 +131,7 @@ test "whatever is done to the teams, scoring goes on where it was, in the same i
   var has_changed = false
   for action in actions {
     _ = type_into(edit state, action.keys)
-    if state.typed_setting is not none { _ = type_into(edit state, escape) }
+    if state.typed_answer?.prompt is some(:setting(_)) { _ = type_into(edit state, escape) }
     if state.book != was.book { has_changed = true }
   }
 
