@@ -7,7 +7,7 @@ import ./bowler_choice { BowlerChoice, BowlerChoices }
 import ./card { Card, Cell, Overs }
 import ./delivery { Delivery, Dismissal, End, How, Kind, Player, Runs, balls_per_over, team_size }
 import ./entry { Entry, Event, Exit, penalty_runs }
-import ./history { History, Version }
+import ./history { Change, History, Version }
 import ./laws
 import ./order { Place }
 import ./side { Name, Side }

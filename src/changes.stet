@@ -3,8 +3,8 @@ part of app
 
 // Call this before each change to the book, so that it can be undone.
 fn App.remember(edit self) {
-  team: Innings? = if @screen is :setup { @setup_team } else { none }
-  @history.remember(Version { book: Frozen.of(@book), innings: @innings, cursor: @cursor, team })
+  change: Change = if @screen is :setup { :teams(@setup_team) } else { :scoring }
+  @history.remember(Version { book: Frozen.of(@book), change, innings: @innings, cursor: @cursor })
 }
 
 // Returns the cards as they are, for `report` to compare with.
@@ -21,24 +21,32 @@ pub fn App.undo(edit self) {
 
 pub fn App.redo(edit self) {
   version = @history.redo(Frozen.of(@book)) else return @say("There's nothing to redo.")
-  was_at_end = version.cursor == @book.side(version.innings).entries.size
+  was_added_at_end =
+    version.change is :scoring and version.cursor == @book.side(version.innings).entries.size
   @restore(version)
-  if was_at_end and version.team is none { @move_to_end() }
+  if was_added_at_end { @move_to_end() }
   @say("Redone.")
 }
 
 fn App.restore(edit self, version: Version) {
-  claim version.team is none or @innings == old @innings
+  claim version.change is :scoring or @innings == old @innings
 
   if version.book.value != @book { @cancel() }
   @book = version.book.value
-  @setup_team = version.team else version.innings
   @reworked.clear()
+  match version.change {
+    :scoring => {
+      @innings = version.innings
+      @setup_team = version.innings
+      @move_to(version.cursor)
+    }
 
-  // A change to the teams never leads to the other innings, or moves a cursor that's out of sight.
-  if version.team is not none and (version.innings != @innings or @screen is :setup) { return }
-  @innings = version.innings
-  @move_to(version.cursor)
+    // This never leads to the other innings, or moves a cursor that's out of sight.
+    :teams(shown) => {
+      @setup_team = shown
+      if version.innings == @innings and @screen is not :setup { @move_to(version.cursor) }
+    }
+  }
 }
 
 // On the table, the notice takes the place of an entry that's half typed.

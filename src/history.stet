@@ -1,9 +1,12 @@
 // Earlier versions of the book, for undo and redo.
 import ./book { Book, Innings }
 
-// `innings` and `cursor` say where the change was made, so that undoing it can show the place.
-// `team` is the one that was on show, if it was made on the teams screen.
-pub data Version { book: Frozen<Book>, innings: Innings, cursor: Size, team: Innings? }
+// What a change was to: the entries or bowlers of an innings, or the teams screen's settings, with
+// the team that it was showing.
+pub type Change = scoring | teams(shown: Innings)
+
+// `innings` and `cursor` say where the scorer was, so that undoing the change can show the place.
+pub data Version { book: Frozen<Book>, change: Change, innings: Innings, cursor: Size }
 
 pub type History { past: List<Version> = [], future: List<Version> = [] }
 
