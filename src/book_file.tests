@@ -44,16 +44,25 @@ test "wherever a save fails, the next one works, even if the scorer has undone t
   expect BookFile.open("match.json").saved == next
 }
 
+// A side as an earlier version saved it, with these fields beside its name and players.
+fn old_side(fields: [Text]) -> Text {
+  `{"name":"Home","players":["a","b","c","d","e","f","g","h","i","j","k"],` + fields.join(",") + "}"
+}
+
+const old_empty_side = old_side([`"deliveries":[]`])
+
+fn open_old_file(first: Str, chase: Str = old_empty_side) -> Book {
+  io.save("match.json", `{"overs":20,"first":` + first + `,"chase":` + chase + "}")
+  BookFile.open("match.json").saved else panic("it wasn't read")
+}
+
 test "in a file from before boundaries were recorded, a run out's runs were completed" {
   (how, flags, fours) = each(("run_out", 0, 1), ("obstructing", 0, 1), ("caught", 1, 2))
   four = `{"kind":"fair","runs":4,"bowler":10,"takes_over":false,"dismissal":`
   wicket = `{"how":"HOW","batter":0,"end":"strikers","fielder":null}`.replace("HOW", how)
-  players = `"players":["a","b","c","d","e","f","g","h","i","j","k"]`
-  first = `{"name":"Home",` + players + `,"deliveries":[` + four + "null}," + four + wicket + "}]}"
-  chase = `{"name":"Away",` + players + `,"deliveries":[]}`
-  io.save("match.json", `{"overs":20,"first":` + first + `,"chase":` + chase + "}")
+  first = old_side([`"deliveries":[` + four + "null}," + four + wicket + "}]"])
 
-  card = (BookFile.open("match.json").saved else panic("it wasn't read")).replay().first
+  card = open_old_file(first).replay().first
   expect card.batting[0].runs == 8 and card.wickets == 1
   expect card.flag_count() == flags and card.batting[0].fours == fours
 }
@@ -61,26 +70,23 @@ test "in a file from before boundaries were recorded, a run out's runs were comp
 test "a file from before events keeps its balls, its order and its choice of bowler" {
   four = `{"stet_version":2,"kind":"fair","runs":4,"bowler":10,"is_all_run":true}`
   choice = `{"over":0,"bowler":9,"takes_over":true}`
-  players = `"players":["a","b","c","d","e","f","g","h","i","j","k"]`
-  order = `"order":{"players":[4,1,2,3,0,5,6,7,8,9,10]}`
-  choices = `"choices":{"chosen":[` + choice + `],"waiting":[` + choice + "]}"
-  first = [`{"name":"Home"`, players, order, `"deliveries":[` + four + "]", choices + "}"].join(",")
-  chase = `{"name":"Away",` + players + `,"deliveries":[]}`
-  io.save("match.json", `{"overs":20,"first":` + first + `,"chase":` + chase + "}")
+  first = old_side([
+    `"order":{"players":[4,1,2,3,0,5,6,7,8,9,10]}`,
+    `"deliveries":[` + four + "]",
+    `"choices":{"chosen":[` + choice + `],"waiting":[` + choice + "]}",
+  ])
 
-  scorebook = BookFile.open("match.json").saved else panic("it wasn't read")
+  scorebook = open_old_file(first)
   figures = scorebook.replay().first.batting[4]
   expect figures.runs == 4 and figures.fours == 0
   expect scorebook.first.choices.next(0, is_over_empty: false)?.bowler == 9
 }
 
 test "a file from before short names opens with none" {
-  players = `"players":["a","b","c","d","e","f","g","h","i","j","k"]`
   four = `{"ball":{"stet_version":2,"kind":"fair","runs":4,"bowler":10}}`
-  team = `{"stet_version":2,"name":"Home",` + players + `,"entries":[` + four + "]}"
-  io.save("match.json", `{"overs":20,"first":` + team + `,"chase":` + team + "}")
+  team = old_side([`"stet_version":2`, `"entries":[` + four + "]"])
 
-  scorebook = BookFile.open("match.json").saved else panic("it wasn't read")
+  scorebook = open_old_file(team, chase: team)
   expect scorebook.first.short_names.all(name => name is none)
   expect scorebook.replay().first.total == 4
 }

@@ -61,11 +61,9 @@ fn answers(edit state: App, question: Question) {
       if option('b', "the bowler's end") { state.choose_end(runs, dismissal, :bowlers) }
     }
     :fielder(runs, dismissal) => {
-      if pick_fielder(state) is some(fielder) {
+      if pick_fielder_or_substitute(state) is some(fielder) {
         state.enter_wicket(runs, Dismissal { ..dismissal, fielder })
       }
-
-      if ui.is_pressed(:enter, help: "a substitute") { state.enter_wicket(runs, dismissal) }
     }
     :which_event => pick_event(edit state)
     :who_retires(exit) => {
@@ -74,12 +72,9 @@ fn answers(edit state: App, question: Question) {
       }
     }
     :who_ran_out(batter) => {
-      run_out = Leaving { exit: :run_out, batter }
-      if pick_fielder(state) is some(fielder) {
-        state.enter_event(:leaving(Leaving { ..run_out, fielder }))
+      if pick_fielder_or_substitute(state) is some(fielder) {
+        state.enter_event(:leaving(Leaving { exit: :run_out, batter, fielder }))
       }
-
-      if ui.is_pressed(:enter, help: "a substitute") { state.enter_event(:leaving(run_out)) }
     }
     :who_came_in => {
       for batter in state.card().before(state.cursor).could_come_in() {
@@ -146,6 +141,13 @@ fn pick_fielder(state: App) -> Player? {
   }
 
   picked
+}
+
+// A substitute isn't on the team sheet, so that answer is `some(none)`.
+fn pick_fielder_or_substitute(state: App) -> (Player?)? {
+  picked = pick_fielder(state)
+  if ui.is_pressed(:enter, help: "a substitute") { return some(none) }
+  some(some(try picked))
 }
 
 // Shows a choice, and returns true when its key is pressed.

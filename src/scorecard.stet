@@ -118,7 +118,7 @@ fn how_out(card: Card, batter: Player, fielders: [Text]) -> Text {
     none => "not out"
     some(:ball(ball)) => how_dismissed(ball, fielders)
     some(:event(:leaving(leaving))) if leaving.exit is :run_out =>
-      "run out ({fielder_name(leaving.fielder, fielders)})"
+      run_out_by(leaving.fielder, fielders)
     some(:event(:leaving(leaving))) => leaving.exit.title
     some(:event(_)) => panic("no other event takes a wicket")
   }
@@ -126,6 +126,10 @@ fn how_out(card: Card, batter: Player, fielders: [Text]) -> Text {
 
 fn fielder_name(fielder: Player?, fielders: [Text]) -> Text {
   if fielder is some(player) { fielders[player] } else { "sub" }
+}
+
+fn run_out_by(fielder: Player?, fielders: [Text]) -> Text {
+  "run out ({fielder_name(fielder, fielders)})"
 }
 
 fn how_dismissed(ball: Delivery, fielders: [Text]) -> Text {
@@ -138,7 +142,7 @@ fn how_dismissed(ball: Delivery, fielders: [Text]) -> Text {
     :caught => "c {fielder} b {bowler}"
     :stumped => "st {fielder} b {bowler}"
     :lbw | :hit_wicket => "{dismissal.how.title} b {bowler}"
-    :run_out => "run out ({fielder})"
+    :run_out => run_out_by(dismissal.fielder, fielders)
     :hit_twice | :obstructing => dismissal.how.title
   }
 }
