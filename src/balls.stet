@@ -79,5 +79,5 @@ fn App.add(edit self, typed: TypedBall, answer: Player? = none) {
 
   @reworked.clear()
   @move_to_end()
-  if typed.dismissal is some(dismissal) { @notice = "{@describe(dismissal)}." }
+  if typed.dismissal is some(dismissal) { @notice = "{@describe_dismissal(dismissal)}." }
 }

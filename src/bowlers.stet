@@ -38,7 +38,7 @@ fn App.put_last_ball(edit self, typed: TypedBall, card: Card, answer: Player?) -
 
 // A last ball that's taken back is about to be typed again, for the same bowler.
 fn App.keep_bowler_of(edit self, removed: Cell) {
-  ball = removed.ball() else return
+  ball = removed.entry.as_ball() else return
   if @batters().ball_from(@cursor) is not none { return }
   choice = BowlerChoice {
     over: removed.position / balls_per_over,
@@ -98,7 +98,7 @@ fn App.change_bowler(edit self, bowler: Player, takes_over: Bool) {
   is_relief = is_partway and has_bowler_to_relieve(card.cells[first], bowler)
   @book.side(@innings).correct_bowler(reached, bowler, takes_over: is_relief)
   balls = if takes_over { "the rest of the over" } else { "the over" }
-  wickets = reached.count(at => card.cells[at].ball()?.dismissal is not none)
+  wickets = reached.count(at => card.cells[at].entry.as_ball()?.dismissal is not none)
   moved = if wickets == 0 { "" } else { ", with its {wickets.with_noun("wicket", "wickets")}" }
   @report(before, "{balls} goes to {@fielders().players[bowler]}{moved}")
 }

@@ -38,8 +38,6 @@ pub data Cell {
 // An entry that comes after the innings has ended stays in the table, but adds nothing to the card.
 pub fn Cell.counts(self) -> Bool { @problem is not :after_innings }
 
-pub fn Cell.ball(self) -> Delivery? { @entry.delivery() }
-
 pub type Card {
   pub readonly terms: Terms,
   pub readonly cells: List<Cell> = [],
@@ -339,7 +337,7 @@ fn lets_dismissal_stand(problem: Problem?) -> Bool {
 fn Card.is_maiden_so_far(self, next: Delivery) -> Bool {
   (from, _) = @over_span(@next_position / balls_per_over)
   next.bowler_runs() == 0 and @cells[from..].all(cell => {
-    ball = cell.ball() else return true
+    ball = cell.entry.as_ball() else return true
     not cell.counts() or (ball.bowler == next.bowler and ball.bowler_runs() == 0)
   })
 }

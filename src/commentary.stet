@@ -36,8 +36,8 @@ pub fn on_cell(state: App, card: Card) -> Line {
   }
 
   bowler = state.fielders().players[ball.bowler]
-  var commentary = Line.of("{number} {bowler} to {striker}: {wording.describe(ball)}")
-  if ball.dismissal is some(dismissal) { commentary.add(", {state.describe(dismissal)}") }
+  var commentary = Line.of("{number} {bowler} to {striker}: {wording.describe_ball(ball)}")
+  if ball.dismissal is some(dismissal) { commentary.add(", {state.describe_dismissal(dismissal)}") }
 
   commentary
 }
@@ -83,7 +83,7 @@ fn explain_leaving(state: App, cell: Cell, leaving: Leaving) -> Text {
 }
 
 fn explain_bowler(state: App, cell: Cell, misfit: Misfit) -> Text {
-  ball = cell.ball() else panic("only a ball has a bowler")
+  ball = cell.entry.as_ball() else panic("only a ball has a bowler")
   bowlers = state.fielders().players
   bowler = bowlers[ball.bowler]
   match misfit {
@@ -94,7 +94,7 @@ fn explain_bowler(state: App, cell: Cell, misfit: Misfit) -> Text {
 }
 
 fn explain_dismissal(state: App, cell: Cell, contradiction: Contradiction) -> Text {
-  ball = cell.ball() else panic("only a ball has a dismissal")
+  ball = cell.entry.as_ball() else panic("only a ball has a dismissal")
   dismissal = ball.dismissal else panic("only a dismissal can be contradicted")
   batters = state.batters().players
   striker = batters[cell.crease.striker]
@@ -104,11 +104,11 @@ fn explain_dismissal(state: App, cell: Cell, contradiction: Contradiction) -> Te
     :not_batting => {
       "{striker} and {batters[cell.crease.non_striker]} were batting, so it isn't counted"
     }
-    :not_off_this_ball => "that can't happen with {wording.describe(ball)}"
+    :not_off_this_ball => "that can't happen with {wording.describe_ball(ball)}"
     :off_a_boundary => "the ball is dead after a boundary"
     :not_on_strike => "{striker} was on strike"
     :stumped_by_bowler => "{bowler} can't both bowl and keep wicket"
   }
 
-  "has {state.describe(dismissal)}, but {reason}."
+  "has {state.describe_dismissal(dismissal)}, but {reason}."
 }

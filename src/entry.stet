@@ -30,7 +30,7 @@ pub type Entry = ball(Delivery) | event(Event)
 
 pub Entry is Json
 
-pub fn Entry.delivery(self) -> Delivery? {
+pub fn Entry.as_ball(self) -> Delivery? {
   if self is :ball(ball) { ball } else { none }
 }
 

@@ -57,7 +57,10 @@ pub fn App.delete_entry(edit self) {
   @keep_bowler_of(before.of(@innings).cells[@cursor])
   var change = "deleted {wording.symbol(entry)}"
   if entry is :event(event) { change.add(" ({@describe_event(event)})") }
-  if entry.delivery()?.dismissal is some(dismissal) { change.add(" ({@describe(dismissal)})") }
+  if entry.as_ball()?.dismissal is some(dismissal) {
+    change.add(" ({@describe_dismissal(dismissal)})")
+  }
+
   @report(before, change)
 }
 

@@ -96,12 +96,13 @@ fn add_over(
 
 // Leaves out the bowler of a ball that has slipped in from another over, unless there's no other.
 fn bowlers_of(state: App, card: Card, cells: [Cell]) -> List<Player> {
-  first = cells.filter_map(cell => cell.ball()).first() else {
+  first = cells.filter_map(cell => cell.entry.as_ball()).first() else {
     return if state.next_bowler(card) is some(next) and not card.is_over() { [next] } else { [] }
   }
 
-  var bowlers =
-    cells.filter(cell => cell.problem is not :bowler(_)).filter_map(cell => cell.ball()?.bowler)
+  var bowlers = cells
+    .filter(cell => cell.problem is not :bowler(_))
+    .filter_map(cell => cell.entry.as_ball()?.bowler)
   bowlers.dedup()
   if bowlers.is_empty() { [first.bowler] } else { bowlers }
 }
@@ -136,7 +137,7 @@ fn batter_under(cell: Cell) -> Player? {
 
 fn style_of(entry: Entry) -> Style {
   if entry.leaver() is not none { return Style { color: :magenta, bold: true } }
-  ball = entry.delivery() else return Style { color: :cyan }
+  ball = entry.as_ball() else return Style { color: :cyan }
   if ball.kind is not :fair { return Style { color: :cyan } }
   if ball.is_boundary() { Style { color: :green, bold: true } } else { Style {} }
 }

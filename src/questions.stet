@@ -94,7 +94,7 @@ fn pick_how(edit state: App) {
   }
 
   if state.recorded_dismissal() is some(recorded) {
-    ui.label(" Recorded: {state.describe(recorded)}.", style: line.changed)
+    ui.label(" Recorded: {state.describe_dismissal(recorded)}.", style: line.changed)
     if option('-', "nobody was out") { state.withdraw_dismissal() }
   }
 }

@@ -45,11 +45,11 @@ pub fn Side.new(name: Name) -> Side {
 }
 
 // Returns none for an event, or for the empty cell at the end.
-pub fn Side.ball_at(self, at: Size) -> Delivery? { (try @entries.get(at)).delivery() }
+pub fn Side.ball_at(self, at: Size) -> Delivery? { (try @entries.get(at)).as_ball() }
 
 // Returns the first delivery from this cell on.
 pub fn Side.ball_from(self, at: Size) -> Delivery? {
-  (try @entries[at..].first_where(entry => entry is :ball(_))).delivery()
+  (try @entries[at..].first_where(entry => entry is :ball(_))).as_ball()
 }
 
 pub fn Side.insert(edit self, at: Size, entry: Entry) {

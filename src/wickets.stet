@@ -37,7 +37,7 @@ pub fn App.enter_wicket(edit self, runs: Runs, dismissal: Dismissal) {
   typed = TypedBall { kind: kind_for(@kind, runs), runs, dismissal, is_all_run: true }
   if not @is_correcting() { return @add(typed) }
 
-  var news = @describe(dismissal)
+  var news = @describe_dismissal(dismissal)
   if @recorded_dismissal() is some(earlier) and earlier.batter != dismissal.batter {
     news.add(", instead of {@batters().players[earlier.batter]}")
   }
@@ -66,6 +66,6 @@ pub fn App.withdraw_dismissal(edit self) {
   @retype(typed, "{@batters().players[dismissal.batter]} wasn't out")
 }
 
-pub fn App.describe(self, dismissal: Dismissal) -> Text {
+pub fn App.describe_dismissal(self, dismissal: Dismissal) -> Text {
   "{@batters().players[dismissal.batter]} out, {dismissal.how.title}"
 }

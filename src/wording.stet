@@ -40,7 +40,7 @@ fn runs_symbol(ball: Delivery) -> Text {
   }
 }
 
-pub fn describe(ball: Delivery) -> Text {
+pub fn describe_ball(ball: Delivery) -> Text {
   runs = ball.runs
   match ball.kind {
     :fair => if runs == 0 { "no run" } else { runs.with_noun("run", "runs") }

@@ -221,7 +221,8 @@ test "a ball with only events after it is retyped for the same bowler" {
 fn bowling_of(state: App) -> (List<(Player, Bool, Bool)>, List<(Size, Size, Size)>, Player?) {
   card = state.card()
   balls = card.cells.filter_map(
-    cell => cell.ball().map(ball => (ball.bowler, ball.takes_over, cell.problem is :bowler(_)))
+    cell => cell.entry.as_ball()
+      .map(ball => (ball.bowler, ball.takes_over, cell.problem is :bowler(_)))
   )
   (balls, card.bowling.map(it => (it.balls, it.maidens, it.runs)), state.next_bowler(card))
 }

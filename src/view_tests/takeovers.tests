@@ -128,7 +128,7 @@ test "partway through an over, whoever bowled the last ball carries on, with the
     (last, added) = (cells[at], cells[at + 1])
     is_same_over = last.position / 6 == added.position / 6
     if is_same_over and last.problem is none | some(:bowler(:over_belongs_to(_))) {
-      expect added.ball()?.bowler == ball.bowler and added.problem == last.problem
+      expect added.entry.as_ball()?.bowler == ball.bowler and added.problem == last.problem
     }
   }
 }

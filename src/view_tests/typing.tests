@@ -75,7 +75,7 @@ pub fn styled_after(keys: Str, is_wanted: fn(Style) -> Bool) -> List<Text> {
 pub fn yellow_after(keys: Str) -> List<Text> { styled_after(keys, style => style.color is :yellow) }
 
 pub fn deliveries_of(side: Side) -> List<Delivery> {
-  side.entries.filter_map(entry => entry.delivery())
+  side.entries.filter_map(entry => entry.as_ball())
 }
 
 pub fn symbols_after(keys: Str) -> Text {
