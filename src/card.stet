@@ -208,7 +208,7 @@ fn Card.add_ball(edit self, ball: Delivery) {
   claim laws.at_start(self) == laws.at_start(old self)
 
   problem = @problem_with(ball)
-  is_waiting = @stop() is :short_of_batters
+  is_waiting = problem is :after_innings and @stop() is :short_of_batters
   dismissal = if lets_dismissal_stand(problem) { ball.dismissal } else { none }
   ends_over = ball.kind.is_legal and @balls % balls_per_over == balls_per_over - 1
   ends_last_over = ends_over and @balls / balls_per_over + 1 == @terms.overs
