@@ -24,13 +24,13 @@
 ### Batters and events
 - An event has the number of the ball after it, so one that follows a sixth ball opens the next over. Nobody faces or bowls it, and it has no effect on maidens, bowlers' flags or who bowls next. When one is put before an old cell, the cursor stays on that cell.
 - The first in the order who's yet to bat goes to the end where the wicket fell, or that the batter left by an event. They're the new batter until the next delivery, even a wide, and so is one who comes in by `ei`. Nobody comes in once the overs are bowled, unless a correction or more overs lets the innings go on.
-- `et` and `ei` are offered only while there's a new batter and the innings goes on, and `ei` only if someone could come in. Whoever makes way is again hurt, or yet to bat at their own place in the order. A hurt batter returns to their own row of the card.
+- `et` and `ei` are offered only while there's a new batter and the innings goes on, except that `ei` can also fill an empty end, as below. `ei` isn't offered if nobody could come in. Whoever makes way is again hurt, or yet to bat at their own place in the order. A hurt batter returns to their own row of the card.
 - Each `out` is a wicket for no bowler. Retiring hurt isn't a wicket, so it doesn't narrow a win by wickets.
 
 ### How an innings ends
 - An innings ends with its overs, its tenth wicket or its target, or when a batter leaves and nobody is yet to bat. Only penalty runs or a hurt batter's return can be added then. Any other entry that a correction puts there is flagged, and isn't counted.
 - While balls remain and the target isn't reached, `ei` brings a hurt batter back to the empty end, even after balls that wait for him. Those stay flagged, and all sit in the over where the innings stopped for as long as he could come back.
-- Penalty runs are extras. The first innings' count even after it has ended. The chase's are refused once it has ended, but all that come before its first ball count, even past the target. So they alone can win the match.
+- Penalty runs are extras. The first innings' count even after it has ended. Once the chase has ended, its own are refused, or flagged if a correction left them there. But all that come before its first ball count, even past the target, unless the side is out. So they alone can win the match.
 - While the first innings is unfinished, a chase with no delivery hasn't begun: it has no target and no result, and the match reopens in the first innings. Its first ball is accepted, and is flagged if penalty runs had already reached the target.
 - A result is provisional while the first innings is unfinished or anything is flagged.
 

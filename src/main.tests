@@ -37,6 +37,24 @@ fn saved_total() -> Int {
   json.decode_saved<Book>(read_file("match.json") else panic("no file")).replay().first.total
 }
 
+test "the README's first match runs as it's shown" with scenarios {
+  on_machine(() => {
+    scorer = start("Batting first")
+    press(scorer, "\x1b", "0.1 Home 1 to face")
+    press(scorer, "1", "Who bowled that ball?")
+    press(scorer, "kxb", "1 Away 11   1   W   _                       1/1")
+    expect screen(scorer).contains("1   2   3                        +1")
+    press(scorer, "\x1b[H2", "1 Away 11   2   W!  _                       2/1")
+    expect screen(scorer).contains("1   1   3                        +2")
+    press(scorer, "f", "0.2 has Home 2 out, bowled, but Home 1 was on strike.")
+    press(scorer, "xb", "0.2: Home 1 out, bowled, instead of Home 2.")
+    expect not screen(scorer).contains("flagged")
+    scorer.type_text("\rq")
+    expect scorer.wait_for_exit(5s) == 0
+    _ = start("0.3 Away 11 to Home 3")
+  })
+}
+
 test "the last ball is saved however the scorer leaves" with scenarios {
   (key, exit_code) = each(("q", 0), ("\x03", 130))
   on_machine(() => {

@@ -326,7 +326,9 @@ test "wherever o or O is pressed while balls wait, it does what it would with th
 
 // README.md gives this as a limit.
 test "a ball that's inserted among those that wait can get an earlier over's bowler" {
-  screen = screen_after("{balls_waiting}{right.repeat(5)}iw0{home}{right.repeat(10)}eiaf")
+  keys = "{balls_waiting}{right.repeat(5)}iw0{home}{right.repeat(10)}eiaf"
+  screen = screen_after(keys)
   expect screen.contains("1 entry flagged")
   expect screen.contains("2.2 was bowled by Away 10, who bowled in the over before.")
+  expect state_after("{keys}ok").card().flag_count() == 0
 }
