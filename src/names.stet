@@ -1,6 +1,5 @@
 // Shortens a side's names for each place on the screen, so that no two of its players look the
 // same. Each list is in the order of the team sheet, and every public function's is fit to show.
-import arrays
 import unicode
 import extra/tui
 import ./card { Card }
@@ -26,7 +25,7 @@ pub fn of_fielders(card: Card, side: Side) -> FielderNames {
     Listing { fallback: :surname, rooms },
     Listing.of(:surname, widths.in_how_out),
     Listing.of(:whole_name, widths.in_full_card),
-  ])
+  ]) else panic("each listing has its names")
 
   FielderNames { beside_overs, in_summary, in_how_out, in_full }
 }
@@ -89,10 +88,10 @@ fn Listing.of(fallback: Fallback, room: Size) -> Listing {
 // Those that look alike in the same room get their numbers first, and only then are the listings
 // compared. Otherwise R Sharma would be numbered even in full, for looking like Rohit Sharma
 // beside an over, who by then is R Sharm#1.
-fn fit<n>(side: Side, listings: [Listing; n]) -> [List<Text>; n] {
+fn fit(side: Side, listings: [Listing]) -> List<List<Text>> {
   narrowest = listings.flat_map(listing => listing.rooms).min() else panic("a side has players")
   surnames = surnames_of(side, narrowest)
-  drafts = arrays.map(listings, listing => {
+  drafts = listings.map(listing => {
     fallbacks = if listing.fallback is :surname {
       surnames
     } else {
@@ -200,8 +199,8 @@ fn numbered_in_room(side: Side, names: [Text], room: Size) -> List<Text> {
 // Returns each draft's names, with a number on any that looks like another player's in any of
 // them. That can make one look like a third, whose own name ends that way, so it goes round again.
 // It ends because no two players have the same number.
-fn numbered<n>(side: Side, drafts: [Draft; n]) -> [List<Text>; n] {
-  var shown = arrays.map(drafts, draft => draft.names)
+fn numbered(side: Side, drafts: [Draft]) -> List<List<Text>> {
+  var shown = drafts.map(draft => draft.names)
   loop {
     looks = shown.map(names => names.map(name => look(name)))
     var is_clear = true
